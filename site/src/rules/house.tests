@@ -1,0 +1,26 @@
+test "a price is read in the ways that agents write it" {
+  for typed in ["450000", "450,000", " £450,000 ", "450k", "£450K"] {
+    expect parse_price(typed) == 450_000
+  }
+
+  expect parse_price("1k") == 1000
+  expect parse_price("5,000,000") == 5_000_000
+}
+
+test "what can't be the price of a house is refused" {
+  for typed in ["", "£", "k", "lots", "450", "-450000", "5000001", "9223372036854775807k"] {
+    expect parse_price(typed) is none
+  }
+}
+
+test "setting a feature leaves the others alone" (
+  house: House,
+  feature: Feature,
+  is_present: Bool,
+) {
+  var changed = copy house
+  changed.set_feature(feature, is_present)
+  for each in Feature.all {
+    expect changed.has(each) == if each == feature { is_present } else { house.has(each) }
+  }
+}
