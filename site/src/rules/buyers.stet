@@ -1,0 +1,50 @@
+// An entry in the register: what one buyer has declared, and what they made of past viewings.
+import json { Json }
+import time { Date }
+import ./house { House, Price }
+import ./needs { Need, Topic }
+
+// These run from the readiest to buy to the least ready.
+pub table Position | label: Str                        | must_sell: Bool {
+  cash             | "Cash buyer"                      | false
+  first_time       | "First-time buyer"                | false
+  renting          | "Renting"                         | false
+  sale_agreed      | "Must sell first: sale agreed"    | true
+  on_market        | "Must sell first: on the market"  | true
+  unlisted         | "Must sell first: not yet listed" | true
+}
+
+pub type Reaction = offered(amount: Price) | liked | rejected(reasons: List<Topic>)
+
+pub data Viewing { date: Date, house: House, asking: Price, reaction: Reaction, remark: Text = "" }
+pub Viewing is Json
+
+pub fn Viewing.is_offer(self) -> Bool { @reaction is :offered(_) }
+
+pub fn Viewing.blames(self, topic: Topic) -> Bool {
+  @reaction is :rejected(reasons) and reasons.has(topic)
+}
+
+// An offer shows what a buyer would pay, which may be more or less than was asked.
+pub fn Viewing.price(self) -> Price {
+  if @reaction is :offered(amount) { amount } else { @asking }
+}
+
+pub fn Viewing.missed(self, need: Need) -> Bool { not need.is_met(@house, @price()) }
+
+// Partners who registered separately have an entry each, with the same `household`.
+pub data Buyer {
+  household: Int,
+  name: Text,
+  phone: Text,
+  position: Position,
+  ceiling: Price,
+  deal_breakers: List<Need> = [],
+  wishes: List<Need> = [],
+  viewings: List<Viewing> = [],
+}
+
+// Whether a house is within the limits that this buyer declared, which nothing may loosen.
+pub fn Buyer.allows(self, house: House, price: Price) -> Bool {
+  price <= @ceiling and @deal_breakers.all(need => need.is_met(house, price))
+}

@@ -1,0 +1,74 @@
+// Buyers who would move together are one household, which gets one call and one slot.
+import ./buyers { Buyer, Position, Viewing }
+import ./house { House, Price }
+import ./needs { Need }
+
+pub data Household { key id: Int, members: List<Buyer> } where members.size > 0
+
+// Gathers the register into households, in the order in which each first appears.
+pub fn gather(register: [Buyer]) -> List<Household> {
+  claim every later in 0..result.size {
+    every earlier in 0..later { result[earlier].id != result[later].id }
+  }
+
+  claim every household in result {
+    identical(household.members, register.filter(buyer => buyer.household == household.id))
+  }
+
+  claim every buyer in register {
+    any household in result { household.id == buyer.household }
+  }
+
+  var found = List<Household>()
+  for entry in register {
+    id = entry.household
+    if found.any(household => household.id == id) { continue }
+    found.push(Household { id, members: register.filter(buyer => buyer.household == id) })
+  }
+
+  found
+}
+
+// Partners can't buy a house that either of them has ruled out.
+pub fn Household.allows(self, house: House, price: Price) -> Bool {
+  @members.all(buyer => buyer.allows(house, price))
+}
+
+pub fn Household.ceiling(self) -> Price {
+  claim every buyer in @members { result <= buyer.ceiling }
+  claim any buyer in @members { result == buyer.ceiling }
+
+  @members.map(buyer => buyer.ceiling).min() else panic("a household has a member")
+}
+
+// A household is only as ready as its least ready member.
+pub fn Household.position(self) -> Position {
+  claim result.must_sell == any buyer in @members { buyer.position.must_sell }
+
+  slowest = @members.max_by(buyer => Int(buyer.position)) else panic("a household has a member")
+  slowest.position
+}
+
+pub fn Household.deal_breakers(self) -> List<Need> {
+  distinct(@members.flat_map(buyer => buyer.deal_breakers))
+}
+
+// One partner's wish is no longer a mere wish if it's the other's deal breaker.
+pub fn Household.wishes(self) -> List<Need> {
+  declared = @deal_breakers()
+  distinct(@members.flat_map(buyer => buyer.wishes)).filter(wish => not declared.has(wish))
+}
+
+// A viewing that's in both partners' entries counts once. The oldest comes first.
+pub fn Household.viewings(self) -> List<Viewing> {
+  distinct(@members.flat_map(buyer => buyer.viewings)).sorted_by(viewing => viewing.date)
+}
+
+pub fn distinct<T: Equal + Copy>(items: [T]) -> List<T> {
+  var kept = List<T>()
+  for item in items {
+    if not kept.has(item) { kept.push(item) }
+  }
+
+  kept
+}
