@@ -61,10 +61,16 @@ pub fn Household.wishes(self) -> List<Need> {
 
 // A viewing that's in both partners' entries counts once. The oldest comes first.
 pub fn Household.viewings(self) -> List<Viewing> {
+  claim every viewing in result {
+    any buyer in @members { buyer.viewings.has(viewing) }
+  }
+
   distinct(@members.flat_map(buyer => buyer.viewings)).sorted_by(viewing => viewing.date)
 }
 
 pub fn distinct<T: Equal + Copy>(items: [T]) -> List<T> {
+  claim every item in result { items.has(item) }
+
   var kept = List<T>()
   for item in items {
     if not kept.has(item) { kept.push(item) }
