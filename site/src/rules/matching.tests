@@ -1,0 +1,56 @@
+import ./buyers { Buyer }
+import ./fixtures { alone, buyer, seen, semi }
+
+const garden = Need.feature(:garden)
+const parking = Need.feature(:parking)
+const budget = Need.budget(400_000)
+
+fn profile_of(member: Buyer) -> Profile { Profile(alone(member), []) }
+
+test "one missed wish is a compromise, and two are too many" {
+  profile = profile_of(buyer(wishes: [garden, parking]))
+  expect profile.suits(semi(lacks: [:garden]), 400_000)
+  expect profile.obstacle(semi(lacks: [:garden, :parking]), 400_000)
+    == some(:compromises([garden, parking]))
+  expect profile.limit(semi(lacks: [:garden, :parking])) is none
+}
+
+test "they'll pass their budget, up to the ceiling, only if that's the one compromise" {
+  profile = profile_of(buyer(ceiling: 440_000, wishes: [garden, budget]))
+  expect profile.limit(semi()) == 440_000
+  expect profile.limit(semi(lacks: [:garden])) == 400_000
+  expect profile.obstacle(semi(), 440_001) == some(:ceiling(440_000))
+}
+
+test "an offer stretches the budget, but never past the ceiling" {
+  for (offer, limit) in [(420_000, 420_000), (475_000, 440_000)] {
+    viewings = [seen(1, semi(), :offered(offer))]
+    profile = profile_of(buyer(ceiling: 440_000, wishes: [garden, budget], viewings: viewings))
+    expect profile.limit(semi(lacks: [:garden])) == limit
+  }
+}
+
+test "an offer on a house that broke a deal breaker changes nothing" {
+  viewings = [seen(1, semi(lacks: [:garden]), :offered(400_000))]
+  profile = profile_of(buyer(deal_breakers: [garden], wishes: [garden], viewings: viewings))
+  expect profile.obstacle(semi(lacks: [:garden]), 1) == some(:deal_breaker(garden))
+}
+
+test "a tightened budget is the limit, until it's switched off" {
+  viewings = [1, 2].map(day => seen(day, semi(), :rejected([:price]), asking: 420_000))
+  household = alone(buyer(ceiling: 440_000, wishes: [budget], viewings: viewings))
+  switch = Switch { household: 1, need: budget, shift: :tightened }
+  expect Profile(household, []).limit(semi()) == 400_000
+  expect Profile(household, [switch]).limit(semi()) == 440_000
+
+  // Somebody else's switch has no effect here.
+  expect Profile(household, [Switch { ..switch, household: 2 }]).limit(semi()) == 400_000
+}
+
+test "switching off one lesson leaves the others in force" {
+  bare = semi(lacks: [:garden, :parking])
+  household = alone(buyer(wishes: [garden, parking], viewings: [seen(1, bare, :offered(400_000))]))
+  switch = Switch { household: 1, need: garden, shift: :loosened }
+  expect Profile(household, []).compromises(bare, 400_000) == []
+  expect Profile(household, [switch]).compromises(bare, 400_000) == [garden]
+}
