@@ -7,9 +7,7 @@ pub data Household { key id: Int, members: List<Buyer> } where members.size > 0
 
 // Gathers the register into households, in the order in which each first appears.
 pub fn gather(register: [Buyer]) -> List<Household> {
-  claim every later in 0..result.size {
-    every earlier in 0..later { result[earlier].id != result[later].id }
-  }
+  claim result.all_distinct(household => household.id)
 
   claim every household in result {
     identical(household.members, register.filter(buyer => buyer.household == household.id))

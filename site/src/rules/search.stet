@@ -1,0 +1,76 @@
+// Searches the whole register for one house, and puts the calls in order.
+import ./buyers { Buyer }
+import ./house { House, Price }
+import ./households { Household, gather }
+import ./lessons { Lesson, learn }
+import ./matching { Profile, Switch }
+
+// One household's prospects for one house, at every price.
+pub data Prospect {
+  key id: Int,
+  profile: Profile,
+  learned: List<Lesson>,  // This includes the lessons that are switched off.
+  limit: Price?,
+  stated_limit: Price?,  // What the limit would be if nothing were inferred.
+}
+
+pub fn assess(household: Household, switched_off: [Switch], house: House) -> Prospect {
+  profile = Profile(household, switched_off)
+  Prospect {
+    id: household.id,
+    profile,
+    learned: learn(household),
+    limit: profile.limit(house),
+    stated_limit: Profile.as_stated(household).limit(house),
+  }
+}
+
+pub fn search(register: [Buyer], switched_off: [Switch], house: House) -> List<Prospect> {
+  claim result.all_distinct(prospect => prospect.id)
+
+  gather(register).map(household => assess(household, switched_off, house))
+}
+
+pub fn Prospect.is_in(self, price: Price) -> Bool { @limit is some(limit) and price <= limit }
+
+pub fn Prospect.is_in_as_stated(self, price: Price) -> Bool {
+  @stated_limit is some(limit) and price <= limit
+}
+
+// The best fit comes first, then whoever is readiest to buy, then whoever could pay most.
+pub fn call_list(prospects: [Prospect], house: House, price: Price) -> List<Prospect> {
+  claim is_permutation(result, prospects.filter(prospect => prospect.is_in(price)))
+
+  prospects
+    .filter(prospect => prospect.is_in(price))
+    .sorted_by(
+      prospect => (
+        prospect.profile.compromises(house, price).size,
+        Int(prospect.profile.household.position()),
+        -(prospect.limit else 0),
+      )
+    )
+}
+
+// Where a household stands at one price. All but the first are why it's off the call list.
+pub type Standing = to_call | priced_out | past_viewings | wishes | deal_breaker
+
+pub fn Prospect.standing(self, house: House, price: Price) -> Standing {
+  if @is_in(price) { return :to_call }
+  if @limit is not none { return :priced_out }
+
+  // No price would help, so look for what's still in the way when the house is free.
+  match @profile.obstacle(house, 0) {
+    some(:deal_breaker(_)) => :deal_breaker
+    some(:lesson(_)) => :past_viewings
+    else => :wishes
+  }
+}
+
+// The highest price that keeps this many households on the list, if any price does.
+pub fn highest_price_for(count: Int, prospects: [Prospect]) -> Price? {
+  require count >= 1
+
+  limits = prospects.filter_map(prospect => prospect.limit).sorted()
+  limits.get(limits.size - count)
+}
