@@ -3,7 +3,7 @@
 import ./buyers { Viewing }
 import ./house { House, Price }
 import ./households { Household, distinct }
-import ./needs { Need }
+import ./needs { Need, Topic }
 
 pub type Shift =
   | loosened   // They made an offer on a house that missed this wish.
@@ -46,7 +46,10 @@ fn about_wish(wish: Need, viewings: [Viewing], limits: [Need]) -> Lesson? {
     return Lesson { need: wish, shift: :tightened, evidence: rejections }
   }
 
+  // An offer that broke a deal breaker on the same topic mustn't be cited as acceptable. One above
+  // the ceiling does show that they'd pay up to the ceiling.
   offers = offers_despite(wish, viewings)
+    .filter(offer => wish is :budget(_) or not misses_any(offer, wish.topic(), limits))
   if offers.is_empty() { none } else { Lesson { need: wish, shift: :loosened, evidence: offers } }
 }
 
@@ -77,9 +80,13 @@ fn rejections_over(need: Need, viewings: [Viewing], better_reasons: [Need]) -> L
   viewings.filter(viewing => {
     viewing.blames(need.topic())
       and viewing.missed(need)
-      and not better_reasons.any(other => other.topic() == need.topic() and viewing.missed(other))
+      and not misses_any(viewing, need.topic(), better_reasons)
       and offers.all(offer => offer.date < viewing.date)
   })
+}
+
+fn misses_any(viewing: Viewing, topic: Topic, among: [Need]) -> Bool {
+  among.any(need => need.topic() == topic and viewing.missed(need))
 }
 
 // Turning the same house down twice says something about that house, and not about the buyer.

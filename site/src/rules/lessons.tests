@@ -27,6 +27,12 @@ test "an offer never loosens a deal breaker, even one that's also a wish" {
     == []
 }
 
+test "an offer below a deal breaker doesn't loosen a wish on the same topic" {
+  viewings = [seen(1, House { ..semi(), bedrooms: 2 }, offer), seen(2, semi(), offer)]
+  member = buyer(deal_breakers: [:bedrooms(3)], wishes: [:bedrooms(4)], viewings: viewings)
+  expect learned(member) == [(:bedrooms(4), :loosened, [2])]
+}
+
 test "a budget is loosened by what was offered, and not by what was asked" {
   budget = Need.budget(410_000)
   low = seen(1, semi(), :offered(405_000), asking: 430_000)

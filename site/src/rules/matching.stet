@@ -87,10 +87,7 @@ pub fn Profile.obstacle(self, house: House, price: Price) -> Obstacle? {
   }
 
   if price > @household.ceiling() { return :ceiling(@household.ceiling()) }
-  if @lessons.first_where(lesson => lesson.rules_out(house, price)) is some(lesson) {
-    return :lesson(lesson)
-  }
-
   missed = @compromises(house, price)
-  if missed.size > max_compromises { :compromises(missed) } else { none }
+  if missed.size > max_compromises { return :compromises(missed) }
+  :lesson(try @lessons.first_where(lesson => lesson.rules_out(house, price)))
 }

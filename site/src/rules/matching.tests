@@ -54,3 +54,11 @@ test "switching off one lesson leaves the others in force" {
   expect Profile(household, []).compromises(bare, 400_000) == []
   expect Profile(household, [switch]).compromises(bare, 400_000) == [garden]
 }
+
+test "viewings aren't blamed when the stated wishes would rule the house out anyway" {
+  bare = semi(lacks: [:garden, :parking])
+  viewings = [1, 2].map(day => seen(day, bare, :rejected([:feature(:garden)])))
+  profile = profile_of(buyer(wishes: [garden, parking], viewings: viewings))
+  expect profile.obstacle(bare, 400_000) == some(:compromises([garden, parking]))
+  expect profile.obstacle(semi(lacks: [:garden]), 400_000) is some(:lesson(_))
+}
