@@ -1,0 +1,25 @@
+.order { margin: 0 0 .75rem; font-size: .86rem }
+.calls { display: grid; gap: .75rem; margin: 0; padding: 0; list-style: none }
+.call { display: grid; gap: .7rem; margin: 0 }
+.call header { display: flex; align-items: start; gap: .75rem }
+
+.rank {
+  display: grid;
+  flex: none;
+  place-items: center;
+  width: 1.9rem;
+  height: 1.9rem;
+  border-radius: 50%;
+  background: var(--primary);
+  color: var(--primary-foreground);
+  font-weight: 600;
+}
+
+.who { flex: 1; min-width: 0 }
+.who h3 { font-size: 1.2rem }
+.limit { display: grid; text-align: end }
+.limit small { color: var(--muted-foreground); white-space: nowrap }
+.limit b { font-size: 1.05rem; font-variant-numeric: tabular-nums }
+
+.contact { display: flex; flex-wrap: wrap; align-items: center; gap: .3rem .6rem; margin-top: .25rem }
+.phone { display: inline-flex; align-items: center; gap: .3rem; color: var(--muted-foreground); font-size: .86rem }

@@ -1,0 +1,46 @@
+// Who to ring, best first.
+import icons { Icon }
+import ../desk
+import ../rules/households { Household }
+import ../rules/search { Prospect }
+import ../words
+
+pub view CallList() {
+  if desk.calls.is_empty() {
+    <p class="empty">"Nobody on the register suits this house at this price."</p>
+  } else {
+    <p class="muted order">"Best fit first, then whoever is readiest to buy."</p>
+    <ol class="calls">
+      for at, call in desk.calls { <Call call={call} rank={at + 1}/> }
+    </ol>
+  }
+}
+
+view Call(call: Prospect, rank: Int) {
+  household = call.profile.household
+
+  <li class="panel call">
+    <header>
+      <span class="rank" aria-hidden="true">"{rank}"</span>
+      <div class="who">
+        <h3>{words.full_name(household)}</h3>
+        <Contact household={household}/>
+      </div>
+      if call.limit is some(limit) {
+        <p class="limit"><small>"Stays in up to "</small><b>{words.pounds(limit)}</b></p>
+      }
+    </header>
+  </li>
+}
+
+pub view Contact(household: Household) {
+  position = household.position()
+
+  <p class="contact">
+    <span class="phone"><Icon name={icons.phone}/>{household.members[0].phone}</span>
+    <span class="badge position" class.warning={position.must_sell}>
+      if position.must_sell { <Icon name={icons.link}/> }
+      {position.label}
+    </span>
+  </p>
+}

@@ -1,0 +1,22 @@
+import test_tabs { css, open_tab }
+
+with test_tabs
+
+test "the first house's call list is in order, with each household's limit and position" {
+  expected = [
+    ("Eleanor Voss", "£600,000", "Cash buyer"),
+    ("Margaret Ellery", "£540,000", "Cash buyer"),
+    ("Sofia Marchetti", "£510,000", "Cash buyer"),
+    ("Ingrid Solberg", "£525,000", "Renting"),
+    ("Priya & Dev Nair", "£500,000", "Must sell first: sale agreed"),
+    ("Hannah Brandt & Alex Moreau", "£480,000", "Must sell first: on the market"),
+    ("Callum Reid", "£475,000", "Must sell first: not yet listed"),
+    ("Tom & Jess Whitlock", "£460,000", "First-time buyer"),
+    ("Yusuf Demir", "£450,000", "Must sell first: sale agreed"),
+  ]
+  tab = open_tab("/")
+  expect tab.texts(css(".call h3")) == expected.map(row => Text(row.0))
+  expect tab.texts(css(".call .limit b")) == expected.map(row => Text(row.1))
+  expect tab.texts(css(".call .position")) == expected.map(row => Text(row.2))
+  expect tab.count(css(".call .position.warning")) == 4
+}

@@ -1,0 +1,85 @@
+// The details of the house that has just come in.
+import ../desk
+import ../rules/house { Area, Bedrooms, Feature, House, Kind, max_bedrooms }
+import ../words
+
+pub view HouseForm() {
+  <section class="panel house" aria-label="The house">
+    <div class="fields">
+      <label>
+        "Address"
+        <input
+          maxlength="60"
+          autocomplete="off"
+          value={desk.house.address}
+          on.input={desk.describe_house(House { ..desk.house, address: value })}
+        />
+      </label>
+      <div class="pair">
+        <label>
+          "Area"
+          <select
+            value={desk.house.area}
+            on.change={desk.describe_house(House { ..desk.house, area: value })}
+          >
+            for area in Area.all {
+              <option value={area.name}>{words.capitalized(area.label)}</option>
+            }
+          </select>
+        </label>
+        <label>
+          "Type"
+          <select
+            value={desk.house.kind}
+            on.change={desk.describe_house(House { ..desk.house, kind: value })}
+          >
+            for kind in Kind.all { <option value={kind.name}>{kind.label}</option> }
+          </select>
+        </label>
+      </div>
+      <BedroomButtons/>
+      <FeatureBoxes/>
+    </div>
+  </section>
+}
+
+view BedroomButtons() {
+  <fieldset>
+    <legend>"Bedrooms"</legend>
+    <div class="segmented">
+      for count in 1..=max_bedrooms {
+        <button
+          aria-label={count.with_noun("bedroom", "bedrooms")}
+          aria-pressed={count == desk.house.bedrooms}
+          on.click={desk.describe_house(House { ..desk.house, bedrooms: count })}
+        >
+          "{count}"
+        </button>
+      }
+    </div>
+  </fieldset>
+}
+
+view FeatureBoxes() {
+  fn set(feature: Feature, is_present: Bool) {
+    var described = copy desk.house
+    described.set_feature(feature, is_present)
+    desk.describe_house(described)
+  }
+
+  <fieldset>
+    <legend>"Tick all that are true"</legend>
+    <div class="features">
+      for feature in Feature.all {
+        <label>
+          <input
+            type="checkbox"
+            checked={desk.house.has(feature)}
+            on.change={set(feature, checked)}
+          />
+          {feature.label}
+        </label>
+      }
+    </div>
+  </fieldset>
+}

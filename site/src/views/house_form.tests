@@ -1,0 +1,37 @@
+import test_tabs { BrowserTab, css, open_tab }
+
+with test_tabs
+
+fn is_called(tab: BrowserTab, name: Str) -> Bool { tab.texts(css(".call h3")).has(name) }
+
+test "each detail of the house changes who is called" {
+  tab = open_tab("/")
+  expect not is_called(tab, "Femi Adeyemi")
+  tab.click("Parking")
+  expect is_called(tab, "Femi Adeyemi")
+
+  expect not is_called(tab, "Ben & Grace Okafor")
+  tab.click("4 bedrooms")
+  expect is_called(tab, "Ben & Grace Okafor")
+
+  expect not is_called(tab, "Ruth Calloway")
+  tab.type("Area", "Old Town")
+  expect is_called(tab, "Ruth Calloway")
+
+  expect not is_called(tab, "Arthur Penhale")
+  tab.type("Type", "Cottage")
+  expect is_called(tab, "Arthur Penhale")
+
+  expect is_called(tab, "Eleanor Voss")
+  tab.click("Quiet street")
+  expect not is_called(tab, "Eleanor Voss")
+}
+
+test "the house is still there after a reload" {
+  tab = open_tab("/")
+  tab.type("Address", "2 New Street")
+  tab.click("Garden")
+  tab.reload()
+  expect tab.value("Address") == "2 New Street"
+  expect not tab.is_checked("Garden") and tab.is_checked("Period character")
+}

@@ -1,0 +1,35 @@
+// How the page puts houses, buyers and their needs into words.
+import ./rules/house { House }
+import ./rules/households { Household, distinct }
+
+pub fn pounds(amount: Int) -> Text { "£{amount.with_commas()}" }
+
+pub fn capitalized(text: Str) -> Text {
+  first = text.first_bytes(1)
+  first.upper_ascii() + (text.strip_prefix(first) else "")
+}
+
+pub fn address(house: House) -> Text {
+  if house.address.is_blank() { "This house" } else { house.address.trim() }
+}
+
+pub fn outline(house: House) -> Text {
+  "{house.bedrooms}-bed {house.kind.noun} in {house.area.label}"
+}
+
+// A household's short name, such as "Nair" or "Brandt & Moreau".
+pub fn surname(household: Household) -> Text { surnames(household).join(" & ") }
+
+// Partners who share a surname are "Priya & Dev Nair".
+pub fn full_name(household: Household) -> Text {
+  if surnames(household) is [shared] {
+    given = household.members.map(buyer => Text(buyer.name.cut_last(' ').0))
+    "{given.join(" & ")} {shared}"
+  } else {
+    household.members.map(buyer => buyer.name).join(" & ")
+  }
+}
+
+fn surnames(household: Household) -> List<Text> {
+  distinct(household.members.map(buyer => Text(buyer.name.cut_last(' ').1 else buyer.name)))
+}
