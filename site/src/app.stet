@@ -1,4 +1,5 @@
 import icons { Icon }
+import widgets/tooltips
 import ./views/call_list { CallList }
 import ./views/house_form { HouseForm }
 
@@ -13,4 +14,5 @@ view Page() {
       <CallList/>
     </div>
   </main>
+  <tooltips.Tooltips/>
 }

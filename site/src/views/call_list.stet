@@ -4,6 +4,7 @@ import ../desk
 import ../rules/households { Household }
 import ../rules/search { Prospect }
 import ../words
+import ./checks { Checks }
 
 pub view CallList() {
   if desk.calls.is_empty() {
@@ -30,6 +31,7 @@ view Call(call: Prospect, rank: Int) {
         <p class="limit"><small>"Stays in up to "</small><b>{words.pounds(limit)}</b></p>
       }
     </header>
+    <Checks profile={call.profile}/>
   </li>
 }
 

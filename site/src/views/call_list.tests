@@ -20,3 +20,29 @@ test "the first house's call list is in order, with each household's limit and p
   expect tab.texts(css(".call .position")) == expected.map(row => Text(row.2))
   expect tab.count(css(".call .position.warning")) == 4
 }
+
+test "every match is explained" {
+  tab = open_tab("/")
+  expect tab.texts(css(".call .verdict")) == [
+    "Past offers show that they'd accept: no parking.",
+    "Past offers show that they'd accept: in Riverside; no study.",
+    "Past offers show that they'd accept: no study; £30,000 over budget.",
+    "It has everything that they asked for.",
+    "Past offers show that they'd accept: only 3 bedrooms; no parking.",
+    "It has everything that they asked for.",
+    "Past offers show that they'd accept: a semi; no parking.",
+    "One compromise: £10,000 over budget.",
+    "One compromise: in Riverside.",
+  ]
+}
+
+test "a couple's card has both partners' needs, and the lower ceiling" {
+  tab = open_tab("/")
+  expect tab.texts(css(".call:nth-child(8) .chip")) == [
+    "Quiet street (met, and never loosened)",
+    "3+ bedrooms (met)",
+    "Garden (met)",
+    "Budget £440,000 (a compromise)",
+    "Ceiling £460,000 (met, and never loosened)",
+  ]
+}
