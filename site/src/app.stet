@@ -1,7 +1,13 @@
 import icons { Icon }
+import widgets/tabs
+import widgets/toasts
 import widgets/tooltips
+import ./desk
 import ./views/call_list { CallList }
 import ./views/house_form { HouseForm }
+import ./views/inferences { AllInferences }
+
+type Section = calls | inferences
 
 view Page() {
   <header class="masthead">
@@ -11,8 +17,34 @@ view Page() {
   <main class="desk">
     <HouseForm/>
     <div class="results">
-      <CallList/>
+      <Lists/>
     </div>
   </main>
+  <toasts.ToastList/>
   <tooltips.Tooltips/>
+}
+
+view Lists() {
+  var section = Section.calls
+
+  <tabs.Tabs
+    id="lists"
+    aria-label="Lists"
+    items={Section.all}
+    selected={@section}
+    on.select={@section = value}
+  >
+    view label(tab) {
+      match tab {
+        :calls => "Call list ({desk.calls.size})"
+        :inferences => "Inferences ({desk.prospects.sum(prospect => prospect.learned.size)})"
+      }
+    }
+  </tabs.Tabs>
+  <tabs.Panel id="lists">
+    match @section {
+      :calls => <CallList/>
+      :inferences => <AllInferences/>
+    }
+  </tabs.Panel>
 }

@@ -1,8 +1,13 @@
 // How the page puts houses, buyers and their needs into words.
+import time { Date }
 import ./rules/house { House }
 import ./rules/households { Household, distinct }
 
 pub fn pounds(amount: Int) -> Text { "£{amount.with_commas()}" }
+
+const months = ["Jan", "Feb", "Mar", "Apr", "May", "Jun", "Jul", "Aug", "Sep", "Oct", "Nov", "Dec"]
+
+pub fn date(day: Date) -> Text { "{day.day} {months[day.month - 1]} {day.year}" }
 
 pub fn capitalized(text: Str) -> Text {
   first = text.first_bytes(1)

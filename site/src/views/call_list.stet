@@ -5,6 +5,7 @@ import ../rules/households { Household }
 import ../rules/search { Prospect }
 import ../words
 import ./checks { Checks }
+import ./inferences { Inferences }
 
 pub view CallList() {
   if desk.calls.is_empty() {
@@ -32,6 +33,7 @@ view Call(call: Prospect, rank: Int) {
       }
     </header>
     <Checks profile={call.profile}/>
+    <Inferences prospect={call} on.switch_off={inferences.offer_undo(value)}/>
   </li>
 }
 
