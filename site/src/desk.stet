@@ -4,7 +4,7 @@ import storage
 import ./rules/house { House, Price }
 import ./rules/matching { Switch }
 import ./rules/search { Prospect, call_list, search }
-import ./town/homes
+import ./town/homes { Listing }
 import ./town/register
 
 data Desk { house: House, price: Price, switched_off: List<Switch> = [] }
@@ -22,6 +22,10 @@ pub live calls = call_list(@prospects, @house, @price)
 
 pub fn prospect(household: Int) -> Prospect {
   @prospects.first_where(each => each.id == household) else panic("no household has this id")
+}
+
+pub fn start_on(listing: Listing) {
+  @saved.change(desk => (desk.house, desk.price) = (listing.house, listing.price))
 }
 
 pub fn describe_house(described: House) { @saved.change(desk => desk.house = described) }

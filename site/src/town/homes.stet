@@ -31,6 +31,8 @@ pub const new_listings: List<Listing> = [
   home("21 Meadow Close", :northfield, :bungalow, 2, 365_000, [:garden, :parking, :step_free]),
 ]
 
+pub const blank_listing = home("", :old_town, :terrace, 2, 350_000, [])
+
 pub const mill_lane = home("4 Mill Lane", :riverside, :terrace, 3, 435_000, [:garden, :period])
 
 pub const weir_view =

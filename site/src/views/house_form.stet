@@ -2,9 +2,12 @@
 import ../desk
 import ../rules/house { Area, Bedrooms, Feature, House, Kind, max_bedrooms }
 import ../words
+import ./next_house { NextHouse }
+import ./picture { Picture }
 
 pub view HouseForm() {
   <section class="panel house" aria-label="The house">
+    <Picture house={desk.house}/>
     <div class="fields">
       <label>
         "Address"
@@ -39,6 +42,7 @@ pub view HouseForm() {
       </div>
       <BedroomButtons/>
       <FeatureBoxes/>
+      <NextHouse/>
     </div>
   </section>
 }

@@ -1,0 +1,47 @@
+// Starts on another house, either one of the town's new listings or one to fill in.
+import icons { Icon }
+import widgets/dialog
+import ../desk
+import ../town/homes { Listing }
+import ../words
+import ./picture { Picture }
+
+pub view NextHouse() {
+  var is_choosing = false
+
+  fn choose(listing: Listing) {
+    desk.start_on(listing)
+    @is_choosing = false
+  }
+
+  <button on.click={@is_choosing = true}>
+    <Icon name={icons.house_plus}/>"Take on another house"
+  </button>
+  if @is_choosing {
+    <dialog.Dialog
+      class="chooser"
+      aria-label="Take on another house"
+      on.close={@is_choosing = false}
+    >
+      <h2>"Just in this week"</h2>
+      <div class="listings">
+        for listing in homes.new_listings key listing.house.address {
+          <button
+            class="plain listing"
+            aria-label={listing.house.address}
+            on.click={choose(listing)}
+          >
+            <Picture house={listing.house}/>
+            <b>{listing.house.address}</b>
+            <small>"{words.outline(listing.house)}, {words.pounds(listing.price)}"</small>
+          </button>
+        }
+        <button class="plain listing blank" on.click={choose(homes.blank_listing)}>
+          <Icon name={icons.pencil}/>
+          <b>"Enter one yourself"</b>
+        </button>
+      </div>
+      <footer><button on.click={@is_choosing = false}>"Cancel"</button></footer>
+    </dialog.Dialog>
+  }
+}

@@ -1,0 +1,42 @@
+import test_tabs { css, open_tab }
+
+with test_tabs
+
+test "taking on another house replaces the details and the calls, and keeps the switches" {
+  tab = open_tab("/")
+  tab.click("Voss: Will do without parking")
+  tab.click("Take on another house")
+  tab.click("3 Larch Rise")
+  expect tab.value("Address") == "3 Larch Rise" and tab.is_checked("Study")
+  expect tab.texts(css(".call h3")) == ["Owen Pryce", "Marcus Bell", "Lucy Ashworth"]
+
+  tab.click("Take on another house")
+  tab.click("14 Orchard Lane")
+  expect not tab.is_checked("Voss: Will do without parking")
+}
+
+test "cancelling leaves the house alone, and a blank one starts empty" {
+  tab = open_tab("/")
+  tab.click("Take on another house")
+  tab.click("Cancel")
+  expect tab.value("Address") == "14 Orchard Lane"
+  tab.click("Take on another house")
+  tab.click("Enter one yourself")
+  expect tab.value("Address") == "" and not tab.is_checked("Garden")
+}
+
+test "the drawing follows the form" {
+  tab = open_tab("/")
+  for (box, part) in [
+    ("Parking", ".car"), ("Study", ".study"), ("Quiet street", ".bus"),
+    ("Ready to move in", ".scaffold"), ("No flood risk", ".flood"),
+  ] {
+    expect tab.count(css(part)) == 0
+    tab.click(box)
+    expect tab.count(css(part)) == 1
+  }
+
+  expect tab.count(css(".neighbour")) == 1
+  tab.type("Type", "Terrace")
+  expect tab.count(css(".neighbour")) == 2
+}
