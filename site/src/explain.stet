@@ -62,7 +62,7 @@ fn why_it_suits(profile: Profile, house: House, price: Price) -> Text {
   }
 
   if not excused.is_empty() {
-    sentences.push("Past offers show that they'd accept: {shortfalls(excused, house, price)}.")
+    sentences.push("Forgiven in past offers: {shortfalls(excused, house, price)}.")
   }
 
   sentences.join(" ")

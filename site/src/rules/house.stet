@@ -35,7 +35,7 @@ pub table Feature | label: Str         | lack: Str {
   period          | "Period character" | "no period character"
   step_free       | "Step-free"        | "stairs to climb"
   quiet           | "Quiet street"     | "on a main road"
-  ready           | "Ready to move in" | "needs work"
+  ready           | "Good repair"      | "needs work"
   dry             | "No flood risk"    | "in the flood zone"
 }
 

@@ -24,13 +24,13 @@ test "the first house's call list is in order, with each household's limit and p
 test "every match is explained" {
   tab = open_tab("/")
   expect tab.texts(css(".call .verdict")) == [
-    "Past offers show that they'd accept: no parking.",
-    "Past offers show that they'd accept: in Riverside; no study.",
-    "Past offers show that they'd accept: no study; £30,000 over budget.",
+    "Forgiven in past offers: no parking.",
+    "Forgiven in past offers: in Riverside; no study.",
+    "Forgiven in past offers: no study; £30,000 over budget.",
     "It has everything that they asked for.",
-    "Past offers show that they'd accept: only 3 bedrooms; no parking.",
+    "Forgiven in past offers: only 3 bedrooms; no parking.",
     "It has everything that they asked for.",
-    "Past offers show that they'd accept: a semi; no parking.",
+    "Forgiven in past offers: a semi; no parking.",
     "One compromise: £10,000 over budget.",
     "One compromise: in Riverside.",
   ]

@@ -12,8 +12,6 @@ li { margin: 0 }
 .lessons { display: grid; gap: .4rem }
 
 .lesson {
-  --primary: var(--inferred);
-
   padding: .5rem .7rem;
   border-radius: var(--radius);
   background: color-mix(in srgb, var(--inferred) 7%, transparent);
@@ -21,6 +19,7 @@ li { margin: 0 }
 
 .lesson label { display: flex; align-items: center; gap: .6rem; cursor: pointer }
 .lesson input { flex: none; margin: 0 }
+.lesson input:checked { background-color: var(--inferred) }
 .statement { flex: 1; font-weight: 600 }
 .lesson small { color: var(--inferred); font-size: .72rem; font-weight: 600; letter-spacing: .06em; text-transform: uppercase }
 

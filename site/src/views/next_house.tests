@@ -29,7 +29,7 @@ test "the drawing follows the form" {
   tab = open_tab("/")
   for (box, part) in [
     ("Parking", ".car"), ("Study", ".study"), ("Quiet street", ".bus"),
-    ("Ready to move in", ".scaffold"), ("No flood risk", ".flood"),
+    ("Good repair", ".scaffold"), ("No flood risk", ".flood"),
   ] {
     expect tab.count(css(part)) == 0
     tab.click(box)

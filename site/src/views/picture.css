@@ -12,7 +12,6 @@ svg { display: block; width: 100%; height: auto }
 .paving { fill: light-dark(#d3ccbc, #4e4e4c) }
 .road { fill: light-dark(#7d8285, #2b2e31) }
 
-.neighbour { opacity: .42 }
 .wall { fill: light-dark(#fbf3df, #b9b09a) }
 .period .wall { fill: light-dark(#c06f50, #94553f) }
 .roof { fill: light-dark(#4b5660, #171d24) }
@@ -20,6 +19,10 @@ svg { display: block; width: 100%; height: auto }
 .door { fill: #1f5c4a }
 .window { fill: light-dark(#bcd9e4, #f6d582); stroke: light-dark(#6b7680, #4b4436); stroke-width: 1.2 }
 .period .window { stroke: #fffaf0 }
+
+.neighbour :is(.wall, .door) { fill: light-dark(#dfd8c8, #55595a) }
+.neighbour .roof { fill: light-dark(#a9b3b5, #2e373f) }
+.neighbour :is(.window, .door) { fill: light-dark(#c9d3d2, #414b52); stroke: none }
 
 .scaffold { fill: none; stroke: #d99a1f; stroke-width: 2.2; stroke-linecap: round }
 .trunk { fill: #7a5a3e }

@@ -13,7 +13,7 @@ table storeys(kind: Kind) -> Int {
 }
 
 pub view Picture(house: House, ...svg) {
-  bays = 2 + (house.bedrooms - 1) / 2
+  bays = (house.bedrooms - 1) / 2 + if storeys(house.kind) == 1 { 3 } else { 2 }
   width = bays * bay_width + 8
 
   <svg
