@@ -6,6 +6,7 @@ import ./desk
 import ./views/call_list { CallList }
 import ./views/house_form { HouseForm }
 import ./views/inferences { AllInferences }
+import ./views/pricing { Pricing }
 
 type Section = calls | inferences
 
@@ -17,6 +18,7 @@ view Page() {
   <main class="desk">
     <HouseForm/>
     <div class="results">
+      <Pricing/>
       <Lists/>
     </div>
   </main>

@@ -1,0 +1,104 @@
+.pricing { display: grid; gap: .6rem }
+header { position: relative; display: flex; flex-wrap: wrap; align-items: center; justify-content: space-between; gap: .5rem 1rem }
+
+.asking { display: flex; align-items: center; gap: .6rem; white-space: nowrap }
+.asking input { width: 8.6rem; color: var(--asking); font-size: 1.3rem; font-weight: 700 }
+.problem { order: 1; width: 100%; font-size: .86rem }
+
+ul, ol { margin: 0; padding: 0; list-style: none }
+li { margin: 0 }
+
+.key { display: flex; flex-wrap: wrap; gap: .2rem .7rem; color: var(--muted-foreground); font-size: .78rem }
+.key i { display: inline-block; width: .9rem; height: .6rem; margin-inline-end: .3rem; border-radius: 2px }
+.stated { background: var(--suits) }
+.gained { background: var(--inferred) }
+.lost { border: 1px dashed var(--inferred) }
+
+/* The slider, the bars and the scale all run between the same two columns. */
+.ladder {
+  --names: 7.8rem;
+  --amounts: 4.6rem;
+  --thumb: 22px;
+
+  position: relative;
+  padding-bottom: 1.3rem;
+}
+
+/* A thumb's middle stops half a thumb short of each end, so the slider overhangs by that much. */
+[type=range] {
+  position: relative;
+  z-index: 1;
+  display: block;
+  width: calc(100% - var(--names) - var(--amounts) + var(--thumb));
+  height: 28px;
+  min-height: 0;
+  margin: 0 0 .2rem calc(var(--names) - var(--thumb) / 2);
+  padding: 0;
+  border: 0;
+  background: linear-gradient(var(--rule) 0 0) center / calc(100% - var(--thumb)) 6px no-repeat;
+  cursor: ew-resize;
+  appearance: none;
+}
+
+[type=range]::-webkit-slider-thumb {
+  width: var(--thumb);
+  height: var(--thumb);
+  border: 3px solid var(--panel);
+  border-radius: 50%;
+  background: var(--asking);
+  box-shadow: 0 0 0 1.5px var(--asking);
+  appearance: none;
+}
+
+[type=range]::-moz-range-thumb {
+  box-sizing: border-box;
+  width: var(--thumb);
+  height: var(--thumb);
+  border: 3px solid var(--panel);
+  border-radius: 50%;
+  background: var(--asking);
+  box-shadow: 0 0 0 1.5px var(--asking);
+}
+
+.rung {
+  display: grid;
+  grid-template-columns: var(--names) minmax(0, 1fr) var(--amounts);
+  align-items: center;
+  font-size: .84rem;
+  line-height: 1.2rem;
+}
+
+.rung:hover { background: color-mix(in srgb, var(--foreground) 5%, transparent) }
+.name { overflow: hidden; text-overflow: ellipsis; white-space: nowrap }
+.amount { font-weight: 600; font-variant-numeric: tabular-nums; text-align: end }
+.track { display: flex; height: .62rem; transition: opacity .15s }
+.track i { flex: none; transition: width .25s }
+.track i:last-child { border-radius: 0 3px 3px 0 }
+
+.out { color: var(--muted-foreground) }
+.out .track { opacity: .3 }
+.out .amount { font-weight: 400 }
+
+.scale { position: absolute; inset: 14px var(--amounts) 0 var(--names); pointer-events: none }
+.scale span { position: absolute; bottom: 0; translate: -50%; color: var(--muted-foreground); font-size: .72rem }
+.asking-line { position: absolute; top: 0; bottom: 1.1rem; width: 2px; background: var(--asking); translate: -50% }
+
+.thresholds { display: grid; grid-template-columns: repeat(auto-fit, minmax(9rem, 1fr)); gap: .5rem }
+
+.threshold {
+  display: block;
+  height: auto;
+  padding: .45rem .65rem;
+  border: 1px solid var(--rule);
+  border-radius: var(--radius);
+  font-size: .86rem;
+  font-weight: 400;
+  text-align: start;
+  white-space: normal;
+}
+
+.threshold:hover { border-color: var(--asking) }
+
+@media (width < 520px) {
+  .ladder { --names: 5.2rem; --amounts: 4.4rem }
+}

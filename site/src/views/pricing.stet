@@ -1,0 +1,142 @@
+// The asking price, over a ladder of bars that each end where one household drops away.
+import ../desk
+import ../explain
+import ../rules/house { Price, max_price, parse_price }
+import ../rules/ladder { Axis, Rung, next_to_drop, next_to_join, rungs }
+import ../words { pounds }
+
+live bars = rungs(desk.prospects)
+
+live axis =
+  Axis.around(@bars.flat_map(rung => [rung.limit, rung.prospect.stated_limit else rung.limit]))
+
+pub view Pricing() {
+  <section class="panel pricing" aria-label="Price">
+    <header>
+      <PriceField/>
+      <ul class="key">
+        <li><i class="stated"></i>"On what they said"</li>
+        <li><i class="gained"></i>"Added by offers"</li>
+        <li><i class="lost"></i>"Lost to rejections"</li>
+      </ul>
+    </header>
+    <div class="ladder">
+      <Slider/>
+      <ol class="rungs">
+        for rung in @bars { <Bar rung={rung}/> }
+      </ol>
+      if @bars.is_empty() {
+        <p class="muted">"No price would make this house suit anyone."</p>
+      }
+      <div class="scale" aria-hidden="true">
+        for tick in @axis.ticks() {
+          <span style.left="{@axis.percent(tick)}%">"{tick / 1000}k"</span>
+        }
+        <i class="asking-line" style.left="{@axis.percent(desk.price)}%"></i>
+      </div>
+    </div>
+    <Thresholds/>
+  </section>
+}
+
+view PriceField() {
+  // This is what was typed and couldn't be read, which stays in the field to be corrected.
+  var unread: Text? = none
+
+  task forget_mistake {
+    restart on desk.price
+
+    @unread = none
+  }
+
+  fn enter(typed: Str) {
+    price = parse_price(typed) else {
+      @unread = typed
+      return
+    }
+
+    @unread = none
+    desk.set_price(price)
+  }
+
+  <label class="asking">
+    "Asking price"
+    <input
+      autocomplete="off"
+      aria-invalid={@unread is not none}
+      value={@unread else pounds(desk.price)}
+      on.change={enter(value)}
+    />
+  </label>
+  if @unread is not none {
+    <p class="danger problem" role="alert">
+      "Enter a price from £1,000 to {pounds(max_price)}, such as 450k. It's still {pounds(desk.price)}."
+    </p>
+  }
+}
+
+view Slider() {
+  <input
+    type="range"
+    aria-label="Price slider"
+    aria-valuetext="{pounds(desk.price)}, {desk.calls.size} to call"
+    min={@axis.low}
+    max={@axis.high}
+    step="1000"
+    value={desk.price}
+    on.input={desk.set_price(value)}
+  />
+}
+
+view Bar(rung: Rung) {
+  household = rung.prospect.profile.household
+  end = @axis.percent(rung.limit)
+  stated_end = @axis.percent(rung.prospect.stated_limit else 0)
+
+  <li
+    class="rung"
+    class.out={not rung.prospect.is_in(desk.price)}
+    data-tip={reason_for_dropping(rung)}
+  >
+    <span class="name">{words.surname(household)}</span>
+    <span class="track">
+      <i class="stated" style.width="{min(end, stated_end)}%"></i>
+      if end > stated_end { <i class="gained" style.width="{end - stated_end}%"></i> }
+      if end < stated_end { <i class="lost" style.width="{stated_end - end}%"></i> }
+    </span>
+    <span class="amount">{pounds(rung.limit)}</span>
+  </li>
+}
+
+fn reason_for_dropping(rung: Rung) -> Text {
+  next = Price.of(rung.limit + 1) else return ""
+  "At {pounds(next)}: {explain.verdict(rung.prospect.profile, desk.house, next)}"
+}
+
+view Thresholds() {
+  dropping = next_to_drop(@bars, desk.price)
+  joining = next_to_join(@bars, desk.price)
+
+  <div class="thresholds">
+    if joining.first() is some(rung) {
+      <Threshold price={rung.limit}>
+        "Come down to " <b>{pounds(rung.limit)}</b> " to add {names(joining)}"
+      </Threshold>
+    }
+    if dropping.first() is some(rung) {
+      <Threshold price={rung.limit}>
+        "Go above " <b>{pounds(rung.limit)}</b> " and lose {names(dropping)}"
+      </Threshold>
+    }
+  </div>
+}
+
+view Threshold(price: Price, children: view()) {
+  <button class="plain threshold" data-tip="Ask {pounds(price)}" on.click={desk.set_price(price)}>
+    children()
+  </button>
+}
+
+fn names(group: [Rung]) -> Text {
+  group.map(rung => words.surname(rung.prospect.profile.household)).join(", ")
+}

@@ -1,0 +1,80 @@
+import test_tabs { BrowserTab, css, open_tab }
+
+with test_tabs
+
+const limits = [
+  ("Voss", 600),
+  ("Ellery", 540),
+  ("Solberg", 525),
+  ("Marchetti", 510),
+  ("Nair", 500),
+  ("Brandt & Moreau", 480),
+  ("Reid", 475),
+  ("Whitlock", 460),
+  ("Demir", 450),
+  ("Novak", 440),
+  ("Lindqvist", 435),
+  ("Pickering", 430),
+  ("Rahman", 415),
+  ("Achebe", 382),
+  ("Doyle", 270),
+  ("Tanaka", 250),
+]
+
+fn ask(tab: BrowserTab, typed: Str) {
+  tab.type("Asking price", typed)
+  tab.press_in("Asking price", "enter")
+}
+
+test "each household is in at the price that its bar gives, and out at a pound more" {
+  tab = open_tab("/")
+  expect tab.texts(css(".rung .name")) == limits.map(row => Text(row.0))
+  expect tab.texts(css(".rung .amount")) == limits.map(row => "£{row.1},000")
+  for at, (_, thousands) in limits {
+    ask(tab, "{thousands}000")
+    expect tab.count(css(".call")) == at + 1 and tab.count(css(".rung:not(.out)")) == at + 1
+    ask(tab, "{thousands}001")
+    expect tab.count(css(".call")) == at and tab.count(css(".rung:not(.out)")) == at
+  }
+}
+
+test "the bars and the price line are drawn to the scale" {
+  tab = open_tab("/")
+  expect tab.texts(css(".scale span")) == ["200k", "300k", "400k", "500k", "600k", "700k"]
+  for (part, style) in [
+    (".asking-line", "left: 50%;"),
+    (".rung:nth-child(4) .stated", "width: 44%;"),   // Marchetti would stop at £420,000,
+    (".rung:nth-child(4) .gained", "width: 18%;"),   // but her offer takes her to £510,000.
+    (".rung:nth-child(12) .stated", "width: 46%;"),  // Pickering stops at £430,000,
+    (".rung:nth-child(12) .lost", "width: 12%;"),    // though his ceiling is £490,000.
+  ] {
+    expect tab.attribute(css(part), "style") == style
+  }
+}
+
+test "the slider, the field and the nearest thresholds follow each other" {
+  tab = open_tab("/")
+  tab.type("Price slider", "490000")
+  expect tab.value("Asking price") == "£490,000"
+  expect tab.texts(css(".threshold"))
+    == ["Come down to £480,000 to add Brandt & Moreau", "Go above £500,000 and lose Nair"]
+  tab.click("Come down to £480,000 to add Brandt & Moreau")
+  expect tab.value("Price slider") == "480000" and tab.count(css(".call")) == 6
+}
+
+test "a price that can't be read is pointed out, and changes nothing" {
+  tab = open_tab("/")
+  ask(tab, "half a million")
+  expect tab.has_text(css(".problem"), "It's still £450,000.") and tab.count(css(".call")) == 9
+  expect tab.value("Asking price") == "half a million"
+  tab.type("Price slider", "460000")
+  expect tab.count(css(".problem")) == 0 and tab.value("Asking price") == "£460,000"
+}
+
+test "a price beyond the slider's end is kept" {
+  tab = open_tab("/")
+  ask(tab, "2000k")
+  tab.click("Parking")
+  expect tab.value("Asking price") == "£2,000,000"
+  expect tab.is_visible("Nobody on the register suits this house at this price.")
+}
