@@ -7,6 +7,7 @@ import ./views/call_list { CallList }
 import ./views/house_form { HouseForm }
 import ./views/inferences { AllInferences }
 import ./views/pricing { Pricing }
+import ./views/summary { Summary }
 
 type Section = calls | inferences
 
@@ -18,6 +19,7 @@ view Page() {
   <main class="desk">
     <HouseForm/>
     <div class="results">
+      <Summary/>
       <Pricing/>
       <Lists/>
     </div>

@@ -2,6 +2,7 @@
 import time { Date }
 import ./rules/house { House }
 import ./rules/households { Household, distinct }
+import ./rules/search { Standing }
 
 pub fn pounds(amount: Int) -> Text { "£{amount.with_commas()}" }
 
@@ -20,6 +21,14 @@ pub fn address(house: House) -> Text {
 
 pub fn outline(house: House) -> Text {
   "{house.bedrooms}-bed {house.kind.noun} in {house.area.label}"
+}
+
+pub table standing(place: Standing) -> Str {
+  :to_call       => "To call"
+  :priced_out    => "Priced out"
+  :past_viewings => "Ruled out by viewings"
+  :wishes        => "Too far from wishes"
+  :deal_breaker  => "With a deal breaker"
 }
 
 // A household's short name, such as "Nair" or "Brandt & Moreau".

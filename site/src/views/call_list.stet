@@ -6,8 +6,10 @@ import ../rules/search { Prospect }
 import ../words
 import ./checks { Checks }
 import ./inferences { Inferences }
+import ./summary { Difference }
 
 pub view CallList() {
+  <Difference/>
   if desk.calls.is_empty() {
     <p class="empty">"Nobody on the register suits this house at this price."</p>
   } else {

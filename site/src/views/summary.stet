@@ -1,0 +1,64 @@
+// How the register narrowed to the call list.
+import icons { Icon }
+import ../desk
+import ../explain
+import ../rules/search { Prospect, Standing }
+import ../words
+
+live standings =
+  desk.prospects.map(prospect => (prospect, prospect.standing(desk.house, desk.price)))
+
+pub view Summary() {
+  count = desk.calls.size
+
+  <section class="panel summary" aria-label="Summary">
+    <h2 aria-live="polite">
+      "{words.address(desk.house)} suits " <b>"{count}"</b> " of {desk.prospects.size} households"
+    </h2>
+    <div class="street" aria-hidden="true">
+      for (prospect, standing) in @standings.sorted_by(pair => Int(pair.1)) key prospect.id {
+        <i
+          data-standing={standing.name}
+          data-tip="{words.full_name(prospect.profile.household)}. {explain.verdict(prospect.profile, desk.house, desk.price)}"
+        ></i>
+      }
+    </div>
+    <ul class="tally">
+      for standing in Standing.all {
+        <li>
+          <i data-standing={standing.name}></i>
+          "{@standings.count(pair => pair.1 == standing)} {words.standing(standing).lower_ascii()}"
+        </li>
+      }
+    </ul>
+  </section>
+}
+
+// Who is on or off the call list only because of what was inferred.
+pub view Difference() {
+  found = desk.calls.filter(call => not call.is_in_as_stated(desk.price))
+  spared =
+    desk.prospects.filter(each => each.is_in_as_stated(desk.price) and not each.is_in(desk.price))
+
+  if not found.is_empty() or not spared.is_empty() {
+    <div class="difference">
+      if not found.is_empty() {
+        <p class="found">
+          <Icon name={icons.user_plus}/><b>"Past viewings add "</b><Names group={found}/>
+        </p>
+      }
+      if not spared.is_empty() {
+        <p class="spared">
+          <Icon name={icons.user_minus}/><b>"Past viewings rule out "</b><Names group={spared}/>
+        </p>
+      }
+    </div>
+  }
+}
+
+view Names(group: List<Prospect>) {
+  for at, prospect in group {
+    if at > 0 { ", " }
+    {words.surname(prospect.profile.household)}
+  }
+}

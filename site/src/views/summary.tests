@@ -1,0 +1,35 @@
+import test_tabs { css, open_tab }
+
+with test_tabs
+
+test "the summary accounts for every household" {
+  tab = open_tab("/")
+  expect tab.texts(css(".summary h2")) == ["14 Orchard Lane suits 9 of 30 households"]
+  expect tab.texts(css(".tally li")) == [
+    "9 to call",
+    "7 priced out",
+    "4 ruled out by viewings",
+    "5 too far from wishes",
+    "5 with a deal breaker",
+  ]
+  expect tab.count(css(".street i")) == 30
+  expect tab.count(css(".street [data-standing=priced_out]")) == 7
+
+  tab.type("Price slider", "501000")
+  tab.type("Address", " ")
+  expect tab.texts(css(".summary h2")) == ["This house suits 4 of 30 households"]
+  expect tab.texts(css(".tally li"))[..2] == ["4 to call", "12 priced out"]
+}
+
+test "it names who was added and ruled out by their viewings, at this price" {
+  tab = open_tab("/")
+  expect tab.texts(css(".difference p")) == [
+    "Past viewings add Ellery, Marchetti, Nair, Reid",
+    "Past viewings rule out Adeyemi, Pickering, Okafor, Calloway",
+  ]
+  tab.type("Price slider", "555000")
+  expect tab.texts(css(".difference p"))
+    == ["Past viewings add Voss", "Past viewings rule out Okafor"]
+  tab.type("Price slider", "601000")
+  expect tab.count(css(".difference")) == 0
+}
