@@ -39,7 +39,7 @@ h1, h2, h3 { font-family: var(--font-heading); letter-spacing: 0 }
 
 .desk {
   display: grid;
-  grid-template-columns: 290px minmax(0, 1fr);
+  grid-template-columns: 280px minmax(0, 1fr) 270px;
   align-items: start;
   gap: 1.25rem;
   max-width: 1400px;
@@ -54,6 +54,17 @@ h1, h2, h3 { font-family: var(--font-heading); letter-spacing: 0 }
   border: 1px solid var(--rule);
   border-radius: 12px;
   background: var(--panel);
+}
+
+/* The house and the diary stay in sight while the lists scroll, where there's room for them. */
+@media (width >= 1140px) {
+  .house, .diary { position: sticky; top: 1.25rem; max-height: calc(100dvh - 2.5rem); overflow-y: auto }
+}
+
+@media (800px <= width < 1140px) {
+  .desk { grid-template: auto 1fr / 280px minmax(0, 1fr) }
+  .results { grid-area: 1 / 2 / 3 }
+  .diary { position: sticky; top: 1.25rem }
 }
 
 @media (width < 800px) {

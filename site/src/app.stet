@@ -4,6 +4,7 @@ import widgets/toasts
 import widgets/tooltips
 import ./desk
 import ./views/call_list { CallList }
+import ./views/diary { Diary }
 import ./views/house_form { HouseForm }
 import ./views/inferences { AllInferences }
 import ./views/pricing { Pricing }
@@ -23,6 +24,7 @@ view Page() {
       <Pricing/>
       <Lists/>
     </div>
+    <Diary/>
   </main>
   <toasts.ToastList/>
   <tooltips.Tooltips/>

@@ -2,6 +2,7 @@
 import time { Date }
 import ./rules/house { House }
 import ./rules/households { Household, distinct }
+import ./rules/saturday { Slot }
 import ./rules/search { Standing }
 
 pub fn pounds(amount: Int) -> Text { "£{amount.with_commas()}" }
@@ -9,6 +10,10 @@ pub fn pounds(amount: Int) -> Text { "£{amount.with_commas()}" }
 const months = ["Jan", "Feb", "Mar", "Apr", "May", "Jun", "Jul", "Aug", "Sep", "Oct", "Nov", "Dec"]
 
 pub fn date(day: Date) -> Text { "{day.day} {months[day.month - 1]} {day.year}" }
+
+const slot_times = ["10:00", "10:45", "11:30", "12:15", "14:00", "14:45"]
+
+pub fn slot_time(slot: Slot) -> Text { slot_times[slot] }
 
 pub fn capitalized(text: Str) -> Text {
   first = text.first_bytes(1)

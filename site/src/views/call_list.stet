@@ -5,6 +5,7 @@ import ../rules/households { Household }
 import ../rules/search { Prospect }
 import ../words
 import ./checks { Checks }
+import ./diary { CallOutcome }
 import ./inferences { Inferences }
 import ./summary { Difference }
 
@@ -36,6 +37,7 @@ view Call(call: Prospect, rank: Int) {
     </header>
     <Checks profile={call.profile}/>
     <Inferences prospect={call} on.switch_off={inferences.offer_undo(value)}/>
+    <CallOutcome prospect={call}/>
   </li>
 }
 

@@ -1,4 +1,4 @@
-.house { padding: 0; overflow: hidden }
+.house { padding: 0; overflow-x: hidden }
 .fields { display: grid; gap: 1rem; padding: 1rem }
 .pair { display: grid; grid-template-columns: 6fr 5fr; gap: .5rem }
 .pair select { width: 100%; min-width: 0 }

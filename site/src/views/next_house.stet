@@ -24,6 +24,12 @@ pub view NextHouse() {
       on.close={@is_choosing = false}
     >
       <h2>"Just in this week"</h2>
+      booked = desk.saturday.booked_count()
+      if booked > 0 {
+        <p class="alert warning">
+          "Choosing one clears the {booked.with_noun("booking", "bookings")} for {words.address(desk.house)}."
+        </p>
+      }
       <div class="listings">
         for listing in homes.new_listings key listing.house.address {
           <button

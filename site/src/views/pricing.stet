@@ -3,6 +3,8 @@ import ../desk
 import ../explain
 import ../rules/house { Price, max_price, parse_price }
 import ../rules/ladder { Axis, Rung, next_to_drop, next_to_join, rungs }
+import ../rules/saturday { slot_count }
+import ../rules/search { highest_price_for }
 import ../words { pounds }
 
 live bars = rungs(desk.prospects)
@@ -116,6 +118,7 @@ fn reason_for_dropping(rung: Rung) -> Text {
 view Thresholds() {
   dropping = next_to_drop(@bars, desk.price)
   joining = next_to_join(@bars, desk.price)
+  willing = desk.prospects.filter(prospect => not desk.saturday.declined.has(prospect.id))
 
   <div class="thresholds">
     if joining.first() is some(rung) {
@@ -126,6 +129,11 @@ view Thresholds() {
     if dropping.first() is some(rung) {
       <Threshold price={rung.limit}>
         "Go above " <b>{pounds(rung.limit)}</b> " and lose {names(dropping)}"
+      </Threshold>
+    }
+    if highest_price_for(slot_count, willing) is some(price) {
+      <Threshold price={price}>
+        "The most that can fill Saturday is " <b>{pounds(price)}</b>
       </Threshold>
     }
   </div>

@@ -56,8 +56,11 @@ test "the slider, the field and the nearest thresholds follow each other" {
   tab = open_tab("/")
   tab.type("Price slider", "490000")
   expect tab.value("Asking price") == "£490,000"
-  expect tab.texts(css(".threshold"))
-    == ["Come down to £480,000 to add Brandt & Moreau", "Go above £500,000 and lose Nair"]
+  expect tab.texts(css(".threshold")) == [
+    "Come down to £480,000 to add Brandt & Moreau",
+    "Go above £500,000 and lose Nair",
+    "The most that can fill Saturday is £480,000",
+  ]
   tab.click("Come down to £480,000 to add Brandt & Moreau")
   expect tab.value("Price slider") == "480000" and tab.count(css(".call")) == 6
 }

@@ -1,0 +1,144 @@
+// Saturday's viewings.
+import browser
+import icons { Icon }
+import widgets/toasts
+import ../desk
+import ../explain
+import ../rules/saturday { Slot, slot_count }
+import ../rules/search { Prospect }
+import ../words
+
+pub view Diary() {
+  booked = desk.saturday.booked_count()
+
+  <section class="panel diary" aria-label="Saturday">
+    <header>
+      <h2>"Saturday"</h2>
+      <p class="muted booked">"{booked} of {slot_count} booked"</p>
+    </header>
+    <ol class="slots" tabindex="-1">
+      for slot in 0..slot_count {
+        <li class="slot">
+          if desk.saturday.slots[slot] is some(household) {
+            <Booking key={household} slot={slot} prospect={desk.prospect(household)}/>
+          } else {
+            <p class="free"><b>{words.slot_time(slot)}</b>" Free"</p>
+          }
+        </li>
+      }
+    </ol>
+    <footer>
+      <button class="primary" disabled={not desk.can_fill} on.click={desk.fill_saturday()}>
+        "Fill from the call list"
+      </button>
+      <button
+        class="icon"
+        aria-label="Copy the diary"
+        data-tip="Copy the diary"
+        disabled={booked == 0}
+        on.click={copy_diary()}
+      >
+        <Icon name={icons.clipboard_copy}/>
+      </button>
+    </footer>
+  </section>
+}
+
+// A booking outlives a change to the house or its price, since the buyers have been told to come.
+view Booking(slot: Slot, prospect: Prospect) {
+  household = prospect.profile.household
+  name = words.surname(household)
+  is_suited = prospect.is_in(desk.price)
+
+  <div class="booking" class.lapsed={not is_suited}>
+    <select
+      aria-label="Time for {name}"
+      value={slot}
+      on.change={desk.move_booking(prospect.id, value)}
+    >
+      for other in 0..slot_count { <option value="{other}">{words.slot_time(other)}</option> }
+    </select>
+    <div class="visitor">
+      <b>{name}</b>
+      if household.position().must_sell { <small class="chain">"Must sell first"</small> }
+    </div>
+    <button
+      class="ghost icon small"
+      aria-label="Cancel {name}"
+      on.click={desk.cancel_booking(prospect.id)}
+    >
+      <Icon name={icons.x}/>
+    </button>
+    if not is_suited {
+      <p class="lapse">
+        "No longer suits. {explain.verdict(prospect.profile, desk.house, desk.price)}"
+      </p>
+    }
+  </div>
+}
+
+action copy_diary() {
+  skip if running
+
+  if await Clipboard.write(diary_text()) {
+    toasts.show("The diary is copied.", kind: :success)
+  } else {
+    toasts.show("This browser wouldn't copy it.", kind: :error)
+  }
+}
+
+fn diary_text() -> Text {
+  var lines = List<Text>()
+  lines.push("Saturday: {words.address(desk.house)}, {words.pounds(desk.price)}")
+  for slot in 0..slot_count {
+    household = desk.prospect(desk.saturday.slots[slot] else continue).profile.household
+    contact = "{words.full_name(household)}, {household.members[0].phone}"
+    lines.push("{words.slot_time(slot)} {contact} ({household.position().label})")
+  }
+
+  lines.join("\n")
+}
+
+// What came of ringing a household on the call list.
+pub view CallOutcome(prospect: Prospect) {
+  name = words.surname(prospect.profile.household)
+
+  <div class="outcome" tabindex="-1">
+    if desk.saturday.slot_of(prospect.id) is some(slot) {
+      <span class="state confirmed">
+        <Icon name={icons.calendar_check}/>"Booked for {words.slot_time(slot)}"
+      </span>
+      <button
+        class="ghost small"
+        aria-label="Cancel the booking for {name}"
+        on.click={desk.cancel_booking(prospect.id)}
+      >
+        "Cancel"
+      </button>
+    } else if desk.saturday.declined.has(prospect.id) {
+      <span class="state muted"><Icon name={icons.phone_off}/>"Not interested"</span>
+      <button
+        class="ghost small"
+        aria-label="Ask {name} again"
+        on.click={desk.reconsider(prospect.id)}
+      >
+        "Ask again"
+      </button>
+    } else {
+      if desk.saturday.first_free() is some(slot) {
+        <button class="small" aria-label="Book {name}" on.click={desk.book(prospect.id)}>
+          <Icon name={icons.calendar_plus}/>"Book {words.slot_time(slot)}"
+        </button>
+      } else {
+        <span class="state muted">"Saturday is full"</span>
+      }
+      <button
+        class="ghost small"
+        aria-label="Not interested: {name}"
+        on.click={desk.decline(prospect.id)}
+      >
+        "Not interested"
+      </button>
+    }
+  </div>
+}

@@ -1,0 +1,77 @@
+import test_tabs { css, open_tab }
+
+with test_tabs
+
+test "ringing down the list fills Saturday, passing over whoever said no" {
+  tab = open_tab("/")
+  tab.click("Book Reid")
+  tab.click("Not interested: Ellery")
+  expect tab.is_visible("The most that can fill Saturday is £475,000")
+  tab.click("Fill from the call list")
+  expect tab.texts(css(".visitor b"))
+    == ["Reid", "Voss", "Marchetti", "Solberg", "Nair", "Brandt & Moreau"]
+  expect tab.texts(css(".visitor:has(.chain) b")) == ["Reid", "Nair", "Brandt & Moreau"]
+  expect tab.is_visible("6 of 6 booked") and tab.is_disabled("Fill from the call list")
+  expect tab.texts(css(".call .state")) == [
+    "Booked for 10:45",
+    "Not interested",
+    "Booked for 11:30",
+    "Booked for 12:15",
+    "Booked for 14:00",
+    "Booked for 14:45",
+    "Booked for 10:00",
+    "Saturday is full",
+    "Saturday is full",
+  ]
+
+  tab.click("Cancel Solberg")
+  tab.click("Ask Ellery again")
+  tab.click("Book Ellery")
+  tab.reload()
+  expect tab.texts(css(".slot:nth-child(4) .visitor b")) == ["Ellery"]
+}
+
+test "changing a time swaps with whoever has it, and the copy has the new times" {
+  tab = open_tab("/")
+  for name in ["Voss", "Nair"] { tab.click("Book {name}") }
+  tab.type("Time for Voss", "10:45")
+  tab.type("Time for Voss", "14:45")
+  tab.click("Copy the diary")
+  expect tab.copied() == """
+    Saturday: 14 Orchard Lane, £450,000
+    10:00 Priya & Dev Nair, 07700 900148 (Must sell first: sale agreed)
+    14:45 Eleanor Voss, 07700 900436 (Cash buyer)
+    """
+}
+
+test "a booking that the price has overtaken is kept, and flagged" {
+  tab = open_tab("/")
+  tab.click("Book Reid")
+  tab.type("Price slider", "476000")
+  expect tab.texts(css(".lapse")) == ["No longer suits. Above their ceiling of £475,000."]
+  tab.type("Price slider", "475000")
+  expect tab.count(css(".lapse")) == 0 and tab.is_visible("1 of 6 booked")
+}
+
+test "a short call list leaves slots free, and there's then nobody to fill them with" {
+  tab = open_tab("/")
+  tab.type("Price slider", "530000")
+  tab.click("Fill from the call list")
+  expect tab.count(css(".free")) == 4 and tab.is_disabled("Fill from the call list")
+}
+
+test "taking on another house clears Saturday, after a warning" {
+  tab = open_tab("/")
+  tab.click("Book Voss")
+  tab.click("Take on another house")
+  expect tab.is_visible("Choosing one clears the 1 booking for 14 Orchard Lane.")
+  tab.click("The Old Forge")
+  expect tab.is_visible("0 of 6 booked")
+}
+
+test "two tabs share one Saturday" {
+  (first, second) = (open_tab("/"), open_tab("/"))
+  first.click("Book Voss")
+  second.click("Book Nair")
+  expect first.texts(css(".visitor b")) == ["Voss", "Nair"]
+}
