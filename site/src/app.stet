@@ -5,6 +5,7 @@ import widgets/tooltips
 import ./desk
 import ./views/call_list { CallList }
 import ./views/diary { Diary }
+import ./views/file { OpenFile }
 import ./views/house_form { HouseForm }
 import ./views/inferences { AllInferences }
 import ./views/pricing { Pricing }
@@ -26,6 +27,7 @@ view Page() {
     </div>
     <Diary/>
   </main>
+  <OpenFile/>
   <toasts.ToastList/>
   <tooltips.Tooltips/>
 }

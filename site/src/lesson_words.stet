@@ -1,8 +1,8 @@
 // The sentences that state a lesson, and cite a viewing.
-import ./explain { sole_exception }
-import ./rules/buyers { Reaction }
+import ./explain { shortfall, sole_exception }
+import ./rules/buyers { Reaction, Viewing }
 import ./rules/house { Area, Feature, Kind, Price }
-import ./rules/households { distinct }
+import ./rules/households { Household, distinct }
 import ./rules/lessons { Lesson, Shift }
 import ./rules/needs { Need, Topic }
 import ./words { pounds }
@@ -95,4 +95,19 @@ pub fn reason(topic: Topic) -> Str {
     :feature(feature) => feature.lack
     :price => "too expensive"
   }
+}
+
+// Buyers do make offers that break their own limits. The file says so, and the limits stay put.
+pub fn limits_overstepped(viewing: Viewing, household: Household) -> List<Text> {
+  if not viewing.is_offer() { return [] }
+
+  var notes = household.deal_breakers().filter(need => viewing.missed(need)).map(need => {
+    "This broke a deal breaker ({shortfall(need, viewing.house, viewing.price())}), which still stands."
+  })
+
+  if viewing.price() > household.ceiling() {
+    notes.push("This was above their ceiling, which still stands.")
+  }
+
+  notes
 }

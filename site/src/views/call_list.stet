@@ -6,6 +6,7 @@ import ../rules/search { Prospect }
 import ../words
 import ./checks { Checks }
 import ./diary { CallOutcome }
+import ./file { FileLink }
 import ./inferences { Inferences }
 import ./summary { Difference }
 
@@ -28,7 +29,7 @@ view Call(call: Prospect, rank: Int) {
     <header>
       <span class="rank" aria-hidden="true">"{rank}"</span>
       <div class="who">
-        <h3>{words.full_name(household)}</h3>
+        <h3><FileLink household={household}/></h3>
         <Contact household={household}/>
       </div>
       if call.limit is some(limit) {

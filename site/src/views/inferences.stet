@@ -8,6 +8,7 @@ import ../rules/lessons { Lesson }
 import ../rules/matching { Switch, switch_for }
 import ../rules/search { Prospect }
 import ../words
+import ./file { FileLink }
 
 pub view AllInferences() {
   <div class="summary">
@@ -22,7 +23,7 @@ pub view AllInferences() {
     for prospect in desk.prospects if not prospect.learned.is_empty() {
       <li class="panel household">
         <header>
-          <h3>{words.full_name(prospect.profile.household)}</h3>
+          <h3><FileLink household={prospect.profile.household}/></h3>
           if prospect.is_in(desk.price) { <span class="badge success">"On the call list"</span> }
         </header>
         <Inferences prospect={prospect}/>

@@ -69,7 +69,8 @@ li { margin: 0 }
 }
 
 .rung:hover { background: color-mix(in srgb, var(--foreground) 5%, transparent) }
-.name { overflow: hidden; text-overflow: ellipsis; white-space: nowrap }
+.name { display: flex; white-space: nowrap }
+.name :global(button) { overflow: hidden; text-overflow: ellipsis }
 .amount { font-weight: 600; font-variant-numeric: tabular-nums; text-align: end }
 .track { display: flex; height: .62rem; transition: opacity .15s }
 .track i { flex: none; transition: width .25s }

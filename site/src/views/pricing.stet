@@ -6,6 +6,7 @@ import ../rules/ladder { Axis, Rung, next_to_drop, next_to_join, rungs }
 import ../rules/saturday { slot_count }
 import ../rules/search { highest_price_for }
 import ../words { pounds }
+import ./file { FileLink }
 
 live bars = rungs(desk.prospects)
 
@@ -100,7 +101,7 @@ view Bar(rung: Rung) {
     class.out={not rung.prospect.is_in(desk.price)}
     data-tip={reason_for_dropping(rung)}
   >
-    <span class="name">{words.surname(household)}</span>
+    <span class="name"><FileLink household={household} is_short={true}/></span>
     <span class="track">
       <i class="stated" style.width="{min(end, stated_end)}%"></i>
       if end > stated_end { <i class="gained" style.width="{end - stated_end}%"></i> }

@@ -26,4 +26,5 @@ h2 b { color: var(--suits); font-weight: 700 }
 }
 
 .difference p > :global(svg) { margin-inline-end: .5rem; color: var(--inferred) }
+.difference :global(button) { text-decoration: underline dotted; text-underline-offset: .2em }
 .difference b { color: var(--inferred); font-weight: 600 }

@@ -4,6 +4,7 @@ import ../desk
 import ../explain
 import ../rules/search { Prospect, Standing }
 import ../words
+import ./file { FileLink }
 
 live standings =
   desk.prospects.map(prospect => (prospect, prospect.standing(desk.house, desk.price)))
@@ -59,6 +60,6 @@ pub view Difference() {
 view Names(group: List<Prospect>) {
   for at, prospect in group {
     if at > 0 { ", " }
-    {words.surname(prospect.profile.household)}
+    <FileLink household={prospect.profile.household} is_short={true}/>
   }
 }

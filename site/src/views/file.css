@@ -1,0 +1,28 @@
+.file { width: min(36rem, 100vw); max-width: 100vw }
+
+.file-link {
+  display: inline;
+  width: auto;
+  height: auto;
+  min-height: 0;
+  padding: 0;
+  border-radius: 2px;
+  color: inherit;
+  font: inherit;
+  text-align: start;
+  white-space: inherit;
+}
+
+.file-link:hover { background: none; text-decoration: underline; text-underline-offset: .2em }
+
+.contents { display: grid; grid-template-columns: minmax(0, 1fr); gap: 1.1rem; overflow-wrap: anywhere }
+header { display: flex; align-items: start; justify-content: space-between }
+h2 { font-size: 1.6rem }
+h3 { font-size: 1.1rem }
+section { display: grid; gap: .55rem; padding-top: 1rem; border-top: 1px solid var(--rule) }
+
+.viewing { display: grid; grid-template-columns: min(8.5rem, 28%) 1fr; align-items: start; gap: .9rem; font-size: .92rem }
+.thumbnail { overflow: hidden; border-radius: var(--radius) }
+.reaction q { font-style: italic }
+.held { margin-top: .2rem; color: var(--compromise) }
+.held :global(svg) { margin-inline-end: .3rem }

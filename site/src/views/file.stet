@@ -1,0 +1,102 @@
+// One household's file: what they declared, what was inferred, and every viewing.
+import icons { Icon }
+import widgets/dialog
+import ../desk
+import ../explain
+import ../lesson_words
+import ../rules/buyers { Viewing }
+import ../rules/households { Household }
+import ../rules/search { Prospect }
+import ../words { pounds }
+import ./call_list { Contact }
+import ./checks { Checks }
+import ./inferences { Inferences }
+import ./picture { Picture }
+
+var opened: Int? = none
+
+// A household's name, which opens its file.
+pub view FileLink(household: Household, is_short: Bool = false) {
+  <button class="plain file-link" aria-haspopup="dialog" on.click={@opened = household.id}>
+    if is_short { {words.surname(household)} } else { {words.full_name(household)} }
+  </button>
+}
+
+pub view OpenFile() {
+  if @opened is some(id) {
+    <dialog.Sheet
+      side={:right}
+      class="file"
+      aria-label="Household's file"
+      on.close={@opened = none}
+    >
+      <Contents prospect={desk.prospect(id)}/>
+    </dialog.Sheet>
+  }
+}
+
+view Contents(prospect: Prospect) {
+  household = prospect.profile.household
+  viewings = household.viewings().reversed()
+
+  <div class="contents">
+    <header>
+      <div>
+        <h2>{words.full_name(household)}</h2>
+        <Contact household={household}/>
+      </div>
+      <button class="ghost icon" aria-label="Close" on.click={@opened = none}>
+        <Icon name={icons.x}/>
+      </button>
+    </header>
+    <section>
+      <h3>
+        "{words.address(desk.house)} at {pounds(desk.price)} "
+        if prospect.is_in(desk.price) { "suits them" } else { "doesn't suit them" }
+      </h3>
+      <Checks profile={prospect.profile}/>
+    </section>
+    if household.members.size > 1 { <Entries household={household}/> }
+    <section>
+      <h3>"What their viewings suggest"</h3>
+      if prospect.learned.is_empty() {
+        <p class="muted">"Nothing yet, so they're taken at their word."</p>
+      }
+      <Inferences prospect={prospect}/>
+    </section>
+    <section>
+      <h3>{viewings.size.with_noun("viewing", "viewings")}</h3>
+      for at, viewing in viewings key at { <PastViewing viewing={viewing} household={household}/> }
+    </section>
+  </div>
+}
+
+view Entries(household: Household) {
+  <section>
+    <h3>"Registered separately"</h3>
+    <p class="muted">"A house has to pass both sets of deal breakers, and the lower ceiling."</p>
+    for at, buyer in household.members key at {
+      limits =
+        buyer.deal_breakers.map(need => explain.label(need)) + ["Ceiling {pounds(buyer.ceiling)}"]
+
+      <p class="entry"><b>{buyer.name}</b>", {buyer.phone}. {limits.join(". ")}."</p>
+    }
+  </section>
+}
+
+view PastViewing(viewing: Viewing, household: Household) {
+  <article class="viewing">
+    <div class="thumbnail"><Picture house={viewing.house}/></div>
+    <div>
+      <p><b>{words.address(viewing.house)}</b>", {words.date(viewing.date)}"</p>
+      <p class="muted">"{words.outline(viewing.house)}, asking {pounds(viewing.asking)}"</p>
+      <p class="reaction">
+        "{lesson_words.reaction(viewing.reaction)}. "
+        if not viewing.remark.is_blank() { <q>{viewing.remark}</q> }
+      </p>
+      for note in lesson_words.limits_overstepped(viewing, household) {
+        <p class="held"><Icon name={icons.lock}/>{note}</p>
+      }
+    </div>
+  </article>
+}

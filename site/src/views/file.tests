@@ -1,0 +1,34 @@
+import test_tabs { css, open_tab }
+
+with test_tabs
+
+test "a file says why a household is out, and its switch brings them back" {
+  tab = open_tab("/")
+  tab.click("Adeyemi")
+  expect tab.is_visible("14 Orchard Lane at £450,000 doesn't suit them")
+  expect tab.texts(css("dialog .verdict")) == ["They've turned others down for this: no parking."]
+  expect tab.texts(css("dialog .viewing b")) == ["17 Abbey Street", "4 Mill Lane"]
+  tab.click("Adeyemi: Needs parking")
+  expect tab.is_visible("14 Orchard Lane at £450,000 suits them")
+  tab.click("Close")
+  expect tab.texts(css(".call h3")).has("Femi Adeyemi")
+}
+
+test "an offer above the ceiling is shown, and the ceiling stands" {
+  tab = open_tab("/")
+  tab.click("Novak")
+  expect tab.texts(css("dialog .verdict")) == ["Above their ceiling of £440,000."]
+  expect tab.texts(css(".held")) == ["This was above their ceiling, which still stands."]
+}
+
+test "a couple's file has both entries" {
+  tab = open_tab("/")
+  tab.click("Tom & Jess Whitlock")
+  expect tab.texts(css(".entry")) == [
+    "Tom Whitlock, 07700 900285. Ceiling £460,000.",
+    "Jess Whitlock, 07700 900258. Quiet street. Ceiling £470,000.",
+  ]
+  expect tab.is_visible("Nothing yet, so they're taken at their word.")
+  tab.press("escape")
+  expect tab.count(css("dialog")) == 0
+}
