@@ -9,9 +9,10 @@ import ./views/file { OpenFile }
 import ./views/house_form { HouseForm }
 import ./views/inferences { AllInferences }
 import ./views/pricing { Pricing }
+import ./views/register_table { RegisterTable }
 import ./views/summary { Summary }
 
-type Section = calls | inferences
+type Section = calls | inferences | register
 
 view Page() {
   <header class="masthead">
@@ -46,6 +47,7 @@ view Lists() {
       match tab {
         :calls => "Call list ({desk.calls.size})"
         :inferences => "Inferences ({desk.prospects.sum(prospect => prospect.learned.size)})"
+        :register => "Register ({desk.prospects.size})"
       }
     }
   </tabs.Tabs>
@@ -53,6 +55,7 @@ view Lists() {
     match @section {
       :calls => <CallList/>
       :inferences => <AllInferences/>
+      :register => <RegisterTable/>
     }
   </tabs.Panel>
 }

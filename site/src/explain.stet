@@ -3,6 +3,7 @@ import ./rules/checklist { Mark, checklist }
 import ./rules/house { Area, House, Kind, Price }
 import ./rules/matching { Profile }
 import ./rules/needs { Need }
+import ./rules/search { Prospect }
 import ./words { capitalized, pounds }
 
 // A need in a few words, as a buyer would put it on a form.
@@ -49,6 +50,11 @@ pub fn verdict(profile: Profile, house: House, price: Price) -> Text {
     :lesson(lesson) =>
       "They've turned others down for this: {shortfall(lesson.need, house, price)}."
   }
+}
+
+// If no price would help, this names what would still be in the way, as the standing does.
+pub fn why_standing(prospect: Prospect, house: House, price: Price) -> Text {
+  verdict(prospect.profile, house, if prospect.limit is none { 0 } else { price })
 }
 
 fn why_it_suits(profile: Profile, house: House, price: Price) -> Text {

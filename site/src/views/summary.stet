@@ -20,7 +20,7 @@ pub view Summary() {
       for (prospect, standing) in @standings.sorted_by(pair => Int(pair.1)) key prospect.id {
         <i
           data-standing={standing.name}
-          data-tip="{words.full_name(prospect.profile.household)}. {explain.verdict(prospect.profile, desk.house, desk.price)}"
+          data-tip="{words.full_name(prospect.profile.household)}. {explain.why_standing(prospect, desk.house, desk.price)}"
         ></i>
       }
     </div>
