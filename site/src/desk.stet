@@ -1,6 +1,8 @@
 // The agent's work in progress, which is saved in the browser, and all that follows from it.
 import json { Json }
 import storage
+import ./rules/buyers { Viewing }
+import ./rules/feedback { Feedback, with_feedback }
 import ./rules/house { House, Price }
 import ./rules/matching { Switch }
 import ./rules/saturday { Saturday, Slot }
@@ -13,6 +15,8 @@ data Desk {
   price: Price,
   switched_off: List<Switch> = [],
   saturday: Saturday = Saturday(),
+  listing: Int = 0,  // This goes up with each house that she takes on.
+  logged: List<Feedback> = [],
 }
 
 Desk is Json
@@ -25,10 +29,15 @@ pub live house = @saved.value.house
 pub live price = @saved.value.price
 pub live switched_off = @saved.value.switched_off
 pub live saturday = @saved.value.saturday
-pub live prospects = search(register.entries, @switched_off, @house)
+live logged = @saved.value.logged
+
+pub live prospects = search(with_feedback(register.entries, @logged), @switched_off, @house)
 pub live calls = call_list(@prospects, @house, @price)
 
-live invitable = @calls.map(call => call.id).filter(id => not @saturday.declined.has(id))
+// Those on the call list who haven't said no, and haven't seen the house yet.
+live invitable = @calls
+  .map(call => call.id)
+  .filter(id => not @saturday.declined.has(id) and feedback_from(id) is none)
 
 pub live can_fill =
   @saturday.first_free() is not none and @invitable.any(id => @saturday.slot_of(id) is none)
@@ -41,6 +50,7 @@ pub fn start_on(listing: Listing) {
   @saved.change(desk => {
     (desk.house, desk.price) = (listing.house, listing.price)
     desk.saturday = Saturday()
+    desk.listing += 1
   })
 }
 
@@ -70,6 +80,30 @@ pub fn decline(household: Int) { @saved.change(desk => desk.saturday.decline(hou
 pub fn reconsider(household: Int) { @saved.change(desk => desk.saturday.reconsider(household)) }
 
 pub fn fill_saturday() {
-  in_order = @calls.map(call => call.id)
+  in_order = @invitable
   @saved.change(desk => desk.saturday.fill(in_order))
+}
+
+// What a household made of the house that's on the desk, if that has been logged.
+pub fn feedback_from(household: Int) -> Viewing? {
+  listing = @saved.value.listing
+  @logged.first_where(entry => entry.listing == listing and entry.household == household)?.viewing
+}
+
+pub fn log_feedback(household: Int, viewing: Viewing) {
+  @saved.change(desk => {
+    listing = desk.listing
+    desk.logged.retain(entry => entry.listing != listing or entry.household != household)
+    desk.logged.push(Feedback { listing, household, viewing })
+  })
+}
+
+pub fn is_logged(household: Int, viewing: Viewing) -> Bool {
+  @logged.any(entry => entry.household == household and entry.viewing == viewing)
+}
+
+pub fn remove_feedback(household: Int, viewing: Viewing) {
+  @saved.change(
+    desk => desk.logged.retain(entry => entry.household != household or entry.viewing != viewing)
+  )
 }

@@ -4,9 +4,12 @@ import icons { Icon }
 import widgets/toasts
 import ../desk
 import ../explain
+import ../lesson_words
 import ../rules/saturday { Slot, slot_count }
 import ../rules/search { Prospect }
 import ../words
+import ./feedback_form { FeedbackButton }
+import ./file { FileLink }
 
 pub view Diary() {
   booked = desk.saturday.booked_count()
@@ -48,9 +51,9 @@ pub view Diary() {
 view Booking(slot: Slot, prospect: Prospect) {
   household = prospect.profile.household
   name = words.surname(household)
-  is_suited = prospect.is_in(desk.price)
+  has_lapsed = not prospect.is_in(desk.price) and desk.feedback_from(prospect.id) is none
 
-  <div class="booking" class.lapsed={not is_suited}>
+  <div class="booking" class.lapsed={has_lapsed}>
     <select
       aria-label="Time for {name}"
       value={slot}
@@ -59,8 +62,9 @@ view Booking(slot: Slot, prospect: Prospect) {
       for other in 0..slot_count { <option value="{other}">{words.slot_time(other)}</option> }
     </select>
     <div class="visitor">
-      <b>{name}</b>
+      <b><FileLink household={household} is_short={true}/></b>
       if household.position().must_sell { <small class="chain">"Must sell first"</small> }
+      <FeedbackButton key={household.id} household={household}/>
     </div>
     <button
       class="ghost icon small"
@@ -69,7 +73,7 @@ view Booking(slot: Slot, prospect: Prospect) {
     >
       <Icon name={icons.x}/>
     </button>
-    if not is_suited {
+    if has_lapsed {
       <p class="lapse">
         "No longer suits. {explain.verdict(prospect.profile, desk.house, desk.price)}"
       </p>
@@ -104,7 +108,11 @@ pub view CallOutcome(prospect: Prospect) {
   name = words.surname(prospect.profile.household)
 
   <div class="outcome" tabindex="-1">
-    if desk.saturday.slot_of(prospect.id) is some(slot) {
+    if desk.feedback_from(prospect.id) is some(viewing) {
+      <span class="state">
+        <Icon name={icons.door_open}/>"Viewed. {lesson_words.reaction(viewing.reaction)}."
+      </span>
+    } else if desk.saturday.slot_of(prospect.id) is some(slot) {
       <span class="state confirmed">
         <Icon name={icons.calendar_check}/>"Booked for {words.slot_time(slot)}"
       </span>

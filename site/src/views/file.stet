@@ -97,6 +97,11 @@ view PastViewing(viewing: Viewing, household: Household) {
       for note in lesson_words.limits_overstepped(viewing, household) {
         <p class="held"><Icon name={icons.lock}/>{note}</p>
       }
+      if desk.is_logged(household.id, viewing) {
+        <button class="link" on.click={desk.remove_feedback(household.id, viewing)}>
+          "Remove this viewing"
+        </button>
+      }
     </div>
   </article>
 }

@@ -1,0 +1,30 @@
+// The viewings that the agent has logged herself, which join the register's own.
+import json { Json }
+import ./buyers { Buyer, Viewing }
+import ./house { Feature, House, max_bedrooms }
+import ./needs { Topic }
+
+// Listings are numbered as they're taken on, since a house's details and address can be edited.
+pub data Feedback { listing: Int, household: Int, viewing: Viewing }
+pub Feedback is Json
+
+// Feedback adds to a household's history, and never changes what they declared.
+pub fn with_feedback(register: [Buyer], logged: [Feedback]) -> List<Buyer> {
+  claim result.size == register.size
+  claim every at, buyer in register {
+    identical(result[at], Buyer { ..buyer, viewings: result[at].viewings })
+  }
+
+  register.map(buyer => {
+    theirs = logged.filter(entry => entry.household == buyer.household)
+    Buyer { ..buyer, viewings: buyer.viewings + theirs.map(entry => entry.viewing) }
+  })
+}
+
+// What someone could hold against this house. They can't miss a feature that it has.
+pub fn possible_reasons(house: House) -> List<Topic> {
+  var reasons: List<Topic> = [:price, :area, :kind]
+  if house.bedrooms < max_bedrooms { reasons.push(:bedrooms) }
+  reasons
+    + Feature.all.filter(feature => not house.has(feature)).map(feature => Topic.feature(feature))
+}

@@ -1,0 +1,133 @@
+// Logs how a viewing went, so that the register can learn from it.
+import locale
+import time
+import widgets/dialog
+import widgets/toasts
+import ../desk
+import ../lesson_words
+import ../rules/buyers { Reaction, Viewing }
+import ../rules/feedback { possible_reasons }
+import ../rules/house { House, parse_price }
+import ../rules/households { Household }
+import ../rules/needs { Topic }
+import ../words { pounds }
+
+table Answer | label: Str {
+  offered    | "Made an offer"
+  liked      | "Liked it"
+  rejected   | "Turned it down"
+}
+
+pub view FeedbackButton(household: Household) {
+  var is_open = false
+
+  <button
+    class="link feedback"
+    aria-label="Feedback from {words.surname(household)}"
+    on.click={@is_open = true}
+  >
+    if desk.feedback_from(household.id) is some(viewing) {
+      {lesson_words.reaction(viewing.reaction)}
+    } else {
+      "Log feedback"
+    }
+  </button>
+  if @is_open {
+    <dialog.AlertDialog aria-label="Feedback" on.close={@is_open = false}>
+      <FeedbackForm household={household} on.done={@is_open = false}/>
+    </dialog.AlertDialog>
+  }
+}
+
+// A correction keeps the date, the house and the asking price that were first logged.
+fn first_draft(household: Household) -> Viewing {
+  if desk.feedback_from(household.id) is some(earlier) { return earlier }
+  today = locale.local_date(Clock.now()) else time.date(Clock.now())
+  Viewing { date: today, house: desk.house, asking: desk.price, reaction: :liked }
+}
+
+view FeedbackForm(household: Household, on.done) {
+  var draft = first_draft(household)
+  var answer: Answer = match @draft.reaction {
+    :offered(_) => :offered
+    :liked => :liked
+    :rejected(_) => :rejected
+  }
+
+  var amount = pounds(@draft.price())
+  var reasons = possible_reasons(@draft.house).filter(topic => @draft.blames(topic))
+
+  live reaction: Reaction? = match @answer {
+    :offered => parse_price(@amount).map(price => Reaction.offered(price))
+    :liked => Reaction.liked
+    :rejected => Reaction.rejected(@reasons)
+  }
+
+  fn submit() {
+    save(household, Viewing { ..@draft, reaction: @reaction else return })
+    on.done()
+  }
+
+  <form on.submit={submit()}>
+    <h2>"What did {words.full_name(household)} make of it?"</h2>
+    <div class="segmented" role="group" aria-label="Reaction">
+      for choice in Answer.all {
+        <button type="button" aria-pressed={choice == @answer} on.click={@answer = choice}>
+          {choice.label}
+        </button>
+      }
+    </div>
+    match @answer {
+      :offered => <label>"Their offer" <input autocomplete="off" value={edit @amount}/></label>
+      :liked => {}
+      :rejected => <Reasons house={@draft.house} chosen={edit @reasons}/>
+    }
+    if @reaction is none {
+      <p class="danger" role="alert">"Enter the offer in pounds, such as 445k."</p>
+    }
+    <label>
+      "In their words" <input maxlength="140" autocomplete="off" value={edit @draft.remark}/>
+    </label>
+    <footer>
+      <button type="button" on.click={on.done()}>"Cancel"</button>
+      <button class="primary" disabled={@reaction is none}>"Save"</button>
+    </footer>
+  </form>
+}
+
+view Reasons(house: House, edit chosen: List<Topic>) {
+  <fieldset>
+    <legend>"Why?"</legend>
+    <div class="reasons">
+      for topic in possible_reasons(house) key topic {
+        <label>
+          <input
+            type="checkbox"
+            checked={@chosen.has(topic)}
+            on.change={
+              if checked { @chosen.push(topic) } else { @chosen.retain(other => other != topic) }
+            }
+          />
+          {words.capitalized(lesson_words.reason(topic))}
+        </label>
+      }
+    </div>
+  </fieldset>
+}
+
+// Saves the viewing, and says what the register has learned from it.
+fn save(household: Household, viewing: Viewing) {
+  before = statements(household)
+  desk.log_feedback(household.id, viewing)
+  learned = statements(household).filter(statement => not before.has(statement))
+  if learned.is_empty() {
+    toasts.show("Saved to their file.", kind: :success)
+  } else {
+    toasts.show("Learned about {words.surname(household)}: {learned.join(". ")}.", kind: :success)
+  }
+}
+
+fn statements(household: Household) -> List<Text> {
+  desk.prospect(household.id).learned
+    .map(lesson => lesson_words.statement(lesson, household.ceiling()))
+}

@@ -1,0 +1,93 @@
+import test_tabs { BrowserTab, css, open_tab }
+
+with test_tabs
+
+fn start_feedback(tab: BrowserTab, name: Str, answer: Str) {
+  tab.click("Book {name}")
+  tab.click("Feedback from {name}")
+  tab.click(answer)
+}
+
+fn take_on(tab: BrowserTab, address: Str) {
+  tab.click("Take on another house")
+  tab.click(address)
+}
+
+fn reject_over_study(tab: BrowserTab) {
+  start_feedback(tab, "Solberg", "Turned it down")
+  tab.click("No study")
+  tab.click("Save")
+}
+
+test "an offer on Saturday loosens a wish, and can be taken out of the file again" {
+  tab = open_tab("/")
+  start_feedback(tab, "Demir", "Made an offer")
+  tab.type("Their offer", "445k")
+  tab.type("In their words", "The river won.")
+  tab.click("Save")
+  expect tab.is_visible("Learned about Demir: Will live in Riverside.")
+
+  tab.reload()
+  expect tab.texts(css(".feedback")) == ["Offered £445,000"]
+  tab.click("Yusuf Demir")
+  expect tab.texts(css("dialog .citation"))
+    == ["14 Orchard Lane, 1 Mar 2027. Offered £445,000. The river won."]
+  tab.click("Remove this viewing")
+  expect tab.count(css("dialog .lesson")) == 0 and tab.is_visible("1 viewing")
+}
+
+test "an offer above the ceiling doesn't raise it" {
+  tab = open_tab("/")
+  start_feedback(tab, "Whitlock", "Made an offer")
+  tab.type("Their offer", "500k")
+  tab.click("Save")
+  tab.type("Price slider", "461000")
+  expect not tab.texts(css(".call h3")).has("Tom & Jess Whitlock")
+}
+
+test "two houses turned down for one reason reveal a need, but one house twice doesn't" {
+  tab = open_tab("/")
+  reject_over_study(tab)
+  take_on(tab, "14 Orchard Lane")
+  reject_over_study(tab)
+  expect tab.is_visible("Inferences (27)")
+
+  take_on(tab, "21 Meadow Close")
+  reject_over_study(tab)
+  expect tab.is_visible("Learned about Solberg: Needs a study.")
+  expect not tab.texts(css(".call h3")).has("Ingrid Solberg")
+}
+
+test "correcting feedback starts from what was saved, and replaces it" {
+  tab = open_tab("/")
+  reject_over_study(tab)
+  tab.type("Price slider", "400000")
+  tab.click("Study")
+  tab.click("Feedback from Solberg")
+  expect tab.is_checked("No study")
+  tab.click("Too expensive")
+  tab.click("No study")
+  tab.click("Save")
+  tab.click("Ingrid Solberg")
+  expect tab.texts(css(".reaction")) == ["Turned it down: too expensive."]
+  expect tab.is_visible("3-bed semi in Riverside, asking £450,000")
+}
+
+test "an offer that can't be read isn't saved, and cancelling saves nothing" {
+  tab = open_tab("/")
+  start_feedback(tab, "Voss", "Made an offer")
+  tab.type("Their offer", "lots")
+  expect tab.is_disabled("Save") and tab.is_visible("Enter the offer in pounds, such as 445k.")
+  tab.click(css("dialog footer button", text: "Cancel"))
+  expect tab.texts(css(".feedback")) == ["Log feedback"]
+}
+
+test "filling Saturday doesn't bring back someone who has already seen the house" {
+  tab = open_tab("/")
+  reject_over_study(tab)
+  tab.click("Cancel Solberg")
+  tab.click("Fill from the call list")
+  expect tab.texts(css(".visitor b"))
+    == ["Voss", "Ellery", "Marchetti", "Nair", "Brandt & Moreau", "Reid"]
+  expect tab.is_visible("Viewed. Turned it down: no study.")
+}
