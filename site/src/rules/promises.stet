@@ -2,9 +2,10 @@
 // house, price and setting of the switches. The page never calls this file.
 import ./buyers { Buyer }
 import ./house { House, Price }
-import ./households { gather }
-import ./matching { Profile, Switch }
-import ./search { call_list, search }
+import ./households { Household, gather }
+import ./lessons { is_founded }
+import ./matching { Profile, Switch, switch_for }
+import ./search { assess, call_list, search }
 
 spec fn is_called(id: Int, register: [Buyer], off: [Switch], house: House, price: Price) -> Bool {
   any call in call_list(search(register, off, house), house, price) { call.id == id }
@@ -62,4 +63,30 @@ pub proof fn everyone_suited_is_called(
     is_called(household.id, register, off, house, price)
       == Profile(household, off).suits(house, price)
   }
+}
+
+// Nothing acts on a household in secret. A lesson is in force exactly when it's listed for the
+// agent and switched on, and each that's listed cites viewings that bear it out.
+pub proof fn every_inference_is_cited(household: Household, off: [Switch], house: House) {
+  spec prospect = assess(household, off, house)
+  claim every lesson in prospect.learned { is_founded(lesson, household.viewings()) }
+  claim every lesson in prospect.profile.lessons { prospect.learned.has(lesson) }
+  claim every lesson in prospect.learned {
+    prospect.profile.lessons.has(lesson) == not off.has(switch_for(household.id, lesson))
+  }
+}
+
+pub proof fn all_switched_off_is_as_stated(
+  household: Household,
+  off: [Switch],
+  house: House,
+  price: Price,
+) {
+  require every lesson in assess(household, off, house).learned {
+    off.has(switch_for(household.id, lesson))
+  }
+
+  spec missed = household.wishes().count(wish => not wish.is_met(house, price))
+  claim assess(household, off, house).is_in(price)
+    == (household.allows(house, price) and missed <= 1)
 }
