@@ -47,7 +47,7 @@ h1, h2, h3 { font-family: var(--font-heading); letter-spacing: 0 }
   padding: 1.25rem;
 }
 
-.results { display: grid; grid-template-columns: minmax(0, 1fr); gap: 1rem }
+.results, .lists { display: grid; grid-template-columns: minmax(0, 1fr); gap: 1rem }
 
 .panel {
   padding: 1rem 1.15rem;
@@ -68,5 +68,9 @@ h1, h2, h3 { font-family: var(--font-heading); letter-spacing: 0 }
 }
 
 @media (width < 800px) {
-  .desk { grid-template-columns: minmax(0, 1fr); padding: .75rem }
+  .desk { grid-template-columns: minmax(0, 1fr); padding: .75rem; gap: .75rem }
+
+  /* The diary goes above the long lists, where it can be found. */
+  .results { display: contents }
+  .lists { order: 1 }
 }

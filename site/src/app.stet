@@ -14,17 +14,24 @@ import ./views/summary { Summary }
 
 type Section = calls | inferences | register
 
+var section = Section.calls
+
+fn show_calls() {
+  @section = :calls
+  Window.scroll_into_view("all-lists")
+}
+
 view Page() {
   <header class="masthead">
     <h1><Icon name={icons.key_round}/>"Buyers for This House"</h1>
-    <p>"Describe the house. The register says who to ring, and why."</p>
+    <p>"Describe the house, and a made-up register says who to ring, and why."</p>
   </header>
   <main class="desk">
     <HouseForm/>
     <div class="results">
-      <Summary/>
+      <Summary on.show_calls={show_calls()}/>
       <Pricing/>
-      <Lists/>
+      <div class="lists" id="all-lists"><Lists/></div>
     </div>
     <Diary/>
   </main>
@@ -34,8 +41,6 @@ view Page() {
 }
 
 view Lists() {
-  var section = Section.calls
-
   <tabs.Tabs
     id="lists"
     aria-label="Lists"

@@ -1,7 +1,7 @@
 .order { margin: 0 0 .75rem; font-size: .86rem }
-.calls { display: grid; gap: .75rem; margin: 0; padding: 0; list-style: none }
+.calls { display: grid; grid-template-columns: minmax(0, 1fr); gap: .75rem; margin: 0; padding: 0; list-style: none }
 .call { display: grid; gap: .7rem; margin: 0 }
-.call header { display: flex; align-items: start; gap: .75rem }
+.call header { display: grid; grid-template-columns: auto minmax(0, 1fr) auto; align-items: start; gap: 0 .75rem }
 
 .rank {
   display: grid;
@@ -15,7 +15,6 @@
   font-weight: 600;
 }
 
-.who { flex: 1; min-width: 0 }
 .who h3 { font-size: 1.2rem }
 .limit { display: grid; text-align: end }
 .limit small { color: var(--muted-foreground); white-space: nowrap }
@@ -23,3 +22,9 @@
 
 .contact { display: flex; flex-wrap: wrap; align-items: center; gap: .3rem .6rem; margin-top: .25rem }
 .phone { display: inline-flex; align-items: center; gap: .3rem; color: var(--muted-foreground); font-size: .86rem }
+
+/* On a phone, the number and the position get a whole row. */
+@media (width < 520px) {
+  .who { display: contents }
+  .who .contact { grid-area: 2 / 1 / 3 / -1 }
+}

@@ -15,7 +15,10 @@ pub view CallList() {
   if desk.calls.is_empty() {
     <p class="empty">"Nobody on the register suits this house at this price."</p>
   } else {
-    <p class="muted order">"Best fit first, then whoever is readiest to buy."</p>
+    <p class="muted order">
+      "Everyone here is within their deal breakers and ceiling, and gives up one wish at most. "
+      "The best fit comes first, then whoever is readiest to buy."
+    </p>
     <ol class="calls">
       for at, call in desk.calls { <Call call={call} rank={at + 1}/> }
     </ol>

@@ -3,12 +3,23 @@ header { position: relative; display: flex; flex-wrap: wrap; align-items: center
 
 .asking { display: flex; align-items: center; gap: .6rem; white-space: nowrap }
 .asking input { width: 8.6rem; color: var(--asking); font-size: 1.3rem; font-weight: 700 }
-.problem { order: 1; width: 100%; font-size: .86rem }
+
+/* A problem takes the key's place, so that nothing moves when it appears. */
+header:has(.problem) .key { visibility: hidden }
+
+.problem {
+  position: absolute;
+  inset: auto 0 0 auto;
+  width: min(100%, 22.5rem);
+  font-size: .86rem;
+  line-height: 1.3;
+}
 
 ul, ol { margin: 0; padding: 0; list-style: none }
 li { margin: 0 }
 
-.key { display: flex; flex-wrap: wrap; gap: .2rem .7rem; color: var(--muted-foreground); font-size: .78rem }
+.caption { grid-column: 1 / -1; color: var(--foreground) }
+.key { display: grid; grid-template-columns: repeat(3, auto); gap: 0 .7rem; color: var(--muted-foreground); font-size: .78rem }
 .key i { display: inline-block; width: .9rem; height: .6rem; margin-inline-end: .3rem; border-radius: 2px }
 .stated { background: var(--suits) }
 .gained { background: var(--inferred) }
@@ -69,8 +80,8 @@ li { margin: 0 }
 }
 
 .rung:hover { background: color-mix(in srgb, var(--foreground) 5%, transparent) }
-.name { display: flex; white-space: nowrap }
-.name :global(button) { overflow: hidden; text-overflow: ellipsis }
+.name { display: flex; min-width: 0; padding-inline-end: .3rem; white-space: nowrap }
+.name :global(button) { flex: 0 1 auto; min-width: 0; overflow: hidden; text-overflow: ellipsis }
 .amount { font-weight: 600; font-variant-numeric: tabular-nums; text-align: end }
 .track { display: flex; height: .62rem; transition: opacity .15s }
 .track i { flex: none; transition: width .25s }
@@ -102,4 +113,8 @@ li { margin: 0 }
 
 @media (width < 520px) {
   .ladder { --names: 5.2rem; --amounts: 4.4rem }
+  .key { display: flex; flex-wrap: wrap }
+  .caption { width: 100% }
+  .thresholds { grid-template-columns: 1fr }
+  .scale span:nth-child(even) { display: none }
 }

@@ -18,6 +18,7 @@ pub view Pricing() {
     <header>
       <PriceField/>
       <ul class="key">
+        <li class="caption">"Each bar ends where that household drops away."</li>
         <li><i class="stated"></i>"On what they said"</li>
         <li><i class="gained"></i>"Added by offers"</li>
         <li><i class="lost"></i>"Lost to rejections"</li>
@@ -42,36 +43,41 @@ pub view Pricing() {
   </section>
 }
 
+// A price takes effect as it's typed. If it waited for the field to lose the focus, the lists would
+// move just as something in them was being clicked.
 view PriceField() {
-  // This is what was typed and couldn't be read, which stays in the field to be corrected.
-  var unread: Text? = none
+  // What's being typed, or was left there unreadable, stands in for the formatted price.
+  var typed: Text? = none
+  var is_refused = false
 
-  task forget_mistake {
+  task follow_the_slider {
     restart on desk.price
 
-    @unread = none
+    if parse_price(@typed else "") != desk.price { (@typed, @is_refused) = (none, false) }
   }
 
-  fn enter(typed: Str) {
-    price = parse_price(typed) else {
-      @unread = typed
-      return
-    }
+  fn try_price(text: Str) {
+    (@typed, @is_refused) = (text, false)
+    if parse_price(text) is some(price) { desk.set_price(price) }
+  }
 
-    @unread = none
-    desk.set_price(price)
+  fn finish() {
+    @is_refused = @typed is some(text) and parse_price(text) is none
+    if not @is_refused { @typed = none }
   }
 
   <label class="asking">
     "Asking price"
     <input
       autocomplete="off"
-      aria-invalid={@unread is not none}
-      value={@unread else pounds(desk.price)}
-      on.change={enter(value)}
+      aria-invalid={@is_refused}
+      value={@typed else pounds(desk.price)}
+      on.input={try_price(value)}
+      on.keydown.enter={finish()}
+      on.blur={finish()}
     />
   </label>
-  if @unread is not none {
+  if @is_refused {
     <p class="danger problem" role="alert">
       "Enter a price from £1,000 to {pounds(max_price)}, such as 450k. It's still {pounds(desk.price)}."
     </p>

@@ -74,6 +74,16 @@ test "a price that can't be read is pointed out, and changes nothing" {
   expect tab.count(css(".problem")) == 0 and tab.value("Asking price") == "£460,000"
 }
 
+test "a price takes effect as it's typed, and is tidied when the field is left" {
+  tab = open_tab("/")
+  tab.type("Asking price", "53")
+  expect tab.count(css(".problem")) == 0 and tab.count(css(".call")) == 9
+  tab.type("Asking price", "530k")
+  expect tab.value("Asking price") == "530k" and tab.count(css(".call")) == 2
+  tab.click("Call list (2)")
+  expect tab.value("Asking price") == "£530,000"
+}
+
 test "a price beyond the slider's end is kept" {
   tab = open_tab("/")
   ask(tab, "2000k")

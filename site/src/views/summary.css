@@ -1,4 +1,6 @@
 .summary { display: grid; grid-template-columns: minmax(0, 1fr); gap: .6rem }
+header { display: flex; align-items: start; justify-content: space-between; gap: .75rem }
+header button { flex: none }
 h2 { font-size: 1.55rem; font-weight: 500; overflow-wrap: anywhere }
 h2 b { color: var(--suits); font-weight: 700 }
 
@@ -12,9 +14,19 @@ h2 b { color: var(--suits); font-weight: 700 }
 [data-standing=wishes] { background: light-dark(#d6cfbd, #4d5149) }
 [data-standing=deal_breaker] { background: light-dark(#8d887b, #8b8f86) }
 
-.tally { display: flex; flex-wrap: wrap; gap: .2rem .9rem; margin: 0; padding: 0; font-size: .84rem; list-style: none }
-.tally li { display: flex; align-items: center; gap: .3rem; margin: 0; font-variant-numeric: tabular-nums }
-.tally i { width: .7rem }
+/* The columns are fixed, so that a changing count can't rewrap them and shift the slider below. */
+.tally {
+  display: grid;
+  grid-template-columns: repeat(auto-fit, minmax(6.2rem, 1fr));
+  gap: .4rem .25rem;
+  margin: 0;
+  padding: 0;
+  list-style: none;
+}
+
+.tally li { margin: 0; color: var(--muted-foreground); font-size: .8rem; line-height: 1.3 }
+.tally b { display: flex; align-items: center; gap: .35rem; color: var(--foreground); font-size: 1.05rem }
+.tally i { width: .75rem }
 
 .difference {
   display: grid;

@@ -9,13 +9,18 @@ import ./file { FileLink }
 live standings =
   desk.prospects.map(prospect => (prospect, prospect.standing(desk.house, desk.price)))
 
-pub view Summary() {
+pub view Summary(on.show_calls) {
   count = desk.calls.size
 
   <section class="panel summary" aria-label="Summary">
-    <h2 aria-live="polite">
-      "{words.address(desk.house)} suits " <b>"{count}"</b> " of {desk.prospects.size} households"
-    </h2>
+    <header>
+      <h2 aria-live="polite">
+        "{words.address(desk.house)} suits " <b>"{count}"</b> " of {desk.prospects.size} households"
+      </h2>
+      <button class="small wide-only" on.click={on.show_calls()}>
+        "Who to ring"<Icon name={icons.arrow_down}/>
+      </button>
+    </header>
     <div class="street" aria-hidden="true">
       for (prospect, standing) in @standings.sorted_by(pair => Int(pair.1)) key prospect.id {
         <i
@@ -27,8 +32,10 @@ pub view Summary() {
     <ul class="tally">
       for standing in Standing.all {
         <li>
-          <i data-standing={standing.name}></i>
-          "{@standings.count(pair => pair.1 == standing)} {words.standing(standing).lower_ascii()}"
+          <b>
+            <i data-standing={standing.name}></i>"{@standings.count(pair => pair.1 == standing)} "
+          </b>
+          {words.standing(standing).lower_ascii()}
         </li>
       }
     </ul>
@@ -45,12 +52,16 @@ pub view Difference() {
     <div class="difference">
       if not found.is_empty() {
         <p class="found">
-          <Icon name={icons.user_plus}/><b>"Past viewings add "</b><Names group={found}/>
+          <Icon name={icons.user_plus}/>
+          <b>"At this price, past viewings add "</b>
+          <Names group={found}/>
         </p>
       }
       if not spared.is_empty() {
         <p class="spared">
-          <Icon name={icons.user_minus}/><b>"Past viewings rule out "</b><Names group={spared}/>
+          <Icon name={icons.user_minus}/>
+          <b>"At this price, past viewings rule out "</b>
+          <Names group={spared}/>
         </p>
       }
     </div>

@@ -1,0 +1,48 @@
+import test_tabs { css, open_tab, wait }
+
+with test_tabs
+
+test "every list fits a phone" {
+  tab = open_tab("/")
+  tab.resize(360, 740)
+  tab.click("Fill from the call list")
+  for list in ["Call list (9)", "Inferences (27)", "Register (30)"] {
+    tab.click(list)
+    expect not tab.overflows_horizontally(css("html"))
+  }
+}
+
+test "the slider's thumb can be dragged to the end of a bar" {
+  tab = open_tab("/")
+  tab.resize(1366, 850)
+  slider = tab.bounding_box("Price slider")
+  bar = tab.bounding_box(css(".rung:first-child .gained"))
+  tab.point_at("Price slider", slider.width / 2.0, slider.height / 2.0)
+  tab.pointer_down()
+  tab.point_at("Price slider", bar.x + bar.width - slider.x, slider.height / 2.0)
+  tab.pointer_up()
+  expect tab.value("Asking price") == "£600,000"
+}
+
+test "the summary's button brings the call list into view, whichever list was open" {
+  tab = open_tab("/")
+  tab.resize(1280, 720)
+  tab.click("Inferences (27)")
+  tab.click("Who to ring")
+  wait(1s)
+  expect 0.0 < tab.bounding_box(css(".call:first-child")).y < 400.0
+}
+
+test "saved work that can't be read gives way to the first house" {
+  tab = open_tab("/")
+  tab.store(:local, "desk", `{"price":"high"}`)
+  tab.reload()
+  expect tab.count(css(".call")) == 9
+}
+
+test "clicking and typing at random never breaks the page" {
+  set_time_limit(120s)
+  tab = open_tab("/")
+  tab.click("Fill from the call list")
+  tab.run_random_steps(60)
+}
