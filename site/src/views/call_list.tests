@@ -46,3 +46,9 @@ test "a couple's card has both partners' needs, and the lower ceiling" {
     "Ceiling £460,000 (met, and never loosened)",
   ]
 }
+
+test "a price that's exactly the ceiling meets it" {
+  tab = open_tab("/")
+  tab.type("Price slider", "600000")
+  expect tab.texts(css(".call .chip:last-child")) == ["Ceiling £600,000 (met, and never loosened)"]
+}

@@ -1,4 +1,4 @@
-import test_tabs { css, open_tab }
+import test_tabs { css, open_tab, role }
 
 with test_tabs
 
@@ -74,4 +74,12 @@ test "two tabs share one Saturday" {
   first.click("Book Voss")
   second.click("Book Nair")
   expect first.texts(css(".visitor b")) == ["Voss", "Nair"]
+}
+
+test "the button names the time that it will book" {
+  tab = open_tab("/")
+  tab.click("Book Voss")
+  expect tab.texts(role(:button, "Book Nair")) == ["Book 10:45"]
+  tab.click("Book Nair")
+  expect tab.value("Time for Nair") == "1" and tab.is_visible("Booked for 10:45")
 }

@@ -68,3 +68,14 @@ test "a switch stays off after a reload" {
   tab.reload()
   expect is_called(tab, "Femi Adeyemi")
 }
+
+test "a tightened wish cites both rejections, and the badges follow the call list" {
+  tab = open_tab("/")
+  open_inferences(tab)
+  expect tab.texts(css(".household:nth-child(3) .citation")) == [
+    "4 Mill Lane, 19 Sep 2026. Turned it down: no parking. We circled for ten minutes.",
+    "17 Abbey Street, 24 Oct 2026. Turned it down: no parking. Not with a baby and the shopping.",
+  ]
+  expect tab.texts(css(".household:has(.badge) h3"))
+    == ["Priya & Dev Nair", "Margaret Ellery", "Callum Reid", "Sofia Marchetti", "Eleanor Voss"]
+}

@@ -91,3 +91,11 @@ test "a price beyond the slider's end is kept" {
   expect tab.value("Asking price") == "£2,000,000"
   expect tab.is_visible("Nobody on the register suits this house at this price.")
 }
+
+test "each bar's tip says what happens a pound past its end" {
+  tab = open_tab("/")
+  expect tab.attribute(css(".rung:nth-child(1)"), "data-tip")
+    == "At £600,001: Above their ceiling of £600,000."
+  expect tab.attribute(css(".rung:nth-child(11)"), "data-tip")
+    == "At £435,001: Too many compromises: no parking; £1 over budget."
+}

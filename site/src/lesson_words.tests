@@ -1,0 +1,26 @@
+import ./rules/fixtures { seen, semi }
+import ./rules/house { House }
+
+test "a concession goes as far as the furthest offer" {
+  evidence = [
+    seen(1, semi(), :offered(430_000)),
+    seen(2, House { ..semi(), bedrooms: 2, area: :station, kind: :flat }, :offered(445_000)),
+    seen(3, semi(), :offered(420_000)),
+  ]
+  cases: List<(Need, Text)> = [
+    (:bedrooms(4), "Will take 2 bedrooms"),
+    (:area([:old_town]), "Will live in Riverside or Station Quarter"),
+    (:kind([:cottage]), "Will take a semi or flat"),
+    (:budget(400_000), "Will stretch to £445,000"),
+  ]
+  for (need, sentence) in cases {
+    expect statement(Lesson { need, shift: :loosened, evidence }, 445_000) == sentence
+  }
+}
+
+expect demand(:bedrooms(4)) == "Needs at least 4 bedrooms"
+expect demand(:area([:villages, :station])) == "Will only live in the villages or Station Quarter"
+expect demand(:area(Area.all.filter(area => area != :riverside))) == "Won't live in Riverside"
+expect demand(:kind([:bungalow])) == "Will only take a bungalow"
+expect demand(:kind(Kind.all.filter(kind => kind != :flat))) == "Won't take a flat"
+expect demand(:budget(430_000)) == "Won't go over £430,000"
