@@ -46,3 +46,13 @@ test "clicking and typing at random never breaks the page" {
   tab.click("Fill from the call list")
   tab.run_random_steps(60)
 }
+
+// Asking about layout moves this test to Chromium, whose sliders clamp their values.
+test "the thumb finds a price that was off the scale, once the scale reaches it" {
+  tab = open_tab("/")
+  tab.type("Asking price", "750k")
+  expect not tab.overflows_horizontally(css("html"))
+  tab.click("4 bedrooms")
+  expect tab.attribute("Price slider", "max") == "800000"
+  expect tab.value("Price slider") == "750000"
+}
