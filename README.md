@@ -28,6 +28,8 @@ The brief leaves these open, so they're this page's choices.
 - **Two rejections tighten** a wish, if they were of different houses and gave it as the reason.
   They can also reveal a need that was never stated, though not a lower budget. A rejection doesn't
   count if a declared limit already explains it.
+- **A house goes by its address,** whatever its other details, capitals, spacing, commas or full
+  stops. Houses with no address count as one.
 - **When offers and rejections disagree,** only the rejections since the latest such offer count. An
   offer wins on the same day.
 - **Partners who registered separately** are one household. It has both sets of deal breakers and

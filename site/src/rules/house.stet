@@ -1,6 +1,7 @@
 // What the agent knows about a house. Its price is kept apart, since that's what she experiments
 // with, and since a past viewing has a price of its own.
 import json { Json }
+import unicode
 
 pub const max_price = 5_000_000
 pub const max_bedrooms = 6
@@ -50,6 +51,19 @@ pub data House {
 pub House is Json
 
 pub fn House.has(self, feature: Feature) -> Bool { @features.has(feature) }
+
+// A house goes by its address alone, since the agent may correct any other detail between two
+// viewings. Houses with no address can't be told apart, so they count as one.
+pub fn House.is_same_as(self, other: House) -> Bool {
+  claim if @address == other.address { result }
+
+  address_key(@address) == address_key(other.address)
+}
+
+// Capitals, spacing, commas and full stops don't make another address.
+fn address_key(address: Str) -> Text {
+  unicode.name_key(address).replace(",", " ").replace(".", " ").words().list().join(" ")
+}
 
 // The features stay in the table's order, so the order of ticking never makes two houses differ.
 pub fn House.set_feature(edit self, feature: Feature, is_present: Bool) {

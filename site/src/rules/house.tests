@@ -1,3 +1,5 @@
+import ./fixtures { semi }
+
 test "a price is read in the ways that agents write it" {
   for typed in ["450000", "450,000", " £450,000 ", "450k", "£450K"] {
     expect parse_price(typed) == 450_000
@@ -22,5 +24,29 @@ test "setting a feature leaves the others alone" (
   changed.set_feature(feature, is_present)
   for each in Feature.all {
     expect changed.has(each) == if each == feature { is_present } else { house.has(each) }
+  }
+}
+
+test "an address is the same however it's typed, and whatever the house's details" (house: House) {
+  for (first, second) in [
+    ("14 Orchard Lane", "14 Orchard Lane"),
+    ("14 Orchard Lane", " 14, ORCHARD  lane."),
+    ("2 St. Anne's Road", "2 St Anne's Road"),
+    ("Tŷ Gwyn", "TŶ GWYN"),
+    ("", "  "),
+  ] {
+    expect semi(address: first).is_same_as(House { ..house, address: second })
+  }
+}
+
+test "houses that are alike in all but their address are different houses" {
+  for (first, second) in [
+    ("14 Orchard Lane", "15 Orchard Lane"),
+    ("14 Orchard Lane", "14a Orchard Lane"),
+    ("14 Orchard Lane", "14 Orchard Close"),
+    ("Flat 1, 12 High Street", "Flat 11, 2 High Street"),
+    ("14 Orchard Lane", ""),
+  ] {
+    expect not semi(address: first).is_same_as(semi(address: second))
   }
 }

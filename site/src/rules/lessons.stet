@@ -20,7 +20,9 @@ pub spec fn is_founded(lesson: Lesson, viewings: [Viewing]) -> Bool {
     is_relevant and cited.size > 0 and every viewing in cited { viewing.is_offer() }
   } else {
     is_repeated = any first in cited {
-      any second in cited { first.house != second.house }
+      any second in cited {
+        first.house.address != second.house.address and not first.house.is_same_as(second.house)
+      }
     }
 
     is_relevant and is_repeated and every viewing in cited { viewing.blames(lesson.need.topic()) }
@@ -91,7 +93,7 @@ fn misses_any(viewing: Viewing, topic: Topic, among: [Need]) -> Bool {
 
 // Turning the same house down twice says something about that house, and not about the buyer.
 fn is_pattern(rejections: [Viewing]) -> Bool {
-  rejections.any(first => rejections.any(second => first.house != second.house))
+  rejections.any(first => rejections.any(second => not first.house.is_same_as(second.house)))
 }
 
 // Whether this lesson makes the household insist on something that the house lacks.

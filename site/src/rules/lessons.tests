@@ -51,6 +51,14 @@ test "it takes two rejections, of different houses and for that reason, to tight
     == [(garden, :tightened, [1, 2])]
 }
 
+test "a house that was described differently the second time is still one house" {
+  first = gardenless(1, over_garden)
+  redescribed = House { ..semi(lacks: [:garden, :study]), bedrooms: 4, address: "1 october road" }
+  viewings = [first, Viewing { ..gardenless(2, over_garden), house: redescribed }]
+  expect learned(buyer(wishes: [garden], viewings: viewings)) == []
+  expect learned(buyer(viewings: viewings)) == []
+}
+
 test "the latest behaviour wins, however the viewings are filed, and an offer wins a tie" {
   day = each(1..=9)
   viewings = [gardenless(6, over_garden), gardenless(day, offer), gardenless(4, over_garden)]

@@ -3,7 +3,7 @@
 import ./buyers { Buyer }
 import ./house { House, Price }
 import ./households { Household, gather }
-import ./lessons { is_founded }
+import ./lessons { is_founded, learn }
 import ./matching { Profile, Switch, switch_for }
 import ./search { assess, call_list, search }
 
@@ -74,6 +74,12 @@ pub proof fn every_inference_is_cited(household: Household, off: [Switch], house
   claim every lesson in prospect.learned {
     prospect.profile.lessons.has(lesson) == not off.has(switch_for(household.id, lesson))
   }
+}
+
+// However a house was described, turning it down again and again never rules another one out.
+pub proof fn one_house_tightens_nothing(household: Household, address: Text) {
+  require every viewing in household.viewings() { viewing.house.address == address }
+  claim every lesson in learn(household) { lesson.shift == :loosened }
 }
 
 pub proof fn all_switched_off_is_as_stated(

@@ -91,3 +91,15 @@ test "filling Saturday doesn't bring back someone who has already seen the house
     == ["Voss", "Ellery", "Marchetti", "Nair", "Brandt & Moreau", "Reid"]
   expect tab.is_visible("Viewed. Turned it down: no study.")
 }
+
+test "a house that's taken on again is the same house, though its details have changed" {
+  tab = open_tab("/")
+  reject_over_study(tab)
+  take_on(tab, "14 Orchard Lane")
+  tab.click("Step-free")
+  tab.type("Address", each("14 Orchard Lane", " 14, orchard  lane"))
+  reject_over_study(tab)
+  expect tab.is_visible("Inferences (27)")
+  tab.click("Ingrid Solberg")
+  expect tab.is_visible("2 viewings") and tab.count(css("dialog .lesson")) == 0
+}
