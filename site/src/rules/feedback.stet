@@ -8,11 +8,23 @@ import ./needs { Topic }
 pub data Feedback { listing: Int, household: Int, viewing: Viewing }
 pub Feedback is Json
 
+pub spec fn is_logged_for(household: Int, viewing: Viewing, logged: [Feedback]) -> Bool {
+  any entry in logged { entry.household == household and entry.viewing == viewing }
+}
+
 // Feedback adds to a household's history, and never changes what they declared.
 pub fn with_feedback(register: [Buyer], logged: [Feedback]) -> List<Buyer> {
   claim result.size == register.size
   claim every at, buyer in register {
     identical(result[at], Buyer { ..buyer, viewings: result[at].viewings })
+  }
+
+  // None is lost, and none goes in another household's file.
+  claim every at, buyer in register {
+    every viewing: Viewing {
+      result[at].viewings.has(viewing)
+        == (buyer.viewings.has(viewing) or is_logged_for(buyer.household, viewing, logged))
+    }
   }
 
   register.map(buyer => {

@@ -48,26 +48,44 @@ pub fn Household.position(self) -> Position {
 }
 
 pub fn Household.deal_breakers(self) -> List<Need> {
+  claim result.all_distinct(need => need)
+  claim every need: Need {
+    result.has(need) == any buyer in @members { buyer.deal_breakers.has(need) }
+  }
+
   distinct(@members.flat_map(buyer => buyer.deal_breakers))
 }
 
 // One partner's wish is no longer a mere wish if it's the other's deal breaker.
+pub spec fn is_wished_by(members: [Buyer], need: Need) -> Bool {
+  is_wished = any buyer in members { buyer.wishes.has(need) }
+  is_wished and every buyer in members { not buyer.deal_breakers.has(need) }
+}
+
 pub fn Household.wishes(self) -> List<Need> {
+  claim result.all_distinct(wish => wish)
+  claim every need: Need { result.has(need) == is_wished_by(@members, need) }
+
   declared = @deal_breakers()
   distinct(@members.flat_map(buyer => buyer.wishes)).filter(wish => not declared.has(wish))
 }
 
 // A viewing that's in both partners' entries counts once. The oldest comes first.
 pub fn Household.viewings(self) -> List<Viewing> {
-  claim every viewing in result {
-    any buyer in @members { buyer.viewings.has(viewing) }
+  claim every viewing: Viewing {
+    result.has(viewing) == any buyer in @members { buyer.viewings.has(viewing) }
   }
+
+  claim result.all_distinct(viewing => viewing)
+  claim every at in 1..result.size { result[at - 1].date <= result[at].date }
 
   distinct(@members.flat_map(buyer => buyer.viewings)).sorted_by(viewing => viewing.date)
 }
 
 pub fn distinct<T: Equal + Copy>(items: [T]) -> List<T> {
   claim every item in result { items.has(item) }
+  claim every item in items { result.has(item) }
+  claim result.all_distinct(item => item)
 
   var kept = List<T>()
   for item in items {

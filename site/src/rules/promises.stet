@@ -1,10 +1,12 @@
 // The brief's rules, stated about the call list as a whole. Each is proved for every register,
 // house, price and setting of the switches. The page never calls this file.
-import ./buyers { Buyer }
+import ./buyers { Buyer, Viewing }
+import ./feedback { Feedback, is_logged_for, with_feedback }
 import ./house { House, Price }
-import ./households { Household, gather }
+import ./households { Household, gather, is_wished_by }
 import ./lessons { is_founded, learn }
 import ./matching { Profile, Switch, switch_for }
+import ./needs { Need }
 import ./search { assess, call_list, search }
 
 spec fn is_called(id: Int, register: [Buyer], off: [Switch], house: House, price: Price) -> Bool {
@@ -76,10 +78,84 @@ pub proof fn every_inference_is_cited(household: Household, off: [Switch], house
   }
 }
 
+// A household's file, which is all that its lessons can cite, has the viewings in its members'
+// entries and those logged for it, and no others.
+pub proof fn a_file_has_its_own_viewings(
+  register: [Buyer],
+  logged: [Feedback],
+  household: Household,
+  viewing: Viewing,
+) {
+  require gather(with_feedback(register, logged)).has(household)
+
+  spec is_registered = any buyer in register {
+    buyer.household == household.id and buyer.viewings.has(viewing)
+  }
+
+  claim household.viewings().has(viewing)
+    == (is_registered or is_logged_for(household.id, viewing, logged))
+}
+
 // However a house was described, turning it down again and again never rules another one out.
 pub proof fn one_house_tightens_nothing(household: Household, address: Text) {
   require every viewing in household.viewings() { viewing.house.address == address }
   claim every lesson in learn(household) { lesson.shift == :loosened }
+}
+
+// Whether a house suits these buyers, read straight from their entries, with no viewing counted.
+spec fn suits_as_stated(members: [Buyer], house: House, price: Price) -> Bool {
+  is_within_limits = every buyer in members {
+    price <= buyer.ceiling and every need in buyer.deal_breakers { need.is_met(house, price) }
+  }
+
+  misses_two_wishes = any one: Need {
+    any other: Need {
+      one != other
+        and is_wished_by(members, one)
+        and is_wished_by(members, other)
+        and not one.is_met(house, price)
+        and not other.is_met(house, price)
+    }
+  }
+
+  is_within_limits and not misses_two_wishes
+}
+
+proof fn counting_misses_is_as_stated(household: Household, house: House, price: Price) {
+  spec missed = household.wishes().filter(wish => not wish.is_met(house, price))
+  claim Profile.as_stated(household).suits(house, price)
+    == suits_as_stated(household.members, house, price)
+
+  spec profile = Profile.as_stated(household)
+  filter_same(
+    profile.wishes,
+    wish => profile.is_compromise(wish, house, price),
+    wish => not wish.is_met(house, price),
+  )
+  prove profile.wishes.count(wish => profile.is_compromise(wish, house, price)) == missed.size
+  prove missed.all_distinct(wish => wish)
+  prove every need: Need {
+    missed.has(need) == (is_wished_by(household.members, need) and not need.is_met(house, price))
+  }
+
+  prove Profile.as_stated(household).suits(house, price)
+    == (household.allows(house, price) and missed.size <= 1)
+  prove if missed.size > 1 {
+    missed[0] != missed[1] and missed.has(missed[0]) and missed.has(missed[1])
+  }
+}
+
+// This is the part of a bar that's marked "On what they said".
+pub proof fn the_stated_limit_is_as_stated(
+  household: Household,
+  off: [Switch],
+  house: House,
+  price: Price,
+) {
+  claim assess(household, off, house).is_in_as_stated(price)
+    == suits_as_stated(household.members, house, price)
+
+  counting_misses_is_as_stated(household, house, price)
 }
 
 pub proof fn all_switched_off_is_as_stated(
@@ -95,4 +171,8 @@ pub proof fn all_switched_off_is_as_stated(
   spec missed = household.wishes().count(wish => not wish.is_met(house, price))
   claim assess(household, off, house).is_in(price)
     == (household.allows(house, price) and missed <= 1)
+  claim assess(household, off, house).is_in(price)
+    == suits_as_stated(household.members, house, price)
+
+  counting_misses_is_as_stated(household, house, price)
 }
