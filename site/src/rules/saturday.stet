@@ -21,9 +21,17 @@ pub fn Saturday.new() -> Saturday {
   Saturday { slots: [none, none, none, none, none, none], declined: [] }
 }
 
+pub fn Saturday.is_booked(self, household: Int) -> Bool { @slots.has(some(household)) }
+
+pub fn Saturday.can_invite(self, household: Int) -> Bool {
+  not @is_booked(household) and not @declined.has(household)
+}
+
 pub fn Saturday.slot_of(self, household: Int) -> Slot? { try @slots.find(some(household)) }
 
 pub fn Saturday.first_free(self) -> Slot? { try @slots.find(none) }
+
+pub fn Saturday.free_count(self) -> Int { @slots.count(slot => slot is none) }
 
 pub fn Saturday.booked_count(self) -> Int { @slots.count(slot => slot is not none) }
 
@@ -31,6 +39,14 @@ pub fn Saturday.booked_count(self) -> Int { @slots.count(slot => slot is not non
 pub fn Saturday.book(edit self, household: Int) {
   claim @slots.has(some(household)) == (old @slots.has(some(household)) or old @slots.has(none))
   claim every at, holder in old @slots { holder is none or @slots[at] == holder }
+  claim every at, holder in old @slots {
+    is_theirs = not old @is_booked(household) and old @first_free() == some(at)
+    @slots[at] == if is_theirs { some(household) } else { holder }
+  }
+
+  claim every other: Int {
+    if other != household { @declined.has(other) == old @declined.has(other) }
+  }
 
   if @slots.has(some(household)) { return }
   slot = @first_free() else return
@@ -40,7 +56,52 @@ pub fn Saturday.book(edit self, household: Int) {
 
 // Books down the call list until the day is full, passing over those who have said no.
 pub fn Saturday.fill(edit self, calls: [Int]) {
-  for household in calls {
+  claim every at, holder in old @slots { holder is none or @slots[at] == holder }
+  claim every household: Int { @declined.has(household) == old @declined.has(household) }
+
+  // It books nobody who isn't on the list, or who has said no.
+  claim every household: Int {
+    if @is_booked(household) and not old @is_booked(household) {
+      calls.has(household) and not @declined.has(household)
+    }
+  }
+
+  // Someone is left out only if the day is full, and never for anyone further down the list.
+  claim every at, household in calls {
+    if @can_invite(household) {
+      @free_count() == 0 and every other: Int {
+        if @is_booked(other) { old @is_booked(other) or calls[..at].has(other) }
+      }
+    }
+  }
+
+  claim if calls.all_distinct(household => household) {
+    @free_count() == max(old @free_count() - calls.count(id => (old self).can_invite(id)), 0)
+  }
+
+  for done, household in calls {
+    invariant every id: Int { @declined.has(id) == old @declined.has(id) }
+    invariant every id: Int {
+      if old @is_booked(id) { @is_booked(id) }
+    }
+
+    invariant every id: Int {
+      if @is_booked(id) { old @is_booked(id) or calls[..done].has(id) }
+    }
+
+    invariant every at in 0..done {
+      if @can_invite(calls[at]) {
+        @free_count() == 0 and every other: Int {
+          if @is_booked(other) { old @is_booked(other) or calls[..at].has(other) }
+        }
+      }
+    }
+
+    invariant if calls.all_distinct(id => id) {
+      @free_count()
+        == max(old @free_count() - calls[..done].count(id => (old self).can_invite(id)), 0)
+    }
+
     if not @declined.has(household) { @book(household) }
   }
 }
@@ -50,21 +111,46 @@ pub fn Saturday.cancel(edit self, household: Int) {
     @slots[at] == if holder == some(household) { none } else { holder }
   }
 
+  claim identical(@declined, old @declined)
+
   if @slot_of(household) is some(slot) { @slots[slot] = none }
 }
 
 // Whoever holds the new slot takes the old one, and nobody else's time changes.
 pub fn Saturday.move(edit self, household: Int, to: Slot) {
   claim every holder in old @slots { @slots.has(holder) }
+  claim if old @is_booked(household) { @slots[to] == some(household) }
+  claim every at, holder in old @slots {
+    if holder == some(household) {
+      @slots[at] == (old @slots)[to]
+    } else {
+      @slots[at] == holder or (at == to and old @is_booked(household))
+    }
+  }
+
+  claim identical(@declined, old @declined)
 
   if @slot_of(household) is some(from) { @slots.swap(from, to) }
 }
 
 pub fn Saturday.decline(edit self, household: Int) {
+  claim every at, holder in old @slots {
+    @slots[at] == if holder == some(household) { none } else { holder }
+  }
+
+  claim every other: Int {
+    @declined.has(other) == (other == household or old @declined.has(other))
+  }
+
   @cancel(household)
   if not @declined.has(household) { @declined.push(household) }
 }
 
 pub fn Saturday.reconsider(edit self, household: Int) {
+  claim identical(@slots, old @slots)
+  claim every other: Int {
+    @declined.has(other) == (other != household and old @declined.has(other))
+  }
+
   @declined.retain(other => other != household)
 }
