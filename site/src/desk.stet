@@ -1,25 +1,14 @@
 // The agent's work in progress, which is saved in the browser, and all that follows from it.
-import json { Json }
 import storage
 import ./rules/buyers { Viewing }
-import ./rules/feedback { Feedback, with_feedback }
+import ./rules/feedback { with_feedback }
 import ./rules/house { House, Price }
 import ./rules/matching { Switch }
-import ./rules/saturday { Saturday, Slot }
+import ./rules/saturday { Slot }
 import ./rules/search { Prospect, call_list, search }
+import ./rules/work { Desk }
 import ./town/homes { Listing }
 import ./town/register
-
-data Desk {
-  house: House,
-  price: Price,
-  switched_off: List<Switch> = [],
-  saturday: Saturday = Saturday(),
-  listing: Int = 0,  // This goes up with each house that she takes on.
-  logged: List<Feedback> = [],
-}
-
-Desk is Json
 
 const first_listing = homes.new_listings[0]
 
@@ -31,8 +20,13 @@ pub live switched_off = @saved.value.switched_off
 pub live saturday = @saved.value.saturday
 live logged = @saved.value.logged
 
+// The search is kept apart from the price, so that dragging the slider doesn't run it again.
 pub live prospects = search(with_feedback(register.entries, @logged), @switched_off, @house)
 pub live calls = call_list(@prospects, @house, @price)
+
+// After every event, these are the lists that the promises are about, for the work that's saved.
+tested claim @prospects == @saved.value.prospects(register.entries)
+tested claim @calls == @saved.value.calls(register.entries)
 
 // Those on the call list who haven't said no, and haven't seen the house yet.
 live invitable = @calls
@@ -47,11 +41,7 @@ pub fn prospect(household: Int) -> Prospect {
 }
 
 pub fn start_on(listing: Listing) {
-  @saved.change(desk => {
-    (desk.house, desk.price) = (listing.house, listing.price)
-    desk.saturday = Saturday()
-    desk.listing += 1
-  })
+  @saved.change(desk => desk.take_on(listing.house, listing.price))
 }
 
 pub fn describe_house(described: House) { @saved.change(desk => desk.house = described) }
@@ -59,10 +49,7 @@ pub fn describe_house(described: House) { @saved.change(desk => desk.house = des
 pub fn set_price(asking: Price) { @saved.change(desk => desk.price = asking) }
 
 pub fn set_switch(switch: Switch, is_on: Bool) {
-  @saved.change(desk => {
-    desk.switched_off.retain(other => other != switch)
-    if not is_on { desk.switched_off.push(switch) }
-  })
+  @saved.change(desk => desk.set_switch(switch, is_on))
 }
 
 pub fn switch_all_on() { @saved.change(desk => desk.switched_off.clear()) }
@@ -84,18 +71,10 @@ pub fn fill_saturday() {
   @saved.change(desk => desk.saturday.fill(in_order))
 }
 
-// What a household made of the house that's on the desk, if that has been logged.
-pub fn feedback_from(household: Int) -> Viewing? {
-  listing = @saved.value.listing
-  @logged.first_where(entry => entry.listing == listing and entry.household == household)?.viewing
-}
+pub fn feedback_from(household: Int) -> Viewing? { @saved.value.feedback_from(household) }
 
 pub fn log_feedback(household: Int, viewing: Viewing) {
-  @saved.change(desk => {
-    listing = desk.listing
-    desk.logged.retain(entry => entry.listing != listing or entry.household != household)
-    desk.logged.push(Feedback { listing, household, viewing })
-  })
+  @saved.change(desk => desk.log_feedback(household, viewing))
 }
 
 pub fn is_logged(household: Int, viewing: Viewing) -> Bool {
@@ -103,7 +82,5 @@ pub fn is_logged(household: Int, viewing: Viewing) -> Bool {
 }
 
 pub fn remove_feedback(household: Int, viewing: Viewing) {
-  @saved.change(
-    desk => desk.logged.retain(entry => entry.household != household or entry.viewing != viewing)
-  )
+  @saved.change(desk => desk.remove_feedback(household, viewing))
 }

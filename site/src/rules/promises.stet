@@ -8,6 +8,7 @@ import ./lessons { is_founded, learn }
 import ./matching { Profile, Switch, switch_for }
 import ./needs { Need }
 import ./search { assess, call_list, search }
+import ./work { Desk }
 
 spec fn is_called(id: Int, register: [Buyer], off: [Switch], house: House, price: Price) -> Bool {
   any call in call_list(search(register, off, house), house, price) { call.id == id }
@@ -31,6 +32,17 @@ pub proof fn declared_limits_hold(
       household.members.has(buyer) and household.allows(house, price)
     }
   }
+}
+
+// The same goes for the list on her desk, whatever feedback she has logged.
+pub proof fn feedback_loosens_no_limit(desk: Desk, register: [Buyer], at: Int) {
+  require 0 <= at < register.size
+  require any call in desk.calls(register) { call.id == register[at].household }
+  claim desk.price <= register[at].ceiling
+  claim every need in register[at].deal_breakers { need.is_met(desk.house, desk.price) }
+
+  spec informed = with_feedback(register, desk.logged)
+  declared_limits_hold(informed, desk.switched_off, desk.house, desk.price, informed[at])
 }
 
 pub proof fn raising_the_price_adds_nobody(
