@@ -37,6 +37,9 @@ The brief leaves these open, so they're this page's choices.
   together, and the page doesn't guess.
 - **A booking is kept, and flagged,** if the house stops suiting them, since they've been told to
   come. Taking on another house clears Saturday, and keeps the switches and the feedback.
+- **Filling Saturday** keeps the bookings, and passes over anyone who has said no or seen the house.
+  "The most that can fill Saturday" is the highest price at which that leaves six bookings, with
+  none flagged. So it never prices out someone who is still to come.
 
 ## What's proved
 

@@ -28,13 +28,12 @@ pub live calls = call_list(@prospects, @house, @price)
 tested claim @prospects == @saved.value.prospects(register.entries)
 tested claim @calls == @saved.value.calls(register.entries)
 
-// Those on the call list who haven't said no, and haven't seen the house yet.
-live invitable = @calls
-  .map(call => call.id)
-  .filter(id => not @saturday.declined.has(id) and feedback_from(id) is none)
-
 pub live can_fill =
-  @saturday.first_free() is not none and @invitable.any(id => @saturday.slot_of(id) is none)
+  @saturday.free_count() > 0 and @calls.any(call => @saved.value.can_invite(call.id))
+
+pub live most_that_fills = @saved.value.most_that_fills(@prospects)
+
+pub fn has_lapsed(booked: Prospect) -> Bool { @saved.value.has_lapsed(booked, @price) }
 
 pub fn prospect(household: Int) -> Prospect {
   @prospects.first_where(each => each.id == household) else panic("no household has this id")
@@ -66,10 +65,7 @@ pub fn decline(household: Int) { @saved.change(desk => desk.saturday.decline(hou
 
 pub fn reconsider(household: Int) { @saved.change(desk => desk.saturday.reconsider(household)) }
 
-pub fn fill_saturday() {
-  in_order = @invitable
-  @saved.change(desk => desk.saturday.fill(in_order))
-}
+pub fn fill_saturday() { @saved.change(desk => desk.fill(register.entries)) }
 
 pub fn feedback_from(household: Int) -> Viewing? { @saved.value.feedback_from(household) }
 

@@ -188,3 +188,23 @@ pub proof fn all_switched_off_is_as_stated(
 
   counting_misses_is_as_stated(household, house, price)
 }
+
+// Filling at the price that's offered, or any below it, leaves six bookings and none that has
+// lapsed. Filling at any other price doesn't.
+pub proof fn the_most_that_fills_is_exact(desk: Desk, register: [Buyer], price: Price) {
+  spec prospects = desk.prospects(register)
+  spec day = desk.filled(prospects, price)
+  spec is_filled = not day.slots.has(none) and every prospect in prospects {
+    not (day.is_booked(prospect.id) and desk.has_lapsed(prospect, price))
+  }
+
+  claim is_filled == (desk.most_that_fills(prospects) is some(most) and price <= most)
+}
+
+// Filling books nobody whom the house doesn't suit, or who has said no or seen it already.
+pub proof fn filling_books_only_the_willing(desk: Desk, register: [Buyer], id: Int) {
+  require desk.filled(desk.prospects(register), desk.price).is_booked(id)
+  require not desk.saturday.is_booked(id)
+  claim any call in desk.calls(register) { call.id == id }
+  claim not desk.saturday.declined.has(id) and desk.feedback_from(id) is none
+}

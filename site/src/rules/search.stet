@@ -70,7 +70,34 @@ pub fn Prospect.standing(self, house: House, price: Price) -> Standing {
 // The highest price that keeps this many households on the list, if any price does.
 pub fn highest_price_for(count: Int, prospects: [Prospect]) -> Price? {
   require count >= 1
+  claim every price: Price {
+    (prospects.count(prospect => prospect.is_in(price)) >= count)
+      == (result is some(most) and price <= most)
+  }
 
   limits = prospects.filter_map(prospect => prospect.limit).sorted()
+  prove every price: Price {
+    (prospects.count(prospect => prospect.is_in(price)) >= count)
+      == (count <= limits.size and price <= limits[limits.size - count])
+  } by {
+    prove prospects.count(prospect => prospect.is_in(price))
+      == prospects.filter_map(prospect => prospect.limit).count(limit => price <= limit)
+    prove prospects.count(prospect => prospect.is_in(price))
+      == limits.count(limit => price <= limit)
+    the_highest_come_last(limits, price)
+  }
+
   limits.get(limits.size - count)
+}
+
+proof fn the_highest_come_last(limits: [Price], price: Price) {
+  require every later in 0..limits.size {
+    every earlier in 0..later { limits[earlier] <= limits[later] }
+  }
+
+  claim every at, limit in limits {
+    (price <= limit) == (limits.size - at <= limits.count(each => price <= each))
+  }
+
+  if limits.size > 0 { the_highest_come_last(limits[..limits.size - 1], price) }
 }

@@ -2,10 +2,10 @@
 import json { Json }
 import ./buyers { Buyer, Viewing }
 import ./feedback { Feedback, with_feedback }
-import ./house { House, Price }
+import ./house { House, Price, max_price }
 import ./matching { Switch }
 import ./saturday { Saturday }
-import ./search { Prospect, call_list, search }
+import ./search { Prospect, call_list, highest_price_for, search }
 
 pub data Desk {
   house: House,
@@ -79,4 +79,84 @@ pub fn Desk.remove_feedback(edit self, household: Int, viewing: Viewing) {
   }
 
   @logged.retain(entry => entry.household != household or entry.viewing != viewing)
+}
+
+// A booking outlives a change to the house or its price, since the buyers have been told to come.
+// It's flagged if the house no longer suits them, unless they've already been.
+pub fn Desk.has_lapsed(self, booked: Prospect, price: Price) -> Bool {
+  not booked.is_in(price) and not @has_viewed(booked.id)
+}
+
+// Whether they have yet to be booked, say no or see the house.
+pub fn Desk.can_invite(self, household: Int) -> Bool {
+  @saturday.can_invite(household) and not @has_viewed(household)
+}
+
+// How many more households she could book at this price, if there were room.
+pub spec fn Desk.invitable_count(self, prospects: [Prospect], price: Price) -> Int {
+  prospects.filter(prospect => @can_invite(prospect.id)).count(prospect => prospect.is_in(price))
+}
+
+// Saturday as it would be if she filled it from the call list at this price.
+pub fn Desk.filled(self, prospects: [Prospect], price: Price) -> Saturday {
+  claim every at, holder in @saturday.slots { holder is none or result.slots[at] == holder }
+  claim every id: Int {
+    if result.is_booked(id) and not @saturday.is_booked(id) {
+      @can_invite(id) and any prospect in prospects { prospect.id == id and prospect.is_in(price) }
+    }
+  }
+
+  claim if prospects.all_distinct(prospect => prospect.id) {
+    result.free_count() == max(@saturday.free_count() - @invitable_count(prospects, price), 0)
+  }
+
+  calls = call_list(prospects, @house, price)
+  invited = calls.filter(call => @can_invite(call.id)).map(call => call.id)
+  prove invited.size == calls.count(call => @can_invite(call.id))
+  prove invited.size
+    == prospects.filter(prospect => prospect.is_in(price)).count(call => @can_invite(call.id))
+  prove invited.size == @invitable_count(prospects, price)
+  prove invited.count(id => @saturday.can_invite(id)) == invited.size
+  prove if prospects.all_distinct(prospect => prospect.id) { calls.all_distinct(call => call.id) }
+  prove if prospects.all_distinct(prospect => prospect.id) { invited.all_distinct(id => id) }
+  prove every call in calls { prospects.has(call) and call.is_in(price) }
+  prove every id in invited {
+    any call in calls { call.id == id }
+  }
+
+  prove every id in invited {
+    any prospect in prospects { prospect.id == id and prospect.is_in(price) }
+  }
+
+  var day = copy @saturday
+  day.fill(invited)
+  day
+}
+
+pub fn Desk.fill(edit self, register: [Buyer]) {
+  claim identical(self, Desk { ..old self, saturday: old @filled(@prospects(register), @price) })
+
+  @saturday = @filled(@prospects(register), @price)
+}
+
+// The highest price at which filling leaves no slot free and no booking lapsed, if any price does.
+pub fn Desk.most_that_fills(self, prospects: [Prospect]) -> Price? {
+  claim every price: Price {
+    has_enough = @invitable_count(prospects, price) >= @saturday.free_count()
+    (result is some(most) and price <= most)
+      == (has_enough and every prospect in prospects {
+        not (@saturday.is_booked(prospect.id) and @has_lapsed(prospect, price))
+      })
+  }
+
+  free = @saturday.free_count()
+  waiting = prospects.filter(prospect => @can_invite(prospect.id))
+  var most: Price = if free == 0 { max_price } else { try highest_price_for(free, waiting) }
+  for prospect in prospects {
+    if @saturday.is_booked(prospect.id) and not @has_viewed(prospect.id) {
+      most = min(most, try prospect.limit)
+    }
+  }
+
+  most
 }

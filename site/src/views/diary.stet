@@ -47,11 +47,10 @@ pub view Diary() {
   </section>
 }
 
-// A booking outlives a change to the house or its price, since the buyers have been told to come.
 view Booking(slot: Slot, prospect: Prospect) {
   household = prospect.profile.household
   name = words.surname(household)
-  has_lapsed = not prospect.is_in(desk.price) and desk.feedback_from(prospect.id) is none
+  has_lapsed = desk.has_lapsed(prospect)
 
   <div class="booking" class.lapsed={has_lapsed}>
     <select

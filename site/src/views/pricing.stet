@@ -3,8 +3,6 @@ import ../desk
 import ../explain
 import ../rules/house { Price, max_price, parse_price }
 import ../rules/ladder { Axis, Rung, next_to_drop, next_to_join, rungs }
-import ../rules/saturday { slot_count }
-import ../rules/search { highest_price_for }
 import ../words { pounds }
 import ./file { FileLink }
 
@@ -125,7 +123,6 @@ fn reason_for_dropping(rung: Rung) -> Text {
 view Thresholds() {
   dropping = next_to_drop(@bars, desk.price)
   joining = next_to_join(@bars, desk.price)
-  willing = desk.prospects.filter(prospect => not desk.saturday.declined.has(prospect.id))
 
   <div class="thresholds">
     if joining.first() is some(rung) {
@@ -138,7 +135,8 @@ view Thresholds() {
         "Go above " <b>{pounds(rung.limit)}</b> " and lose {names(dropping)}"
       </Threshold>
     }
-    if highest_price_for(slot_count, willing) is some(price) {
+    // Once all six have come, any price would do.
+    if desk.most_that_fills is some(price) and price < max_price {
       <Threshold price={price}>
         "The most that can fill Saturday is " <b>{pounds(price)}</b>
       </Threshold>

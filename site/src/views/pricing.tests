@@ -99,3 +99,55 @@ test "each bar's tip says what happens a pound past its end" {
   expect tab.attribute(css(".rung:nth-child(11)"), "data-tip")
     == "At £435,001: Too many compromises: no parking; £1 over budget."
 }
+
+fn fill_price(tab: BrowserTab) -> List<Text> {
+  tab.texts(css(".threshold")).filter_map(
+    text => text.strip_prefix("The most that can fill Saturday is ").map(price => Text(price))
+  )
+}
+
+fn log_viewing(tab: BrowserTab, name: Str) {
+  tab.click("Feedback from {name}")
+  tab.click("Turned it down")
+  tab.click("Save")
+}
+
+test "the most that can fill Saturday leaves out someone who has seen the house and gone" {
+  tab = open_tab("/")
+  tab.click("Book Solberg")
+  log_viewing(tab, "Solberg")
+  expect fill_price(tab) == ["£480,000"]  // She still holds her slot.
+  tab.click("Cancel Solberg")
+  expect fill_price(tab) == ["£475,000"]
+
+  ask(tab, "475001")
+  tab.click("Fill from the call list")
+  expect tab.is_visible("5 of 6 booked")
+  tab.click("The most that can fill Saturday is £475,000")
+  tab.click("Fill from the call list")
+  expect tab.is_visible("6 of 6 booked") and tab.count(css(".lapse")) == 0
+}
+
+test "the most that can fill Saturday prices out nobody who is still to come" {
+  tab = open_tab("/")
+  tab.click("Book Demir")
+  expect fill_price(tab) == ["£450,000"]
+  log_viewing(tab, "Demir")
+  expect fill_price(tab) == ["£500,000"]
+
+  // No price would now suit Marchetti.
+  tab.click("Book Marchetti")
+  tab.click("Period character")
+  expect fill_price(tab) == []
+}
+
+test "no price is offered for filling Saturday once all six have come" {
+  tab = open_tab("/")
+  tab.click("Fill from the call list")
+  for name in tab.texts(css(".visitor b")) {
+    expect fill_price(tab).size == 1
+    log_viewing(tab, name)
+  }
+
+  expect fill_price(tab) == []
+}
