@@ -40,6 +40,8 @@ The brief leaves these open, so they're this page's choices.
 - **Filling Saturday** keeps the bookings, and passes over anyone who has said no or seen the house.
   "The most that can fill Saturday" is the highest price at which that leaves six bookings, with
   none flagged. So it never prices out someone who is still to come.
+- **Saved work** that names a household which the register doesn't have loses just that household's
+  slot, switches and feedback. If it can't be read at all, the page starts afresh.
 
 ## What's proved
 

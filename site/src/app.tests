@@ -40,6 +40,23 @@ test "saved work that can't be read gives way to the first house" {
   expect tab.count(css(".call")) == 9
 }
 
+test "a saved household that isn't in the register is dropped, and the rest of the work is kept" {
+  tab = open_tab("/")
+  tab.type("Address", "2 New Street")
+  tab.click("Book Voss")
+  tab.click("Book Nair")
+  saved = tab.stored(:local, "desk") else panic("the work is saved")
+  expect saved.contains(`"slots":[25,1,`)
+
+  // It may be there when the page loads, or come from another tab.
+  tab.store(:local, "desk", saved.replace(`"slots":[25,`, `"slots":[99,`))
+  if each(false, true) { tab.reload() }
+  expect tab.texts(css(".visitor b")) == ["Nair"] and tab.is_visible("1 of 6 booked")
+  expect tab.value("Address") == "2 New Street"
+  tab.click("Book Reid")
+  expect tab.texts(css(".visitor b")) == ["Reid", "Nair"]
+}
+
 test "clicking and typing at random never breaks the page" {
   set_time_limit(120s)
   tab = open_tab("/")

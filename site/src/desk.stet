@@ -6,13 +6,19 @@ import ./rules/house { House, Price }
 import ./rules/matching { Switch }
 import ./rules/saturday { Slot }
 import ./rules/search { Prospect, call_list, search }
-import ./rules/work { Desk }
+import ./rules/work { Desk, read_desk }
 import ./town/homes { Listing }
 import ./town/register
 
 const first_listing = homes.new_listings[0]
 
-live saved = storage.slot("desk", Desk { house: first_listing.house, price: first_listing.price })
+fn read_saved(text: Str) -> Desk? { read_desk(text, register.entries) }
+
+live saved = storage.slot(
+  "desk",
+  Desk { house: first_listing.house, price: first_listing.price },
+  from_text: read_saved,
+)
 
 pub live house = @saved.value.house
 pub live price = @saved.value.price

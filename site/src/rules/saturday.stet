@@ -154,3 +154,18 @@ pub fn Saturday.reconsider(edit self, household: Int) {
 
   @declined.retain(other => other != household)
 }
+
+// Forgets every household but these, and moves nobody.
+pub fn Saturday.keep_only(edit self, households: [Int]) {
+  claim every at, holder in old @slots {
+    @slots[at] == if holder is some(id) and households.has(id) { holder } else { none }
+  }
+
+  claim every id: Int {
+    @declined.has(id) == (old @declined.has(id) and households.has(id))
+  }
+
+  @slots =
+    @slots.map(holder => if holder is some(id) and households.has(id) { holder } else { none })
+  @declined.retain(id => households.has(id))
+}

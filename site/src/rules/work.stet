@@ -19,11 +19,60 @@ pub data Desk {
 pub Desk is Json
 
 pub fn Desk.prospects(self, register: [Buyer]) -> List<Prospect> {
+  claim every id: Int {
+    is_registered(id, register) == any prospect in result { prospect.id == id }
+  }
+
   search(with_feedback(register, @logged), @switched_off, @house)
 }
 
 pub fn Desk.calls(self, register: [Buyer]) -> List<Prospect> {
   call_list(@prospects(register), @house, @price)
+}
+
+// Saved work may be from a page with another register. This forgets the households that this one
+// doesn't have, and keeps all the rest.
+pub fn Desk.keep_to(edit self, register: [Buyer]) {
+  claim @house == old @house and @price == old @price and @listing == old @listing
+  claim every at, holder in old @saturday.slots {
+    is_kept = holder is some(id) and is_registered(id, register)
+    @saturday.slots[at] == if is_kept { holder } else { none }
+  }
+
+  claim every id: Int {
+    @saturday.declined.has(id) == (old @saturday.declined.has(id) and is_registered(id, register))
+  }
+
+  claim every switch: Switch {
+    @switched_off.has(switch)
+      == (old @switched_off.has(switch) and is_registered(switch.household, register))
+  }
+
+  claim every entry: Feedback {
+    @logged.has(entry) == (old @logged.has(entry) and is_registered(entry.household, register))
+  }
+
+  known = register.map(buyer => buyer.household)
+  @saturday.keep_only(known)
+  @switched_off.retain(switch => known.has(switch.household))
+  @logged.retain(entry => known.has(entry.household))
+}
+
+pub spec fn is_registered(household: Int, register: [Buyer]) -> Bool {
+  any buyer in register { buyer.household == household }
+}
+
+// Whatever text was saved, the diary can look up everyone who holds a slot.
+pub fn read_desk(saved: Str, register: [Buyer]) -> Desk? {
+  claim if result is some(desk) {
+    every id: Int {
+      if desk.saturday.is_booked(id) { is_registered(id, register) }
+    }
+  }
+
+  var desk = try json.try_decode<Desk>(saved)
+  desk.keep_to(register)
+  desk
 }
 
 // Saturday is cleared and nobody has seen the new house, but the switches and the feedback stay.
