@@ -1,0 +1,193 @@
+// A slow, plain version of README.md's "How it decides". It uses the rules' types and none of their
+// functions, so that a slip in one of those isn't in here too.
+import ./buyers { Buyer, Viewing }
+import ./feedback { Feedback }
+import ./house { Area, Feature, House, Kind, Price }
+import ./lessons { Lesson }
+import ./matching { Switch }
+import ./needs { Need, Topic }
+
+// All that's known about one household.
+pub data File {
+  id: Int,
+  ceiling: Price = 5_000_000,
+  readiness: Int = 0,
+  deal_breakers: List<Need> = [],
+  wishes: List<Need> = [],
+  viewings: List<Viewing> = [],
+  lessons: List<Lesson> = [],
+}
+
+const readiest_first = ["cash", "first_time", "renting", "sale_agreed", "on_market", "unlisted"]
+
+pub fn files(register: [Buyer], logged: [Feedback]) -> List<File> {
+  var found = Map<Int, File>()
+  for buyer in register {
+    edit file = found.get_or_insert(buyer.household, File { id: buyer.household })
+    file.ceiling = min(file.ceiling, buyer.ceiling)
+    readiness = readiest_first.find(buyer.position.name) else panic("an unknown position")
+    file.readiness = max(file.readiness, readiness)
+    for need in buyer.deal_breakers { add_once(edit file.deal_breakers, need) }
+    for need in buyer.wishes { add_once(edit file.wishes, need) }
+    for viewing in buyer.viewings { add_once(edit file.viewings, viewing) }
+  }
+
+  for entry in logged {
+    if edit found.get(entry.household) is some(file) { add_once(edit file.viewings, entry.viewing) }
+  }
+
+  found.values().map(file => {
+    merged = File { ..file, wishes: file.wishes.filter(wish => not file.deal_breakers.has(wish)) }
+    File { ..merged, lessons: lessons(merged) }
+  })
+}
+
+fn add_once<T: Equal + Copy>(edit items: List<T>, item: T) {
+  from item
+
+  if not items.has(item) { items.push(item) }
+}
+
+fn meets(house: House, price: Price, need: Need) -> Bool {
+  match need {
+    :bedrooms(least) => least <= house.bedrooms
+    :area(areas) => areas.any(area => area == house.area)
+    :kind(kinds) => kinds.any(kind => kind == house.kind)
+    :feature(wanted) => house.features.any(feature => feature == wanted)
+    :budget(most) => most >= price
+  }
+}
+
+fn subject(need: Need) -> Topic {
+  match need {
+    :bedrooms(_) => :bedrooms
+    :area(_) => :area
+    :kind(_) => :kind
+    :feature(feature) => :feature(feature)
+    :budget(_) => :price
+  }
+}
+
+fn fell_short(viewing: Viewing, need: Need) -> Bool {
+  match viewing.reaction {
+    :offered(amount) => not meets(viewing.house, amount, need)
+    else => not meets(viewing.house, viewing.asking, need)
+  }
+}
+
+fn is_explained(viewing: Viewing, need: Need, others: [Need]) -> Bool {
+  others.any(other => subject(other) == subject(need) and fell_short(viewing, other))
+}
+
+fn offers(file: File, need: Need) -> List<Viewing> {
+  file.viewings.filter(viewing => viewing.reaction is :offered(_) and fell_short(viewing, need))
+}
+
+fn rejections(file: File, need: Need, explanations: [Need]) -> List<Viewing> {
+  var counted = List<Viewing>()
+  for viewing in file.viewings {
+    :rejected(reasons) = viewing.reaction else continue
+    if not reasons.has(subject(need)) or not fell_short(viewing, need) { continue }
+    if is_explained(viewing, need, explanations) { continue }
+    if offers(file, need).any(offer => offer.date >= viewing.date) { continue }
+    counted.push(viewing)
+  }
+
+  counted
+}
+
+// This is enough for the addresses that the tests use.
+fn house_count(viewings: [Viewing]) -> Int {
+  Set.of(viewings.map(viewing => viewing.house.address.lower_ascii().replace(" ", ""))).size
+}
+
+fn lessons(file: File) -> List<Lesson> {
+  var drawn = List<Lesson>()
+  limits = file.deal_breakers + [Need.budget(file.ceiling)]
+  for need in file.wishes {
+    against = rejections(file, need, limits)
+    despite = offers(file, need)
+      .filter(offer => subject(need) == :price or not is_explained(offer, need, limits))
+    if house_count(against) >= 2 {
+      drawn.push(Lesson { need, shift: :tightened, evidence: against })
+    } else if despite.size >= 1 {
+      drawn.push(Lesson { need, shift: :loosened, evidence: despite })
+    }
+  }
+
+  for need in possible_needs() {
+    against = rejections(file, need, limits + file.wishes).filter(viewing => match need {
+      :bedrooms(least) => viewing.house.bedrooms == least - 1
+      else => true
+    })
+
+    if house_count(against) >= 2 {
+      drawn.push(Lesson { need, shift: :revealed, evidence: against })
+    }
+  }
+
+  drawn
+}
+
+// Every need that could be revealed.
+fn possible_needs() -> List<Need> {
+  var needs = List<Need>()
+  for least in 2..=6 { needs.push(:bedrooms(least)) }
+  for shunned in Area.all { needs.push(:area(Area.all.filter(area => area != shunned))) }
+  for shunned in Kind.all { needs.push(:kind(Kind.all.filter(kind => kind != shunned))) }
+  for feature in Feature.all { needs.push(:feature(feature)) }
+  needs
+}
+
+fn goes_as_far(offer: Viewing, need: Need, house: House, price: Price) -> Bool {
+  match need {
+    :bedrooms(_) => offer.house.bedrooms <= house.bedrooms
+    :area(_) => offer.house.area == house.area
+    :kind(_) => offer.house.kind == house.kind
+    :feature(_) => true
+    :budget(_) => offer.reaction is :offered(amount) and amount >= price
+  }
+}
+
+// How many wishes they'd give up, or none if the house doesn't suit them.
+pub fn File.compromises(self, off: [Switch], house: House, price: Price) -> Int? {
+  if price > @ceiling or @deal_breakers.any(need => not meets(house, price, need)) { return none }
+
+  var missed = @wishes.filter(wish => not meets(house, price, wish))
+  for lesson in @lessons {
+    if off.has(Switch { household: @id, need: lesson.need, shift: lesson.shift }) { continue }
+    if meets(house, price, lesson.need) { continue }
+    if lesson.shift != :loosened { return none }
+    if lesson.evidence.any(offer => goes_as_far(offer, lesson.need, house, price)) {
+      missed.retain(wish => wish != lesson.need)
+    }
+  }
+
+  if missed.size <= 1 { missed.size } else { none }
+}
+
+// A household can only drop away at a sum that it has named.
+pub fn File.limit(self, off: [Switch], house: House) -> Price? {
+  var sums: List<Price> = [@ceiling]
+  for need in @deal_breakers + @wishes {
+    if need is :budget(most) { sums.push(most) }
+  }
+
+  for viewing in @viewings {
+    if viewing.reaction is :offered(amount) { sums.push(amount) }
+  }
+
+  sums.filter(sum => @compromises(off, house, sum) is not none).max()
+}
+
+// The households to ring, in order.
+pub fn calls(among: [File], off: [Switch], house: House, price: Price) -> List<Int> {
+  var ranked = List<(Int, Int, Int, Int, Int)>()
+  for at, file in among {
+    given_up = file.compromises(off, house, price) else continue
+    limit = file.limit(off, house) else panic("a household that's suited has a limit")
+    ranked.push((given_up, file.readiness, -limit, at, file.id))
+  }
+
+  ranked.sorted().map(rank => rank.4)
+}

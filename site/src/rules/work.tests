@@ -1,0 +1,134 @@
+import random { Rng }
+import ./buyers { Position, Reaction }
+import ./fixtures { buyer, seen }
+import ./house { Area, Feature, Kind }
+import ./lessons { Lesson, Shift }
+import ./model
+import ./needs { Need, Topic }
+
+// Everything is drawn from a few values, so that ties, repeats and near misses are common.
+const prices: List<Price> = [0, 400_000, 400_001, 450_000, 450_001, 500_000, 5_000_000]
+
+const addresses: List<Text> = [
+  "1 High Street", " 1 high  street", "2 High Street", "3 Low Road", "",
+]
+
+const areas: List<Area> = [:riverside, :station]
+const kinds: List<Kind> = [:semi, :flat]
+const features: List<Feature> = [:garden, :study]
+const topics: List<Topic> = [:bedrooms, :area, :kind, :feature(:garden), :feature(:study), :price]
+
+fn pick<T: Copy>(edit rng: Rng, items: [T]) -> T { items[rng.below(items.size)] }
+
+fn some_house(edit rng: Rng) -> House {
+  House {
+    address: pick(edit rng, addresses),
+    area: pick(edit rng, areas),
+    kind: pick(edit rng, kinds),
+    bedrooms: 2 + rng.below(3),
+    features: features.filter(_ => rng.chance(0.6)),
+  }
+}
+
+fn some_need(edit rng: Rng) -> Need {
+  match rng.below(5) {
+    0 => :bedrooms(3 + rng.below(2))
+    1 => :area([pick(edit rng, areas)])
+    2 => :kind([pick(edit rng, kinds)])
+    3 => :feature(pick(edit rng, features))
+    else => :budget(pick(edit rng, prices))
+  }
+}
+
+fn some_viewing(edit rng: Rng) -> Viewing {
+  reaction: Reaction = match rng.below(6) {
+    0 => :liked
+    1 | 2 => :offered(pick(edit rng, prices))
+    else => :rejected(topics.filter(_ => rng.chance(0.4)))
+  }
+
+  house = some_house(edit rng)
+  Viewing { ..seen(1 + rng.below(4), house, reaction, asking: pick(edit rng, prices)), house }
+}
+
+fn some_buyer(edit rng: Rng) -> Buyer {
+  entry = buyer(
+    household: rng.below(8),
+    ceiling: pick(edit rng, prices[1..]),
+    deal_breakers: List.filled_by(rng.below(4) / 2, _ => some_need(edit rng)),
+    wishes: List.filled_by(rng.below(4), _ => some_need(edit rng)),
+    viewings: List.filled_by(rng.below(5), _ => some_viewing(edit rng)),
+  )
+  Buyer { ..entry, position: pick(edit rng, Position.all) }
+}
+
+// A register, and a desk with feedback and about a quarter of the lessons switched off.
+fn some_work(seed: u32) -> (List<Buyer>, Desk) {
+  var rng = random.new(seed)
+  register = List.filled_by(rng.below(12), _ => some_buyer(edit rng))
+  var desk = Desk { house: some_house(edit rng), price: pick(edit rng, prices) }
+  for _ in 0..rng.below(8) {
+    (listing, household) = (rng.below(3), rng.below(9))
+    desk.logged.push(Feedback { listing, household, viewing: some_viewing(edit rng) })
+  }
+
+  for file in model.files(register, desk.logged) {
+    for lesson in file.lessons {
+      switch = Switch { household: file.id, need: lesson.need, shift: lesson.shift }
+      if rng.chance(0.25) { desk.switched_off.push(switch) }
+    }
+  }
+
+  (register, desk)
+}
+
+fn has_same_items<T: Equal>(one: [T], other: [T]) -> Bool {
+  one.size == other.size and one.all(item => other.has(item)) and other.all(item => one.has(item))
+}
+
+fn is_same_lesson(one: Lesson, other: Lesson) -> Bool {
+  one.need == other.need
+    and one.shift == other.shift
+    and has_same_items(one.evidence, other.evidence)
+}
+
+test "the lessons, limits and calls are those of a plain model" (seed: u32) {
+  (register, desk) = some_work(seed)
+  (files, prospects) = (model.files(register, desk.logged), desk.prospects(register))
+  expect prospects.map(prospect => prospect.id) == files.map(file => file.id)
+  for at, file in files {
+    learned = prospects[at].learned
+    expect learned.size == file.lessons.size
+    for due in file.lessons { expect learned.any(lesson => is_same_lesson(lesson, due)) }
+    expect prospects[at].limit == file.limit(desk.switched_off, desk.house)
+    expect prospects[at].stated_limit == model.File { ..file, lessons: [] }.limit([], desk.house)
+  }
+
+  for price in prices {
+    expect Desk { ..desk, price }.calls(register).map(call => call.id)
+      == model.calls(files, desk.switched_off, desk.house, price)
+  }
+}
+
+test "the drawn registers have plenty of each kind of lesson, and of calls" {
+  var shifts = List<Shift>(), called = 0
+  for seed in 0..50 {
+    (register, desk) = some_work(u32(seed))
+    called += desk.calls(register).size
+    for prospect in desk.prospects(register) {
+      shifts += prospect.learned.map(lesson => lesson.shift)
+    }
+  }
+
+  expect called >= 25
+  for kind in Shift.all { expect shifts.count(shift => shift == kind) >= 10 }
+}
+
+test "saved work reads back as it was" (seed: u32) {
+  (register, drawn) = some_work(seed)
+  var desk = copy drawn
+  desk.saturday.decline(1)
+  desk.fill(register)
+  everyone = List.filled_by(9, household => buyer(household: household))
+  expect read_desk(json.encode(desk), everyone) == some(desk)
+}
