@@ -1,0 +1,273 @@
+// Compares the page with the plain model, for generated saved work and generated sessions.
+import json
+import random { Rng }
+import test_tabs { BrowserTab, css, open_blank_tab, open_tab }
+import time { Date }
+import ./lesson_words
+import ./rules/buyers { Reaction, Viewing }
+import ./rules/feedback { Feedback }
+import ./rules/house { Area, Feature, House, Kind, Price }
+import ./rules/households { gather }
+import ./rules/matching { Switch }
+import ./rules/model { File }
+import ./rules/needs { Topic }
+import ./rules/work { Desk }
+import ./town/homes
+import ./town/register
+import ./words { pounds }
+
+with test_tabs
+
+const everyone = gather(register.entries)
+
+// What the page should have, kept by hand and without the rules' functions.
+data Expected {
+  house: House,
+  price: Price,
+  off: List<Switch> = [],
+  slots: List<Int?> = [none, none, none, none, none, none],
+  declined: List<Int> = [],
+  listing: Int = 0,
+  logged: List<Feedback> = [],
+}
+
+fn Expected.files(self) -> List<File> { model.files(register.entries, @logged) }
+
+fn Expected.has_viewed(self, id: Int) -> Bool {
+  @logged.any(entry => entry.household == id and entry.listing == @listing)
+}
+
+fn Expected.filled(self, files: [File], price: Price) -> List<Int?> {
+  var slots = copy @slots
+  for id in model.calls(files, @off, @house, price) {
+    if slots.has(some(id)) or @declined.has(id) or @has_viewed(id) { continue }
+    if slots.find(none) is some(free) { slots[free] = id }
+  }
+
+  slots
+}
+
+fn Expected.lapsed(self, files: [File], price: Price) -> List<Int> {
+  suited = model.calls(files, @off, @house, price)
+  @slots.filter_map(holder => holder).filter(id => not suited.has(id) and not @has_viewed(id))
+}
+
+fn full_name(id: Int) -> Text { words.full_name(everyone[id - 1]) }
+
+fn surname(id: Int) -> Text { words.surname(everyone[id - 1]) }
+
+fn check_page(tab: BrowserTab, expected: Expected) {
+  (files, off, house) = (expected.files(), expected.off, expected.house)
+  calls = model.calls(files, off, house, expected.price)
+  expect tab.texts(css(".call h3")) == calls.map(full_name)
+  expect tab.count(css(".call .lesson")) == calls.sum(id => files[id - 1].lessons.size)
+
+  bars = files
+    .filter_map(file => file.limit(off, house).map(limit => (file.id, limit)))
+    .sorted_by(bar => -bar.1)
+  expect tab.texts(css(".rung .name")) == bars.map(bar => surname(bar.0))
+  expect tab.texts(css(".rung .amount")) == bars.map(bar => pounds(bar.1))
+  expect tab.count(css(".rung:not(.out)")) == calls.size
+
+  expect tab.texts(css(".visitor b")) == expected.slots.filter_map(holder => holder.map(surname))
+  expect tab.texts(css(".lapsed b")) == expected.lapsed(files, expected.price).map(surname)
+  expect tab.is_disabled("Fill from the call list")
+    == (expected.filled(files, expected.price) == expected.slots)
+
+  // Try filling at the end of each bar, and at a price beyond them all, for which none is offered.
+  most = ([5_000_000] + bars.map(bar => Int(bar.1))).first_where(price => {
+    not expected.filled(files, price).has(none) and expected.lapsed(files, price).is_empty()
+  })
+
+  offered = tab.texts(css(".threshold")).filter(text => text.starts_with("The most"))
+  if most is some(price) and price < 5_000_000 {
+    expect offered == ["The most that can fill Saturday is {pounds(price)}"]
+  } else {
+    expect offered == []
+  }
+}
+
+fn pick<T: Copy>(edit rng: Rng, items: [T]) -> T { items[rng.below(items.size)] }
+
+// Most prices are low enough for a long call list, and some are a pound past a limit.
+fn some_price(edit rng: Rng) -> Price { 250_000 + 5000 * rng.below(55) + rng.below(2) }
+
+fn some_feedback(edit rng: Rng, household: Int) -> Feedback {
+  listing = pick(edit rng, homes.new_listings)
+  reaction: Reaction = if rng.chance(0.3) {
+    :offered(some_price(edit rng))
+  } else {
+    :rejected(
+      [Topic.area, :feature(:parking), :feature(:study), :price].filter(_ => rng.chance(0.6))
+    )
+  }
+
+  date = Date.of(2027, 1, 1 + rng.below(3)) else panic("January has this day")
+  viewing = Viewing { date, house: listing.house, asking: listing.price, reaction }
+  Feedback { listing: rng.below(3), household, viewing }
+}
+
+test "the page shows the model's lists for any saved house, price, switches and feedback" (
+  seed: u32,
+) {
+  set_time_limit(240s)
+  var rng = random.new(seed)
+  house = House {
+    address: "2 New Street",
+    area: pick(edit rng, Area.all),
+    kind: pick(edit rng, Kind.all),
+    bedrooms: 1 + rng.below(6),
+    features: Feature.all.filter(_ => rng.chance(0.7)),
+  }
+
+  // The register has households 1 to 30, so a few of these aren't in it.
+  var ids = List.filled_by(34, id => id)
+  rng.shuffle(edit ids)
+  var saved = Desk { house, price: some_price(edit rng) }
+  for id in ids[..rng.below(7)] { saved.saturday.book(id) }
+  for id in ids[6..9] { saved.saturday.decline(id) }
+  saved.logged =
+    List.filled_by(rng.below(24), _ => some_feedback(edit rng, pick(edit rng, ids[..12])))
+  for file in model.files(register.entries, saved.logged) {
+    for lesson in file.lessons {
+      switch = Switch { household: file.id, need: lesson.need, shift: lesson.shift }
+      if rng.chance(0.3) { saved.switched_off.push(switch) }
+    }
+  }
+
+  tab = open_blank_tab()
+  tab.store(:local, "desk", json.encode(saved))
+  tab.visit("/")
+  check_page(tab, Expected {
+    house,
+    price: saved.price,
+    off: saved.switched_off,
+    slots: saved.saturday.slots.map(holder => if 1 <= (holder else 0) <= 30 {
+      holder
+    } else {
+      none
+    }),
+    declined: saved.saturday.declined,
+    logged: saved.logged,
+  })
+}
+
+fn change_the_house(tab: BrowserTab, edit expected: Expected, edit rng: Rng) {
+  match rng.below(6) {
+    0 | 1 => {
+      expected.price = some_price(edit rng)
+      tab.type("Asking price", "{expected.price}")
+    }
+    2 => {
+      ticked = pick(edit rng, Feature.all)
+      had = expected.house.features
+      expected.house.features = Feature.all.filter(each => had.has(each) != (each == ticked))
+      tab.click(ticked.label)
+    }
+    3 => {
+      expected.house.bedrooms = 2 + rng.below(3)
+      tab.click("{expected.house.bedrooms} bedrooms")
+    }
+    4 => {
+      expected.house.address = pick(edit rng, ["14 orchard lane", "4 Mill Lane", "2 New Street"])
+      tab.type("Address", expected.house.address)
+    }
+    else => {
+      next = pick(edit rng, homes.new_listings)
+      expected = Expected {
+        house: next.house,
+        price: next.price,
+        off: expected.off,
+        listing: expected.listing + 1,
+        logged: expected.logged,
+      }
+
+      tab.click("Take on another house")
+      tab.click(next.house.address)
+    }
+  }
+}
+
+fn flip_a_switch(tab: BrowserTab, edit expected: Expected, edit rng: Rng) {
+  file = pick(edit rng, expected.files().filter(each => not each.lessons.is_empty()))
+  lesson = pick(edit rng, file.lessons)
+  switch = Switch { household: file.id, need: lesson.need, shift: lesson.shift }
+  if expected.off.find(switch) is some(at) {
+    expected.off.remove(at)
+  } else {
+    expected.off.push(switch)
+  }
+
+  tab.click(css("[role=tab]:nth-child(2)"))
+  tab.click("{surname(file.id)}: {lesson_words.statement(lesson, file.ceiling)}")
+  tab.click(css("[role=tab]:nth-child(1)"))
+}
+
+fn ring_someone(tab: BrowserTab, edit expected: Expected, edit rng: Rng) {
+  calls = model.calls(expected.files(), expected.off, expected.house, expected.price)
+  id = rng.choice(calls.filter(each => not expected.has_viewed(each))) else return
+  if expected.slots.find(some(id)) is some(slot) {
+    expected.slots[slot] = none
+    tab.click("Cancel the booking for {surname(id)}")
+  } else if expected.declined.find(id) is some(at) {
+    expected.declined.remove(at)
+    tab.click("Ask {surname(id)} again")
+  } else if expected.slots.find(none) is some(slot) and rng.chance(0.7) {
+    expected.slots[slot] = id
+    tab.click("Book {surname(id)}")
+  } else {
+    expected.declined.push(id)
+    tab.click("Not interested: {surname(id)}")
+  }
+}
+
+fn log_a_viewing(tab: BrowserTab, edit expected: Expected, edit rng: Rng) {
+  id = rng.choice(expected.slots.filter_map(holder => holder)) else return
+  if expected.has_viewed(id) { return }
+
+  tab.click("Feedback from {surname(id)}")
+  reaction: Reaction = if rng.chance(0.4) {
+    amount = some_price(edit rng)
+    tab.click("Made an offer")
+    tab.type("Their offer", "{amount}")
+    :offered(amount)
+  } else {
+    reasons = [Topic.area, :price, :bedrooms].filter(_ => rng.chance(0.6))
+    tab.click("Turned it down")
+    for topic in reasons { tab.click(words.capitalized(lesson_words.reason(topic))) }
+    :rejected(reasons)
+  }
+
+  tab.click("Save")
+  date = Date.of(2027, 3, 1) else panic("this is the day on which a test starts")
+  viewing = Viewing { date, house: expected.house, asking: expected.price, reaction }
+  expected.logged.push(Feedback { listing: expected.listing, household: id, viewing })
+
+  if rng.chance(0.5) {
+    expected.slots = expected.slots.map(holder => if holder == some(id) { none } else { holder })
+    tab.click("Cancel {surname(id)}")
+  }
+}
+
+test "two tabs keep to the model, whatever is done in either" {
+  set_time_limit(240s)
+  var rng = random.new(each(0..4))
+  tabs = [open_tab("/"), open_tab("/")]
+  var expected = Expected { house: homes.new_listings[0].house, price: 450_000 }
+  for _ in 0..40 {
+    tab = tabs[rng.below(2)]
+    match rng.below(12) {
+      0..=2 => change_the_house(tab, edit expected, edit rng)
+      3..=4 => flip_a_switch(tab, edit expected, edit rng)
+      5..=6 => ring_someone(tab, edit expected, edit rng)
+      7..=9 => log_a_viewing(tab, edit expected, edit rng)
+      10 => if not tab.is_disabled("Fill from the call list") {
+        expected.slots = expected.filled(expected.files(), expected.price)
+        tab.click("Fill from the call list")
+      }
+      else => tab.reload()
+    }
+
+    check_page(tabs[rng.below(2)], expected)
+  }
+}
