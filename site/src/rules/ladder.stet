@@ -7,8 +7,26 @@ const max_intervals = 7
 
 pub data Rung { key id: Int, prospect: Prospect, limit: Price }
 
+pub spec fn is_descending(ladder: [Rung]) -> Bool {
+  every lower in 0..ladder.size {
+    every upper in 0..lower { ladder[upper].limit >= ladder[lower].limit }
+  }
+}
+
 // A household that the house wouldn't suit at any price has no rung.
 pub fn rungs(prospects: [Prospect]) -> List<Rung> {
+  claim every rung in result {
+    prospects.has(rung.prospect)
+      and rung.id == rung.prospect.id
+      and rung.prospect.limit == some(rung.limit)
+  }
+
+  claim every prospect in prospects {
+    prospect.limit is none or any rung in result { rung.prospect == prospect }
+  }
+
+  claim is_descending(result)
+
   prospects
     .filter_map(prospect => prospect.limit.map(limit => Rung { id: prospect.id, prospect, limit }))
     .sorted_by(rung => -rung.limit)
@@ -16,11 +34,25 @@ pub fn rungs(prospects: [Prospect]) -> List<Rung> {
 
 // Those who'd be the first to go if the price rose. There are several if their limits are equal.
 pub fn next_to_drop(ladder: [Rung], price: Price) -> List<Rung> {
+  claim if is_descending(ladder) {
+    every rung: Rung {
+      is_nearest = every other in ladder { not (price <= other.limit < rung.limit) }
+      result.has(rung) == (ladder.has(rung) and price <= rung.limit and is_nearest)
+    }
+  }
+
   nearest = ladder.last_where(rung => rung.limit >= price) else return []
   ladder.filter(rung => rung.limit == nearest.limit)
 }
 
 pub fn next_to_join(ladder: [Rung], price: Price) -> List<Rung> {
+  claim if is_descending(ladder) {
+    every rung: Rung {
+      is_nearest = every other in ladder { not (rung.limit < other.limit < price) }
+      result.has(rung) == (ladder.has(rung) and rung.limit < price and is_nearest)
+    }
+  }
+
   nearest = ladder.first_where(rung => rung.limit < price) else return []
   ladder.filter(rung => rung.limit == nearest.limit)
 }

@@ -32,6 +32,11 @@ pub spec fn is_founded(lesson: Lesson, viewings: [Viewing]) -> Bool {
 pub fn learn(household: Household) -> List<Lesson> {
   claim every lesson in result { is_founded(lesson, household.viewings()) }
 
+  // Only a wish is ever loosened or tightened, so never a deal breaker.
+  claim every lesson in result {
+    lesson.shift == :revealed or household.wishes().has(lesson.need)
+  }
+
   viewings = household.viewings()
   wishes = household.wishes()
   limits = household.deal_breakers() + [Need.budget(household.ceiling())]

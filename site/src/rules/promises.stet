@@ -108,6 +108,52 @@ pub proof fn a_file_has_its_own_viewings(
     == (is_registered or is_logged_for(household.id, viewing, logged))
 }
 
+// A household that has made no offer is never rung about a house that its own words rule out.
+pub proof fn only_an_offer_adds_a_call(
+  household: Household,
+  off: [Switch],
+  house: House,
+  price: Price,
+) {
+  require every viewing in household.viewings() { viewing.reaction is not :offered(_) }
+  require Profile(household, off).suits(house, price)
+  claim Profile.as_stated(household).suits(house, price)
+
+  spec profile = Profile(household, off)
+  prove every lesson in profile.lessons { lesson.shift != :loosened } by {
+    prove is_founded(lesson, household.viewings())
+    prove lesson.evidence.size > 0
+    prove not lesson.evidence[0].is_offer()
+  }
+
+  count_same(
+    profile.wishes,
+    wish => profile.is_compromise(wish, house, price),
+    wish => Profile.as_stated(household).is_compromise(wish, house, price),
+  )
+}
+
+// A household that has turned nothing down never misses a house that it asked for.
+pub proof fn only_a_rejection_costs_a_call(
+  household: Household,
+  off: [Switch],
+  house: House,
+  price: Price,
+) {
+  require every viewing in household.viewings() { viewing.reaction is not :rejected(_) }
+  require Profile.as_stated(household).suits(house, price)
+  claim Profile(household, off).suits(house, price)
+
+  spec profile = Profile(household, off)
+  spec stated = Profile.as_stated(household)
+  prove every lesson in profile.lessons { lesson.shift == :loosened } by {
+    prove is_founded(lesson, household.viewings())
+  }
+
+  prove profile.wishes.count(wish => profile.is_compromise(wish, house, price))
+    <= profile.wishes.count(wish => stated.is_compromise(wish, house, price))
+}
+
 // However a house was described, turning it down again and again never rules another one out.
 pub proof fn one_house_tightens_nothing(household: Household, address: Text) {
   require every viewing in household.viewings() { viewing.house.address == address }

@@ -38,8 +38,21 @@ pub fn Prospect.is_in_as_stated(self, price: Price) -> Bool {
 }
 
 // The best fit comes first, then whoever is readiest to buy, then whoever could pay most.
+spec fn may_come_before(one: Prospect, other: Prospect, house: House, price: Price) -> Bool {
+  given_up = one.profile.compromises(house, price).size
+  other_given_up = other.profile.compromises(house, price).size
+  if given_up != other_given_up { return given_up < other_given_up }
+
+  position = one.profile.household.position()
+  other_position = other.profile.household.position()
+  if position != other_position { return Int(position) < Int(other_position) }
+
+  (one.limit else 0) >= (other.limit else 0)
+}
+
 pub fn call_list(prospects: [Prospect], house: House, price: Price) -> List<Prospect> {
   claim is_permutation(result, prospects.filter(prospect => prospect.is_in(price)))
+  claim every at in 1..result.size { may_come_before(result[at - 1], result[at], house, price) }
 
   prospects
     .filter(prospect => prospect.is_in(price))
