@@ -24,3 +24,17 @@ expect demand(:area(Area.all.filter(area => area != :riverside))) == "Won't live
 expect demand(:kind([:bungalow])) == "Will only take a bungalow"
 expect demand(:kind(Kind.all.filter(kind => kind != :flat))) == "Won't take a flat"
 expect demand(:budget(430_000)) == "Won't go over £430,000"
+
+test "a feature is worded one way when it's given up, and the other when it's needed" {
+  expect Feature.all.map(feature => "{feature_concession(feature)} / {demand(:feature(feature))}")
+    == [
+      "Will do without a garden / Needs a garden",
+      "Will do without parking / Needs parking",
+      "Will do without a study / Needs a study",
+      "Will do without period character / Needs period character",
+      "Will manage stairs / Won't manage stairs",
+      "Will live on a main road / Won't live on a main road",
+      "Will take on work / Won't take on work",
+      "Will live in the flood zone / Won't live in the flood zone",
+    ]
+}

@@ -56,11 +56,36 @@ fn full_name(id: Int) -> Text { words.full_name(everyone[id - 1]) }
 
 fn surname(id: Int) -> Text { words.surname(everyone[id - 1]) }
 
+// Each card says who to ring and who must sell, and has each inference's citations and switch.
+fn check_cards(tab: BrowserTab, called: [File], off: [Switch]) {
+  expect tab.texts(css(".call .phone"))
+    == called.map(file => everyone[file.id - 1].members[0].phone)
+  expect tab.texts(css(".call:has(.position.warning) h3"))
+    == called.filter(file => file.must_sell()).map(file => full_name(file.id))
+
+  var cited = List<Text>(), labels = List<Text>()
+  for file in called {
+    for lesson in file.lessons {
+      cited += lesson.evidence.map(viewing => viewing.house.address)
+      is_off = off.has(Switch { household: file.id, need: lesson.need, shift: lesson.shift })
+      labels.push(match lesson.shift {
+        _ if is_off => "Switched off"
+        :loosened => "Loosened"
+        :tightened => "Tightened"
+        :revealed => "Unspoken"
+      })
+    }
+  }
+
+  expect tab.texts(css(".call .citation b")).sorted() == cited.sorted()
+  expect tab.texts(css(".call .lesson label small")).sorted() == labels.sorted()
+}
+
 fn check_page(tab: BrowserTab, expected: Expected) {
   (files, off, house) = (expected.files(), expected.off, expected.house)
   calls = model.calls(files, off, house, expected.price)
   expect tab.texts(css(".call h3")) == calls.map(full_name)
-  expect tab.count(css(".call .lesson")) == calls.sum(id => files[id - 1].lessons.size)
+  check_cards(tab, calls.map(id => files[id - 1]), off)
 
   bars = files
     .filter_map(file => file.limit(off, house).map(limit => (file.id, limit)))

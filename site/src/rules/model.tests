@@ -20,6 +20,10 @@ pub data File {
 
 const readiest_first = ["cash", "first_time", "renting", "sale_agreed", "on_market", "unlisted"]
 
+pub fn File.must_sell(self) -> Bool {
+  readiest_first[@readiness] is "sale_agreed" | "on_market" | "unlisted"
+}
+
 pub fn files(register: [Buyer], logged: [Feedback]) -> List<File> {
   var found = Map<Int, File>()
   for buyer in register {

@@ -103,3 +103,12 @@ test "a house that's taken on again is the same house, though its details have c
   tab.click("Ingrid Solberg")
   expect tab.is_visible("2 viewings") and tab.count(css("dialog .lesson")) == 0
 }
+
+test "switching the inferences back on keeps the feedback" {
+  tab = open_tab("/")
+  reject_over_study(tab)
+  tab.click("Voss: Will do without parking")
+  tab.click("Inferences (27)")
+  tab.click("Switch all back on")
+  expect tab.texts(css(".feedback")) == ["Turned it down: no study"]
+}

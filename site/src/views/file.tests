@@ -32,3 +32,17 @@ test "a couple's file has both entries" {
   tab.press("escape")
   expect tab.count(css("dialog")) == 0
 }
+
+test "a couple's file has both partners' viewings, the latest first" {
+  tab = open_tab("/")
+  tab.click("Hannah Brandt & Alex Moreau")
+  expect tab.texts(css("dialog .viewing b")) == ["4 Mill Lane", "52 Albert Road"]
+}
+
+test "a file marks the ceiling as ruling the house out, a pound above it" {
+  tab = open_tab("/")
+  tab.type("Asking price", "440001")
+  tab.click("Novak")
+  expect tab.texts(css("dialog .chip:last-child"))
+    == ["Ceiling £440,000 (rules it out, and never loosened)"]
+}

@@ -43,6 +43,8 @@ test "the bars and the price line are drawn to the scale" {
   expect tab.texts(css(".scale span")) == ["200k", "300k", "400k", "500k", "600k", "700k"]
   for (part, style) in [
     (".asking-line", "left: 50%;"),
+    (".rung:nth-child(2) .stated", "width: 0%;"),  // Ellery is in only because of her offer.
+    (".rung:nth-child(2) .gained", "width: 68%;"),
     (".rung:nth-child(4) .stated", "width: 44%;"),   // Marchetti would stop at £420,000,
     (".rung:nth-child(4) .gained", "width: 18%;"),   // but her offer takes her to £510,000.
     (".rung:nth-child(12) .stated", "width: 46%;"),  // Pickering stops at £430,000,
