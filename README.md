@@ -24,10 +24,12 @@ The brief leaves these open, so they're this page's choices.
 - **A house suits a household** if it passes their deal breakers and ceiling, meets every tightened
   need, and misses at most one other wish. A budget is a wish, and a ceiling isn't.
 - **One offer loosens** each wish that the house missed, but only as far as that house went. An
-  offer on three bedrooms says nothing about two.
+  offer on three bedrooms says nothing about two. It doesn't count if it broke a deal breaker on the
+  same point.
 - **Two rejections tighten** a wish, if they were of different houses and gave it as the reason.
   They can also reveal a need that was never stated, though not a lower budget. A rejection doesn't
-  count if a declared limit already explains it.
+  count if a declared limit already explains it, and reveals nothing if a wish does. A need for more
+  bedrooms is revealed by houses of one size.
 - **A house goes by its address,** whatever its other details, capitals, spacing, commas or full
   stops. Houses with no address count as one.
 - **When offers and rejections disagree,** only the rejections since the latest such offer count. An
@@ -45,35 +47,71 @@ The brief leaves these open, so they're this page's choices.
 
 ## What's proved
 
-The first five hold for any register, house, price and switches. See
-[promises.stet](site/src/rules/promises.stet).
+These hold for any register, house, price, switches and feedback. See
+[promises.stet](site/src/rules/promises.stet), and the claims in the files beside it.
 
-- Nobody is on the call list for a house that's above their ceiling or breaks one of their deal
-  breakers, or their partner's. Logged feedback changes nothing in an entry but its viewings.
-- Raising the price never adds a household.
-- A household is on the call list at most once.
-- A household is on the list exactly when the house suits it, which is at every price up to its
-  limit and at none above.
-- Every inference cites the household's own viewings, of houses that missed that need: an offer if
-  it loosens, or else rejections of two different houses for that reason. It's in force exactly when
-  its switch is on. With every switch off, only what they stated counts.
+**The call list**
+
+- Nobody is on it for a house that's above their ceiling or breaks one of their deal breakers, or
+  their partner's, whatever feedback has been logged.
+- Raising the price never adds a household, and a household is on it at most once.
+- A household is on it exactly when the house suits it, which is at every price up to its limit and
+  at none above. Its bar has that limit, and the next to drop or join are those with the nearest.
+- The calls go by fewest compromises, then readiness, then the highest limit.
 - A household is marked as having to sell first exactly when one of its members must.
-- Saturday has six slots, and no household holds two. Booking or cancelling one household moves no
-  other.
 
-## What's only tested
+**Inferences**
 
-- Whether a house meets a single need, such as "3+ bedrooms". The proofs rely on that.
-- That every inference that should be drawn is drawn, and how far an offer loosens a wish.
-- The order of the calls, the highest price that fills Saturday, and filling it.
-- All that's drawn: the wording, the counts, the bars, the forms and saving. Page tests read these
-  back, drag the slider, check a phone's width, and click at random.
+- A household has all of its members' deal breakers and wishes, and no others. Its file has the
+  viewings in their entries and those logged for it, once each, and no others.
+- Every inference cites viewings from that file, of houses that missed that need: an offer if it
+  loosens, or else rejections for that reason at two different addresses. Only a wish is loosened.
+- An inference is in force exactly when its switch is on. With every switch off, a house suits a
+  household exactly when it's within every member's limits and misses at most one of their wishes.
+- Viewings add a household to the list only if it has made an offer, and take one off only if it
+  has turned a house down.
+
+**Saturday and the desk**
+
+- Saturday has six slots, and no household holds two. Booking, cancelling or a "not interested"
+  moves no other household, and changing a time moves only whoever had the new one.
+- Filling keeps every booking, and books only households on the call list who haven't said no or
+  seen the house. It stops only when they or the slots run out.
+- Filling leaves six bookings with none flagged at every price up to "The most that can fill
+  Saturday", and at none above.
+- Flipping a switch, or logging or removing feedback, changes just that. Taking on a house keeps the
+  switches and the feedback, clears Saturday, and starts with nobody having seen it.
+- Saved work that's read never has a slot held by a household that isn't in the register.
+
+## Where the proofs stop, and what's only tested
+
+The proofs end at the rules' answers. They also take some small definitions on trust, and the first
+three items here are those.
+
+- Whether a house meets a single need, such as "3+ bedrooms", and what a viewing was turned down for.
+- Which spellings are the same address, and which positions are readier or must sell first.
+- How far an offer loosens a wish, who counts as having seen the house, and when a booking is flagged.
+- That every inference that should be drawn is drawn, with all of its viewings. The lessons, limits
+  and calls are compared with [a plain model](site/src/rules/model.tests), on generated registers.
+- That the page shows those answers, and that each control makes the right change. In every page
+  test, after each event, two `tested claim`s in `desk.stet` compare the page's lists with those of
+  the saved work. [sessions.tests](site/src/sessions.tests) reads back the cards, bars, diary and
+  fill price, and compares them with the model, for generated saved work and in sessions with two
+  tabs.
+- That filling books in the call list's order, and that saved work reads back as it was.
+- The wording, the counts, the forms and the drawing. Page tests read these back by example, drag
+  the slider, check a phone's width, and click at random.
+
+Saved work is checked at run time, each time that it's read: for its shape, for Saturday's two rules
+about slots, and against the register. If two tabs save within a few milliseconds, the browser may
+lose one of the changes, and no test covers that.
 
 ## The code
 
 `site/src/rules` has the rules, with no page in them, and `site/src/town` has the made-up houses and
-buyers. `desk.stet` holds the state. `words.stet`, `explain.stet` and `lesson_words.stet` write the
-sentences, and `site/src/views` draws them.
+buyers. `desk.stet` holds the state, and `rules/work.stet` has its type and its changes.
+`words.stet`, `explain.stet` and `lesson_words.stet` write the sentences, and `site/src/views` draws
+them.
 
 The page uses Stet's look, icons, data table, dialogs, tabs, toasts and tooltips. It leaves out
 extra/sortable for the diary, because dragging one row would shift times that other buyers have

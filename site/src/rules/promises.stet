@@ -79,6 +79,17 @@ pub proof fn everyone_suited_is_called(
   }
 }
 
+// The list on her desk is that one, for the saved house, price, switches and feedback.
+pub proof fn the_desk_lists_everyone_suited(desk: Desk, register: [Buyer]) {
+  spec informed = with_feedback(register, desk.logged)
+  claim every household in gather(informed) {
+    desk.calls(register).any(call => call.id == household.id)
+      == Profile(household, desk.switched_off).suits(desk.house, desk.price)
+  }
+
+  everyone_suited_is_called(informed, desk.switched_off, desk.house, desk.price)
+}
+
 // Nothing acts on a household in secret. A lesson is in force exactly when it's listed for the
 // agent and switched on, and each that's listed cites viewings that bear it out.
 pub proof fn every_inference_is_cited(household: Household, off: [Switch], house: House) {
@@ -121,16 +132,8 @@ pub proof fn only_an_offer_adds_a_call(
 
   spec profile = Profile(household, off)
   prove every lesson in profile.lessons { lesson.shift != :loosened } by {
-    prove is_founded(lesson, household.viewings())
-    prove lesson.evidence.size > 0
     prove not lesson.evidence[0].is_offer()
   }
-
-  count_same(
-    profile.wishes,
-    wish => profile.is_compromise(wish, house, price),
-    wish => Profile.as_stated(household).is_compromise(wish, house, price),
-  )
 }
 
 // A household that has turned nothing down never misses a house that it asked for.
@@ -145,13 +148,9 @@ pub proof fn only_a_rejection_costs_a_call(
   claim Profile(household, off).suits(house, price)
 
   spec profile = Profile(household, off)
-  spec stated = Profile.as_stated(household)
   prove every lesson in profile.lessons { lesson.shift == :loosened } by {
     prove is_founded(lesson, household.viewings())
   }
-
-  prove profile.wishes.count(wish => profile.is_compromise(wish, house, price))
-    <= profile.wishes.count(wish => stated.is_compromise(wish, house, price))
 }
 
 // However a house was described, turning it down again and again never rules another one out.
@@ -179,6 +178,7 @@ spec fn suits_as_stated(members: [Buyer], house: House, price: Price) -> Bool {
   is_within_limits and not misses_two_wishes
 }
 
+// A household's wishes have no repeats, so a count of two is two different wishes.
 proof fn counting_misses_is_as_stated(household: Household, house: House, price: Price) {
   spec missed = household.wishes().filter(wish => not wish.is_met(house, price))
   claim Profile.as_stated(household).suits(house, price)
@@ -192,12 +192,7 @@ proof fn counting_misses_is_as_stated(household: Household, house: House, price:
   )
   prove profile.wishes.count(wish => profile.is_compromise(wish, house, price)) == missed.size
   prove missed.all_distinct(wish => wish)
-  prove every need: Need {
-    missed.has(need) == (is_wished_by(household.members, need) and not need.is_met(house, price))
-  }
 
-  prove Profile.as_stated(household).suits(house, price)
-    == (household.allows(house, price) and missed.size <= 1)
   prove if missed.size > 1 {
     missed[0] != missed[1] and missed.has(missed[0]) and missed.has(missed[1])
   }

@@ -95,14 +95,13 @@ pub fn highest_price_for(count: Int, prospects: [Prospect]) -> Price? {
   } by {
     prove prospects.count(prospect => prospect.is_in(price))
       == prospects.filter_map(prospect => prospect.limit).count(limit => price <= limit)
-    prove prospects.count(prospect => prospect.is_in(price))
-      == limits.count(limit => price <= limit)
     the_highest_come_last(limits, price)
   }
 
   limits.get(limits.size - count)
 }
 
+// In a sorted list, the limits that reach a price are the last ones.
 proof fn the_highest_come_last(limits: [Price], price: Price) {
   require every later in 0..limits.size {
     every earlier in 0..later { limits[earlier] <= limits[later] }

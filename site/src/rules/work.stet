@@ -161,13 +161,15 @@ pub fn Desk.filled(self, prospects: [Prospect], price: Price) -> Saturday {
 
   calls = call_list(prospects, @house, price)
   invited = calls.filter(call => @can_invite(call.id)).map(call => call.id)
-  prove invited.size == calls.count(call => @can_invite(call.id))
+
+  // Sorting the calls doesn't change how many can be invited, or repeat a household.
   prove invited.size
     == prospects.filter(prospect => prospect.is_in(price)).count(call => @can_invite(call.id))
-  prove invited.size == @invitable_count(prospects, price)
   prove invited.count(id => @saturday.can_invite(id)) == invited.size
   prove if prospects.all_distinct(prospect => prospect.id) { calls.all_distinct(call => call.id) }
   prove if prospects.all_distinct(prospect => prospect.id) { invited.all_distinct(id => id) }
+
+  // Each invitation goes back to a call, and so to a prospect who is in at this price.
   prove every call in calls { prospects.has(call) and call.is_in(price) }
   prove every id in invited {
     any call in calls { call.id == id }
