@@ -112,3 +112,21 @@ test "switching the inferences back on keeps the feedback" {
   tab.click("Switch all back on")
   expect tab.texts(css(".feedback")) == ["Turned it down: no study"]
 }
+
+test "a house that's typed over the last one has feedback of its own" {
+  tab = open_tab("/")
+  reject_over_study(tab)
+  tab.type("Address", "2 New Street")
+  expect tab.texts(css(".feedback")) == ["Log feedback"]
+
+  tab.click("Feedback from Solberg")
+  tab.click("Liked it")
+  tab.click("Save")
+  tab.click("Ingrid Solberg")
+  expect tab.texts(css(".viewing b")) == ["2 New Street", "14 Orchard Lane"]
+  expect tab.texts(css(".reaction")) == ["Liked it.", "Turned it down: no study."]
+  tab.click("Close")
+
+  tab.type("Address", "14 orchard lane")
+  expect tab.texts(css(".feedback")) == ["Turned it down: no study"]
+}
