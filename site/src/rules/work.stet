@@ -98,10 +98,14 @@ pub fn Desk.set_switch(edit self, switch: Switch, is_on: Bool) {
 
 // What a household made of the house that's on the desk, if that has been logged.
 pub fn Desk.feedback_from(self, household: Int) -> Viewing? {
+  claim if result is some(viewing) { viewing.house.is_same_as(@house) }
+
   @logged.first_where(entry => entry.listing == @listing and entry.household == household)?.viewing
 }
 
 pub fn Desk.has_viewed(self, household: Int) -> Bool {
+  claim result == (@feedback_from(household) is not none)
+
   @logged.any(entry => entry.listing == @listing and entry.household == household)
 }
 
@@ -113,6 +117,11 @@ pub fn Desk.log_feedback(edit self, household: Int, viewing: Viewing) {
     is_replaced = entry.listing == @listing and entry.household == household
     @logged.has(entry)
       == if is_replaced { entry.viewing == viewing } else { old @logged.has(entry) }
+  }
+
+  // What was said about one house is never lost by logging another.
+  claim every entry in old @logged {
+    entry.viewing.house.is_same_as(viewing.house) or @logged.has(entry)
   }
 
   listing = @listing
