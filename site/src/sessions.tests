@@ -33,8 +33,14 @@ data Expected {
 
 fn Expected.files(self) -> List<File> { model.files(register.entries, @logged) }
 
+fn Expected.is_at(self, viewing: Viewing) -> Bool {
+  viewing.house.address.equals_no_case_ascii(@house.address)
+}
+
 fn Expected.has_viewed(self, id: Int) -> Bool {
-  @logged.any(entry => entry.household == id and entry.listing == @listing)
+  @logged.any(
+    entry => entry.household == id and entry.listing == @listing and @is_at(entry.viewing)
+  )
 }
 
 fn Expected.filled(self, files: [File], price: Price) -> List<Int?> {
@@ -95,6 +101,8 @@ fn check_page(tab: BrowserTab, expected: Expected) {
   expect tab.count(css(".rung:not(.out)")) == calls.size
 
   expect tab.texts(css(".visitor b")) == expected.slots.filter_map(holder => holder.map(surname))
+  expect tab.texts(css(".feedback")).map(text => text != "Log feedback")
+    == expected.slots.filter_map(holder => holder.map(id => expected.has_viewed(id)))
   expect tab.texts(css(".lapsed b")) == expected.lapsed(files, expected.price).map(surname)
   expect tab.is_disabled("Fill from the call list")
     == (expected.filled(files, expected.price) == expected.slots)

@@ -4,9 +4,14 @@ import ./buyers { Buyer, Viewing }
 import ./house { Feature, House, max_bedrooms }
 import ./needs { Topic }
 
-// Listings are numbered as they're taken on, since a house's details and address can be edited.
+// Listings are numbered as they're taken on, so a house that's taken on again has new viewings.
 pub data Feedback { listing: Int, household: Int, viewing: Viewing }
 pub Feedback is Json
+
+// The number alone doesn't say which house it was, since another can be typed over the first.
+pub fn Feedback.is_about(self, listing: Int, household: Int, house: House) -> Bool {
+  @listing == listing and @household == household and @viewing.house.is_same_as(house)
+}
 
 pub spec fn is_logged_for(household: Int, viewing: Viewing, logged: [Feedback]) -> Bool {
   any entry in logged { entry.household == household and entry.viewing == viewing }

@@ -240,6 +240,18 @@ pub proof fn the_most_that_fills_is_exact(desk: Desk, register: [Buyer], price: 
   }
 
   claim is_filled == (desk.most_that_fills(prospects) is some(most) and price <= most)
+
+  prove day.slots.has(none) == (day.free_count() > 0)
+  prove (day.free_count() == 0)
+    == (desk.invitable_count(prospects, price) >= desk.saturday.free_count())
+  prove every prospect in prospects {
+    if desk.saturday.is_booked(prospect.id) { day.is_booked(prospect.id) }
+  }
+
+  prove every prospect in prospects {
+    (day.is_booked(prospect.id) and desk.has_lapsed(prospect, price))
+      == (desk.saturday.is_booked(prospect.id) and desk.has_lapsed(prospect, price))
+  }
 }
 
 // Filling books nobody whom the house doesn't suit, or who has said no or seen it already.

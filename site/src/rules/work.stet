@@ -100,32 +100,33 @@ pub fn Desk.set_switch(edit self, switch: Switch, is_on: Bool) {
 pub fn Desk.feedback_from(self, household: Int) -> Viewing? {
   claim if result is some(viewing) { viewing.house.is_same_as(@house) }
 
-  @logged.first_where(entry => entry.listing == @listing and entry.household == household)?.viewing
+  @logged.first_where(entry => entry.is_about(@listing, household, @house))?.viewing
 }
 
 pub fn Desk.has_viewed(self, household: Int) -> Bool {
   claim result == (@feedback_from(household) is not none)
 
-  @logged.any(entry => entry.listing == @listing and entry.household == household)
+  @logged.any(entry => entry.is_about(@listing, household, @house))
 }
 
-// This replaces what that household said about this listing, and nothing else.
+// This replaces what that household said about that house in this listing, and nothing else.
 pub fn Desk.log_feedback(edit self, household: Int, viewing: Viewing) {
   claim identical(self, Desk { ..old self, logged: @logged })
-  claim @feedback_from(household) == some(viewing)
-  claim every entry: Feedback {
-    is_replaced = entry.listing == @listing and entry.household == household
-    @logged.has(entry)
-      == if is_replaced { entry.viewing == viewing } else { old @logged.has(entry) }
-  }
+  claim if viewing.house.is_same_as(@house) { @feedback_from(household) == some(viewing) }
+  claim @logged
+    == old @logged.filter(entry => not entry.is_about(@listing, household, viewing.house))
+      + [Feedback { listing: @listing, household, viewing }]
 
-  // What was said about one house is never lost by logging another.
+  // Nothing is lost that was said by another household, in another listing or of another house.
   claim every entry in old @logged {
-    entry.viewing.house.is_same_as(viewing.house) or @logged.has(entry)
+    is_corrected = entry.household == household
+      and entry.listing == @listing
+      and entry.viewing.house.is_same_as(viewing.house)
+    is_corrected or @logged.has(entry)
   }
 
   listing = @listing
-  @logged.retain(entry => entry.listing != listing or entry.household != household)
+  @logged.retain(entry => not entry.is_about(listing, household, viewing.house))
   @logged.push(Feedback { listing, household, viewing })
 }
 
