@@ -130,3 +130,37 @@ test "a house that's typed over the last one has feedback of its own" {
   tab.type("Address", "14 orchard lane")
   expect tab.texts(css(".feedback")) == ["Turned it down: no study"]
 }
+
+test "filling passes over someone who saw the house when it was last taken on" {
+  tab = open_tab("/")
+  reject_over_study(tab)
+  take_on(tab, "14 Orchard Lane")
+  tab.click("Fill from the call list")
+  expect tab.texts(css(".visitor b"))
+    == ["Voss", "Ellery", "Marchetti", "Nair", "Brandt & Moreau", "Reid"]
+  expect tab.texts(css(".seen")) == ["Saw it on 1 Mar 2027. Turned it down: no study."]
+}
+
+test "filling passes over those whom the register has at this house, but they can be booked" {
+  tab = open_tab("/")
+  tab.type("Address", "4 Mill Lane")
+  tab.click("Fill from the call list")
+  expect tab.texts(css(".visitor b"))
+    == ["Voss", "Marchetti", "Solberg", "Nair", "Reid", "Whitlock"]
+  expect tab.texts(css(".seen"))
+    == ["Saw it on 26 Sep 2026. Offered £430,000.", "Saw it on 28 Nov 2026. Liked it."]
+
+  tab.click("Cancel Voss")
+  tab.click("Book Ellery")
+  expect tab.texts(css(".slot:first-child .visitor b")) == ["Ellery"]
+}
+
+test "having seen one house with no address doesn't keep anyone from the next" {
+  tab = open_tab("/")
+  tab.type("Address", "")
+  reject_over_study(tab)
+  take_on(tab, "14 Orchard Lane")
+  tab.type("Address", "")
+  tab.click("Fill from the call list")
+  expect tab.texts(css(".visitor b")).has("Solberg")
+}
