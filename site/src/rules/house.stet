@@ -60,6 +60,8 @@ pub fn House.is_same_as(self, other: House) -> Bool {
   address_key(@address) == address_key(other.address)
 }
 
+pub fn House.has_address(self) -> Bool { address_key(@address) != "" }
+
 // Capitals, spacing, commas and full stops don't make another address.
 fn address_key(address: Str) -> Text {
   unicode.name_key(address).replace(",", " ").replace(".", " ").words().list().join(" ")

@@ -261,3 +261,11 @@ pub proof fn filling_books_only_the_willing(desk: Desk, register: [Buyer], id: I
   claim any call in desk.calls(register) { call.id == id }
   claim not desk.saturday.declined.has(id) and desk.feedback_from(id) is none
 }
+
+// Nor does it book anyone whose file has a viewing at this address, whenever that was.
+pub proof fn filling_brings_nobody_back(desk: Desk, register: [Buyer], household: Household) {
+  require gather(with_feedback(register, desk.logged)).has(household)
+  require desk.filled(desk.prospects(register), desk.price).is_booked(household.id)
+  require not desk.saturday.is_booked(household.id) and desk.house.has_address()
+  claim every viewing in household.viewings() { not viewing.house.is_same_as(desk.house) }
+}
