@@ -34,8 +34,7 @@ pub live calls = call_list(@prospects, @house, @price)
 tested claim @prospects == @saved.value.prospects(register.entries)
 tested claim @calls == @saved.value.calls(register.entries)
 
-pub live can_fill =
-  @saturday.free_count() > 0 and @calls.any(call => @saved.value.can_invite(call.id))
+pub live can_fill = @saturday.free_count() > 0 and @calls.any(call => @saved.value.can_invite(call))
 
 pub live most_that_fills = @saved.value.most_that_fills(@prospects)
 

@@ -47,6 +47,7 @@ fn Expected.filled(self, files: [File], price: Price) -> List<Int?> {
   var slots = copy @slots
   for id in model.calls(files, @off, @house, price) {
     if slots.has(some(id)) or @declined.has(id) or @has_viewed(id) { continue }
+    if files[id - 1].viewings.any(viewing => @is_at(viewing)) { continue }
     if slots.find(none) is some(free) { slots[free] = id }
   }
 
@@ -92,6 +93,11 @@ fn check_page(tab: BrowserTab, expected: Expected) {
   calls = model.calls(files, off, house, expected.price)
   expect tab.texts(css(".call h3")) == calls.map(full_name)
   check_cards(tab, calls.map(id => files[id - 1]), off)
+  saw_it_before = calls.filter(
+    id => files[id - 1].viewings.any(viewing => expected.is_at(viewing))
+      and not expected.has_viewed(id)
+  )
+  expect tab.texts(css(".call:has(.seen) h3")) == saw_it_before.map(full_name)
 
   bars = files
     .filter_map(file => file.limit(off, house).map(limit => (file.id, limit)))
@@ -146,7 +152,7 @@ test "the page shows the model's lists for any saved house, price, switches and 
   set_time_limit(240s)
   var rng = random.new(seed)
   house = House {
-    address: "2 New Street",
+    address: pick(edit rng, ["2 New Street", "14 orchard lane", "4 Mill Lane"]),
     area: pick(edit rng, Area.all),
     kind: pick(edit rng, Kind.all),
     bedrooms: 1 + rng.below(6),

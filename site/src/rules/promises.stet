@@ -268,4 +268,17 @@ pub proof fn filling_brings_nobody_back(desk: Desk, register: [Buyer], household
   require desk.filled(desk.prospects(register), desk.price).is_booked(household.id)
   require not desk.saturday.is_booked(household.id) and desk.house.has_address()
   claim every viewing in household.viewings() { not viewing.house.is_same_as(desk.house) }
+
+  spec prospects = desk.prospects(register)
+  prove any prospect in prospects {
+    prospect.id == household.id and prospect.last_viewing is none
+  }
+
+  prove every prospect in prospects {
+    if prospect.id == household.id {
+      prospect.last_viewing == household.last_viewing_of(desk.house)
+    }
+  }
+
+  prove household.last_viewing_of(desk.house) is none
 }

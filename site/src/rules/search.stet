@@ -1,5 +1,5 @@
 // Searches the whole register for one house, and puts the calls in order.
-import ./buyers { Buyer }
+import ./buyers { Buyer, Viewing }
 import ./house { House, Price }
 import ./households { Household, gather }
 import ./lessons { Lesson, learn }
@@ -11,7 +11,8 @@ pub data Prospect {
   profile: Profile,
   learned: List<Lesson>,  // This includes the lessons that are switched off.
   limit: Price?,
-  stated_limit: Price?,  // What the limit would be if nothing were inferred.
+  stated_limit: Price?,    // What the limit would be if nothing were inferred.
+  last_viewing: Viewing?,  // When they last saw this house, if they have.
 }
 
 pub fn assess(household: Household, switched_off: [Switch], house: House) -> Prospect {
@@ -22,6 +23,7 @@ pub fn assess(household: Household, switched_off: [Switch], house: House) -> Pro
     learned: learn(household),
     limit: profile.limit(house),
     stated_limit: Profile.as_stated(household).limit(house),
+    last_viewing: household.last_viewing_of(house),
   }
 }
 

@@ -75,7 +75,7 @@ pub fn read_desk(saved: Str, register: [Buyer]) -> Desk? {
   desk
 }
 
-// Saturday is cleared and nobody has seen the new house, but the switches and the feedback stay.
+// Saturday is cleared and nobody has come yet, but the switches and the feedback stay.
 pub fn Desk.take_on(edit self, house: House, price: Price) {
   claim identical(self, Desk { ..old self, house, price, saturday: Saturday(), listing: @listing })
   claim every household: Int { not @has_viewed(household) }
@@ -103,6 +103,7 @@ pub fn Desk.feedback_from(self, household: Int) -> Viewing? {
   @logged.first_where(entry => entry.is_about(@listing, household, @house))?.viewing
 }
 
+// Whether they've come since the house was taken on. Their file may have earlier viewings of it.
 pub fn Desk.has_viewed(self, household: Int) -> Bool {
   claim result == (@feedback_from(household) is not none)
 
@@ -147,13 +148,15 @@ pub fn Desk.has_lapsed(self, booked: Prospect, price: Price) -> Bool {
 }
 
 // Whether they have yet to be booked, say no or see the house.
-pub fn Desk.can_invite(self, household: Int) -> Bool {
-  @saturday.can_invite(household) and not @has_viewed(household)
+pub fn Desk.can_invite(self, prospect: Prospect) -> Bool {
+  @saturday.can_invite(prospect.id)
+    and not @has_viewed(prospect.id)
+    and prospect.last_viewing is none
 }
 
 // How many more households she could book at this price, if there were room.
 pub spec fn Desk.invitable_count(self, prospects: [Prospect], price: Price) -> Int {
-  prospects.filter(prospect => @can_invite(prospect.id)).count(prospect => prospect.is_in(price))
+  prospects.filter(prospect => @can_invite(prospect)).count(prospect => prospect.is_in(price))
 }
 
 // Saturday as it would be if she filled it from the call list at this price.
@@ -161,7 +164,9 @@ pub fn Desk.filled(self, prospects: [Prospect], price: Price) -> Saturday {
   claim every at, holder in @saturday.slots { holder is none or result.slots[at] == holder }
   claim every id: Int {
     if result.is_booked(id) and not @saturday.is_booked(id) {
-      @can_invite(id) and any prospect in prospects { prospect.id == id and prospect.is_in(price) }
+      any prospect in prospects {
+        prospect.id == id and prospect.is_in(price) and @can_invite(prospect)
+      }
     }
   }
 
@@ -170,11 +175,11 @@ pub fn Desk.filled(self, prospects: [Prospect], price: Price) -> Saturday {
   }
 
   calls = call_list(prospects, @house, price)
-  invited = calls.filter(call => @can_invite(call.id)).map(call => call.id)
+  invited = calls.filter(call => @can_invite(call)).map(call => call.id)
 
   // Sorting the calls doesn't change how many can be invited, or repeat a household.
   prove invited.size
-    == prospects.filter(prospect => prospect.is_in(price)).count(call => @can_invite(call.id))
+    == prospects.filter(prospect => prospect.is_in(price)).count(call => @can_invite(call))
   prove invited.count(id => @saturday.can_invite(id)) == invited.size
   prove if prospects.all_distinct(prospect => prospect.id) { calls.all_distinct(call => call.id) }
   prove if prospects.all_distinct(prospect => prospect.id) { invited.all_distinct(id => id) }
@@ -182,11 +187,13 @@ pub fn Desk.filled(self, prospects: [Prospect], price: Price) -> Saturday {
   // Each invitation goes back to a call, and so to a prospect who is in at this price.
   prove every call in calls { prospects.has(call) and call.is_in(price) }
   prove every id in invited {
-    any call in calls { call.id == id }
+    any call in calls { call.id == id and @can_invite(call) }
   }
 
   prove every id in invited {
-    any prospect in prospects { prospect.id == id and prospect.is_in(price) }
+    any prospect in prospects {
+      prospect.id == id and prospect.is_in(price) and @can_invite(prospect)
+    }
   }
 
   var day = copy @saturday
@@ -211,7 +218,7 @@ pub fn Desk.most_that_fills(self, prospects: [Prospect]) -> Price? {
   }
 
   free = @saturday.free_count()
-  waiting = prospects.filter(prospect => @can_invite(prospect.id))
+  waiting = prospects.filter(prospect => @can_invite(prospect))
   var most: Price = if free == 0 { max_price } else { try highest_price_for(free, waiting) }
   for prospect in prospects {
     if @saturday.is_booked(prospect.id) and not @has_viewed(prospect.id) {

@@ -107,6 +107,11 @@ pub view CallOutcome(prospect: Prospect) {
   name = words.surname(prospect.profile.household)
 
   <div class="outcome" tabindex="-1">
+    if prospect.last_viewing is some(last) and desk.feedback_from(prospect.id) is none {
+      <p class="seen">
+        "Saw it on {words.date(last.date)}. {lesson_words.reaction(last.reaction)}."
+      </p>
+    }
     if desk.feedback_from(prospect.id) is some(viewing) {
       <span class="state">
         <Icon name={icons.door_open}/>"Viewed. {lesson_words.reaction(viewing.reaction)}."
