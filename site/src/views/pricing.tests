@@ -153,3 +153,16 @@ test "no price is offered for filling Saturday once all six have come" {
 
   expect fill_price(tab) == []
 }
+
+test "a price that's refused changes nothing, though it was typed a key at a time" {
+  tab = open_tab("/")
+  steps = each(
+    "£450,00 £450,0 £450, £450 £45 £4 £44 £447 £447. £447.5 £447.5k",
+    "6 60 600 6000 60000 600000 6000000",
+  )
+  for text in steps.words() { tab.type("Asking price", text) }
+  tab.press_in("Asking price", "enter")
+  expect tab.texts(css(".problem"))
+    == ["Enter a price from £1,000 to £5,000,000, such as 450k. It's still £450,000."]
+  expect tab.count(css(".call")) == 9
+}
