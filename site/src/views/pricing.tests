@@ -1,3 +1,4 @@
+import random
 import test_tabs { BrowserTab, css, open_tab }
 
 with test_tabs
@@ -165,4 +166,37 @@ test "a price that's refused changes nothing, though it was typed a key at a tim
   expect tab.texts(css(".problem"))
     == ["Enter a price from £1,000 to £5,000,000, such as 450k. It's still £450,000."]
   expect tab.count(css(".call")) == 9
+}
+
+test "after any keys, the price is what the field says, or else what it was before the typing" {
+  var rng = random.new(each(0..4))
+  tab = open_tab("/")
+  var settled: Price = 450_000, text = "£450,000"
+  for _ in 0..40 {
+    match rng.below(12) {
+      0 => {
+        settled = 250_000 + 1000 * rng.below(400)
+        tab.type("Price slider", "{settled}")
+        text = tab.value("Asking price")
+      }
+      1 => {
+        settled = parse_price(text) else settled
+        tab.press_in("Asking price", "enter")
+        text = tab.value("Asking price")
+      }
+      key => {
+        text = if key < 8 {
+          Text(text.first_bytes(max(text.size - 1, 0)))
+        } else {
+          text + ["0", "5", "k", "."][key - 8]
+        }
+
+        tab.type("Asking price", text)
+      }
+    }
+
+    expect tab.value("Asking price") == text
+    shown = tab.attribute("Price slider", "aria-valuetext") else panic("the slider says its price")
+    expect shown.starts_with("{pounds(parse_price(text) else settled)}, ")
+  }
 }
