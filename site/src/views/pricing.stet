@@ -41,26 +41,33 @@ pub view Pricing() {
   </section>
 }
 
+// Text that can't be read leaves the price where it was before the typing began, and not at one
+// that was passed on the way.
+data Typed { text: Text, before: Price }
+
+fn Typed.price(self) -> Price { parse_price(@text) else @before }
+
 // A price takes effect as it's typed. If it waited for the field to lose the focus, the lists would
 // move just as something in them was being clicked.
 view PriceField() {
   // What's being typed, or was left there unreadable, stands in for the formatted price.
-  var typed: Text? = none
+  var typed: Typed? = none
   var is_refused = false
 
   task follow_the_slider {
     restart on desk.price
 
-    if parse_price(@typed else "") != desk.price { (@typed, @is_refused) = (none, false) }
+    if @typed?.price() != desk.price { (@typed, @is_refused) = (none, false) }
   }
 
   fn try_price(text: Str) {
-    (@typed, @is_refused) = (text, false)
-    if parse_price(text) is some(price) { desk.set_price(price) }
+    latest = Typed { text, before: @typed?.before else desk.price }
+    (@typed, @is_refused) = (latest, false)
+    desk.set_price(latest.price())
   }
 
   fn finish() {
-    @is_refused = @typed is some(text) and parse_price(text) is none
+    @is_refused = @typed is some(typed) and parse_price(typed.text) is none
     if not @is_refused { @typed = none }
   }
 
@@ -69,7 +76,7 @@ view PriceField() {
     <input
       autocomplete="off"
       aria-invalid={@is_refused}
-      value={@typed else pounds(desk.price)}
+      value={@typed?.text else pounds(desk.price)}
       on.input={try_price(value)}
       on.keydown.enter={finish()}
       on.blur={finish()}
