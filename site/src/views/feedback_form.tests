@@ -164,3 +164,14 @@ test "having seen one house with no address doesn't keep anyone from the next" {
   tab.click("Fill from the call list")
   expect tab.texts(css(".visitor b")).has("Solberg")
 }
+
+test "a double click removes one viewing, and not the next as well" {
+  tab = open_tab("/")
+  reject_over_study(tab)
+  take_on(tab, "21 Meadow Close")
+  start_feedback(tab, "Solberg", "Liked it")
+  tab.click("Save")
+  tab.click(css(".visitor b button"))
+  tab.double_click(css(".viewing:first-of-type button"))
+  expect tab.texts(css(".viewing b")) == ["14 Orchard Lane"]
+}
