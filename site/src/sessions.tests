@@ -310,3 +310,30 @@ test "two tabs keep to the model, whatever is done in either" {
     check_page(tabs[rng.below(2)], expected)
   }
 }
+
+test "a second press of a row's button never acts on another row" {
+  var rng = random.new(0)
+  var saved = Desk { house: homes.new_listings[0].house, price: 450_000, listing: 3 }
+  saved.logged = List.filled_by(3, _ => some_feedback(edit rng, 30))
+  for id in [30, 25, 3] { saved.saturday.book(id) }
+  for id in [7, 11] { saved.saturday.decline(id) }
+
+  tab = open_blank_tab()
+  tab.store(:local, "desk", json.encode(saved))
+  tab.visit("/")
+  row = each(1..=2)
+  button = each(
+    ".viewing:nth-of-type({row}) button",
+    ".slot:nth-child({row}) .booking > button",
+    ".call:nth-child({row}) .outcome button",
+    ".call:nth-child({row + 2}) .outcome button",
+    ".call:nth-child(5) .outcome button:nth-of-type({row})",
+  )
+
+  if button.starts_with(".viewing") { tab.click(css(".visitor b button", text: "Morgan")) }
+  tab.press_in(css(button), "enter")
+  once = tab.stored(:local, "desk")
+  expect once != json.encode(saved)
+  tab.press("enter")
+  expect tab.stored(:local, "desk") == once
+}
