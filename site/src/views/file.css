@@ -21,6 +21,7 @@ h2 { font-size: 1.6rem }
 h3 { font-size: 1.1rem }
 section { display: grid; gap: .55rem; padding-top: 1rem; border-top: 1px solid var(--rule) }
 
+.viewings { outline: 0 }
 .viewing { display: grid; grid-template-columns: min(8.5rem, 28%) 1fr; align-items: start; gap: .9rem; font-size: .92rem }
 .thumbnail { overflow: hidden; border-radius: var(--radius) }
 .reaction q { font-style: italic }

@@ -64,9 +64,9 @@ view Contents(prospect: Prospect) {
       }
       <Inferences prospect={prospect}/>
     </section>
-    <section>
+    <section class="viewings" tabindex="-1">
       <h3>{viewings.size.with_noun("viewing", "viewings")}</h3>
-      for at, viewing in viewings key at { <PastViewing viewing={viewing} household={household}/> }
+      for viewing in viewings key viewing { <PastViewing viewing={viewing} household={household}/> }
     </section>
   </div>
 }
