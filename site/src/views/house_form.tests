@@ -35,3 +35,12 @@ test "the house is still there after a reload" {
   expect tab.value("Address") == "2 New Street"
   expect not tab.is_checked("Garden") and tab.is_checked("Period character")
 }
+
+test "a tab that missed another's save changes one detail, and keeps the rest of that save" {
+  tab = open_tab("/")
+  tab.click("Study")
+  saved = tab.stored(:local, "desk") else panic("the work is saved")
+  tab.store(:local, "desk", saved.replace("14 Orchard Lane", "2 New Street"), is_heard: false)
+  tab.click("Parking")
+  expect tab.value("Address") == "2 New Street" and tab.is_checked("Parking")
+}
