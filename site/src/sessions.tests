@@ -337,3 +337,32 @@ test "a second press of a row's button never acts on another row" {
   tab.press("enter")
   expect tab.stored(:local, "desk") == once
 }
+
+test "each control saves the same, whether or not its tab has heard of the last save" {
+  var rng = random.new(0)
+  var elsewhere = Desk { house: homes.new_listings[2].house, price: 300_000, listing: 1 }
+  elsewhere.logged.push(some_feedback(edit rng, 30))
+  elsewhere.saturday.book(13)
+  (control, text) = each(
+    ("Address", "2 New Street"),
+    ("Area", "Old Town"),
+    ("Type", "Flat"),
+    ("5 bedrooms", ""),
+    ("Study", ""),
+    ("Price slider", "400000"),
+    ("Asking price", "400k"),
+    ("Book Voss", ""),
+    ("Not interested: Voss", ""),
+    ("Voss: Will do without parking", ""),
+    ("Fill from the call list", ""),
+  )
+
+  saves = [true, false].map(is_heard => {
+    tab = open_tab("/", browser: "{is_heard}")
+    tab.store(:local, "desk", json.encode(elsewhere), is_heard: is_heard)
+    if text == "" { tab.click(control) } else { tab.type(control, text) }
+    tab.stored(:local, "desk")
+  })
+
+  expect saves[0] == saves[1] and saves[0] != json.encode(elsewhere)
+}
