@@ -2,7 +2,7 @@
 import storage
 import ./rules/buyers { Viewing }
 import ./rules/feedback { with_feedback }
-import ./rules/house { House, Price }
+import ./rules/house { Area, Bedrooms, Feature, Kind, Price }
 import ./rules/matching { Switch }
 import ./rules/saturday { Slot }
 import ./rules/search { Prospect, call_list, search }
@@ -48,7 +48,18 @@ pub fn start_on(listing: Listing) {
   @saved.change(desk => desk.take_on(listing.house, listing.price))
 }
 
-pub fn describe_house(described: House) { @saved.change(desk => desk.house = described) }
+// Each detail is changed by itself, since another tab may have saved the others.
+pub fn set_address(address: Str) { @saved.change(desk => desk.house.address = address) }
+
+pub fn set_area(area: Area) { @saved.change(desk => desk.house.area = area) }
+
+pub fn set_kind(kind: Kind) { @saved.change(desk => desk.house.kind = kind) }
+
+pub fn set_bedrooms(count: Bedrooms) { @saved.change(desk => desk.house.bedrooms = count) }
+
+pub fn set_feature(feature: Feature, is_present: Bool) {
+  @saved.change(desk => desk.house.set_feature(feature, is_present))
+}
 
 pub fn set_price(asking: Price) { @saved.change(desk => desk.price = asking) }
 

@@ -1,6 +1,6 @@
 // The details of the house that has just come in.
 import ../desk
-import ../rules/house { Area, Bedrooms, Feature, House, Kind, max_bedrooms }
+import ../rules/house { Area, Feature, Kind, max_bedrooms }
 import ../words
 import ./next_house { NextHouse }
 import ./picture { Picture }
@@ -15,7 +15,7 @@ pub view HouseForm() {
           maxlength="60"
           autocomplete="off"
           value={desk.house.address}
-          on.input={desk.describe_house(House { ..desk.house, address: value })}
+          on.input={desk.set_address(value)}
         />
       </label>
       <div class="pair">
@@ -23,7 +23,7 @@ pub view HouseForm() {
           "Area"
           <select
             value={desk.house.area}
-            on.change={desk.describe_house(House { ..desk.house, area: value })}
+            on.change={desk.set_area(value)}
           >
             for area in Area.all {
               <option value={area.name}>{words.capitalized(area.label)}</option>
@@ -34,7 +34,7 @@ pub view HouseForm() {
           "Type"
           <select
             value={desk.house.kind}
-            on.change={desk.describe_house(House { ..desk.house, kind: value })}
+            on.change={desk.set_kind(value)}
           >
             for kind in Kind.all { <option value={kind.name}>{kind.label}</option> }
           </select>
@@ -55,7 +55,7 @@ view BedroomButtons() {
         <button
           aria-label={count.with_noun("bedroom", "bedrooms")}
           aria-pressed={count == desk.house.bedrooms}
-          on.click={desk.describe_house(House { ..desk.house, bedrooms: count })}
+          on.click={desk.set_bedrooms(count)}
         >
           "{count}"
         </button>
@@ -65,12 +65,6 @@ view BedroomButtons() {
 }
 
 view FeatureBoxes() {
-  fn set(feature: Feature, is_present: Bool) {
-    var described = copy desk.house
-    described.set_feature(feature, is_present)
-    desk.describe_house(described)
-  }
-
   <fieldset>
     <legend>"Tick all that are true"</legend>
     <div class="features">
@@ -79,7 +73,7 @@ view FeatureBoxes() {
           <input
             type="checkbox"
             checked={desk.house.has(feature)}
-            on.change={set(feature, checked)}
+            on.change={desk.set_feature(feature, checked)}
           />
           {feature.label}
         </label>
