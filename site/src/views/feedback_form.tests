@@ -175,3 +175,11 @@ test "a double click removes one viewing, and not the next as well" {
   tab.double_click(css(".viewing:first-of-type button"))
   expect tab.texts(css(".viewing b")) == ["14 Orchard Lane"]
 }
+
+test "feedback that's being typed outlasts a change of time in another tab" {
+  (tab, other) = (open_tab("/"), open_tab("/"))
+  start_feedback(tab, "Solberg", "Liked it")
+  tab.type("In their words", "Lovely light.")
+  other.type("Time for Solberg", "14:45")
+  expect tab.count(css("dialog")) == 1 and tab.value("In their words") == "Lovely light."
+}
