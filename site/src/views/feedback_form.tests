@@ -183,3 +183,27 @@ test "feedback that's being typed outlasts a change of time in another tab" {
   other.type("Time for Solberg", "14:45")
   expect tab.count(css("dialog")) == 1 and tab.value("In their words") == "Lovely light."
 }
+
+test "feedback is saved once, under its own house, whatever another tab does as it's typed" {
+  (tab, other) = (open_tab("/"), open_tab("/"))
+  if each(false, true) { reject_over_study(tab) } else { tab.click("Book Solberg") }
+  tab.click("Feedback from Solberg")
+  tab.click("Liked it")
+  tab.type("In their words", "Lovely light.")
+  match each(0..=5) {
+    0 => other.type("Price slider", "400000")
+    1 => other.type("Address", "2 New Street")
+    2 => other.type("Time for Solberg", "14:45")
+    3 => other.click("Cancel Solberg")
+    4 => take_on(other, "21 Meadow Close")
+    else => take_on(other, "14 Orchard Lane")
+  }
+
+  tab.click("Save")
+  other.click("Ingrid Solberg")
+  expect other.texts(css(".viewing p")) == [
+    "14 Orchard Lane, 1 Mar 2027",
+    "3-bed semi in Riverside, asking £450,000",
+    "Liked it. Lovely light.",
+  ]
+}
