@@ -5,6 +5,7 @@ import widgets/tooltips
 import ./desk
 import ./views/call_list { CallList }
 import ./views/diary { Diary }
+import ./views/feedback_form { OpenFeedback }
 import ./views/file { OpenFile }
 import ./views/house_form { HouseForm }
 import ./views/inferences { AllInferences }
@@ -36,6 +37,7 @@ view Page() {
     <Diary/>
   </main>
   <OpenFile/>
+  <OpenFeedback/>
   <toasts.ToastList/>
   <tooltips.Tooltips/>
 }

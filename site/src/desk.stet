@@ -1,7 +1,7 @@
 // The agent's work in progress, which is saved in the browser, and all that follows from it.
 import storage
 import ./rules/buyers { Viewing }
-import ./rules/feedback { with_feedback }
+import ./rules/feedback { Feedback, with_feedback }
 import ./rules/house { Area, Bedrooms, Feature, Kind, Price }
 import ./rules/matching { Switch }
 import ./rules/saturday { Slot }
@@ -24,6 +24,7 @@ pub live house = @saved.value.house
 pub live price = @saved.value.price
 pub live switched_off = @saved.value.switched_off
 pub live saturday = @saved.value.saturday
+pub live listing = @saved.value.listing
 live logged = @saved.value.logged
 
 // The search is kept apart from the price, so that dragging the slider doesn't run it again.
@@ -44,8 +45,8 @@ pub fn prospect(household: Int) -> Prospect {
   @prospects.first_where(each => each.id == household) else panic("no household has this id")
 }
 
-pub fn start_on(listing: Listing) {
-  @saved.change(desk => desk.take_on(listing.house, listing.price))
+pub fn start_on(next: Listing) {
+  @saved.change(desk => desk.take_on(next.house, next.price))
 }
 
 // Each detail is changed by itself, since another tab may have saved the others.
@@ -85,9 +86,7 @@ pub fn fill_saturday() { @saved.change(desk => desk.fill(register.entries)) }
 
 pub fn feedback_from(household: Int) -> Viewing? { @saved.value.feedback_from(household) }
 
-pub fn log_feedback(household: Int, viewing: Viewing) {
-  @saved.change(desk => desk.log_feedback(household, viewing))
-}
+pub fn log_feedback(given: Feedback) { @saved.change(desk => desk.log_feedback(given)) }
 
 pub fn is_logged(household: Int, viewing: Viewing) -> Bool {
   @logged.any(entry => entry.household == household and entry.viewing == viewing)

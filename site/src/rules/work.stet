@@ -110,25 +110,23 @@ pub fn Desk.has_viewed(self, household: Int) -> Bool {
   @logged.any(entry => entry.is_about(@listing, household, @house))
 }
 
-// This replaces what that household said about that house in this listing, and nothing else.
-pub fn Desk.log_feedback(edit self, household: Int, viewing: Viewing) {
+// This replaces what that household said about that house in that listing, and nothing else.
+pub fn Desk.log_feedback(edit self, given: Feedback) {
+  spec house = given.viewing.house
   claim identical(self, Desk { ..old self, logged: @logged })
-  claim if viewing.house.is_same_as(@house) { @feedback_from(household) == some(viewing) }
-  claim @logged
-    == old @logged.filter(entry => not entry.is_about(@listing, household, viewing.house))
-      + [Feedback { listing: @listing, household, viewing }]
+  claim if given.is_about(@listing, given.household, @house) { @feedback_from(given.household) == some(given.viewing) }
+  claim @logged == old @logged.filter(entry => not entry.is_about(given.listing, given.household, house)) + [given]
 
   // Nothing is lost that was said by another household, in another listing or of another house.
   claim every entry in old @logged {
-    is_corrected = entry.household == household
-      and entry.listing == @listing
-      and entry.viewing.house.is_same_as(viewing.house)
+    is_corrected = entry.household == given.household
+      and entry.listing == given.listing
+      and entry.viewing.house.is_same_as(house)
     is_corrected or @logged.has(entry)
   }
 
-  listing = @listing
-  @logged.retain(entry => not entry.is_about(listing, household, viewing.house))
-  @logged.push(Feedback { listing, household, viewing })
+  @logged.retain(entry => not entry.is_about(given.listing, given.household, given.viewing.house))
+  @logged.push(given)
 }
 
 pub fn Desk.remove_feedback(edit self, household: Int, viewing: Viewing) {

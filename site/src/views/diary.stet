@@ -63,7 +63,7 @@ view Booking(slot: Slot, prospect: Prospect) {
     <div class="visitor">
       <b><FileLink household={household} is_short={true}/></b>
       if household.position().must_sell { <small class="chain">"Must sell first"</small> }
-      <FeedbackButton key={household.id} household={household}/>
+      <FeedbackButton household={household}/>
     </div>
     <button
       class="ghost icon small"

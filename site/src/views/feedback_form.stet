@@ -6,7 +6,7 @@ import widgets/toasts
 import ../desk
 import ../lesson_words
 import ../rules/buyers { Reaction, Viewing }
-import ../rules/feedback { possible_reasons }
+import ../rules/feedback { Feedback, possible_reasons }
 import ../rules/house { House, parse_price }
 import ../rules/households { Household }
 import ../rules/needs { Topic }
@@ -18,13 +18,14 @@ table Answer | label: Str {
   rejected   | "Turned it down"
 }
 
-pub view FeedbackButton(household: Household) {
-  var is_open = false
+// The form is kept apart from the diary, since another tab may change that while it's filled in.
+var opened: Feedback? = none
 
+pub view FeedbackButton(household: Household) {
   <button
     class="link feedback"
     aria-label="Feedback from {words.surname(household)}"
-    on.click={@is_open = true}
+    on.click={@opened = first_draft(household.id)}
   >
     if desk.feedback_from(household.id) is some(viewing) {
       {lesson_words.reaction(viewing.reaction)}
@@ -32,22 +33,26 @@ pub view FeedbackButton(household: Household) {
       "Log feedback"
     }
   </button>
-  if @is_open {
-    <dialog.AlertDialog aria-label="Feedback" on.close={@is_open = false}>
-      <FeedbackForm household={household} on.done={@is_open = false}/>
+}
+
+pub view OpenFeedback() {
+  if @opened is some(first) {
+    <dialog.AlertDialog aria-label="Feedback" on.close={@opened = none}>
+      <FeedbackForm first={first} on.done={@opened = none}/>
     </dialog.AlertDialog>
   }
 }
 
 // A correction keeps the date, the house and the asking price that were first logged.
-fn first_draft(household: Household) -> Viewing {
-  if desk.feedback_from(household.id) is some(earlier) { return earlier }
+fn first_draft(household: Int) -> Feedback {
   today = locale.local_date(Clock.now()) else time.date(Clock.now())
-  Viewing { date: today, house: desk.house, asking: desk.price, reaction: :liked }
+  fresh = Viewing { date: today, house: desk.house, asking: desk.price, reaction: :liked }
+  Feedback { listing: desk.listing, household, viewing: desk.feedback_from(household) else fresh }
 }
 
-view FeedbackForm(household: Household, on.done) {
-  var draft = first_draft(household)
+view FeedbackForm(first: Feedback, on.done) {
+  live household = desk.prospect(first.household).profile.household
+  var draft = first.viewing
   var answer: Answer = match @draft.reaction {
     :offered(_) => :offered
     :liked => :liked
@@ -64,12 +69,13 @@ view FeedbackForm(household: Household, on.done) {
   }
 
   fn submit() {
-    save(household, Viewing { ..@draft, reaction: @reaction else return })
+    viewing = Viewing { ..@draft, reaction: @reaction else return }
+    save(@household, Feedback { ..first, viewing })
     on.done()
   }
 
   <form on.submit={submit()}>
-    <h2>"What did {words.full_name(household)} make of it?"</h2>
+    <h2>"What did {words.full_name(@household)} make of it?"</h2>
     <div class="segmented" role="group" aria-label="Reaction">
       for choice in Answer.all {
         <button type="button" aria-pressed={choice == @answer} on.click={@answer = choice}>
@@ -116,9 +122,9 @@ view Reasons(house: House, edit chosen: List<Topic>) {
 }
 
 // Saves the viewing, and says what the register has learned from it.
-fn save(household: Household, viewing: Viewing) {
+fn save(household: Household, given: Feedback) {
   before = statements(household)
-  desk.log_feedback(household.id, viewing)
+  desk.log_feedback(given)
   learned = statements(household).filter(statement => not before.has(statement))
   if learned.is_empty() {
     toasts.show("Saved to their file.", kind: :success)
