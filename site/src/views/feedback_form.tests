@@ -207,3 +207,14 @@ test "feedback is saved once, under its own house, whatever another tab does as 
     "Liked it. Lovely light.",
   ]
 }
+
+test "a viewing of a house with no address isn't cited as the house on the desk" {
+  tab = open_tab("/")
+  tab.type("Address", "")
+  reject_over_study(tab)
+  take_on(tab, "21 Meadow Close")
+  reject_over_study(tab)
+  tab.click(css(".visitor b button"))
+  expect tab.texts(css("dialog .citation b")) == ["A 3-bed semi in Riverside", "21 Meadow Close"]
+  expect tab.texts(css(".viewing b")) == ["21 Meadow Close", "A 3-bed semi in Riverside"]
+}
