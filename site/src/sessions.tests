@@ -63,6 +63,10 @@ fn full_name(id: Int) -> Text { words.full_name(everyone[id - 1]) }
 
 fn surname(id: Int) -> Text { words.surname(everyone[id - 1]) }
 
+fn cited_name(house: House) -> Text {
+  if house.address.is_blank() { "A {words.outline(house)}" } else { house.address }
+}
+
 // Each card says who to ring and who must sell, and has each inference's citations and switch.
 fn check_cards(tab: BrowserTab, called: [File], off: [Switch]) {
   expect tab.texts(css(".call .phone"))
@@ -73,7 +77,7 @@ fn check_cards(tab: BrowserTab, called: [File], off: [Switch]) {
   var cited = List<Text>(), labels = List<Text>()
   for file in called {
     for lesson in file.lessons {
-      cited += lesson.evidence.map(viewing => viewing.house.address)
+      cited += lesson.evidence.map(viewing => cited_name(viewing.house))
       is_off = off.has(Switch { household: file.id, need: lesson.need, shift: lesson.shift })
       labels.push(match lesson.shift {
         _ if is_off => "Switched off"
@@ -142,7 +146,12 @@ fn some_feedback(edit rng: Rng, household: Int) -> Feedback {
   }
 
   date = Date.of(2027, 1, 1 + rng.below(3)) else panic("January has this day")
-  viewing = Viewing { date, house: listing.house, asking: listing.price, reaction }
+  house = House {
+    ..listing.house,
+    address: pick(edit rng, [listing.house.address, listing.house.address, "", " "]),
+  }
+
+  viewing = Viewing { date, house, asking: listing.price, reaction }
   Feedback { listing: rng.below(3), household, viewing }
 }
 
