@@ -9,6 +9,7 @@ import ./rules/search { Prospect, call_list, search }
 import ./rules/work { Desk, read_desk }
 import ./town/homes { Listing }
 import ./town/register
+import ./words
 
 const first_listing = homes.new_listings[0]
 
@@ -26,6 +27,8 @@ pub live switched_off = @saved.value.switched_off
 pub live saturday = @saved.value.saturday
 pub live listing = @saved.value.listing
 live logged = @saved.value.logged
+
+pub live house_name = if @house.has_address() { words.address(@house) } else { "This house" }
 
 // The search is kept apart from the price, so that dragging the slider doesn't run it again.
 pub live prospects = search(with_feedback(register.entries, @logged), @switched_off, @house)
@@ -45,9 +48,7 @@ pub fn prospect(household: Int) -> Prospect {
   @prospects.first_where(each => each.id == household) else panic("no household has this id")
 }
 
-pub fn start_on(next: Listing) {
-  @saved.change(desk => desk.take_on(next.house, next.price))
-}
+pub fn start_on(next: Listing) { @saved.change(desk => desk.take_on(next.house, next.price)) }
 
 // Each detail is changed by itself, since another tab may have saved the others.
 pub fn set_address(address: Str) { @saved.change(desk => desk.house.address = address) }

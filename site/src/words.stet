@@ -21,7 +21,7 @@ pub fn capitalized(text: Str) -> Text {
 }
 
 pub fn address(house: House) -> Text {
-  if house.address.is_blank() { "This house" } else { house.address.trim() }
+  if house.has_address() { house.address.trim() } else { "A {outline(house)}" }
 }
 
 pub fn outline(house: House) -> Text {

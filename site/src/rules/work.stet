@@ -114,8 +114,13 @@ pub fn Desk.has_viewed(self, household: Int) -> Bool {
 pub fn Desk.log_feedback(edit self, given: Feedback) {
   spec house = given.viewing.house
   claim identical(self, Desk { ..old self, logged: @logged })
-  claim if given.is_about(@listing, given.household, @house) { @feedback_from(given.household) == some(given.viewing) }
-  claim @logged == old @logged.filter(entry => not entry.is_about(given.listing, given.household, house)) + [given]
+  claim if given.is_about(@listing, given.household, @house) {
+    @feedback_from(given.household) == some(given.viewing)
+  }
+
+  claim @logged
+    == old @logged.filter(entry => not entry.is_about(given.listing, given.household, house))
+      + [given]
 
   // Nothing is lost that was said by another household, in another listing or of another house.
   claim every entry in old @logged {

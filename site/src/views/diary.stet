@@ -92,7 +92,7 @@ action copy_diary() {
 
 fn diary_text() -> Text {
   var lines = List<Text>()
-  lines.push("Saturday: {words.address(desk.house)}, {words.pounds(desk.price)}")
+  lines.push("Saturday: {desk.house_name}, {words.pounds(desk.price)}")
   for slot in 0..slot_count {
     household = desk.prospect(desk.saturday.slots[slot] else continue).profile.household
     contact = "{words.full_name(household)}, {household.members[0].phone}"

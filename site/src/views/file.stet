@@ -51,7 +51,7 @@ view Contents(prospect: Prospect) {
     </header>
     <section>
       <h3>
-        "{words.address(desk.house)} at {pounds(desk.price)} "
+        "{desk.house_name} at {pounds(desk.price)} "
         if prospect.is_in(desk.price) { "suits them" } else { "doesn't suit them" }
       </h3>
       <Checks profile={prospect.profile}/>

@@ -21,10 +21,7 @@ pub view HouseForm() {
       <div class="pair">
         <label>
           "Area"
-          <select
-            value={desk.house.area}
-            on.change={desk.set_area(value)}
-          >
+          <select value={desk.house.area} on.change={desk.set_area(value)}>
             for area in Area.all {
               <option value={area.name}>{words.capitalized(area.label)}</option>
             }
@@ -32,10 +29,7 @@ pub view HouseForm() {
         </label>
         <label>
           "Type"
-          <select
-            value={desk.house.kind}
-            on.change={desk.set_kind(value)}
-          >
+          <select value={desk.house.kind} on.change={desk.set_kind(value)}>
             for kind in Kind.all { <option value={kind.name}>{kind.label}</option> }
           </select>
         </label>

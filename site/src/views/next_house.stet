@@ -27,7 +27,7 @@ pub view NextHouse() {
       booked = desk.saturday.booked_count()
       if booked > 0 {
         <p class="alert warning">
-          "Choosing one clears the {booked.with_noun("booking", "bookings")} for {words.address(desk.house)}."
+          "Choosing one clears the {booked.with_noun("booking", "bookings")} for {desk.house_name}."
         </p>
       }
       <div class="listings">

@@ -15,7 +15,7 @@ pub view Summary(on.show_calls) {
   <section class="panel summary" aria-label="Summary">
     <header>
       <h2 aria-live="polite">
-        "{words.address(desk.house)} suits " <b>"{count}"</b> " of {desk.prospects.size} households"
+        "{desk.house_name} suits " <b>"{count}"</b> " of {desk.prospects.size} households"
       </h2>
       <button class="small wide-only" on.click={on.show_calls()}>
         "Who to ring"<Icon name={icons.arrow_down}/>
