@@ -40,3 +40,12 @@ test "the drawing follows the form" {
   tab.type("Type", "Terrace")
   expect tab.count(css(".neighbour")) == 2
 }
+
+test "there's a warning before the details and the refusals that she entered are cleared" {
+  tab = open_tab("/")
+  tab.type("Address", "2 New Street")
+  tab.click("Not interested: Voss")
+  tab.click("Take on another house")
+  expect tab.texts(css("dialog .warning"))
+    == ["Choosing one clears the 1 refusal and the details and price for 2 New Street."]
+}
