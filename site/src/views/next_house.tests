@@ -49,3 +49,25 @@ test "there's a warning before the details and the refusals that she entered are
   expect tab.texts(css("dialog .warning"))
     == ["Choosing one clears the 1 refusal and the details and price for 2 New Street."]
 }
+
+test "the warning shows exactly when taking on the same listing would lose something" {
+  tab = open_tab("/")
+  match each(0..=8) {
+    0 => {}
+    1 => tab.type("Address", "2 New Street")
+    2 => tab.type("Area", "Old Town")
+    3 => tab.type("Type", "Cottage")
+    4 => tab.click("4 bedrooms")
+    5 => tab.click("Study")
+    6 => tab.type("Price slider", "400000")
+    7 => tab.click("Book Voss")
+    else => tab.click("Not interested: Voss")
+  }
+
+  tab.click("Voss: Will do without parking")
+  before = tab.stored(:local, "desk")
+  tab.click("Take on another house")
+  was_warned = tab.count(css("dialog .warning")) == 1
+  tab.click("14 Orchard Lane")
+  expect was_warned == (tab.stored(:local, "desk") != before)
+}
