@@ -20,6 +20,14 @@ pub fn capitalized(text: Str) -> Text {
   first.upper_ascii() + (text.strip_prefix(first) else "")
 }
 
+// Joins items as in "a, b and c".
+pub fn listed(items: [Text]) -> Text {
+  if items.size <= 2 { return items.join(" and ") }
+  "{items[..items.size - 1].join(", ")} and {items[items.size - 1]}"
+}
+
+expect listed(["a", "b", "c"]) == "a, b and c"
+
 pub fn address(house: House) -> Text {
   if house.has_address() { house.address.trim() } else { "A {outline(house)}" }
 }

@@ -6,6 +6,22 @@ import ../town/homes { Listing }
 import ../words
 import ./picture { Picture }
 
+// The switches and the feedback are kept, and a listing that she hasn't changed can be chosen
+// again.
+fn work_to_lose() -> List<Text> {
+  var lost = List<Text>()
+  (booked, declined) = (desk.saturday.booked_count(), desk.saturday.declined.size)
+  if booked > 0 { lost.push("the {booked.with_noun("booking", "bookings")}") }
+  if declined > 0 { lost.push("the {declined.with_noun("refusal", "refusals")}") }
+
+  current = Listing { house: desk.house, price: desk.price }
+  if current != homes.blank_listing and not homes.new_listings.has(current) {
+    lost.push("the details and price")
+  }
+
+  lost
+}
+
 pub view NextHouse() {
   var is_choosing = false
 
@@ -24,10 +40,10 @@ pub view NextHouse() {
       on.close={@is_choosing = false}
     >
       <h2>"Just in this week"</h2>
-      booked = desk.saturday.booked_count()
-      if booked > 0 {
+      lost = work_to_lose()
+      if not lost.is_empty() {
         <p class="alert warning">
-          "Choosing one clears the {booked.with_noun("booking", "bookings")} for {desk.house_name}."
+          "Choosing one clears {words.listed(lost)} for {desk.house_name}."
         </p>
       }
       <div class="listings">
