@@ -73,3 +73,10 @@ test "the thumb finds a price that was off the scale, once the scale reaches it"
   expect tab.attribute("Price slider", "max") == "800000"
   expect tab.value("Price slider") == "750000"
 }
+
+// A test can't kill the browser, but `:unsent` is the one area that outlasts that.
+test "work is saved where a crash can't take it" {
+  tab = open_tab("/")
+  tab.click("Book Voss")
+  expect (tab.stored(:unsent, "desk") else "").contains(`"slots":[25,`)
+}
