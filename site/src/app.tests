@@ -1,4 +1,4 @@
-import test_tabs { css, open_tab, wait }
+import test_tabs { css, open_blank_tab, open_tab, wait }
 
 with test_tabs
 
@@ -35,7 +35,7 @@ test "the summary's button brings the call list into view, whichever list was op
 
 test "saved work that can't be read gives way to the first house" {
   tab = open_tab("/")
-  tab.store(:local, "desk", `{"price":"high"}`)
+  tab.store(:unsent, "desk", `{"price":"high"}`)
   tab.reload()
   expect tab.count(css(".call")) == 9
 }
@@ -45,11 +45,11 @@ test "a saved household that isn't in the register is dropped, and the rest of t
   tab.type("Address", "2 New Street")
   tab.click("Book Voss")
   tab.click("Book Nair")
-  saved = tab.stored(:local, "desk") else panic("the work is saved")
+  saved = tab.stored(:unsent, "desk") else panic("the work is saved")
   expect saved.contains(`"slots":[25,1,`)
 
   // It may be there when the page loads, or come from another tab.
-  tab.store(:local, "desk", saved.replace(`"slots":[25,`, `"slots":[99,`))
+  tab.store(:unsent, "desk", saved.replace(`"slots":[25,`, `"slots":[99,`))
   if each(false, true) { tab.reload() }
   expect tab.texts(css(".visitor b")) == ["Nair"] and tab.is_visible("1 of 6 booked")
   expect tab.value("Address") == "2 New Street"
@@ -79,4 +79,19 @@ test "work is saved where a crash can't take it" {
   tab = open_tab("/")
   tab.click("Book Voss")
   expect (tab.stored(:unsent, "desk") else "").contains(`"slots":[25,`)
+}
+
+test "work that an earlier version of the page saved is carried over" {
+  tab = open_blank_tab()
+  tab.store(
+    :local,
+    "desk",
+    `{"house":{"address":"2 New Street","area":"riverside","kind":"semi","bedrooms":3,"features":["garden","period","quiet","ready","dry"]},"price":450000,"switched_off":[],"saturday":{"slots":[25,99,null,null,null,null],"declined":[3]},"listing":0,"logged":[]}`,
+  )
+  tab.visit("/")
+  expect tab.texts(css(".visitor b")) == ["Voss"]
+  tab.click("Book Nair")
+  tab.reload()
+  expect tab.texts(css(".visitor b")) == ["Voss", "Nair"]
+  expect tab.value("Address") == "2 New Street" and tab.is_visible("Ask Ellery again")
 }

@@ -15,11 +15,15 @@ const first_listing = homes.new_listings[0]
 
 fn read_saved(text: Str) -> Desk? { read_desk(text, register.entries) }
 
-live saved = storage.slot(
+// Earlier versions of the page saved here. It's only read, and stands in until the first change.
+live earlier = storage.slot(
   "desk",
   Desk { house: first_listing.house, price: first_listing.price },
   from_text: read_saved,
 )
+
+// A killed browser can lose its last saves in the usual area, but not in this one.
+live saved = storage.slot("desk", @earlier.value, from_text: read_saved, area: :unsent)
 
 pub live house = @saved.value.house
 pub live price = @saved.value.price

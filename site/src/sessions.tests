@@ -1,7 +1,7 @@
 // Compares the page with the plain model, for generated saved work and generated sessions.
 import json
 import random { Rng }
-import test_tabs { BrowserTab, css, open_blank_tab, open_tab }
+import test_tabs { BrowserTab, css, open_tab }
 import time { Date }
 import ./lesson_words
 import ./rules/buyers { Reaction, Viewing }
@@ -130,6 +130,13 @@ fn check_page(tab: BrowserTab, expected: Expected) {
   }
 }
 
+fn open_with(saved: Desk) -> BrowserTab {
+  tab = open_tab("/")
+  tab.store(:unsent, "desk", json.encode(saved), is_heard: false)
+  tab.reload()
+  tab
+}
+
 fn pick<T: Copy>(edit rng: Rng, items: [T]) -> T { items[rng.below(items.size)] }
 
 // Most prices are low enough for a long call list, and some are a pound past a limit.
@@ -183,9 +190,7 @@ test "the page shows the model's lists for any saved house, price, switches and 
     }
   }
 
-  tab = open_blank_tab()
-  tab.store(:local, "desk", json.encode(saved))
-  tab.visit("/")
+  tab = open_with(saved)
   check_page(tab, Expected {
     house,
     price: saved.price,
@@ -327,9 +332,7 @@ test "a second press of a row's button never acts on another row" {
   for id in [30, 25, 3] { saved.saturday.book(id) }
   for id in [7, 11] { saved.saturday.decline(id) }
 
-  tab = open_blank_tab()
-  tab.store(:local, "desk", json.encode(saved))
-  tab.visit("/")
+  tab = open_with(saved)
   row = each(1..=2)
   button = each(
     ".viewing:nth-of-type({row}) button",
@@ -341,10 +344,10 @@ test "a second press of a row's button never acts on another row" {
 
   if button.starts_with(".viewing") { tab.click(css(".visitor b button", text: "Morgan")) }
   tab.press_in(css(button), "enter")
-  once = tab.stored(:local, "desk")
+  once = tab.stored(:unsent, "desk")
   expect once != json.encode(saved)
   tab.press("enter")
-  expect tab.stored(:local, "desk") == once
+  expect tab.stored(:unsent, "desk") == once
 }
 
 test "each control saves the same, whether or not its tab has heard of the last save" {
@@ -368,9 +371,9 @@ test "each control saves the same, whether or not its tab has heard of the last 
 
   saves = [true, false].map(is_heard => {
     tab = open_tab("/", browser: "{is_heard}")
-    tab.store(:local, "desk", json.encode(elsewhere), is_heard: is_heard)
+    tab.store(:unsent, "desk", json.encode(elsewhere), is_heard: is_heard)
     if text == "" { tab.click(control) } else { tab.type(control, text) }
-    tab.stored(:local, "desk")
+    tab.stored(:unsent, "desk")
   })
 
   expect saves[0] == saves[1] and saves[0] != json.encode(elsewhere)

@@ -39,8 +39,8 @@ test "the house is still there after a reload" {
 test "a tab that missed another's save changes one detail, and keeps the rest of that save" {
   tab = open_tab("/")
   tab.click("Study")
-  saved = tab.stored(:local, "desk") else panic("the work is saved")
-  tab.store(:local, "desk", saved.replace("14 Orchard Lane", "2 New Street"), is_heard: false)
+  saved = tab.stored(:unsent, "desk") else panic("the work is saved")
+  tab.store(:unsent, "desk", saved.replace("14 Orchard Lane", "2 New Street"), is_heard: false)
   tab.click("Parking")
   expect tab.value("Address") == "2 New Street" and tab.is_checked("Parking")
 }

@@ -65,9 +65,9 @@ test "the warning shows exactly when taking on the same listing would lose somet
   }
 
   tab.click("Voss: Will do without parking")
-  before = tab.stored(:local, "desk")
+  before = tab.stored(:unsent, "desk")
   tab.click("Take on another house")
   was_warned = tab.count(css("dialog .warning")) == 1
   tab.click("14 Orchard Lane")
-  expect was_warned == (tab.stored(:local, "desk") != before)
+  expect was_warned == (tab.stored(:unsent, "desk") != before)
 }
