@@ -52,3 +52,8 @@ test "a price that's exactly the ceiling meets it" {
   tab.type("Price slider", "600000")
   expect tab.texts(css(".call .chip:last-child")) == ["Ceiling £600,000 (met, and never loosened)"]
 }
+
+test "what a padlock means can be read without a pointer" {
+  tab = open_tab("/")
+  expect tab.texts(css(".marks li")).has("Never loosened")
+}
