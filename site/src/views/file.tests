@@ -46,3 +46,23 @@ test "a file marks the ceiling as ruling the house out, a pound above it" {
   expect tab.texts(css("dialog .chip:last-child"))
     == ["Ceiling £440,000 (rules it out, and never loosened)"]
 }
+
+test "whatever a chip's tooltip says is in a key beside it, on the call list and in a file" {
+  tab = open_tab("/")
+  name = each("", "Whitlock", "Adeyemi", "Novak", "Marchetti")
+  if name != "" {
+    tab.click(
+      css(if name == "Adeyemi" { ".difference button" } else { ".rung button" }, text: name)
+    )
+  }
+
+  place = if name == "" { "#all-lists" } else { "dialog" }
+  key = tab.texts(css("{place} .marks li")).map(text => text.lower_ascii())
+  notes = tab.texts(css("{place} .chip .sr-only"))
+  expect not notes.is_empty()
+  for note in notes {
+    for part in note.replace("(", "").replace(")", "").split_text(", and ") {
+      expect key.has(Text(part))
+    }
+  }
+}
