@@ -1,5 +1,5 @@
-.order { margin: 0 0 .75rem; font-size: .86rem }
-.calls { display: grid; grid-template-columns: minmax(0, 1fr); gap: .75rem; margin: 0; padding: 0; list-style: none }
+.order { margin: 0 0 .4rem; font-size: .86rem }
+.calls { display: grid; grid-template-columns: minmax(0, 1fr); gap: .75rem; margin: .75rem 0 0; padding: 0; list-style: none }
 .call { display: grid; gap: .7rem; margin: 0 }
 .call header { display: grid; grid-template-columns: auto minmax(0, 1fr) auto; align-items: start; gap: 0 .75rem }
 

@@ -4,7 +4,7 @@ import ../desk
 import ../rules/households { Household }
 import ../rules/search { Prospect }
 import ../words
-import ./checks { Checks }
+import ./checks { Checks, MarksKey }
 import ./diary { CallOutcome }
 import ./file { FileLink }
 import ./inferences { Inferences }
@@ -19,6 +19,7 @@ pub view CallList() {
       "Everyone here is within their deal breakers and ceiling, and gives up one wish at most. "
       "The best fit comes first, then whoever is readiest to buy."
     </p>
+    <MarksKey/>
     <ol class="calls">
       for at, call in desk.calls { <Call call={call} rank={at + 1}/> }
     </ol>

@@ -19,3 +19,6 @@
 .chip[data-mark=excused] { --tone: var(--inferred) }
 .chip[data-mark=compromise] { --tone: var(--compromise) }
 .chip[data-mark=broken] { --tone: var(--asking) }
+
+.marks { display: flex; flex-wrap: wrap; gap: .1rem .9rem; margin: 0; padding: 0; font-size: .78rem; list-style: none }
+.marks li { display: inline-flex; align-items: center; gap: .3rem; margin: 0 }

@@ -30,16 +30,28 @@ pub view Checks(profile: Profile) {
   </ul>
 }
 
+// A chip can't take the focus, so this says what its tooltip does.
+pub view MarksKey() {
+  <ul class="marks muted" aria-hidden="true">
+    for mark in Mark.all { <li><MarkIcon mark={mark}/>{words.capitalized(spoken(mark))}</li> }
+    <li><Icon name={icons.lock}/>"Never loosened"</li>
+  </ul>
+}
+
+view MarkIcon(mark: Mark) {
+  match mark {
+    :met => <Icon name={icons.check}/>
+    :excused => <Icon name={icons.footprints}/>
+    :compromise => <Icon name={icons.minus}/>
+    :broken => <Icon name={icons.x}/>
+  }
+}
+
 view Chip(label: Str, mark: Mark, is_locked: Bool) {
   note = if is_locked { "{spoken(mark)}, and never loosened" } else { Text(spoken(mark)) }
 
   <li class="chip" data-mark={mark.name} data-tip={words.capitalized(note)}>
-    match mark {
-      :met => <Icon name={icons.check}/>
-      :excused => <Icon name={icons.footprints}/>
-      :compromise => <Icon name={icons.minus}/>
-      :broken => <Icon name={icons.x}/>
-    }
+    <MarkIcon mark={mark}/>
     <span class="need">{label}</span>
     if is_locked { <Icon name={icons.lock}/> }
     <span class="sr-only">"({note})"</span>

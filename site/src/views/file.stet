@@ -9,7 +9,7 @@ import ../rules/households { Household }
 import ../rules/search { Prospect }
 import ../words { pounds }
 import ./call_list { Contact }
-import ./checks { Checks }
+import ./checks { Checks, MarksKey }
 import ./inferences { Inferences }
 import ./picture { Picture }
 
@@ -55,6 +55,7 @@ view Contents(prospect: Prospect) {
         if prospect.is_in(desk.price) { "suits them" } else { "doesn't suit them" }
       </h3>
       <Checks profile={prospect.profile}/>
+      <MarksKey/>
     </section>
     if household.members.size > 1 { <Entries household={household}/> }
     <section>
