@@ -95,3 +95,24 @@ test "work that an earlier version of the page saved is carried over" {
   expect tab.texts(css(".visitor b")) == ["Voss", "Nair"]
   expect tab.value("Address") == "2 New Street" and tab.is_visible("Ask Ellery again")
 }
+
+// Brandt's entry comes first. She's renting and could pay £485,000, but Moreau has to sell.
+test "a couple has the lower ceiling and the slower position, wherever either is shown" {
+  tab = open_tab("/")
+  tab.click("Book Brandt & Moreau")
+  tab.click("Copy the diary")
+  expect (tab.copied() else "").ends_with("07700 900696 (Must sell first: on the market)")
+  expect tab.texts(css(".call:nth-child(6) .chip:last-child"))
+    == ["Ceiling £480,000 (met, and never loosened)"]
+
+  tab.click("Feedback from Brandt & Moreau")
+  tab.click("Made an offer")
+  tab.type("Their offer", "483k")
+  tab.click("Save")
+  expect tab.texts(css(".call:nth-child(6) .statement"))
+    == ["Will stretch to their ceiling of £480,000, and no further"]
+
+  tab.click("Register (30)")
+  tab.type("Search the register", "Moreau")
+  expect tab.texts(css(".register tbody td:last-child")) == ["£480,000"]
+}

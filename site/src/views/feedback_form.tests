@@ -1,4 +1,4 @@
-import test_tabs { BrowserTab, css, open_tab }
+import test_tabs { BrowserTab, css, open_blank_tab, open_tab }
 
 with test_tabs
 
@@ -217,4 +217,16 @@ test "a viewing of a house with no address isn't cited as the house on the desk"
   tab.click(css(".visitor b button"))
   expect tab.texts(css("dialog .citation b")) == ["A 3-bed semi in Riverside", "21 Meadow Close"]
   expect tab.texts(css(".viewing b")) == ["21 Meadow Close", "A 3-bed semi in Riverside"]
+}
+
+test "a viewing is dated by the agent's own calendar, and a card gives the latest" {
+  tab = open_blank_tab()
+  tab.set_time_zone("Pacific/Pago_Pago")
+  tab.visit("/")
+  tab.type("Address", "4 Mill Lane")
+  start_feedback(tab, "Ellery", "Liked it")
+  tab.click("Save")
+  take_on(tab, "14 Orchard Lane")
+  tab.type("Address", "4 Mill Lane")
+  expect tab.texts(css(".seen"))[0] == "Saw it on 28 Feb 2027. Liked it."
 }

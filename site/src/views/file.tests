@@ -66,3 +66,9 @@ test "whatever a chip's tooltip says is in a key beside it, on the call list and
     }
   }
 }
+
+test "a need that's only inferred isn't marked as never loosened" {
+  tab = open_tab("/")
+  tab.click("Okafor")
+  expect tab.texts(css("dialog .chip[data-mark=broken]")) == ["4+ bedrooms (rules it out)"]
+}

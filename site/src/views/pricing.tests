@@ -200,3 +200,12 @@ test "after any keys, the price is what the field says, or else what it was befo
     expect shown.starts_with("{pounds(parse_price(text) else settled)}, ")
   }
 }
+
+test "households that drop away at the same price are named together" {
+  tab = open_tab("/")
+  tab.click("Step-free")
+  ask(tab, "400000")
+  expect tab.is_visible("Go above £400,000 and lose Frost, Hartley")
+  ask(tab, "400001")
+  expect tab.is_visible("Come down to £400,000 to add Frost, Hartley")
+}
