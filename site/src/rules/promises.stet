@@ -26,6 +26,7 @@ pub proof fn declared_limits_hold(
   claim price <= buyer.ceiling
   claim every need in buyer.deal_breakers { need.is_met(house, price) }
 
+  // Being called means that the house suits their household, and so is within each member's limits.
   everyone_suited_is_called(register, off, house, price)
   prove every household in gather(register) {
     if household.id == buyer.household {
@@ -241,20 +242,12 @@ pub proof fn the_most_that_fills_is_exact(desk: Desk, register: [Buyer], price: 
 
   claim is_filled == (desk.most_that_fills(prospects) is some(most) and price <= most)
 
-  prove day.slots.has(none) == (day.free_count() > 0)
-  prove (day.free_count() == 0)
-    == (desk.invitable_count(prospects, price) >= desk.saturday.free_count())
   prove every prospect in prospects {
     if desk.saturday.is_booked(prospect.id) { day.is_booked(prospect.id) }
   }
-
-  prove every prospect in prospects {
-    (day.is_booked(prospect.id) and desk.has_lapsed(prospect, price))
-      == (desk.saturday.is_booked(prospect.id) and desk.has_lapsed(prospect, price))
-  }
 }
 
-// Filling books nobody whom the house doesn't suit, or who has said no or seen it already.
+// Filling books nobody whom the house doesn't suit, or who has said no or already come.
 pub proof fn filling_books_only_the_willing(desk: Desk, register: [Buyer], id: Int) {
   require desk.filled(desk.prospects(register), desk.price).is_booked(id)
   require not desk.saturday.is_booked(id)

@@ -193,12 +193,6 @@ pub fn Desk.filled(self, prospects: [Prospect], price: Price) -> Saturday {
     any call in calls { call.id == id and @can_invite(call) }
   }
 
-  prove every id in invited {
-    any prospect in prospects {
-      prospect.id == id and prospect.is_in(price) and @can_invite(prospect)
-    }
-  }
-
   var day = copy @saturday
   day.fill(invited)
   day

@@ -33,7 +33,9 @@ pub view Checks(profile: Profile) {
 // A chip can't take the focus, so this says what its tooltip does.
 pub view MarksKey() {
   <ul class="marks muted" aria-hidden="true">
-    for mark in Mark.all { <li><MarkIcon mark={mark}/>{words.capitalized(spoken(mark))}</li> }
+    for mark in Mark.all {
+      <li><MarkIcon mark={mark}/>{words.capitalized(spoken(mark))}</li>
+    }
     <li><Icon name={icons.lock}/>"Never loosened"</li>
   </ul>
 }
