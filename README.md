@@ -17,6 +17,26 @@ experimental. It has only been tried in Chromium.
     stet test           # some tests need Chromium
     stet prove
 
+## Questions for the owner
+
+The brief doesn't settle these. Each says what the page does now, and then the alternative.
+
+1. **Should rejections tighten a wish further than they went?** Marchetti's budget is £420,000, and
+   she has offered £472,000. If she turns down two houses at £505,000 as too expensive, she drops
+   away at £420,000. She could stay in up to her offer.
+2. **Should an offer that doesn't count still wipe out earlier rejections?** It does, even if its
+   inference is switched off, or it broke a deal breaker on the same point. The rejections could
+   count again.
+3. **Is typing over the address a correction, or another house?** Viewings stay with the address
+   they were logged under, so mending a typo detaches them, and "Lane" and "Ln" are two houses.
+   Bookings and refusals stay on the desk. The page could ask which she means.
+4. **Should a refusal outlast its Saturday?** Taking on the same house again forgets who wasn't
+   interested, so filling may book them. Refusals could be kept by address.
+5. **Are partners' different wishes on one point one wish, or two?** With budgets of £440,000 and
+   £445,000, a house at £450,000 misses two, and is ruled out. Nobody in this register differs so.
+6. **Should more be recoverable?** Removing a viewing or cancelling a booking has no Undo. Saved work
+   that can't be read is set aside in the browser's storage, but she isn't told.
+
 ## How it decides
 
 The brief leaves these open, so they're this page's choices.
@@ -39,11 +59,18 @@ The brief leaves these open, so they're this page's choices.
   together, and the page doesn't guess.
 - **A booking is kept, and flagged,** if the house stops suiting them, since they've been told to
   come. Taking on another house clears Saturday, and keeps the switches and the feedback.
+  It warns first if that would lose any bookings, refusals or details that she entered.
+- **Someone has seen the house** if their file has a viewing at its address, whenever that was.
+  Their card says so, and if it was before the house was taken on, they can be booked by hand. For a
+  house with no address, only the viewings since it was taken on count.
 - **Filling Saturday** keeps the bookings, and passes over anyone who has said no or seen the house.
   "The most that can fill Saturday" is the highest price at which that leaves six bookings, with
   none flagged. So it never prices out someone who is still to come.
+- **A price** takes effect as it's typed. While the field can't be read, the price is what it was
+  before the typing began.
 - **Saved work** that names a household which the register doesn't have loses just that household's
-  slot, switches and feedback. If it can't be read at all, the page starts afresh.
+  slot, switches and feedback. If it can't be read at all, the page starts afresh, or from what an
+  earlier version of it saved.
 
 ## What's proved
 
@@ -76,11 +103,14 @@ These hold for any register, house, price, switches and feedback. See
 - Saturday has six slots, and no household holds two. Booking, cancelling or a "not interested"
   moves no other household, and changing a time moves only whoever had the new one.
 - Filling keeps every booking, and books only households on the call list who haven't said no or
-  seen the house. It stops only when they or the slots run out.
+  come already. If the house has an address, it books nobody whose file has a viewing there. It
+  stops only when the slots, or those who can be invited, run out.
 - Filling leaves six bookings with none flagged at every price up to "The most that can fill
   Saturday", and at none above.
 - Flipping a switch, or logging or removing feedback, changes just that. Taking on a house keeps the
-  switches and the feedback, clears Saturday, and starts with nobody having seen it.
+  switches and the feedback, clears Saturday, and starts with nobody having come.
+- The feedback that the desk gives for a booking is of the house that's on it. Logging a viewing
+  never loses what was said by another household, of another house or in another listing.
 - Saved work that's read never has a slot held by a household that isn't in the register.
 
 ## Where the proofs stop, and what's only tested
@@ -89,8 +119,9 @@ The proofs end at the rules' answers. They also take some small definitions on t
 three items here are those.
 
 - Whether a house meets a single need, such as "3+ bedrooms", and what a viewing was turned down for.
-- Which spellings are the same address, and which positions are readier or must sell first.
-- How far an offer loosens a wish, who counts as having seen the house, and when a booking is flagged.
+- Which spellings are the same address or none, and which positions are readier or must sell first.
+- How far an offer loosens a wish, when a booking is flagged, and that everyone else on the call
+  list can be invited.
 - That every inference that should be drawn is drawn, with all of its viewings. The lessons, limits
   and calls are compared with [a plain model](site/src/rules/model.tests), on generated registers.
 - That the page shows those answers, and that each control makes the right change. In every page
@@ -103,8 +134,10 @@ three items here are those.
   the slider, check a phone's width, and click at random.
 
 Saved work is checked at run time, each time that it's read: for its shape, for Saturday's two rules
-about slots, and against the register. If two tabs save within a few milliseconds, the browser may
-lose one of the changes, and no test covers that.
+about slots, and against the register. It's kept in the storage area that outlasts a killed
+browser, which has only been tried by hand. A tab that missed another's save is tested not to undo
+it. But if two tabs save within a few milliseconds, the browser may lose one of the changes, and no
+test covers that.
 
 ## The code
 
