@@ -1,4 +1,5 @@
 import test_tabs { BrowserTab, css, open_blank_tab, open_tab }
+import ./steps { take_on }
 
 with test_tabs
 
@@ -6,11 +7,6 @@ fn start_feedback(tab: BrowserTab, name: Str, answer: Str) {
   tab.click("Book {name}")
   tab.click("Feedback from {name}")
   tab.click(answer)
-}
-
-fn take_on(tab: BrowserTab, address: Str) {
-  tab.click("Take on another house")
-  tab.click(address)
 }
 
 fn reject_over_study(tab: BrowserTab) {

@@ -1,4 +1,5 @@
 import test_tabs { BrowserTab, css, open_tab }
+import ./steps { take_on, turn_down }
 
 with test_tabs
 
@@ -78,4 +79,70 @@ test "a tightened wish cites both rejections, and the badges follow the call lis
   ]
   expect tab.texts(css(".household:has(.badge) h3"))
     == ["Priya & Dev Nair", "Margaret Ellery", "Callum Reid", "Sofia Marchetti", "Eleanor Voss"]
+}
+
+fn bar_end(tab: BrowserTab, name: Str) -> Text? {
+  tab.texts(css(".rung .amount"))[try tab.texts(css(".rung .name")).find(Text(name))]
+}
+
+// Marchetti's budget is £420,000, and she has offered £472,000.
+fn after_marchetti_turns_down(first_price: Str, second_price: Str) -> BrowserTab {
+  tab = open_tab("/")
+  for (price, next) in [(first_price, "The Old Forge"), (second_price, "14 Orchard Lane")] {
+    tab.click("Book Marchetti")
+    tab.type("Asking price", price)
+    turn_down(tab, "Marchetti", "Too expensive")
+    take_on(tab, next)
+  }
+
+  tab
+}
+
+test "rejections above an offer stop a budget at that offer, and each inference has its switch" {
+  tab = after_marchetti_turns_down("505k", "505k")
+  expect bar_end(tab, "Marchetti") == "£472,000" and tab.is_visible("Inferences (28)")
+  expect tab.is_visible("Learned about Marchetti: Won't go over £472,000.")
+
+  tab.click(css(".rung button", text: "Marchetti"))
+  expect tab.texts(css("dialog .statement"))
+    == ["Will do without a study", "Will stretch to £472,000", "Won't go over £472,000"]
+  expect tab.texts(css("dialog .lesson:nth-child(2) .citation b")) == ["17 Abbey Street"]
+  expect tab.texts(css("dialog .lesson:nth-child(3) .citation b"))
+    == ["14 Orchard Lane", "The Old Forge"]
+  expect tab.texts(css("dialog .verdict"))
+    == ["Forgiven in past offers: no study; £30,000 over budget."]
+  expect tab.texts(css("dialog .chip")).has("Budget £420,000 (missed, but accepted before)")
+
+  tab.click(css("dialog .lesson:nth-child(2) input"))
+  expect bar_end(tab, "Marchetti") == "£420,000"
+  expect tab.texts(css("dialog .statement"))[2] == "Won't go over £420,000"
+  expect tab.texts(css("dialog .chip")).has("Budget £420,000 (rules it out)")
+
+  tab.click(css("dialog .lesson:nth-child(2) input"))
+  tab.click(css("dialog .lesson:nth-child(3) input"))
+  expect bar_end(tab, "Marchetti") == "£510,000"
+}
+
+test "it takes two rejections that an offer would have excused to undo it" {
+  (first, second, end, count) =
+    each(("472k", "472k", "£420,000", 27), ("450k", "505k", "£472,000", 28))
+  tab = after_marchetti_turns_down(first, second)
+  expect bar_end(tab, "Marchetti") == Text(end) and tab.is_visible("Inferences ({count})")
+}
+
+test "turning down two bedrooms doesn't undo an offer on three" {
+  tab = open_tab("/")
+  take_on(tab, "21 Meadow Close")
+  tab.click("Book Nair")
+  turn_down(tab, "Nair", "Too few bedrooms")
+  take_on(tab, "The Old Forge")
+  tab.type("Asking price", "450k")
+  tab.click("Book Nair")
+  tab.click("2 bedrooms")
+  turn_down(tab, "Nair", "Too few bedrooms")
+
+  take_on(tab, "14 Orchard Lane")
+  expect bar_end(tab, "Nair") == "£500,000" and tab.is_checked("Nair: Needs at least 3 bedrooms")
+  take_on(tab, "21 Meadow Close")
+  expect bar_end(tab, "Nair") is none
 }

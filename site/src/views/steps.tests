@@ -1,0 +1,17 @@
+// What the agent does in several of the page's tests.
+import test_tabs { BrowserTab }
+
+with test_tabs
+
+pub fn take_on(tab: BrowserTab, address: Str) {
+  tab.click("Take on another house")
+  tab.click(address)
+}
+
+// The household has to be booked.
+pub fn turn_down(tab: BrowserTab, name: Str, reason: Str) {
+  tab.click("Feedback from {name}")
+  tab.click("Turned it down")
+  tab.click(reason)
+  tab.click("Save")
+}
