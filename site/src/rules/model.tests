@@ -110,12 +110,20 @@ fn lessons(file: File) -> List<Lesson> {
   limits = file.deal_breakers + [Need.budget(file.ceiling)]
   for need in file.wishes {
     against = rejections(file, need, limits)
-    despite = offers(file, need)
+    var despite = offers(file, need)
       .filter(offer => subject(need) == :price or not is_explained(offer, need, limits))
+    contradictions = against.filter(
+      rejection => despite.any(offer => goes_as_far(offer, need, rejection.house, rejection.asking))
+    )
+    if house_count(contradictions) >= 2 {
+      for rejection in contradictions {
+        despite.retain(offer => not goes_as_far(offer, need, rejection.house, rejection.asking))
+      }
+    }
+
+    if despite.size >= 1 { drawn.push(Lesson { need, shift: :loosened, evidence: despite }) }
     if house_count(against) >= 2 {
       drawn.push(Lesson { need, shift: :tightened, evidence: against })
-    } else if despite.size >= 1 {
-      drawn.push(Lesson { need, shift: :loosened, evidence: despite })
     }
   }
 
@@ -158,15 +166,19 @@ pub fn File.compromises(self, off: [Switch], house: House, price: Price) -> Int?
   if price > @ceiling or @deal_breakers.any(need => not meets(house, price, need)) { return none }
 
   var missed = @wishes.filter(wish => not meets(house, price, wish))
+  var insisted = List<Need>(), excused = List<Need>()
   for lesson in @lessons {
     if off.has(Switch { household: @id, need: lesson.need, shift: lesson.shift }) { continue }
     if meets(house, price, lesson.need) { continue }
-    if lesson.shift != :loosened { return none }
-    if lesson.evidence.any(offer => goes_as_far(offer, lesson.need, house, price)) {
-      missed.retain(wish => wish != lesson.need)
+    if lesson.shift != :loosened {
+      insisted.push(lesson.need)
+    } else if lesson.evidence.any(offer => goes_as_far(offer, lesson.need, house, price)) {
+      excused.push(lesson.need)
     }
   }
 
+  if insisted.any(need => not excused.has(need)) { return none }
+  missed.retain(wish => not excused.has(wish))
   if missed.size <= 1 { missed.size } else { none }
 }
 

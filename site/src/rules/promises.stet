@@ -154,6 +154,44 @@ pub proof fn only_a_rejection_costs_a_call(
   }
 }
 
+// Whether a house misses a wish by no more than the one that they offered on did.
+spec fn is_no_worse(house: House, price: Price, offer: Viewing, wish: Need) -> Bool {
+  match wish {
+    :bedrooms(_) => offer.house.bedrooms <= house.bedrooms
+    :area(_) => offer.house.area == house.area
+    :kind(_) => offer.house.kind == house.kind
+    :feature(_) => true
+    :budget(_) => offer.reaction is :offered(amount) and price <= amount
+  }
+}
+
+// A wish stays loosened as far as an offer went, whatever they turn down beyond that.
+pub proof fn an_offer_outlasts_rejections_beyond_it(
+  household: Household,
+  off: [Switch],
+  wish: Need,
+  offer: Viewing,
+  house: House,
+  price: Price,
+) {
+  require household.wishes().has(wish) and household.viewings().has(offer)
+  require offer.is_offer() and offer.missed(wish) and is_no_worse(house, price, offer, wish)
+  require not off.has(Switch { household: household.id, need: wish, shift: :loosened })
+  require every need in household.deal_breakers() {
+    need.topic() != wish.topic() or not offer.missed(need)
+  }
+
+  require every later in household.viewings() {
+    if offer.date < later.date and later.blames(wish.topic()) and later.missed(wish) {
+      not is_no_worse(later.house, later.price(), offer, wish)
+    }
+  }
+
+  spec profile = Profile(household, off)
+  claim not profile.is_compromise(wish, house, price)
+  claim if profile.obstacle(house, price) is some(:lesson(lesson)) { lesson.need != wish }
+}
+
 // However a house was described, turning it down again and again never rules another one out.
 pub proof fn one_house_tightens_nothing(household: Household, address: Text) {
   require every viewing in household.viewings() { viewing.house.address == address }

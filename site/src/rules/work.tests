@@ -1,6 +1,6 @@
 import random { Rng }
 import ./buyers { Position, Reaction }
-import ./fixtures { buyer, seen }
+import ./fixtures { buyer, seen, semi }
 import ./house { Area, Feature, Kind }
 import ./lessons { Lesson, Shift }
 import ./model
@@ -62,10 +62,22 @@ fn some_buyer(edit rng: Rng) -> Buyer {
   Buyer { ..entry, position: pick(edit rng, Position.all) }
 }
 
+// Someone who offers despite a wish and then turns houses down for it, which is rare by chance.
+fn some_waverer(edit rng: Rng) -> Buyer {
+  wish = pick(edit rng, [Need.bedrooms(5), :area([:old_town]), :kind([:cottage]), :budget(0)])
+  viewings = List.filled_by(4 + rng.below(3), at => {
+    price = pick(edit rng, prices[1..6])
+    reaction: Reaction = if at < 2 { :offered(price) } else { :rejected([wish.topic()]) }
+    Viewing { ..seen(1 + at, semi(), reaction, asking: price), house: some_house(edit rng) }
+  })
+
+  buyer(household: 8, wishes: [wish], viewings: viewings)
+}
+
 // A register, and a desk with feedback and about a quarter of the lessons switched off.
 fn some_work(seed: u32) -> (List<Buyer>, Desk) {
   var rng = random.new(seed)
-  register = List.filled_by(rng.below(12), _ => some_buyer(edit rng))
+  register = List.filled_by(rng.below(12), _ => some_buyer(edit rng)) + [some_waverer(edit rng)]
   var desk = Desk { house: some_house(edit rng), price: pick(edit rng, prices) }
   for _ in 0..rng.below(8) {
     (listing, household) = (rng.below(3), rng.below(9))
@@ -122,6 +134,17 @@ test "the drawn registers have plenty of each kind of lesson, and of calls" {
 
   expect called >= 25
   for kind in Shift.all { expect shifts.count(shift => shift == kind) >= 10 }
+}
+
+test "the drawn registers have plenty of wishes that are both loosened and tightened" {
+  both = List.filled_by(100, seed => u32(seed)).sum(seed => {
+    (register, desk) = some_work(seed)
+    model.files(register, desk.logged).count(
+      file => file.wishes.any(wish => file.lessons.count(lesson => lesson.need == wish) == 2)
+    )
+  })
+
+  expect both >= 10
 }
 
 test "saved work reads back as it was" (seed: u32) {
