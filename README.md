@@ -17,26 +17,6 @@ experimental. It has only been tried in Chromium.
     stet test           # some tests need Chromium
     stet prove
 
-## Questions for the owner
-
-The brief doesn't settle these. Each says what the page does now, and then the alternative.
-
-1. **Should rejections tighten a wish further than they went?** Marchetti's budget is £420,000, and
-   she has offered £472,000. If she turns down two houses at £505,000 as too expensive, she drops
-   away at £420,000. She could stay in up to her offer.
-2. **Should an offer that doesn't count still wipe out earlier rejections?** It does, even if its
-   inference is switched off, or it broke a deal breaker on the same point. The rejections could
-   count again.
-3. **Is typing over the address a correction, or another house?** Viewings stay with the address
-   they were logged under, so mending a typo detaches them, and "Lane" and "Ln" are two houses.
-   Bookings and refusals stay on the desk. The page could ask which she means.
-4. **Should a refusal outlast its Saturday?** Taking on the same house again forgets who wasn't
-   interested, so filling may book them. Refusals could be kept by address.
-5. **Are partners' different wishes on one point one wish, or two?** With budgets of £440,000 and
-   £445,000, a house at £450,000 misses two, and is ruled out. Nobody in this register differs so.
-6. **Should more be recoverable?** Removing a viewing or cancelling a booking has no Undo. Saved work
-   that can't be read is set aside in the browser's storage, but she isn't told.
-
 ## How it decides
 
 The brief leaves these open, so they're this page's choices.
@@ -51,12 +31,19 @@ The brief leaves these open, so they're this page's choices.
   count if a declared limit already explains it, and reveals nothing if a wish does. A need for more
   bedrooms is revealed by houses of one size.
 - **A house goes by its address,** whatever its other details, capitals, spacing, commas or full
-  stops. Houses with no address count as one.
+  stops. "Lane" and "Ln" are two addresses, and houses with no address count as one.
 - **When offers and rejections disagree,** only the rejections since the latest such offer count. An
-  offer wins on the same day.
+  offer wins on the same day, and wipes out earlier rejections even if it's switched off or broke a
+  deal breaker.
+- **A wish can be both loosened and tightened,** each with its own citations and switch. While the
+  loosening is on, the tightened wish gives way exactly as far as the offers went, and its sentence
+  says so. The loosening goes only when the rejections that count include two different houses that
+  its offers would have excused. Even then it keeps any offer that would have excused none of them:
+  after offers of £440,000 and £470,000, rejections at £450,000 and £460,000 leave £440,000.
 - **Partners who registered separately** are one household. It has both sets of deal breakers and
   wishes, and the lower ceiling, and must sell first if either must. The register says who belongs
-  together, and the page doesn't guess.
+  together, and the page doesn't guess. Their different wishes count separately, so with budgets of
+  £440,000 and £445,000, a house at £450,000 misses two.
 - **A booking is kept, and flagged,** if the house stops suiting them, since they've been told to
   come. Taking on another house clears Saturday, and keeps the switches and the feedback.
   It warns first if that would lose any bookings, refusals or details that she entered.

@@ -3,7 +3,7 @@ import ./explain { shortfall, sole_exception }
 import ./rules/buyers { Reaction, Viewing }
 import ./rules/house { Area, Feature, Kind, Price }
 import ./rules/households { Household, distinct }
-import ./rules/lessons { Lesson, Shift }
+import ./rules/lessons { Lesson, Shift, loosened_by }
 import ./rules/needs { Need, Topic }
 import ./words { pounds }
 
@@ -13,8 +13,10 @@ pub table shift_label(shift: Shift) -> Str {
   :revealed  => "Unspoken"
 }
 
-pub fn statement(lesson: Lesson, ceiling: Price) -> Text {
-  if lesson.shift == :loosened { concession(lesson, ceiling) } else { demand(lesson.need) }
+// A demand is worded as it acts, which depends on the household's other lessons.
+pub fn statement(lesson: Lesson, in_force: [Lesson], ceiling: Price) -> Text {
+  if lesson.shift == :loosened { return concession(lesson, ceiling) }
+  demand(loosened_by(in_force, lesson.need))
 }
 
 fn concession(lesson: Lesson, ceiling: Price) -> Text {

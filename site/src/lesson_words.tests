@@ -14,7 +14,27 @@ test "a concession goes as far as the furthest offer" {
     (:budget(400_000), "Will stretch to £445,000"),
   ]
   for (need, sentence) in cases {
-    expect statement(Lesson { need, shift: :loosened, evidence }, 445_000) == sentence
+    expect statement(Lesson { need, shift: :loosened, evidence }, [], 445_000) == sentence
+  }
+}
+
+test "a demand gives way as far as the furthest offer, while that wish's loosening is in force" {
+  evidence = [
+    seen(1, semi(), :offered(445_000)),
+    seen(2, House { ..semi(), bedrooms: 2, area: :station, kind: :flat }, :offered(430_000)),
+  ]
+  cases: List<(Need, Text)> = [
+    (:bedrooms(4), "Needs at least 2 bedrooms"),
+    (:area([:old_town]), "Will only live in Old Town or Riverside or Station Quarter"),
+    (:kind([:cottage]), "Will only take a cottage or semi or flat"),
+    (:budget(400_000), "Won't go over £445,000"),
+  ]
+  in_force = cases.map(((need, _)) => Lesson { need, shift: :loosened, evidence })
+  for (need, sentence) in cases {
+    tightened = Lesson { need, shift: :tightened, evidence: [] }
+    expect statement(tightened, in_force, 500_000) == sentence
+    expect statement(tightened, in_force.filter(other => other.need != need), 500_000)
+      == demand(need)
   }
 }
 

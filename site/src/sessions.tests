@@ -244,6 +244,12 @@ fn change_the_house(tab: BrowserTab, edit expected: Expected, edit rng: Rng) {
 fn flip_a_switch(tab: BrowserTab, edit expected: Expected, edit rng: Rng) {
   file = pick(edit rng, expected.files().filter(each => not each.lessons.is_empty()))
   lesson = pick(edit rng, file.lessons)
+  in_force = file.lessons.filter(each => not expected.off.has(Switch {
+    household: file.id,
+    need: each.need,
+    shift: each.shift,
+  }))
+
   switch = Switch { household: file.id, need: lesson.need, shift: lesson.shift }
   if expected.off.find(switch) is some(at) {
     expected.off.remove(at)
@@ -252,7 +258,7 @@ fn flip_a_switch(tab: BrowserTab, edit expected: Expected, edit rng: Rng) {
   }
 
   tab.click(css("[role=tab]:nth-child(2)"))
-  tab.click("{surname(file.id)}: {lesson_words.statement(lesson, file.ceiling)}")
+  tab.click("{surname(file.id)}: {lesson_words.statement(lesson, in_force, file.ceiling)}")
   tab.click(css("[role=tab]:nth-child(1)"))
 }
 

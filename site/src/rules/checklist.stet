@@ -28,9 +28,13 @@ fn check_firm(need: Need, source: Source, house: House, price: Price) -> Check {
 }
 
 fn check_wish(wish: Need, profile: Profile, house: House, price: Price) -> Check {
+  is_broken = profile.lessons.any(
+    lesson => lesson.need == wish and profile.is_ruled_out_by(lesson, house, price)
+  )
+
   mark: Mark = if wish.is_met(house, price) {
     :met
-  } else if profile.lessons.any(lesson => lesson.need == wish and lesson.rules_out(house, price)) {
+  } else if is_broken {
     :broken
   } else if profile.is_compromise(wish, house, price) {
     :compromise

@@ -41,23 +41,44 @@ pub fn learn(household: Household) -> List<Lesson> {
   wishes = household.wishes()
   limits = household.deal_breakers() + [Need.budget(household.ceiling())]
   stated = limits + wishes
-  wishes.filter_map(wish => about_wish(wish, viewings, limits))
+  wishes.flat_map(wish => about_wish(wish, viewings, limits))
     + suspected_needs(viewings).filter_map(need => about_unspoken(need, viewings, stated))
 }
 
-fn about_wish(wish: Need, viewings: [Viewing], limits: [Need]) -> Lesson? {
-  claim if result is some(lesson) { is_founded(lesson, viewings) }
-
-  rejections = rejections_over(wish, viewings, limits)
-  if is_pattern(rejections) {
-    return Lesson { need: wish, shift: :tightened, evidence: rejections }
-  }
+// A wish can be both loosened and tightened, and then they insist on it as far as it's loosened.
+fn about_wish(wish: Need, viewings: [Viewing], limits: [Need]) -> List<Lesson> {
+  claim every lesson in result { is_founded(lesson, viewings) and lesson.need == wish }
 
   // An offer that broke a deal breaker on the same topic mustn't be cited as acceptable. One above
   // the ceiling does show that they'd pay up to the ceiling.
   offers = offers_despite(wish, viewings)
     .filter(offer => wish is :budget(_) or not misses_any(offer, wish.topic(), limits))
-  if offers.is_empty() { none } else { Lesson { need: wish, shift: :loosened, evidence: offers } }
+  rejections = rejections_over(wish, viewings, limits)
+  standing = uncontradicted(offers, rejections, wish)
+
+  var drawn = List<Lesson>()
+  if not standing.is_empty() {
+    drawn.push(Lesson { need: wish, shift: :loosened, evidence: standing })
+  }
+
+  if is_pattern(rejections) {
+    drawn.push(Lesson { need: wish, shift: :tightened, evidence: rejections })
+  }
+
+  drawn
+}
+
+// It takes rejections of two houses that the offers would have excused to undo them. Even then, an
+// offer stands if all that they turned down was beyond it.
+fn uncontradicted(offers: [Viewing], rejections: [Viewing], wish: Need) -> List<Viewing> {
+  contrary = rejections.filter(
+    rejection => offers.any(offer => goes_as_far(offer, wish, rejection.house, rejection.price()))
+  )
+
+  if not is_pattern(contrary) { return offers }
+  offers.filter(offer => {
+    not contrary.any(rejection => goes_as_far(offer, wish, rejection.house, rejection.price()))
+  })
 }
 
 fn about_unspoken(need: Need, viewings: [Viewing], stated: [Need]) -> Lesson? {
@@ -101,19 +122,43 @@ fn is_pattern(rejections: [Viewing]) -> Bool {
   rejections.any(first => rejections.any(second => not first.house.is_same_as(second.house)))
 }
 
-// Whether this lesson makes the household insist on something that the house lacks.
-pub fn Lesson.rules_out(self, house: House, price: Price) -> Bool {
-  @shift != :loosened and not @need.is_met(house, price)
-}
-
 // A wish is loosened only as far as an offer went. Someone who asked for four bedrooms and offered
 // on three hasn't shown that they'd take two.
-pub fn Lesson.excuses(self, wish: Need, house: House, price: Price) -> Bool {
-  @shift == :loosened and @need == wish and @evidence.any(offer => match wish {
+fn goes_as_far(offer: Viewing, wish: Need, house: House, price: Price) -> Bool {
+  match wish {
     :bedrooms(_) => house.bedrooms >= offer.house.bedrooms
     :area(_) => house.area == offer.house.area
     :kind(_) => house.kind == offer.house.kind
     :feature(_) => true
     :budget(_) => price <= offer.price()
-  })
+  }
+}
+
+pub fn Lesson.excuses(self, wish: Need, house: House, price: Price) -> Bool {
+  @shift == :loosened
+    and @need == wish
+    and @evidence.any(offer => goes_as_far(offer, wish, house, price))
+}
+
+// What's left of a need once these lessons have loosened it. A feature has no halfway, so it's
+// never both loosened and tightened.
+pub fn loosened_by(lessons: [Lesson], need: Need) -> Need {
+  claim need is :feature(_) or every house: House {
+    every price: Price {
+      result.is_met(house, price)
+        == (need.is_met(house, price) or lessons.any(lesson => lesson.excuses(need, house, price)))
+    }
+  }
+
+  offers = lessons
+    .filter(lesson => lesson.shift == :loosened and lesson.need == need)
+    .flat_map(lesson => lesson.evidence)
+  match need {
+    :bedrooms(least) =>
+      :bedrooms(min(least, offers.map(offer => offer.house.bedrooms).min() else least))
+    :area(areas) => :area(distinct(areas + offers.map(offer => offer.house.area)))
+    :kind(kinds) => :kind(distinct(kinds + offers.map(offer => offer.house.kind)))
+    :feature(_) => need
+    :budget(most) => :budget(max(most, offers.map(offer => offer.price()).max() else most))
+  }
 }

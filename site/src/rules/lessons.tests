@@ -66,6 +66,23 @@ test "the latest behaviour wins, however the viewings are filed, and an offer wi
     == if day < 4 { [(garden, :tightened, [4, 6])] } else { [(garden, :loosened, [day])] }
 }
 
+test "two rejections undo the offers that would have excused them, and leave one that wouldn't" {
+  budget = Need.budget(400_000)
+  (first, second, standing) =
+    each((480_000, 490_000, 2), (460_000, 490_000, 2), (460_000, 470_000, 1), (440_000, 470_000, 0))
+
+  viewings = [
+    seen(1, semi(), :offered(440_000)),
+    seen(2, semi(), :offered(470_000)),
+    seen(3, semi(), :rejected([:price]), asking: first),
+    seen(4, semi(), :rejected([:price]), asking: second),
+  ]
+  lessons = learned(buyer(wishes: [budget], viewings: viewings))
+  expect lessons.filter(lesson => lesson.1 == :loosened).flat_map(lesson => lesson.2)
+    == [1, 2][..standing]
+  expect lessons.has((budget, :tightened, [3, 4]))
+}
+
 test "repeated rejections reveal a need that was never stated" {
   expect learned(buyer(viewings: [gardenless(1, over_garden), gardenless(2, over_garden)]))
     == [(garden, :revealed, [1, 2])]

@@ -34,13 +34,19 @@ pub fn Profile.is_compromise(self, wish: Need, house: House, price: Price) -> Bo
   not wish.is_met(house, price) and not @lessons.any(lesson => lesson.excuses(wish, house, price))
 }
 
+// Whether this lesson makes the household insist on something that the house lacks. A tightened
+// wish gives way as far as it's loosened.
+pub fn Profile.is_ruled_out_by(self, lesson: Lesson, house: House, price: Price) -> Bool {
+  lesson.shift != :loosened and @is_compromise(lesson.need, house, price)
+}
+
 pub fn Profile.compromises(self, house: House, price: Price) -> List<Need> {
   @wishes.filter(wish => @is_compromise(wish, house, price))
 }
 
 pub fn Profile.suits(self, house: House, price: Price) -> Bool {
   @household.allows(house, price)
-    and not @lessons.any(lesson => lesson.rules_out(house, price))
+    and not @lessons.any(lesson => @is_ruled_out_by(lesson, house, price))
     and @wishes.count(wish => @is_compromise(wish, house, price)) <= max_compromises
 }
 
@@ -89,5 +95,5 @@ pub fn Profile.obstacle(self, house: House, price: Price) -> Obstacle? {
   if price > @household.ceiling() { return :ceiling(@household.ceiling()) }
   missed = @compromises(house, price)
   if missed.size > max_compromises { return :compromises(missed) }
-  :lesson(try @lessons.first_where(lesson => lesson.rules_out(house, price)))
+  :lesson(try @lessons.first_where(lesson => @is_ruled_out_by(lesson, house, price)))
 }

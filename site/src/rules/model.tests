@@ -121,7 +121,10 @@ fn lessons(file: File) -> List<Lesson> {
       }
     }
 
-    if despite.size >= 1 { drawn.push(Lesson { need, shift: :loosened, evidence: despite }) }
+    if despite.size >= 1 {
+      drawn.push(Lesson { need, shift: :loosened, evidence: despite })
+    }
+
     if house_count(against) >= 2 {
       drawn.push(Lesson { need, shift: :tightened, evidence: against })
     }

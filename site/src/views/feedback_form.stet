@@ -134,6 +134,8 @@ fn save(household: Household, given: Feedback) {
 }
 
 fn statements(household: Household) -> List<Text> {
-  desk.prospect(household.id).learned
-    .map(lesson => lesson_words.statement(lesson, household.ceiling()))
+  prospect = desk.prospect(household.id)
+  prospect.learned.map(
+    lesson => lesson_words.statement(lesson, prospect.profile.lessons, household.ceiling())
+  )
 }

@@ -3,9 +3,8 @@ import widgets/toasts
 import ../desk
 import ../lesson_words
 import ../rules/buyers { Viewing }
-import ../rules/households { Household }
 import ../rules/lessons { Lesson }
-import ../rules/matching { Switch, switch_for }
+import ../rules/matching { Profile, Switch, switch_for }
 import ../rules/search { Prospect }
 import ../words
 import ./file { FileLink }
@@ -35,21 +34,18 @@ pub view AllInferences() {
 pub view Inferences(prospect: Prospect, on.switch_off: Switch) {
   if not prospect.learned.is_empty() {
     <ul class="lessons">
-      for lesson in prospect.learned key lesson.need {
-        <Inference
-          household={prospect.profile.household}
-          lesson={lesson}
-          on.switch_off={on.switch_off(value)}
-        />
+      for lesson in prospect.learned key switch_for(prospect.id, lesson) {
+        <Inference profile={prospect.profile} lesson={lesson} on.switch_off={on.switch_off(value)}/>
       }
     </ul>
   }
 }
 
-view Inference(household: Household, lesson: Lesson, on.switch_off: Switch) {
+view Inference(profile: Profile, lesson: Lesson, on.switch_off: Switch) {
+  household = profile.household
   switch = switch_for(household.id, lesson)
   is_on = not desk.switched_off.has(switch)
-  statement = lesson_words.statement(lesson, household.ceiling())
+  statement = lesson_words.statement(lesson, profile.lessons, household.ceiling())
 
   <li class="lesson" class.off={not is_on}>
     <label>
