@@ -1,4 +1,5 @@
 import test_tabs { css, open_tab }
+import ./steps { take_on }
 
 with test_tabs
 
@@ -70,4 +71,22 @@ test "the warning shows exactly when taking on the same listing would lose somet
   was_warned = tab.count(css("dialog .warning")) == 1
   tab.click("14 Orchard Lane")
   expect was_warned == (tab.stored(:unsent, "desk") != before)
+}
+
+test "a refusal stays with its address until she asks again" {
+  tab = open_tab("/")
+  tab.click("Not interested: Voss")
+  take_on(tab, "The Old Forge")
+  tab.click("Book Voss")
+  tab.reload()
+  take_on(tab, "14 Orchard Lane")
+  tab.click("Fill from the call list")
+  expect tab.texts(css(".visitor b"))
+    == ["Ellery", "Marchetti", "Solberg", "Nair", "Brandt & Moreau", "Reid"]
+  expect tab.texts(css(".call:first-child .outcome > *")) == ["Not interested", "Ask again"]
+
+  tab.click("Ask Voss again")
+  take_on(tab, "14 Orchard Lane")
+  tab.click("Fill from the call list")
+  expect tab.texts(css(".visitor b"))[0] == "Voss"
 }
