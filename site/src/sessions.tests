@@ -12,7 +12,7 @@ import ./rules/matching { Switch }
 import ./rules/model { File }
 import ./rules/needs { Topic }
 import ./rules/work { Desk }
-import ./town/homes
+import ./town/homes { Listing }
 import ./town/register
 import ./words { pounds }
 
@@ -20,13 +20,15 @@ with test_tabs
 
 const everyone = gather(register.entries)
 
+data SaidNo { listing: Int, household: Int, address: Text }
+
 // What the page should have, kept by hand and without the rules' functions.
 data Expected {
   house: House,
   price: Price,
   off: List<Switch> = [],
   slots: List<Int?> = [none, none, none, none, none, none],
-  declined: List<Int> = [],
+  said_no: List<SaidNo> = [],
   listing: Int = 0,
   logged: List<Feedback> = [],
 }
@@ -35,6 +37,16 @@ fn Expected.files(self) -> List<File> { model.files(register.entries, @logged) }
 
 fn Expected.is_at(self, viewing: Viewing) -> Bool {
   viewing.house.address.equals_no_case_ascii(@house.address)
+}
+
+fn Expected.has_refused(self, id: Int) -> Bool {
+  @said_no.any(no => no.household == id and no.address.equals_no_case_ascii(@house.address))
+}
+
+fn Expected.take_on(edit self, house: House, price: Price) {
+  (@house, @price, @listing) = (house, price, @listing + 1)
+  @slots.fill(none)
+  @said_no.retain(no => no.address != "")
 }
 
 fn Expected.has_viewed(self, id: Int) -> Bool {
@@ -46,7 +58,7 @@ fn Expected.has_viewed(self, id: Int) -> Bool {
 fn Expected.filled(self, files: [File], price: Price) -> List<Int?> {
   var slots = copy @slots
   for id in model.calls(files, @off, @house, price) {
-    if slots.has(some(id)) or @declined.has(id) or @has_viewed(id) { continue }
+    if slots.has(some(id)) or @has_refused(id) or @has_viewed(id) { continue }
     if files[id - 1].viewings.any(viewing => @is_at(viewing)) { continue }
     if slots.find(none) is some(free) { slots[free] = id }
   }
@@ -102,6 +114,13 @@ fn check_page(tab: BrowserTab, expected: Expected) {
       and not expected.has_viewed(id)
   )
   expect tab.texts(css(".call:has(.seen) h3")) == saw_it_before.map(full_name)
+
+  refused = calls.filter(
+    id => expected.has_refused(id)
+      and not expected.slots.has(some(id))
+      and not expected.has_viewed(id)
+  )
+  expect tab.texts(css(".call:has([aria-label^=Ask]) h3")) == refused.map(full_name)
 
   bars = files
     .filter_map(file => file.limit(off, house).map(limit => (file.id, limit)))
@@ -200,7 +219,11 @@ test "the page shows the model's lists for any saved house, price, switches and 
     } else {
       none
     }),
-    declined: saved.saturday.declined,
+    said_no: saved.saturday.declined.map(id => SaidNo {
+      listing: 0,
+      household: id,
+      address: house.address,
+    }),
     logged: saved.logged,
   })
 }
@@ -221,24 +244,25 @@ fn change_the_house(tab: BrowserTab, edit expected: Expected, edit rng: Rng) {
       expected.house.bedrooms = 2 + rng.below(3)
       tab.click("{expected.house.bedrooms} bedrooms")
     }
-    4 => {
-      expected.house.address = pick(edit rng, ["14 orchard lane", "4 Mill Lane", "2 New Street"])
-      tab.type("Address", expected.house.address)
-    }
-    else => {
-      next = pick(edit rng, homes.new_listings)
-      expected = Expected {
-        house: next.house,
-        price: next.price,
-        off: expected.off,
-        listing: expected.listing + 1,
-        logged: expected.logged,
-      }
-
-      tab.click("Take on another house")
-      tab.click(next.house.address)
-    }
+    4 => type_an_address(tab, edit expected, edit rng)
+    else => take_on(tab, edit expected, pick(edit rng, homes.new_listings))
   }
+}
+
+fn type_an_address(tab: BrowserTab, edit expected: Expected, edit rng: Rng) {
+  address = pick(edit rng, ["14 orchard lane", "4 Mill Lane", "2 New Street"])
+  expected.house.address = address
+  for edit no in expected.said_no {
+    if no.listing == expected.listing { no.address = address }
+  }
+
+  tab.type("Address", address)
+}
+
+fn take_on(tab: BrowserTab, edit expected: Expected, next: Listing) {
+  expected.take_on(next.house, next.price)
+  tab.click("Take on another house")
+  tab.click(if next.house.address == "" { "Enter one yourself" } else { next.house.address })
 }
 
 fn flip_a_switch(tab: BrowserTab, edit expected: Expected, edit rng: Rng) {
@@ -262,20 +286,26 @@ fn flip_a_switch(tab: BrowserTab, edit expected: Expected, edit rng: Rng) {
   tab.click(css("[role=tab]:nth-child(1)"))
 }
 
-fn ring_someone(tab: BrowserTab, edit expected: Expected, edit rng: Rng) {
+fn ring_someone(tab: BrowserTab, edit expected: Expected, edit rng: Rng, booking_rate: F64 = 0.7) {
   calls = model.calls(expected.files(), expected.off, expected.house, expected.price)
   id = rng.choice(calls.filter(each => not expected.has_viewed(each))) else return
   if expected.slots.find(some(id)) is some(slot) {
     expected.slots[slot] = none
     tab.click("Cancel the booking for {surname(id)}")
-  } else if expected.declined.find(id) is some(at) {
-    expected.declined.remove(at)
+  } else if expected.has_refused(id) {
+    here = expected.house.address
+    expected.said_no.retain(no => no.household != id or not no.address.equals_no_case_ascii(here))
     tab.click("Ask {surname(id)} again")
-  } else if expected.slots.find(none) is some(slot) and rng.chance(0.7) {
+  } else if expected.slots.find(none) is some(slot) and rng.chance(booking_rate) {
     expected.slots[slot] = id
     tab.click("Book {surname(id)}")
   } else {
-    expected.declined.push(id)
+    expected.said_no.push(SaidNo {
+      listing: expected.listing,
+      household: id,
+      address: expected.house.address,
+    })
+
     tab.click("Not interested: {surname(id)}")
   }
 }
@@ -324,6 +354,25 @@ test "two tabs keep to the model, whatever is done in either" {
         expected.slots = expected.filled(expected.files(), expected.price)
         tab.click("Fill from the call list")
       }
+      else => tab.reload()
+    }
+
+    check_page(tabs[rng.below(2)], expected)
+  }
+}
+
+// A few houses come round again and again, which they seldom do in the sessions above.
+test "what's said of a house stays with its address, whatever is taken on in between" {
+  set_time_limit(240s)
+  var rng = random.new(each(0..3))
+  tabs = [open_tab("/"), open_tab("/")]
+  houses = [homes.new_listings[0], homes.new_listings[2], homes.blank_listing]
+  var expected = Expected { house: houses[0].house, price: houses[0].price }
+  for _ in 0..40 {
+    tab = tabs[rng.below(2)]
+    match rng.below(12) {
+      0..=2 => take_on(tab, edit expected, pick(edit rng, houses))
+      3..=10 => ring_someone(tab, edit expected, edit rng, booking_rate: 0.4)
       else => tab.reload()
     }
 
