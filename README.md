@@ -47,6 +47,8 @@ The brief leaves these open, so they're this page's choices.
 - **A booking is kept, and flagged,** if the house stops suiting them, since they've been told to
   come. Taking on another house clears Saturday, and keeps the switches and the feedback.
   It warns first if that would lose any bookings, refusals or details that she entered.
+- **A refusal stays with its address** until "Ask again". A house with no address keeps its refusals
+  only until another is taken on.
 - **Someone has seen the house** if their file has a viewing at its address, whenever that was.
   Their card says so, and if it was before the house was taken on, they can be booked by hand. For a
   house with no address, only the viewings since it was taken on count.

@@ -1,4 +1,5 @@
 import test_tabs { css, open_blank_tab, open_tab, wait }
+import ./views/steps { take_on }
 
 with test_tabs
 
@@ -94,6 +95,20 @@ test "work that an earlier version of the page saved is carried over" {
   tab.reload()
   expect tab.texts(css(".visitor b")) == ["Voss", "Nair"]
   expect tab.value("Address") == "2 New Street" and tab.is_visible("Ask Ellery again")
+}
+
+test "refusals that were saved before they were kept by address open, and are then kept" {
+  tab = open_tab("/")
+  tab.store(
+    :unsent,
+    "desk",
+    `{"house":{"address":"14 Orchard Lane","area":"riverside","kind":"semi","bedrooms":3,"features":["garden","period","quiet","ready","dry"]},"price":450000,"switched_off":[],"saturday":{"slots":[1,null,null,null,null,null],"declined":[25]},"listing":0,"logged":[]}`,
+  )
+  tab.reload()
+  expect tab.texts(css(".visitor b")) == ["Nair"] and tab.is_visible("Ask Voss again")
+  take_on(tab, "The Old Forge")
+  take_on(tab, "14 Orchard Lane")
+  expect tab.is_visible("Ask Voss again")
 }
 
 // Brandt's entry comes first. She's renting and could pay £485,000, but Moreau has to sell.

@@ -85,7 +85,9 @@ pub fn move_booking(household: Int, to: Slot) {
 
 pub fn decline(household: Int) { @saved.change(desk => desk.saturday.decline(household)) }
 
-pub fn reconsider(household: Int) { @saved.change(desk => desk.saturday.reconsider(household)) }
+pub fn has_refused(household: Int) -> Bool { @saved.value.has_refused(household, @house) }
+
+pub fn ask_again(household: Int) { @saved.change(desk => desk.ask_again(household)) }
 
 pub fn fill_saturday() { @saved.change(desk => desk.fill(register.entries)) }
 

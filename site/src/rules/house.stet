@@ -57,8 +57,10 @@ pub fn House.has(self, feature: Feature) -> Bool { @features.has(feature) }
 pub fn House.is_same_as(self, other: House) -> Bool {
   claim if @address == other.address { result }
 
-  address_key(@address) == address_key(other.address)
+  @is_at(other.address)
 }
+
+pub fn House.is_at(self, address: Str) -> Bool { address_key(@address) == address_key(address) }
 
 pub fn House.has_address(self) -> Bool { address_key(@address) != "" }
 

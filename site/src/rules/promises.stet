@@ -290,7 +290,7 @@ pub proof fn filling_books_only_the_willing(desk: Desk, register: [Buyer], id: I
   require desk.filled(desk.prospects(register), desk.price).is_booked(id)
   require not desk.saturday.is_booked(id)
   claim any call in desk.calls(register) { call.id == id }
-  claim not desk.saturday.declined.has(id) and desk.feedback_from(id) is none
+  claim not desk.has_refused(id, desk.house) and desk.feedback_from(id) is none
 }
 
 // Nor does it book anyone whose file has a viewing at this address, whenever that was.

@@ -7,6 +7,9 @@ import ./matching { Switch }
 import ./saturday { Saturday }
 import ./search { Prospect, call_list, highest_price_for, search }
 
+pub data Refusal { household: Int, address: Text }
+pub Refusal is Json
+
 pub data Desk {
   house: House,
   price: Price,
@@ -14,6 +17,7 @@ pub data Desk {
   saturday: Saturday = Saturday(),
   listing: Int = 0,  // The number under which feedback on this house is logged.
   logged: List<Feedback> = [],
+  earlier_refusals: List<Refusal> = [],  // Saturday has those since this house was taken on.
 }
 
 pub Desk is Json
@@ -52,10 +56,16 @@ pub fn Desk.keep_to(edit self, register: [Buyer]) {
     @logged.has(entry) == (old @logged.has(entry) and is_registered(entry.household, register))
   }
 
+  claim every refusal: Refusal {
+    @earlier_refusals.has(refusal)
+      == (old @earlier_refusals.has(refusal) and is_registered(refusal.household, register))
+  }
+
   known = register.map(buyer => buyer.household)
   @saturday.keep_only(known)
   @switched_off.retain(switch => known.has(switch.household))
   @logged.retain(entry => known.has(entry.household))
+  @earlier_refusals.retain(refusal => known.has(refusal.household))
 }
 
 pub spec fn is_registered(household: Int, register: [Buyer]) -> Bool {
@@ -75,14 +85,58 @@ pub fn read_desk(saved: Str, register: [Buyer]) -> Desk? {
   desk
 }
 
-// Saturday is cleared and nobody has come yet, but the switches and the feedback stay.
+// Saturday is cleared and nobody has come yet, but the switches and the feedback stay. So do the
+// refusals, unless there's no address to keep them with.
 pub fn Desk.take_on(edit self, house: House, price: Price) {
-  claim identical(self, Desk { ..old self, house, price, saturday: Saturday(), listing: @listing })
+  claim @house == house and @price == price and identical(@saturday, Saturday())
+  claim identical(@switched_off, old @switched_off) and identical(@logged, old @logged)
   claim every household: Int { not @has_viewed(household) }
+  claim every household: Int {
+    every place: House {
+      if place.has_address() {
+        @has_refused(household, place) == old @has_refused(household, place)
+      }
+    }
+  }
+
+  if @house.has_address() {
+    for household in @saturday.declined {
+      @earlier_refusals.push(Refusal { household, address: @house.address })
+    }
+  }
 
   var unused = 0
   while @logged.any(entry => entry.listing == unused) { unused += 1 }
   (@house, @price, @saturday, @listing) = (house, price, Saturday(), unused)
+}
+
+// Whether they've said no to a house at this one's address, and haven't been asked again since.
+pub fn Desk.has_refused(self, household: Int, house: House) -> Bool {
+  (@saturday.declined.has(household) and house.is_same_as(@house))
+    or @earlier_refusals.any(
+      refusal => refusal.household == household and house.is_at(refusal.address)
+    )
+}
+
+pub fn Desk.ask_again(edit self, household: Int) {
+  claim identical(self, Desk {
+    ..old self,
+    saturday: @saturday,
+    earlier_refusals: @earlier_refusals,
+  })
+
+  claim identical(@saturday.slots, old @saturday.slots)
+  claim every other: Int {
+    every place: House {
+      is_asked = other == household and place.is_same_as(@house)
+      @has_refused(other, place) == (old @has_refused(other, place) and not is_asked)
+    }
+  }
+
+  @saturday.reconsider(household)
+  @earlier_refusals.retain(
+    refusal => refusal.household != household or not @house.is_at(refusal.address)
+  )
 }
 
 pub fn Desk.set_switch(edit self, switch: Switch, is_on: Bool) {
@@ -153,6 +207,7 @@ pub fn Desk.has_lapsed(self, booked: Prospect, price: Price) -> Bool {
 // Whether they have yet to be booked, say no or see the house.
 pub fn Desk.can_invite(self, prospect: Prospect) -> Bool {
   @saturday.can_invite(prospect.id)
+    and not @has_refused(prospect.id, @house)
     and not @has_viewed(prospect.id)
     and prospect.last_viewing is none
 }

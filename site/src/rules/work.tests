@@ -150,6 +150,8 @@ test "the drawn registers have plenty of wishes that are both loosened and tight
 test "saved work reads back as it was" (seed: u32) {
   (register, drawn) = some_work(seed)
   var desk = copy drawn
+  desk.saturday.decline(2)
+  desk.take_on(drawn.house, drawn.price)
   desk.saturday.decline(1)
   desk.fill(register)
   everyone = List.filled_by(9, household => buyer(household: household))

@@ -127,12 +127,12 @@ pub view CallOutcome(prospect: Prospect) {
       >
         "Cancel"
       </button>
-    } else if desk.saturday.declined.has(prospect.id) {
+    } else if desk.has_refused(prospect.id) {
       <span class="state muted"><Icon name={icons.phone_off}/>"Not interested"</span>
       <button
         class="ghost small"
         aria-label="Ask {name} again"
-        on.click={desk.reconsider(prospect.id)}
+        on.click={desk.ask_again(prospect.id)}
       >
         "Ask again"
       </button>

@@ -6,13 +6,15 @@ import ../town/homes { Listing }
 import ../words
 import ./picture { Picture }
 
-// The switches and the feedback are kept, and a listing that she hasn't changed can be chosen
-// again.
+// The switches, the feedback and an address's refusals are kept, and a listing that she hasn't
+// changed can be chosen again.
 fn work_to_lose() -> List<Text> {
   var lost = List<Text>()
   (booked, declined) = (desk.saturday.booked_count(), desk.saturday.declined.size)
   if booked > 0 { lost.push("the {booked.with_noun("booking", "bookings")}") }
-  if declined > 0 { lost.push("the {declined.with_noun("refusal", "refusals")}") }
+  if declined > 0 and not desk.house.has_address() {
+    lost.push("the {declined.with_noun("refusal", "refusals")}")
+  }
 
   current = Listing { house: desk.house, price: desk.price }
   if current != homes.blank_listing and not homes.new_listings.has(current) {

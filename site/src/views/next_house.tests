@@ -42,13 +42,21 @@ test "the drawing follows the form" {
   expect tab.count(css(".neighbour")) == 2
 }
 
-test "there's a warning before the details and the refusals that she entered are cleared" {
+test "there's a warning before her details are cleared, and the refusals that have no address" {
+  (address, lost) = each(
+    ("2 New Street", "the details and price for 2 New Street"),
+    ("", "the 1 refusal and the details and price for This house"),
+  )
+
   tab = open_tab("/")
-  tab.type("Address", "2 New Street")
+  tab.type("Address", address)
   tab.click("Not interested: Voss")
   tab.click("Take on another house")
-  expect tab.texts(css("dialog .warning"))
-    == ["Choosing one clears the 1 refusal and the details and price for 2 New Street."]
+  expect tab.texts(css("dialog .warning")) == ["Choosing one clears {lost}."]
+
+  tab.click("14 Orchard Lane")
+  tab.type("Address", address)
+  expect tab.is_visible("Ask Voss again") == (address != "")
 }
 
 test "the warning shows exactly when taking on the same listing would lose something" {
@@ -66,11 +74,11 @@ test "the warning shows exactly when taking on the same listing would lose somet
   }
 
   tab.click("Voss: Will do without parking")
-  before = tab.stored(:unsent, "desk")
+  before = tab.screen()
   tab.click("Take on another house")
   was_warned = tab.count(css("dialog .warning")) == 1
   tab.click("14 Orchard Lane")
-  expect was_warned == (tab.stored(:unsent, "desk") != before)
+  expect was_warned == (tab.screen() != before)
 }
 
 test "a refusal stays with its address until she asks again" {
