@@ -8,6 +8,11 @@ pub fn take_on(tab: BrowserTab, address: Str) {
   tab.click(address)
 }
 
+pub fn change_address(tab: BrowserTab, address: Str) {
+  tab.type("Address", address)
+  tab.press("enter")
+}
+
 // The household has to be booked.
 pub fn turn_down(tab: BrowserTab, name: Str, reason: Str) {
   tab.click("Feedback from {name}")
