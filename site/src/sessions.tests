@@ -39,6 +39,10 @@ fn Expected.is_at(self, viewing: Viewing) -> Bool {
   viewing.house.address.equals_no_case_ascii(@house.address)
 }
 
+fn Expected.has_seen(self, file: File) -> Bool {
+  @house.address != "" and file.viewings.any(viewing => @is_at(viewing))
+}
+
 fn Expected.has_refused(self, id: Int) -> Bool {
   @said_no.any(no => no.household == id and no.address.equals_no_case_ascii(@house.address))
 }
@@ -47,6 +51,22 @@ fn Expected.take_on(edit self, house: House, price: Price) {
   (@house, @price, @listing) = (house, price, @listing + 1)
   @slots.fill(none)
   @said_no.retain(no => no.address != "")
+}
+
+fn Expected.correct(edit self, address: Str) {
+  var carried = List<SaidNo>()
+  for no in @said_no {
+    if no.address.equals_no_case_ascii(@house.address) {
+      carried.push(SaidNo { listing: @listing, household: no.household, address })
+    }
+  }
+
+  @said_no = @said_no.filter(no => no.listing != @listing) + carried
+  for edit entry in @logged {
+    if entry.listing == @listing { entry.viewing.house.address = address }
+  }
+
+  @house.address = address
 }
 
 fn Expected.has_viewed(self, id: Int) -> Bool {
@@ -59,7 +79,7 @@ fn Expected.filled(self, files: [File], price: Price) -> List<Int?> {
   var slots = copy @slots
   for id in model.calls(files, @off, @house, price) {
     if slots.has(some(id)) or @has_refused(id) or @has_viewed(id) { continue }
-    if files[id - 1].viewings.any(viewing => @is_at(viewing)) { continue }
+    if @has_seen(files[id - 1]) { continue }
     if slots.find(none) is some(free) { slots[free] = id }
   }
 
@@ -109,10 +129,8 @@ fn check_page(tab: BrowserTab, expected: Expected) {
   calls = model.calls(files, off, house, expected.price)
   expect tab.texts(css(".call h3")) == calls.map(full_name)
   check_cards(tab, calls.map(id => files[id - 1]), off)
-  saw_it_before = calls.filter(
-    id => files[id - 1].viewings.any(viewing => expected.is_at(viewing))
-      and not expected.has_viewed(id)
-  )
+  saw_it_before =
+    calls.filter(id => expected.has_seen(files[id - 1]) and not expected.has_viewed(id))
   expect tab.texts(css(".call:has(.seen) h3")) == saw_it_before.map(full_name)
 
   refused = calls.filter(
@@ -250,13 +268,30 @@ fn change_the_house(tab: BrowserTab, edit expected: Expected, edit rng: Rng) {
 }
 
 fn type_an_address(tab: BrowserTab, edit expected: Expected, edit rng: Rng) {
-  address = pick(edit rng, ["14 orchard lane", "4 Mill Lane", "2 New Street"])
-  expected.house.address = address
-  for edit no in expected.said_no {
-    if no.listing == expected.listing { no.address = address }
-  }
+  address = pick(edit rng, ["14 orchard lane", "The Old Forge", "4 Mill Lane", "2 New Street", ""])
+  is_respelled = address.equals_no_case_ascii(expected.house.address)
+  has_work = everyone.any(household => {
+    id = household.id
+    expected.slots.has(some(id)) or expected.has_refused(id) or expected.has_viewed(id)
+  })
 
   tab.type("Address", address)
+  tab.press(pick(edit rng, ["enter", "tab"]))
+  is_asked = has_work and not is_respelled
+  expect tab.count(css("dialog")) == if is_asked { 1 } else { 0 }
+
+  var answer = if is_respelled { "A correction" } else { "Another house" }
+  if is_asked {
+    answer = pick(edit rng, ["A correction", "A correction", "Another house", "Cancel"])
+    tab.click(css("dialog button", text: answer))
+  }
+
+  if answer == "A correction" { expected.correct(address) }
+  if answer == "Another house" {
+    expected.take_on(House { ..expected.house, address }, expected.price)
+  }
+
+  expect tab.value("Address") == expected.house.address
 }
 
 fn take_on(tab: BrowserTab, edit expected: Expected, next: Listing) {
@@ -362,21 +397,25 @@ test "two tabs keep to the model, whatever is done in either" {
 }
 
 // A few houses come round again and again, which they seldom do in the sessions above.
-test "what's said of a house stays with its address, whatever is taken on in between" {
+test "what's said of a house stays with its address, whatever is taken on or retyped" {
   set_time_limit(240s)
-  var rng = random.new(each(0..3))
+  var rng = random.new(each(0..4))
   tabs = [open_tab("/"), open_tab("/")]
   houses = [homes.new_listings[0], homes.new_listings[2], homes.blank_listing]
   var expected = Expected { house: houses[0].house, price: houses[0].price }
   for _ in 0..40 {
     tab = tabs[rng.below(2)]
-    match rng.below(12) {
-      0..=2 => take_on(tab, edit expected, pick(edit rng, houses))
-      3..=10 => ring_someone(tab, edit expected, edit rng, booking_rate: 0.4)
+    match rng.below(16) {
+      0..=1 => take_on(tab, edit expected, pick(edit rng, houses))
+      2..=5 => type_an_address(tab, edit expected, edit rng)
+      6..=11 => ring_someone(tab, edit expected, edit rng, booking_rate: 0.5)
+      12..=14 => log_a_viewing(tab, edit expected, edit rng)
       else => tab.reload()
     }
 
     check_page(tabs[rng.below(2)], expected)
+    saved = json.try_decode<Desk>(tab.stored(:unsent, "desk") else "") else continue
+    expect saved.logged.map(entry => entry.viewing) == expected.logged.map(entry => entry.viewing)
   }
 }
 
