@@ -47,6 +47,14 @@ The brief leaves these open, so they're this page's choices.
 - **A booking is kept, and flagged,** if the house stops suiting them, since they've been told to
   come. Taking on another house clears Saturday, and keeps the switches and the feedback.
   It warns first if that would lose any bookings, refusals or details that she entered.
+- **Changing the address** of a house that has bookings, refusals, or feedback since it was taken on,
+  asks which she means, once she presses Enter or leaves the field. A correction carries all of those
+  to the new address, and changes no other viewing. Another house keeps the details and price, clears
+  Saturday, and leaves feedback and refusals with the old address. Dismissing the question restores
+  the old address. She isn't asked if only capitals, spacing, commas or full stops differ.
+- **A correction loses nothing.** A refusal from before the house was taken on is carried, and stays
+  at the old address too, since that may be a real house. Someone who is booked, and once said no to
+  the new address, keeps their slot, and their card says so.
 - **A refusal stays with its address** until "Ask again". A house with no address keeps its refusals
   only until another is taken on.
 - **Someone has seen the house** if their file has a viewing at its address, whenever that was.

@@ -44,6 +44,8 @@ tested claim @calls == @saved.value.calls(register.entries)
 
 pub live can_fill = @saturday.free_count() > 0 and @calls.any(call => @saved.value.can_invite(call))
 
+pub live refusal_count = @prospects.count(each => has_refused(each.id))
+
 pub live most_that_fills = @saved.value.most_that_fills(@prospects)
 
 pub fn has_lapsed(booked: Prospect) -> Bool { @saved.value.has_lapsed(booked, @price) }
@@ -54,9 +56,18 @@ pub fn prospect(household: Int) -> Prospect {
 
 pub fn start_on(next: Listing) { @saved.change(desk => desk.take_on(next.house, next.price)) }
 
-// Each detail is changed by itself, since another tab may have saved the others.
-pub fn set_address(address: Str) { @saved.change(desk => desk.house.address = address) }
+pub fn try_readdress(address: Str) -> Bool { @saved.change(desk => desk.try_readdress(address)) }
 
+// These two answer a question about one listing, and another tab may since have taken on the next.
+pub fn readdress(asked_of: Int, address: Str) {
+  @saved.change(desk => if desk.listing == asked_of { desk.readdress(address) })
+}
+
+pub fn correct_address(asked_of: Int, address: Str) {
+  @saved.change(desk => if desk.listing == asked_of { desk.correct_address(address) })
+}
+
+// Each detail is changed by itself, since another tab may have saved the others.
 pub fn set_area(area: Area) { @saved.change(desk => desk.house.area = area) }
 
 pub fn set_kind(kind: Kind) { @saved.change(desk => desk.house.kind = kind) }
@@ -93,7 +104,9 @@ pub fn fill_saturday() { @saved.change(desk => desk.fill(register.entries)) }
 
 pub fn feedback_from(household: Int) -> Viewing? { @saved.value.feedback_from(household) }
 
-pub fn log_feedback(given: Feedback) { @saved.change(desk => desk.log_feedback(given)) }
+pub fn log_feedback(given: Feedback) {
+  @saved.change(desk => desk.log_feedback(desk.as_corrected(given)))
+}
 
 pub fn is_logged(household: Int, viewing: Viewing) -> Bool {
   @logged.any(entry => entry.household == household and entry.viewing == viewing)

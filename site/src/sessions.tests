@@ -467,6 +467,11 @@ test "each control saves the same, whether or not its tab has heard of the last 
     tab = open_tab("/", browser: "{is_heard}")
     tab.store(:unsent, "desk", json.encode(elsewhere), is_heard: is_heard)
     if text == "" { tab.click(control) } else { tab.type(control, text) }
+    if control == "Address" {
+      tab.press("enter")
+      tab.click("A correction")
+    }
+
     tab.stored(:unsent, "desk")
   })
 

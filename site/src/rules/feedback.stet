@@ -8,9 +8,13 @@ import ./needs { Topic }
 pub data Feedback { listing: Int, household: Int, viewing: Viewing }
 pub Feedback is Json
 
-// The number alone doesn't say which house it was, since another can be typed over the first.
+// The number alone doesn't say which house it was, since older saved work can have two under one.
 pub fn Feedback.is_about(self, listing: Int, household: Int, house: House) -> Bool {
   @listing == listing and @household == household and @viewing.house.is_same_as(house)
+}
+
+pub fn Feedback.at(self, address: Str) -> Feedback {
+  Feedback { ..self, viewing: Viewing { ..@viewing, house: House { ..@viewing.house, address } } }
 }
 
 pub spec fn is_logged_for(household: Int, viewing: Viewing, logged: [Feedback]) -> Bool {

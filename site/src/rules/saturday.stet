@@ -133,6 +133,16 @@ pub fn Saturday.move(edit self, household: Int, to: Slot) {
   if @slot_of(household) is some(from) { @slots.swap(from, to) }
 }
 
+// Unlike `decline`, this leaves them any slot that they hold.
+pub fn Saturday.note_refusal(edit self, household: Int) {
+  claim identical(@slots, old @slots)
+  claim every other: Int {
+    @declined.has(other) == (other == household or old @declined.has(other))
+  }
+
+  if not @declined.has(household) { @declined.push(household) }
+}
+
 pub fn Saturday.decline(edit self, household: Int) {
   claim every at, holder in old @slots {
     @slots[at] == if holder == some(household) { none } else { holder }
@@ -143,7 +153,7 @@ pub fn Saturday.decline(edit self, household: Int) {
   }
 
   @cancel(household)
-  if not @declined.has(household) { @declined.push(household) }
+  @note_refusal(household)
 }
 
 pub fn Saturday.reconsider(edit self, household: Int) {

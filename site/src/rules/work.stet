@@ -90,7 +90,7 @@ pub fn read_desk(saved: Str, register: [Buyer]) -> Desk? {
 pub fn Desk.take_on(edit self, house: House, price: Price) {
   claim @house == house and @price == price and identical(@saturday, Saturday())
   claim identical(@switched_off, old @switched_off) and identical(@logged, old @logged)
-  claim every household: Int { not @has_viewed(household) }
+  claim @listing > old @listing and every household: Int { not @has_viewed(household) }
   claim every household: Int {
     every place: House {
       if place.has_address() {
@@ -105,9 +105,62 @@ pub fn Desk.take_on(edit self, house: House, price: Price) {
     }
   }
 
-  var unused = 0
+  // A number is never used twice, since a form or a question may still be open on the last house.
+  var unused = @listing + 1
   while @logged.any(entry => entry.listing == unused) { unused += 1 }
   (@house, @price, @saturday, @listing) = (house, price, Saturday(), unused)
+}
+
+// Takes on another house that differs from this one only in its address.
+pub fn Desk.readdress(edit self, address: Str) { @take_on(House { ..@house, address }, @price) }
+
+// Does that only if it leaves nothing behind, and so needn't be asked about.
+pub fn Desk.try_readdress(edit self, address: Str) -> Bool {
+  claim if result { @house.address == address } else { identical(self, old self) }
+  claim result == every id: Int {
+    not (old @saturday.is_booked(id) or old @saturday.declined.has(id) or old @has_viewed(id))
+  }
+
+  is_untouched = @saturday.booked_count() == 0
+    and @saturday.declined.is_empty()
+    and not @logged.any(entry => @is_current(entry))
+  if is_untouched { @readdress(address) }
+  is_untouched
+}
+
+// The house's bookings, refusals and feedback go with it. A refusal from before it was taken on
+// also stays at the old address, which may be a real house that was typed by mistake.
+pub fn Desk.correct_address(edit self, address: Str) {
+  claim @house == House { ..old @house, address } and @price == old @price
+  claim @listing == old @listing and identical(@switched_off, old @switched_off)
+  claim identical(@saturday.slots, old @saturday.slots)
+  claim identical(@earlier_refusals, old @earlier_refusals)
+  claim every id: Int {
+    if old @has_refused(id, @house) { @has_refused(id, @house) }
+  }
+
+  claim @logged.size == old @logged.size
+  claim every at, entry in old @logged {
+    is_carried = entry.listing == @listing and entry.viewing.house.is_same_as(old @house)
+    @logged[at] == if is_carried { entry.at(address) } else { entry }
+  }
+
+  for refusal in @earlier_refusals {
+    if @house.is_at(refusal.address) { @saturday.note_refusal(refusal.household) }
+  }
+
+  @logged = @logged.map(entry => if @is_current(entry) { entry.at(address) } else { entry })
+  @house.address = address
+}
+
+// Whether it's of the house on the desk, since that was taken on.
+fn Desk.is_current(self, entry: Feedback) -> Bool {
+  entry.is_about(@listing, entry.household, @house)
+}
+
+// Feedback that was off the desk, as in an open form, follows any correction that it missed.
+pub fn Desk.as_corrected(self, entry: Feedback) -> Feedback {
+  if entry.listing == @listing { entry.at(@house.address) } else { entry }
 }
 
 // Whether they've said no to a house at this one's address, and haven't been asked again since.

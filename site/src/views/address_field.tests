@@ -1,5 +1,5 @@
 import test_tabs { BrowserTab, css, open_tab }
-import ./steps { change_address, turn_down }
+import ./steps { change_address, take_on, turn_down }
 
 with test_tabs
 
@@ -61,4 +61,96 @@ test "dismissing the question leaves all as it was" {
   }
 
   expect tab.screen() == shown and tab.stored(:unsent, "desk") == saved
+}
+
+test "she's asked once she has finished, and not about capitals, spacing, commas or full stops" {
+  tab = with_a_typo()
+  change_address(tab, " 14, ORCHARD  lnae.")
+  expect tab.count(css("dialog")) == 0 and tab.value("Address") == " 14, ORCHARD  lnae."
+  expect tab.texts(css(".feedback")) == ["Turned it down: no study"]
+  expect tab.is_visible("Ask Voss again")
+
+  tab.type("Address", "14 Orchard Lane")
+  expect tab.count(css("dialog")) == 0
+  tab.press("tab")
+  expect tab.texts(css("dialog q")) == ["14, ORCHARD lnae.", "14 Orchard Lane"]
+}
+
+fn after_voss_said_no() -> BrowserTab {
+  tab = open_tab("/")
+  tab.click("Not interested: Voss")
+  take_on(tab, "14 Orchard Lane")
+  tab
+}
+
+test "typing through an address that has a refusal asks nothing, and leaves it there" {
+  tab = after_voss_said_no()
+  take_on(tab, "Enter one yourself")
+  for text in ["14 Orchard Lane", "14 Orchard Lane N", "14 Orchard Lane North"] {
+    tab.type("Address", text)
+  }
+
+  tab.press("enter")
+  expect tab.count(css("dialog")) == 0 and tab.has_text(css(".summary h2"), "Lane North suits")
+  take_on(tab, "14 Orchard Lane")
+  expect tab.is_visible("Ask Voss again")
+}
+
+test "a correction carries an earlier refusal, and doesn't take it from the house that had it" {
+  tab = after_voss_said_no()
+  change_address(tab, "41 Orchard Lane")
+  tab.click("A correction")
+  expect tab.is_visible("Ask Voss again")
+  take_on(tab, "14 Orchard Lane")
+  expect tab.is_visible("Ask Voss again")
+}
+
+test "a correction to an address that a booked household said no to keeps both, and says so" {
+  tab = after_voss_said_no()
+  change_address(tab, "14 Orchard Lnae")
+  tab.click("Another house")
+  tab.click("Book Voss")
+  change_address(tab, "14 Orchard Lane")
+  tab.click("A correction")
+  expect tab.texts(css(".visitor b")) == ["Voss"]
+    and tab.is_visible("Said no to this address before.")
+  tab.click("Cancel Voss")
+  expect tab.is_visible("Ask Voss again")
+}
+
+test "giving a house its first address carries its refusals, or warns that they'll be lost" {
+  tab = open_tab("/")
+  change_address(tab, "")
+  tab.click("Not interested: Voss")
+  change_address(tab, "2 New Street")
+  expect tab.has_text(css("dialog"), "any refusals are lost")
+  answer = each("A correction", "Another house")
+  tab.click(answer)
+  expect tab.is_visible("Ask Voss again") == (answer == "A correction")
+}
+
+test "an answer never renames a house that another tab has since taken on" {
+  tab = open_tab("/")
+  take_on(tab, "The Old Forge")
+  take_on(tab, "21 Meadow Close")
+  elsewhere = tab.stored(:unsent, "desk")
+  take_on(tab, "14 Orchard Lane")
+  tab.click("Book Voss")
+  change_address(tab, "2 New Street")
+
+  answer = each("", "A correction", "Another house")
+  tab.store(:unsent, "desk", elsewhere, is_heard: answer == "")
+  if answer != "" { tab.click(answer) }
+  expect tab.count(css("dialog")) == 0 and tab.value("Address") == "21 Meadow Close"
+  expect tab.stored(:unsent, "desk") == elsewhere
+}
+
+test "in a real browser, Enter or a click elsewhere opens the question and does nothing else" {
+  tab = with_a_typo()
+  tab.resize(360, 740)
+  tab.type("Address", "14 Orchard Lane")
+  if each(false, true) { tab.press("enter") } else { tab.click("Garden") }
+  expect not tab.overflows_horizontally(css("dialog"))
+  tab.click("A correction")
+  expect tab.value("Address") == "14 Orchard Lane" and tab.is_checked("Garden")
 }

@@ -112,6 +112,10 @@ pub view CallOutcome(prospect: Prospect) {
         "Saw it on {words.date(last.date)}. {lesson_words.reaction(last.reaction)}."
       </p>
     }
+    // Correcting an address can bring a booking to one that they had said no to.
+    if desk.saturday.is_booked(prospect.id) and desk.has_refused(prospect.id) {
+      <p class="seen">"Said no to this address before."</p>
+    }
     if desk.feedback_from(prospect.id) is some(viewing) {
       <span class="state">
         <Icon name={icons.door_open}/>"Viewed. {lesson_words.reaction(viewing.reaction)}."

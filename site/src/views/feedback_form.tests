@@ -1,5 +1,5 @@
 import test_tabs { BrowserTab, css, open_blank_tab, open_tab }
-import ./steps { take_on }
+import ./steps { change_address, take_on }
 
 with test_tabs
 
@@ -112,7 +112,9 @@ test "switching the inferences back on keeps the feedback" {
 test "a house that's typed over the last one has feedback of its own" {
   tab = open_tab("/")
   reject_over_study(tab)
-  tab.type("Address", "2 New Street")
+  change_address(tab, "2 New Street")
+  tab.click("Another house")
+  tab.click("Book Solberg")
   expect tab.texts(css(".feedback")) == ["Log feedback"]
 
   tab.click("Feedback from Solberg")
@@ -123,8 +125,9 @@ test "a house that's typed over the last one has feedback of its own" {
   expect tab.texts(css(".reaction")) == ["Liked it.", "Turned it down: no study."]
   tab.click("Close")
 
-  tab.type("Address", "14 orchard lane")
-  expect tab.texts(css(".feedback")) == ["Turned it down: no study"]
+  change_address(tab, "14 orchard lane")
+  tab.click("Another house")
+  expect tab.texts(css(".seen")) == ["Saw it on 1 Mar 2027. Turned it down: no study."]
 }
 
 test "filling passes over someone who saw the house when it was last taken on" {
@@ -186,19 +189,28 @@ test "feedback is saved once, under its own house, whatever another tab does as 
   tab.click("Feedback from Solberg")
   tab.click("Liked it")
   tab.type("In their words", "Lovely light.")
-  match each(0..=5) {
+  var address = "14 Orchard Lane"
+  match each(0..=6) {
     0 => other.type("Price slider", "400000")
-    1 => other.type("Address", "2 New Street")
+    1 => {
+      change_address(other, "2 New Street")
+      other.click("Another house")
+    }
     2 => other.type("Time for Solberg", "14:45")
     3 => other.click("Cancel Solberg")
     4 => take_on(other, "21 Meadow Close")
-    else => take_on(other, "14 Orchard Lane")
+    5 => take_on(other, "14 Orchard Lane")
+    else => {
+      address = "41 Orchard Lane"
+      change_address(other, address)
+      other.click("A correction")
+    }
   }
 
   tab.click("Save")
   other.click("Ingrid Solberg")
   expect other.texts(css(".viewing p")) == [
-    "14 Orchard Lane, 1 Mar 2027",
+    "{address}, 1 Mar 2027",
     "3-bed semi in Riverside, asking £450,000",
     "Liked it. Lovely light.",
   ]

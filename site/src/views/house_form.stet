@@ -2,6 +2,7 @@
 import ../desk
 import ../rules/house { Area, Feature, Kind, max_bedrooms }
 import ../words
+import ./address_field { AddressField }
 import ./next_house { NextHouse }
 import ./picture { Picture }
 
@@ -9,15 +10,7 @@ pub view HouseForm() {
   <section class="panel house" aria-label="The house">
     <Picture house={desk.house}/>
     <div class="fields">
-      <label>
-        "Address"
-        <input
-          maxlength="60"
-          autocomplete="off"
-          value={desk.house.address}
-          on.input={desk.set_address(value)}
-        />
-      </label>
+      <AddressField/>
       <div class="pair">
         <label>
           "Area"

@@ -1,0 +1,2 @@
+.question { overflow-wrap: anywhere }
+.question p { margin-top: .6rem }

@@ -1,0 +1,98 @@
+// The house's address, and the question of what a change to it means.
+import widgets/dialog
+import ../desk
+import ../rules/house { House }
+import ../words
+
+// An address that's kept off the desk until she has said what she means by it.
+data Draft { listing: Int, address: Text, is_finished: Bool = false }
+
+pub view AddressField() {
+  var held: Draft? = none
+  var is_taking_effect = false
+
+  // A draft lapses if another tab takes on another house.
+  live draft = if @held?.listing == desk.listing { @held } else { none }
+
+  // If there's nothing to ask about, an address takes effect as it's typed. That goes on even if it
+  // passes through one that has refusals of its own.
+  fn try_address(address: Str) {
+    is_free = @draft is none and (@is_taking_effect or desk.refusal_count == 0)
+    @is_taking_effect = is_free and desk.try_readdress(address)
+    if not @is_taking_effect { @held = Draft { listing: desk.listing, address } }
+  }
+
+  fn finish() {
+    @is_taking_effect = false
+    typed = copy (@draft else return)
+    if desk.house.is_at(typed.address) {
+      desk.correct_address(typed.listing, typed.address)
+      @held = none
+    } else {
+      @held = Draft { ..typed, is_finished: true }
+    }
+  }
+
+  <label>
+    "Address"
+    <input
+      maxlength="60"
+      autocomplete="off"
+      value={@draft?.address else desk.house.address}
+      on.input={try_address(value)}
+      on.keydown.enter.prevent={finish()}
+      on.blur={finish()}
+    />
+  </label>
+  if @draft is some(draft) and draft.is_finished {
+    <Question draft={draft} on.done={@held = none}/>
+  }
+}
+
+view Question(draft: Draft, on.done) {
+  <dialog.AlertDialog class="question" aria-label="Change of address" on.close={on.done()}>
+    <h2>"A correction, or another house?"</h2>
+    <p>
+      "You changed "
+      <Address house={desk.house}/>
+      " to "
+      <Address house={House { ..desk.house, address: draft.address }}/> "."
+    </p>
+    <p>
+      <b>"A correction"</b>
+      " carries this house's bookings, refusals and feedback to the new address."
+    </p>
+    <p>
+      <b>"Another house"</b>" keeps the details and price, and clears Saturday. "
+      if desk.house.has_address() {
+        "Feedback and refusals stay with the old address."
+      } else {
+        "Feedback stays in the files, but any refusals are lost, since they have no address."
+      }
+    </p>
+    <footer>
+      <button on.click={on.done()}>"Cancel"</button>
+      <button
+        on.click={
+          desk.readdress(draft.listing, draft.address)
+          on.done()
+        }
+      >
+        "Another house"
+      </button>
+      <button
+        class="primary"
+        on.click={
+          desk.correct_address(draft.listing, draft.address)
+          on.done()
+        }
+      >
+        "A correction"
+      </button>
+    </footer>
+  </dialog.AlertDialog>
+}
+
+view Address(house: House) {
+  if house.has_address() { <q>{words.address(house)}</q> } else { "a blank address" }
+}
