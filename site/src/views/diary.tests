@@ -83,3 +83,22 @@ test "the button names the time that it will book" {
   tab.click("Book Nair")
   expect tab.value("Time for Nair") == "1" and tab.is_visible("Booked for 10:45")
 }
+
+test "going down a booking's times moves nobody until one is confirmed, and keeps the focus" {
+  tab = open_tab("/")
+  for name in ["Voss", "Nair", "Reid"] { tab.click("Book {name}") }
+
+  // Asking about layout moves this test to Chromium, where a key acts on a closed menu.
+  expect not tab.overflows_horizontally(css(".diary"))
+  tab.focus("Time for Voss")
+
+  // The first press opens the times, at her own.
+  for _ in 0..3 {
+    tab.press("down")
+    expect tab.texts(css(".visitor b")) == ["Voss", "Nair", "Reid"]
+  }
+
+  tab.press("enter")
+  expect tab.texts(css(".visitor b")) == ["Reid", "Nair", "Voss"]
+  expect tab.is_focused("Time for Voss") and tab.texts("Time for Voss") == ["11:30"]
+}
