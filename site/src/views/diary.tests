@@ -1,3 +1,4 @@
+import random
 import test_tabs { css, open_tab, role }
 
 with test_tabs
@@ -101,4 +102,36 @@ test "going down a booking's times moves nobody until one is confirmed, and keep
   tab.press("enter")
   expect tab.texts(css(".visitor b")) == ["Reid", "Nair", "Voss"]
   expect tab.is_focused("Time for Voss") and tab.texts("Time for Voss") == ["11:30"]
+}
+
+test "whatever keys look through the times, only confirming one moves a booking" {
+  set_time_limit(120s)
+  var rng = random.new(each(0..2))
+  tab = open_tab("/")
+  for name in ["Voss", "Nair", "Reid"] { tab.click("Book {name}") }
+  expect not tab.overflows_horizontally(css(".diary"))
+
+  times = ["10:00", "10:45", "11:30", "12:15", "14:00", "14:45"]
+  keys = ["down", "up", "left", "right", "home", "end", "pagedown", "pageup", "1", "4"]
+  var slots: List<Text> = ["Voss", "Nair", "Reid", "", "", ""]
+  for _ in 0..8 {
+    from = rng.below(6)
+    name = copy slots[from]
+    if name == "" { continue }
+
+    before = tab.stored(:unsent, "desk")
+    tab.focus("Time for {name}")
+    for _ in 0..3 { tab.press(keys[rng.below(keys.size)]) }
+    tab.press(["escape", "tab"][rng.below(2)])
+    expect tab.stored(:unsent, "desk") == before
+
+    to = rng.below(6)
+    tab.press_in("Time for {name}", "enter")
+    tab.press("home")
+    for _ in 0..to { tab.press("down") }
+    tab.press("enter")
+    slots.swap(from, to)
+    expect tab.texts(css(".visitor b")) == slots.filter(holder => holder != "")
+    expect tab.is_focused("Time for {name}") and tab.texts("Time for {name}") == [Text(times[to])]
+  }
 }
