@@ -57,6 +57,8 @@ The brief leaves these open, so they're this page's choices.
   the new address, keeps their slot, and their card says so.
 - **A refusal stays with its address** until "Ask again". A house with no address keeps its refusals
   only until another is taken on.
+- **Looking through a booking's times** moves nobody until one is confirmed, and the focus then stays
+  with that booking.
 - **Someone has seen the house** if their file has a viewing at its address, whenever that was.
   Their card says so, and if it was before the house was taken on, they can be booked by hand. For a
   house with no address, only the viewings since it was taken on count.
@@ -143,6 +145,6 @@ buyers. `desk.stet` holds the state, and `rules/work.stet` has its type and its 
 `words.stet`, `explain.stet` and `lesson_words.stet` write the sentences, and `site/src/views` draws
 them.
 
-The page uses Stet's look, icons, data table, dialogs, tabs, toasts and tooltips. It leaves out
+The page uses Stet's look, icons, data table, dialogs, menus, tabs, toasts and tooltips. It leaves out
 extra/sortable for the diary, because dragging one row would shift times that other buyers have
 agreed to. Choosing a new time moves only that booking, or swaps it with the one that's there.

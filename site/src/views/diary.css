@@ -28,7 +28,7 @@ footer .primary { flex: 1 }
   background: color-mix(in srgb, var(--tone) 11%, transparent);
 }
 
-.booking select {
+.booking .time {
   width: 5.3rem;
   padding-inline: .55rem 1.7rem;
   border-color: transparent;

@@ -1,6 +1,7 @@
 // Saturday's viewings.
 import browser
 import icons { Icon }
+import widgets/menus
 import widgets/toasts
 import ../desk
 import ../explain
@@ -53,13 +54,15 @@ view Booking(slot: Slot, prospect: Prospect) {
   has_lapsed = desk.has_lapsed(prospect)
 
   <div class="booking" class.lapsed={has_lapsed}>
-    <select
-      aria-label="Time for {name}"
-      value={slot}
-      on.change={desk.move_booking(prospect.id, value)}
-    >
-      for other in 0..slot_count { <option value="{other}">{words.slot_time(other)}</option> }
-    </select>
+    // The browser's own menu would take each arrow key as a choice.
+    <menus.Select id="time-{prospect.id}" class="time" aria-label="Time for {name}">
+      view label() { {words.slot_time(slot)} }
+      for other in 0..slot_count {
+        <menus.Option selected={other == slot} on.click={move_booking(prospect.id, other)}>
+          {words.slot_time(other)}
+        </menus.Option>
+      }
+    </menus.Select>
     <div class="visitor">
       <b><FileLink household={household} is_short={true}/></b>
       if household.position().must_sell { <small class="chain">"Must sell first"</small> }
@@ -78,6 +81,12 @@ view Booking(slot: Slot, prospect: Prospect) {
       </p>
     }
   </div>
+}
+
+// The booking is drawn afresh in its new slot, so the focus has to follow it.
+fn move_booking(household: Int, to: Slot) {
+  desk.move_booking(household, to)
+  Window.focus("time-{household}")
 }
 
 action copy_diary() {

@@ -1,5 +1,6 @@
 import random
 import test_tabs { css, open_tab, role }
+import ./steps { change_time }
 
 with test_tabs
 
@@ -35,8 +36,8 @@ test "ringing down the list fills Saturday, passing over whoever said no" {
 test "changing a time swaps with whoever has it, and the copy has the new times" {
   tab = open_tab("/")
   for name in ["Voss", "Nair"] { tab.click("Book {name}") }
-  tab.type("Time for Voss", "10:45")
-  tab.type("Time for Voss", "14:45")
+  change_time(tab, "Voss", "10:45")
+  change_time(tab, "Voss", "14:45")
   tab.click("Copy the diary")
   expect tab.copied() == """
     Saturday: 14 Orchard Lane, £450,000
@@ -82,7 +83,7 @@ test "the button names the time that it will book" {
   tab.click("Book Voss")
   expect tab.texts(role(:button, "Book Nair")) == ["Book 10:45"]
   tab.click("Book Nair")
-  expect tab.value("Time for Nair") == "1" and tab.is_visible("Booked for 10:45")
+  expect tab.texts("Time for Nair") == ["10:45"] and tab.is_visible("Booked for 10:45")
 }
 
 test "going down a booking's times moves nobody until one is confirmed, and keeps the focus" {

@@ -1,5 +1,5 @@
 import test_tabs { BrowserTab, css, open_blank_tab, open_tab }
-import ./steps { change_address, take_on }
+import ./steps { change_address, change_time, take_on }
 
 with test_tabs
 
@@ -179,7 +179,7 @@ test "feedback that's being typed outlasts a change of time in another tab" {
   (tab, other) = (open_tab("/"), open_tab("/"))
   start_feedback(tab, "Solberg", "Liked it")
   tab.type("In their words", "Lovely light.")
-  other.type("Time for Solberg", "14:45")
+  change_time(other, "Solberg", "14:45")
   expect tab.count(css("dialog")) == 1 and tab.value("In their words") == "Lovely light."
 }
 
@@ -196,7 +196,7 @@ test "feedback is saved once, under its own house, whatever another tab does as 
       change_address(other, "2 New Street")
       other.click("Another house")
     }
-    2 => other.type("Time for Solberg", "14:45")
+    2 => change_time(other, "Solberg", "14:45")
     3 => other.click("Cancel Solberg")
     4 => take_on(other, "21 Meadow Close")
     5 => take_on(other, "14 Orchard Lane")

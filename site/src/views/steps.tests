@@ -1,5 +1,5 @@
 // What the agent does in several of the page's tests.
-import test_tabs { BrowserTab }
+import test_tabs { BrowserTab, role }
 
 with test_tabs
 
@@ -11,6 +11,11 @@ pub fn take_on(tab: BrowserTab, address: Str) {
 pub fn change_address(tab: BrowserTab, address: Str) {
   tab.type("Address", address)
   tab.press("enter")
+}
+
+pub fn change_time(tab: BrowserTab, name: Str, time: Str) {
+  tab.click("Time for {name}")
+  tab.click(role(:option, time))
 }
 
 // The household has to be booked.
