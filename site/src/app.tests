@@ -41,6 +41,15 @@ test "saved work that can't be read gives way to the first house" {
   expect tab.count(css(".call")) == 9
 }
 
+test "she's told when saved work can't be read, and not on a first visit" {
+  tab = open_tab("/")
+  expect tab.count(css(".toast")) == 0
+  tab.store(:unsent, "desk", `{"price":"high"}`, is_heard: false)
+  tab.reload()
+  wait(1m)
+  expect tab.is_visible("Your saved work couldn't be read, so the page has started without it.")
+}
+
 test "a saved household that isn't in the register is dropped, and the rest of the work is kept" {
   tab = open_tab("/")
   tab.type("Address", "2 New Street")

@@ -1,4 +1,5 @@
-import test_tabs { css, open_tab }
+import test_tabs { BrowserTab, css, open_tab, wait }
+import ./steps { offer }
 
 with test_tabs
 
@@ -71,4 +72,28 @@ test "a need that's only inferred isn't marked as never loosened" {
   tab = open_tab("/")
   tab.click("Okafor")
   expect tab.texts(css("dialog .chip[data-mark=broken]")) == ["4+ bedrooms (rules it out)"]
+}
+
+fn after_removing_an_offer() -> BrowserTab {
+  tab = open_tab("/")
+  tab.click("Book Demir")
+  offer(tab, "Demir", "445k")
+  wait(24h)
+  tab.click("Yusuf Demir")
+  tab.click("Remove this viewing")
+  tab
+}
+
+test "Undo brings a removed viewing back, with its date and what was learned from it" {
+  tab = after_removing_an_offer()
+  expect tab.count(css("dialog .lesson")) == 0
+  tab.click("Undo")
+  expect tab.texts(css("dialog .statement")) == ["Will live in Riverside"]
+  expect tab.texts(css(".viewing:first-of-type p")) == [
+    "14 Orchard Lane, 1 Mar 2027",
+    "3-bed semi in Riverside, asking £450,000",
+    "Offered £445,000.",
+  ]
+  tab.click("Close")
+  expect tab.texts(css(".feedback")) == ["Offered £445,000"]
 }

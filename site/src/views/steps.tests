@@ -18,7 +18,14 @@ pub fn change_time(tab: BrowserTab, name: Str, time: Str) {
   tab.click(role(:option, time))
 }
 
-// The household has to be booked.
+// For these two, the household has to be booked.
+pub fn offer(tab: BrowserTab, name: Str, amount: Str) {
+  tab.click("Feedback from {name}")
+  tab.click("Made an offer")
+  tab.type("Their offer", amount)
+  tab.click("Save")
+}
+
 pub fn turn_down(tab: BrowserTab, name: Str, reason: Str) {
   tab.click("Feedback from {name}")
   tab.click("Turned it down")
