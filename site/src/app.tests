@@ -50,6 +50,24 @@ test "she's told when saved work can't be read, and not on a first visit" {
   expect tab.is_visible("Your saved work couldn't be read, so the page has started without it.")
 }
 
+test "the notice shows exactly when the latest saved work can't be read, until she has saved more" {
+  tab = open_tab("/")
+  tab.click("Book Voss")
+  good = tab.stored(:unsent, "desk") else panic("the work is saved")
+  bad = each("", Text(good.first_bytes(40)), good.replace("[25,null", "[25,25"))
+  texts: List<Text?> = [none, good, bad]
+  (latest, earlier) = (texts[each(0..3)], texts[each(0..3)])
+  tab.store(:unsent, "desk", latest, is_heard: false)
+  tab.store(:local, "desk", earlier, is_heard: false)
+  tab.reload()
+  is_lost = if latest is none { earlier == bad } else { latest == bad }
+  expect tab.count(css(".toast")) == if is_lost { 1 } else { 0 }
+
+  tab.click("Book Nair")
+  tab.reload()
+  expect tab.count(css(".toast")) == 0
+}
+
 test "a saved household that isn't in the register is dropped, and the rest of the work is kept" {
   tab = open_tab("/")
   tab.type("Address", "2 New Street")

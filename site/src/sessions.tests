@@ -444,6 +444,22 @@ test "a second press of a row's button never acts on another row" {
   expect tab.stored(:unsent, "desk") == once
 }
 
+test "Undo puts any removed viewing back just as it was saved" {
+  var rng = random.new(each(0..3))
+  var saved = Desk { house: homes.new_listings[0].house, price: 450_000 }
+  saved.saturday.book(11)
+  saved.logged = List.filled_by(8, at => some_feedback(edit rng, [11, 30][at % 2]))
+
+  tab = open_with(saved)
+  tab.click(css(".visitor b button"))
+  for row in 1..=tab.count(css(".viewing")) {
+    tab.click(css(".viewing:nth-of-type({row}) button"))
+    expect tab.stored(:unsent, "desk") != json.encode(saved)
+    tab.click("Undo")
+    expect tab.stored(:unsent, "desk") == json.encode(saved)
+  }
+}
+
 test "each control saves the same, whether or not its tab has heard of the last save" {
   var rng = random.new(0)
   var elsewhere = Desk { house: homes.new_listings[2].house, price: 300_000, listing: 1 }
