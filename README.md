@@ -65,11 +65,15 @@ The brief leaves these open, so they're this page's choices.
 - **Filling Saturday** keeps the bookings, and passes over anyone who has said no or seen the house.
   "The most that can fill Saturday" is the highest price at which that leaves six bookings, with
   none flagged. So it never prices out someone who is still to come.
+- **Removing a viewing** offers Undo, until that's dismissed or the page is left. The viewing comes
+  back as it was, but for any correction of the address since. If the same visit has been logged
+  again, the newer feedback stays, and she's told. Cancelling a booking has no Undo.
 - **A price** takes effect as it's typed. While the field can't be read, the price is what it was
   before the typing began.
 - **Saved work** that names a household which the register doesn't have loses just that household's
   slot, switches and feedback. If it can't be read at all, the page starts afresh, or from what an
-  earlier version of it saved.
+  earlier version of it saved, and a notice says so. If two tabs save within a few milliseconds, one
+  change may be lost.
 
 ## What's proved
 

@@ -22,6 +22,16 @@ fn show_calls() {
   Window.scroll_into_view("all-lists")
 }
 
+task report_unreadable_work {
+  run while desk.is_unreadable
+
+  toasts.show(
+    "Your saved work couldn't be read, so the page has started without it.",
+    kind: :warning,
+    duration: 0s,
+  )
+}
+
 view Page() {
   <header class="masthead">
     <h1><Icon name={icons.key_round}/>"Buyers for This House"</h1>

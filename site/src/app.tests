@@ -54,13 +54,12 @@ test "the notice shows exactly when the latest saved work can't be read, until s
   tab = open_tab("/")
   tab.click("Book Voss")
   good = tab.stored(:unsent, "desk") else panic("the work is saved")
-  bad = each("", Text(good.first_bytes(40)), good.replace("[25,null", "[25,25"))
-  texts: List<Text?> = [none, good, bad]
-  (latest, earlier) = (texts[each(0..3)], texts[each(0..3)])
+  latest: Text? = each(none, some(good), some(Text(good.first_bytes(40))), some(""))
+  earlier: Text? = each(none, some(good), some(good.replace("[25,null", "[25,25")))
   tab.store(:unsent, "desk", latest, is_heard: false)
   tab.store(:local, "desk", earlier, is_heard: false)
   tab.reload()
-  is_lost = if latest is none { earlier == bad } else { latest == bad }
+  is_lost = (latest else earlier else good) != good
   expect tab.count(css(".toast")) == if is_lost { 1 } else { 0 }
 
   tab.click("Book Nair")

@@ -25,6 +25,8 @@ live earlier = storage.slot(
 // A killed browser can lose its last saves in the usual area, but not in this one.
 live saved = storage.slot("desk", @earlier.value, from_text: read_saved, area: :unsent)
 
+pub live is_unreadable = @saved.is_unreadable or (@saved.found is none and @earlier.is_unreadable)
+
 pub live house = @saved.value.house
 pub live price = @saved.value.price
 pub live switched_off = @saved.value.switched_off
@@ -112,6 +114,15 @@ pub fn is_logged(household: Int, viewing: Viewing) -> Bool {
   @logged.any(entry => entry.household == household and entry.viewing == viewing)
 }
 
-pub fn remove_feedback(household: Int, viewing: Viewing) {
-  @saved.change(desk => desk.remove_feedback(household, viewing))
+// Returns the desk as it was, which is what `restore_feedback` needs.
+pub fn remove_feedback(household: Int, viewing: Viewing) -> Desk {
+  @saved.change(desk => {
+    before = copy desk
+    desk.remove_feedback(household, viewing)
+    before
+  })
+}
+
+pub fn restore_feedback(before: Desk, household: Int, viewing: Viewing) -> Bool {
+  @saved.change(desk => desk.restore_feedback(before, household, viewing))
 }

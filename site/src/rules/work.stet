@@ -160,7 +160,11 @@ fn Desk.is_current(self, entry: Feedback) -> Bool {
 
 // Feedback that was off the desk, as in an open form, follows any correction that it missed.
 pub fn Desk.as_corrected(self, entry: Feedback) -> Feedback {
-  if entry.listing == @listing { entry.at(@house.address) } else { entry }
+  if entry.listing == @listing and not @is_current(entry) {
+    entry.at(@house.address)
+  } else {
+    entry
+  }
 }
 
 // Whether they've said no to a house at this one's address, and haven't been asked again since.
@@ -249,6 +253,28 @@ pub fn Desk.remove_feedback(edit self, household: Int, viewing: Viewing) {
   }
 
   @logged.retain(entry => entry.household != household or entry.viewing != viewing)
+}
+
+// Puts back a viewing that was removed from the desk `before`, unless the same visit has been
+// logged again since. It returns whether it did.
+pub fn Desk.restore_feedback(edit self, before: Desk, household: Int, viewing: Viewing) -> Bool {
+  claim identical(self, Desk { ..old self, logged: @logged })
+  claim every entry in old @logged { @logged.has(entry) }
+  claim result == (@logged.size > old @logged.size)
+
+  count = @logged.size
+  for at, removed in before.logged {
+    if removed.household != household or removed.viewing != viewing { continue }
+    entry = if before.is_current(removed) { @as_corrected(removed) } else { removed }
+    is_logged_again = @logged.any(other => {
+      other.is_about(entry.listing, household, entry.viewing.house)
+        and (other == entry or not before.logged.has(other))
+    })
+
+    if not is_logged_again { @logged.insert(min(at, @logged.size), entry) }
+  }
+
+  @logged.size > count
 }
 
 // A booking outlives a change to the house or its price, since the buyers have been told to come.

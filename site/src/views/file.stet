@@ -1,6 +1,7 @@
 // One household's file: what they declared, what was inferred, and every viewing.
 import icons { Icon }
 import widgets/dialog
+import widgets/toasts
 import ../desk
 import ../explain
 import ../lesson_words
@@ -99,10 +100,20 @@ view PastViewing(viewing: Viewing, household: Household) {
         <p class="held"><Icon name={icons.lock}/>{note}</p>
       }
       if desk.is_logged(household.id, viewing) {
-        <button class="link" on.click={desk.remove_feedback(household.id, viewing)}>
-          "Remove this viewing"
-        </button>
+        <button class="link" on.click={remove(household, viewing)}>"Remove this viewing"</button>
       }
     </div>
   </article>
+}
+
+// The notice stays until it's dismissed, since nothing else can bring the viewing back.
+action remove(household: Household, viewing: Viewing) {
+  overlap if running
+
+  before = desk.remove_feedback(household.id, viewing)
+  notice = "Removed from the file of {words.surname(household)}: {words.address(viewing.house)}."
+  if not await toasts.show_with_button(notice, "Undo", duration: 0s) { return }
+  if not desk.restore_feedback(before, household.id, viewing) {
+    toasts.show("It wasn't restored, since that viewing has been logged again.", kind: :warning)
+  }
 }

@@ -1,5 +1,5 @@
 import test_tabs { BrowserTab, css, open_tab, wait }
-import ./steps { offer }
+import ./steps { change_address, offer, turn_down }
 
 with test_tabs
 
@@ -96,4 +96,46 @@ test "Undo brings a removed viewing back, with its date and what was learned fro
   ]
   tab.click("Close")
   expect tab.texts(css(".feedback")) == ["Offered £445,000"]
+}
+
+test "Undo can be reached over the open file, by pointer or by keyboard, however long she takes" {
+  tab = after_removing_an_offer()
+  tab.resize(each(360, 1280), 740)
+  wait(5m)
+  expect tab.bounding_box("Undo").y < 740.0
+  if each(false, true) {
+    tab.click("Undo")
+  } else {
+    for _ in 0..5 {
+      if not tab.is_focused("Undo") { tab.press("tab") }
+    }
+
+    expect tab.is_focused("Undo")
+    tab.press("enter")
+  }
+
+  expect tab.is_visible("2 viewings")
+}
+
+test "Undo never replaces feedback that has been logged since, and says so" {
+  tab = after_removing_an_offer()
+  tab.click("Close")
+  turn_down(each(tab, open_tab("/")), "Demir", "Wrong area")
+  saved = tab.stored(:unsent, "desk")
+  tab.click("Undo")
+  expect tab.is_visible("It wasn't restored, since that viewing has been logged again.")
+  expect tab.stored(:unsent, "desk") == saved
+  expect tab.texts(css(".feedback")) == ["Turned it down: wrong area"]
+}
+
+test "a restored viewing follows a correction of its address, but not another house" {
+  (answer, address) =
+    each(("A correction", "41 Orchard Lane"), ("Another house", "14 Orchard Lane"))
+  tab = after_removing_an_offer()
+  tab.click("Close")
+  change_address(tab, "41 Orchard Lane")
+  tab.click(answer)
+  tab.click("Undo")
+  tab.click("Yusuf Demir")
+  expect tab.texts(css(".viewing b")) == [Text(address), "25 Elm Drive"]
 }
