@@ -139,3 +139,26 @@ test "a restored viewing follows a correction of its address, but not another ho
   tab.click("Yusuf Demir")
   expect tab.texts(css(".viewing b")) == [Text(address), "25 Elm Drive"]
 }
+
+test "a file gives a viewing's asking price beside the offer" {
+  tab = open_tab("/")
+  tab.click("Sofia Marchetti")
+  expect tab.texts(css(".viewing p")) == [
+    "17 Abbey Street, 17 Oct 2026",
+    "3-bed terrace in Old Town, asking £480,000",
+    "Offered £472,000. Worth stretching for those cornices.",
+  ]
+}
+
+// The Whitlocks' ceiling is £460,000.
+test "an offer is marked as above the ceiling exactly when it was, whatever was asked" {
+  tab = open_tab("/")
+  tab.click("Book Whitlock")
+  (asking, amount) = (each("£450,000", "£470,000"), each(460_000, 461_000))
+  tab.type("Asking price", asking)
+  offer(tab, "Whitlock", "{amount}")
+  tab.click(css(".visitor b button"))
+  expect tab.is_visible("3-bed semi in Riverside, asking {asking}")
+  expect tab.texts(css(".held"))
+    == if amount == 461_000 { ["This was above their ceiling, which still stands."] } else { [] }
+}
