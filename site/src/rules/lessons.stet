@@ -29,6 +29,36 @@ pub spec fn is_founded(lesson: Lesson, viewings: [Viewing]) -> Bool {
   }
 }
 
+// Whether a house misses a wish by no more than the one that they offered on did.
+pub spec fn is_no_worse(house: House, price: Price, offer: Viewing, wish: Need) -> Bool {
+  match wish {
+    :bedrooms(_) => offer.house.bedrooms <= house.bedrooms
+    :area(_) => offer.house.area == house.area
+    :kind(_) => offer.house.kind == house.kind
+    :feature(_) => true
+    :budget(_) => offer.reaction is :offered(amount) and price <= amount
+  }
+}
+
+// Whether this is an offer despite a wish that broke no limit on that point, and every house that
+// they've since turned down for the wish was worse.
+pub spec fn is_unopposed(offer: Viewing, wish: Need, viewings: [Viewing], limits: [Need]) -> Bool {
+  is_within_limits = wish is :budget(_)
+    or every limit in limits { limit.topic() != wish.topic() or not offer.missed(limit) }
+
+  offer.is_offer() and offer.missed(wish) and is_within_limits and every later in viewings {
+    if offer.date < later.date and later.blames(wish.topic()) and later.missed(wish) {
+      not is_no_worse(later.house, later.price(), offer, wish)
+    }
+  }
+}
+
+pub spec fn is_loosened_by(offer: Viewing, wish: Need, lessons: [Lesson]) -> Bool {
+  any lesson in lessons {
+    lesson.need == wish and lesson.shift == :loosened and lesson.evidence.has(offer)
+  }
+}
+
 pub fn learn(household: Household) -> List<Lesson> {
   claim every lesson in result { is_founded(lesson, household.viewings()) }
 
@@ -37,17 +67,39 @@ pub fn learn(household: Household) -> List<Lesson> {
     lesson.shift == :revealed or household.wishes().has(lesson.need)
   }
 
+  claim every wish in household.wishes() {
+    every offer in household.viewings() {
+      if is_unopposed(offer, wish, household.viewings(), household.deal_breakers()) {
+        is_loosened_by(offer, wish, result)
+      }
+    }
+  }
+
   viewings = household.viewings()
   wishes = household.wishes()
   limits = household.deal_breakers() + [Need.budget(household.ceiling())]
   stated = limits + wishes
-  wishes.flat_map(wish => about_wish(wish, viewings, limits))
-    + suspected_needs(viewings).filter_map(need => about_unspoken(need, viewings, stated))
+  shifted = wishes.flat_map(wish => about_wish(wish, viewings, limits))
+  prove every wish in wishes {
+    every offer in viewings {
+      if is_unopposed(offer, wish, viewings, household.deal_breakers()) {
+        is_loosened_by(offer, wish, shifted)
+      }
+    }
+  } by {
+    prove is_unopposed(offer, wish, viewings, limits)
+    prove is_loosened_by(offer, wish, about_wish(wish, viewings, limits))
+  }
+
+  shifted + suspected_needs(viewings).filter_map(need => about_unspoken(need, viewings, stated))
 }
 
 // A wish can be both loosened and tightened, and then they insist on it as far as it's loosened.
 fn about_wish(wish: Need, viewings: [Viewing], limits: [Need]) -> List<Lesson> {
   claim every lesson in result { is_founded(lesson, viewings) and lesson.need == wish }
+  claim every offer in viewings {
+    if is_unopposed(offer, wish, viewings, limits) { is_loosened_by(offer, wish, result) }
+  }
 
   // An offer that broke a deal breaker on the same topic mustn't be cited as acceptable. One above
   // the ceiling does show that they'd pay up to the ceiling.
@@ -71,6 +123,13 @@ fn about_wish(wish: Need, viewings: [Viewing], limits: [Need]) -> List<Lesson> {
 // It takes rejections of two houses that the offers would have excused to undo them. Even then, an
 // offer stands if all that they turned down was beyond it.
 fn uncontradicted(offers: [Viewing], rejections: [Viewing], wish: Need) -> List<Viewing> {
+  claim every offer in result { offers.has(offer) }
+  claim every offer in offers {
+    result.has(offer) or any rejection in rejections {
+      goes_as_far(offer, wish, rejection.house, rejection.price())
+    }
+  }
+
   contrary = rejections.filter(
     rejection => offers.any(offer => goes_as_far(offer, wish, rejection.house, rejection.price()))
   )

@@ -85,6 +85,7 @@ pub type Obstacle = deal_breaker(Need) | ceiling(Price) | lesson(Lesson) | compr
 // What the buyers declared is named ahead of anything that was inferred.
 pub fn Profile.obstacle(self, house: House, price: Price) -> Obstacle? {
   claim (result is none) == @suits(house, price)
+  claim if result is some(:lesson(lesson)) { @is_ruled_out_by(lesson, house, price) }
 
   for buyer in @household.members {
     if buyer.deal_breakers.first_where(need => not need.is_met(house, price)) is some(need) {

@@ -4,7 +4,9 @@ import ./buyers { Buyer, Viewing }
 import ./feedback { Feedback, is_logged_for, with_feedback }
 import ./house { House, Price }
 import ./households { Household, gather, is_wished_by }
-import ./lessons { is_founded, learn }
+import ./lessons {
+  Lesson, is_founded, is_loosened_by, is_no_worse, is_unopposed, learn, loosened_by,
+}
 import ./matching { Profile, Switch, switch_for }
 import ./needs { Need }
 import ./search { assess, call_list, search }
@@ -154,17 +156,6 @@ pub proof fn only_a_rejection_costs_a_call(
   }
 }
 
-// Whether a house misses a wish by no more than the one that they offered on did.
-spec fn is_no_worse(house: House, price: Price, offer: Viewing, wish: Need) -> Bool {
-  match wish {
-    :bedrooms(_) => offer.house.bedrooms <= house.bedrooms
-    :area(_) => offer.house.area == house.area
-    :kind(_) => offer.house.kind == house.kind
-    :feature(_) => true
-    :budget(_) => offer.reaction is :offered(amount) and price <= amount
-  }
-}
-
 // A wish stays loosened as far as an offer went, whatever they turn down beyond that.
 pub proof fn an_offer_outlasts_rejections_beyond_it(
   household: Household,
@@ -175,21 +166,23 @@ pub proof fn an_offer_outlasts_rejections_beyond_it(
   price: Price,
 ) {
   require household.wishes().has(wish) and household.viewings().has(offer)
-  require offer.is_offer() and offer.missed(wish) and is_no_worse(house, price, offer, wish)
+  require is_unopposed(offer, wish, household.viewings(), household.deal_breakers())
   require not off.has(Switch { household: household.id, need: wish, shift: :loosened })
-  require every need in household.deal_breakers() {
-    need.topic() != wish.topic() or not offer.missed(need)
-  }
-
-  require every later in household.viewings() {
-    if offer.date < later.date and later.blames(wish.topic()) and later.missed(wish) {
-      not is_no_worse(later.house, later.price(), offer, wish)
-    }
-  }
+  require is_no_worse(house, price, offer, wish)
 
   spec profile = Profile(household, off)
   claim not profile.is_compromise(wish, house, price)
   claim if profile.obstacle(house, price) is some(:lesson(lesson)) { lesson.need != wish }
+
+  prove is_loosened_by(offer, wish, learn(household))
+  prove is_loosened_by(offer, wish, profile.lessons)
+}
+
+// A tightened wish rules out just the houses that miss the need which its sentence gives.
+pub proof fn a_demand_acts_as_stated(profile: Profile, lesson: Lesson, house: House, price: Price) {
+  require lesson.shift == :tightened and lesson.need is not :feature(_)
+  claim profile.is_ruled_out_by(lesson, house, price)
+    == not loosened_by(profile.lessons, lesson.need).is_met(house, price)
 }
 
 // However a house was described, turning it down again and again never rules another one out.

@@ -117,8 +117,10 @@ pub fn Desk.readdress(edit self, address: Str) { @take_on(House { ..@house, addr
 // Does that only if it leaves nothing behind, and so needn't be asked about.
 pub fn Desk.try_readdress(edit self, address: Str) -> Bool {
   claim if result { @house.address == address } else { identical(self, old self) }
-  claim result == every id: Int {
-    not (old @saturday.is_booked(id) or old @saturday.declined.has(id) or old @has_viewed(id))
+  claim if result {
+    every id: Int {
+      not (old @saturday.is_booked(id) or old @saturday.declined.has(id) or old @has_viewed(id))
+    }
   }
 
   is_untouched = @saturday.booked_count() == 0
@@ -145,10 +147,21 @@ pub fn Desk.correct_address(edit self, address: Str) {
     @logged[at] == if is_carried { entry.at(address) } else { entry }
   }
 
-  for refusal in @earlier_refusals {
-    if @house.is_at(refusal.address) { @saturday.note_refusal(refusal.household) }
+  var day = copy @saturday
+  for done, refusal in @earlier_refusals {
+    invariant identical(day.slots, @saturday.slots)
+    invariant every id: Int {
+      if @saturday.declined.has(id) { day.declined.has(id) }
+    }
+
+    invariant every each in @earlier_refusals[..done] {
+      if @house.is_at(each.address) { day.declined.has(each.household) }
+    }
+
+    if @house.is_at(refusal.address) { day.note_refusal(refusal.household) }
   }
 
+  @saturday = day
   @logged = @logged.map(entry => if @is_current(entry) { entry.at(address) } else { entry })
   @house.address = address
 }
