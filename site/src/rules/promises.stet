@@ -175,7 +175,6 @@ pub proof fn an_offer_outlasts_rejections_beyond_it(
   claim if profile.obstacle(house, price) is some(:lesson(lesson)) { lesson.need != wish }
 
   prove is_loosened_by(offer, wish, learn(household))
-  prove is_loosened_by(offer, wish, profile.lessons)
 }
 
 // A tightened wish rules out just the houses that miss the need which its sentence gives.

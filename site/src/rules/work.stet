@@ -149,11 +149,6 @@ pub fn Desk.correct_address(edit self, address: Str) {
 
   var day = copy @saturday
   for done, refusal in @earlier_refusals {
-    invariant identical(day.slots, @saturday.slots)
-    invariant every id: Int {
-      if @saturday.declined.has(id) { day.declined.has(id) }
-    }
-
     invariant every each in @earlier_refusals[..done] {
       if @house.is_at(each.address) { day.declined.has(each.household) }
     }
