@@ -71,9 +71,9 @@ The brief leaves these open, so they're this page's choices.
 - **A price** takes effect as it's typed. While the field can't be read, the price is what it was
   before the typing began.
 - **Saved work** that names a household which the register doesn't have loses just that household's
-  slot, switches and feedback. If it can't be read at all, the page starts afresh, or from what an
-  earlier version of it saved, and a notice says so. If two tabs save within a few milliseconds, one
-  change may be lost.
+  slot, refusals, switches and feedback. If it can't be read at all, the page starts afresh, or from
+  what an earlier version of it saved, and a notice says so. If two tabs save within a few
+  milliseconds, one change may be lost.
 
 ## What's proved
 
@@ -100,20 +100,30 @@ These hold for any register, house, price, switches and feedback. See
   household exactly when it's within every member's limits and misses at most one of their wishes.
 - Viewings add a household to the list only if it has made an offer, and take one off only if it
   has turned a house down.
+- A wish stays loosened as far as an offer went, whatever they turn down beyond that, so long as its
+  switch is on and the offer broke no deal breaker on that point.
+- A tightened wish for bedrooms, an area, a type or a budget rules out just the houses that miss the
+  need from which its sentence is written.
 
 **Saturday and the desk**
 
 - Saturday has six slots, and no household holds two. Booking, cancelling or a "not interested"
   moves no other household, and changing a time moves only whoever had the new one.
-- Filling keeps every booking, and books only households on the call list who haven't said no or
-  come already. If the house has an address, it books nobody whose file has a viewing there. It
-  stops only when the slots, or those who can be invited, run out.
+- Filling keeps every booking, and books only households on the call list who haven't said no to
+  this address or come already. If the house has an address, it books nobody whose file has a viewing
+  there. It stops only when the slots, or those who can be invited, run out.
+- Taking on a house changes no address's refusals. "Ask again" clears that household's at this
+  address, and no others.
+- Correcting an address keeps every booking and every refusal of the house. It moves the viewings of
+  that house since it was taken on, and changes no others. An address is changed as it's typed only
+  if nobody has been booked, said no or come since then.
 - Filling leaves six bookings with none flagged at every price up to "The most that can fill
   Saturday", and at none above.
 - Flipping a switch, or logging or removing feedback, changes just that. Taking on a house keeps the
   switches and the feedback, clears Saturday, and starts with nobody having come.
 - The feedback that the desk gives for a booking is of the house that's on it. Logging a viewing
-  never loses what was said by another household, of another house or in another listing.
+  never loses what was said by another household, of another house or in another listing. Undoing a
+  removal never loses any feedback.
 - Saved work that's read never has a slot held by a household that isn't in the register.
 
 ## Where the proofs stop, and what's only tested
@@ -123,16 +133,20 @@ three items here are those.
 
 - Whether a house meets a single need, such as "3+ bedrooms", and what a viewing was turned down for.
 - Which spellings are the same address or none, and which positions are readier or must sell first.
-- How far an offer loosens a wish, when a booking is flagged, and that everyone else on the call
-  list can be invited.
-- That every inference that should be drawn is drawn, with all of its viewings. The lessons, limits
-  and calls are compared with [a plain model](site/src/rules/model.tests), on generated registers.
+- That an offer loosens a wish no further than it went, when a booking is flagged, and that everyone
+  else on the call list can be invited.
+- That every tightened or unspoken need that should be drawn is drawn, with all of its viewings, and
+  when rejections undo an offer. The lessons, limits and calls are compared with
+  [a plain model](site/src/rules/model.tests), on generated registers.
 - That the page shows those answers, and that each control makes the right change. In every page
   test, after each event, two `tested claim`s in `desk.stet` compare the page's lists with those of
-  the saved work. [sessions.tests](site/src/sessions.tests) reads back the cards, bars, diary and
-  fill price, and compares them with the model, for generated saved work and in sessions with two
-  tabs.
-- That filling books in the call list's order, and that saved work reads back as it was.
+  the saved work. [sessions.tests](site/src/sessions.tests) reads back the cards, bars, diary,
+  refusals and fill price, and compares them with the model, for generated saved work and in sessions
+  with two tabs.
+- When she's asked about an address, and that a house with no address loses its refusals.
+- That Undo restores a viewing as it was, and that the keys in a time menu move nobody.
+- That filling books in the call list's order, that saved work reads back as it was, and that she's
+  told when it doesn't.
 - The wording, the counts, the forms and the drawing. Page tests read these back by example, drag
   the slider, check a phone's width, and click at random.
 
