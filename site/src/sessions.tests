@@ -430,7 +430,7 @@ test "a second press of a row's button never acts on another row" {
   row = each(1..=2)
   button = each(
     ".viewing:nth-of-type({row}) button",
-    ".slot:nth-child({row}) .booking > button",
+    ".slot:nth-child({row}) .booking > [aria-label^=Cancel]",
     ".call:nth-child({row}) .outcome button",
     ".call:nth-child({row + 2}) .outcome button",
     ".call:nth-child(5) .outcome button:nth-of-type({row})",
