@@ -9,6 +9,8 @@ what they asked for, and by what they did at past viewings.
 3. **Ring down the call list.** Each card explains the match, cites the viewings behind each
    inference, and says who must sell first. Any name opens that household's file.
 4. **Book Saturday,** and log how each viewing went. The register learns from that too.
+5. **Keep the register.** Add a buyer from the Register. From a file, change an entry, add or remove
+   a partner, or mark the household as no longer looking.
 
 There's no server, and your work is saved in the browser. It's written in Stet, whose pages are
 experimental. It has only been tried in Chromium.
@@ -42,8 +44,32 @@ The brief leaves these open, so they're this page's choices.
   after offers of £440,000 and £470,000, rejections at £450,000 and £460,000 leave £440,000.
 - **Partners who registered separately** are one household. It has both sets of deal breakers and
   wishes, and the lower ceiling, and must sell first if either must. The register says who belongs
-  together, and the page doesn't guess. Their different wishes count separately, so with budgets of
-  £440,000 and £445,000, a house at £450,000 misses two.
+  together, and the page doesn't guess. On each point their wishes become one: the lower budget, the
+  more bedrooms, and the areas or types that both accept, or all that either does if they share none.
+- **A lone buyer can be given a partner,** whose form starts with the same position and ceiling.
+  Either of two can be removed, after a question, and the household keeps its viewings, its booking
+  and its refusals.
+- **An entry is refused** for a blank name, a phone with no digits, an unreadable price, a budget
+  above its own ceiling, or a phone with the same digits as another household's, even one that's no
+  longer looking. Partners may share a phone, and "+44 7700" isn't taken for "07700". Bedrooms, areas
+  or types with nothing chosen are neither a wish nor a deal breaker.
+- **A form saves only what she changed in it,** so it undoes nothing that another tab saved
+  meanwhile. It's refused if that entry has been removed, or if it would add a second partner.
+- **Restating a point sets aside the viewings so far,** on that point alone and for the whole
+  household. The points are bedrooms, area, type, each feature, and price, which is both budget and
+  ceiling. Making a wish a deal breaker restates it too. A name, phone or position doesn't, and nor
+  does adding or removing a partner.
+- **A viewing that's set aside** loosens, tightens, reveals and wipes out nothing on that point, but
+  they've still seen the house. What matters is when it was first logged, so a correction or an Undo
+  doesn't make it later, while removing it and logging it afresh does. The file gives the day on which
+  each point was last restated, and "Count earlier viewings again" counts all of them on that point.
+- **A switch belongs to the wish as it was stated.** If the wish becomes another, such as a new
+  budget, what's inferred about the new one starts switched on.
+- **A household that's no longer looking** is out of the bars, the call list, the summary, the
+  Inferences list and filling, and stays in the Register. Its booking is kept, and flagged unless
+  they've come, and while it's flagged no price can fill Saturday.
+- **Households with the same short name** go by their full names, and by their phones too if those
+  are the same.
 - **A booking is kept, and flagged,** if the house stops suiting them, since they've been told to
   come. Taking on another house clears Saturday, and keeps the switches and the feedback.
   It warns first if that would lose any bookings, refusals or details that she entered.
@@ -58,7 +84,7 @@ The brief leaves these open, so they're this page's choices.
 - **A refusal stays with its address** until "Ask again". A house with no address keeps its refusals
   only until another is taken on.
 - **Looking through a booking's times** moves nobody until one is confirmed, and the focus then stays
-  with that booking.
+  with that booking. Each time that's taken says whose it is.
 - **Someone has seen the house** if their file has a viewing at its address, whenever that was.
   Their card says so, and if it was before the house was taken on, they can be booked by hand. For a
   house with no address, only the viewings since it was taken on count.
