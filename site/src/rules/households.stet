@@ -56,9 +56,31 @@ pub fn Household.deal_breakers(self) -> List<Need> {
   distinct(@members.flat_map(buyer => buyer.deal_breakers))
 }
 
+// The one wish that a member's wish becomes, along with the others on its point.
+pub fn joint_wish(wish: Need, members: [Buyer]) -> Need {
+  said = members.flat_map(buyer => buyer.wishes)
+  match wish {
+    :bedrooms(least) => :bedrooms(said.filter_map(each => each.least_bedrooms()).max() else least)
+    :area(_) => :area(agreed(said.filter_map(each => each.areas())))
+    :kind(_) => :kind(agreed(said.filter_map(each => each.kinds())))
+    :feature(_) => wish
+    :budget(most) => :budget(said.filter_map(each => each.budget_price()).min() else most)
+  }
+}
+
+// What they all accept, or all that any of them does if they share nothing.
+fn agreed<T: Equal + Copy>(accepted: [List<T>]) -> List<T> {
+  named = distinct(accepted.flat_map(items => items))
+  shared = named.filter(item => accepted.all(items => items.has(item)))
+  if shared.is_empty() { named } else { shared }
+}
+
 // One partner's wish is no longer a mere wish if it's the other's deal breaker.
 pub spec fn is_wished_by(members: [Buyer], need: Need) -> Bool {
-  is_wished = any buyer in members { buyer.wishes.has(need) }
+  is_wished = any buyer in members {
+    any wish in buyer.wishes { joint_wish(wish, members) == need }
+  }
+
   is_wished and every buyer in members { not buyer.deal_breakers.has(need) }
 }
 
@@ -67,7 +89,8 @@ pub fn Household.wishes(self) -> List<Need> {
   claim every need: Need { result.has(need) == is_wished_by(@members, need) }
 
   declared = @deal_breakers()
-  distinct(@members.flat_map(buyer => buyer.wishes)).filter(wish => not declared.has(wish))
+  joint = @members.flat_map(buyer => buyer.wishes).map(wish => joint_wish(wish, @members))
+  distinct(joint).filter(wish => not declared.has(wish))
 }
 
 // A viewing that's in both partners' entries counts once. The oldest comes first.

@@ -25,3 +25,28 @@ test "shared wishes and viewings count once, and a partner's deal breaker isn't 
   expect couple.wishes() == [:bedrooms(3)]
   expect couple.viewings() == [early, late]
 }
+
+fn joint(hers: List<Need>, his: List<Need>) -> List<Need> {
+  Household { id: 1, members: [buyer(wishes: hers), buyer(wishes: his)] }.wishes()
+}
+
+test "partners wish for the lower budget and the more bedrooms, whichever of them said it" {
+  expect joint([:budget(440_000), :bedrooms(2)], [:bedrooms(4), :budget(445_000)])
+    == [:budget(440_000), :bedrooms(4)]
+  expect joint([:budget(445_000), :bedrooms(4)], [:bedrooms(2), :budget(440_000)])
+    == [:budget(440_000), :bedrooms(4)]
+}
+
+test "partners wish for the areas or types that both accept, or else for all that either does" {
+  hers: List<Need> = [:area([:northfield, :station]), :kind([:flat, :semi])]
+  expect joint(hers, [:area([:riverside, :station]), :kind([:cottage])])
+    == [:area([:station]), :kind([:flat, :semi, :cottage])]
+  expect joint(hers, [:area([:riverside]), :kind([:semi, :cottage])])
+    == [:area([:northfield, :station, :riverside]), :kind([:semi])]
+}
+
+// A saved switch names its wish, down to the order of the areas.
+test "a wish that only one partner has stays just as it was" {
+  hers: List<Need> = [:area([:villages, :old_town]), :feature(:garden)]
+  expect joint(hers, [:feature(:study)]) == hers + [Need.feature(:study)]
+}

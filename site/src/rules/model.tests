@@ -41,9 +41,38 @@ pub fn files(register: [Buyer], logged: [Feedback]) -> List<File> {
   }
 
   found.values().map(file => {
-    merged = File { ..file, wishes: file.wishes.filter(wish => not file.deal_breakers.has(wish)) }
+    var wishes = List<Need>()
+    for wish in file.wishes {
+      joint = as_one(file.wishes.filter(other => subject(other) == subject(wish)))
+      if not file.deal_breakers.has(joint) { add_once(edit wishes, joint) }
+    }
+
+    merged = File { ..file, wishes }
     File { ..merged, lessons: lessons(merged) }
   })
+}
+
+// These wishes are all on one point. An area or a type is shared if every one of them names it.
+fn as_one(wishes: [Need]) -> Need {
+  var strictest = copy wishes[0]
+  var areas = Map<Area, Int>(), kinds = Map<Kind, Int>()
+  for wish in wishes {
+    match wish {
+      :bedrooms(least) => if strictest is :bedrooms(other) and least > other { strictest = wish }
+      :budget(most) => if strictest is :budget(other) and most < other { strictest = wish }
+      :area(named) => for area in named { areas.get_or_insert(area, 0) += 1 }
+      :kind(named) => for kind in named { kinds.get_or_insert(kind, 0) += 1 }
+      :feature(_) => {}
+    }
+  }
+
+  if areas.values().has(wishes.size) { areas.retain((_, votes) => votes == wishes.size) }
+  if kinds.values().has(wishes.size) { kinds.retain((_, votes) => votes == wishes.size) }
+  match subject(strictest) {
+    :area => :area(areas.keys())
+    :kind => :kind(kinds.keys())
+    else => strictest
+  }
 }
 
 fn add_once<T: Equal + Copy>(edit items: List<T>, item: T) {

@@ -26,6 +26,22 @@ pub fn Need.topic(self) -> Topic {
   }
 }
 
+pub fn Need.least_bedrooms(self) -> Bedrooms? {
+  if self is :bedrooms(least) { least } else { none }
+}
+
+pub fn Need.areas(self) -> List<Area>? {
+  if self is :area(areas) { areas } else { none }
+}
+
+pub fn Need.kinds(self) -> List<Kind>? {
+  if self is :kind(kinds) { kinds } else { none }
+}
+
+pub fn Need.budget_price(self) -> Price? {
+  if self is :budget(most) { most } else { none }
+}
+
 pub fn Need.is_met(self, house: House, price: Price) -> Bool {
   match self {
     :bedrooms(least) => house.bedrooms >= least

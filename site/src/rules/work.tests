@@ -33,8 +33,8 @@ fn some_house(edit rng: Rng) -> House {
 fn some_need(edit rng: Rng) -> Need {
   match rng.below(5) {
     0 => :bedrooms(3 + rng.below(2))
-    1 => :area([pick(edit rng, areas)])
-    2 => :kind([pick(edit rng, kinds)])
+    1 => :area([pick(edit rng, areas)] + [Area.villages, :old_town].filter(_ => rng.chance(0.3)))
+    2 => :kind([pick(edit rng, kinds)] + [Kind.cottage, :terrace].filter(_ => rng.chance(0.3)))
     3 => :feature(pick(edit rng, features))
     else => :budget(pick(edit rng, prices))
   }

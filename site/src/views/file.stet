@@ -3,7 +3,6 @@ import icons { Icon }
 import widgets/dialog
 import widgets/toasts
 import ../desk
-import ../explain
 import ../lesson_words
 import ../rules/buyers { Viewing }
 import ../rules/households { Household }
@@ -11,6 +10,7 @@ import ../rules/search { Prospect }
 import ../words { pounds }
 import ./call_list { Contact }
 import ./checks { Checks, MarksKey }
+import ./entries { Entries }
 import ./inferences { Inferences }
 import ./picture { Picture }
 
@@ -58,7 +58,7 @@ view Contents(prospect: Prospect) {
       <Checks profile={prospect.profile}/>
       <MarksKey/>
     </section>
-    if household.members.size > 1 { <Entries household={household}/> }
+    <Entries household={household}/>
     <section>
       <h3>"What their viewings suggest"</h3>
       if prospect.learned.is_empty() {
@@ -71,19 +71,6 @@ view Contents(prospect: Prospect) {
       for viewing in viewings key viewing { <PastViewing viewing={viewing} household={household}/> }
     </section>
   </div>
-}
-
-view Entries(household: Household) {
-  <section>
-    <h3>"Registered separately"</h3>
-    <p class="muted">"A house has to pass both sets of deal breakers, and the lower ceiling."</p>
-    for at, buyer in household.members key at {
-      limits =
-        buyer.deal_breakers.map(need => explain.label(need)) + ["Ceiling {pounds(buyer.ceiling)}"]
-
-      <p class="entry"><b>{buyer.name}</b>", {buyer.phone}. {limits.join(". ")}."</p>
-    }
-  </section>
 }
 
 view PastViewing(viewing: Viewing, household: Household) {

@@ -25,9 +25,15 @@ test "an offer above the ceiling is shown, and the ceiling stands" {
 test "a couple's file has both entries" {
   tab = open_tab("/")
   tab.click("Tom & Jess Whitlock")
-  expect tab.texts(css(".entry")) == [
-    "Tom Whitlock, 07700 900285. Ceiling £460,000.",
-    "Jess Whitlock, 07700 900258. Quiet street. Ceiling £470,000.",
+  expect tab.texts(css(".entry p, .entry dd")) == [
+    "Tom Whitlock, 07700 900285. First-time buyer.",
+    "£460,000",
+    "None",
+    "3+ bedrooms; Garden; Budget £440,000",
+    "Jess Whitlock, 07700 900258. First-time buyer.",
+    "£470,000",
+    "Quiet street",
+    "Garden; Budget £440,000",
   ]
   expect tab.is_visible("Nothing yet, so they're taken at their word.")
   tab.press("escape")
