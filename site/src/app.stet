@@ -63,7 +63,7 @@ view Lists() {
     view label(tab) {
       match tab {
         :calls => "Call list ({desk.calls.size})"
-        :inferences => "Inferences ({desk.prospects.sum(prospect => prospect.learned.size)})"
+        :inferences => "Inferences ({desk.looking.sum(prospect => prospect.learned.size)})"
         :register => "Register ({desk.prospects.size})"
       }
     }

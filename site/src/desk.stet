@@ -6,6 +6,7 @@ import ./rules/house { Area, Bedrooms, Feature, Kind, Price }
 import ./rules/matching { Switch }
 import ./rules/saturday { Slot }
 import ./rules/search { Prospect, call_list, search }
+import ./rules/upkeep { Change, Problem, with_changes }
 import ./rules/work { Desk, read_desk }
 import ./town/homes { Listing }
 import ./town/register
@@ -33,11 +34,16 @@ pub live switched_off = @saved.value.switched_off
 pub live saturday = @saved.value.saturday
 pub live listing = @saved.value.listing
 live logged = @saved.value.logged
+live changed = @saved.value.changed
+
+pub live households = with_changes(register.entries, @changed)
+live files = @households.map(household => with_feedback(household, @logged))
 
 pub live house_name = if @house.has_address() { words.address(@house) } else { "This house" }
 
 // The search is kept apart from the price, so that dragging the slider doesn't run it again.
-pub live prospects = search(with_feedback(register.entries, @logged), @switched_off, @house)
+pub live prospects = search(@files, @switched_off, @house)
+pub live looking = @prospects.filter(each => each.profile.household.is_looking)
 pub live calls = call_list(@prospects, @house, @price)
 
 // After every event, these are the lists that the promises are about, for the work that's saved.
@@ -54,6 +60,15 @@ pub fn has_lapsed(booked: Prospect) -> Bool { @saved.value.has_lapsed(booked, @p
 
 pub fn prospect(household: Int) -> Prospect {
   @prospects.first_where(each => each.id == household) else panic("no household has this id")
+}
+
+// Returns why the change was refused, which is empty if it was made.
+pub fn amend(household: Int, change: Change) -> List<Problem> {
+  @saved.change(desk => desk.amend(register.entries, household, change)) catch refused {
+    return refused.problems
+  }
+
+  []
 }
 
 pub fn start_on(next: Listing) { @saved.change(desk => desk.take_on(next.house, next.price)) }

@@ -44,6 +44,7 @@ pub fn shortfall(need: Need, house: House, price: Price) -> Text {
 pub fn verdict(profile: Profile, house: House, price: Price) -> Text {
   obstacle = profile.obstacle(house, price) else return why_it_suits(profile, house, price)
   match obstacle {
+    :not_looking => "No longer looking."
     :deal_breaker(need) => "Deal breaker: {shortfall(need, house, price)}."
     :ceiling(ceiling) => "Above their ceiling of {pounds(ceiling)}."
     :compromises(missed) => "Too many compromises: {shortfalls(missed, house, price)}."

@@ -42,6 +42,7 @@ pub table standing(place: Standing) -> Str {
   :past_viewings => "Ruled out by viewings"
   :wishes        => "Too far from wishes"
   :deal_breaker  => "With a deal breaker"
+  :not_looking   => "No longer looking"
 }
 
 // A household's short name, such as "Nair" or "Brandt & Moreau".

@@ -44,6 +44,8 @@ pub data Buyer {
   viewings: List<Viewing> = [],
 }
 
+pub Buyer is Json
+
 // Whether a house is within the limits that this buyer declared, which nothing may loosen.
 pub fn Buyer.allows(self, house: House, price: Price) -> Bool {
   price <= @ceiling and @deal_breakers.all(need => need.is_met(house, price))

@@ -2,6 +2,7 @@
 import json { Json }
 import ./buyers { Buyer, Viewing }
 import ./house { Feature, House, max_bedrooms }
+import ./households { Household }
 import ./needs { Topic }
 
 // Listings are numbered as they're taken on, so a house that's taken on again has new viewings.
@@ -22,24 +23,24 @@ pub spec fn is_logged_for(household: Int, viewing: Viewing, logged: [Feedback]) 
 }
 
 // Feedback adds to a household's history, and never changes what they declared.
-pub fn with_feedback(register: [Buyer], logged: [Feedback]) -> List<Buyer> {
-  claim result.size == register.size
-  claim every at, buyer in register {
-    identical(result[at], Buyer { ..buyer, viewings: result[at].viewings })
+pub fn with_feedback(household: Household, logged: [Feedback]) -> Household {
+  claim identical(result, Household { ..household, members: result.members })
+  claim result.members.size == household.members.size
+  claim every at, buyer in household.members {
+    identical(result.members[at], Buyer { ..buyer, viewings: result.members[at].viewings })
   }
 
   // None is lost, and none goes in another household's file.
-  claim every at, buyer in register {
+  claim every at, buyer in household.members {
     every viewing: Viewing {
-      result[at].viewings.has(viewing)
-        == (buyer.viewings.has(viewing) or is_logged_for(buyer.household, viewing, logged))
+      result.members[at].viewings.has(viewing)
+        == (buyer.viewings.has(viewing) or is_logged_for(household.id, viewing, logged))
     }
   }
 
-  register.map(buyer => {
-    theirs = logged.filter(entry => entry.household == buyer.household)
-    Buyer { ..buyer, viewings: buyer.viewings + theirs.map(entry => entry.viewing) }
-  })
+  theirs = logged.filter(entry => entry.household == household.id).map(entry => entry.viewing)
+  members = household.members.map(buyer => Buyer { ..buyer, viewings: buyer.viewings + theirs })
+  Household { ..household, members }
 }
 
 // What someone could hold against this house. They can't miss a feature that it has.

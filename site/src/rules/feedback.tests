@@ -10,7 +10,7 @@ test "feedback joins its own household's file, and counts once for a couple" {
     Feedback { listing: 1, household: 1, viewing: first },
     Feedback { listing: 1, household: 99, viewing: second },
   ]
-  expect gather(with_feedback(register, logged)).map(household => household.viewings())
+  expect gather(register).map(household => with_feedback(household, logged).viewings())
     == [[first, second, third], []]
 }
 

@@ -1,9 +1,13 @@
 // Buyers who would move together are one household, which gets one call and one slot.
+import json { Json }
 import ./buyers { Buyer, Position, Viewing }
 import ./house { House, Price }
 import ./needs { Need }
 
-pub data Household { key id: Int, members: List<Buyer> } where members.size > 0
+pub data Household { key id: Int, members: List<Buyer>, is_looking: Bool = true }
+  where members.size > 0
+
+pub Household is Json
 
 // Gathers the register into households, in the order in which each first appears.
 pub fn gather(register: [Buyer]) -> List<Household> {

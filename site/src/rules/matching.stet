@@ -45,7 +45,8 @@ pub fn Profile.compromises(self, house: House, price: Price) -> List<Need> {
 }
 
 pub fn Profile.suits(self, house: House, price: Price) -> Bool {
-  @household.allows(house, price)
+  @household.is_looking
+    and @household.allows(house, price)
     and not @lessons.any(lesson => @is_ruled_out_by(lesson, house, price))
     and @wishes.count(wish => @is_compromise(wish, house, price)) <= max_compromises
 }
@@ -80,13 +81,19 @@ pub fn Profile.limit(self, house: House) -> Price? {
 }
 
 // Why a house doesn't suit.
-pub type Obstacle = deal_breaker(Need) | ceiling(Price) | lesson(Lesson) | compromises(List<Need>)
+pub type Obstacle =
+  | not_looking
+  | deal_breaker(Need)
+  | ceiling(Price)
+  | lesson(Lesson)
+  | compromises(List<Need>)
 
 // What the buyers declared is named ahead of anything that was inferred.
 pub fn Profile.obstacle(self, house: House, price: Price) -> Obstacle? {
   claim (result is none) == @suits(house, price)
   claim if result is some(:lesson(lesson)) { @is_ruled_out_by(lesson, house, price) }
 
+  if not @household.is_looking { return :not_looking }
   for buyer in @household.members {
     if buyer.deal_breakers.first_where(need => not need.is_met(house, price)) is some(need) {
       return :deal_breaker(need)

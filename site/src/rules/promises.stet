@@ -3,7 +3,7 @@
 import ./buyers { Buyer, Viewing }
 import ./feedback { Feedback, is_logged_for, with_feedback }
 import ./house { House, Price }
-import ./households { Household, gather, is_wished_by }
+import ./households { Household, is_wished_by }
 import ./lessons {
   Lesson, is_founded, is_loosened_by, is_no_worse, is_unopposed, learn, loosened_by,
 }
@@ -12,85 +12,84 @@ import ./needs { Need }
 import ./search { assess, call_list, search }
 import ./work { Desk }
 
-spec fn is_called(id: Int, register: [Buyer], off: [Switch], house: House, price: Price) -> Bool {
-  any call in call_list(search(register, off, house), house, price) { call.id == id }
+spec fn is_called(id: Int, all: [Household], off: [Switch], house: House, price: Price) -> Bool {
+  any call in call_list(search(all, off, house), house, price) { call.id == id }
 }
 
-// Nobody is rung about a house that they, or their partner, have said they can't or won't buy.
+// Nobody is rung who has stopped looking, or about a house that they or their partner have said
+// they can't or won't buy.
 pub proof fn declared_limits_hold(
-  register: [Buyer],
+  all: [Household],
   off: [Switch],
   house: House,
   price: Price,
+  household: Household,
   buyer: Buyer,
 ) {
-  require register.has(buyer) and is_called(buyer.household, register, off, house, price)
-  claim price <= buyer.ceiling
+  require all.all_distinct(each => each.id) and all.has(household) and household.members.has(buyer)
+  require is_called(household.id, all, off, house, price)
+  claim household.is_looking and price <= buyer.ceiling
   claim every need in buyer.deal_breakers { need.is_met(house, price) }
 
   // Being called means that the house suits their household, and so is within each member's limits.
-  everyone_suited_is_called(register, off, house, price)
-  prove every household in gather(register) {
-    if household.id == buyer.household {
-      household.members.has(buyer) and household.allows(house, price)
-    }
-  }
+  everyone_suited_is_called(all, off, house, price)
 }
 
-// The same goes for the list on her desk, whatever feedback she has logged.
-pub proof fn feedback_loosens_no_limit(desk: Desk, register: [Buyer], at: Int) {
-  require 0 <= at < register.size
-  require any call in desk.calls(register) { call.id == register[at].household }
-  claim desk.price <= register[at].ceiling
-  claim every need in register[at].deal_breakers { need.is_met(desk.house, desk.price) }
+// The same goes for the list on her desk, for the register as it now stands, whatever feedback she
+// has logged.
+pub proof fn feedback_loosens_no_limit(
+  desk: Desk,
+  register: [Buyer],
+  household: Household,
+  at: Int,
+) {
+  require desk.households(register).has(household) and 0 <= at < household.members.size
+  require any call in desk.calls(register) { call.id == household.id }
+  claim household.is_looking and desk.price <= household.members[at].ceiling
+  claim every need in household.members[at].deal_breakers { need.is_met(desk.house, desk.price) }
 
-  spec informed = with_feedback(register, desk.logged)
-  declared_limits_hold(informed, desk.switched_off, desk.house, desk.price, informed[at])
+  spec file = with_feedback(household, desk.logged)
+  spec files = desk.files(register)
+  declared_limits_hold(files, desk.switched_off, desk.house, desk.price, file, file.members[at])
 }
 
 pub proof fn raising_the_price_adds_nobody(
-  register: [Buyer],
+  all: [Household],
   off: [Switch],
   house: House,
   low: Price,
   high: Price,
   id: Int,
 ) {
-  require low <= high and is_called(id, register, off, house, high)
-  claim is_called(id, register, off, house, low)
+  require low <= high and is_called(id, all, off, house, high)
+  claim is_called(id, all, off, house, low)
 }
 
-pub proof fn a_household_appears_once(
-  register: [Buyer],
-  off: [Switch],
-  house: House,
-  price: Price,
-) {
-  claim call_list(search(register, off, house), house, price).all_distinct(call => call.id)
+pub proof fn a_household_appears_once(desk: Desk, register: [Buyer]) {
+  claim desk.calls(register).all_distinct(call => call.id)
 }
 
 // An empty list would keep the three rules above, so this says who has to be on it.
 pub proof fn everyone_suited_is_called(
-  register: [Buyer],
+  all: [Household],
   off: [Switch],
   house: House,
   price: Price,
 ) {
-  claim every household in gather(register) {
-    is_called(household.id, register, off, house, price)
-      == Profile(household, off).suits(house, price)
+  require all.all_distinct(each => each.id)
+  claim every household in all {
+    is_called(household.id, all, off, house, price) == Profile(household, off).suits(house, price)
   }
 }
 
-// The list on her desk is that one, for the saved house, price, switches and feedback.
+// The list on her desk is that one, for the saved register, house, price, switches and feedback.
 pub proof fn the_desk_lists_everyone_suited(desk: Desk, register: [Buyer]) {
-  spec informed = with_feedback(register, desk.logged)
-  claim every household in gather(informed) {
+  claim every household in desk.files(register) {
     desk.calls(register).any(call => call.id == household.id)
       == Profile(household, desk.switched_off).suits(desk.house, desk.price)
   }
 
-  everyone_suited_is_called(informed, desk.switched_off, desk.house, desk.price)
+  everyone_suited_is_called(desk.files(register), desk.switched_off, desk.house, desk.price)
 }
 
 // Nothing acts on a household in secret. A lesson is in force exactly when it's listed for the
@@ -107,18 +106,12 @@ pub proof fn every_inference_is_cited(household: Household, off: [Switch], house
 // A household's file, which is all that its lessons can cite, has the viewings in its members'
 // entries and those logged for it, and no others.
 pub proof fn a_file_has_its_own_viewings(
-  register: [Buyer],
-  logged: [Feedback],
   household: Household,
+  logged: [Feedback],
   viewing: Viewing,
 ) {
-  require gather(with_feedback(register, logged)).has(household)
-
-  spec is_registered = any buyer in register {
-    buyer.household == household.id and buyer.viewings.has(viewing)
-  }
-
-  claim household.viewings().has(viewing)
+  spec is_registered = any buyer in household.members { buyer.viewings.has(viewing) }
+  claim with_feedback(household, logged).viewings().has(viewing)
     == (is_registered or is_logged_for(household.id, viewing, logged))
 }
 
@@ -191,7 +184,8 @@ pub proof fn one_house_tightens_nothing(household: Household, address: Text) {
 }
 
 // Whether a house suits these buyers, read straight from their entries, with no viewing counted.
-spec fn suits_as_stated(members: [Buyer], house: House, price: Price) -> Bool {
+spec fn suits_as_stated(household: Household, house: House, price: Price) -> Bool {
+  members = household.members
   is_within_limits = every buyer in members {
     price <= buyer.ceiling and every need in buyer.deal_breakers { need.is_met(house, price) }
   }
@@ -206,14 +200,13 @@ spec fn suits_as_stated(members: [Buyer], house: House, price: Price) -> Bool {
     }
   }
 
-  is_within_limits and not misses_two_wishes
+  household.is_looking and is_within_limits and not misses_two_wishes
 }
 
 // A household's wishes have no repeats, so a count of two is two different wishes.
 proof fn counting_misses_is_as_stated(household: Household, house: House, price: Price) {
   spec missed = household.wishes().filter(wish => not wish.is_met(house, price))
-  claim Profile.as_stated(household).suits(house, price)
-    == suits_as_stated(household.members, house, price)
+  claim Profile.as_stated(household).suits(house, price) == suits_as_stated(household, house, price)
 
   spec profile = Profile.as_stated(household)
   filter_same(
@@ -237,7 +230,7 @@ pub proof fn the_stated_limit_is_as_stated(
   price: Price,
 ) {
   claim assess(household, off, house).is_in_as_stated(price)
-    == suits_as_stated(household.members, house, price)
+    == suits_as_stated(household, house, price)
 
   counting_misses_is_as_stated(household, house, price)
 }
@@ -254,9 +247,8 @@ pub proof fn all_switched_off_is_as_stated(
 
   spec missed = household.wishes().count(wish => not wish.is_met(house, price))
   claim assess(household, off, house).is_in(price)
-    == (household.allows(house, price) and missed <= 1)
-  claim assess(household, off, house).is_in(price)
-    == suits_as_stated(household.members, house, price)
+    == (household.is_looking and household.allows(house, price) and missed <= 1)
+  claim assess(household, off, house).is_in(price) == suits_as_stated(household, house, price)
 
   counting_misses_is_as_stated(household, house, price)
 }
@@ -287,7 +279,7 @@ pub proof fn filling_books_only_the_willing(desk: Desk, register: [Buyer], id: I
 
 // Nor does it book anyone whose file has a viewing at this address, whenever that was.
 pub proof fn filling_brings_nobody_back(desk: Desk, register: [Buyer], household: Household) {
-  require gather(with_feedback(register, desk.logged)).has(household)
+  require desk.files(register).has(household)
   require desk.filled(desk.prospects(register), desk.price).is_booked(household.id)
   require not desk.saturday.is_booked(household.id) and desk.house.has_address()
   claim every viewing in household.viewings() { not viewing.house.is_same_as(desk.house) }

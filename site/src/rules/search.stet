@@ -1,7 +1,7 @@
 // Searches the whole register for one house, and puts the calls in order.
-import ./buyers { Buyer, Viewing }
+import ./buyers { Viewing }
 import ./house { House, Price }
-import ./households { Household, gather }
+import ./households { Household }
 import ./lessons { Lesson, learn }
 import ./matching { Profile, Switch }
 
@@ -27,10 +27,12 @@ pub fn assess(household: Household, switched_off: [Switch], house: House) -> Pro
   }
 }
 
-pub fn search(register: [Buyer], switched_off: [Switch], house: House) -> List<Prospect> {
-  claim result.all_distinct(prospect => prospect.id)
+pub fn search(households: [Household], switched_off: [Switch], house: House) -> List<Prospect> {
+  claim if households.all_distinct(household => household.id) {
+    result.all_distinct(prospect => prospect.id)
+  }
 
-  gather(register).map(household => assess(household, switched_off, house))
+  households.map(household => assess(household, switched_off, house))
 }
 
 pub fn Prospect.is_in(self, price: Price) -> Bool { @limit is some(limit) and price <= limit }
@@ -68,7 +70,7 @@ pub fn call_list(prospects: [Prospect], house: House, price: Price) -> List<Pros
 }
 
 // Where a household stands at one price. All but the first are why it's off the call list.
-pub type Standing = to_call | priced_out | past_viewings | wishes | deal_breaker
+pub type Standing = to_call | priced_out | past_viewings | wishes | deal_breaker | not_looking
 
 pub fn Prospect.standing(self, house: House, price: Price) -> Standing {
   if @is_in(price) { return :to_call }
@@ -76,6 +78,7 @@ pub fn Prospect.standing(self, house: House, price: Price) -> Standing {
 
   // No price would help, so look for what's still in the way when the house is free.
   match @profile.obstacle(house, 0) {
+    some(:not_looking) => :not_looking
     some(:deal_breaker(_)) => :deal_breaker
     some(:lesson(_)) => :past_viewings
     else => :wishes

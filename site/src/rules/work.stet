@@ -3,9 +3,11 @@ import json { Json }
 import ./buyers { Buyer, Viewing }
 import ./feedback { Feedback, with_feedback }
 import ./house { House, Price, max_price }
+import ./households { Household }
 import ./matching { Switch }
 import ./saturday { Saturday }
 import ./search { Prospect, call_list, highest_price_for, search }
+import ./upkeep { Change, Refused, amended, with_changes, with_id }
 
 pub data Refusal { household: Int, address: Text }
 pub Refusal is Json
@@ -18,16 +20,27 @@ pub data Desk {
   listing: Int = 0,  // The number under which feedback on this house is logged.
   logged: List<Feedback> = [],
   earlier_refusals: List<Refusal> = [],  // Saturday has those since this house was taken on.
+  changed: List<Household> = [],         // Each is new, or takes the place of the register's own.
 }
 
 pub Desk is Json
 
+pub fn Desk.households(self, register: [Buyer]) -> List<Household> {
+  with_changes(register, @changed)
+}
+
+// Those households, with the viewings that she has logged.
+pub fn Desk.files(self, register: [Buyer]) -> List<Household> {
+  @households(register).map(household => with_feedback(household, @logged))
+}
+
 pub fn Desk.prospects(self, register: [Buyer]) -> List<Prospect> {
+  claim result.all_distinct(prospect => prospect.id)
   claim every id: Int {
-    is_registered(id, register) == any prospect in result { prospect.id == id }
+    @is_registered(id, register) == any prospect in result { prospect.id == id }
   }
 
-  search(with_feedback(register, @logged), @switched_off, @house)
+  search(@files(register), @switched_off, @house)
 }
 
 pub fn Desk.calls(self, register: [Buyer]) -> List<Prospect> {
@@ -38,45 +51,46 @@ pub fn Desk.calls(self, register: [Buyer]) -> List<Prospect> {
 // doesn't have, and keeps all the rest.
 pub fn Desk.keep_to(edit self, register: [Buyer]) {
   claim @house == old @house and @price == old @price and @listing == old @listing
+  claim identical(@changed, old @changed)
   claim every at, holder in old @saturday.slots {
-    is_kept = holder is some(id) and is_registered(id, register)
+    is_kept = holder is some(id) and @is_registered(id, register)
     @saturday.slots[at] == if is_kept { holder } else { none }
   }
 
   claim every id: Int {
-    @saturday.declined.has(id) == (old @saturday.declined.has(id) and is_registered(id, register))
+    @saturday.declined.has(id) == (old @saturday.declined.has(id) and @is_registered(id, register))
   }
 
   claim every switch: Switch {
     @switched_off.has(switch)
-      == (old @switched_off.has(switch) and is_registered(switch.household, register))
+      == (old @switched_off.has(switch) and @is_registered(switch.household, register))
   }
 
   claim every entry: Feedback {
-    @logged.has(entry) == (old @logged.has(entry) and is_registered(entry.household, register))
+    @logged.has(entry) == (old @logged.has(entry) and @is_registered(entry.household, register))
   }
 
   claim every refusal: Refusal {
     @earlier_refusals.has(refusal)
-      == (old @earlier_refusals.has(refusal) and is_registered(refusal.household, register))
+      == (old @earlier_refusals.has(refusal) and @is_registered(refusal.household, register))
   }
 
-  known = register.map(buyer => buyer.household)
+  known = register.map(buyer => buyer.household) + @changed.map(household => household.id)
   @saturday.keep_only(known)
   @switched_off.retain(switch => known.has(switch.household))
   @logged.retain(entry => known.has(entry.household))
   @earlier_refusals.retain(refusal => known.has(refusal.household))
 }
 
-pub spec fn is_registered(household: Int, register: [Buyer]) -> Bool {
-  any buyer in register { buyer.household == household }
+pub spec fn Desk.is_registered(self, id: Int, register: [Buyer]) -> Bool {
+  register.any(buyer => buyer.household == id) or @changed.any(household => household.id == id)
 }
 
 // Whatever text was saved, the diary can look up everyone who holds a slot.
 pub fn read_desk(saved: Str, register: [Buyer]) -> Desk? {
   claim if result is some(desk) {
     every id: Int {
-      if desk.saturday.is_booked(id) { is_registered(id, register) }
+      if desk.saturday.is_booked(id) { desk.is_registered(id, register) }
     }
   }
 
@@ -85,11 +99,26 @@ pub fn read_desk(saved: Str, register: [Buyer]) -> Desk? {
   desk
 }
 
-// Saturday is cleared and nobody has come yet, but the switches and the feedback stay. So do the
-// refusals, unless there's no address to keep them with.
+// Changes one household in the register, or fails and changes nothing.
+pub fn Desk.amend(edit self, register: [Buyer], id: Int, change: Change) {
+  claim identical(self, Desk { ..old self, changed: @changed })
+  claim if fails { identical(self, old self) }
+
+  household = with_id(@households(register), id) else fail Refused { problems: [:gone] }
+  latest = amended(household, change)
+  if @changed.find_where(each => each.id == id) is some(at) {
+    @changed[at] = latest
+  } else {
+    @changed.push(latest)
+  }
+}
+
+// Saturday is cleared and nobody has come yet, but the register, the switches and the feedback
+// stay. So do the refusals, unless there's no address to keep them with.
 pub fn Desk.take_on(edit self, house: House, price: Price) {
   claim @house == house and @price == price and identical(@saturday, Saturday())
   claim identical(@switched_off, old @switched_off) and identical(@logged, old @logged)
+  claim identical(@changed, old @changed)
   claim @listing > old @listing and every household: Int { not @has_viewed(household) }
   claim every household: Int {
     every place: House {
@@ -136,7 +165,7 @@ pub fn Desk.correct_address(edit self, address: Str) {
   claim @house == House { ..old @house, address } and @price == old @price
   claim @listing == old @listing and identical(@switched_off, old @switched_off)
   claim identical(@saturday.slots, old @saturday.slots)
-  claim identical(@earlier_refusals, old @earlier_refusals)
+  claim identical(@earlier_refusals, old @earlier_refusals) and identical(@changed, old @changed)
   claim every id: Int {
     if old @has_refused(id, @house) { @has_refused(id, @house) }
   }

@@ -77,7 +77,8 @@ view Booking(slot: Slot, prospect: Prospect) {
     </button>
     if has_lapsed {
       <p class="lapse">
-        "No longer suits. {explain.verdict(prospect.profile, desk.house, desk.price)}"
+        if household.is_looking { "No longer suits. " }
+        {explain.verdict(prospect.profile, desk.house, desk.price)}
       </p>
     }
   </div>

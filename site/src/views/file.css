@@ -21,6 +21,10 @@ h2 { font-size: 1.6rem }
 h3 { font-size: 1.1rem }
 section { display: grid; gap: .55rem; padding-top: 1rem; border-top: 1px solid var(--rule) }
 
+.looking { display: flex; flex-wrap: wrap; align-items: center; gap: .5rem 1rem }
+.stopped { padding: .65rem .8rem; border-radius: var(--radius); background: color-mix(in srgb, var(--asking) 11%, transparent) }
+.stopped b { color: var(--asking) }
+
 .viewings { outline: 0 }
 .viewing { display: grid; grid-template-columns: min(8.5rem, 28%) 1fr; align-items: start; gap: .9rem; font-size: .92rem }
 .thumbnail { overflow: hidden; border-radius: var(--radius) }

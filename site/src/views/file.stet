@@ -50,14 +50,8 @@ view Contents(prospect: Prospect) {
         <Icon name={icons.x}/>
       </button>
     </header>
-    <section>
-      <h3>
-        "{desk.house_name} at {pounds(desk.price)} "
-        if prospect.is_in(desk.price) { "suits them" } else { "doesn't suit them" }
-      </h3>
-      <Checks profile={prospect.profile}/>
-      <MarksKey/>
-    </section>
+    <Looking household={household}/>
+    if household.is_looking { <Fit prospect={prospect}/> }
     <Entries household={household}/>
     <section>
       <h3>"What their viewings suggest"</h3>
@@ -71,6 +65,31 @@ view Contents(prospect: Prospect) {
       for viewing in viewings key viewing { <PastViewing viewing={viewing} household={household}/> }
     </section>
   </div>
+}
+
+view Looking(household: Household) {
+  <div class="looking" class.stopped={not household.is_looking}>
+    if not household.is_looking {
+      <p><b>"No longer looking."</b>" They're left out of every search."</p>
+    }
+    <button
+      class="small"
+      on.click={_ = desk.amend(household.id, :set_looking(not household.is_looking))}
+    >
+      if household.is_looking { "Mark as no longer looking" } else { "Put them back" }
+    </button>
+  </div>
+}
+
+view Fit(prospect: Prospect) {
+  <section>
+    <h3>
+      "{desk.house_name} at {pounds(desk.price)} "
+      if prospect.is_in(desk.price) { "suits them" } else { "doesn't suit them" }
+    </h3>
+    <Checks profile={prospect.profile}/>
+    <MarksKey/>
+  </section>
 }
 
 view PastViewing(viewing: Viewing, household: Household) {

@@ -1,5 +1,7 @@
 import test_tabs { BrowserTab, css, open_tab, wait }
-import ./steps { change_address, offer, turn_down }
+import ./steps {
+  bar_end, change_address, close_file, offer, open_file, summary, take_on, turn_down,
+}
 
 with test_tabs
 
@@ -167,4 +169,52 @@ test "an offer is marked as above the ceiling exactly when it was, whatever was 
   expect tab.is_visible("3-bed semi in Riverside, asking {asking}")
   expect tab.texts(css(".held"))
     == if amount == 461_000 { ["This was above their ceiling, which still stands."] } else { [] }
+}
+
+fn after_voss_stops_looking() -> BrowserTab {
+  tab = open_tab("/")
+  tab.click("Book Voss")
+  open_file(tab, "Eleanor Voss")
+  tab.click("Mark as no longer looking")
+  close_file(tab)
+  tab
+}
+
+test "someone who's no longer looking is only in the Register and the diary, until put back" {
+  tab = after_voss_stops_looking()
+  expect summary(tab) == "14 Orchard Lane suits 8 of 29 households" and bar_end(tab, "Voss") is none
+  expect tab.count(css(".street i")) == 29 and tab.count(css(".tally li")) == 5
+  expect tab.texts(css(".lapse")) == ["No longer looking."]
+  expect tab.texts("Time for Voss") == ["10:00"]
+  tab.click("Inferences (26)")
+  expect tab.count(css(".lesson")) == 26
+  tab.click("Register (30)")
+  expect tab.count(css(".register tbody .file-link")) == 30
+  tab.type("Search the register", "Voss")
+  expect tab.texts(css(".register tbody td"))[1] == "No longer looking"
+
+  tab.click("Fill from the call list")
+  expect tab.texts(css(".visitor b"))
+    == ["Voss", "Ellery", "Marchetti", "Solberg", "Nair", "Brandt & Moreau"]
+
+  open_file(tab, "Eleanor Voss")
+  expect tab.is_visible("2 viewings")
+  tab.click("Put them back")
+  close_file(tab)
+  expect summary(tab) == "14 Orchard Lane suits 9 of 30 households"
+  expect tab.is_visible("Inferences (27)") and tab.count(css(".lapse")) == 0
+  expect bar_end(tab, "Voss") == "£600,000"
+}
+
+test "their booking isn't flagged once they've come" {
+  tab = after_voss_stops_looking()
+  turn_down(tab, "Voss", "Wrong area")
+  expect tab.count(css(".lapse")) == 0 and tab.texts(css(".visitor b")) == ["Voss"]
+}
+
+test "they stay out after a reload, in a second tab and for another house" {
+  tab = after_voss_stops_looking()
+  tab.reload()
+  take_on(tab, "The Old Forge")
+  expect summary(open_tab("/")).ends_with("of 29 households") and bar_end(tab, "Voss") is none
 }

@@ -19,7 +19,7 @@ pub view AllInferences() {
     </button>
   </div>
   <ul class="households">
-    for prospect in desk.prospects if not prospect.learned.is_empty() {
+    for prospect in desk.looking if not prospect.learned.is_empty() {
       <li class="panel household">
         <header>
           <h3><FileLink household={prospect.profile.household}/></h3>

@@ -1,5 +1,5 @@
 // What the agent does in several of the page's tests.
-import test_tabs { BrowserTab, role }
+import test_tabs { BrowserTab, css, role }
 
 with test_tabs
 
@@ -31,4 +31,22 @@ pub fn turn_down(tab: BrowserTab, name: Str, reason: Str) {
   tab.click("Turned it down")
   tab.click(reason)
   tab.click("Save")
+}
+
+// This leaves the Register open behind the file.
+pub fn open_file(tab: BrowserTab, name: Str) {
+  tab.click(css("[role=tab]:nth-child(3)"))
+  tab.click(css(".register .file-link", text: name))
+}
+
+pub fn close_file(tab: BrowserTab) {
+  tab.click("Close")
+  tab.click(css("[role=tab]:nth-child(1)"))
+}
+
+pub fn summary(tab: BrowserTab) -> Text { tab.texts(css(".summary h2")).join("") }
+
+// Where the bar with this name ends, if there is one.
+pub fn bar_end(tab: BrowserTab, name: Str) -> Text? {
+  tab.texts(css(".rung .amount"))[try tab.texts(css(".rung .name")).find(Text(name))]
 }

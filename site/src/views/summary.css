@@ -4,8 +4,9 @@ header button { flex: none }
 h2 { font-size: 1.55rem; font-weight: 500; overflow-wrap: anywhere }
 h2 b { color: var(--suits); font-weight: 700 }
 
-.street { display: flex; gap: .6% }
-.street i { flex: 1; transition: background-color .2s }
+/* The houses keep to a sensible size, however many households are looking. */
+.street { display: flex; flex-wrap: wrap; gap: 2px .6% }
+.street i { flex: 1; min-width: 1.5%; max-width: 3.5%; transition: background-color .2s }
 
 [data-standing] { aspect-ratio: 1; clip-path: polygon(50% 0, 100% 42%, 100% 100%, 0 100%, 0 42%) }
 [data-standing=to_call] { background: var(--suits) }

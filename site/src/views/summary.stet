@@ -6,8 +6,7 @@ import ../rules/search { Prospect, Standing }
 import ../words
 import ./file { FileLink }
 
-live standings =
-  desk.prospects.map(prospect => (prospect, prospect.standing(desk.house, desk.price)))
+live standings = desk.looking.map(prospect => (prospect, prospect.standing(desk.house, desk.price)))
 
 pub view Summary(on.show_calls) {
   count = desk.calls.size
@@ -15,7 +14,9 @@ pub view Summary(on.show_calls) {
   <section class="panel summary" aria-label="Summary">
     <header>
       <h2 aria-live="polite">
-        "{desk.house_name} suits " <b>"{count}"</b> " of {desk.prospects.size} households"
+        "{desk.house_name} suits "
+        <b>"{count}"</b>
+        " of {desk.looking.size.with_noun("household", "households")}"
       </h2>
       <button class="small wide-only" on.click={on.show_calls()}>
         "Who to ring"<Icon name={icons.arrow_down}/>
@@ -30,7 +31,7 @@ pub view Summary(on.show_calls) {
       }
     </div>
     <ul class="tally">
-      for standing in Standing.all {
+      for standing in Standing.all if standing != :not_looking {
         <li>
           <b>
             <i data-standing={standing.name}></i>"{@standings.count(pair => pair.1 == standing)} "
