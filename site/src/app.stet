@@ -5,6 +5,7 @@ import widgets/tooltips
 import ./desk
 import ./views/call_list { CallList }
 import ./views/diary { Diary }
+import ./views/entry_form { OpenEntryForm }
 import ./views/feedback_form { OpenFeedback }
 import ./views/file { OpenFile }
 import ./views/house_form { HouseForm }
@@ -48,6 +49,7 @@ view Page() {
   </main>
   <OpenFile/>
   <OpenFeedback/>
+  <OpenEntryForm/>
   <toasts.ToastList/>
   <tooltips.Tooltips/>
 }

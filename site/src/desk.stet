@@ -1,6 +1,6 @@
 // The agent's work in progress, which is saved in the browser, and all that follows from it.
 import storage
-import ./rules/buyers { Viewing }
+import ./rules/buyers { Buyer, Viewing }
 import ./rules/feedback { Feedback, with_feedback }
 import ./rules/house { Area, Bedrooms, Feature, Kind, Price }
 import ./rules/matching { Switch }
@@ -62,7 +62,15 @@ pub fn prospect(household: Int) -> Prospect {
   @prospects.first_where(each => each.id == household) else panic("no household has this id")
 }
 
-// Returns why the change was refused, which is empty if it was made.
+// These two return why they were refused, which is empty if they weren't.
+pub fn add_buyer(entry: Buyer) -> List<Problem> {
+  @saved.change(desk => desk.add_buyer(register.entries, entry)) catch refused {
+    return refused.problems
+  }
+
+  []
+}
+
 pub fn amend(household: Int, change: Change) -> List<Problem> {
   @saved.change(desk => desk.amend(register.entries, household, change)) catch refused {
     return refused.problems

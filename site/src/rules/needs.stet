@@ -16,6 +16,10 @@ pub Need is Json
 pub type Topic = bedrooms | area | kind | feature(Feature) | price
 pub Topic is Json
 
+pub const all_topics: List<Topic> = [Topic.bedrooms, :area, :kind]
+  + Feature.all.map(feature => Topic.feature(feature))
+  + [Topic.price]
+
 pub fn Need.topic(self) -> Topic {
   match self {
     :bedrooms(_) => :bedrooms

@@ -1,4 +1,5 @@
 // The changes that the agent can make to the register.
+import unicode
 import ./buyers { Buyer }
 import ./households { Household, distinct, gather }
 
@@ -16,11 +17,65 @@ pub fn with_id(households: [Household], id: Int) -> Household? {
   households.first_where(household => household.id == id)
 }
 
-pub type Change = set_looking(Bool)
-
-pub type Problem = gone
+pub type Problem =
+  | blank_name
+  | no_digits
+  | phone_taken(household: Int)
+  | unreadable_ceiling
+  | unreadable_budget
+  | budget_above_ceiling
+  | gone  // Another tab has removed what she was changing.
 
 pub data Refused { problems: List<Problem> }
+
+// `others` are all the households but the entry's own, since partners may share a phone.
+pub fn contact_problems(name: Str, phone: Str, others: [Household]) -> List<Problem> {
+  var problems = List<Problem>()
+  if unicode.name_key(name) == "" { problems.push(:blank_name) }
+
+  number = digits(phone)
+  if number.is_empty() {
+    problems.push(:no_digits)
+  } else if others.first_where(other => has_phone(other, number)) is some(owner) {
+    problems.push(:phone_taken(owner.id))
+  }
+
+  problems
+}
+
+fn has_phone(household: Household, number: [Int]) -> Bool {
+  household.members.any(buyer => digits(buyer.phone) == number)
+}
+
+pub fn digits(phone: Str) -> List<Int> { phone.chars.list().filter_map(unicode.digit_value) }
+
+pub fn check_entry(entry: Buyer, others: [Household]) {
+  claim succeeds == is_acceptable(entry, others)
+
+  var problems = contact_problems(entry.name, entry.phone, others)
+  if entry.wishes.any(wish => wish is :budget(most) and most > entry.ceiling) {
+    problems.push(:budget_above_ceiling)
+  }
+
+  if not problems.is_empty() { fail Refused { problems } }
+}
+
+pub spec fn is_acceptable(entry: Buyer, others: [Household]) -> Bool {
+  is_phone_free = every other in others {
+    every buyer in other.members { digits(buyer.phone) != digits(entry.phone) }
+  }
+
+  is_within_ceiling = every wish in entry.wishes {
+    if wish is :budget(most) { most <= entry.ceiling }
+  }
+
+  unicode.name_key(entry.name) != ""
+    and digits(entry.phone).size > 0
+    and is_phone_free
+    and is_within_ceiling
+}
+
+pub type Change = set_looking(Bool)
 
 pub fn amended(household: Household, change: Change) -> Household {
   match change {

@@ -7,7 +7,7 @@ import ./households { Household }
 import ./matching { Switch }
 import ./saturday { Saturday }
 import ./search { Prospect, call_list, highest_price_for, search }
-import ./upkeep { Change, Refused, amended, with_changes, with_id }
+import ./upkeep { Change, Refused, amended, check_entry, with_changes, with_id }
 
 pub data Refusal { household: Int, address: Text }
 pub Refusal is Json
@@ -97,6 +97,18 @@ pub fn read_desk(saved: Str, register: [Buyer]) -> Desk? {
   var desk = try json.try_decode<Desk>(saved)
   desk.keep_to(register)
   desk
+}
+
+// Adds a household of one to the register, or fails and changes nothing.
+pub fn Desk.add_buyer(edit self, register: [Buyer], entry: Buyer) {
+  claim identical(self, Desk { ..old self, changed: @changed })
+  claim if fails { identical(self, old self) }
+
+  households = @households(register)
+  check_entry(entry, households)
+  var id = households.size + 1
+  while households.any(household => household.id == id) { id += 1 }
+  @changed.push(Household { id, members: [Buyer { ..entry, household: id }] })
 }
 
 // Changes one household in the register, or fails and changes nothing.

@@ -5,6 +5,7 @@ import ../desk
 import ../explain
 import ../rules/search { Prospect }
 import ../words
+import ./entry_form { AddBuyerButton }
 import ./file { FileLink }
 
 data Line { id: Int, name: Text, standing: Text, why: Text, ceiling: Int }
@@ -36,6 +37,7 @@ pub view RegisterTable() {
     <div class="row">
       <data_table.Search table={@table} label="Search the register"/>
       <data_table.Filter table={@table} field="standing"/>
+      <span class="end"><AddBuyerButton/></span>
     </div>
     <data_table.Table table={@table} label="Register">
       view cell(line, field) {

@@ -50,3 +50,23 @@ pub fn summary(tab: BrowserTab) -> Text { tab.texts(css(".summary h2")).join("")
 pub fn bar_end(tab: BrowserTab, name: Str) -> Text? {
   tab.texts(css(".rung .amount"))[try tab.texts(css(".rung .name")).find(Text(name))]
 }
+
+pub fn fill_in(tab: BrowserTab, name: Str, phone: Str, ceiling: Str, budget: Str = "") {
+  tab.type("Name", name)
+  tab.type("Phone", phone)
+  tab.type("Ceiling", ceiling)
+  tab.type("Budget", budget)
+}
+
+pub fn start_adding(tab: BrowserTab) {
+  tab.click(css("[role=tab]:nth-child(3)"))
+  tab.click("Add a buyer")
+}
+
+// They're a cash buyer with no wishes, whom any house suits up to £470,000.
+pub fn add_buyer(tab: BrowserTab, name: Str, phone: Str) {
+  start_adding(tab)
+  fill_in(tab, name, phone, "470k")
+  tab.click("Save")
+  tab.click(css("[role=tab]:nth-child(1)"))
+}

@@ -1,0 +1,96 @@
+// An entry while it's being filled in.
+import unicode
+import ./rules/buyers { Buyer, Position }
+import ./rules/house { Area, Bedrooms, Kind, parse_price }
+import ./rules/needs { Need, Topic, all_topics }
+import ./rules/upkeep { Problem }
+
+pub table Strength | label: Str {
+  neither          | "Neither"
+  wish             | "Wish"
+  deal_breaker     | "Deal breaker"
+}
+
+pub data Draft {
+  name: Text = "",
+  phone: Text = "",
+  position: Position = :cash,
+  ceiling: Text = "",
+  budget: Text = "",
+  bedrooms: Bedrooms? = none,
+  areas: List<Area> = [],
+  kinds: List<Kind> = [],
+  strengths: Map<Topic, Strength> = Map(),
+}
+
+pub fn Draft.strength(self, topic: Topic) -> Strength { @strengths.get(topic) else :neither }
+
+// "Neither" clears what was chosen, so that nothing looks ticked and counts for nothing.
+pub fn Draft.set_strength(edit self, topic: Topic, strength: Strength) {
+  @strengths[topic] = strength
+  if strength != :neither { return }
+  match topic {
+    :bedrooms => @bedrooms = none
+    :area => @areas.clear()
+    :kind => @kinds.clear()
+    :feature(_) | :price => {}
+  }
+}
+
+pub fn Draft.set_bedrooms(edit self, least: Bedrooms) {
+  @bedrooms = least
+  @wish_for(:bedrooms)
+}
+
+pub fn Draft.set_area(edit self, area: Area, is_accepted: Bool) {
+  @areas = Area.all.filter(each => if each == area { is_accepted } else { @areas.has(each) })
+  @wish_for(:area)
+}
+
+pub fn Draft.set_kind(edit self, kind: Kind, is_accepted: Bool) {
+  @kinds = Kind.all.filter(each => if each == kind { is_accepted } else { @kinds.has(each) })
+  @wish_for(:kind)
+}
+
+// Choosing something makes it a wish, which saves a press during a call.
+fn Draft.wish_for(edit self, topic: Topic) {
+  if @strength(topic) == :neither { @strengths[topic] = :wish }
+}
+
+// There's none where nothing has been chosen.
+pub fn Draft.need_on(self, topic: Topic) -> Need? {
+  match topic {
+    :bedrooms => :bedrooms(try @bedrooms)
+    :area => if @areas.is_empty() { none } else { :area(@areas) }
+    :kind => if @kinds.is_empty() { none } else { :kind(@kinds) }
+    :feature(feature) => :feature(feature)
+    :price => :budget(try parse_price(@budget))
+  }
+}
+
+fn Draft.needs_of(self, strength: Strength) -> List<Need> {
+  all_topics
+    .filter(topic => strength == if topic == :price { Strength.wish } else { @strength(topic) })
+    .filter_map(topic => @need_on(topic))
+}
+
+pub fn Draft.unreadable_prices(self) -> List<Problem> {
+  var problems = List<Problem>()
+  if parse_price(@ceiling) is none { problems.push(:unreadable_ceiling) }
+  if not @budget.is_blank() and parse_price(@budget) is none { problems.push(:unreadable_budget) }
+  problems
+}
+
+// It's none if a price can't be read. The register gives the entry its household when it's saved.
+pub fn Draft.entry(self) -> Buyer? {
+  if not @unreadable_prices().is_empty() { return none }
+  Buyer {
+    household: 0,
+    name: unicode.trim(@name).words().list().join(" "),
+    phone: unicode.trim(@phone),
+    position: @position,
+    ceiling: try parse_price(@ceiling),
+    deal_breakers: @needs_of(:deal_breaker),
+    wishes: @needs_of(:wish),
+  }
+}
