@@ -37,6 +37,7 @@ live logged = @saved.value.logged
 live changed = @saved.value.changed
 
 pub live households = with_changes(register.entries, @changed)
+live names = words.told_apart(@households)
 live files = @households.map(household => with_feedback(household, @logged))
 
 pub live house_name = if @house.has_address() { words.address(@house) } else { "This house" }
@@ -60,6 +61,15 @@ pub fn has_lapsed(booked: Prospect) -> Bool { @saved.value.has_lapsed(booked, @p
 
 pub fn prospect(household: Int) -> Prospect {
   @prospects.first_where(each => each.id == household) else panic("no household has this id")
+}
+
+// The page names a household by these two, which are never the same as another's.
+pub fn short_name(household: Int) -> Text {
+  @names.get(household)?.short else panic("no household has this id")
+}
+
+pub fn full_name(household: Int) -> Text {
+  @names.get(household)?.full else panic("no household has this id")
 }
 
 // These two return why they were refused, which is empty if they weren't.

@@ -1,5 +1,6 @@
 // How the page puts houses, buyers and their needs into words.
 import time { Date }
+import unicode
 import ./rules/house { House }
 import ./rules/households { Household, distinct }
 import ./rules/saturday { Slot }
@@ -50,7 +51,8 @@ pub fn surname(household: Household) -> Text { surnames(household).join(" & ") }
 
 // Partners who share a surname are "Priya & Dev Nair".
 pub fn full_name(household: Household) -> Text {
-  if surnames(household) is [shared] {
+  has_given_names = household.members.all(buyer => buyer.name.has(' '))
+  if has_given_names and surnames(household) is [shared] {
     given = household.members.map(buyer => Text(buyer.name.cut_last(' ').0))
     "{given.join(" & ")} {shared}"
   } else {
@@ -60,4 +62,27 @@ pub fn full_name(household: Household) -> Text {
 
 fn surnames(household: Household) -> List<Text> {
   distinct(household.members.map(buyer => Text(buyer.name.cut_last(' ').1 else buyer.name)))
+}
+
+pub data Names { short: Text, full: Text }
+
+// What each household goes by, so that no two read the same. It's the surname if that's enough,
+// then the full name, and then the phone too, which no other household has.
+pub fn told_apart(households: [Household]) -> Map<Int, Names> {
+  var users = Map<Text, Set<Int>>()
+  for household in households {
+    for name in [surname(household), full_name(household)] {
+      users.get_or_insert(unicode.name_key(name), Set<Int>()).add(household.id)
+    }
+  }
+
+  Map.of(households, household => {
+    (short, long) = (surname(household), full_name(household))
+    full = if is_shared(long, users) { "{long} ({household.members[0].phone})" } else { long }
+    (household.id, Names { short: if is_shared(short, users) { copy full } else { short }, full })
+  })
+}
+
+fn is_shared(name: Str, users: Map<Text, Set<Int>>) -> Bool {
+  users.get(unicode.name_key(name)) is some(ids) and ids.size > 1
 }

@@ -21,7 +21,7 @@
 .limit b { font-size: 1.05rem; font-variant-numeric: tabular-nums }
 
 .contact { display: flex; flex-wrap: wrap; align-items: center; gap: .3rem .6rem; margin-top: .25rem }
-.phone { display: inline-flex; align-items: center; gap: .3rem; color: var(--muted-foreground); font-size: .86rem }
+.phone { overflow-wrap: anywhere; display: inline-flex; align-items: center; gap: .3rem; color: var(--muted-foreground); font-size: .86rem }
 
 /* On a phone, the number and the position get a whole row. */
 @media (width < 520px) {

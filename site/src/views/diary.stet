@@ -50,7 +50,7 @@ pub view Diary() {
 
 view Booking(slot: Slot, prospect: Prospect) {
   household = prospect.profile.household
-  name = words.surname(household)
+  name = desk.short_name(household.id)
   has_lapsed = desk.has_lapsed(prospect)
 
   <div class="booking" class.lapsed={has_lapsed}>
@@ -114,7 +114,7 @@ fn diary_text() -> Text {
 
 // What came of ringing a household on the call list.
 pub view CallOutcome(prospect: Prospect) {
-  name = words.surname(prospect.profile.household)
+  name = desk.short_name(prospect.id)
 
   <div class="outcome" tabindex="-1">
     if prospect.last_viewing is some(last) and desk.feedback_from(prospect.id) is none {

@@ -1,6 +1,6 @@
 import random
 import test_tabs { css, open_tab, role }
-import ./steps { change_time }
+import ./steps { add_buyer, bar_end, change_time }
 
 with test_tabs
 
@@ -134,5 +134,32 @@ test "whatever keys look through the times, only confirming one moves a booking"
     slots.swap(from, to)
     expect tab.texts(css(".visitor b")) == slots.filter(holder => holder != "")
     expect tab.is_focused("Time for {name}") and tab.texts("Time for {name}") == [Text(times[to])]
+  }
+}
+
+test "two households called Reid read differently in the bars, the diary and the labels" {
+  tab = open_tab("/")
+  add_buyer(tab, "Morag Reid", "07700 900501")
+  for name in ["Morag Reid", "Callum Reid"] { tab.click("Book {name}") }
+  expect bar_end(tab, "Morag Reid") == "£470,000" and bar_end(tab, "Callum Reid") == "£475,000"
+  expect tab.texts(css(".visitor b")) == ["Morag Reid", "Callum Reid"]
+  for label in ["Cancel", "Cancel the booking for", "Time for", "Feedback from"] {
+    expect tab.count("{label} Morag Reid") == 1 and tab.count("{label} Callum Reid") == 1
+  }
+
+  expect tab.is_visible("Callum Reid: Will take a semi")
+}
+
+test "on a phone, the name that tells a bar from another shows whole, and no name is too wide" {
+  tab = open_tab("/")
+  tab.resize(360, 740)
+  add_buyer(tab, "Callum Reid", "07700 900501")
+  add_buyer(tab, "Ann {"Featherstonehaugh".repeat(4)}", "07700 900502")
+  tab.click("Fill from the call list")
+  expect bar_end(tab, "Callum Reid (07700 900833)") == "£475,000"
+  expect not tab.overflows_horizontally(css(".whole button", text: "Callum Reid (07700 900501)"))
+  for list in ["Call list (11)", "Register (32)"] {
+    tab.click(list)
+    expect not tab.overflows_horizontally(css("html"))
   }
 }

@@ -48,8 +48,7 @@ fn complaint(problem: Problem) -> Text {
   match problem {
     :blank_name => "Enter their name."
     :no_digits => "Enter a phone number, with its digits."
-    :phone_taken(id) =>
-      "That's already the number of {words.full_name(desk.prospect(id).profile.household)}."
+    :phone_taken(id) => "That's already the number of {desk.full_name(id)}."
     :unreadable_ceiling => "Enter a ceiling {prices}."
     :unreadable_budget => "Enter a budget {prices}, or leave it blank."
     :budget_above_ceiling => "The budget can't be above the ceiling."

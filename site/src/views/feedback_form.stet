@@ -24,7 +24,7 @@ var opened: Feedback? = none
 pub view FeedbackButton(household: Household) {
   <button
     class="link feedback"
-    aria-label="Feedback from {words.surname(household)}"
+    aria-label="Feedback from {desk.short_name(household.id)}"
     on.click={@opened = first_draft(household.id)}
   >
     if desk.feedback_from(household.id) is some(viewing) {
@@ -75,7 +75,7 @@ view FeedbackForm(first: Feedback, on.done) {
   }
 
   <form on.submit={submit()}>
-    <h2>"What did {words.full_name(@household)} make of it?"</h2>
+    <h2>"What did {desk.full_name(first.household)} make of it?"</h2>
     <div class="segmented" role="group" aria-label="Reaction">
       for choice in Answer.all {
         <button type="button" aria-pressed={choice == @answer} on.click={@answer = choice}>
@@ -129,7 +129,10 @@ fn save(household: Household, given: Feedback) {
   if learned.is_empty() {
     toasts.show("Saved to their file.", kind: :success)
   } else {
-    toasts.show("Learned about {words.surname(household)}: {learned.join(". ")}.", kind: :success)
+    toasts.show(
+      "Learned about {desk.short_name(household.id)}: {learned.join(". ")}.",
+      kind: :success,
+    )
   }
 }
 

@@ -11,6 +11,7 @@
   font: inherit;
   text-align: start;
   white-space: inherit;
+  overflow-wrap: anywhere;
 }
 
 .file-link:hover { background: none; text-decoration: underline; text-underline-offset: .2em }

@@ -19,7 +19,7 @@ var opened: Int? = none
 // A household's name, which opens its file.
 pub view FileLink(household: Household, is_short: Bool = false) {
   <button class="plain file-link" aria-haspopup="dialog" on.click={@opened = household.id}>
-    if is_short { {words.surname(household)} } else { {words.full_name(household)} }
+    if is_short { {desk.short_name(household.id)} } else { {desk.full_name(household.id)} }
   </button>
 }
 
@@ -117,7 +117,8 @@ action remove(household: Household, viewing: Viewing) {
   overlap if running
 
   before = desk.remove_feedback(household.id, viewing)
-  notice = "Removed from the file of {words.surname(household)}: {words.address(viewing.house)}."
+  notice =
+    "Removed from the file of {desk.short_name(household.id)}: {words.address(viewing.house)}."
   if not await toasts.show_with_button(notice, "Undo", duration: 0s) { return }
   if not desk.restore_feedback(before, household.id, viewing) {
     toasts.show("It wasn't restored, since that viewing has been logged again.", kind: :warning)

@@ -52,7 +52,7 @@ view Inference(profile: Profile, lesson: Lesson, on.switch_off: Switch) {
       <input
         type="checkbox"
         role="switch"
-        aria-label="{words.surname(household)}: {statement}"
+        aria-label="{desk.short_name(household.id)}: {statement}"
         checked={is_on}
         on.change={
           desk.set_switch(switch, checked)
@@ -84,6 +84,6 @@ pub action offer_undo(switch: Switch) {
 
   prospect = desk.prospect(switch.household)
   if prospect.is_in(desk.price) { return }
-  notice = "That takes {words.full_name(prospect.profile.household)} off the call list."
+  notice = "That takes {desk.full_name(prospect.id)} off the call list."
   if await toasts.show_with_button(notice, "Undo") { desk.set_switch(switch, true) }
 }

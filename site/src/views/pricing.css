@@ -82,6 +82,9 @@ li { margin: 0 }
 .rung:hover { background: color-mix(in srgb, var(--foreground) 5%, transparent) }
 .name { display: flex; min-width: 0; padding-inline-end: .3rem; white-space: nowrap }
 .name :global(button) { flex: 0 1 auto; min-width: 0; overflow: hidden; text-overflow: ellipsis }
+/* A name that's been lengthened to tell it from another mustn't be cut short. */
+.whole { white-space: normal; overflow-wrap: anywhere }
+
 .amount { font-weight: 600; font-variant-numeric: tabular-nums; text-align: end }
 .track { display: flex; height: .62rem; transition: opacity .15s }
 .track i { flex: none; transition: width .25s }
@@ -107,6 +110,7 @@ li { margin: 0 }
   font-weight: 400;
   text-align: start;
   white-space: normal;
+  overflow-wrap: anywhere;
 }
 
 .threshold:hover { border-color: var(--asking) }

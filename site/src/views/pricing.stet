@@ -112,7 +112,9 @@ view Bar(rung: Rung) {
     class.out={not rung.prospect.is_in(desk.price)}
     data-tip={reason_for_dropping(rung)}
   >
-    <span class="name"><FileLink household={household} is_short={true}/></span>
+    <span class="name" class.whole={desk.short_name(rung.id) != words.surname(household)}>
+      <FileLink household={household} is_short={true}/>
+    </span>
     <span class="track">
       <i class="stated" style.width="{min(end, stated_end)}%"></i>
       if end > stated_end { <i class="gained" style.width="{end - stated_end}%"></i> }
@@ -157,6 +159,4 @@ view Threshold(price: Price, children: view()) {
   </button>
 }
 
-fn names(group: [Rung]) -> Text {
-  group.map(rung => words.surname(rung.prospect.profile.household)).join(", ")
-}
+fn names(group: [Rung]) -> Text { group.map(rung => desk.short_name(rung.id)).join(", ") }

@@ -15,7 +15,7 @@ fn line_for(prospect: Prospect) -> Line {
   household = prospect.profile.household
   Line {
     id: prospect.id,
-    name: words.full_name(household),
+    name: desk.full_name(prospect.id),
     standing: words.standing(prospect.standing(desk.house, desk.price)),
     why: explain.why_standing(prospect, desk.house, desk.price),
     ceiling: household.ceiling(),

@@ -26,7 +26,7 @@ pub view Summary(on.show_calls) {
       for (prospect, standing) in @standings.sorted_by(pair => Int(pair.1)) key prospect.id {
         <i
           data-standing={standing.name}
-          data-tip="{words.full_name(prospect.profile.household)}. {explain.why_standing(prospect, desk.house, desk.price)}"
+          data-tip="{desk.full_name(prospect.id)}. {explain.why_standing(prospect, desk.house, desk.price)}"
         ></i>
       }
     </div>
