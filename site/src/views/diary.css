@@ -37,6 +37,7 @@ footer .primary { flex: 1 }
   font-weight: 700;
 }
 
+.holder { min-width: 0; overflow-wrap: anywhere; white-space: normal }
 .visitor { display: grid; justify-items: start; line-height: 1.25 }
 .chain { color: var(--compromise) }
 .lapsed { --tone: var(--asking) }

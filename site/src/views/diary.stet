@@ -60,6 +60,9 @@ view Booking(slot: Slot, prospect: Prospect) {
       for other in 0..slot_count {
         <menus.Option selected={other == slot} on.click={move_booking(prospect.id, other)}>
           {words.slot_time(other)}
+          if desk.saturday.slots[other] is some(holder) {
+            " " <span class="muted holder">{desk.short_name(holder)}</span>
+          }
         </menus.Option>
       }
     </menus.Select>

@@ -163,3 +163,13 @@ test "on a phone, the name that tells a bar from another shows whole, and no nam
     expect not tab.overflows_horizontally(css("html"))
   }
 }
+
+test "a booking's menu names who has each time" {
+  tab = open_tab("/")
+  add_buyer(tab, "Morag Reid", "07700 900501")
+  for name in ["Morag Reid", "Callum Reid", "Voss"] { tab.click("Book {name}") }
+  change_time(tab, "Voss", "14:00")
+  tab.click("Time for Morag Reid")
+  expect tab.texts(css(".floating-panel [role=option]"))
+    == ["10:00 Morag Reid", "10:45 Callum Reid", "11:30", "12:15", "14:00 Voss", "14:45"]
+}

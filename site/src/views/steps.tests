@@ -15,7 +15,8 @@ pub fn change_address(tab: BrowserTab, address: Str) {
 
 pub fn change_time(tab: BrowserTab, name: Str, time: Str) {
   tab.click("Time for {name}")
-  tab.click(role(:option, time))
+  option = tab.texts(role(:option)).first_where(text => text.starts_with(time))
+  tab.click(role(:option, option else panic("the menu has no such time")))
 }
 
 // For these two, the household has to be booked.
