@@ -4,6 +4,7 @@ import ./rules/buyers { Buyer, Position }
 import ./rules/house { Area, Bedrooms, Kind, parse_price }
 import ./rules/needs { Need, Topic, all_topics }
 import ./rules/upkeep { Problem }
+import ./words { pounds }
 
 pub table Strength | label: Str {
   neither          | "Neither"
@@ -21,6 +22,25 @@ pub data Draft {
   areas: List<Area> = [],
   kinds: List<Kind> = [],
   strengths: Map<Topic, Strength> = Map(),
+}
+
+pub fn Draft.of(buyer: Buyer) -> Draft {
+  said = buyer.deal_breakers + buyer.wishes
+  var strengths = Map<Topic, Strength>()
+  for need in buyer.wishes { strengths[need.topic()] = :wish }
+  for need in buyer.deal_breakers { strengths[need.topic()] = :deal_breaker }
+
+  Draft {
+    name: buyer.name,
+    phone: buyer.phone,
+    position: buyer.position,
+    ceiling: pounds(buyer.ceiling),
+    budget: said.filter_map(need => need.budget_price()).first().map(most => pounds(most)) else "",
+    bedrooms: said.filter_map(need => need.least_bedrooms()).first(),
+    areas: said.filter_map(need => need.areas()).first() else [],
+    kinds: said.filter_map(need => need.kinds()).first() else [],
+    strengths,
+  }
 }
 
 pub fn Draft.strength(self, topic: Topic) -> Strength { @strengths.get(topic) else :neither }

@@ -35,6 +35,7 @@ pub fn Viewing.missed(self, need: Need) -> Bool { not need.is_met(@house, @price
 // Partners who registered separately have an entry each, with the same `household`.
 pub data Buyer {
   household: Int,
+  number: Int = 1,  // It tells this entry from their partner's, whatever else is changed.
   name: Text,
   phone: Text,
   position: Position,
@@ -49,4 +50,14 @@ pub Buyer is Json
 // Whether a house is within the limits that this buyer declared, which nothing may loosen.
 pub fn Buyer.allows(self, house: House, price: Price) -> Bool {
   price <= @ceiling and @deal_breakers.all(need => need.is_met(house, price))
+}
+
+// Whether two entries have the same wishes and deal breakers on one point.
+pub fn Buyer.asks_the_same(self, other: Buyer, topic: Topic) -> Bool {
+  needs_on(topic, @wishes) == needs_on(topic, other.wishes)
+    and needs_on(topic, @deal_breakers) == needs_on(topic, other.deal_breakers)
+}
+
+fn needs_on(topic: Topic, among: [Need]) -> List<Need> {
+  among.filter(need => need.topic() == topic).map(need => need.tidied())
 }

@@ -30,6 +30,15 @@ pub fn Need.topic(self) -> Topic {
   }
 }
 
+// The same need, with its areas or types in their tables' order.
+pub fn Need.tidied(self) -> Need {
+  match self {
+    :area(areas) => :area(Area.all.filter(area => areas.has(area)))
+    :kind(kinds) => :kind(Kind.all.filter(kind => kinds.has(kind)))
+    else => self
+  }
+}
+
 pub fn Need.least_bedrooms(self) -> Bedrooms? {
   if self is :bedrooms(least) { least } else { none }
 }

@@ -2,6 +2,7 @@
 import unicode
 import ./buyers { Buyer }
 import ./households { Household, distinct, gather }
+import ./needs { all_topics }
 
 // The register as it now stands. A household that she has changed keeps its place, and those that
 // she has added come last.
@@ -75,10 +76,51 @@ pub spec fn is_acceptable(entry: Buyer, others: [Household]) -> Bool {
     and is_within_ceiling
 }
 
-pub type Change = set_looking(Bool)
+pub type Change =
+  | change_entry(opened: Buyer, saved: Buyer)  // The entry as her form began, and as she left it.
+  | set_looking(Bool)
 
-pub fn amended(household: Household, change: Change) -> Household {
+pub fn amended(household: Household, change: Change, others: [Household]) -> Household {
+  claim if succeeds { result.id == household.id }
+
   match change {
+    :change_entry(opened, saved) => with_entry_changed(household, opened, saved, others)
     :set_looking(is_looking) => Household { ..household, is_looking }
+  }
+}
+
+fn with_entry_changed(
+  household: Household,
+  opened: Buyer,
+  saved: Buyer,
+  others: [Household],
+) -> Household {
+  at = place_of(opened.number, household)
+  entry = updated(household.members[at], opened, saved)
+  check_entry(entry, others)
+
+  var members = copy household.members
+  members[at] = entry
+  Household { ..household, members }
+}
+
+fn place_of(number: Int, household: Household) -> Size {
+  household.members.find_where(buyer => buyer.number == number)
+    else fail Refused { problems: [:gone] }
+}
+
+// Only what she changed in the form is taken from it, since another tab may have saved the rest.
+fn updated(current: Buyer, opened: Buyer, saved: Buyer) -> Buyer {
+  touched = all_topics.filter(topic => not saved.asks_the_same(opened, topic))
+  Buyer {
+    ..current,
+    name: if saved.name == opened.name { current.name } else { saved.name },
+    phone: if saved.phone == opened.phone { current.phone } else { saved.phone },
+    position: if saved.position == opened.position { current.position } else { saved.position },
+    ceiling: if saved.ceiling == opened.ceiling { current.ceiling } else { saved.ceiling },
+    deal_breakers: current.deal_breakers.filter(need => not touched.has(need.topic()))
+      + saved.deal_breakers.filter(need => touched.has(need.topic())),
+    wishes: current.wishes.filter(need => not touched.has(need.topic()))
+      + saved.wishes.filter(need => touched.has(need.topic())),
   }
 }

@@ -116,8 +116,9 @@ pub fn Desk.amend(edit self, register: [Buyer], id: Int, change: Change) {
   claim identical(self, Desk { ..old self, changed: @changed })
   claim if fails { identical(self, old self) }
 
-  household = with_id(@households(register), id) else fail Refused { problems: [:gone] }
-  latest = amended(household, change)
+  households = @households(register)
+  household = with_id(households, id) else fail Refused { problems: [:gone] }
+  latest = amended(household, change, households.filter(other => other.id != id))
   if @changed.find_where(each => each.id == id) is some(at) {
     @changed[at] = latest
   } else {

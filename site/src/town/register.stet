@@ -346,6 +346,7 @@ pub const entries: List<Buyer> = [
   },
   Buyer {
     household: 2,
+    number: 2,
     name: "Jess Whitlock",
     phone: "07700 900258",
     position: :first_time,
@@ -355,6 +356,7 @@ pub const entries: List<Buyer> = [
   },
   Buyer {
     household: 10,
+    number: 2,
     name: "Grace Okafor",
     phone: "07700 900395",
     position: :sale_agreed,
@@ -363,6 +365,7 @@ pub const entries: List<Buyer> = [
   },
   Buyer {
     household: 5,
+    number: 2,
     name: "Alex Moreau",
     phone: "07700 900532",
     position: :on_market,
@@ -372,6 +375,7 @@ pub const entries: List<Buyer> = [
   },
   Buyer {
     household: 28,
+    number: 2,
     name: "Ana Ferreira",
     phone: "07700 900669",
     position: :on_market,
@@ -381,6 +385,7 @@ pub const entries: List<Buyer> = [
   },
   Buyer {
     household: 1,
+    number: 2,
     name: "Dev Nair",
     phone: "07700 900806",
     position: :sale_agreed,

@@ -1,9 +1,11 @@
 // What each member of a household has said, as their file shows it.
+import icons { Icon }
 import ../explain
 import ../rules/buyers { Buyer }
 import ../rules/households { Household }
 import ../rules/needs { Need }
 import ../words { pounds }
+import ./entry_form
 
 pub view Entries(household: Household) {
   <section class="entries">
@@ -14,7 +16,7 @@ pub view Entries(household: Household) {
         "On each point, their wishes count as one."
       </p>
     }
-    for at, buyer in household.members key at { <Entry buyer={buyer}/> }
+    for buyer in household.members key buyer.number { <Entry buyer={buyer}/> }
   </section>
 }
 
@@ -29,6 +31,15 @@ view Entry(buyer: Buyer) {
       <dt>"Wishes"</dt>
       <dd>{labels(buyer.wishes)}</dd>
     </dl>
+    <div class="row">
+      <button
+        class="small"
+        aria-label="Change the entry for {buyer.name}"
+        on.click={entry_form.open(:entry(buyer))}
+      >
+        <Icon name={icons.pencil}/>"Change"
+      </button>
+    </div>
   </article>
 }
 

@@ -1,28 +1,25 @@
 // The form for an entry in the register.
-import icons { Icon }
 import widgets/dialog
 import widgets/toasts
 import ../desk
 import ../draft { Draft }
-import ../rules/buyers { Position }
+import ../rules/buyers { Buyer, Position }
 import ../rules/house { max_price }
 import ../rules/upkeep { Problem, contact_problems }
 import ../words { pounds }
 import ./need_fields { NeedFields }
 
-// The form is kept apart from the lists, since another tab may change those while it's filled in.
-var is_open = false
+pub type Subject = new_buyer | entry(Buyer)
 
-pub view AddBuyerButton() {
-  <button class="primary" on.click={@is_open = true}>
-    <Icon name={icons.user_plus}/>"Add a buyer"
-  </button>
-}
+// The form is kept apart from the lists, since another tab may change those while it's filled in.
+var opened: Subject? = none
+
+pub fn open(subject: Subject) { @opened = subject }
 
 pub view OpenEntryForm() {
-  if @is_open {
-    <dialog.AlertDialog class="entry-form" aria-label="Entry" on.close={@is_open = false}>
-      <EntryForm on.done={@is_open = false}/>
+  if @opened is some(subject) {
+    <dialog.AlertDialog class="entry-form" aria-label="Entry" on.close={@opened = none}>
+      <EntryForm subject={subject} on.done={@opened = none}/>
     </dialog.AlertDialog>
   }
 }
@@ -56,19 +53,28 @@ fn complaint(problem: Problem) -> Text {
   }
 }
 
-view EntryForm(on.done) {
-  var typed = Draft {}
+view EntryForm(subject: Subject, on.done) {
+  var typed = match subject {
+    :new_buyer => Draft {}
+    :entry(buyer) => Draft.of(buyer)
+  }
+
   var complaints = Map<Field, Text>()
 
   fn submit() {
-    problems = save(@typed)
+    problems = save(subject, @typed)
     @complaints = Map.of(problems, problem => (field_at_fault(problem), complaint(problem)))
     first = problems.first() else return on.done()
     Window.focus("entry-{field_at_fault(first).name}")
   }
 
   <form on.submit={submit()}>
-    <h2>"Add a buyer"</h2>
+    <h2>
+      match subject {
+        :new_buyer => "Add a buyer"
+        :entry(buyer) => "Change the entry for {buyer.name}"
+      }
+    </h2>
     <div class="details">
       <TextField field={:full_name} text={edit @typed.name} complaints={@complaints}/>
       <TextField field={:phone} text={edit @typed.phone} complaints={@complaints}/>
@@ -110,15 +116,25 @@ view TextField(field: Field, edit text: Text, complaints: Map<Field, Text>) {
 }
 
 // Returns all that's wrong with it, which is nothing if it has been saved.
-fn save(typed: Draft) -> List<Problem> {
-  entry = typed.entry()
-    else return contact_problems(typed.name, typed.phone, desk.households)
-      + typed.unreadable_prices()
+fn save(subject: Subject, typed: Draft) -> List<Problem> {
+  entry = typed.entry() else {
+    others = desk.households.filter(other => not is_in(other.id, subject))
+    return contact_problems(typed.name, typed.phone, others) + typed.unreadable_prices()
+  }
 
-  problems = desk.add_buyer(entry)
-  if problems.is_empty() {
+  problems = match subject {
+    :new_buyer => desk.add_buyer(entry)
+    :entry(buyer) => desk.amend(buyer.household, :change_entry(buyer, entry))
+  }
+
+  // Any other change shows in the file behind the form.
+  if subject is :new_buyer and problems.is_empty() {
     toasts.show("{entry.name} is on the register.", kind: :success)
   }
 
   problems
+}
+
+fn is_in(household: Int, subject: Subject) -> Bool {
+  subject is :entry(buyer) and buyer.household == household
 }

@@ -1,5 +1,7 @@
 import test_tabs { css, open_tab, role }
-import ./steps { add_buyer, bar_end, fill_in, open_file, start_adding, summary, take_on }
+import ./steps {
+  add_buyer, bar_end, change_entry, close_file, fill_in, open_file, start_adding, summary, take_on,
+}
 
 with test_tabs
 
@@ -101,4 +103,69 @@ test "the form fits a phone, with Save in reach" {
   expect not tab.overflows_horizontally(css("dialog"))
   (form, save) = (tab.bounding_box(css("dialog")), tab.bounding_box("Save"))
   expect form.x >= 0.0 and form.x + form.width <= 320.0 and save.y + save.height <= 640.0
+}
+
+test "a lower ceiling needs a budget within it, and then flags the booking that it rules out" {
+  tab = open_tab("/")
+  tab.click("Book Voss")
+  change_entry(tab, "Eleanor Voss", "Ceiling", "£445,000")
+  expect tab.texts(role(:alert)) == ["The budget can't be above the ceiling."]
+  expect tab.value("Budget") == "£550,000"
+  tab.type("Budget", "£440,000")
+  tab.click("Save")
+  expect tab.texts(css("dialog .verdict")) == ["Above their ceiling of £445,000."]
+
+  close_file(tab)
+  expect summary(tab) == "14 Orchard Lane suits 8 of 30 households"
+  expect bar_end(tab, "Voss") == "£445,000" and tab.texts("Time for Voss") == ["10:00"]
+  expect tab.texts(css(".lapse")) == ["No longer suits. Above their ceiling of £445,000."]
+  expect tab.is_visible("The most that can fill Saturday is £445,000")
+}
+
+test "the form starts from the entry, and a wish can become a deal breaker or be dropped" {
+  tab = open_tab("/")
+  open_file(tab, "Yusuf Demir")
+  tab.click("Change the entry for Yusuf Demir")
+  expect tab.value("Phone") == "07700 900477" and tab.value("Position") == "sale_agreed"
+  for choice in ["3+ bedrooms", "Bedrooms: Deal breaker", "Northfield", "Garden: Wish"] {
+    expect tab.is_checked(choice)
+  }
+
+  for choice in ["Areas: Deal breaker", "Garden: Neither"] { tab.click(choice) }
+  tab.type("Budget", "")
+  tab.type("Position", "Renting")
+  tab.click("Save")
+  expect tab.texts(css(".entry p, .entry dd")) == [
+    "Yusuf Demir, 07700 900477. Renting.",
+    "£470,000",
+    "3+ bedrooms; Northfield or Station Quarter",
+    "None",
+  ]
+  expect bar_end(tab, "Demir") is none
+}
+
+test "a form that was open in one tab undoes nothing that another has saved" {
+  (first, second) = (open_tab("/"), open_tab("/"))
+  open_file(first, "Ingrid Solberg")
+  first.click("Change the entry for Ingrid Solberg")
+  first.type("Name", "Ingrid Berg")
+  first.click("Study: Wish")
+  change_entry(second, "Ingrid Solberg", "Budget", "400k")
+  first.click("Save")
+  expect second.texts(css(".entry b, .entry dd")) == [
+    "Ingrid Berg",
+    "£525,000",
+    "None",
+    "Garden; Quiet street; Good repair; Budget £400,000; Study",
+  ]
+}
+
+test "two tabs can't between them put a budget above its ceiling" {
+  (first, second) = (open_tab("/"), open_tab("/"))
+  open_file(first, "Ingrid Solberg")
+  first.click("Change the entry for Ingrid Solberg")
+  first.type("Ceiling", "500k")
+  change_entry(second, "Ingrid Solberg", "Budget", "510k")
+  first.click("Save")
+  expect first.texts(role(:alert)) == ["The budget can't be above the ceiling."]
 }

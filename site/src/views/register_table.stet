@@ -1,11 +1,12 @@
 // The whole register, with where each household stands and why.
 import fields
+import icons { Icon }
 import extra/data_table
 import ../desk
 import ../explain
 import ../rules/search { Prospect }
 import ../words
-import ./entry_form { AddBuyerButton }
+import ./entry_form
 import ./file { FileLink }
 
 data Line { id: Int, name: Text, standing: Text, why: Text, ceiling: Int }
@@ -37,7 +38,9 @@ pub view RegisterTable() {
     <div class="row">
       <data_table.Search table={@table} label="Search the register"/>
       <data_table.Filter table={@table} field="standing"/>
-      <span class="end"><AddBuyerButton/></span>
+      <button class="primary end" on.click={entry_form.open(:new_buyer)}>
+        <Icon name={icons.user_plus}/>"Add a buyer"
+      </button>
     </div>
     <data_table.Table table={@table} label="Register">
       view cell(line, field) {

@@ -71,3 +71,11 @@ pub fn add_buyer(tab: BrowserTab, name: Str, phone: Str) {
   tab.click("Save")
   tab.click(css("[role=tab]:nth-child(1)"))
 }
+
+// This is for someone who registered alone, and leaves their file open.
+pub fn change_entry(tab: BrowserTab, name: Str, field: Str, text: Str) {
+  open_file(tab, name)
+  tab.click("Change the entry for {name}")
+  tab.type(field, text)
+  tab.click("Save")
+}
