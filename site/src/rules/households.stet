@@ -4,8 +4,12 @@ import ./buyers { Buyer, Position, Viewing }
 import ./house { House, Price }
 import ./needs { Need }
 
-pub data Household { key id: Int, members: List<Buyer>, is_looking: Bool = true }
-  where members.size > 0
+pub data Household {
+  key id: Int,
+  members: List<Buyer>,
+  is_looking: Bool = true,
+  next_number: Int = 3,  // For a new partner's entry. The register's own are 1 and 2.
+} where members.size > 0
 
 pub Household is Json
 

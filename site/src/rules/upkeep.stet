@@ -25,6 +25,8 @@ pub type Problem =
   | unreadable_ceiling
   | unreadable_budget
   | budget_above_ceiling
+  | has_partner
+  | is_alone
   | gone  // Another tab has removed what she was changing.
 
 pub data Refused { problems: List<Problem> }
@@ -78,6 +80,8 @@ pub spec fn is_acceptable(entry: Buyer, others: [Household]) -> Bool {
 
 pub type Change =
   | change_entry(opened: Buyer, saved: Buyer)  // The entry as her form began, and as she left it.
+  | add_partner(Buyer)
+  | remove_partner(number: Int)
   | set_looking(Bool)
 
 pub fn amended(household: Household, change: Change, others: [Household]) -> Household {
@@ -85,6 +89,8 @@ pub fn amended(household: Household, change: Change, others: [Household]) -> Hou
 
   match change {
     :change_entry(opened, saved) => with_entry_changed(household, opened, saved, others)
+    :add_partner(entry) => with_partner(household, entry, others)
+    :remove_partner(number) => without_partner(household, number)
     :set_looking(is_looking) => Household { ..household, is_looking }
   }
 }
@@ -101,6 +107,25 @@ fn with_entry_changed(
 
   var members = copy household.members
   members[at] = entry
+  Household { ..household, members }
+}
+
+fn with_partner(household: Household, entry: Buyer, others: [Household]) -> Household {
+  if household.members.size > 1 { fail Refused { problems: [:has_partner] } }
+  check_entry(entry, others)
+
+  partner = Buyer { ..entry, household: household.id, number: household.next_number }
+  Household { ..household, members: household.members + [partner], next_number: partner.number + 1 }
+}
+
+// Whoever stays keeps the viewings that were in the other's entry.
+fn without_partner(household: Household, number: Int) -> Household {
+  at = place_of(number, household)
+  if household.members.size == 1 { fail Refused { problems: [:is_alone] } }
+
+  var members = copy household.members
+  members.remove(at)
+  members[0].viewings = household.viewings()
   Household { ..household, members }
 }
 

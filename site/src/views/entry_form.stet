@@ -9,7 +9,7 @@ import ../rules/upkeep { Problem, contact_problems }
 import ../words { pounds }
 import ./need_fields { NeedFields }
 
-pub type Subject = new_buyer | entry(Buyer)
+pub type Subject = new_buyer | entry(Buyer) | partner_of(Buyer)
 
 // The form is kept apart from the lists, since another tab may change those while it's filled in.
 var opened: Subject? = none
@@ -33,14 +33,14 @@ table Field | label: Str | example: Str {
 
 fn field_at_fault(problem: Problem) -> Field {
   match problem {
-    :blank_name | :gone => :full_name
+    :blank_name | :has_partner | :is_alone | :gone => :full_name
     :no_digits | :phone_taken(_) => :phone
     :unreadable_ceiling => :ceiling
     :unreadable_budget | :budget_above_ceiling => :budget
   }
 }
 
-fn complaint(problem: Problem) -> Text {
+pub fn complaint(problem: Problem) -> Text {
   prices = "from £1,000 to {pounds(max_price)}, such as 450k"
   match problem {
     :blank_name => "Enter their name."
@@ -49,7 +49,9 @@ fn complaint(problem: Problem) -> Text {
     :unreadable_ceiling => "Enter a ceiling {prices}."
     :unreadable_budget => "Enter a budget {prices}, or leave it blank."
     :budget_above_ceiling => "The budget can't be above the ceiling."
-    :gone => "This entry has been removed in another tab, so it can't be saved."
+    :has_partner => "They've been given a partner in another tab, so this one can't be added."
+    :is_alone => "Their partner has been removed in another tab, so this entry has to stay."
+    :gone => "This entry has been removed in another tab."
   }
 }
 
@@ -57,6 +59,7 @@ view EntryForm(subject: Subject, on.done) {
   var typed = match subject {
     :new_buyer => Draft {}
     :entry(buyer) => Draft.of(buyer)
+    :partner_of(buyer) => Draft { position: buyer.position, ceiling: pounds(buyer.ceiling) }
   }
 
   var complaints = Map<Field, Text>()
@@ -73,6 +76,7 @@ view EntryForm(subject: Subject, on.done) {
       match subject {
         :new_buyer => "Add a buyer"
         :entry(buyer) => "Change the entry for {buyer.name}"
+        :partner_of(buyer) => "Add a partner for {buyer.name}"
       }
     </h2>
     <div class="details">
@@ -125,6 +129,7 @@ fn save(subject: Subject, typed: Draft) -> List<Problem> {
   problems = match subject {
     :new_buyer => desk.add_buyer(entry)
     :entry(buyer) => desk.amend(buyer.household, :change_entry(buyer, entry))
+    :partner_of(buyer) => desk.amend(buyer.household, :add_partner(entry))
   }
 
   // Any other change shows in the file behind the form.
@@ -136,5 +141,8 @@ fn save(subject: Subject, typed: Draft) -> List<Problem> {
 }
 
 fn is_in(household: Int, subject: Subject) -> Bool {
-  subject is :entry(buyer) and buyer.household == household
+  match subject {
+    :new_buyer => false
+    :entry(buyer) | :partner_of(buyer) => buyer.household == household
+  }
 }
