@@ -1,5 +1,7 @@
 // The agent's work in progress, which is saved in the browser, and all that follows from it.
+import locale
 import storage
+import time { Date }
 import ./rules/buyers { Buyer, Viewing }
 import ./rules/feedback { Feedback, with_feedback }
 import ./rules/house { Area, Bedrooms, Feature, Kind, Price }
@@ -13,6 +15,8 @@ import ./town/register
 import ./words
 
 const first_listing = homes.new_listings[0]
+
+pub fn today() -> Date { locale.local_date(Clock.now()) else time.date(Clock.now()) }
 
 fn read_saved(text: Str) -> Desk? { read_desk(text, register.entries) }
 
@@ -139,8 +143,10 @@ pub fn fill_saturday() { @saved.change(desk => desk.fill(register.entries)) }
 
 pub fn feedback_from(household: Int) -> Viewing? { @saved.value.feedback_from(household) }
 
-pub fn log_feedback(given: Feedback) {
-  @saved.change(desk => desk.log_feedback(desk.as_corrected(given)))
+pub fn log_feedback(given: Feedback, is_correction: Bool) {
+  @saved.change(
+    desk => desk.log_feedback(desk.with_revision(desk.as_corrected(given), is_correction))
+  )
 }
 
 pub fn is_logged(household: Int, viewing: Viewing) -> Bool {

@@ -1,12 +1,15 @@
+import time { Date }
 import ./rules/households { gather }
 import ./rules/upkeep { amended }
 import ./town/register
+
+const today = Date.of(2027, 1, 9) else panic("January has this day")
 
 test "any entry in the register comes through the form just as it was" {
   for household in gather(register.entries) {
     for buyer in household.members {
       saved = Draft.of(buyer).entry() else panic("its prices can be read")
-      expect amended(household, :change_entry(buyer, saved), []) == household
+      expect amended(household, :change_entry(buyer, saved, today), []) == household
     }
   }
 }
@@ -17,5 +20,5 @@ test "unticking an area and ticking it again changes nothing, whatever order the
   expect typed.areas == [:villages, :old_town]
   for is_accepted in [false, true] { typed.set_area(:villages, is_accepted) }
   saved = typed.entry() else panic("its prices can be read")
-  expect amended(beaumont, :change_entry(beaumont.members[0], saved), []) == beaumont
+  expect amended(beaumont, :change_entry(beaumont.members[0], saved, today), []) == beaumont
 }

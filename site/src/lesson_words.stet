@@ -99,6 +99,16 @@ pub fn reason(topic: Topic) -> Str {
   }
 }
 
+pub fn point(topic: Topic) -> Str {
+  match topic {
+    :bedrooms => "Bedrooms"
+    :area => "Area"
+    :kind => "Type"
+    :feature(feature) => feature.label
+    :price => "Price"
+  }
+}
+
 // Buyers do make offers that break their own limits. The file says so, and the limits stay put.
 pub fn limits_overstepped(viewing: Viewing, household: Household) -> List<Text> {
   if not viewing.is_offer() { return [] }

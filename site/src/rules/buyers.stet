@@ -16,7 +16,15 @@ pub table Position | label: Str                        | must_sell: Bool {
 
 pub type Reaction = offered(amount: Price) | liked | rejected(reasons: List<Topic>)
 
-pub data Viewing { date: Date, house: House, asking: Price, reaction: Reaction, remark: Text = "" }
+pub data Viewing {
+  date: Date,
+  house: House,
+  asking: Price,
+  reaction: Reaction,
+  remark: Text = "",
+  revision: Int = 0,  // Its household's revision when it was first logged.
+}
+
 pub Viewing is Json
 
 pub fn Viewing.is_offer(self) -> Bool { @reaction is :offered(_) }

@@ -1,14 +1,22 @@
 // Buyers who would move together are one household, which gets one call and one slot.
 import json { Json }
+import time { Date }
 import ./buyers { Buyer, Position, Viewing }
 import ./house { House, Price }
-import ./needs { Need }
+import ./needs { Need, Topic }
+
+// The last time that a household changed what it says on one point.
+pub data Restatement { key topic: Topic, date: Date, revision: Int }
+pub Restatement is Json
 
 pub data Household {
   key id: Int,
   members: List<Buyer>,
   is_looking: Bool = true,
   next_number: Int = 3,  // For a new partner's entry. The register's own are 1 and 2.
+  // This goes up each time that they restate anything. Dates can't say which came first on one day.
+  revision: Int = 0,
+  restated: List<Restatement> = [],
 } where members.size > 0
 
 pub Household is Json
@@ -111,6 +119,19 @@ pub fn Household.viewings(self) -> List<Viewing> {
   claim every at in 1..result.size { result[at - 1].date <= result[at].date }
 
   distinct(@members.flat_map(buyer => buyer.viewings)).sorted_by(viewing => viewing.date)
+}
+
+pub fn Household.is_set_aside(self, viewing: Viewing, topic: Topic) -> Bool {
+  @restated.any(point => point.topic == topic and viewing.revision < point.revision)
+}
+
+// The viewings that anything may be inferred from, on one point.
+pub fn Household.counted_on(self, topic: Topic) -> List<Viewing> {
+  claim every viewing: Viewing {
+    result.has(viewing) == (@viewings().has(viewing) and not @is_set_aside(viewing, topic))
+  }
+
+  @viewings().filter(viewing => not @is_set_aside(viewing, topic))
 }
 
 // A house with no address is taken to be new to them, or else it would pass for any other like it.

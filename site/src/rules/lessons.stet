@@ -60,7 +60,9 @@ pub spec fn is_loosened_by(offer: Viewing, wish: Need, lessons: [Lesson]) -> Boo
 }
 
 pub fn learn(household: Household) -> List<Lesson> {
-  claim every lesson in result { is_founded(lesson, household.viewings()) }
+  claim every lesson in result {
+    is_founded(lesson, household.counted_on(lesson.need.topic()))
+  }
 
   // Only a wish is ever loosened or tightened, so never a deal breaker.
   claim every lesson in result {
@@ -68,30 +70,30 @@ pub fn learn(household: Household) -> List<Lesson> {
   }
 
   claim every wish in household.wishes() {
-    every offer in household.viewings() {
-      if is_unopposed(offer, wish, household.viewings(), household.deal_breakers()) {
+    every offer in household.counted_on(wish.topic()) {
+      if is_unopposed(offer, wish, household.counted_on(wish.topic()), household.deal_breakers()) {
         is_loosened_by(offer, wish, result)
       }
     }
   }
 
-  viewings = household.viewings()
   wishes = household.wishes()
   limits = household.deal_breakers() + [Need.budget(household.ceiling())]
   stated = limits + wishes
-  shifted = wishes.flat_map(wish => about_wish(wish, viewings, limits))
+  shifted = wishes.flat_map(wish => about_wish(wish, household.counted_on(wish.topic()), limits))
   prove every wish in wishes {
-    every offer in viewings {
-      if is_unopposed(offer, wish, viewings, household.deal_breakers()) {
+    every offer in household.counted_on(wish.topic()) {
+      if is_unopposed(offer, wish, household.counted_on(wish.topic()), household.deal_breakers()) {
         is_loosened_by(offer, wish, shifted)
       }
     }
   } by {
-    prove is_unopposed(offer, wish, viewings, limits)
-    prove is_loosened_by(offer, wish, about_wish(wish, viewings, limits))
+    prove is_unopposed(offer, wish, household.counted_on(wish.topic()), limits)
+    prove is_loosened_by(offer, wish, about_wish(wish, household.counted_on(wish.topic()), limits))
   }
 
-  shifted + suspected_needs(viewings).filter_map(need => about_unspoken(need, viewings, stated))
+  shifted + suspected_needs(household.viewings())
+    .filter_map(need => about_unspoken(need, household.counted_on(need.topic()), stated))
 }
 
 // A wish can be both loosened and tightened, and then they insist on it as far as it's loosened.
@@ -141,7 +143,7 @@ fn uncontradicted(offers: [Viewing], rejections: [Viewing], wish: Need) -> List<
 }
 
 fn about_unspoken(need: Need, viewings: [Viewing], stated: [Need]) -> Lesson? {
-  claim if result is some(lesson) { is_founded(lesson, viewings) }
+  claim if result is some(lesson) { is_founded(lesson, viewings) and lesson.need == need }
 
   evidence = rejections_over(need, viewings, stated)
     .filter(viewing => need.topic().implied_need(viewing.house) == some(need))

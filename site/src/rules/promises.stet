@@ -158,8 +158,8 @@ pub proof fn an_offer_outlasts_rejections_beyond_it(
   house: House,
   price: Price,
 ) {
-  require household.wishes().has(wish) and household.viewings().has(offer)
-  require is_unopposed(offer, wish, household.viewings(), household.deal_breakers())
+  require household.wishes().has(wish) and household.counted_on(wish.topic()).has(offer)
+  require is_unopposed(offer, wish, household.counted_on(wish.topic()), household.deal_breakers())
   require not off.has(Switch { household: household.id, need: wish, shift: :loosened })
   require is_no_worse(house, price, offer, wish)
 

@@ -1,8 +1,9 @@
 // The changes that the agent can make to the register.
+import time { Date }
 import unicode
 import ./buyers { Buyer }
-import ./households { Household, distinct, gather }
-import ./needs { all_topics }
+import ./households { Household, Restatement, distinct, gather }
+import ./needs { Topic, all_topics }
 
 // The register as it now stands. A household that she has changed keeps its place, and those that
 // she has added come last.
@@ -79,7 +80,9 @@ pub spec fn is_acceptable(entry: Buyer, others: [Household]) -> Bool {
 }
 
 pub type Change =
-  | change_entry(opened: Buyer, saved: Buyer)  // The entry as her form began, and as she left it.
+  // These are the entry as her form began, and as she left it.
+  | change_entry(opened: Buyer, saved: Buyer, today: Date)
+  | count_again(Topic)
   | add_partner(Buyer)
   | remove_partner(number: Int)
   | set_looking(Bool)
@@ -88,7 +91,12 @@ pub fn amended(household: Household, change: Change, others: [Household]) -> Hou
   claim if succeeds { result.id == household.id }
 
   match change {
-    :change_entry(opened, saved) => with_entry_changed(household, opened, saved, others)
+    :change_entry(opened, saved, today) =>
+      with_entry_changed(household, opened, saved, today, others)
+    :count_again(topic) => Household {
+      ..household,
+      restated: household.restated.filter(point => point.topic != topic),
+    }
     :add_partner(entry) => with_partner(household, entry, others)
     :remove_partner(number) => without_partner(household, number)
     :set_looking(is_looking) => Household { ..household, is_looking }
@@ -99,6 +107,7 @@ fn with_entry_changed(
   household: Household,
   opened: Buyer,
   saved: Buyer,
+  today: Date,
   others: [Household],
 ) -> Household {
   at = place_of(opened.number, household)
@@ -107,7 +116,22 @@ fn with_entry_changed(
 
   var members = copy household.members
   members[at] = entry
-  Household { ..household, members }
+  points = all_topics.filter(topic => is_restated(household.members[at], entry, topic))
+  restating(Household { ..household, members }, points, today)
+}
+
+fn is_restated(before: Buyer, after: Buyer, topic: Topic) -> Bool {
+  not after.asks_the_same(before, topic) or (topic == :price and after.ceiling != before.ceiling)
+}
+
+// Sets aside every viewing that has been logged so far, on these points.
+fn restating(household: Household, points: [Topic], today: Date) -> Household {
+  if points.is_empty() { return household }
+
+  revision = household.revision + 1
+  restated = household.restated.filter(point => not points.has(point.topic))
+    + points.map(topic => Restatement { topic, date: today, revision })
+  Household { ..household, revision, restated }
 }
 
 fn with_partner(household: Household, entry: Buyer, others: [Household]) -> Household {

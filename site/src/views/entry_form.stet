@@ -128,7 +128,7 @@ fn save(subject: Subject, typed: Draft) -> List<Problem> {
 
   problems = match subject {
     :new_buyer => desk.add_buyer(entry)
-    :entry(buyer) => desk.amend(buyer.household, :change_entry(buyer, entry))
+    :entry(buyer) => desk.amend(buyer.household, :change_entry(buyer, entry, desk.today()))
     :partner_of(buyer) => desk.amend(buyer.household, :add_partner(entry))
   }
 

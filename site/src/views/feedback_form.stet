@@ -1,6 +1,4 @@
 // Logs how a viewing went, so that the register can learn from it.
-import locale
-import time
 import widgets/dialog
 import widgets/toasts
 import ../desk
@@ -18,8 +16,10 @@ table Answer | label: Str {
   rejected   | "Turned it down"
 }
 
+data Opened { first: Feedback, is_correction: Bool }
+
 // The form is kept apart from the diary, since another tab may change that while it's filled in.
-var opened: Feedback? = none
+var opened: Opened? = none
 
 pub view FeedbackButton(household: Household) {
   <button
@@ -36,21 +36,22 @@ pub view FeedbackButton(household: Household) {
 }
 
 pub view OpenFeedback() {
-  if @opened is some(first) {
+  if @opened is some(form) {
     <dialog.AlertDialog aria-label="Feedback" on.close={@opened = none}>
-      <FeedbackForm first={first} on.done={@opened = none}/>
+      <FeedbackForm first={form.first} is_correction={form.is_correction} on.done={@opened = none}/>
     </dialog.AlertDialog>
   }
 }
 
 // A correction keeps the date, the house and the asking price that were first logged.
-fn first_draft(household: Int) -> Feedback {
-  today = locale.local_date(Clock.now()) else time.date(Clock.now())
-  fresh = Viewing { date: today, house: desk.house, asking: desk.price, reaction: :liked }
-  Feedback { listing: desk.listing, household, viewing: desk.feedback_from(household) else fresh }
+fn first_draft(household: Int) -> Opened {
+  logged = desk.feedback_from(household)
+  fresh = Viewing { date: desk.today(), house: desk.house, asking: desk.price, reaction: :liked }
+  first = Feedback { listing: desk.listing, household, viewing: logged else fresh }
+  Opened { first, is_correction: logged is not none }
 }
 
-view FeedbackForm(first: Feedback, on.done) {
+view FeedbackForm(first: Feedback, is_correction: Bool, on.done) {
   live household = desk.prospect(first.household).profile.household
   var draft = first.viewing
   var answer: Answer = match @draft.reaction {
@@ -70,7 +71,7 @@ view FeedbackForm(first: Feedback, on.done) {
 
   fn submit() {
     viewing = Viewing { ..@draft, reaction: @reaction else return }
-    save(@household, Feedback { ..first, viewing })
+    save(@household, Feedback { ..first, viewing }, is_correction)
     on.done()
   }
 
@@ -122,9 +123,9 @@ view Reasons(house: House, edit chosen: List<Topic>) {
 }
 
 // Saves the viewing, and says what the register has learned from it.
-fn save(household: Household, given: Feedback) {
+fn save(household: Household, given: Feedback, is_correction: Bool) {
   before = statements(household)
-  desk.log_feedback(given)
+  desk.log_feedback(given, is_correction)
   learned = statements(household).filter(statement => not before.has(statement))
   if learned.is_empty() {
     toasts.show("Saved to their file.", kind: :success)

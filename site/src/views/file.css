@@ -26,7 +26,9 @@ section { display: grid; gap: .55rem; padding-top: 1rem; border-top: 1px solid v
 .stopped { padding: .65rem .8rem; border-radius: var(--radius); background: color-mix(in srgb, var(--asking) 11%, transparent) }
 .stopped b { color: var(--asking) }
 
-.viewings { outline: 0 }
+.point { display: flex; flex-wrap: wrap; align-items: center; justify-content: space-between; gap: .25rem 1rem }
+
+.restated, .viewings { outline: 0 }
 .viewing { display: grid; grid-template-columns: min(8.5rem, 28%) 1fr; align-items: start; gap: .9rem; font-size: .92rem }
 .thumbnail { overflow: hidden; border-radius: var(--radius) }
 .reaction q { font-style: italic }

@@ -53,6 +53,7 @@ view Contents(prospect: Prospect) {
     <Looking household={household}/>
     if household.is_looking { <Fit prospect={prospect}/> }
     <Entries household={household}/>
+    <Restated household={household}/>
     <section>
       <h3>"What their viewings suggest"</h3>
       if prospect.learned.is_empty() {
@@ -92,7 +93,34 @@ view Fit(prospect: Prospect) {
   </section>
 }
 
+view Restated(household: Household) {
+  if not household.restated.is_empty() {
+    <section class="restated" tabindex="-1">
+      <h3>"What they've restated"</h3>
+      <p class="muted">"On each of these, the viewings logged before it are set aside."</p>
+      for point in household.restated {
+        label = lesson_words.point(point.topic)
+
+        <div class="point">
+          <p><b>{label}</b>", restated on {words.date(point.date)}"</p>
+          <button
+            class="small"
+            aria-label="Count earlier viewings again: {label}"
+            on.click={_ = desk.amend(household.id, :count_again(point.topic))}
+          >
+            "Count earlier viewings again"
+          </button>
+        </div>
+      }
+    </section>
+  }
+}
+
 view PastViewing(viewing: Viewing, household: Household) {
+  set_aside = household.restated
+    .filter(point => household.is_set_aside(viewing, point.topic))
+    .map(point => lesson_words.point(point.topic).lower_ascii())
+
   <article class="viewing">
     <div class="thumbnail"><Picture house={viewing.house}/></div>
     <div>
@@ -102,6 +130,9 @@ view PastViewing(viewing: Viewing, household: Household) {
         "{lesson_words.reaction(viewing.reaction)}. "
         if not viewing.remark.is_blank() { <q>{viewing.remark}</q> }
       </p>
+      if not set_aside.is_empty() {
+        <p class="muted set-aside">"Set aside on {words.listed(set_aside)}."</p>
+      }
       for note in lesson_words.limits_overstepped(viewing, household) {
         <p class="held"><Icon name={icons.lock}/>{note}</p>
       }

@@ -1,6 +1,6 @@
 import test_tabs { BrowserTab, css, open_tab, wait }
 import ./steps {
-  bar_end, change_address, close_file, offer, open_file, summary, take_on, turn_down,
+  bar_end, change_address, change_entry, close_file, offer, open_file, summary, take_on, turn_down,
 }
 
 with test_tabs
@@ -217,4 +217,127 @@ test "they stay out after a reload, in a second tab and for another house" {
   tab.reload()
   take_on(tab, "The Old Forge")
   expect summary(open_tab("/")).ends_with("of 29 households") and bar_end(tab, "Voss") is none
+}
+
+const count_again = "Count earlier viewings again: Price"
+
+test "a new phone sets nothing aside, and a new budget does until she counts them again" {
+  tab = open_tab("/")
+  change_entry(tab, "George Pickering", "Phone", "07700 900999")
+  expect bar_end(tab, "Pickering") == "£430,000" and tab.count(css(".restated")) == 0
+
+  tab.click("Close")
+  change_entry(tab, "George Pickering", "Budget", "£455,000")
+  expect tab.texts(css(".restated .point p")) == ["Price, restated on 1 Mar 2027"]
+  expect tab.is_visible("2 viewings")
+  expect tab.texts(css(".set-aside")) == ["Set aside on price.", "Set aside on price."]
+  tab.reload()
+  expect bar_end(tab, "Pickering") == "£490,000" and tab.is_visible("Inferences (26)")
+  expect tab.count(css(".call")) == 10 and tab.texts(css(".call h3"))[4] == "George Pickering"
+
+  open_file(tab, "George Pickering")
+  tab.click(count_again)
+  expect tab.count(css(".restated, .set-aside")) == 0
+  tab.click("Close")
+  expect bar_end(tab, "Pickering") == "£455,000" and tab.is_visible("Inferences (27)")
+}
+
+test "a new budget or ceiling sets an offer aside on price, and on nothing else" {
+  (field, amount, limit) = each(("Budget", "370k", "£370,000"), ("Ceiling", "410k", "£360,000"))
+  tab = open_tab("/")
+  change_entry(tab, "Sam Achebe", field, amount)
+  expect bar_end(tab, "Achebe") == limit
+  expect tab.texts(css("dialog .statement")) == ["Will live in Station Quarter"]
+  tab.click(count_again)
+  expect bar_end(tab, "Achebe") == "£382,000"
+}
+
+test "each point has the day of its last restating, and is counted again by itself" {
+  tab = open_tab("/")
+  change_entry(tab, "Sam Achebe", "Budget", "365k")
+  wait(24h)
+  tab.click("Change the entry for Sam Achebe")
+  tab.type("Budget", "370k")
+  tab.click("Northfield")
+  tab.click("Save")
+  expect tab.texts(css(".restated .point p"))
+    == ["Area, restated on 2 Mar 2027", "Price, restated on 2 Mar 2027"]
+  expect tab.count(css("dialog .statement")) == 0 and tab.is_visible("Set aside on area and price.")
+  tab.click(count_again)
+  expect tab.texts(css("dialog .statement")) == ["Will stretch to £382,000"]
+}
+
+fn restate_marchetti(tab: BrowserTab) {
+  change_entry(tab, "Sofia Marchetti", "Budget", "£430,000")
+  close_file(tab)
+}
+
+test "a viewing that's logged after the change counts, even on the same day" {
+  tab = open_tab("/")
+  restate_marchetti(tab)
+  expect tab.texts(css(".call:nth-child(7) :is(h3, .verdict)")) == [
+    "Sofia Marchetti",
+    "One compromise: £20,000 over budget. Forgiven in past offers: no study.",
+  ]
+  expect tab.is_visible("Inferences (26)")
+
+  tab.click("Book Marchetti")
+  offer(tab, "Marchetti", "£455,000")
+  expect tab.is_visible("Inferences (27)")
+  open_file(tab, "Sofia Marchetti")
+  expect tab.texts(css("dialog :is(.statement, .citation b)")) == [
+    "Will do without a study",
+    "17 Abbey Street",
+    "14 Orchard Lane",
+    "Will stretch to £455,000",
+    "14 Orchard Lane",
+  ]
+}
+
+test "a viewing from before the change isn't made later by correcting it, or its address" {
+  tab = open_tab("/")
+  tab.click("Book Marchetti")
+  offer(tab, "Marchetti", "£455,000")
+  restate_marchetti(tab)
+  expect tab.is_visible("Inferences (26)")
+
+  tab.click("Feedback from Marchetti")
+  tab.type("In their words", "Still keen.")
+  tab.click("Save")
+  expect tab.is_visible("Inferences (26)")
+  change_address(tab, "41 Orchard Lane")
+  tab.click("A correction")
+  expect tab.is_visible("Inferences (26)")
+
+  // She has still seen the house.
+  tab.click("Cancel Marchetti")
+  tab.click("Fill from the call list")
+  expect not tab.texts(css(".visitor b")).has("Marchetti")
+}
+
+test "a viewing that was out of the file during the change isn't made later by Undo" {
+  tab = open_tab("/")
+  tab.click("Book Marchetti")
+  offer(tab, "Marchetti", "£455,000")
+  open_file(tab, "Sofia Marchetti")
+  tab.click("Remove this viewing")
+  close_file(tab)
+  restate_marchetti(tab)
+  tab.click("Undo")
+  expect tab.texts(css(".feedback")) == ["Offered £455,000"] and tab.is_visible("Inferences (26)")
+}
+
+test "feedback that's open during another tab's change counts only if it's the first of that visit" {
+  (first, second) = (open_tab("/"), open_tab("/"))
+  first.click("Book Marchetti")
+  story = each("new", "corrected", "removed meanwhile", "logged meanwhile")
+  if story is "corrected" | "removed meanwhile" { offer(first, "Marchetti", "£455,000") }
+  first.click("Feedback from Marchetti")
+  first.click("Made an offer")
+
+  if story == "logged meanwhile" { offer(second, "Marchetti", "£455,000") }
+  change_entry(second, "Sofia Marchetti", "Budget", "£430,000")
+  if story == "removed meanwhile" { second.click("Remove this viewing") }
+  first.click("Save")
+  expect first.is_visible(if story == "new" { "Inferences (27)" } else { "Inferences (26)" })
 }
