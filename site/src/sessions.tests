@@ -4,21 +4,20 @@ import random { Rng }
 import test_tabs { BrowserTab, css, open_tab }
 import time { Date }
 import ./lesson_words
-import ./rules/buyers { Reaction, Viewing }
+import ./rules/buyers { Buyer, Position, Reaction, Viewing }
 import ./rules/feedback { Feedback }
 import ./rules/house { Area, Feature, House, Kind, Price }
-import ./rules/households { gather }
+import ./rules/households { Household }
 import ./rules/matching { Switch }
-import ./rules/model { File }
-import ./rules/needs { Topic }
+import ./rules/model { File, Kept }
+import ./rules/needs { Need, Topic }
 import ./rules/work { Desk }
 import ./town/homes { Listing }
 import ./town/register
+import ./views/steps { close_file, fill_in, open_file, start_adding }
 import ./words { pounds }
 
 with test_tabs
-
-const everyone = gather(register.entries)
 
 data SaidNo { listing: Int, household: Int, address: Text }
 
@@ -31,9 +30,12 @@ data Expected {
   said_no: List<SaidNo> = [],
   listing: Int = 0,
   logged: List<Feedback> = [],
+  kept: Kept = Kept { entries: register.entries },
 }
 
-fn Expected.files(self) -> List<File> { model.files(register.entries, @logged) }
+fn Expected.files(self) -> List<File> {
+  model.files(@kept.entries, @logged, set_aside: @kept.set_aside, stopped: @kept.stopped)
+}
 
 fn Expected.is_at(self, viewing: Viewing) -> Bool {
   viewing.house.address.equals_no_case_ascii(@house.address)
@@ -91,26 +93,29 @@ fn Expected.lapsed(self, files: [File], price: Price) -> List<Int> {
   @slots.filter_map(holder => holder).filter(id => not suited.has(id) and not @has_viewed(id))
 }
 
-fn full_name(id: Int) -> Text { words.full_name(everyone[id - 1]) }
+fn Expected.full_name(self, id: Int) -> Text { words.full_name(@household(id)) }
 
-fn surname(id: Int) -> Text { words.surname(everyone[id - 1]) }
+fn Expected.surname(self, id: Int) -> Text { words.surname(@household(id)) }
+
+fn Expected.household(self, id: Int) -> Household { Household { id, members: @kept.members(id) } }
 
 fn cited_name(house: House) -> Text {
   if house.address.is_blank() { "A {words.outline(house)}" } else { house.address }
 }
 
 // Each card says who to ring and who must sell, and has each inference's citations and switch.
-fn check_cards(tab: BrowserTab, called: [File], off: [Switch]) {
+fn check_cards(tab: BrowserTab, called: [File], expected: Expected) {
   expect tab.texts(css(".call .phone"))
-    == called.map(file => everyone[file.id - 1].members[0].phone)
+    == called.map(file => expected.kept.members(file.id)[0].phone)
   expect tab.texts(css(".call:has(.position.warning) h3"))
-    == called.filter(file => file.must_sell()).map(file => full_name(file.id))
+    == called.filter(file => file.must_sell()).map(file => expected.full_name(file.id))
 
   var cited = List<Text>(), labels = List<Text>()
   for file in called {
     for lesson in file.lessons {
       cited += lesson.evidence.map(viewing => cited_name(viewing.house))
-      is_off = off.has(Switch { household: file.id, need: lesson.need, shift: lesson.shift })
+      is_off =
+        expected.off.has(Switch { household: file.id, need: lesson.need, shift: lesson.shift })
       labels.push(match lesson.shift {
         _ if is_off => "Switched off"
         :loosened => "Loosened"
@@ -127,30 +132,33 @@ fn check_cards(tab: BrowserTab, called: [File], off: [Switch]) {
 fn check_page(tab: BrowserTab, expected: Expected) {
   (files, off, house) = (expected.files(), expected.off, expected.house)
   calls = model.calls(files, off, house, expected.price)
-  expect tab.texts(css(".call h3")) == calls.map(full_name)
-  check_cards(tab, calls.map(id => files[id - 1]), off)
+  expect tab.texts(css(".call h3")) == calls.map(id => expected.full_name(id))
+  check_cards(tab, calls.map(id => files[id - 1]), expected)
   saw_it_before =
     calls.filter(id => expected.has_seen(files[id - 1]) and not expected.has_viewed(id))
-  expect tab.texts(css(".call:has(.seen) h3")) == saw_it_before.map(full_name)
+  expect tab.texts(css(".call:has(.seen) h3")) == saw_it_before.map(id => expected.full_name(id))
 
   refused = calls.filter(
     id => expected.has_refused(id)
       and not expected.slots.has(some(id))
       and not expected.has_viewed(id)
   )
-  expect tab.texts(css(".call:has([aria-label^=Ask]) h3")) == refused.map(full_name)
+  expect tab.texts(css(".call:has([aria-label^=Ask]) h3"))
+    == refused.map(id => expected.full_name(id))
 
   bars = files
     .filter_map(file => file.limit(off, house).map(limit => (file.id, limit)))
     .sorted_by(bar => -bar.1)
-  expect tab.texts(css(".rung .name")) == bars.map(bar => surname(bar.0))
+  expect tab.texts(css(".rung .name")) == bars.map(bar => expected.surname(bar.0))
   expect tab.texts(css(".rung .amount")) == bars.map(bar => pounds(bar.1))
   expect tab.count(css(".rung:not(.out)")) == calls.size
 
-  expect tab.texts(css(".visitor b")) == expected.slots.filter_map(holder => holder.map(surname))
+  expect tab.texts(css(".visitor b"))
+    == expected.slots.filter_map(holder => holder.map(id => expected.surname(id)))
   expect tab.texts(css(".feedback")).map(text => text != "Log feedback")
     == expected.slots.filter_map(holder => holder.map(id => expected.has_viewed(id)))
-  expect tab.texts(css(".lapsed b")) == expected.lapsed(files, expected.price).map(surname)
+  expect tab.texts(css(".lapsed b"))
+    == expected.lapsed(files, expected.price).map(id => expected.surname(id))
   expect tab.is_disabled("Fill from the call list")
     == (expected.filled(files, expected.price) == expected.slots)
 
@@ -270,8 +278,8 @@ fn change_the_house(tab: BrowserTab, edit expected: Expected, edit rng: Rng) {
 fn type_an_address(tab: BrowserTab, edit expected: Expected, edit rng: Rng) {
   address = pick(edit rng, ["14 orchard lane", "The Old Forge", "4 Mill Lane", "2 New Street", ""])
   is_respelled = address.equals_no_case_ascii(expected.house.address)
-  has_work = everyone.any(household => {
-    id = household.id
+  has_work = expected.kept.entries.any(buyer => {
+    id = buyer.household
     expected.slots.has(some(id)) or expected.has_refused(id) or expected.has_viewed(id)
   })
 
@@ -317,7 +325,7 @@ fn flip_a_switch(tab: BrowserTab, edit expected: Expected, edit rng: Rng) {
   }
 
   tab.click(css("[role=tab]:nth-child(2)"))
-  tab.click("{surname(file.id)}: {lesson_words.statement(lesson, in_force, file.ceiling)}")
+  tab.click("{expected.surname(file.id)}: {lesson_words.statement(lesson, in_force, file.ceiling)}")
   tab.click(css("[role=tab]:nth-child(1)"))
 }
 
@@ -326,14 +334,14 @@ fn ring_someone(tab: BrowserTab, edit expected: Expected, edit rng: Rng, booking
   id = rng.choice(calls.filter(each => not expected.has_viewed(each))) else return
   if expected.slots.find(some(id)) is some(slot) {
     expected.slots[slot] = none
-    tab.click("Cancel the booking for {surname(id)}")
+    tab.click("Cancel the booking for {expected.surname(id)}")
   } else if expected.has_refused(id) {
     here = expected.house.address
     expected.said_no.retain(no => no.household != id or not no.address.equals_no_case_ascii(here))
-    tab.click("Ask {surname(id)} again")
+    tab.click("Ask {expected.surname(id)} again")
   } else if expected.slots.find(none) is some(slot) and rng.chance(booking_rate) {
     expected.slots[slot] = id
-    tab.click("Book {surname(id)}")
+    tab.click("Book {expected.surname(id)}")
   } else {
     expected.said_no.push(SaidNo {
       listing: expected.listing,
@@ -341,7 +349,7 @@ fn ring_someone(tab: BrowserTab, edit expected: Expected, edit rng: Rng, booking
       address: expected.house.address,
     })
 
-    tab.click("Not interested: {surname(id)}")
+    tab.click("Not interested: {expected.surname(id)}")
   }
 }
 
@@ -349,7 +357,7 @@ fn log_a_viewing(tab: BrowserTab, edit expected: Expected, edit rng: Rng) {
   id = rng.choice(expected.slots.filter_map(holder => holder)) else return
   if expected.has_viewed(id) { return }
 
-  tab.click("Feedback from {surname(id)}")
+  tab.click("Feedback from {expected.surname(id)}")
   reaction: Reaction = if rng.chance(0.4) {
     amount = some_price(edit rng)
     tab.click("Made an offer")
@@ -362,14 +370,16 @@ fn log_a_viewing(tab: BrowserTab, edit expected: Expected, edit rng: Rng) {
     :rejected(reasons)
   }
 
+  remark = "Visit {expected.logged.size}"
+  tab.type("In their words", remark)
   tab.click("Save")
   date = Date.of(2027, 3, 1) else panic("this is the day on which a test starts")
-  viewing = Viewing { date, house: expected.house, asking: expected.price, reaction }
+  viewing = Viewing { date, house: expected.house, asking: expected.price, reaction, remark }
   expected.logged.push(Feedback { listing: expected.listing, household: id, viewing })
 
   if rng.chance(0.5) {
     expected.slots = expected.slots.map(holder => if holder == some(id) { none } else { holder })
-    tab.click("Cancel {surname(id)}")
+    tab.click("Cancel {expected.surname(id)}")
   }
 }
 
@@ -416,6 +426,104 @@ test "what's said of a house stays with its address, whatever is taken on or ret
     check_page(tabs[rng.below(2)], expected)
     saved = json.try_decode<Desk>(tab.stored(:unsent, "desk") else "") else continue
     expect saved.logged.map(entry => entry.viewing) == expected.logged.map(entry => entry.viewing)
+  }
+}
+
+// Gives one point another answer, in the form and by hand.
+fn restate(tab: BrowserTab, edit entry: Buyer, edit rng: Rng) -> Topic {
+  if rng.chance(0.5) {
+    budget = entry.wishes.filter_map(wish => wish.budget_price()).first() else 450_000
+    lower = budget - 5000 * (1 + rng.below(8))
+    entry.wishes = entry.wishes.filter(wish => wish is not :budget(_)) + [Need.budget(lower)]
+    tab.type("Budget", "{lower}")
+    return :price
+  }
+
+  feature = pick(edit rng, [Feature.parking, :study, :garden])
+  need = Need.feature(feature)
+  if entry.deal_breakers.has(need) {
+    entry.deal_breakers.retain(other => other != need)
+    tab.click("{feature.label}: Neither")
+  } else if entry.wishes.has(need) {
+    entry.wishes.retain(other => other != need)
+    entry.deal_breakers.push(need)
+    tab.click("{feature.label}: Deal breaker")
+  } else {
+    entry.wishes.push(need)
+    tab.click("{feature.label}: Wish")
+  }
+
+  :feature(feature)
+}
+
+// Each has a surname and a phone of their own.
+fn enter_someone(tab: BrowserTab, id: Int, serial: Int, edit rng: Rng) -> Buyer {
+  (name, phone, position) = ("Ann Other{serial}", "01 {serial}", pick(edit rng, Position.all))
+  var entry = Buyer { household: id, name, phone, position, ceiling: 480_000 }
+  fill_in(tab, name, phone, "480k")
+  tab.type("Position", position.label)
+  _ = restate(tab, edit entry, edit rng)
+  tab.click("Save")
+  entry
+}
+
+fn change_the_register(tab: BrowserTab, edit expected: Expected, edit rng: Rng, serial: Int) {
+  id = pick(edit rng, [1, 3, 7, 8] + expected.slots.filter_map(holder => holder))
+  members = expected.kept.members(id)
+  at = rng.below(members.size)
+  open_file(tab, expected.full_name(id))
+  match rng.below(8) {
+    0..=3 => {
+      var entry = copy members[at]
+      tab.click("Change the entry for {entry.name}")
+      expected.kept.restate(id, restate(tab, edit entry, edit rng), expected.logged)
+      expected.kept.change(id, at, entry)
+      tab.click("Save")
+    }
+    4 | 5 if members.size == 1 => {
+      tab.click("Add a partner")
+      expected.kept.entries.push(enter_someone(tab, id, serial, edit rng))
+    }
+    4 | 5 => {
+      expected.kept.remove_partner(id, at)
+      tab.click("Remove {members[at].name}")
+      tab.click(css(".confirm .danger"))
+    }
+    6 if expected.kept.set_aside.first_where(aside => aside.household == id) is some(aside) => {
+      topic = copy aside.topic
+      expected.kept.count_again(id, topic)
+      tab.click("Count earlier viewings again: {lesson_words.point(topic)}")
+    }
+    else => tab.click(
+      if expected.kept.flip_looking(id) { "Put them back" } else { "Mark as no longer looking" }
+    )
+  }
+
+  close_file(tab)
+}
+
+test "two tabs keep to the model while she keeps the register" {
+  set_time_limit(240s)
+  var rng = random.new(each(0..3))
+  tabs = [open_tab("/"), open_tab("/")]
+  var expected = Expected { house: homes.new_listings[0].house, price: 450_000 }
+  for step in 0..30 {
+    tab = tabs[rng.below(2)]
+    match rng.below(16) {
+      0..=6 => change_the_register(tab, edit expected, edit rng, step)
+      7 => {
+        start_adding(tab)
+        id = expected.files().size + 1
+        expected.kept.entries.push(enter_someone(tab, id, step, edit rng))
+        tab.click(css("[role=tab]:nth-child(1)"))
+      }
+      8..=10 => ring_someone(tab, edit expected, edit rng)
+      11..=13 => log_a_viewing(tab, edit expected, edit rng)
+      14 => change_the_house(tab, edit expected, edit rng)
+      else => tab.reload()
+    }
+
+    check_page(tabs[rng.below(2)], expected)
   }
 }
 

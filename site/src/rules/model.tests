@@ -7,6 +7,9 @@ import ./lessons { Lesson }
 import ./matching { Switch }
 import ./needs { Need, Topic }
 
+// A viewing that doesn't count on one point. It goes by its remark, so those have to differ.
+pub data Aside { household: Int, remark: Text, topic: Topic }
+
 // All that's known about one household.
 pub data File {
   id: Int,
@@ -16,6 +19,8 @@ pub data File {
   wishes: List<Need> = [],
   viewings: List<Viewing> = [],
   lessons: List<Lesson> = [],
+  set_aside: List<Aside> = [],
+  is_looking: Bool = true,
 }
 
 const readiest_first = ["cash", "first_time", "renting", "sale_agreed", "on_market", "unlisted"]
@@ -24,7 +29,12 @@ pub fn File.must_sell(self) -> Bool {
   readiest_first[@readiness] is "sale_agreed" | "on_market" | "unlisted"
 }
 
-pub fn files(register: [Buyer], logged: [Feedback]) -> List<File> {
+pub fn files(
+  register: [Buyer],
+  logged: [Feedback],
+  set_aside: [Aside] = [],
+  stopped: [Int] = [],
+) -> List<File> {
   var found = Map<Int, File>()
   for buyer in register {
     edit file = found.get_or_insert(buyer.household, File { id: buyer.household })
@@ -47,7 +57,13 @@ pub fn files(register: [Buyer], logged: [Feedback]) -> List<File> {
       if not file.deal_breakers.has(joint) { add_once(edit wishes, joint) }
     }
 
-    merged = File { ..file, wishes }
+    merged = File {
+      ..file,
+      wishes,
+      set_aside: set_aside.filter(aside => aside.household == file.id),
+      is_looking: not stopped.has(file.id),
+    }
+
     File { ..merged, lessons: lessons(merged) }
   })
 }
@@ -112,13 +128,20 @@ fn is_explained(viewing: Viewing, need: Need, others: [Need]) -> Bool {
   others.any(other => subject(other) == subject(need) and fell_short(viewing, other))
 }
 
+fn heeded(file: File, need: Need) -> List<Viewing> {
+  file.viewings.filter(viewing => {
+    not file.set_aside.any(aside => aside.remark == viewing.remark and aside.topic == subject(need))
+  })
+}
+
 fn offers(file: File, need: Need) -> List<Viewing> {
-  file.viewings.filter(viewing => viewing.reaction is :offered(_) and fell_short(viewing, need))
+  heeded(file, need)
+    .filter(viewing => viewing.reaction is :offered(_) and fell_short(viewing, need))
 }
 
 fn rejections(file: File, need: Need, explanations: [Need]) -> List<Viewing> {
   var counted = List<Viewing>()
-  for viewing in file.viewings {
+  for viewing in heeded(file, need) {
     :rejected(reasons) = viewing.reaction else continue
     if not reasons.has(subject(need)) or not fell_short(viewing, need) { continue }
     if is_explained(viewing, need, explanations) { continue }
@@ -195,6 +218,7 @@ fn goes_as_far(offer: Viewing, need: Need, house: House, price: Price) -> Bool {
 
 // How many wishes they'd give up, or none if the house doesn't suit them.
 pub fn File.compromises(self, off: [Switch], house: House, price: Price) -> Int? {
+  if not @is_looking { return none }
   if price > @ceiling or @deal_breakers.any(need => not meets(house, price, need)) { return none }
 
   var missed = @wishes.filter(wish => not meets(house, price, wish))
@@ -238,4 +262,45 @@ pub fn calls(among: [File], off: [Switch], house: House, price: Price) -> List<I
   }
 
   ranked.sorted().map(rank => rank.4)
+}
+
+// The register as she has kept it, by hand.
+pub data Kept { entries: List<Buyer>, set_aside: List<Aside> = [], stopped: List<Int> = [] }
+
+pub fn Kept.members(self, id: Int) -> List<Buyer> {
+  @entries.filter(buyer => buyer.household == id)
+}
+
+// Where each of a household's entries is in the register.
+fn Kept.places(self, id: Int) -> List<Int> {
+  List.filled_by(@entries.size, at => at).filter(at => @entries[at].household == id)
+}
+
+pub fn Kept.change(edit self, id: Int, member: Int, entry: Buyer) {
+  @entries[@places(id)[member]] = entry
+}
+
+// `logged` has all that she has logged so far, including what an Undo could bring back.
+pub fn Kept.restate(edit self, id: Int, topic: Topic, logged: [Feedback]) {
+  viewings = @members(id).flat_map(buyer => buyer.viewings)
+    + logged.filter(entry => entry.household == id).map(entry => entry.viewing)
+  for viewing in viewings {
+    @set_aside.push(Aside { household: id, remark: viewing.remark, topic })
+  }
+}
+
+pub fn Kept.count_again(edit self, id: Int, topic: Topic) {
+  @set_aside.retain(aside => aside.household != id or aside.topic != topic)
+}
+
+pub fn Kept.remove_partner(edit self, id: Int, member: Int) {
+  (places, both) = (@places(id), @members(id))
+  @entries[places[0]] = Buyer { ..both[1 - member], viewings: both[0].viewings + both[1].viewings }
+  @entries.remove(places[1])
+}
+
+// Returns whether they're now looking.
+pub fn Kept.flip_looking(edit self, id: Int) -> Bool {
+  if @stopped.find(id) is some(at) { @stopped.remove(at) } else { @stopped.push(id) }
+  not @stopped.has(id)
 }

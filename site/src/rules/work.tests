@@ -3,7 +3,7 @@ import ./buyers { Position, Reaction }
 import ./fixtures { buyer, seen, semi }
 import ./house { Area, Feature, Kind }
 import ./lessons { Lesson, Shift }
-import ./model
+import ./model { Kept }
 import ./needs { Need, Topic }
 
 // Everything is drawn from a few values, so that ties, repeats and near misses are common.
@@ -156,4 +156,161 @@ test "saved work reads back as it was" (seed: u32) {
   desk.fill(register)
   everyone = List.filled_by(9, household => buyer(household: household))
   expect read_desk(json.encode(desk), everyone) == some(desk)
+}
+
+// Makes changes both at a desk and by hand, so that the two can be compared.
+data Session {
+  register: List<Buyer>,
+  desk: Desk,
+  kept: Kept,
+  said: List<Feedback> = [],  // What the desk should have logged.
+  ever_said: List<Feedback> = [],
+  removals: List<(Desk, Feedback)> = [],
+  serial: Int = 0,
+}
+
+fn Session.unique_text(edit self) -> Text {
+  @serial += 1
+  "{@serial}"
+}
+
+fn Session.some_entry(edit self, edit rng: Rng, id: Int) -> Buyer {
+  var entry = Buyer { ..buyer(household: id), phone: @unique_text() }
+  for _ in 0..4 { _ = restate(edit entry, edit rng) }
+  entry
+}
+
+// Changes at most one point, and returns it if it did.
+fn restate(edit entry: Buyer, edit rng: Rng) -> Topic? {
+  before = copy entry
+  need = some_need(edit rng)
+  entry.wishes.retain(other => other.topic() != need.topic())
+  entry.deal_breakers.retain(other => other.topic() != need.topic())
+  if need is :budget(most) {
+    entry.ceiling = max(most, pick(edit rng, prices))
+    entry.wishes.push(need)
+  } else if rng.chance(0.6) {
+    entry.wishes.push(need)
+  } else if rng.chance(0.3) {
+    entry.deal_breakers.push(need)
+  }
+
+  is_same = entry.ceiling == before.ceiling
+    and has_same_items(entry.wishes, before.wishes)
+    and has_same_items(entry.deal_breakers, before.deal_breakers)
+  if is_same { entry = before }
+  if is_same { none } else { need.topic() }
+}
+
+fn Session.change_the_register(edit self, edit rng: Rng, id: Int) {
+  members = @kept.members(id)
+  at = rng.below(members.size)
+  opened = @desk.households(@register)[id - 1].members[at]
+  match rng.below(10) {
+    0..=4 => {
+      var entry = Buyer { ..members[at], position: pick(edit rng, Position.all) }
+      for _ in 0..rng.below(2) {
+        if restate(edit entry, edit rng) is some(topic) { @kept.restate(id, topic, @ever_said) }
+      }
+
+      @kept.change(id, at, entry)
+      @desk.amend(@register, id, :change_entry(opened, entry, seen(1, semi(), :liked).date))
+    }
+    5 | 6 if members.size == 1 => {
+      partner = @some_entry(edit rng, id)
+      @kept.entries.push(partner)
+      @desk.amend(@register, id, :add_partner(partner))
+    }
+    5 | 6 => {
+      @kept.remove_partner(id, at)
+      @desk.amend(@register, id, :remove_partner(opened.number))
+    }
+    7 => @desk.amend(@register, id, :set_looking(@kept.flip_looking(id)))
+    8 => {
+      topic = pick(edit rng, topics)
+      @kept.count_again(id, topic)
+      @desk.amend(@register, id, :count_again(topic))
+    }
+    else => {
+      entry = @some_entry(edit rng, @desk.households(@register).size + 1)
+      @kept.entries.push(entry)
+      @desk.add_buyer(@register, entry)
+    }
+  }
+}
+
+// Logs a viewing of the house on the desk, or else corrects it or removes it.
+fn Session.give_feedback(edit self, edit rng: Rng, id: Int) {
+  earlier = @desk.feedback_from(id)
+  remark = earlier?.remark else @unique_text()
+  @said.retain(entry => entry.viewing.remark != remark)
+  if earlier is some(viewing) and rng.chance(0.4) {
+    @removals.push((copy @desk, Feedback { listing: @desk.listing, household: id, viewing }))
+    @desk.remove_feedback(id, viewing)
+    return
+  }
+
+  viewing = Viewing { ..some_viewing(edit rng), house: @desk.house, remark }
+  given = Feedback { listing: @desk.listing, household: id, viewing }
+  @said.push(given)
+  @ever_said.push(given)
+  @desk.log_feedback(@desk.with_revision(given, earlier is not none))
+}
+
+fn Session.undo(edit self) {
+  (before, entry) = @removals.pop() else return
+  if @desk.restore_feedback(before, entry.household, entry.viewing) { @said.push(entry) }
+}
+
+fn remarks(viewings: [Viewing]) -> List<Text> { viewings.map(viewing => viewing.remark).sorted() }
+
+fn Session.check(self) {
+  files = model.files(@kept.entries, @said, set_aside: @kept.set_aside, stopped: @kept.stopped)
+  prospects = @desk.prospects(@register)
+  expect prospects.map(prospect => prospect.id) == files.map(file => file.id)
+  for at, file in files {
+    expect remarks(prospects[at].profile.household.viewings()) == remarks(file.viewings)
+    expect has_same_items(
+      prospects[at].learned.map(lesson => (lesson.need, lesson.shift, remarks(lesson.evidence))),
+      file.lessons.map(lesson => (lesson.need, lesson.shift, remarks(lesson.evidence))),
+    )
+    expect prospects[at].limit == file.limit([], @desk.house)
+  }
+
+  expect call_list(prospects, @desk.house, @desk.price).map(call => call.id)
+    == model.calls(files, [], @desk.house, @desk.price)
+}
+
+fn Session.new(edit rng: Rng) -> Session {
+  desk = Desk { house: some_house(edit rng), price: 400_000 }
+  var session = Session { register: [], desk, kept: Kept { entries: [] } }
+  for (id, number) in [(1, 1), (2, 1), (1, 2)] {
+    entry = session.some_entry(edit rng, id)
+    viewings =
+      List.filled_by(4, _ => Viewing { ..some_viewing(edit rng), remark: session.unique_text() })
+    session.register.push(Buyer { ..entry, number, viewings })
+  }
+
+  session.kept.entries = session.register
+  session
+}
+
+test "the register keeps to the model, whatever is changed, logged, corrected or undone" (
+  seed: u32,
+) {
+  var rng = random.new(seed)
+  var session = Session(edit rng)
+  for _ in 0..40 {
+    id = 1 + rng.below(min(3, session.desk.households(session.register).size))
+    match rng.below(12) {
+      0..=4 => session.change_the_register(edit rng, id)
+      5..=8 => session.give_feedback(edit rng, id)
+      9 => session.undo()
+      else => session.desk.take_on(some_house(edit rng), pick(edit rng, prices))
+    }
+
+    session.check()
+  }
+
+  expect read_desk(json.encode(session.desk), session.register) == some(session.desk)
 }
