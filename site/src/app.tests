@@ -1,5 +1,5 @@
 import test_tabs { css, open_blank_tab, open_tab, wait }
-import ./views/steps { take_on }
+import ./views/steps { add_buyer, change_entry, take_on }
 
 with test_tabs
 
@@ -156,4 +156,28 @@ test "a couple has the lower ceiling and the slower position, wherever either is
   tab.click("Register (30)")
   tab.type("Search the register", "Moreau")
   expect tab.texts(css(".register tbody td:last-child")) == ["£480,000"]
+}
+
+test "feedback that was saved before the register could be changed opens, and can be set aside" {
+  tab = open_tab("/")
+  house = `{"address":"14 Orchard Lane","area":"riverside","kind":"semi","bedrooms":3,"features":["garden","period","quiet","ready","dry"]}`
+  saved = `{"house":HOUSE,"price":450000,"switched_off":[{"household":3,"need":{"area":["old_town"]},"shift":"loosened"}],"saturday":{"slots":[18,null,null,null,null,null],"declined":[]},"listing":0,"logged":[{"listing":0,"household":18,"viewing":{"date":"2027-03-01","house":HOUSE,"asking":450000,"reaction":{"offered":460000},"remark":""}}],"earlier_refusals":[]}`
+  tab.store(:unsent, "desk", saved.replace("HOUSE", house))
+  tab.reload()
+  tab.click("Inferences (29)")
+  expect tab.texts(css(".lesson.off .statement")) == ["Will live in Riverside"]
+  change_entry(tab, "Yusuf Demir", "Budget", "440k")
+  expect tab.texts(css("dialog .statement")) == ["Will live in Riverside"]
+}
+
+test "a new buyer's file or feedback closes if an older page's save loses them" {
+  tab = open_tab("/")
+  add_buyer(tab, "Nadia Kerr", "07700 900500")
+  tab.click("Book Kerr")
+  tab.click(each("Nadia Kerr", "Feedback from Kerr"))
+  saved = tab.stored(:unsent, "desk") else panic("the work is saved")
+  tab.store(:unsent, "desk", saved.replace(`"changed":`, `"unknown":`))
+  expect tab.count(css("dialog")) == 0 and tab.count(css(".call")) == 9
+  add_buyer(tab, "Ann Lee", "0123")
+  expect tab.count(css("dialog")) == 0
 }

@@ -67,6 +67,9 @@ pub fn prospect(household: Int) -> Prospect {
   @prospects.first_where(each => each.id == household) else panic("no household has this id")
 }
 
+// One that she added is gone if an older version of the page saves in another tab.
+pub fn has_household(household: Int) -> Bool { @names.has(household) }
+
 // The page names a household by these two, which are never the same as another's.
 pub fn short_name(household: Int) -> Text {
   @names.get(household)?.short else panic("no household has this id")

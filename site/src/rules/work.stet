@@ -220,15 +220,15 @@ pub fn Desk.as_corrected(self, entry: Feedback) -> Feedback {
 // Gives feedback the revision at which its visit was first logged, which for a new one is now. A
 // correction keeps its own even if another tab has removed the viewing meanwhile.
 pub fn Desk.with_revision(self, given: Feedback, is_correction: Bool) -> Feedback {
-  replaced = @logged.first_where(
+  replaced: read Feedback? = @logged.first_where(
     entry => entry.is_about(given.listing, given.household, given.viewing.house)
   )
-  revision = replaced?.viewing.revision
-    else if is_correction {
-      given.viewing.revision
-    } else {
-      with_id(@changed, given.household)?.revision else 0
-    }
+
+  revision = match replaced {
+    some(entry) => entry.viewing.revision
+    none if is_correction => given.viewing.revision
+    none => with_id(@changed, given.household)?.revision else 0
+  }
 
   Feedback { ..given, viewing: Viewing { ..given.viewing, revision } }
 }

@@ -21,6 +21,12 @@ data Opened { first: Feedback, is_correction: Bool }
 // The form is kept apart from the diary, since another tab may change that while it's filled in.
 var opened: Opened? = none
 
+task close_if_gone {
+  run while @opened is some(form) and not desk.has_household(form.first.household)
+
+  @opened = none
+}
+
 pub view FeedbackButton(household: Household) {
   <button
     class="link feedback"
@@ -36,7 +42,7 @@ pub view FeedbackButton(household: Household) {
 }
 
 pub view OpenFeedback() {
-  if @opened is some(form) {
+  if @opened is some(form) and desk.has_household(form.first.household) {
     <dialog.AlertDialog aria-label="Feedback" on.close={@opened = none}>
       <FeedbackForm first={form.first} is_correction={form.is_correction} on.done={@opened = none}/>
     </dialog.AlertDialog>

@@ -16,6 +16,12 @@ import ./picture { Picture }
 
 var opened: Int? = none
 
+task close_if_gone {
+  run while @opened is some(id) and not desk.has_household(id)
+
+  @opened = none
+}
+
 // A household's name, which opens its file.
 pub view FileLink(household: Household, is_short: Bool = false) {
   <button class="plain file-link" aria-haspopup="dialog" on.click={@opened = household.id}>
@@ -24,7 +30,7 @@ pub view FileLink(household: Household, is_short: Bool = false) {
 }
 
 pub view OpenFile() {
-  if @opened is some(id) {
+  if @opened is some(id) and desk.has_household(id) {
     <dialog.Sheet
       side={:right}
       class="file"
