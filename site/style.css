@@ -19,10 +19,6 @@
 }
 
 :root:has(:modal) { overflow: hidden }
-
-/* On a phone, a toast would cover an entry's Save button. */
-:root:has(dialog[aria-label=Entry]) .toasts { --toasts-inset: auto 1rem 5.5rem auto }
-
 body { background: var(--paper) }
 h1, h2, h3, p { margin: 0 }
 h1, h2, h3 { font-family: var(--font-heading); letter-spacing: 0 }

@@ -1,4 +1,11 @@
-.entry-form { width: min(36rem, 100vw - 1rem); max-width: none; padding: 1.1rem 1.1rem 0; scroll-padding-block: 2.5rem 5rem }
+.entry-form {
+  width: min(36rem, 100vw - 1rem);
+  max-width: none;
+  padding: 1.1rem 1.1rem 0;
+  background: var(--panel);
+  scroll-padding-block: 2.5rem 5rem;
+}
+
 form { display: grid; grid-template-columns: minmax(0, 1fr); gap: .9rem; overflow-wrap: anywhere }
 
 .details { display: grid; grid-template-columns: repeat(2, minmax(0, 1fr)); align-items: start; gap: .7rem }
@@ -17,4 +24,5 @@ form { display: grid; grid-template-columns: minmax(0, 1fr); gap: .9rem; overflo
   background: var(--panel);
 }
 
-.entry-form { background: var(--panel) }
+/* On a phone, a toast would cover Save. */
+.entry-form :global(.toasts) { --toasts-inset: auto 1rem 5.5rem auto }
