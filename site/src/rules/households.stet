@@ -74,6 +74,22 @@ pub fn Household.deal_breakers(self) -> List<Need> {
 
 // The one wish that a member's wish becomes, along with the others on its point.
 pub fn joint_wish(wish: Need, members: [Buyer]) -> Need {
+  spec all = members.flat_map(buyer => buyer.wishes)
+  claim result.topic() == wish.topic()
+  claim if all.has(wish) {
+    match result {
+      :bedrooms(least) => all.has(result) and every each in all {
+        if each is :bedrooms(other) { other <= least }
+      }
+      :budget(most) => all.has(result) and every each in all {
+        if each is :budget(other) { most <= other }
+      }
+      :area(areas) => is_agreed(areas, all.filter_map(each => each.areas()))
+      :kind(kinds) => is_agreed(kinds, all.filter_map(each => each.kinds()))
+      :feature(_) => result == wish
+    }
+  }
+
   said = members.flat_map(buyer => buyer.wishes)
   match wish {
     :bedrooms(least) => :bedrooms(said.filter_map(each => each.least_bedrooms()).max() else least)
@@ -85,7 +101,24 @@ pub fn joint_wish(wish: Need, members: [Buyer]) -> Need {
 }
 
 // What they all accept, or all that any of them does if they share nothing.
+spec fn is_agreed<T: Equal + Copy>(joint: [T], accepted: [List<T>]) -> Bool {
+  is_sharing = any items in accepted {
+    any item in items { accepted.all(other => other.has(item)) }
+  }
+
+  every item: T {
+    joint.has(item)
+      == if is_sharing {
+        accepted.all(items => items.has(item))
+      } else {
+        accepted.any(items => items.has(item))
+      }
+  }
+}
+
 fn agreed<T: Equal + Copy>(accepted: [List<T>]) -> List<T> {
+  claim is_agreed(result, accepted)
+
   named = distinct(accepted.flat_map(items => items))
   shared = named.filter(item => accepted.all(items => items.has(item)))
   if shared.is_empty() { named } else { shared }
@@ -102,6 +135,10 @@ pub spec fn is_wished_by(members: [Buyer], need: Need) -> Bool {
 
 pub fn Household.wishes(self) -> List<Need> {
   claim result.all_distinct(wish => wish)
+  claim every one in result {
+    every other in result { one == other or one.topic() != other.topic() }
+  }
+
   claim every need: Need { result.has(need) == is_wished_by(@members, need) }
 
   declared = @deal_breakers()

@@ -103,6 +103,27 @@ pub proof fn every_inference_is_cited(household: Household, off: [Switch], house
   }
 }
 
+// What they say now outranks what they did before.
+pub proof fn nothing_set_aside_is_cited(household: Household, off: [Switch], house: House) {
+  claim every lesson in assess(household, off, house).learned {
+    every viewing in lesson.evidence { not household.is_set_aside(viewing, lesson.need.topic()) }
+  }
+}
+
+// A change to the register leaves the rest of the desk, and every other household, as they were
+// (see `amend` and `add_buyer`). So it can't move the price at which one of those drops away.
+pub proof fn others_stay_put(before: Desk, after: Desk, register: [Buyer], household: Household) {
+  require identical(after, Desk { ..before, changed: after.changed })
+  require before.households(register).has(household) and after.households(register).has(household)
+
+  spec file = with_feedback(household, before.logged)
+  spec prospect = assess(file, before.switched_off, before.house)
+  claim prospect.id == household.id
+  claim before.prospects(register).has(prospect) and after.prospects(register).has(prospect)
+
+  prove before.files(register).has(file) and after.files(register).has(file)
+}
+
 // A household's file, which is all that its lessons can cite, has the viewings in its members'
 // entries and those logged for it, and no others.
 pub proof fn a_file_has_its_own_viewings(
@@ -296,4 +317,5 @@ pub proof fn filling_brings_nobody_back(desk: Desk, register: [Buyer], household
   }
 
   prove household.last_viewing_of(desk.house) is none
+  prove not any viewing in household.viewings() { viewing.house.is_same_as(desk.house) }
 }

@@ -1,7 +1,7 @@
 // The changes that the agent can make to the register.
 import time { Date }
 import unicode
-import ./buyers { Buyer }
+import ./buyers { Buyer, Viewing }
 import ./households { Household, Restatement, distinct, gather }
 import ./needs { Topic, all_topics }
 
@@ -9,6 +9,13 @@ import ./needs { Topic, all_topics }
 // she has added come last.
 pub fn with_changes(register: [Buyer], changed: [Household]) -> List<Household> {
   claim result.all_distinct(household => household.id)
+  claim every household: Household {
+    result.has(household) == (with_id(result, household.id) == some(household))
+  }
+
+  claim every id: Int {
+    identical(with_id(result, id), with_id(changed, id) else with_id(gather(register), id))
+  }
 
   registered = gather(register)
   ids = distinct((registered + changed).map(household => household.id))
@@ -87,8 +94,32 @@ pub type Change =
   | remove_partner(number: Int)
   | set_looking(Bool)
 
+pub spec fn keeps_viewings(before: Household, after: Household) -> Bool {
+  every buyer in before.members {
+    every viewing in buyer.viewings {
+      any keeper in after.members { keeper.viewings.has(viewing) }
+    }
+  }
+}
+
 pub fn amended(household: Household, change: Change, others: [Household]) -> Household {
   claim if succeeds { result.id == household.id }
+  claim if succeeds { keeps_viewings(household, result) }
+
+  claim if succeeds {
+    result.is_looking
+      == if change is :set_looking(is_looking) { is_looking } else { household.is_looking }
+  }
+
+  // Nothing else sets a viewing aside, or counts one again.
+  claim if succeeds and change is not :change_entry(..) {
+    every viewing: Viewing {
+      every topic: Topic {
+        result.is_set_aside(viewing, topic)
+          == (household.is_set_aside(viewing, topic) and change != :count_again(topic))
+      }
+    }
+  }
 
   match change {
     :change_entry(opened, saved, today) =>
@@ -110,6 +141,30 @@ fn with_entry_changed(
   today: Date,
   others: [Household],
 ) -> Household {
+  claim if succeeds { result.members.size == household.members.size }
+  claim if succeeds { keeps_viewings(household, result) }
+  claim if succeeds {
+    every buyer in result.members { household.members.has(buyer) or is_acceptable(buyer, others) }
+  }
+
+  // On a point that's restated, just the viewings so far are set aside. No other point changes.
+  claim if succeeds {
+    every topic: Topic {
+      is_changed = any at in 0..household.members.size {
+        is_restated(household.members[at], result.members[at], topic)
+      }
+
+      every viewing: Viewing {
+        result.is_set_aside(viewing, topic)
+          == if is_changed {
+            viewing.revision <= household.revision
+          } else {
+            household.is_set_aside(viewing, topic)
+          }
+      }
+    }
+  }
+
   at = place_of(opened.number, household)
   entry = updated(household.members[at], opened, saved)
   check_entry(entry, others)
@@ -117,6 +172,12 @@ fn with_entry_changed(
   var members = copy household.members
   members[at] = entry
   points = all_topics.filter(topic => is_restated(household.members[at], entry, topic))
+  prove every topic: Topic { all_topics.has(topic) }
+  prove every topic: Topic {
+    points.has(topic)
+      == any each in 0..members.size { is_restated(household.members[each], members[each], topic) }
+  }
+
   restating(Household { ..household, members }, points, today)
 }
 
@@ -126,6 +187,23 @@ fn is_restated(before: Buyer, after: Buyer, topic: Topic) -> Bool {
 
 // Sets aside every viewing that has been logged so far, on these points.
 fn restating(household: Household, points: [Topic], today: Date) -> Household {
+  claim identical(result, Household {
+    ..household,
+    revision: result.revision,
+    restated: result.restated,
+  })
+
+  claim every topic: Topic {
+    every viewing: Viewing {
+      result.is_set_aside(viewing, topic)
+        == if points.has(topic) {
+          viewing.revision <= household.revision
+        } else {
+          household.is_set_aside(viewing, topic)
+        }
+    }
+  }
+
   if points.is_empty() { return household }
 
   revision = household.revision + 1
@@ -135,6 +213,8 @@ fn restating(household: Household, points: [Topic], today: Date) -> Household {
 }
 
 fn with_partner(household: Household, entry: Buyer, others: [Household]) -> Household {
+  claim succeeds == (household.members.size == 1 and is_acceptable(entry, others))
+
   if household.members.size > 1 { fail Refused { problems: [:has_partner] } }
   check_entry(entry, others)
 
