@@ -310,12 +310,8 @@ pub proof fn filling_brings_nobody_back(desk: Desk, register: [Buyer], household
     prospect.id == household.id and prospect.last_viewing is none
   }
 
-  prove every prospect in prospects {
-    if prospect.id == household.id {
-      prospect.last_viewing == household.last_viewing_of(desk.house)
-    }
-  }
-
-  prove household.last_viewing_of(desk.house) is none
-  prove not any viewing in household.viewings() { viewing.house.is_same_as(desk.house) }
+  spec theirs = assess(household, desk.switched_off, desk.house)
+  prove prospects.has(theirs)
+  prove every prospect in prospects { prospect.id != household.id or prospect == theirs }
+  prove theirs.last_viewing is none
 }
