@@ -1,8 +1,8 @@
 # Buyers for This House
 
 An estate agent's register, searched in reverse. Describe a house that has just come in, and the
-page narrows 30 made-up households to those worth ringing for Saturday's six viewings. It goes by
-what they asked for, and by what they did at past viewings.
+page narrows 30 made-up households, and any that you add, to those worth ringing for Saturday's six
+viewings. It goes by what they asked for, and by what they did at past viewings.
 
 1. **Describe the house,** or take on one of the week's new listings.
 2. **Slide the price.** Each bar ends at the last pound at which one household stays in.
@@ -63,15 +63,15 @@ The brief leaves these open, so they're this page's choices.
   they've still seen the house. What matters is when it was first logged, so a correction or an Undo
   doesn't make it later, while removing it and logging it afresh does. The file gives the day on which
   each point was last restated, and "Count earlier viewings again" counts all of them on that point.
-- **A switch belongs to the wish as it was stated.** If the wish becomes another, such as a new
-  budget, what's inferred about the new one starts switched on.
+- **A switch belongs to the wish as it was stated.** If the wish becomes another, through a new
+  budget or a partner's lower one, what's inferred about the new one starts switched on.
 - **A household that's no longer looking** is out of the bars, the call list, the summary, the
   Inferences list and filling, and stays in the Register. Its booking is kept, and flagged unless
   they've come, and while it's flagged no price can fill Saturday.
 - **Households with the same short name** go by their full names, and by their phones too if those
   are the same.
 - **A booking is kept, and flagged,** if the house stops suiting them, since they've been told to
-  come. Taking on another house clears Saturday, and keeps the switches and the feedback.
+  come. Taking on another house clears Saturday, and keeps the register, switches and feedback.
   It warns first if that would lose any bookings, refusals or details that she entered.
 - **Changing the address** of a house that has bookings, refusals, or feedback since it was taken on,
   asks which she means, once she presses Enter or leaves the field. A correction carries all of those
@@ -99,7 +99,8 @@ The brief leaves these open, so they're this page's choices.
 - **Saved work** that names a household which the register doesn't have loses just that household's
   slot, refusals, switches and feedback. If it can't be read at all, the page starts afresh, or from
   what an earlier version of it saved, and a notice says so. If two tabs save within a few
-  milliseconds, one change may be lost.
+  milliseconds, one change may be lost. A version from before she could keep the register drops her
+  changes to it when it saves.
 
 ## What's proved
 
@@ -108,8 +109,8 @@ These hold for any register, house, price, switches and feedback. See
 
 **The call list**
 
-- Nobody is on it for a house that's above their ceiling or breaks one of their deal breakers, or
-  their partner's, whatever feedback has been logged.
+- Nobody is on it who has stopped looking, or for a house that's above their ceiling or breaks one of
+  their deal breakers, or their partner's, as those now stand and whatever feedback has been logged.
 - Raising the price never adds a household, and a household is on it at most once.
 - A household is on it exactly when the house suits it, which is at every price up to its limit and
   at none above. Its bar has that limit, and the next to drop or join are those with the nearest.
@@ -118,18 +119,33 @@ These hold for any register, house, price, switches and feedback. See
 
 **Inferences**
 
-- A household has all of its members' deal breakers and wishes, and no others. Its file has the
-  viewings in their entries and those logged for it, once each, and no others.
+- A household has all of its members' deal breakers, and no others. Their wishes on each point are
+  one wish, made as it says above, unless that's also a deal breaker. Its file has the viewings in
+  their entries and those logged for it, once each, and no others.
+- No inference cites a viewing that's set aside on its point.
 - Every inference cites viewings from that file, of houses that missed that need: an offer if it
   loosens, or else rejections for that reason at two different addresses. Only a wish is loosened.
 - An inference is in force exactly when its switch is on. With every switch off, a house suits a
-  household exactly when it's within every member's limits and misses at most one of their wishes.
+  household exactly when they're still looking, it's within every member's limits, and it misses at
+  most one of their wishes.
 - Viewings add a household to the list only if it has made an offer, and take one off only if it
   has turned a house down.
 - A wish stays loosened as far as an offer went, whatever they turn down beyond that, so long as its
-  switch is on and the offer broke no deal breaker on that point.
+  switch is on, and the offer isn't set aside and broke no deal breaker on that point.
 - A tightened wish for bedrooms, an area, a type or a budget rules out just the houses that miss the
   need from which its sentence is written.
+
+**Keeping the register**
+
+- No change to it loses a booking, refusal, switch or viewing, or changes another household or the
+  price at which that drops away. One that's refused changes nothing.
+- A buyer is added exactly when they have a name, a phone with digits that no other household has,
+  and no budget above their ceiling. The same goes for a lone buyer's partner. A changed entry is
+  saved only if that's true of it.
+- Viewings are numbered, and restating a point sets aside those up to the household's present number,
+  on that point alone. "Count earlier viewings again" counts them all on its point, and no other
+  change sets any aside or counts any again. Numbering them is only tested.
+- Marking a household as no longer looking, or putting it back, does so, and no other change does.
 
 **Saturday and the desk**
 
@@ -146,7 +162,7 @@ These hold for any register, house, price, switches and feedback. See
 - Filling leaves six bookings with none flagged at every price up to "The most that can fill
   Saturday", and at none above.
 - Flipping a switch, or logging or removing feedback, changes just that. Taking on a house keeps the
-  switches and the feedback, clears Saturday, and starts with nobody having come.
+  register, the switches and the feedback, clears Saturday, and starts with nobody having come.
 - The feedback that the desk gives for a booking is of the house that's on it. Logging a viewing
   never loses what was said by another household, of another house or in another listing. Undoing a
   removal never loses any feedback.
@@ -159,11 +175,16 @@ three items here are those.
 
 - Whether a house meets a single need, such as "3+ bedrooms", and what a viewing was turned down for.
 - Which spellings are the same address or none, and which positions are readier or must sell first.
+  What a blank name and a phone's digits are, and whether two entries say the same on a point.
 - That an offer loosens a wish no further than it went, when a booking is flagged, and that everyone
   else on the call list can be invited.
 - That every tightened or unspoken need that should be drawn is drawn, with all of its viewings, and
   when rejections undo an offer. The lessons, limits and calls are compared with
   [a plain model](site/src/rules/model.tests), on generated registers.
+- That a viewing keeps its number through corrections and Undo, that one set aside wipes out nothing,
+  and that the entry which is saved is what she typed, or the partner who goes the one that she chose.
+  Generated runs of changes are compared with the same model, at the desk and in two tabs.
+- That no two households read the same, which is tried on generated names.
 - That the page shows those answers, and that each control makes the right change. In every page
   test, after each event, two `tested claim`s in `desk.stet` compare the page's lists with those of
   the saved work. [sessions.tests](site/src/sessions.tests) reads back the cards, bars, diary,
@@ -186,9 +207,12 @@ test covers that.
 
 `site/src/rules` has the rules, with no page in them, and `site/src/town` has the made-up houses and
 buyers. `desk.stet` holds the state, and `rules/work.stet` has its type and its changes.
+`rules/upkeep.stet` has the changes to the register, and `draft.stet` an entry that's being typed.
 `words.stet`, `explain.stet` and `lesson_words.stet` write the sentences, and `site/src/views` draws
 them.
 
 The page uses Stet's look, icons, data table, dialogs, menus, tabs, toasts and tooltips. It leaves out
 extra/sortable for the diary, because dragging one row would shift times that other buyers have
 agreed to. Choosing a new time moves only that booking, or swaps it with the one that's there.
+It leaves out MultiSelect for an entry's areas and types, because there are only six of each, and one
+press during a call is quicker than typing to search.
