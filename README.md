@@ -24,7 +24,19 @@ experimental. It has only been tried in Chromium.
 The brief leaves these open, so they're this page's choices.
 
 - **A house suits a household** if it passes their deal breakers and ceiling, meets every tightened
-  need, and misses at most one other wish. A budget is a wish, and a ceiling isn't.
+  need, misses at most one other wish, and isn't one that they've turned down. A budget is a wish,
+  and a ceiling isn't.
+- **Turning a house down** at their latest viewing of it, whenever that was, takes a household off
+  its call list at any price. If the price was their only reason, they're back once it's at least
+  £10,000 below what was asked at that viewing, and their card gives both sums. A rise never brings
+  them back, however large, since raising the price never adds a buyer. This isn't an inference, so
+  it has no switch, and restating a point doesn't undo it. Correcting or removing the feedback does.
+- **Of two viewings on one day,** the later logged is the latest. Like its date, that goes by when
+  she first opened its form, so a correction or an Undo doesn't make it later.
+- **Someone who has turned it down** counts as ruled out by viewings, or as priced out if a cut would
+  bring them back, unless something that they said rules it out anyway. The Register and their file
+  say when and why in any case. The booking that they came to stays, unflagged. One that they have
+  yet to come to is flagged, like any other that the house doesn't suit.
 - **One offer loosens** each wish that the house missed, but only as far as that house went. An
   offer on three bedrooms says nothing about two. It doesn't count if it broke a deal breaker on the
   same point.
@@ -49,10 +61,11 @@ The brief leaves these open, so they're this page's choices.
 - **A lone buyer can be given a partner,** whose form starts with the same position and ceiling.
   Either of two can be removed, after a question, and the household keeps its viewings, its booking
   and its refusals.
-- **An entry is refused** for a blank name, a phone with no digits, an unreadable price, a budget
-  above its own ceiling, or a phone with the same digits as another household's, even one that's no
-  longer looking. Partners may share a phone, and "+44 7700" isn't taken for "07700". Bedrooms, areas
-  or types with nothing chosen are neither a wish nor a deal breaker.
+- **An entry is refused** for a blank name, a phone with no digits, no position, an unreadable price,
+  a budget above its own ceiling, or a phone with the same digits as another household's, even one
+  that's no longer looking. A new buyer's position starts blank. Partners may share a phone, and
+  "+44 7700" isn't taken for "07700". Bedrooms, areas or types with nothing chosen are neither a wish
+  nor a deal breaker.
 - **A form saves only what she changed in it,** so it undoes nothing that another tab saved
   meanwhile. It's refused if that entry has been removed, or if it would add a second partner.
 - **Restating a point sets aside the viewings so far,** on that point alone and for the whole
@@ -86,8 +99,9 @@ The brief leaves these open, so they're this page's choices.
 - **Looking through a booking's times** moves nobody until one is confirmed, and the focus then stays
   with that booking. Each time that's taken says whose it is.
 - **Someone has seen the house** if their file has a viewing at its address, whenever that was.
-  Their card says so, and if it was before the house was taken on, they can be booked by hand. For a
-  house with no address, only the viewings since it was taken on count.
+  If they're on the call list, their card says so, and if it was before the house was taken on, they
+  can be booked by hand. For a house with no address, only the viewings since it was taken on count,
+  both as having seen it and as turning it down.
 - **Filling Saturday** keeps the bookings, and passes over anyone who has said no or seen the house.
   "The most that can fill Saturday" is the highest price at which that leaves six bookings, with
   none flagged. So it never prices out someone who is still to come.
