@@ -3,7 +3,7 @@ import unicode
 import ./rules/buyers { Buyer, Position }
 import ./rules/house { Area, Bedrooms, Kind, parse_price }
 import ./rules/needs { Need, Topic, all_topics }
-import ./rules/upkeep { Problem }
+import ./rules/upkeep { Problem, budget_problems }
 import ./words { pounds }
 
 pub table Strength | label: Str {
@@ -15,7 +15,7 @@ pub table Strength | label: Str {
 pub data Draft {
   name: Text = "",
   phone: Text = "",
-  position: Position = :cash,
+  position: Position? = none,
   ceiling: Text = "",
   budget: Text = "",
   bedrooms: Bedrooms? = none,
@@ -94,21 +94,30 @@ fn Draft.needs_of(self, strength: Strength) -> List<Need> {
     .filter_map(topic => @need_on(topic))
 }
 
-pub fn Draft.unreadable_prices(self) -> List<Problem> {
+// What's wrong with its position and prices.
+pub fn Draft.problems(self) -> List<Problem> {
   var problems = List<Problem>()
-  if parse_price(@ceiling) is none { problems.push(:unreadable_ceiling) }
+  if @position is none { problems.push(:no_position) }
+  match parse_price(@ceiling) {
+    some(ceiling) => problems += budget_problems(@needs_of(:wish), ceiling)
+    none => problems.push(:unreadable_ceiling)
+  }
+
   if not @budget.is_blank() and parse_price(@budget) is none { problems.push(:unreadable_budget) }
   problems
 }
 
-// It's none if a price can't be read. The register gives the entry its household when it's saved.
+// It's none if it has no position, or a price can't be read. The register gives the entry its
+// household when it's saved.
 pub fn Draft.entry(self) -> Buyer? {
-  if not @unreadable_prices().is_empty() { return none }
+  claim if result is some(buyer) { @position == some(buyer.position) }
+
+  if @problems().has(:unreadable_budget) { return none }
   Buyer {
     household: 0,
     name: unicode.trim(@name).words().list().join(" "),
     phone: unicode.trim(@phone),
-    position: @position,
+    position: try @position,
     ceiling: try parse_price(@ceiling),
     deal_breakers: @needs_of(:deal_breaker),
     wishes: @needs_of(:wish),

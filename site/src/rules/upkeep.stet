@@ -2,8 +2,9 @@
 import time { Date }
 import unicode
 import ./buyers { Buyer, Viewing }
+import ./house { Price }
 import ./households { Household, Restatement, distinct, gather }
-import ./needs { Topic, all_topics }
+import ./needs { Need, Topic, all_topics }
 
 // The register as it now stands. A household that she has changed keeps its place, and those that
 // she has added come last.
@@ -30,6 +31,7 @@ pub type Problem =
   | blank_name
   | no_digits
   | phone_taken(household: Int)
+  | no_position
   | unreadable_ceiling
   | unreadable_budget
   | budget_above_ceiling
@@ -60,14 +62,16 @@ fn has_phone(household: Household, number: [Int]) -> Bool {
 
 pub fn digits(phone: Str) -> List<Int> { phone.chars.list().filter_map(unicode.digit_value) }
 
+pub fn budget_problems(wishes: [Need], ceiling: Price) -> List<Problem> {
+  is_above = wishes.any(wish => wish is :budget(most) and most > ceiling)
+  if is_above { [:budget_above_ceiling] } else { [] }
+}
+
 pub fn check_entry(entry: Buyer, others: [Household]) {
   claim succeeds == is_acceptable(entry, others)
 
-  var problems = contact_problems(entry.name, entry.phone, others)
-  if entry.wishes.any(wish => wish is :budget(most) and most > entry.ceiling) {
-    problems.push(:budget_above_ceiling)
-  }
-
+  problems =
+    contact_problems(entry.name, entry.phone, others) + budget_problems(entry.wishes, entry.ceiling)
   if not problems.is_empty() { fail Refused { problems } }
 }
 

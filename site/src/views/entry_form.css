@@ -11,7 +11,7 @@ form { display: grid; grid-template-columns: minmax(0, 1fr); gap: .9rem; overflo
 .details { display: grid; grid-template-columns: repeat(2, minmax(0, 1fr)); align-items: start; gap: .7rem }
 .details :is(input, select) { width: 100%; min-width: 0 }
 .position { grid-column: 1 / -1 }
-.text-field p { margin-top: .25rem; font-size: .86rem; line-height: 1.3 }
+.details p { margin-top: .25rem; font-size: .86rem; line-height: 1.3 }
 
 /* Save stays in reach, however far down the form she is. */
 .entry-form footer {

@@ -27,6 +27,7 @@ pub view OpenEntryForm() {
 table Field | label: Str | example: Str {
   full_name | "Name"     | ""
   phone     | "Phone"    | ""
+  position  | "Position" | ""
   ceiling   | "Ceiling"  | "Such as 450k"
   budget    | "Budget"   | "Optional"
 }
@@ -35,6 +36,7 @@ fn field_at_fault(problem: Problem) -> Field {
   match problem {
     :blank_name | :has_partner | :is_alone | :gone => :full_name
     :no_digits | :phone_taken(_) => :phone
+    :no_position => :position
     :unreadable_ceiling => :ceiling
     :unreadable_budget | :budget_above_ceiling => :budget
   }
@@ -46,6 +48,7 @@ pub fn complaint(problem: Problem) -> Text {
     :blank_name => "Enter their name."
     :no_digits => "Enter a phone number, with its digits."
     :phone_taken(id) => "That's already the number of {desk.full_name(id)}."
+    :no_position => "Choose their position."
     :unreadable_ceiling => "Enter a ceiling {prices}."
     :unreadable_budget => "Enter a budget {prices}, or leave it blank."
     :budget_above_ceiling => "The budget can't be above the ceiling."
@@ -82,12 +85,21 @@ view EntryForm(subject: Subject, on.done) {
     <div class="details">
       <TextField field={:full_name} text={edit @typed.name} complaints={@complaints}/>
       <TextField field={:phone} text={edit @typed.phone} complaints={@complaints}/>
-      <label class="position">
-        "Position"
-        <select value={edit @typed.position}>
-          for position in Position.all { <option value={position.name}>{position.label}</option> }
-        </select>
-      </label>
+      <div class="position">
+        <label>
+          {Field.position.label}
+          <select
+            id="entry-position"
+            aria-invalid={@complaints.has(:position)}
+            aria-describedby="entry-position-problem"
+            value={edit @typed.position}
+          >
+            if subject is :new_buyer { <option value=""></option> }
+            for position in Position.all { <option value={position.name}>{position.label}</option> }
+          </select>
+        </label>
+        <Complaint field={:position} complaints={@complaints}/>
+      </div>
       <TextField field={:ceiling} text={edit @typed.ceiling} complaints={@complaints}/>
       <TextField field={:budget} text={edit @typed.budget} complaints={@complaints}/>
     </div>
@@ -100,7 +112,7 @@ view EntryForm(subject: Subject, on.done) {
 }
 
 view TextField(field: Field, edit text: Text, complaints: Map<Field, Text>) {
-  <div class="text-field">
+  <div>
     <label>
       {field.label}
       <input
@@ -113,17 +125,21 @@ view TextField(field: Field, edit text: Text, complaints: Map<Field, Text>) {
         value={edit @text}
       />
     </label>
-    if complaints.get(field) is some(problem) {
-      <p class="danger" role="alert" id="entry-{field.name}-problem">{problem}</p>
-    }
+    <Complaint field={field} complaints={complaints}/>
   </div>
+}
+
+view Complaint(field: Field, complaints: Map<Field, Text>) {
+  if complaints.get(field) is some(problem) {
+    <p class="danger" role="alert" id="entry-{field.name}-problem">{problem}</p>
+  }
 }
 
 // Returns all that's wrong with it, which is nothing if it has been saved.
 fn save(subject: Subject, typed: Draft) -> List<Problem> {
   entry = typed.entry() else {
     others = desk.households.filter(other => not is_in(other.id, subject))
-    return contact_problems(typed.name, typed.phone, others) + typed.unreadable_prices()
+    return contact_problems(typed.name, typed.phone, others) + typed.problems()
   }
 
   problems = match subject {

@@ -36,6 +36,7 @@ test "the form says all that's wrong, goes to the first of it, and keeps what sh
   expect tab.texts(role(:alert)) == [
     "Enter their name.",
     "Enter a phone number, with its digits.",
+    "Choose their position.",
     "Enter a ceiling from £1,000 to £5,000,000, such as 450k.",
     "Enter a budget from £1,000 to £5,000,000, such as 450k, or leave it blank.",
   ]
@@ -43,12 +44,35 @@ test "the form says all that's wrong, goes to the first of it, and keeps what sh
 
   fill_in(tab, "Ann Lee", "1", "400k", budget: "400001")
   tab.click("Save")
+  expect tab.texts(role(:alert))
+    == ["Choose their position.", "The budget can't be above the ceiling."]
+
+  tab.type("Position", "Cash buyer")
+  tab.click("Save")
   expect tab.texts(role(:alert)) == ["The budget can't be above the ceiling."]
   expect tab.is_focused("Budget") and tab.stored(:unsent, "desk") is none
 
   tab.type("Budget", "400000")
   tab.press("enter")
   expect tab.is_visible("Register (31)") and tab.count(css("dialog")) == 0
+}
+
+test "a new buyer's position starts blank, and the form is refused until she chooses one" {
+  tab = open_tab("/")
+  start_adding(tab)
+  expect tab.value("Position") == ""
+  fill_in(tab, "Nadia Kerr", "07700 900500", "£520,000")
+  tab.click("Save")
+  expect tab.texts(role(:alert)) == ["Choose their position."] and tab.is_focused("Position")
+  expect ["Name", "Phone", "Ceiling"].map(field => tab.value(field))
+    == ["Nadia Kerr", "07700 900500", "£520,000"]
+  expect tab.count(css(".register tbody .file-link")) == 30 and tab.stored(:unsent, "desk") is none
+
+  tab.type("Position", "Renting")
+  tab.click("Save")
+  expect summary(tab) == "14 Orchard Lane suits 10 of 31 households"
+  open_file(tab, "Nadia Kerr")
+  expect tab.texts(css(".entry p")) == ["Nadia Kerr, 07700 900500. Renting."]
 }
 
 test "a phone that another household has is refused by name, however it's written" {
@@ -61,6 +85,7 @@ test "a phone that another household has is refused by name, however it's writte
   add_buyer(tab, "Ann Lee", "0123")
   start_adding(tab)
   fill_in(tab, "Morag Reid", phone, "470k")
+  tab.type("Position", "Cash buyer")
   tab.click("Save")
   expect tab.texts(role(:alert)) == ["That's already the number of {owner}."]
   expect tab.value("Name") == "Morag Reid" and tab.value("Phone") == phone
@@ -71,6 +96,7 @@ test "choosing makes a wish, Neither clears it, and a point with nothing chosen 
   tab = open_tab("/")
   start_adding(tab)
   fill_in(tab, "  Ann   Lee ", "0123", "400k")
+  tab.type("Position", "Cash buyer")
   for choice in ["Riverside", "Old Town", "Flat", "2+ bedrooms"] { tab.click(choice) }
   expect tab.is_checked("Areas: Wish") and tab.count(css(".unchosen")) == 0
   for choice in ["Areas: Deal breaker", "Types: Neither", "Types: Deal breaker", "4+ bedrooms"] {
@@ -87,6 +113,7 @@ test "two tabs that each add a buyer add two households, but not with one phone"
   (first, second) = (open_tab("/"), open_tab("/"))
   start_adding(first)
   fill_in(first, "Ann Lee", "0123", "470k")
+  first.type("Position", "Cash buyer")
   add_buyer(second, "Bob Cole", "0123")
   first.click("Save")
   expect first.texts(role(:alert)) == ["That's already the number of Bob Cole."]

@@ -68,6 +68,7 @@ pub fn start_adding(tab: BrowserTab) {
 pub fn add_buyer(tab: BrowserTab, name: Str, phone: Str) {
   start_adding(tab)
   fill_in(tab, name, phone, "470k")
+  tab.type("Position", "Cash buyer")
   tab.click("Save")
   tab.click(css("[role=tab]:nth-child(1)"))
 }
