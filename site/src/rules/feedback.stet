@@ -38,7 +38,11 @@ pub fn with_feedback(household: Household, logged: [Feedback]) -> Household {
     }
   }
 
-  theirs = logged.filter(entry => entry.household == household.id).map(entry => entry.viewing)
+  // A correction or an Undo can move an entry in the log, but its listing still says when it began.
+  theirs = logged
+    .filter(entry => entry.household == household.id)
+    .sorted_by(entry => entry.listing)
+    .map(entry => entry.viewing)
   members = household.members.map(buyer => Buyer { ..buyer, viewings: buyer.viewings + theirs })
   Household { ..household, members }
 }

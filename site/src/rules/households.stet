@@ -146,7 +146,8 @@ pub fn Household.wishes(self) -> List<Need> {
   distinct(joint).filter(wish => not declared.has(wish))
 }
 
-// A viewing that's in both partners' entries counts once. The oldest comes first.
+// The oldest comes first, and those of one day are in the order in which they were logged. A
+// viewing that's there twice, as in both partners' entries, counts once and in its later place.
 pub fn Household.viewings(self) -> List<Viewing> {
   claim every viewing: Viewing {
     result.has(viewing) == any buyer in @members { buyer.viewings.has(viewing) }
@@ -155,7 +156,8 @@ pub fn Household.viewings(self) -> List<Viewing> {
   claim result.all_distinct(viewing => viewing)
   claim every at in 1..result.size { result[at - 1].date <= result[at].date }
 
-  distinct(@members.flat_map(buyer => buyer.viewings)).sorted_by(viewing => viewing.date)
+  latest_first = distinct(@members.flat_map(buyer => buyer.viewings).reversed())
+  latest_first.reversed().sorted_by(viewing => viewing.date)
 }
 
 pub fn Household.is_set_aside(self, viewing: Viewing, topic: Topic) -> Bool {

@@ -314,3 +314,52 @@ test "the register keeps to the model, whatever is changed, logged, corrected or
 
   expect read_desk(json.encode(session.desk), session.register) == some(session.desk)
 }
+
+// Logs a viewing of the house on the desk, always on the same day.
+fn log_visit(edit desk: Desk, reaction: Reaction, household: Int = 1) -> Feedback {
+  viewing = Viewing { ..seen(1, semi(), reaction), house: desk.house }
+  given = Feedback { listing: desk.listing, household, viewing }
+  desk.log_feedback(given)
+  given
+}
+
+fn latest_reaction(desk: Desk, register: [Buyer] = [buyer()]) -> Reaction? {
+  desk.prospects(register)[0].last_viewing?.reaction
+}
+
+test "of one day's viewings the last logged is the latest, even if it repeats the first" {
+  var desk = Desk { house: semi(), price: 400_000 }
+  for reaction in [Reaction.rejected([:area]), :liked, :rejected([:area]), :liked] {
+    desk.take_on(semi(), 400_000)
+    _ = log_visit(edit desk, reaction)
+    expect latest_reaction(desk) == some(reaction)
+  }
+}
+
+test "what she logs is later than that day's viewing in either partner's entry" {
+  var desk = Desk { house: semi(), price: 400_000 }
+  liked = Viewing { ..log_visit(edit desk, :rejected([])).viewing, reaction: :liked }
+  register = each([buyer(viewings: [liked]), buyer()], [buyer(), buyer(viewings: [liked])])
+  expect latest_reaction(desk, register: register) == some(:rejected([]))
+}
+
+test "neither a correction nor an Undo makes a viewing the latest of its day" {
+  var desk = Desk { house: semi(), price: 400_000 }
+  other = log_visit(edit desk, :liked, household: 2)
+  first = log_visit(edit desk, :rejected([:area]))
+  before = copy desk
+  is_undone = each(false, true)
+  if is_undone {
+    for entry in [first, other] { desk.remove_feedback(entry.household, entry.viewing) }
+  }
+
+  desk.take_on(semi(), 400_000)
+  _ = log_visit(edit desk, :liked)
+  if is_undone {
+    expect desk.restore_feedback(before, 1, first.viewing)
+  } else {
+    desk.log_feedback(first)
+  }
+
+  expect latest_reaction(desk) == some(:liked)
+}
