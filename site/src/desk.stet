@@ -38,6 +38,7 @@ pub live switched_off = @saved.value.switched_off
 pub live saturday = @saved.value.saturday
 pub live listing = @saved.value.listing
 live logged = @saved.value.logged
+live recent = @saved.value.recent()
 live changed = @saved.value.changed
 
 pub live households = with_changes(register.entries, @changed)
@@ -47,7 +48,7 @@ live files = @households.map(household => with_feedback(household, @logged))
 pub live house_name = if @house.has_address() { words.address(@house) } else { "This house" }
 
 // The search is kept apart from the price, so that dragging the slider doesn't run it again.
-pub live prospects = search(@files, @switched_off, @house)
+pub live prospects = search(@files, @switched_off, @house, @recent)
 pub live looking = @prospects.filter(each => each.profile.household.is_looking)
 pub live calls = call_list(@prospects, @house, @price)
 

@@ -1,4 +1,6 @@
 // The sentences that say why a house does or doesn't suit a household.
+import ./lesson_words
+import ./rules/buyers { Viewing }
 import ./rules/checklist { Mark, checklist }
 import ./rules/house { Area, House, Kind, Price }
 import ./rules/matching { Profile }
@@ -50,7 +52,18 @@ pub fn verdict(profile: Profile, house: House, price: Price) -> Text {
     :compromises(missed) => "Too many compromises: {shortfalls(missed, house, price)}."
     :lesson(lesson) =>
       "They've turned others down for this: {shortfall(lesson.need, house, price)}."
+    :turned_down(viewing) => turned_down(viewing)
   }
+}
+
+fn turned_down(viewing: Viewing) -> Text {
+  asked = if viewing.blames(:price) { ", at {pounds(viewing.asking)}" } else { "" }
+  why = match viewing.reaction {
+    :rejected(reasons) if not reasons.is_empty() => lesson_words.reason_list(reasons)
+    else => "no reason given"
+  }
+
+  "Turned this house down on {words.date(viewing.date)}{asked}: {why}."
 }
 
 // If no price would help, this names what would still be in the way, as the standing does.

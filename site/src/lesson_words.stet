@@ -85,9 +85,11 @@ pub fn reaction(given: Reaction) -> Text {
     :offered(amount) => "Offered {pounds(amount)}"
     :liked => "Liked it"
     :rejected([]) => "Turned it down"
-    :rejected(reasons) => "Turned it down: {reasons.map(topic => Text(reason(topic))).join(", ")}"
+    :rejected(reasons) => "Turned it down: {reason_list(reasons)}"
   }
 }
+
+pub fn reason_list(topics: [Topic]) -> Text { topics.map(topic => Text(reason(topic))).join(", ") }
 
 pub fn reason(topic: Topic) -> Str {
   match topic {

@@ -34,7 +34,7 @@ data Expected {
 }
 
 fn Expected.files(self) -> List<File> {
-  model.files(@kept.entries, @logged, set_aside: @kept.set_aside, stopped: @kept.stopped)
+  model.files(@kept.entries, @logged, @listing, set_aside: @kept.set_aside, stopped: @kept.stopped)
 }
 
 fn Expected.is_at(self, viewing: Viewing) -> Bool {
@@ -228,7 +228,7 @@ test "the page shows the model's lists for any saved house, price, switches and 
   for id in ids[6..9] { saved.saturday.decline(id) }
   saved.logged =
     List.filled_by(rng.below(24), _ => some_feedback(edit rng, pick(edit rng, ids[..12])))
-  for file in model.files(register.entries, saved.logged) {
+  for file in model.files(register.entries, saved.logged, saved.listing) {
     for lesson in file.lessons {
       switch = Switch { household: file.id, need: lesson.need, shift: lesson.shift }
       if rng.chance(0.3) { saved.switched_off.push(switch) }
@@ -250,7 +250,7 @@ test "the page shows the model's lists for any saved house, price, switches and 
       household: id,
       address: house.address,
     }),
-    logged: saved.logged,
+    logged: saved.logged.sorted_by(entry => entry.listing),
   })
 }
 

@@ -14,6 +14,9 @@ pub table Position | label: Str                        | must_sell: Bool {
   unlisted         | "Must sell first: not yet listed" | true
 }
 
+// The cut in price that's worth another call to someone who only found a house too expensive.
+pub const cut_worth_a_call = 10_000
+
 pub type Reaction = offered(amount: Price) | liked | rejected(reasons: List<Topic>)
 
 pub data Viewing {
@@ -31,6 +34,14 @@ pub fn Viewing.is_offer(self) -> Bool { @reaction is :offered(_) }
 
 pub fn Viewing.blames(self, topic: Topic) -> Bool {
   @reaction is :rejected(reasons) and reasons.has(topic)
+}
+
+// Whether they turned the house down, and would still say no at this price. Only a cut ends an
+// objection to the price, and never a rise.
+pub fn Viewing.rules_out(self, price: Price) -> Bool {
+  :rejected(reasons) = @reaction else return false
+  is_only_price = not reasons.is_empty() and reasons.all(topic => topic == :price)
+  not is_only_price or @asking - price < cut_worth_a_call
 }
 
 // An offer shows what a buyer would pay, which may be more or less than was asked.

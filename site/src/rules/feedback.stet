@@ -47,6 +47,28 @@ pub fn with_feedback(household: Household, logged: [Feedback]) -> Household {
   Household { ..household, members }
 }
 
+// `recent` is the feedback since the house was taken on. For a house with no address only that
+// counts, or else it would pass for any other like it.
+pub fn is_of_house(viewing: Viewing, household: Int, house: House, recent: [Feedback]) -> Bool {
+  viewing.house.is_same_as(house)
+    and (house.has_address()
+      or recent.any(entry => entry.household == household and entry.viewing == viewing))
+}
+
+pub fn last_viewing_of(house: House, file: Household, recent: [Feedback]) -> Viewing? {
+  claim if result is some(last) {
+    file.viewings().has(last) and is_of_house(last, file.id, house, recent)
+  }
+
+  claim every viewing in file.viewings() {
+    if is_of_house(viewing, file.id, house, recent) {
+      result is some(last) and viewing.date <= last.date
+    }
+  }
+
+  file.viewings().last_where(viewing => is_of_house(viewing, file.id, house, recent))
+}
+
 // What someone could hold against this house. They can't miss a feature that it has.
 pub fn possible_reasons(house: House) -> List<Topic> {
   var reasons: List<Topic> = [:price, :area, :kind]

@@ -173,16 +173,6 @@ pub fn Household.counted_on(self, topic: Topic) -> List<Viewing> {
   @viewings().filter(viewing => not @is_set_aside(viewing, topic))
 }
 
-// A house with no address is taken to be new to them, or else it would pass for any other like it.
-pub fn Household.last_viewing_of(self, house: House) -> Viewing? {
-  claim if result is some(last) { @viewings().has(last) and last.house.is_same_as(house) }
-  claim (result is not none)
-    == (house.has_address() and any viewing in @viewings() { viewing.house.is_same_as(house) })
-
-  if not house.has_address() { return none }
-  @viewings().last_where(viewing => viewing.house.is_same_as(house))
-}
-
 pub fn distinct<T: Equal + Copy>(items: [T]) -> List<T> {
   claim every item in result { items.has(item) }
   claim every item in items { result.has(item) }

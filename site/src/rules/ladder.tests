@@ -11,7 +11,7 @@ test "households with equal limits drop and join together" {
     buyer(household: 3, ceiling: 400_000),
     buyer(household: 4, deal_breakers: [:bedrooms(5)]),
   ]
-  ladder = rungs(search(gather(register), [], semi()))
+  ladder = rungs(search(gather(register), [], semi(), []))
   expect ids(ladder) == [2, 1, 3]
   expect ids(next_to_drop(ladder, 400_000)) == [1, 3] and ids(next_to_join(ladder, 400_000)) == []
   expect ids(next_to_drop(ladder, 400_001)) == [2] and ids(next_to_join(ladder, 400_001)) == [1, 3]

@@ -1,5 +1,6 @@
 // Decides whether a house suits a household, and up to what price.
 import json { Json }
+import ./buyers { Viewing }
 import ./house { House, Price }
 import ./households { Household }
 import ./lessons { Lesson, Shift, learn }
@@ -17,17 +18,31 @@ pub fn switch_for(household: Int, lesson: Lesson) -> Switch {
 }
 
 // A household, with the lessons that are in force for it.
-pub data Profile { household: Household, wishes: List<Need>, lessons: List<Lesson> }
+pub data Profile {
+  household: Household,
+  wishes: List<Need>,
+  lessons: List<Lesson>,
+  // When they last saw the house that's being matched, if they have.
+  last_viewing: Viewing? = none,
+}
 
 // The household taken at its word.
 pub fn Profile.as_stated(household: Household) -> Profile {
   Profile { household, wishes: household.wishes(), lessons: [] }
 }
 
-pub fn Profile.new(household: Household, switched_off: [Switch]) -> Profile {
+pub fn Profile.new(
+  household: Household,
+  switched_off: [Switch],
+  last_viewing: Viewing? = none,
+) -> Profile {
   lessons =
     learn(household).filter(lesson => not switched_off.has(switch_for(household.id, lesson)))
-  Profile { household, wishes: household.wishes(), lessons }
+  Profile { household, wishes: household.wishes(), lessons, last_viewing }
+}
+
+pub fn Profile.has_turned_down(self, price: Price) -> Bool {
+  @last_viewing is some(last) and last.rules_out(price)
 }
 
 pub fn Profile.is_compromise(self, wish: Need, house: House, price: Price) -> Bool {
@@ -49,6 +64,7 @@ pub fn Profile.suits(self, house: House, price: Price) -> Bool {
     and @household.allows(house, price)
     and not @lessons.any(lesson => @is_ruled_out_by(lesson, house, price))
     and @wishes.count(wish => @is_compromise(wish, house, price)) <= max_compromises
+    and not @has_turned_down(price)
 }
 
 pub proof fn cheaper_still_suits(profile: Profile, house: House, low: Price, high: Price) {
@@ -87,6 +103,7 @@ pub type Obstacle =
   | ceiling(Price)
   | lesson(Lesson)
   | compromises(List<Need>)
+  | turned_down(Viewing)
 
 // What the buyers declared is named ahead of anything that was inferred.
 pub fn Profile.obstacle(self, house: House, price: Price) -> Obstacle? {
@@ -103,5 +120,6 @@ pub fn Profile.obstacle(self, house: House, price: Price) -> Obstacle? {
   if price > @household.ceiling() { return :ceiling(@household.ceiling()) }
   missed = @compromises(house, price)
   if missed.size > max_compromises { return :compromises(missed) }
+  if @last_viewing is some(last) and last.rules_out(price) { return :turned_down(last) }
   :lesson(try @lessons.first_where(lesson => @is_ruled_out_by(lesson, house, price)))
 }

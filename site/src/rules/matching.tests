@@ -1,5 +1,6 @@
-import ./buyers { Buyer }
+import ./buyers { Buyer, Reaction }
 import ./fixtures { alone, buyer, seen, semi }
+import ./needs { Topic }
 
 const garden = Need.feature(:garden)
 const parking = Need.feature(:parking)
@@ -61,4 +62,28 @@ test "viewings aren't blamed when the stated wishes would rule the house out any
   profile = profile_of(buyer(wishes: [garden, parking], viewings: viewings))
   expect profile.obstacle(bare, 400_000) == some(:compromises([garden, parking]))
   expect profile.obstacle(semi(lacks: [:garden]), 400_000) is some(:lesson(_))
+}
+
+fn after_seeing(reaction: Reaction, asking: Price) -> Profile {
+  Profile(alone(buyer()), [], last_viewing: seen(1, semi(), reaction, asking: asking))
+}
+
+test "turning a house down for anything but its price, or for nothing, rules it out at any price" {
+  reasons: List<Topic> = each([], [:area], [:price, :area], [:feature(:study), :price])
+  expect after_seeing(:rejected(reasons), 400_000).limit(semi()) is none
+}
+
+test "too expensive takes a cut of £10,000, and no rise will do instead" {
+  profile = after_seeing(:rejected([:price]), 400_000)
+  expect profile.limit(semi()) == 390_000
+  for price in [390_001, 400_000, 410_000, 500_000] { expect not profile.suits(semi(), price) }
+
+  expect after_seeing(:rejected([:price]), 600_000).limit(semi()) == 500_000
+  expect after_seeing(:rejected([:price]), 10_000).limit(semi()) == 0
+  expect after_seeing(:rejected([:price]), 9_999).limit(semi()) is none
+}
+
+test "liking a house, or offering less for it, takes nobody off" {
+  reaction = each(Reaction.liked, :offered(300_000))
+  expect after_seeing(reaction, 400_000).limit(semi()) == 500_000
 }

@@ -21,6 +21,8 @@ pub data File {
   lessons: List<Lesson> = [],
   set_aside: List<Aside> = [],
   is_looking: Bool = true,
+  visits: List<Viewing> = [],  // Every viewing, repeats and all, in the order of logging.
+  recent: List<Viewing> = [],  // Those since the house on the desk was taken on.
 }
 
 const readiest_first = ["cash", "first_time", "renting", "sale_agreed", "on_market", "unlisted"]
@@ -29,9 +31,11 @@ pub fn File.must_sell(self) -> Bool {
   readiest_first[@readiness] is "sale_agreed" | "on_market" | "unlisted"
 }
 
+// `logged` is in the order in which she first logged it, and `listing` is the one on the desk.
 pub fn files(
   register: [Buyer],
   logged: [Feedback],
+  listing: Int,
   set_aside: [Aside] = [],
   stopped: [Int] = [],
 ) -> List<File> {
@@ -44,10 +48,15 @@ pub fn files(
     for need in buyer.deal_breakers { add_once(edit file.deal_breakers, need) }
     for need in buyer.wishes { add_once(edit file.wishes, need) }
     for viewing in buyer.viewings { add_once(edit file.viewings, viewing) }
+    file.visits += buyer.viewings
   }
 
   for entry in logged {
-    if edit found.get(entry.household) is some(file) { add_once(edit file.viewings, entry.viewing) }
+    if edit found.get(entry.household) is some(file) {
+      add_once(edit file.viewings, entry.viewing)
+      file.visits.push(entry.viewing)
+      if entry.listing == listing { file.recent.push(entry.viewing) }
+    }
   }
 
   found.values().map(file => {
@@ -153,8 +162,10 @@ fn rejections(file: File, need: Need, explanations: [Need]) -> List<Viewing> {
 }
 
 // This is enough for the addresses that the tests use.
+fn place(house: House) -> Text { house.address.lower_ascii().replace(" ", "") }
+
 fn house_count(viewings: [Viewing]) -> Int {
-  Set.of(viewings.map(viewing => viewing.house.address.lower_ascii().replace(" ", ""))).size
+  Set.of(viewings.map(viewing => place(viewing.house))).size
 }
 
 fn lessons(file: File) -> List<Lesson> {
@@ -216,9 +227,29 @@ fn goes_as_far(offer: Viewing, need: Need, house: House, price: Price) -> Bool {
   }
 }
 
+fn File.latest_visit(self, house: House) -> Viewing? {
+  var latest: Viewing? = none
+  for visit in if place(house) == "" { @recent } else { @visits } {
+    if place(visit.house) != place(house) { continue }
+    if latest is some(other) and other.date > visit.date { continue }
+    latest = visit
+  }
+
+  latest
+}
+
+pub fn File.is_put_off(self, house: House, price: Price) -> Bool {
+  visit = @latest_visit(house) else return false
+  match visit.reaction {
+    :rejected([:price]) => price + 10_000 > visit.asking
+    :rejected(_) => true
+    :liked | :offered(_) => false
+  }
+}
+
 // How many wishes they'd give up, or none if the house doesn't suit them.
 pub fn File.compromises(self, off: [Switch], house: House, price: Price) -> Int? {
-  if not @is_looking { return none }
+  if not @is_looking or @is_put_off(house, price) { return none }
   if price > @ceiling or @deal_breakers.any(need => not meets(house, price, need)) { return none }
 
   var missed = @wishes.filter(wish => not meets(house, price, wish))
@@ -238,7 +269,7 @@ pub fn File.compromises(self, off: [Switch], house: House, price: Price) -> Int?
   if missed.size <= 1 { missed.size } else { none }
 }
 
-// A household can only drop away at a sum that it has named.
+// A household can only drop away at a sum that it has named, or £10,000 below one that it saw.
 pub fn File.limit(self, off: [Switch], house: House) -> Price? {
   var sums: List<Price> = [@ceiling]
   for need in @deal_breakers + @wishes {
@@ -247,6 +278,7 @@ pub fn File.limit(self, off: [Switch], house: House) -> Price? {
 
   for viewing in @viewings {
     if viewing.reaction is :offered(amount) { sums.push(amount) }
+    if viewing.asking >= 10_000 { sums.push(viewing.asking - 10_000) }
   }
 
   sums.filter(sum => @compromises(off, house, sum) is not none).max()

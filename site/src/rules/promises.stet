@@ -1,7 +1,7 @@
 // The brief's rules, stated about the call list as a whole. Each is proved for every register,
 // house, price and setting of the switches. The page never calls this file.
 import ./buyers { Buyer, Viewing }
-import ./feedback { Feedback, is_logged_for, with_feedback }
+import ./feedback { Feedback, is_logged_for, last_viewing_of, with_feedback }
 import ./house { House, Price }
 import ./households { Household, is_wished_by }
 import ./lessons {
@@ -12,8 +12,8 @@ import ./needs { Need }
 import ./search { assess, call_list, search }
 import ./work { Desk }
 
-spec fn is_called(id: Int, all: [Household], off: [Switch], house: House, price: Price) -> Bool {
-  any call in call_list(search(all, off, house), house, price) { call.id == id }
+spec fn is_called(id: Int, all: [Household], off: [Switch], house: House, recent: [Feedback], price: Price) -> Bool {
+  any call in call_list(search(all, off, house, recent), house, price) { call.id == id }
 }
 
 // Nobody is rung who has stopped looking, or about a house that they or their partner have said
@@ -21,18 +21,18 @@ spec fn is_called(id: Int, all: [Household], off: [Switch], house: House, price:
 pub proof fn declared_limits_hold(
   all: [Household],
   off: [Switch],
-  house: House,
+  house: House, recent: [Feedback],
   price: Price,
   household: Household,
   buyer: Buyer,
 ) {
   require all.all_distinct(each => each.id) and all.has(household) and household.members.has(buyer)
-  require is_called(household.id, all, off, house, price)
+  require is_called(household.id, all, off, house, recent, price)
   claim household.is_looking and price <= buyer.ceiling
   claim every need in buyer.deal_breakers { need.is_met(house, price) }
 
   // Being called means that the house suits their household, and so is within each member's limits.
-  everyone_suited_is_called(all, off, house, price)
+  everyone_suited_is_called(all, off, house, recent, price)
 }
 
 // The same goes for the list on her desk, for the register as it now stands, whatever feedback she
@@ -50,19 +50,19 @@ pub proof fn feedback_loosens_no_limit(
 
   spec file = with_feedback(household, desk.logged)
   spec files = desk.files(register)
-  declared_limits_hold(files, desk.switched_off, desk.house, desk.price, file, file.members[at])
+  declared_limits_hold(files, desk.switched_off, desk.house, desk.recent(), desk.price, file, file.members[at])
 }
 
 pub proof fn raising_the_price_adds_nobody(
   all: [Household],
   off: [Switch],
-  house: House,
+  house: House, recent: [Feedback],
   low: Price,
   high: Price,
   id: Int,
 ) {
-  require low <= high and is_called(id, all, off, house, high)
-  claim is_called(id, all, off, house, low)
+  require low <= high and is_called(id, all, off, house, recent, high)
+  claim is_called(id, all, off, house, recent, low)
 }
 
 pub proof fn a_household_appears_once(desk: Desk, register: [Buyer]) {
@@ -73,12 +73,12 @@ pub proof fn a_household_appears_once(desk: Desk, register: [Buyer]) {
 pub proof fn everyone_suited_is_called(
   all: [Household],
   off: [Switch],
-  house: House,
+  house: House, recent: [Feedback],
   price: Price,
 ) {
   require all.all_distinct(each => each.id)
   claim every household in all {
-    is_called(household.id, all, off, house, price) == Profile(household, off).suits(house, price)
+    is_called(household.id, all, off, house, recent, price) == assess(household, off, house, recent).profile.suits(house, price)
   }
 }
 
@@ -86,16 +86,16 @@ pub proof fn everyone_suited_is_called(
 pub proof fn the_desk_lists_everyone_suited(desk: Desk, register: [Buyer]) {
   claim every household in desk.files(register) {
     desk.calls(register).any(call => call.id == household.id)
-      == Profile(household, desk.switched_off).suits(desk.house, desk.price)
+      == assess(household, desk.switched_off, desk.house, desk.recent()).profile.suits(desk.house, desk.price)
   }
 
-  everyone_suited_is_called(desk.files(register), desk.switched_off, desk.house, desk.price)
+  everyone_suited_is_called(desk.files(register), desk.switched_off, desk.house, desk.recent(), desk.price)
 }
 
 // Nothing acts on a household in secret. A lesson is in force exactly when it's listed for the
 // agent and switched on, and each that's listed cites viewings that bear it out.
-pub proof fn every_inference_is_cited(household: Household, off: [Switch], house: House) {
-  spec prospect = assess(household, off, house)
+pub proof fn every_inference_is_cited(household: Household, off: [Switch], house: House, recent: [Feedback]) {
+  spec prospect = assess(household, off, house, recent)
   claim every lesson in prospect.learned { is_founded(lesson, household.viewings()) }
   claim every lesson in prospect.profile.lessons { prospect.learned.has(lesson) }
   claim every lesson in prospect.learned {
@@ -104,8 +104,8 @@ pub proof fn every_inference_is_cited(household: Household, off: [Switch], house
 }
 
 // What they say now outranks what they did before.
-pub proof fn nothing_set_aside_is_cited(household: Household, off: [Switch], house: House) {
-  claim every lesson in assess(household, off, house).learned {
+pub proof fn nothing_set_aside_is_cited(household: Household, off: [Switch], house: House, recent: [Feedback]) {
+  claim every lesson in assess(household, off, house, recent).learned {
     every viewing in lesson.evidence { not household.is_set_aside(viewing, lesson.need.topic()) }
   }
 }
@@ -117,7 +117,7 @@ pub proof fn others_stay_put(before: Desk, after: Desk, register: [Buyer], house
   require before.households(register).has(household) and after.households(register).has(household)
 
   spec file = with_feedback(household, before.logged)
-  spec prospect = assess(file, before.switched_off, before.house)
+  spec prospect = assess(file, before.switched_off, before.house, before.recent())
   claim prospect.id == household.id
   claim before.prospects(register).has(prospect) and after.prospects(register).has(prospect)
 
@@ -140,14 +140,14 @@ pub proof fn a_file_has_its_own_viewings(
 pub proof fn only_an_offer_adds_a_call(
   household: Household,
   off: [Switch],
-  house: House,
+  house: House, recent: [Feedback],
   price: Price,
 ) {
   require every viewing in household.viewings() { viewing.reaction is not :offered(_) }
-  require Profile(household, off).suits(house, price)
+  require assess(household, off, house, recent).profile.suits(house, price)
   claim Profile.as_stated(household).suits(house, price)
 
-  spec profile = Profile(household, off)
+  spec profile = assess(household, off, house, recent).profile
   prove every lesson in profile.lessons { lesson.shift != :loosened } by {
     prove not lesson.evidence[0].is_offer()
   }
@@ -157,14 +157,14 @@ pub proof fn only_an_offer_adds_a_call(
 pub proof fn only_a_rejection_costs_a_call(
   household: Household,
   off: [Switch],
-  house: House,
+  house: House, recent: [Feedback],
   price: Price,
 ) {
   require every viewing in household.viewings() { viewing.reaction is not :rejected(_) }
   require Profile.as_stated(household).suits(house, price)
-  claim Profile(household, off).suits(house, price)
+  claim assess(household, off, house, recent).profile.suits(house, price)
 
-  spec profile = Profile(household, off)
+  spec profile = assess(household, off, house, recent).profile
   prove every lesson in profile.lessons { lesson.shift == :loosened } by {
     prove is_founded(lesson, household.viewings())
   }
@@ -176,7 +176,7 @@ pub proof fn an_offer_outlasts_rejections_beyond_it(
   off: [Switch],
   wish: Need,
   offer: Viewing,
-  house: House,
+  house: House, recent: [Feedback],
   price: Price,
 ) {
   require household.wishes().has(wish) and household.counted_on(wish.topic()).has(offer)
@@ -184,7 +184,7 @@ pub proof fn an_offer_outlasts_rejections_beyond_it(
   require not off.has(Switch { household: household.id, need: wish, shift: :loosened })
   require is_no_worse(house, price, offer, wish)
 
-  spec profile = Profile(household, off)
+  spec profile = assess(household, off, house, recent).profile
   claim not profile.is_compromise(wish, house, price)
   claim if profile.obstacle(house, price) is some(:lesson(lesson)) { lesson.need != wish }
 
@@ -247,29 +247,31 @@ proof fn counting_misses_is_as_stated(household: Household, house: House, price:
 pub proof fn the_stated_limit_is_as_stated(
   household: Household,
   off: [Switch],
-  house: House,
+  house: House, recent: [Feedback],
   price: Price,
 ) {
-  claim assess(household, off, house).is_in_as_stated(price)
+  claim assess(household, off, house, recent).is_in_as_stated(price)
     == suits_as_stated(household, house, price)
 
   counting_misses_is_as_stated(household, house, price)
 }
 
+// Having turned this very house down isn't an inference, so no switch undoes that.
 pub proof fn all_switched_off_is_as_stated(
   household: Household,
   off: [Switch],
-  house: House,
+  house: House, recent: [Feedback],
   price: Price,
 ) {
-  require every lesson in assess(household, off, house).learned {
+  require every lesson in assess(household, off, house, recent).learned {
     off.has(switch_for(household.id, lesson))
   }
 
+  spec is_open = not (last_viewing_of(house, household, recent) is some(last) and last.rules_out(price))
   spec missed = household.wishes().count(wish => not wish.is_met(house, price))
-  claim assess(household, off, house).is_in(price)
-    == (household.is_looking and household.allows(house, price) and missed <= 1)
-  claim assess(household, off, house).is_in(price) == suits_as_stated(household, house, price)
+  claim assess(household, off, house, recent).is_in(price)
+    == (is_open and household.is_looking and household.allows(house, price) and missed <= 1)
+  claim assess(household, off, house, recent).is_in(price) == (is_open and suits_as_stated(household, house, price))
 
   counting_misses_is_as_stated(household, house, price)
 }
@@ -307,11 +309,11 @@ pub proof fn filling_brings_nobody_back(desk: Desk, register: [Buyer], household
 
   spec prospects = desk.prospects(register)
   prove any prospect in prospects {
-    prospect.id == household.id and prospect.last_viewing is none
+    prospect.id == household.id and prospect.profile.last_viewing is none
   }
 
-  spec theirs = assess(household, desk.switched_off, desk.house)
+  spec theirs = assess(household, desk.switched_off, desk.house, desk.recent())
   prove prospects.has(theirs)
   prove every prospect in prospects { prospect.id != household.id or prospect == theirs }
-  prove theirs.last_viewing is none
+  prove theirs.profile.last_viewing is none
 }

@@ -1,5 +1,5 @@
 // Searches the whole register for one house, and puts the calls in order.
-import ./buyers { Viewing }
+import ./feedback { Feedback, last_viewing_of }
 import ./house { House, Price }
 import ./households { Household }
 import ./lessons { Lesson, learn }
@@ -11,28 +11,38 @@ pub data Prospect {
   profile: Profile,
   learned: List<Lesson>,  // This includes the lessons that are switched off.
   limit: Price?,
-  stated_limit: Price?,    // What the limit would be if nothing were inferred.
-  last_viewing: Viewing?,  // When they last saw this house, if they have.
+  stated_limit: Price?,  // What the limit would be if no viewing counted.
 }
 
-pub fn assess(household: Household, switched_off: [Switch], house: House) -> Prospect {
-  profile = Profile(household, switched_off)
+// `recent` is the feedback since the house was taken on.
+pub fn assess(
+  household: Household,
+  switched_off: [Switch],
+  house: House,
+  recent: [Feedback],
+) -> Prospect {
+  profile =
+    Profile(household, switched_off, last_viewing: last_viewing_of(house, household, recent))
   Prospect {
     id: household.id,
     profile,
     learned: learn(household),
     limit: profile.limit(house),
     stated_limit: Profile.as_stated(household).limit(house),
-    last_viewing: household.last_viewing_of(house),
   }
 }
 
-pub fn search(households: [Household], switched_off: [Switch], house: House) -> List<Prospect> {
+pub fn search(
+  households: [Household],
+  switched_off: [Switch],
+  house: House,
+  recent: [Feedback],
+) -> List<Prospect> {
   claim if households.all_distinct(household => household.id) {
     result.all_distinct(prospect => prospect.id)
   }
 
-  households.map(household => assess(household, switched_off, house))
+  households.map(household => assess(household, switched_off, house, recent))
 }
 
 pub fn Prospect.is_in(self, price: Price) -> Bool { @limit is some(limit) and price <= limit }
@@ -80,7 +90,7 @@ pub fn Prospect.standing(self, house: House, price: Price) -> Standing {
   match @profile.obstacle(house, 0) {
     some(:not_looking) => :not_looking
     some(:deal_breaker(_)) => :deal_breaker
-    some(:lesson(_)) => :past_viewings
+    some(:lesson(_)) | some(:turned_down(_)) => :past_viewings
     else => :wishes
   }
 }

@@ -7,7 +7,7 @@ const garden = Need.feature(:garden)
 const gardenless = semi(lacks: [:garden])
 
 fn called(register: [Buyer], price: Price) -> List<Int> {
-  call_list(search(gather(register), [], gardenless), gardenless, price).map(call => call.id)
+  call_list(search(gather(register), [], gardenless, []), gardenless, price).map(call => call.id)
 }
 
 fn placed(household: Int, position: Position, ceiling: Price) -> Buyer {
@@ -41,7 +41,7 @@ test "a household that no price would win isn't described as priced out" {
     buyer(household: 4, ceiling: 300_000, wishes: [garden, :bedrooms(4)]),
     buyer(household: 5, ceiling: 300_000, deal_breakers: [garden]),
   ]
-  expect search(gather(register), [], gardenless)
+  expect search(gather(register), [], gardenless, [])
       .map(prospect => prospect.standing(gardenless, 400_000))
     == [:to_call, :priced_out, :past_viewings, :wishes, :deal_breaker]
 }
@@ -50,7 +50,7 @@ test "the highest price for a number of buyers keeps that many, and a pound more
   ceilings: List<Price>,
 ) {
   register = List.filled_by(ceilings.size, at => buyer(household: at, ceiling: ceilings[at]))
-  prospects = search(gather(register), [], gardenless)
+  prospects = search(gather(register), [], gardenless, [])
   for count in 1..=3 {
     if highest_price_for(count, prospects) is some(price) {
       expect ceilings.count(ceiling => ceiling >= price) >= count

@@ -36,13 +36,16 @@ pub fn Desk.files(self, register: [Buyer]) -> List<Household> {
   @households(register).map(household => with_feedback(household, @logged))
 }
 
+// The feedback on this house since it was taken on.
+pub fn Desk.recent(self) -> List<Feedback> { @logged.filter(entry => @is_current(entry)) }
+
 pub fn Desk.prospects(self, register: [Buyer]) -> List<Prospect> {
   claim result.all_distinct(prospect => prospect.id)
   claim every id: Int {
     @is_registered(id, register) == any prospect in result { prospect.id == id }
   }
 
-  search(@files(register), @switched_off, @house)
+  search(@files(register), @switched_off, @house, @recent())
 }
 
 pub fn Desk.calls(self, register: [Buyer]) -> List<Prospect> {
@@ -377,7 +380,7 @@ pub fn Desk.can_invite(self, prospect: Prospect) -> Bool {
   @saturday.can_invite(prospect.id)
     and not @has_refused(prospect.id, @house)
     and not @has_viewed(prospect.id)
-    and prospect.last_viewing is none
+    and prospect.profile.last_viewing is none
 }
 
 // How many more households she could book at this price, if there were room.

@@ -44,6 +44,7 @@ fn some_viewing(edit rng: Rng) -> Viewing {
   reaction: Reaction = match rng.below(6) {
     0 => :liked
     1 | 2 => :offered(pick(edit rng, prices))
+    3 if rng.chance(0.5) => :rejected([:price])
     else => :rejected(topics.filter(_ => rng.chance(0.4)))
   }
 
@@ -74,6 +75,11 @@ fn some_waverer(edit rng: Rng) -> Buyer {
   buyer(household: 8, wishes: [wish], viewings: viewings)
 }
 
+// The log is drawn in any order, and its listings say what came first.
+fn model_files(register: [Buyer], desk: Desk) -> List<model.File> {
+  model.files(register, desk.logged.sorted_by(entry => entry.listing), desk.listing)
+}
+
 // A register, and a desk with feedback and about a quarter of the lessons switched off.
 fn some_work(seed: u32) -> (List<Buyer>, Desk) {
   var rng = random.new(seed)
@@ -84,7 +90,7 @@ fn some_work(seed: u32) -> (List<Buyer>, Desk) {
     desk.logged.push(Feedback { listing, household, viewing: some_viewing(edit rng) })
   }
 
-  for file in model.files(register, desk.logged) {
+  for file in model_files(register, desk) {
     for lesson in file.lessons {
       switch = Switch { household: file.id, need: lesson.need, shift: lesson.shift }
       if rng.chance(0.25) { desk.switched_off.push(switch) }
@@ -106,14 +112,15 @@ fn is_same_lesson(one: Lesson, other: Lesson) -> Bool {
 
 test "the lessons, limits and calls are those of a plain model" (seed: u32) {
   (register, desk) = some_work(seed)
-  (files, prospects) = (model.files(register, desk.logged), desk.prospects(register))
+  (files, prospects) = (model_files(register, desk), desk.prospects(register))
   expect prospects.map(prospect => prospect.id) == files.map(file => file.id)
   for at, file in files {
     learned = prospects[at].learned
     expect learned.size == file.lessons.size
     for due in file.lessons { expect learned.any(lesson => is_same_lesson(lesson, due)) }
     expect prospects[at].limit == file.limit(desk.switched_off, desk.house)
-    expect prospects[at].stated_limit == model.File { ..file, lessons: [] }.limit([], desk.house)
+    expect prospects[at].stated_limit
+      == model.File { ..file, lessons: [], visits: [], recent: [] }.limit([], desk.house)
   }
 
   for price in prices {
@@ -139,12 +146,25 @@ test "the drawn registers have plenty of each kind of lesson, and of calls" {
 test "the drawn registers have plenty of wishes that are both loosened and tightened" {
   both = List.filled_by(100, seed => u32(seed)).sum(seed => {
     (register, desk) = some_work(seed)
-    model.files(register, desk.logged).count(
+    model_files(register, desk).count(
       file => file.wishes.any(wish => file.lessons.count(lesson => lesson.need == wish) == 2)
     )
   })
 
   expect both >= 10
+}
+
+test "the drawn registers have plenty who turned the house down, for its price and otherwise" {
+  var for_good = 0, until_a_cut = 0
+  for seed in 0..100 {
+    (register, desk) = some_work(u32(seed))
+    for file in model_files(register, desk) {
+      if not file.is_put_off(desk.house, 5_000_000) { continue }
+      if file.is_put_off(desk.house, 0) { for_good += 1 } else { until_a_cut += 1 }
+    }
+  }
+
+  expect for_good >= 20 and until_a_cut >= 10
 }
 
 test "saved work reads back as it was" (seed: u32) {
@@ -265,7 +285,17 @@ fn Session.undo(edit self) {
 fn remarks(viewings: [Viewing]) -> List<Text> { viewings.map(viewing => viewing.remark).sorted() }
 
 fn Session.check(self) {
-  files = model.files(@kept.entries, @said, set_aside: @kept.set_aside, stopped: @kept.stopped)
+  in_order = @said.sorted_by(
+    entry => @ever_said.find_where(first => first.viewing.remark == entry.viewing.remark)
+      else panic("it was said")
+  )
+  files = model.files(
+    @kept.entries,
+    in_order,
+    @desk.listing,
+    set_aside: @kept.set_aside,
+    stopped: @kept.stopped,
+  )
   prospects = @desk.prospects(@register)
   expect prospects.map(prospect => prospect.id) == files.map(file => file.id)
   for at, file in files {
@@ -324,7 +354,7 @@ fn log_visit(edit desk: Desk, reaction: Reaction, household: Int = 1) -> Feedbac
 }
 
 fn latest_reaction(desk: Desk, register: [Buyer] = [buyer()]) -> Reaction? {
-  desk.prospects(register)[0].last_viewing?.reaction
+  desk.prospects(register)[0].profile.last_viewing?.reaction
 }
 
 test "of one day's viewings the last logged is the latest, even if it repeats the first" {

@@ -15,7 +15,7 @@ test "nobody turned a house down for lacking something that it had" {
 
 test "every new listing has someone to call" {
   for listing in homes.new_listings {
-    calls = call_list(search(gather(entries), [], listing.house), listing.house, listing.price)
+    calls = call_list(search(gather(entries), [], listing.house, []), listing.house, listing.price)
     expect calls.size >= 3
   }
 }
@@ -25,7 +25,7 @@ test "for any house, the checklist that's shown agrees with the call list" (
   thousands: Thousands,
 ) {
   price = thousands * 1000
-  for prospect in search(gather(entries), [], house) {
+  for prospect in search(gather(entries), [], house, []) {
     marks = checklist(prospect.profile, house, price).map(check => check.mark)
     looks_suited = not marks.has(:broken)
       and marks.count(mark => mark == :compromise) <= 1

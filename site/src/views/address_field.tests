@@ -14,7 +14,7 @@ fn with_a_typo() -> BrowserTab {
 }
 
 fn viewed_by_solberg(tab: BrowserTab) -> List<Text> {
-  tab.click(css(".rung button", text: "Solberg"))
+  tab.click(css(".rung button, .spared button", text: "Solberg"))
   addresses = tab.texts(css(".viewing b"))
   tab.click("Close")
   addresses
@@ -25,7 +25,7 @@ test "a correction carries the bookings, refusals and feedback to the new addres
   change_address(tab, "14 Orchard Lane")
   expect tab.texts(css(".slot:first-child .feedback")) == ["Turned it down: no study"]
   tab.click("A correction")
-  expect tab.is_visible("14 Orchard Lane suits 9 of 30 households")
+  expect tab.is_visible("14 Orchard Lane suits 8 of 30 households")
   expect tab.texts(css(".slot:first-child .visitor > *")) == ["Solberg", "Turned it down: no study"]
   expect viewed_by_solberg(tab) == ["14 Orchard Lane"] and tab.is_visible("Ask Voss again")
 

@@ -120,7 +120,7 @@ pub view CallOutcome(prospect: Prospect) {
   name = desk.short_name(prospect.id)
 
   <div class="outcome" tabindex="-1">
-    if prospect.last_viewing is some(last) and desk.feedback_from(prospect.id) is none {
+    if prospect.profile.last_viewing is some(last) and desk.feedback_from(prospect.id) is none {
       <p class="seen">
         "Saw it on {words.date(last.date)}. {lesson_words.reaction(last.reaction)}."
       </p>

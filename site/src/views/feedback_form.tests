@@ -1,5 +1,5 @@
 import test_tabs { BrowserTab, css, open_blank_tab, open_tab }
-import ./steps { change_address, change_time, take_on }
+import ./steps { change_address, change_time, take_on, turn_down }
 
 with test_tabs
 
@@ -12,6 +12,20 @@ fn start_feedback(tab: BrowserTab, name: Str, answer: Str) {
 fn reject_over_study(tab: BrowserTab) {
   start_feedback(tab, "Solberg", "Turned it down")
   tab.click("No study")
+  tab.click("Save")
+}
+
+// She's off this house's call list by now, so she has to be booked under a mistyped address.
+fn reject_over_study_again(tab: BrowserTab, address: Str) {
+  change_address(tab, "14 Orchard Lnae")
+  tab.click("Book Solberg")
+  change_address(tab, address)
+  tab.click("A correction")
+  turn_down(tab, "Solberg", "No study")
+}
+
+fn like_it(tab: BrowserTab) {
+  start_feedback(tab, "Solberg", "Liked it")
   tab.click("Save")
 }
 
@@ -45,7 +59,7 @@ test "two houses turned down for one reason reveal a need, but one house twice d
   tab = open_tab("/")
   reject_over_study(tab)
   take_on(tab, "14 Orchard Lane")
-  reject_over_study(tab)
+  reject_over_study_again(tab, "14 Orchard Lane")
   expect tab.is_visible("Inferences (27)")
 
   take_on(tab, "21 Meadow Close")
@@ -80,23 +94,23 @@ test "an offer that can't be read isn't saved, and cancelling saves nothing" {
 
 test "filling Saturday doesn't bring back someone who has already seen the house" {
   tab = open_tab("/")
-  reject_over_study(tab)
+  like_it(tab)
   tab.click("Cancel Solberg")
   tab.click("Fill from the call list")
   expect tab.texts(css(".visitor b"))
     == ["Voss", "Ellery", "Marchetti", "Nair", "Brandt & Moreau", "Reid"]
-  expect tab.is_visible("Viewed. Turned it down: no study.")
+  expect tab.is_visible("Viewed. Liked it.")
 }
 
 test "a house that's taken on again is the same house, though its details have changed" {
+  set_time_limit(120s)
   tab = open_tab("/")
   reject_over_study(tab)
   take_on(tab, "14 Orchard Lane")
   tab.click("Step-free")
-  tab.type("Address", each("14 Orchard Lane", " 14, orchard  lane"))
-  reject_over_study(tab)
+  reject_over_study_again(tab, each("14 Orchard Lane", " 14, orchard  lane"))
   expect tab.is_visible("Inferences (27)")
-  tab.click("Ingrid Solberg")
+  tab.click(css(".visitor b button"))
   expect tab.is_visible("2 viewings") and tab.count(css("dialog .lesson")) == 0
 }
 
@@ -127,17 +141,18 @@ test "a house that's typed over the last one has feedback of its own" {
 
   change_address(tab, "14 orchard lane")
   tab.click("Another house")
-  expect tab.texts(css(".seen")) == ["Saw it on 1 Mar 2027. Turned it down: no study."]
+  tab.click(css(".spared button", text: "Solberg"))
+  expect tab.texts(css("dialog .verdict")) == ["Turned this house down on 1 Mar 2027: no study."]
 }
 
 test "filling passes over someone who saw the house when it was last taken on" {
   tab = open_tab("/")
-  reject_over_study(tab)
+  like_it(tab)
   take_on(tab, "14 Orchard Lane")
   tab.click("Fill from the call list")
   expect tab.texts(css(".visitor b"))
     == ["Voss", "Ellery", "Marchetti", "Nair", "Brandt & Moreau", "Reid"]
-  expect tab.texts(css(".seen")) == ["Saw it on 1 Mar 2027. Turned it down: no study."]
+  expect tab.texts(css(".seen")) == ["Saw it on 1 Mar 2027. Liked it."]
 }
 
 test "filling passes over those whom the register has at this house, but they can be booked" {

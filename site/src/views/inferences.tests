@@ -1,5 +1,5 @@
 import test_tabs { BrowserTab, css, open_tab }
-import ./steps { take_on, turn_down }
+import ./steps { change_address, take_on, turn_down }
 
 with test_tabs
 
@@ -85,7 +85,8 @@ fn bar_end(tab: BrowserTab, name: Str) -> Text? {
   tab.texts(css(".rung .amount"))[try tab.texts(css(".rung .name")).find(Text(name))]
 }
 
-// Marchetti's budget is £420,000, and she has offered £472,000.
+// Marchetti's budget is £420,000, and she has offered £472,000. This ends next door to the house
+// that she turned down, so that only what's inferred moves her bar.
 fn after_marchetti_turns_down(first_price: Str, second_price: Str) -> BrowserTab {
   tab = open_tab("/")
   for (price, next) in [(first_price, "The Old Forge"), (second_price, "14 Orchard Lane")] {
@@ -95,6 +96,7 @@ fn after_marchetti_turns_down(first_price: Str, second_price: Str) -> BrowserTab
     take_on(tab, next)
   }
 
+  change_address(tab, "16 Orchard Lane")
   tab
 }
 

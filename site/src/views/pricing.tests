@@ -109,16 +109,16 @@ fn fill_price(tab: BrowserTab) -> List<Text> {
   )
 }
 
-fn log_viewing(tab: BrowserTab, name: Str) {
+fn log_viewing(tab: BrowserTab, name: Str, answer: Str = "Turned it down") {
   tab.click("Feedback from {name}")
-  tab.click("Turned it down")
+  tab.click(answer)
   tab.click("Save")
 }
 
 test "the most that can fill Saturday leaves out someone who has seen the house and gone" {
   tab = open_tab("/")
   tab.click("Book Solberg")
-  log_viewing(tab, "Solberg")
+  log_viewing(tab, "Solberg", answer: each("Liked it", "Turned it down"))
   expect fill_price(tab) == ["£480,000"]  // She still holds her slot.
   tab.click("Cancel Solberg")
   expect fill_price(tab) == ["£475,000"]

@@ -43,7 +43,7 @@ pub view Summary(on.show_calls) {
   </section>
 }
 
-// Who is on or off the call list only because of what was inferred.
+// Who is on or off the call list only because of their viewings.
 pub view Difference() {
   found = desk.calls.filter(call => not call.is_in_as_stated(desk.price))
   spared =

@@ -1,0 +1,141 @@
+// Nobody is rung about a house that they have turned down.
+import test_tabs { BrowserTab, css, open_tab }
+import ./views/steps { bar_end, change_address, close_file, open_file, summary, take_on, turn_down }
+
+with test_tabs
+
+fn after_voss_turns_it_down(reasons: [Str]) -> BrowserTab {
+  tab = open_tab("/")
+  tab.click("Book Voss")
+  tab.click("Feedback from Voss")
+  tab.click("Turned it down")
+  for reason in reasons { tab.click(reason) }
+  tab.click("Save")
+  tab
+}
+
+fn calls(tab: BrowserTab) -> List<Text> { tab.texts(css(".call h3")) }
+
+fn correct_voss(tab: BrowserTab, answer: Str) {
+  tab.click("Feedback from Voss")
+  tab.click(answer)
+  tab.click("Save")
+}
+
+test "turning it down for no parking takes her off at any price, and she keeps her booking" {
+  tab = after_voss_turns_it_down(["No parking"])
+  expect summary(tab) == "14 Orchard Lane suits 8 of 30 households"
+  expect calls(tab)[0] == "Margaret Ellery" and bar_end(tab, "Voss") is none
+  expect tab.texts(css(".tally li"))[..3]
+    == ["8 to call", "7 priced out", "5 ruled out by viewings"]
+  expect tab.texts("Time for Voss") == ["10:00"] and tab.count(css(".lapsed")) == 0
+
+  tab.type("Asking price", "£300,000")
+  expect summary(tab) == "14 Orchard Lane suits 13 of 30 households"
+  expect not calls(tab).has("Eleanor Voss")
+}
+
+test "too expensive takes her off until the price is cut by £10,000" {
+  tab = after_voss_turns_it_down(["Too expensive"])
+  expect summary(tab) == "14 Orchard Lane suits 8 of 30 households"
+  expect bar_end(tab, "Voss") == "£440,000"
+  expect tab.texts(css(".tally li"))[..3]
+    == ["8 to call", "8 priced out", "4 ruled out by viewings"]
+  tab.type("Asking price", "£440,001")
+  expect summary(tab) == "14 Orchard Lane suits 8 of 30 households"
+  tab.type("Asking price", "£440,000")
+  expect summary(tab) == "14 Orchard Lane suits 10 of 30 households"
+  expect calls(tab).has("Daniel Novak") and calls(tab).has("Eleanor Voss")
+  tab.type("Asking price", "£460,000")
+  expect not calls(tab).has("Eleanor Voss")
+}
+
+test "a cut doesn't bring her back if she gave another reason too, or none" {
+  reasons: List<Str> = each(["Too expensive", "No parking"], [])
+  tab = after_voss_turns_it_down(reasons)
+  tab.type("Asking price", "£440,000")
+  expect summary(tab) == "14 Orchard Lane suits 9 of 30 households"
+  expect not calls(tab).has("Eleanor Voss")
+}
+
+test "correcting the feedback, removing it and Undo each take effect at once" {
+  set_time_limit(120s)
+  tab = after_voss_turns_it_down(["No parking"])
+  correct_voss(tab, "Liked it")
+  expect calls(tab).size == 9 and calls(tab)[0] == "Eleanor Voss"
+  turn_down(tab, "Voss", "No parking")
+  expect calls(tab).size == 8
+
+  tab.click(css(".visitor b button"))
+  tab.click("Remove this viewing")
+  expect calls(tab).size == 9 and calls(tab)[0] == "Eleanor Voss"
+  tab.click("Undo")
+  expect summary(tab) == "14 Orchard Lane suits 8 of 30 households"
+}
+
+test "it costs her no call about another house, and is remembered when this one comes back" {
+  fresh = open_tab("/", browser: "fresh")
+  take_on(fresh, "The Old Forge")
+  tab = after_voss_turns_it_down(["No parking"])
+  take_on(tab, "The Old Forge")
+  expect calls(tab) == calls(fresh) and calls(tab).has("Eleanor Voss")
+
+  take_on(tab, "14 Orchard Lane")
+  tab.reload()
+  expect summary(tab) == "14 Orchard Lane suits 8 of 30 households"
+  expect not calls(tab).has("Eleanor Voss")
+}
+
+test "after a cut she can be booked by hand, and liking it that same day is what counts" {
+  tab = after_voss_turns_it_down(["Too expensive"])
+  for address in ["The Old Forge", "14 Orchard Lane"] { take_on(tab, address) }
+  tab.type("Asking price", "£440,000")
+  expect calls(tab).has("Eleanor Voss")
+  tab.click("Fill from the call list")
+  expect tab.is_visible("6 of 6 booked") and not tab.texts(css(".visitor b")).has("Voss")
+
+  tab.click("Cancel Ellery")
+  tab.click("Book Voss")
+  correct_voss(tab, "Liked it")
+  expect bar_end(tab, "Voss") == "£600,000"
+}
+
+test "a viewing in the register counts too, however the address is written" {
+  tab = open_tab("/")
+  change_address(tab, "52 albert road")
+  expect summary(tab) == "52 albert road suits 8 of 30 households"
+  expect not calls(tab).has("Hannah Brandt & Alex Moreau")
+  change_address(tab, "14 Orchard Lane")
+  expect summary(tab) == "14 Orchard Lane suits 9 of 30 households"
+}
+
+test "a booking that's still to come is flagged if a correction shows that they turned it down" {
+  tab = open_tab("/")
+  tab.click("Book Brandt & Moreau")
+  change_address(tab, "52 Albert Road")
+  tab.click("A correction")
+  expect tab.texts(css(".lapse"))
+    == ["No longer suits. Turned this house down on 3 Oct 2026: on a main road."]
+}
+
+test "turning down a house with no address takes her off that one, and not the next" {
+  tab = open_tab("/")
+  change_address(tab, "")
+  tab.click("Book Voss")
+  turn_down(tab, "Voss", "No parking")
+  expect summary(tab) == "This house suits 8 of 30 households"
+  take_on(tab, "14 Orchard Lane")
+  change_address(tab, "")
+  expect summary(tab) == "This house suits 9 of 30 households"
+}
+
+test "restating the point that she objected to doesn't bring her back" {
+  set_time_limit(120s)
+  tab = after_voss_turns_it_down(["No parking"])
+  open_file(tab, "Eleanor Voss")
+  tab.click("Change the entry for Eleanor Voss")
+  tab.click("Parking: Neither")
+  tab.click("Save")
+  close_file(tab)
+  expect summary(tab) == "14 Orchard Lane suits 8 of 30 households"
+}
