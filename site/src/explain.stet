@@ -56,19 +56,31 @@ pub fn verdict(profile: Profile, house: House, price: Price) -> Text {
   }
 }
 
+// The verdict, which also says that they turned the house down when that isn't what decides it.
+pub fn full_verdict(profile: Profile, house: House, price: Price) -> Text {
+  plain = verdict(profile, house, price)
+  last = profile.last_viewing else return plain
+  if last.reaction is not :rejected(_) { return plain }
+  match profile.obstacle(house, price) {
+    some(:turned_down(_)) => plain
+    some(_) => "{turned_down(last)} {plain}"
+    none => "{turned_down(last)} It's now {pounds(last.asking - price)} less. {plain}"
+  }
+}
+
 fn turned_down(viewing: Viewing) -> Text {
-  asked = if viewing.blames(:price) { ", at {pounds(viewing.asking)}" } else { "" }
+  asked = if viewing.blames(:price) { " at {pounds(viewing.asking)}" } else { "" }
   why = match viewing.reaction {
     :rejected(reasons) if not reasons.is_empty() => lesson_words.reason_list(reasons)
     else => "no reason given"
   }
 
-  "Turned this house down on {words.date(viewing.date)}{asked}: {why}."
+  "Turned this house down{asked} on {words.date(viewing.date)}: {why}."
 }
 
 // If no price would help, this names what would still be in the way, as the standing does.
 pub fn why_standing(prospect: Prospect, house: House, price: Price) -> Text {
-  verdict(prospect.profile, house, if prospect.limit is none { 0 } else { price })
+  full_verdict(prospect.profile, house, if prospect.limit is none { 0 } else { price })
 }
 
 fn why_it_suits(profile: Profile, house: House, price: Price) -> Text {

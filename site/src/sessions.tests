@@ -138,6 +138,10 @@ fn check_page(tab: BrowserTab, expected: Expected) {
     calls.filter(id => expected.has_seen(files[id - 1]) and not expected.has_viewed(id))
   expect tab.texts(css(".call:has(.seen) h3")) == saw_it_before.map(id => expected.full_name(id))
 
+  cuts = calls.filter_map(id => files[id - 1].cut_since_rejection(house, expected.price))
+  expect tab.texts(css(".call .verdict")).filter_map(text => text.cut_text("It's now ").1.map(rest => Text(rest.cut(' ').0)))
+    == cuts.map(cut => pounds(cut))
+
   refused = calls.filter(
     id => expected.has_refused(id)
       and not expected.slots.has(some(id))

@@ -139,3 +139,57 @@ test "restating the point that she objected to doesn't bring her back" {
   close_file(tab)
   expect summary(tab) == "14 Orchard Lane suits 8 of 30 households"
 }
+
+// Reads the standing and the reason in a household's row, and then the verdict in its file.
+fn row_and_file(tab: BrowserTab, name: Str) -> List<Text> {
+  tab.click(css("[role=tab]:nth-child(3)"))
+  tab.type("Search the register", name)
+  row = tab.texts(css(".register tbody td"))
+  open_file(tab, name)
+  row[1..3] + tab.texts(css("dialog .verdict"))
+}
+
+test "the Register and her file say that she turned it down, when and why" {
+  set_time_limit(120s)
+  (reason, standing, why) = each(
+    ("No parking", "Ruled out by viewings", "Turned this house down on 1 Mar 2027: no parking."),
+    ("", "Ruled out by viewings", "Turned this house down on 1 Mar 2027: no reason given."),
+    (
+      "Too expensive",
+      "Priced out",
+      "Turned this house down at £450,000 on 1 Mar 2027: too expensive.",
+    ),
+  )
+  tab = after_voss_turns_it_down(if reason == "" { [] } else { [reason] })
+  expect row_and_file(tab, "Eleanor Voss") == [Text(standing), Text(why), Text(why)]
+}
+
+test "they say so even when a deal breaker rules the house out anyway" {
+  set_time_limit(120s)
+  tab = after_voss_turns_it_down(["Too expensive"])
+  tab.click("Quiet street")
+  why =
+    "Turned this house down at £450,000 on 1 Mar 2027: too expensive. Deal breaker: on a main road."
+  expect row_and_file(tab, "Eleanor Voss") == ["With a deal breaker", why, why]
+}
+
+test "after a cut, her card gives the price that she turned down and how much less it is" {
+  tab = after_voss_turns_it_down(["Too expensive"])
+  is_taken_on_again = each(false, true)
+  if is_taken_on_again { take_on(tab, "14 Orchard Lane") }
+  for (price, cut) in [("440k", "£10,000"), ("412500", "£37,500")] {
+    tab.type("Asking price", price)
+    expect tab.texts(css(".call:has([aria-label^=Voss]) .verdict")) == [
+      "Turned this house down at £450,000 on 1 Mar 2027: too expensive. It's now {cut} less. "
+        + "Forgiven in past offers: no parking.",
+    ]
+  }
+
+  expect tab.is_visible(
+    if is_taken_on_again {
+      "Saw it on 1 Mar 2027. Turned it down: too expensive."
+    } else {
+      "Viewed. Turned it down: too expensive."
+    }
+  )
+}

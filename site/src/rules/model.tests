@@ -247,6 +247,11 @@ pub fn File.is_put_off(self, house: House, price: Price) -> Bool {
   }
 }
 
+pub fn File.cut_since_rejection(self, house: House, price: Price) -> Int? {
+  visit = try @latest_visit(house)
+  if visit.reaction is :rejected(_) { visit.asking - price } else { none }
+}
+
 // How many wishes they'd give up, or none if the house doesn't suit them.
 pub fn File.compromises(self, off: [Switch], house: House, price: Price) -> Int? {
   if not @is_looking or @is_put_off(house, price) { return none }

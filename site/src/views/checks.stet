@@ -17,7 +17,7 @@ pub view Checks(profile: Profile) {
   ceiling = profile.household.ceiling()
   ceiling_mark: Mark = if desk.price <= ceiling { :met } else { :broken }
 
-  <p class="verdict">{explain.verdict(profile, desk.house, desk.price)}</p>
+  <p class="verdict">{explain.full_verdict(profile, desk.house, desk.price)}</p>
   <ul class="checks">
     for check in checklist(profile, desk.house, desk.price) {
       <Chip
