@@ -139,7 +139,8 @@ fn check_page(tab: BrowserTab, expected: Expected) {
   expect tab.texts(css(".call:has(.seen) h3")) == saw_it_before.map(id => expected.full_name(id))
 
   cuts = calls.filter_map(id => files[id - 1].cut_since_rejection(house, expected.price))
-  expect tab.texts(css(".call .verdict")).filter_map(text => text.cut_text("It's now ").1.map(rest => Text(rest.cut(' ').0)))
+  expect tab.texts(css(".call .verdict"))
+      .filter_map(text => text.cut_text("It's now ").1.map(rest => Text(rest.cut(' ').0)))
     == cuts.map(cut => pounds(cut))
 
   refused = calls.filter(

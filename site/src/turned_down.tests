@@ -193,3 +193,19 @@ test "after a cut, her card gives the price that she turned down and how much le
     }
   )
 }
+
+test "three who turn it down keep their bookings, and every other bar ends where it did" {
+  (tab, other) = (open_tab("/"), open_tab("/"))
+  tab.click("Fill from the call list")
+  gone: List<Text> = ["Voss", "Ellery", "Marchetti"]
+  staying = tab.texts(css(".rung .name")).filter(name => not gone.has(name))
+  (booked, ends) = (tab.texts(css(".visitor b")), staying.map(name => bar_end(tab, name)))
+  for at, name in gone {
+    turn_down(if at == 1 { other } else { tab }, name, "No study")
+  }
+
+  expect summary(tab) == "14 Orchard Lane suits 6 of 30 households"
+  expect tab.texts(css(".visitor b")) == booked and tab.count(css(".lapsed")) == 0
+  expect tab.texts(css(".rung .name")) == staying
+  expect staying.map(name => bar_end(tab, name)) == ends
+}

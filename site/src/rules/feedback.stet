@@ -22,6 +22,19 @@ pub spec fn is_logged_for(household: Int, viewing: Viewing, logged: [Feedback]) 
   any entry in logged { entry.household == household and entry.viewing == viewing }
 }
 
+// These are in the order in which she began to log them. A correction or an Undo can move an entry
+// in the log, but never changes its listing.
+pub fn logged_for(household: Int, logged: [Feedback]) -> List<Viewing> {
+  claim every viewing: Viewing {
+    result.has(viewing) == is_logged_for(household, viewing, logged)
+  }
+
+  logged
+    .filter(entry => entry.household == household)
+    .sorted_by(entry => entry.listing)
+    .map(entry => entry.viewing)
+}
+
 // Feedback adds to a household's history, and never changes what they declared.
 pub fn with_feedback(household: Household, logged: [Feedback]) -> Household {
   claim identical(result, Household { ..household, members: result.members })
@@ -38,35 +51,9 @@ pub fn with_feedback(household: Household, logged: [Feedback]) -> Household {
     }
   }
 
-  // A correction or an Undo can move an entry in the log, but its listing still says when it began.
-  theirs = logged
-    .filter(entry => entry.household == household.id)
-    .sorted_by(entry => entry.listing)
-    .map(entry => entry.viewing)
+  theirs = logged_for(household.id, logged)
   members = household.members.map(buyer => Buyer { ..buyer, viewings: buyer.viewings + theirs })
   Household { ..household, members }
-}
-
-// `recent` is the feedback since the house was taken on. For a house with no address only that
-// counts, or else it would pass for any other like it.
-pub fn is_of_house(viewing: Viewing, household: Int, house: House, recent: [Feedback]) -> Bool {
-  viewing.house.is_same_as(house)
-    and (house.has_address()
-      or recent.any(entry => entry.household == household and entry.viewing == viewing))
-}
-
-pub fn last_viewing_of(house: House, file: Household, recent: [Feedback]) -> Viewing? {
-  claim if result is some(last) {
-    file.viewings().has(last) and is_of_house(last, file.id, house, recent)
-  }
-
-  claim every viewing in file.viewings() {
-    if is_of_house(viewing, file.id, house, recent) {
-      result is some(last) and viewing.date <= last.date
-    }
-  }
-
-  file.viewings().last_where(viewing => is_of_house(viewing, file.id, house, recent))
 }
 
 // What someone could hold against this house. They can't miss a feature that it has.

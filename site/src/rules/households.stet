@@ -173,6 +173,26 @@ pub fn Household.counted_on(self, topic: Topic) -> List<Viewing> {
   @viewings().filter(viewing => not @is_set_aside(viewing, topic))
 }
 
+// `recent` has their viewings since the house was taken on. For a house with no address only those
+// count, or else it would pass for any other like it.
+pub fn Household.last_viewing_of(self, house: House, recent: [Viewing]) -> Viewing? {
+  claim if result is some(last) {
+    @viewings().has(last)
+      and last.house.is_same_as(house)
+      and (house.has_address() or recent.has(last))
+  }
+
+  claim every viewing in @viewings() {
+    if viewing.house.is_same_as(house) and (house.has_address() or recent.has(viewing)) {
+      result is some(last) and viewing.date <= last.date
+    }
+  }
+
+  @viewings().last_where(
+    viewing => viewing.house.is_same_as(house) and (house.has_address() or recent.has(viewing))
+  )
+}
+
 pub fn distinct<T: Equal + Copy>(items: [T]) -> List<T> {
   claim every item in result { items.has(item) }
   claim every item in items { result.has(item) }

@@ -40,17 +40,34 @@ pub spec fn is_no_worse(house: House, price: Price, offer: Viewing, wish: Need) 
   }
 }
 
-// Whether this is an offer despite a wish that broke no limit on that point, and every house that
-// they've since turned down for the wish was worse.
-pub spec fn is_unopposed(offer: Viewing, wish: Need, viewings: [Viewing], limits: [Need]) -> Bool {
+// Whether this is an offer despite a wish, and broke no limit on that point.
+pub spec fn is_concession(offer: Viewing, wish: Need, limits: [Need]) -> Bool {
   is_within_limits = wish is :budget(_)
     or every limit in limits { limit.topic() != wish.topic() or not offer.missed(limit) }
 
-  offer.is_offer() and offer.missed(wish) and is_within_limits and every later in viewings {
+  offer.is_offer() and offer.missed(wish) and is_within_limits
+}
+
+pub spec fn rejects_one_house_at_most(viewings: [Viewing]) -> Bool {
+  every one in viewings {
+    every other in viewings {
+      if one.reaction is :rejected(_) and other.reaction is :rejected(_) {
+        one.house.is_same_as(other.house)
+      }
+    }
+  }
+}
+
+// Whether it's a concession, and they've turned down one house at most, or else every house that
+// they've since turned down for the wish was worse.
+pub spec fn is_unopposed(offer: Viewing, wish: Need, viewings: [Viewing], limits: [Need]) -> Bool {
+  is_rest_worse = every later in viewings {
     if offer.date < later.date and later.blames(wish.topic()) and later.missed(wish) {
       not is_no_worse(later.house, later.price(), offer, wish)
     }
   }
+
+  is_concession(offer, wish, limits) and (rejects_one_house_at_most(viewings) or is_rest_worse)
 }
 
 pub spec fn is_loosened_by(offer: Viewing, wish: Need, lessons: [Lesson]) -> Bool {
@@ -62,6 +79,12 @@ pub spec fn is_loosened_by(offer: Viewing, wish: Need, lessons: [Lesson]) -> Boo
 pub fn learn(household: Household) -> List<Lesson> {
   claim every lesson in result {
     is_founded(lesson, household.counted_on(lesson.need.topic()))
+  }
+
+  claim every lesson in result {
+    lesson.shift != :loosened or every offer in lesson.evidence {
+      is_concession(offer, lesson.need, household.deal_breakers())
+    }
   }
 
   // Only a wish is ever loosened or tightened, so never a deal breaker.
@@ -99,6 +122,11 @@ pub fn learn(household: Household) -> List<Lesson> {
 // A wish can be both loosened and tightened, and then they insist on it as far as it's loosened.
 fn about_wish(wish: Need, viewings: [Viewing], limits: [Need]) -> List<Lesson> {
   claim every lesson in result { is_founded(lesson, viewings) and lesson.need == wish }
+  claim every lesson in result {
+    lesson.shift != :loosened
+      or every offer in lesson.evidence { is_concession(offer, wish, limits) }
+  }
+
   claim every offer in viewings {
     if is_unopposed(offer, wish, viewings, limits) { is_loosened_by(offer, wish, result) }
   }
@@ -109,6 +137,7 @@ fn about_wish(wish: Need, viewings: [Viewing], limits: [Need]) -> List<Lesson> {
     .filter(offer => wish is :budget(_) or not misses_any(offer, wish.topic(), limits))
   rejections = rejections_over(wish, viewings, limits)
   standing = uncontradicted(offers, rejections, wish)
+  prove if rejects_one_house_at_most(viewings) { standing == offers }
 
   var drawn = List<Lesson>()
   if not standing.is_empty() {
@@ -126,6 +155,10 @@ fn about_wish(wish: Need, viewings: [Viewing], limits: [Need]) -> List<Lesson> {
 // offer stands if all that they turned down was beyond it.
 fn uncontradicted(offers: [Viewing], rejections: [Viewing], wish: Need) -> List<Viewing> {
   claim every offer in result { offers.has(offer) }
+  claim result == offers or any first in rejections {
+    any second in rejections { not first.house.is_same_as(second.house) }
+  }
+
   claim every offer in offers {
     result.has(offer) or any rejection in rejections {
       goes_as_far(offer, wish, rejection.house, rejection.price())

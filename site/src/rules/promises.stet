@@ -1,18 +1,26 @@
 // The brief's rules, stated about the call list as a whole. Each is proved for every register,
 // house, price and setting of the switches. The page never calls this file.
 import ./buyers { Buyer, Viewing }
-import ./feedback { Feedback, is_logged_for, last_viewing_of, with_feedback }
+import ./feedback { Feedback, is_logged_for, logged_for, with_feedback }
 import ./house { House, Price }
 import ./households { Household, is_wished_by }
 import ./lessons {
-  Lesson, is_founded, is_loosened_by, is_no_worse, is_unopposed, learn, loosened_by,
+  Lesson, is_concession, is_founded, is_loosened_by, is_no_worse, is_unopposed, learn, loosened_by,
+  rejects_one_house_at_most,
 }
 import ./matching { Profile, Switch, switch_for }
 import ./needs { Need }
 import ./search { assess, call_list, search }
 import ./work { Desk }
 
-spec fn is_called(id: Int, all: [Household], off: [Switch], house: House, recent: [Feedback], price: Price) -> Bool {
+spec fn is_called(
+  id: Int,
+  all: [Household],
+  off: [Switch],
+  house: House,
+  recent: [Feedback],
+  price: Price,
+) -> Bool {
   any call in call_list(search(all, off, house, recent), house, price) { call.id == id }
 }
 
@@ -21,7 +29,8 @@ spec fn is_called(id: Int, all: [Household], off: [Switch], house: House, recent
 pub proof fn declared_limits_hold(
   all: [Household],
   off: [Switch],
-  house: House, recent: [Feedback],
+  house: House,
+  recent: [Feedback],
   price: Price,
   household: Household,
   buyer: Buyer,
@@ -50,13 +59,22 @@ pub proof fn feedback_loosens_no_limit(
 
   spec file = with_feedback(household, desk.logged)
   spec files = desk.files(register)
-  declared_limits_hold(files, desk.switched_off, desk.house, desk.recent(), desk.price, file, file.members[at])
+  declared_limits_hold(
+    files,
+    desk.switched_off,
+    desk.house,
+    desk.recent(),
+    desk.price,
+    file,
+    file.members[at],
+  )
 }
 
 pub proof fn raising_the_price_adds_nobody(
   all: [Household],
   off: [Switch],
-  house: House, recent: [Feedback],
+  house: House,
+  recent: [Feedback],
   low: Price,
   high: Price,
   id: Int,
@@ -73,12 +91,14 @@ pub proof fn a_household_appears_once(desk: Desk, register: [Buyer]) {
 pub proof fn everyone_suited_is_called(
   all: [Household],
   off: [Switch],
-  house: House, recent: [Feedback],
+  house: House,
+  recent: [Feedback],
   price: Price,
 ) {
   require all.all_distinct(each => each.id)
   claim every household in all {
-    is_called(household.id, all, off, house, recent, price) == assess(household, off, house, recent).profile.suits(house, price)
+    is_called(household.id, all, off, house, recent, price)
+      == assess(household, off, house, recent).profile.suits(house, price)
   }
 }
 
@@ -86,15 +106,27 @@ pub proof fn everyone_suited_is_called(
 pub proof fn the_desk_lists_everyone_suited(desk: Desk, register: [Buyer]) {
   claim every household in desk.files(register) {
     desk.calls(register).any(call => call.id == household.id)
-      == assess(household, desk.switched_off, desk.house, desk.recent()).profile.suits(desk.house, desk.price)
+      == assess(household, desk.switched_off, desk.house, desk.recent()).profile
+        .suits(desk.house, desk.price)
   }
 
-  everyone_suited_is_called(desk.files(register), desk.switched_off, desk.house, desk.recent(), desk.price)
+  everyone_suited_is_called(
+    desk.files(register),
+    desk.switched_off,
+    desk.house,
+    desk.recent(),
+    desk.price,
+  )
 }
 
 // Nothing acts on a household in secret. A lesson is in force exactly when it's listed for the
 // agent and switched on, and each that's listed cites viewings that bear it out.
-pub proof fn every_inference_is_cited(household: Household, off: [Switch], house: House, recent: [Feedback]) {
+pub proof fn every_inference_is_cited(
+  household: Household,
+  off: [Switch],
+  house: House,
+  recent: [Feedback],
+) {
   spec prospect = assess(household, off, house, recent)
   claim every lesson in prospect.learned { is_founded(lesson, household.viewings()) }
   claim every lesson in prospect.profile.lessons { prospect.learned.has(lesson) }
@@ -104,7 +136,12 @@ pub proof fn every_inference_is_cited(household: Household, off: [Switch], house
 }
 
 // What they say now outranks what they did before.
-pub proof fn nothing_set_aside_is_cited(household: Household, off: [Switch], house: House, recent: [Feedback]) {
+pub proof fn nothing_set_aside_is_cited(
+  household: Household,
+  off: [Switch],
+  house: House,
+  recent: [Feedback],
+) {
   claim every lesson in assess(household, off, house, recent).learned {
     every viewing in lesson.evidence { not household.is_set_aside(viewing, lesson.need.topic()) }
   }
@@ -140,7 +177,8 @@ pub proof fn a_file_has_its_own_viewings(
 pub proof fn only_an_offer_adds_a_call(
   household: Household,
   off: [Switch],
-  house: House, recent: [Feedback],
+  house: House,
+  recent: [Feedback],
   price: Price,
 ) {
   require every viewing in household.viewings() { viewing.reaction is not :offered(_) }
@@ -157,7 +195,8 @@ pub proof fn only_an_offer_adds_a_call(
 pub proof fn only_a_rejection_costs_a_call(
   household: Household,
   off: [Switch],
-  house: House, recent: [Feedback],
+  house: House,
+  recent: [Feedback],
   price: Price,
 ) {
   require every viewing in household.viewings() { viewing.reaction is not :rejected(_) }
@@ -176,7 +215,8 @@ pub proof fn an_offer_outlasts_rejections_beyond_it(
   off: [Switch],
   wish: Need,
   offer: Viewing,
-  house: House, recent: [Feedback],
+  house: House,
+  recent: [Feedback],
   price: Price,
 ) {
   require household.wishes().has(wish) and household.counted_on(wish.topic()).has(offer)
@@ -199,9 +239,226 @@ pub proof fn a_demand_acts_as_stated(profile: Profile, lesson: Lesson, house: Ho
 }
 
 // However a house was described, turning it down again and again never rules another one out.
-pub proof fn one_house_tightens_nothing(household: Household, address: Text) {
-  require every viewing in household.viewings() { viewing.house.address == address }
+pub proof fn one_house_tightens_nothing(household: Household) {
+  require rejects_one_house_at_most(household.viewings())
   claim every lesson in learn(household) { lesson.shift == :loosened }
+}
+
+// Their latest viewing of the house takes them off the list exactly when they turned it down,
+// unless that was for its price alone and the price has since been cut by £10,000. It does nothing
+// else.
+pub proof fn the_latest_viewing_decides(desk: Desk, register: [Buyer], file: Household) {
+  require desk.files(register).has(file)
+
+  spec latest = file.last_viewing_of(desk.house, logged_for(file.id, desk.recent()))
+  spec is_put_off = latest is some(last)
+    and last.reaction is :rejected(reasons)
+    and not (reasons.has(:price)
+      and reasons.all(reason => reason == :price)
+      and desk.price <= last.asking - 10_000)
+  claim desk.calls(register).any(call => call.id == file.id)
+    == (Profile(file, desk.switched_off).suits(desk.house, desk.price) and not is_put_off)
+
+  the_desk_lists_everyone_suited(desk, register)
+  a_viewing_only_rules_out(Profile(file, desk.switched_off), latest, desk.house, desk.price)
+  prove is_put_off == (latest is some(last) and last.rules_out(desk.price))
+}
+
+proof fn a_viewing_only_rules_out(unseen: Profile, latest: Viewing?, house: House, price: Price) {
+  require unseen.last_viewing is none
+
+  spec seen = Profile { ..unseen, last_viewing: latest }
+  claim seen.suits(house, price) == (unseen.suits(house, price) and not seen.has_turned_down(price))
+
+  count_same(
+    unseen.wishes,
+    wish => unseen.is_compromise(wish, house, price),
+    wish => seen.is_compromise(wish, house, price),
+  )
+}
+
+// Nobody who has just said no is rung about the same house for the same money, or more.
+pub proof fn no_means_no(desk: Desk, register: [Buyer], file: Household, no: Viewing) {
+  require desk.files(register).has(file) and file.viewings().has(no)
+  require no.reaction is :rejected(_)
+    and no.house.is_same_as(desk.house)
+    and desk.price >= no.asking
+  require desk.house.has_address() or desk.feedback_from(file.id) == some(no)
+  require every other in file.viewings() {
+    other == no or other.date < no.date or not other.house.is_same_as(desk.house)
+  }
+
+  claim every call in desk.calls(register) { call.id != file.id }
+
+  the_latest_viewing_decides(desk, register, file)
+  prove desk.house.has_address() or logged_for(file.id, desk.recent()).has(no)
+  prove file.last_viewing_of(desk.house, logged_for(file.id, desk.recent())) == some(no)
+}
+
+// Whether they'd be giving up this wish, going by their offers and no other viewing.
+spec fn is_given_up(
+  wish: Need,
+  file: Household,
+  off: [Switch],
+  house: House,
+  price: Price,
+) -> Bool {
+  is_on = not off.has(Switch { household: file.id, need: wish, shift: :loosened })
+  is_excused = any offer in file.counted_on(wish.topic()) {
+    is_concession(offer, wish, file.deal_breakers()) and is_no_worse(house, price, offer, wish)
+  }
+
+  not wish.is_met(house, price) and not (is_on and is_excused)
+}
+
+proof fn only_an_offer_excuses(
+  wish: Need,
+  file: Household,
+  off: [Switch],
+  house: House,
+  price: Price,
+) {
+  require rejects_one_house_at_most(file.viewings()) and file.wishes().has(wish)
+
+  spec profile = Profile(file, off)
+  claim profile.is_compromise(wish, house, price) == is_given_up(wish, file, off, house, price)
+
+  spec counted = file.counted_on(wish.topic())
+  prove rejects_one_house_at_most(counted)
+  prove every offer in counted {
+    if is_concession(offer, wish, file.deal_breakers()) { is_loosened_by(offer, wish, learn(file)) }
+  }
+
+  prove every lesson in profile.lessons {
+    if lesson.excuses(wish, house, price) { not is_given_up(wish, file, off, house, price) }
+  } by {
+    prove learn(file).has(lesson) and is_founded(lesson, file.counted_on(lesson.need.topic()))
+    prove if lesson.excuses(wish, house, price) {
+      any offer in lesson.evidence {
+        counted.has(offer)
+          and is_concession(offer, wish, file.deal_breakers())
+          and is_no_worse(house, price, offer, wish)
+      }
+    }
+  }
+}
+
+proof fn only_offers_count(file: Household, off: [Switch], house: House, price: Price) {
+  require rejects_one_house_at_most(file.viewings())
+  claim Profile(file, off).suits(house, price)
+    == (file.is_looking
+      and file.allows(house, price)
+      and file.wishes().count(wish => is_given_up(wish, file, off, house, price)) <= 1)
+
+  spec profile = Profile(file, off)
+  one_house_tightens_nothing(file)
+  prove every wish in file.wishes() {
+    profile.is_compromise(wish, house, price) == is_given_up(wish, file, off, house, price)
+  } by {
+    only_an_offer_excuses(wish, file, off, house, price)
+  }
+
+  count_same(
+    file.wishes(),
+    wish => profile.is_compromise(wish, house, price),
+    wish => is_given_up(wish, file, off, house, price),
+  )
+}
+
+// If they've turned down only one house, any other goes by their entries and their offers alone. A
+// house with no address is another one, unless they've turned it down since it was taken on.
+pub proof fn one_house_costs_no_other_call(desk: Desk, register: [Buyer], file: Household) {
+  spec (off, house, price) = (desk.switched_off, desk.house, desk.price)
+
+  require desk.files(register).has(file) and rejects_one_house_at_most(file.viewings())
+  require every viewing in file.viewings() {
+    if viewing.reaction is :rejected(_) and viewing.house.is_same_as(house) {
+      not house.has_address()
+        and not desk.logged.has(Feedback { listing: desk.listing, household: file.id, viewing })
+    }
+  }
+
+  claim desk.calls(register).any(call => call.id == file.id)
+    == (file.is_looking
+      and file.allows(house, price)
+      and file.wishes().count(wish => is_given_up(wish, file, off, house, price)) <= 1)
+
+  the_latest_viewing_decides(desk, register, file)
+  only_offers_count(file, off, house, price)
+  prove if file.last_viewing_of(house, logged_for(file.id, desk.recent())) is some(last) {
+    last.reaction is not :rejected(_)
+  }
+}
+
+// This is all that `log_feedback` does, by its claims.
+spec fn has_logged(before: Desk, after: Desk, given: Feedback) -> Bool {
+  kept = before.logged.filter(
+    entry => not entry.is_about(given.listing, given.household, given.viewing.house)
+  )
+  identical(after, Desk { ..before, logged: after.logged }) and after.logged == kept + [given]
+}
+
+proof fn filters_commute(
+  logged: [Feedback],
+  one: fn(Feedback) -> Bool,
+  other: fn(Feedback) -> Bool,
+) {
+  claim identical(logged.filter(one).filter(other), logged.filter(other).filter(one))
+
+  if logged.size > 0 { filters_commute(logged[..logged.size - 1], one, other) }
+}
+
+proof fn their_feedback_is_kept(before: Desk, after: Desk, given: Feedback, id: Int) {
+  require has_logged(before, after, given) and id != given.household
+  claim identical(logged_for(id, after.logged), logged_for(id, before.logged))
+  claim identical(logged_for(id, after.recent()), logged_for(id, before.recent()))
+
+  spec theirs = before.logged.filter(entry => entry.household == id)
+  filters_commute(
+    before.logged,
+    entry => not entry.is_about(given.listing, given.household, given.viewing.house),
+    entry => entry.household == id,
+  )
+  filter_all(
+    theirs,
+    entry => not entry.is_about(given.listing, given.household, given.viewing.house),
+  )
+  prove identical(after.logged.filter(entry => entry.household == id), theirs)
+  filters_commute(before.logged, entry => before.is_current(entry), entry => entry.household == id)
+  filters_commute(after.logged, entry => after.is_current(entry), entry => entry.household == id)
+  filter_same(theirs, entry => before.is_current(entry), entry => after.is_current(entry))
+  prove identical(
+    after.recent().filter(entry => entry.household == id),
+    before.recent().filter(entry => entry.household == id),
+  )
+}
+
+// Whatever is logged, every booking stays, that of whoever came isn't flagged, and each other
+// household has the same prospects, and so the same bar.
+pub proof fn feedback_moves_nobody_else(
+  before: Desk,
+  after: Desk,
+  register: [Buyer],
+  given: Feedback,
+  household: Household,
+) {
+  require has_logged(before, after, given)
+  require before.households(register).has(household) and household.id != given.household
+
+  spec file = with_feedback(household, before.logged)
+  spec prospect = assess(file, before.switched_off, before.house, before.recent())
+  claim prospect.id == household.id
+  claim before.prospects(register).has(prospect) and after.prospects(register).has(prospect)
+  claim identical(after.saturday, before.saturday)
+  claim every came in after.prospects(register) {
+    if given.is_about(before.listing, came.id, before.house) {
+      not after.has_lapsed(came, after.price)
+    }
+  }
+
+  their_feedback_is_kept(before, after, given, household.id)
+  prove before.files(register).has(file) and after.files(register).has(file)
+  prove identical(prospect, assess(file, after.switched_off, after.house, after.recent()))
 }
 
 // Whether a house suits these buyers, read straight from their entries, with no viewing counted.
@@ -247,7 +504,8 @@ proof fn counting_misses_is_as_stated(household: Household, house: House, price:
 pub proof fn the_stated_limit_is_as_stated(
   household: Household,
   off: [Switch],
-  house: House, recent: [Feedback],
+  house: House,
+  recent: [Feedback],
   price: Price,
 ) {
   claim assess(household, off, house, recent).is_in_as_stated(price)
@@ -260,18 +518,22 @@ pub proof fn the_stated_limit_is_as_stated(
 pub proof fn all_switched_off_is_as_stated(
   household: Household,
   off: [Switch],
-  house: House, recent: [Feedback],
+  house: House,
+  recent: [Feedback],
   price: Price,
 ) {
   require every lesson in assess(household, off, house, recent).learned {
     off.has(switch_for(household.id, lesson))
   }
 
-  spec is_open = not (last_viewing_of(house, household, recent) is some(last) and last.rules_out(price))
+  spec is_open = not (household.last_viewing_of(house, logged_for(household.id, recent))
+      is some(last)
+    and last.rules_out(price))
   spec missed = household.wishes().count(wish => not wish.is_met(house, price))
   claim assess(household, off, house, recent).is_in(price)
     == (is_open and household.is_looking and household.allows(house, price) and missed <= 1)
-  claim assess(household, off, house, recent).is_in(price) == (is_open and suits_as_stated(household, house, price))
+  claim assess(household, off, house, recent).is_in(price)
+    == (is_open and suits_as_stated(household, house, price))
 
   counting_misses_is_as_stated(household, house, price)
 }

@@ -1,5 +1,5 @@
 // Searches the whole register for one house, and puts the calls in order.
-import ./feedback { Feedback, last_viewing_of }
+import ./feedback { Feedback, logged_for }
 import ./house { House, Price }
 import ./households { Household }
 import ./lessons { Lesson, learn }
@@ -21,8 +21,8 @@ pub fn assess(
   house: House,
   recent: [Feedback],
 ) -> Prospect {
-  profile =
-    Profile(household, switched_off, last_viewing: last_viewing_of(house, household, recent))
+  last_viewing = household.last_viewing_of(house, logged_for(household.id, recent))
+  profile = Profile(household, switched_off, last_viewing: last_viewing)
   Prospect {
     id: household.id,
     profile,

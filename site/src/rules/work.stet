@@ -230,7 +230,7 @@ pub fn Desk.correct_address(edit self, address: Str) {
 }
 
 // Whether it's of the house on the desk, since that was taken on.
-fn Desk.is_current(self, entry: Feedback) -> Bool {
+pub fn Desk.is_current(self, entry: Feedback) -> Bool {
   entry.is_about(@listing, entry.household, @house)
 }
 
