@@ -110,9 +110,6 @@ pub fn learn(household: Household) -> List<Lesson> {
         is_loosened_by(offer, wish, shifted)
       }
     }
-  } by {
-    prove is_unopposed(offer, wish, household.counted_on(wish.topic()), limits)
-    prove is_loosened_by(offer, wish, about_wish(wish, household.counted_on(wish.topic()), limits))
   }
 
   shifted + suspected_needs(household.viewings())
@@ -138,6 +135,11 @@ fn about_wish(wish: Need, viewings: [Viewing], limits: [Need]) -> List<Lesson> {
   rejections = rejections_over(wish, viewings, limits)
   standing = uncontradicted(offers, rejections, wish)
   prove if rejects_one_house_at_most(viewings) { standing == offers }
+
+  // An offer goes only if it would have excused a later rejection, which an unopposed one wouldn't.
+  prove every offer in offers {
+    if is_unopposed(offer, wish, viewings, limits) { standing.has(offer) }
+  }
 
   var drawn = List<Lesson>()
   if not standing.is_empty() {

@@ -269,12 +269,6 @@ proof fn a_viewing_only_rules_out(unseen: Profile, latest: Viewing?, house: Hous
 
   spec seen = Profile { ..unseen, last_viewing: latest }
   claim seen.suits(house, price) == (unseen.suits(house, price) and not seen.has_turned_down(price))
-
-  count_same(
-    unseen.wishes,
-    wish => unseen.is_compromise(wish, house, price),
-    wish => seen.is_compromise(wish, house, price),
-  )
 }
 
 // Nobody who has just said no is rung about the same house for the same money, or more.
@@ -292,7 +286,6 @@ pub proof fn no_means_no(desk: Desk, register: [Buyer], file: Household, no: Vie
 
   the_latest_viewing_decides(desk, register, file)
   prove desk.house.has_address() or logged_for(file.id, desk.recent()).has(no)
-  prove file.last_viewing_of(desk.house, logged_for(file.id, desk.recent())) == some(no)
 }
 
 // Whether they'd be giving up this wish, going by their offers and no other viewing.
@@ -333,13 +326,6 @@ proof fn only_an_offer_excuses(
     if lesson.excuses(wish, house, price) { not is_given_up(wish, file, off, house, price) }
   } by {
     prove learn(file).has(lesson) and is_founded(lesson, file.counted_on(lesson.need.topic()))
-    prove if lesson.excuses(wish, house, price) {
-      any offer in lesson.evidence {
-        counted.has(offer)
-          and is_concession(offer, wish, file.deal_breakers())
-          and is_no_worse(house, price, offer, wish)
-      }
-    }
   }
 }
 
@@ -427,10 +413,6 @@ proof fn their_feedback_is_kept(before: Desk, after: Desk, given: Feedback, id: 
   filters_commute(before.logged, entry => before.is_current(entry), entry => entry.household == id)
   filters_commute(after.logged, entry => after.is_current(entry), entry => entry.household == id)
   filter_same(theirs, entry => before.is_current(entry), entry => after.is_current(entry))
-  prove identical(
-    after.recent().filter(entry => entry.household == id),
-    before.recent().filter(entry => entry.household == id),
-  )
 }
 
 // Whatever is logged, every booking stays, that of whoever came isn't flagged, and each other
@@ -577,5 +559,7 @@ pub proof fn filling_brings_nobody_back(desk: Desk, register: [Buyer], household
   spec theirs = assess(household, desk.switched_off, desk.house, desk.recent())
   prove prospects.has(theirs)
   prove every prospect in prospects { prospect.id != household.id or prospect == theirs }
+
+  // So it's their own file that has no viewing there.
   prove theirs.profile.last_viewing is none
 }
