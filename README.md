@@ -128,6 +128,11 @@ These hold for any register, house, price, switches and feedback. See
 - Raising the price never adds a household, and a household is on it at most once.
 - A household is on it exactly when the house suits it, which is at every price up to its limit and
   at none above. Its bar has that limit, and the next to drop or join are those with the nearest.
+- Their latest viewing of the house takes a household off exactly when they turned it down, unless
+  that was for its price alone and the price is now at least £10,000 lower. No viewing of the house in
+  their file has a later date than that one. Which of one day's is the latest is only tested.
+- If a household has turned down one house at most, whether it's rung about any other depends on its
+  entries, its switches and the offers that count, and on no rejection.
 - The calls go by fewest compromises, then readiness, then the highest limit.
 - A household is marked as having to sell first exactly when one of its members must.
 
@@ -140,8 +145,8 @@ These hold for any register, house, price, switches and feedback. See
 - Every inference cites viewings from that file, of houses that missed that need: an offer if it
   loosens, or else rejections for that reason at two different addresses. Only a wish is loosened.
 - An inference is in force exactly when its switch is on. With every switch off, a house suits a
-  household exactly when they're still looking, it's within every member's limits, and it misses at
-  most one of their wishes.
+  household exactly when they're still looking, it's within every member's limits, it misses at most
+  one of their wishes, and turning it down hasn't taken them off.
 - Viewings add a household to the list only if it has made an offer, and take one off only if it
   has turned a house down.
 - A wish stays loosened as far as an offer went, whatever they turn down beyond that, so long as its
@@ -155,7 +160,8 @@ These hold for any register, house, price, switches and feedback. See
   price at which that drops away. One that's refused changes nothing.
 - A buyer is added exactly when they have a name, a phone with digits that no other household has,
   and no budget above their ceiling. The same goes for a lone buyer's partner. A changed entry is
-  saved only if that's true of it.
+  saved only if that's true of it. The form makes no entry without a position, or with another than
+  the one that it holds. That a new buyer's starts blank is only tested.
 - Viewings are numbered, and restating a point sets aside those up to the household's present number,
   on that point alone. "Count earlier viewings again" counts them all on its point, and no other
   change sets any aside or counts any again. Numbering them is only tested.
@@ -180,6 +186,9 @@ These hold for any register, house, price, switches and feedback. See
 - The feedback that the desk gives for a booking is of the house that's on it. Logging a viewing
   never loses what was said by another household, of another house or in another listing. Undoing a
   removal never loses any feedback.
+- Logging feedback, which includes turning a house down, keeps every booking, and the price at which
+  every other household drops away. If it's of this house since it was taken on, that household's
+  booking isn't flagged.
 - Saved work that's read never has a slot held by a household that isn't in the register.
 
 ## Where the proofs stop, and what's only tested
@@ -198,6 +207,8 @@ three items here are those.
 - That a viewing keeps its number through corrections and Undo, that one set aside wipes out nothing,
   and that the entry which is saved is what she typed, or the partner who goes the one that she chose.
   Generated runs of changes are compared with the same model, at the desk and in two tabs.
+- That the later logged of one day's viewings is the latest, through corrections, Undo and repeats.
+  The same runs compare that with the model.
 - That no two households read the same, which is tried on generated names.
 - That the page shows those answers, and that each control makes the right change. In every page
   test, after each event, two `tested claim`s in `desk.stet` compare the page's lists with those of
