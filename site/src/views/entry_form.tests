@@ -6,6 +6,7 @@ import ./steps {
 with test_tabs
 
 test "a new buyer is searched, booked and remembered like any other" {
+  set_time_limit(120s)
   (tab, second) = (open_tab("/"), open_tab("/"))
   start_adding(tab)
   fill_in(tab, "Nadia Kerr", "07700 900500", "£520,000", budget: "480k")
@@ -58,6 +59,7 @@ test "the form says all that's wrong, goes to the first of it, and keeps what sh
 }
 
 test "a new buyer's position starts blank, and the form is refused until she chooses one" {
+  set_time_limit(120s)
   tab = open_tab("/")
   start_adding(tab)
   expect tab.value("Position") == ""

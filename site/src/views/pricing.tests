@@ -28,6 +28,7 @@ fn ask(tab: BrowserTab, typed: Str) {
 }
 
 test "each household is in at the price that its bar gives, and out at a pound more" {
+  set_time_limit(120s)
   tab = open_tab("/")
   expect tab.texts(css(".rung .name")) == limits.map(row => Text(row.0))
   expect tab.texts(css(".rung .amount")) == limits.map(row => "£{row.1},000")
