@@ -121,18 +121,22 @@ The brief leaves these open, so they're this page's choices.
 These hold for any register, house, price, switches and feedback. See
 [promises.stet](site/src/rules/promises.stet), and the claims in the files beside it.
 
+In these rules, a *refusal* is "Not interested" on the phone, and a *rejection* is turning a house
+down at a viewing. A house means the address under which a viewing is filed. So one house that's
+filed under two addresses counts as two, which can happen even when its address is corrected.
+
 **The call list**
 
 - Nobody is on it who has stopped looking, or for a house that's above their ceiling or breaks one of
   their deal breakers, or their partner's, as those now stand and whatever feedback has been logged.
 - Raising the price never adds a household, and a household is on it at most once.
-- A household is on it exactly when the house suits it, which is at every price up to its limit and
-  at none above. Its bar has that limit, and the next to drop or join are those with the nearest.
-- Their latest viewing of the house takes a household off exactly when they turned it down, unless
-  that was for its price alone and the price is now at least £10,000 lower. No viewing of the house in
-  their file has a later date than that one. Which of one day's is the latest is only tested.
-- If a household has turned down one house at most, whether it's rung about any other depends on its
-  entries, its switches and the offers that count, and on no rejection.
+- It has exactly the households that the house suits. Each is on it at every price up to its limit,
+  and at none above. Its bar has that limit, and the next to drop or join have the nearest limits.
+- A household is off it if they turned the house down at their latest viewing of it, unless that was
+  for its price alone and it has since been cut by £10,000 or more. Otherwise, having seen it takes
+  nobody off. The latest goes by date. Which of one day's is the latest, and which asking price is
+  filed with a viewing, are only tested.
+- If all of a household's rejections are at one address, they cost it no call about any other.
 - The calls go by fewest compromises, then readiness, then the highest limit.
 - A household is marked as having to sell first exactly when one of its members must.
 
@@ -144,28 +148,35 @@ These hold for any register, house, price, switches and feedback. See
 - No inference cites a viewing that's set aside on its point.
 - Every inference cites viewings from that file, of houses that missed that need: an offer if it
   loosens, or else rejections for that reason at two different addresses. Only a wish is loosened.
-- An inference is in force exactly when its switch is on. With every switch off, a house suits a
+- An inference is used exactly when its switch is on. With every switch off, a house suits a
   household exactly when they're still looking, it's within every member's limits, it misses at most
   one of their wishes, and turning it down hasn't taken them off.
 - Viewings add a household to the list only if it has made an offer, and take one off only if it
   has turned a house down.
-- A wish stays loosened as far as an offer went, whatever they turn down beyond that, so long as its
-  switch is on, and the offer isn't set aside and broke no deal breaker on that point.
-- A tightened wish for bedrooms, an area, a type or a budget rules out just the houses that miss the
-  need from which its sentence is written.
+- An offer keeps a wish loosened as far as it went, if every house that they've since turned down on
+  that point was worse. Its switch has to be on, and the offer mustn't be set aside or have broken a
+  deal breaker on that point.
+- A tightened wish for bedrooms, an area, a type or a budget rules out just the houses that miss what
+  it asks for. That an unspoken need, or a tightened wish for a feature such as parking, rules a house
+  out is only tested.
 
 **Keeping the register**
 
-- No change to it loses a booking, refusal, switch or viewing, or changes another household or the
-  price at which that drops away. One that's refused changes nothing.
-- A buyer is added exactly when they have a name, a phone with digits that no other household has,
-  and no budget above their ceiling. The same goes for a lone buyer's partner. A changed entry is
-  saved only if that's true of it. The form makes no entry without a position, or with another than
-  the one that it holds. That a new buyer's starts blank is only tested.
-- Viewings are numbered, and restating a point sets aside those up to the household's present number,
-  on that point alone. "Count earlier viewings again" counts them all on its point, and no other
-  change sets any aside or counts any again. Numbering them is only tested.
+- No change to it loses a booking, refusal or viewing, or changes another household or the price at
+  which that drops away. One that's refused changes nothing. The saved switches are kept too, but an
+  inference can still come back on when an entry or a partner changes.
+- A new buyer is accepted exactly when they have a name, a phone with digits that no other household
+  has, and no budget above their ceiling. A lone buyer's partner, or a changed entry, is accepted only
+  on the same terms.
+- The form makes no entry without a position, and the entry has the one that was chosen. That a new
+  buyer's starts blank is only tested.
+- Restating a point sets aside the earlier viewings, on that point alone. "Count earlier viewings
+  again" counts them all on its point, and no other change sets any aside or counts any again. Which
+  viewings are the earlier ones is only tested.
 - Marking a household as no longer looking, or putting it back, does so, and no other change does.
+
+It's only tested that a new buyer, a partner, a changed entry or a restating is then saved in the
+register. So is comparing a partner's or a changed entry's phone with every other household's.
 
 **Saturday and the desk**
 
@@ -177,15 +188,15 @@ These hold for any register, house, price, switches and feedback. See
 - Taking on a house changes no address's refusals. "Ask again" clears that household's at this
   address, and no others.
 - Correcting an address keeps every booking and every refusal of the house. It moves the viewings of
-  that house since it was taken on, and changes no others. An address is changed as it's typed only
-  if nobody has been booked, said no or come since then.
+  that house since it was last taken on, and no others, so an earlier rejection stays at the old
+  address. An address changes as it's typed only if nobody is booked, or has said no or come since
+  the house was taken on.
 - Filling leaves six bookings with none flagged at every price up to "The most that can fill
   Saturday", and at none above.
 - Flipping a switch, or logging or removing feedback, changes just that. Taking on a house keeps the
   register, the switches and the feedback, clears Saturday, and starts with nobody having come.
-- The feedback that the desk gives for a booking is of the house that's on it. Logging a viewing
-  never loses what was said by another household, of another house or in another listing. Undoing a
-  removal never loses any feedback.
+- A booking's feedback is always about the house on the desk. Logging a viewing replaces only what
+  that household has said of that house since it was taken on. Undoing a removal replaces nothing.
 - Logging feedback, which includes turning a house down, keeps every booking, and the price at which
   every other household drops away. If it's of this house since it was taken on, that household's
   booking isn't flagged.
@@ -204,9 +215,10 @@ three items here are those.
 - That every tightened or unspoken need that should be drawn is drawn, with all of its viewings, and
   when rejections undo an offer. The lessons, limits and calls are compared with
   [a plain model](site/src/rules/model.tests), on generated registers.
-- That a viewing keeps its number through corrections and Undo, that one set aside wipes out nothing,
-  and that the entry which is saved is what she typed, or the partner who goes the one that she chose.
-  Generated runs of changes are compared with the same model, at the desk and in two tabs.
+- That a viewing from before a restating stays so through corrections and Undo, and that one set aside
+  wipes out nothing. That the entry which is saved is what she typed, and the partner who goes is the
+  one that she chose. Generated runs of changes are compared with the same model, at the desk and in
+  two tabs.
 - That the later logged of one day's viewings is the latest, through corrections, Undo and repeats.
   The same runs compare that with the model.
 - That no two households read the same, which is tried on generated names.
