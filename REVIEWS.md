@@ -86,3 +86,91 @@ I saw each of these. They look deliberate, or README.md names them, but each cou
   list for 52 Albert Road, even if they change their minds.
 - **The copied diary leaves out flags.** Ellery, booked and then marked as no longer looking, is
   copied like anyone else.
+
+## 9 January 2027, a second look, at 4fd5e77
+
+The code is as it was for the review above, so its findings stand, and I looked elsewhere. I drove
+the built page in Chromium with mouse and key events. I tried double clicks, the keyboard, odd prices
+and pasted text, small windows, the Register's search, and new partners and limits against old
+viewings. I also tried what that review left out, and found nothing new there:
+
+- A browser that was killed just after Save, or a tab closed just after Book, lost nothing. With
+  storage blocked, the page works and says that it can't save.
+- Two tabs that booked at the same instant lost one booking, as README.md warns. At 5, 20 and 60 ms
+  apart they lost none, in four tries each.
+- With 1,030 households and 3,000 logged viewings, it opened in 1.2 s, and a slider step or a key in
+  the address took 0.2 s. With 330 households, scrolling reached every row of the Register.
+
+I didn't try touch, a screen reader or another browser.
+
+### Bugs, worst first
+
+Each starts from a fresh page. The numbers go on from the review above.
+
+**6. Double-clicking a listing can change its asking price.**
+
+- Input: in a window of 1400 by 900, press "Take on another house", and double-click The Old Forge
+  just above its middle, at (930, 310), where the slider lies behind it.
+- Right: it's taken on at £495,000, and suits 11, as after one click. She never chose another price.
+- Seen: it's taken on at £740,000, and suits 1. Nothing says so, and it's still that after a reload.
+  8 Signal House came in at £291,000 in place of £255,000, which is harder to notice. Both go wrong
+  at 1366 by 768 too.
+
+**7. A feedback form undoes a rejection that another tab has saved.**
+
+- Input: book Voss, log "Liked it", and open her feedback again. In a second tab, correct it to
+  "Turned it down", for no parking. In the first, type only a remark, and save.
+- Right: the rejection stays, with the remark, or she's told of the clash. README.md says that "a form
+  saves only what she changed in it, so it undoes nothing that another tab saved meanwhile". That may
+  have been meant for entries alone, but feedback is lost here with no warning.
+- Seen: it's "Liked it" again in both tabs, the house suits 9, and Voss is the first call.
+
+**8. With two Undos for one visit, the older feedback can stay and the newer be lost.**
+
+- Input: book Voss, log "Liked it", and remove that viewing from her file. Log that she turned it down
+  for no parking, and remove that too. There are now two notices that read the same. Press Undo on the
+  lower, which is the older, and then on the other.
+- Right: it suits 8, without her, as it does in the other order. README.md says that "if the same
+  visit has been logged again, the newer feedback stays".
+- Seen: "Liked it" stays, and she's first of 9. The rejection is gone for good, and the notice says
+  that it wasn't restored "since that viewing has been logged again".
+
+**9. A file says that an old offer broke limits which didn't exist then.**
+
+- Input: in Marchetti's entry, lower the ceiling from £510,000 to £460,000, and make Study a deal
+  breaker. Read her offer of £472,000 on 17 October 2026.
+- Right: it has no such notes, or they say that the limits came later. The offer was within all of
+  her limits when she made it.
+- Seen: "This broke a deal breaker (no study), which still stands" and "This was above their ceiling,
+  which still stands". So she reads as someone who ignores her own limits.
+
+### For the owner to decide
+
+I saw each of these. They follow from README.md or look deliberate, but each could hurt.
+
+- **A lower ceiling can put a household on the call list.** Pickering turned down £465,000 and
+  £470,000, so he "won't go over £430,000". Give him a partner with a ceiling of £460,000, and that
+  inference vanishes without a word, since the new ceiling "already explains" both. His bar rises to
+  £460,000, and he's to be rung at £450,000. Lowering his own ceiling from £490,000 to £480,000
+  raises his bar to £480,000, though there his file says that the viewings are set aside.
+- **A new partner's wishes are loosened by offers from before they joined.** Give Voss a partner who
+  wishes for a study and 4+ bedrooms. At once they "will do without a study" and "will take 3
+  bedrooms", and they stay first, with no compromise.
+- **Filling books again whoever has just been cancelled.** Fill Saturday, cancel Voss, and fill the
+  gap. She's back at 10:00. The only way to have it pass over someone who can't make this Saturday is
+  "Not interested".
+- **Feedback can be corrected only while the booking is there.** Voss turns it down, and her booking
+  is cancelled to free the slot. Her file then offers only "Remove this viewing". The form has no date
+  either, so Saturday's viewing that's logged on Monday is filed as Monday's.
+- **"Too few bedrooms" in houses of two sizes teaches nothing.** Solberg turns down a 3-bed and a
+  2-bed for it. She's second on the list for a 1-bed, which "has everything that they asked for".
+- **One switch covers later evidence too.** Demir offers on 14 Orchard Lane, and "Will live in
+  Riverside" is switched off. He then offers on The Old Forge. The notice says "Learned about Demir:
+  Will live in Riverside or the villages", but that's off, and the villages can't be switched on alone.
+- **A misplaced comma passes for a price.** A new buyer's ceiling of "520,00" is saved as £52,000 with
+  no warning, so she isn't on the list. An asking price of "437,5k" is £4,375,000, while "437.5k" and
+  "1.2m" are refused.
+- **Two households can't become one.** Solberg can't be added as Demir's partner with her own phone,
+  even once she's marked as no longer looking, and a household can't be removed.
+- **The Register can't be searched by phone,** as when a buyer rings back. "07700 900436", which is
+  Voss's, finds nobody.
