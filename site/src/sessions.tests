@@ -14,7 +14,7 @@ import ./rules/needs { Need, Topic }
 import ./rules/work { Desk }
 import ./town/homes { Listing }
 import ./town/register
-import ./views/steps { close_file, fill_in, open_file, start_adding }
+import ./views/steps { change_time, close_file, fill_in, open_file, start_adding }
 import ./words { pounds }
 
 with test_tabs
@@ -27,6 +27,7 @@ data Expected {
   price: Price,
   off: List<Switch> = [],
   slots: List<Int?> = [none, none, none, none, none, none],
+  told: Map<Int, Price> = Map(),  // The price that each household was given when it was booked.
   said_no: List<SaidNo> = [],
   listing: Int = 0,
   logged: List<Feedback> = [],
@@ -178,6 +179,12 @@ fn check_page(tab: BrowserTab, expected: Expected) {
   } else {
     expect offered == []
   }
+}
+
+fn check_log(tab: BrowserTab, expected: Expected) {
+  saved = json.try_decode<Desk>(tab.stored(:unsent, "desk") else "")
+  expect (saved?.logged else []).map(entry => entry.viewing)
+    == expected.logged.map(entry => entry.viewing)
 }
 
 fn open_with(saved: Desk) -> BrowserTab {
@@ -346,6 +353,7 @@ fn ring_someone(tab: BrowserTab, edit expected: Expected, edit rng: Rng, booking
     tab.click("Ask {expected.surname(id)} again")
   } else if expected.slots.find(none) is some(slot) and rng.chance(booking_rate) {
     expected.slots[slot] = id
+    expected.told[id] = expected.price
     tab.click("Book {expected.surname(id)}")
   } else {
     expected.said_no.push(SaidNo {
@@ -356,6 +364,24 @@ fn ring_someone(tab: BrowserTab, edit expected: Expected, edit rng: Rng, booking
 
     tab.click("Not interested: {expected.surname(id)}")
   }
+}
+
+fn fill_saturday(tab: BrowserTab, edit expected: Expected) {
+  if tab.is_disabled("Fill from the call list") { return }
+  slots = expected.filled(expected.files(), expected.price)
+  for id in slots.filter_map(holder => holder) {
+    if not expected.slots.has(some(id)) { expected.told[id] = expected.price }
+  }
+
+  expected.slots = slots
+  tab.click("Fill from the call list")
+}
+
+fn change_a_time(tab: BrowserTab, edit expected: Expected, edit rng: Rng) {
+  (from, to) = (rng.below(6), rng.below(6))
+  id = expected.slots[from] else return
+  change_time(tab, expected.surname(id), words.slot_time(to))
+  expected.slots.swap(from, to)
 }
 
 fn log_a_viewing(tab: BrowserTab, edit expected: Expected, edit rng: Rng) {
@@ -379,7 +405,8 @@ fn log_a_viewing(tab: BrowserTab, edit expected: Expected, edit rng: Rng) {
   tab.type("In their words", remark)
   tab.click("Save")
   date = Date.of(2027, 3, 1) else panic("this is the day on which a test starts")
-  viewing = Viewing { date, house: expected.house, asking: expected.price, reaction, remark }
+  asking = expected.told.get(id) else panic("they were booked")
+  viewing = Viewing { date, house: expected.house, asking, reaction, remark }
   expected.logged.push(Feedback { listing: expected.listing, household: id, viewing })
 
   if rng.chance(0.5) {
@@ -400,10 +427,7 @@ test "two tabs keep to the model, whatever is done in either" {
       3..=4 => flip_a_switch(tab, edit expected, edit rng)
       5..=6 => ring_someone(tab, edit expected, edit rng)
       7..=9 => log_a_viewing(tab, edit expected, edit rng)
-      10 => if not tab.is_disabled("Fill from the call list") {
-        expected.slots = expected.filled(expected.files(), expected.price)
-        tab.click("Fill from the call list")
-      }
+      10 => fill_saturday(tab, edit expected)
       else => tab.reload()
     }
 
@@ -429,8 +453,32 @@ test "what's said of a house stays with its address, whatever is taken on or ret
     }
 
     check_page(tabs[rng.below(2)], expected)
-    saved = json.try_decode<Desk>(tab.stored(:unsent, "desk") else "") else continue
-    expect saved.logged.map(entry => entry.viewing) == expected.logged.map(entry => entry.viewing)
+    check_log(tab, expected)
+  }
+}
+
+// The house stays the same here, so that much can happen between a booking and its feedback.
+test "each viewing is filed at the price of its booking, whatever is done in between" {
+  set_time_limit(240s)
+  var rng = random.new(each(0..3))
+  tabs = [open_tab("/"), open_tab("/")]
+  var expected = Expected { house: homes.new_listings[0].house, price: 450_000 }
+  for _ in 0..30 {
+    tab = tabs[rng.below(2)]
+    match rng.below(16) {
+      0..=3 => {
+        expected.price = 420_000 + 10_000 * rng.below(7)
+        tab.type("Price slider", "{expected.price}")
+      }
+      4..=7 => ring_someone(tab, edit expected, edit rng)
+      8..=12 => log_a_viewing(tab, edit expected, edit rng)
+      13 => fill_saturday(tab, edit expected)
+      14 => change_a_time(tab, edit expected, edit rng)
+      else => tab.reload()
+    }
+
+    check_log(tab, expected)
+    check_page(tabs[rng.below(2)], expected)
   }
 }
 
