@@ -105,6 +105,10 @@ The brief leaves these open, so they're this page's choices.
 - **Filling Saturday** keeps the bookings, and passes over anyone who has said no or seen the house.
   "The most that can fill Saturday" is the highest price at which that leaves six bookings, with
   none flagged. So it never prices out someone who is still to come.
+- **Feedback is filed at the asking price in its form,** which starts as the price at which they were
+  booked. A booking that was saved before prices were kept with them starts at the page's price, as
+  that is when the form opens. She can change it, in a correction too, and one that can't be read is
+  refused. It never changes the page's price.
 - **Removing a viewing** offers Undo, until that's dismissed or the page is left. The viewing comes
   back as it was, but for any correction of the address since. If the same visit has been logged
   again, the newer feedback stays, and she's told. Cancelling a booking has no Undo.

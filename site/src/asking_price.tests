@@ -1,5 +1,5 @@
 // A viewing is filed at the price that the buyer saw, wherever the slider has been left.
-import test_tabs { BrowserTab, css, open_tab }
+import test_tabs { BrowserTab, css, open_tab, wait }
 import ./views/steps { bar_end, change_time, summary, turn_down }
 
 with test_tabs
@@ -59,7 +59,7 @@ test "a correction can change the asking price, but not to one that can't be rea
   tab.click("Book Voss")
   turn_down(tab, "Voss", "Too expensive")
   before = filed(tab)
-  test_tabs.wait(48h)
+  wait(48h)
 
   tab.click("Feedback from Voss")
   tab.type(field, "lots")

@@ -129,7 +129,7 @@ pub fn set_switch(switch: Switch, is_on: Bool) {
 
 pub fn switch_all_on() { @saved.change(desk => desk.switched_off.clear()) }
 
-pub fn book(household: Int) { @saved.change(desk => desk.saturday.book(household)) }
+pub fn book(household: Int) { @saved.change(desk => desk.book(household)) }
 
 pub fn cancel_booking(household: Int) { @saved.change(desk => desk.saturday.cancel(household)) }
 
@@ -146,6 +146,10 @@ pub fn ask_again(household: Int) { @saved.change(desk => desk.ask_again(househol
 pub fn fill_saturday() { @saved.change(desk => desk.fill(register.entries)) }
 
 pub fn feedback_from(household: Int) -> Viewing? { @saved.value.feedback_from(household) }
+
+pub fn draft_feedback(household: Int) -> Feedback {
+  @saved.value.draft_feedback(household, today())
+}
 
 pub fn log_feedback(given: Feedback, is_correction: Bool) {
   @saved.change(

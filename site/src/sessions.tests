@@ -236,7 +236,7 @@ test "the page shows the model's lists for any saved house, price, switches and 
   var ids = List.filled_by(34, id => id)
   rng.shuffle(edit ids)
   var saved = Desk { house, price: some_price(edit rng) }
-  for id in ids[..rng.below(7)] { saved.saturday.book(id) }
+  for id in ids[..rng.below(7)] { saved.book(id) }
   for id in ids[6..9] { saved.saturday.decline(id) }
   saved.logged =
     List.filled_by(rng.below(24), _ => some_feedback(edit rng, pick(edit rng, ids[..12])))
@@ -584,7 +584,7 @@ test "a second press of a row's button never acts on another row" {
   var rng = random.new(0)
   var saved = Desk { house: homes.new_listings[0].house, price: 450_000, listing: 3 }
   saved.logged = List.filled_by(3, _ => some_feedback(edit rng, 30))
-  for id in [30, 25, 3] { saved.saturday.book(id) }
+  for id in [30, 25, 3] { saved.book(id) }
   for id in [7, 11] { saved.saturday.decline(id) }
 
   tab = open_with(saved)
@@ -608,7 +608,7 @@ test "a second press of a row's button never acts on another row" {
 test "Undo puts any removed viewing back just as it was saved" {
   var rng = random.new(each(0..3))
   var saved = Desk { house: homes.new_listings[0].house, price: 450_000 }
-  saved.saturday.book(11)
+  saved.book(11)
   saved.logged = List.filled_by(8, at => some_feedback(edit rng, [11, 30][at % 2]))
 
   tab = open_with(saved)
@@ -625,7 +625,7 @@ test "each control saves the same, whether or not its tab has heard of the last 
   var rng = random.new(0)
   var elsewhere = Desk { house: homes.new_listings[2].house, price: 300_000, listing: 1 }
   elsewhere.logged.push(some_feedback(edit rng, 30))
-  elsewhere.saturday.book(13)
+  elsewhere.book(13)
   (control, text) = each(
     ("Address", "2 New Street"),
     ("Area", "Old Town"),

@@ -1,5 +1,6 @@
 // The brief's rules, stated about the call list as a whole. Each is proved for every register,
 // house, price and setting of the switches. The page never calls this file.
+import time { Date }
 import ./buyers { Buyer, Viewing }
 import ./feedback { Feedback, is_logged_for, logged_for, with_feedback }
 import ./house { House, Price }
@@ -562,4 +563,10 @@ pub proof fn filling_brings_nobody_back(desk: Desk, register: [Buyer], household
 
   // So it's their own file that has no viewing there.
   prove theirs.profile.last_viewing is none
+}
+
+// Wherever she leaves the slider after a booking, its feedback starts out the same.
+pub proof fn trying_a_price_changes_no_feedback(desk: Desk, id: Int, date: Date, tried: Price) {
+  require desk.saturday.asking_for(id) is not none
+  claim Desk { ..desk, price: tried }.draft_feedback(id, date) == desk.draft_feedback(id, date)
 }

@@ -1,11 +1,19 @@
 // Saturday's six viewing slots, and who has been rung and said no. Households go by their ids.
 import json { Json }
+import ./house { Price }
 
 pub const slot_count = 6
 
 pub type Slot = Int where 0 <= it < slot_count
 
-pub type Saturday { pub readonly slots: List<Int?>, pub readonly declined: List<Int> }
+pub data Booking { asking: Price }
+
+pub type Saturday {
+  pub readonly slots: List<Int?>,
+  pub readonly declined: List<Int>,
+  // Each household's latest. Work that an earlier version saved has slots with none.
+  pub readonly bookings: Map<Int, Booking> = Map(),
+}
   claim @slots.size == slot_count
   // No household holds two slots.
   // allow(slow-guard): There are only six.
@@ -29,6 +37,9 @@ pub fn Saturday.can_invite(self, household: Int) -> Bool {
 
 pub fn Saturday.slot_of(self, household: Int) -> Slot? { try @slots.find(some(household)) }
 
+// The price at which they were last booked.
+pub fn Saturday.asking_for(self, household: Int) -> Price? { @bookings.get(household)?.asking }
+
 pub fn Saturday.first_free(self) -> Slot? { try @slots.find(none) }
 
 pub fn Saturday.free_count(self) -> Int { @slots.count(slot => slot is none) }
@@ -36,7 +47,7 @@ pub fn Saturday.free_count(self) -> Int { @slots.count(slot => slot is none) }
 pub fn Saturday.booked_count(self) -> Int { @slots.count(slot => slot is not none) }
 
 // Gives a household the earliest free slot. It does nothing if they have one, or the day is full.
-pub fn Saturday.book(edit self, household: Int) {
+pub fn Saturday.book(edit self, household: Int, asking: Price) {
   claim @slots.has(some(household)) == (old @slots.has(some(household)) or old @slots.has(none))
   claim every at, holder in old @slots { holder is none or @slots[at] == holder }
   claim every at, holder in old @slots {
@@ -48,14 +59,23 @@ pub fn Saturday.book(edit self, household: Int) {
     if other != household { @declined.has(other) == old @declined.has(other) }
   }
 
+  claim every id: Int {
+    if @is_booked(id) and not old @is_booked(id) {
+      @asking_for(id) == some(asking)
+    } else {
+      @bookings.get(id) == old @bookings.get(id)
+    }
+  }
+
   if @slots.has(some(household)) { return }
   slot = @first_free() else return
   @slots[slot] = household
+  @bookings[household] = Booking { asking }
   @declined.retain(other => other != household)
 }
 
 // Books down the call list until the day is full, passing over those who have said no.
-pub fn Saturday.fill(edit self, calls: [Int]) {
+pub fn Saturday.fill(edit self, calls: [Int], asking: Price) {
   claim every at, holder in old @slots { holder is none or @slots[at] == holder }
   claim every household: Int { @declined.has(household) == old @declined.has(household) }
 
@@ -79,7 +99,23 @@ pub fn Saturday.fill(edit self, calls: [Int]) {
     @free_count() == max(old @free_count() - calls.count(id => (old self).can_invite(id)), 0)
   }
 
+  claim every id: Int {
+    if @is_booked(id) and not old @is_booked(id) {
+      @asking_for(id) == some(asking)
+    } else {
+      @bookings.get(id) == old @bookings.get(id)
+    }
+  }
+
   for done, household in calls {
+    invariant every id: Int {
+      if @is_booked(id) and not old @is_booked(id) {
+        @asking_for(id) == some(asking)
+      } else {
+        @bookings.get(id) == old @bookings.get(id)
+      }
+    }
+
     invariant every id: Int { @declined.has(id) == old @declined.has(id) }
     invariant every id: Int {
       if old @is_booked(id) { @is_booked(id) }
@@ -102,7 +138,7 @@ pub fn Saturday.fill(edit self, calls: [Int]) {
         == max(old @free_count() - calls[..done].count(id => (old self).can_invite(id)), 0)
     }
 
-    if not @declined.has(household) { @book(household) }
+    if not @declined.has(household) { @book(household, asking) }
   }
 }
 
@@ -111,7 +147,7 @@ pub fn Saturday.cancel(edit self, household: Int) {
     @slots[at] == if holder == some(household) { none } else { holder }
   }
 
-  claim identical(@declined, old @declined)
+  claim identical(@declined, old @declined) and identical(@bookings, old @bookings)
 
   if @slot_of(household) is some(slot) { @slots[slot] = none }
 }
@@ -128,14 +164,14 @@ pub fn Saturday.move(edit self, household: Int, to: Slot) {
     }
   }
 
-  claim identical(@declined, old @declined)
+  claim identical(@declined, old @declined) and identical(@bookings, old @bookings)
 
   if @slot_of(household) is some(from) { @slots.swap(from, to) }
 }
 
 // Unlike `decline`, this leaves them any slot that they hold.
 pub fn Saturday.note_refusal(edit self, household: Int) {
-  claim identical(@slots, old @slots)
+  claim identical(@slots, old @slots) and identical(@bookings, old @bookings)
   claim every other: Int {
     @declined.has(other) == (other == household or old @declined.has(other))
   }
@@ -152,12 +188,14 @@ pub fn Saturday.decline(edit self, household: Int) {
     @declined.has(other) == (other == household or old @declined.has(other))
   }
 
+  claim identical(@bookings, old @bookings)
+
   @cancel(household)
   @note_refusal(household)
 }
 
 pub fn Saturday.reconsider(edit self, household: Int) {
-  claim identical(@slots, old @slots)
+  claim identical(@slots, old @slots) and identical(@bookings, old @bookings)
   claim every other: Int {
     @declined.has(other) == (other != household and old @declined.has(other))
   }
@@ -175,7 +213,10 @@ pub fn Saturday.keep_only(edit self, households: [Int]) {
     @declined.has(id) == (old @declined.has(id) and households.has(id))
   }
 
+  claim every id in households { @bookings.get(id) == old @bookings.get(id) }
+
   @slots =
     @slots.map(holder => if holder is some(id) and households.has(id) { holder } else { none })
   @declined.retain(id => households.has(id))
+  @bookings.retain((id, _) => households.has(id))
 }

@@ -1,5 +1,6 @@
 // The agent's work in progress, and the changes that she can make to it.
 import json { Json }
+import time { Date }
 import ./buyers { Buyer, Viewing }
 import ./feedback { Feedback, with_feedback }
 import ./house { House, Price, max_price }
@@ -204,6 +205,7 @@ pub fn Desk.correct_address(edit self, address: Str) {
   claim @house == House { ..old @house, address } and @price == old @price
   claim @listing == old @listing and identical(@switched_off, old @switched_off)
   claim identical(@saturday.slots, old @saturday.slots)
+  claim identical(@saturday.bookings, old @saturday.bookings)
   claim identical(@earlier_refusals, old @earlier_refusals) and identical(@changed, old @changed)
   claim every id: Int {
     if old @has_refused(id, @house) { @has_refused(id, @house) }
@@ -306,6 +308,20 @@ pub fn Desk.feedback_from(self, household: Int) -> Viewing? {
   @logged.first_where(entry => entry.is_about(@listing, household, @house))?.viewing
 }
 
+// What a booking's feedback form starts with. A correction starts from what was logged, with its
+// date, its house and its asking price.
+pub fn Desk.draft_feedback(self, household: Int, date: Date) -> Feedback {
+  claim result.is_about(@listing, household, @house)
+  claim match @feedback_from(household) {
+    some(logged) => result.viewing == logged
+    none => result.viewing.asking == (@saturday.asking_for(household) else @price)
+  }
+
+  asking = @saturday.asking_for(household) else @price
+  fresh = Viewing { date, house: @house, asking, reaction: :liked }
+  Feedback { listing: @listing, household, viewing: @feedback_from(household) else fresh }
+}
+
 // Whether they've come since the house was taken on. Their file may have earlier viewings of it.
 pub fn Desk.has_viewed(self, household: Int) -> Bool {
   claim result == (@feedback_from(household) is not none)
@@ -383,6 +399,15 @@ pub fn Desk.can_invite(self, prospect: Prospect) -> Bool {
     and prospect.profile.last_viewing is none
 }
 
+pub fn Desk.book(edit self, household: Int) {
+  claim identical(self, Desk { ..old self, saturday: @saturday })
+  claim if @saturday.is_booked(household) and not old @saturday.is_booked(household) {
+    @saturday.asking_for(household) == some(@price)
+  }
+
+  @saturday.book(household, @price)
+}
+
 // How many more households she could book at this price, if there were room.
 pub spec fn Desk.invitable_count(self, prospects: [Prospect], price: Price) -> Int {
   prospects.filter(prospect => @can_invite(prospect)).count(prospect => prospect.is_in(price))
@@ -396,6 +421,13 @@ pub fn Desk.filled(self, prospects: [Prospect], price: Price) -> Saturday {
       any prospect in prospects {
         prospect.id == id and prospect.is_in(price) and @can_invite(prospect)
       }
+    }
+  }
+
+  claim every id: Int {
+    if result.is_booked(id) {
+      result.asking_for(id)
+        == if @saturday.is_booked(id) { @saturday.asking_for(id) } else { some(price) }
     }
   }
 
@@ -420,7 +452,7 @@ pub fn Desk.filled(self, prospects: [Prospect], price: Price) -> Saturday {
   }
 
   var day = copy @saturday
-  day.fill(invited)
+  day.fill(invited, price)
   day
 }
 

@@ -5,7 +5,7 @@ import ../desk
 import ../lesson_words
 import ../rules/buyers { Reaction, Viewing }
 import ../rules/feedback { Feedback, possible_reasons }
-import ../rules/house { House, parse_price }
+import ../rules/house { House, max_price, parse_price }
 import ../rules/households { Household }
 import ../rules/needs { Topic }
 import ../words { pounds }
@@ -49,12 +49,11 @@ pub view OpenFeedback() {
   }
 }
 
-// A correction keeps the date, the house and the asking price that were first logged.
 fn first_draft(household: Int) -> Opened {
-  logged = desk.feedback_from(household)
-  fresh = Viewing { date: desk.today(), house: desk.house, asking: desk.price, reaction: :liked }
-  first = Feedback { listing: desk.listing, household, viewing: logged else fresh }
-  Opened { first, is_correction: logged is not none }
+  Opened {
+    first: desk.draft_feedback(household),
+    is_correction: desk.feedback_from(household) is not none,
+  }
 }
 
 view FeedbackForm(first: Feedback, is_correction: Bool, on.done) {
@@ -66,9 +65,11 @@ view FeedbackForm(first: Feedback, is_correction: Bool, on.done) {
     :rejected(_) => :rejected
   }
 
+  var asking_text = pounds(@draft.asking)
   var amount = pounds(@draft.price())
   var reasons = possible_reasons(@draft.house).filter(topic => @draft.blames(topic))
 
+  live asking = parse_price(@asking_text)
   live reaction: Reaction? = match @answer {
     :offered => parse_price(@amount).map(price => Reaction.offered(price))
     :liked => Reaction.liked
@@ -76,7 +77,7 @@ view FeedbackForm(first: Feedback, is_correction: Bool, on.done) {
   }
 
   fn submit() {
-    viewing = Viewing { ..@draft, reaction: @reaction else return }
+    viewing = Viewing { ..@draft, asking: @asking else return, reaction: @reaction else return }
     save(@household, Feedback { ..first, viewing }, is_correction)
     on.done()
   }
@@ -99,11 +100,20 @@ view FeedbackForm(first: Feedback, is_correction: Bool, on.done) {
       <p class="danger" role="alert">"Enter the offer in pounds, such as 445k."</p>
     }
     <label>
+      "Asking price at the viewing"
+      <input autocomplete="off" aria-invalid={@asking is none} value={edit @asking_text}/>
+    </label>
+    if @asking is none {
+      <p class="danger" role="alert">
+        "Enter the asking price, from £1,000 to {pounds(max_price)}, such as 450k."
+      </p>
+    }
+    <label>
       "In their words" <input maxlength="140" autocomplete="off" value={edit @draft.remark}/>
     </label>
     <footer>
       <button type="button" on.click={on.done()}>"Cancel"</button>
-      <button class="primary" disabled={@reaction is none}>"Save"</button>
+      <button class="primary" disabled={@reaction is none or @asking is none}>"Save"</button>
     </footer>
   </form>
 }

@@ -163,7 +163,9 @@ test "an offer is marked as above the ceiling exactly when it was, whatever was 
   tab = open_tab("/")
   tab.click("Book Whitlock")
   (asking, amount) = (each("£450,000", "£470,000"), each(460_000, 461_000))
-  tab.type("Asking price", asking)
+  tab.click("Feedback from Whitlock")
+  tab.type("Asking price at the viewing", asking)
+  tab.click("Save")
   offer(tab, "Whitlock", "{amount}")
   tab.click(css(".visitor b button"))
   expect tab.is_visible("3-bed semi in Riverside, asking {asking}")
