@@ -1,6 +1,6 @@
 // A double click on anything that closes a dialog does just what one click does.
 import test_tabs { BrowserTab, css, open_tab }
-import ./views/steps { summary }
+import ./views/steps { change_address, start_adding, summary }
 
 with test_tabs
 
@@ -22,4 +22,101 @@ test "a listing that's double-clicked over the slider comes in at its own price"
     expect summary(tab) == "{address} suits {count} of 30 households"
     tab.reload()
   }
+}
+
+type Dialog =
+  | listings
+  | feedback
+  | address
+  | new_buyer
+  | file
+  | entry_over_file
+  | question_over_file
+
+fn open_dialog(tab: BrowserTab, dialog: Dialog) {
+  tab.click("Book Whitlock")
+  if dialog is :file | :entry_over_file | :question_over_file {
+    tab.click(css(".visitor b button"))
+  }
+
+  match dialog {
+    :listings => tab.click("Take on another house")
+    :feedback => tab.click("Feedback from Whitlock")
+    :address => change_address(tab, "2 New Street")
+    :new_buyer => start_adding(tab)
+    :file => {}
+    :entry_over_file => tab.click("Change the entry for Tom Whitlock")
+    :question_over_file => tab.click("Remove Tom Whitlock")
+  }
+}
+
+// A press that lands on anything at all moves the focus, so that shows it whatever lies behind.
+fn outcome(tab: BrowserTab) -> (Text, Text?, List<Text>, Int) {
+  (tab.screen(), tab.stored(:unsent, "desk"), tab.texts(css(":focus")), tab.count(css(":open")))
+}
+
+fn with_dialog(dialog: Dialog, browser: Str) -> BrowserTab {
+  tab = open_tab("/", browser: browser)
+  tab.resize(1400, 900)
+  open_dialog(tab, dialog)
+  tab
+}
+
+test "twice on any button that closes a dialog is the same as once" {
+  set_time_limit(240s)
+  cancel = css("dialog footer button", text: "Cancel")
+  (dialog, button): (Dialog, Text) = each(
+    (:listings, "14 Orchard Lane"),
+    (:listings, "Enter one yourself"),
+    (:listings, cancel),
+    (:feedback, "Save"),
+    (:feedback, cancel),
+    (:address, "A correction"),
+    (:address, "Another house"),
+    (:address, cancel),
+    (:new_buyer, cancel),
+    (:file, "Close"),
+    (:entry_over_file, "Save"),
+    (:entry_over_file, cancel),
+    (:question_over_file, css(".confirm .danger")),
+    (:question_over_file, css(".confirm button", text: "Cancel")),
+  )
+
+  (once, twice) = (with_dialog(dialog, "once"), with_dialog(dialog, "twice"))
+  open_count = once.count(css("dialog"))
+  once.click(button)
+  twice.double_click(button)
+  expect once.count(css("dialog")) == open_count - 1
+  expect outcome(twice) == outcome(once)
+}
+
+test "twice beside a dialog is the same as once, whichever control is behind" {
+  set_time_limit(240s)
+  (dialog, behind): (Dialog, Text) = each(
+    (:file, "Price slider"),
+    (:file, "Area"),
+    (:listings, "Address"),
+    (:listings, "Garden"),
+    (:listings, "5 bedrooms"),
+  )
+
+  outcomes = [false, true].map(is_twice => {
+    tab = open_tab("/", browser: "{is_twice}")
+    tab.resize(1400, 900)
+    spot = tab.bounding_box(behind)
+    open_dialog(tab, dialog)
+    box = tab.bounding_box(css("dialog"))
+    tab.point_at(css("dialog"), spot.x + 8.0 - box.x, spot.y + spot.height / 2.0 - box.y)
+    if is_twice {
+      tab.double_click(css("dialog"))
+    } else {
+      tab.pointer_down()
+      tab.pointer_up()
+    }
+
+    expect tab.count(css("dialog")) == 0
+    outcome(tab)
+  })
+
+  expect outcomes[0] == outcomes[1]
 }
