@@ -114,6 +114,7 @@ The brief leaves these open, so they're this page's choices.
   again, the newer feedback stays, and she's told. Cancelling a booking has no Undo.
 - **A price** takes effect as it's typed. While the field can't be read, the price is what it was
   before the typing began.
+- **A double click** or a double tap on anything that closes a dialog does just what one does.
 - **Saved work** that names a household which the register doesn't have loses just that household's
   slot, refusals, switches and feedback. If it can't be read at all, the page starts afresh, or from
   what an earlier version of it saved, and a notice says so. If two tabs save within a few

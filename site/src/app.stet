@@ -4,6 +4,7 @@ import widgets/tabs
 import widgets/toasts
 import widgets/tooltips
 import ./desk
+import ./double_click
 import ./views/call_list { CallList }
 import ./views/diary { Diary }
 import ./views/entry_form { OpenEntryForm }
@@ -39,7 +40,7 @@ view Page() {
     <h1><Icon name={icons.key_round}/>"Buyers for This House"</h1>
     <p>"Describe the house, and a made-up register says who to ring, and why."</p>
   </header>
-  <main class="desk">
+  <main class="desk" on.mount={double_click.guard_what_is_behind_dialogs()}>
     <HouseForm/>
     <div class="results">
       <Summary on.show_calls={show_calls()}/>

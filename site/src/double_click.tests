@@ -1,5 +1,5 @@
 // A double click on anything that closes a dialog does just what one click does.
-import test_tabs { BrowserTab, css, open_tab }
+import test_tabs { BrowserTab, css, open_blank_tab, open_tab, wait }
 import ./views/steps { change_address, start_adding, summary }
 
 with test_tabs
@@ -51,8 +51,9 @@ fn open_dialog(tab: BrowserTab, dialog: Dialog) {
 }
 
 // A press that lands on anything at all moves the focus, so that shows it whatever lies behind.
-fn outcome(tab: BrowserTab) -> (Text, Text?, List<Text>, Int) {
-  (tab.screen(), tab.stored(:unsent, "desk"), tab.texts(css(":focus")), tab.count(css(":open")))
+fn outcome(tab: BrowserTab) -> (Text, Text?, Text?, Int) {
+  focused = if tab.count(css(":focus")) == 1 { some(tab.name_of(css(":focus"))) } else { none }
+  (tab.screen(), tab.stored(:unsent, "desk"), focused, tab.count(css(":open")))
 }
 
 fn with_dialog(dialog: Dialog, browser: Str) -> BrowserTab {
@@ -119,4 +120,35 @@ test "twice beside a dialog is the same as once, whichever control is behind" {
   })
 
   expect outcomes[0] == outcomes[1]
+}
+
+test "the next click counts, and so do two quick ones that close no dialog" {
+  tab = with_dialog(:listings, "tab")
+  tab.double_click("14 Orchard Lane")
+  tab.click("Study")
+  expect tab.is_checked("Study")
+  tab.double_click("Parking")
+  expect not tab.is_checked("Parking")
+}
+
+test "a listing that's tapped twice over the slider comes in at its own price" {
+  tab = open_blank_tab()
+  tab.add_touch_screen()
+  tab.visit("/")
+  tab.resize(1400, 900)
+  tab.click("Take on another house")
+  for target in ["The Old Forge", "Price slider"] {
+    box = tab.bounding_box(target)
+    tab.finger_down(target, 930.0 - box.x, 310.0 - box.y)
+    tab.finger_up()
+  }
+
+  expect tab.value("Asking price") == "£495,000"
+
+  // A later touch in the same place is meant.
+  wait(1s)
+  slider = tab.bounding_box("Price slider")
+  tab.finger_down("Price slider", 930.0 - slider.x, 310.0 - slider.y)
+  tab.finger_up()
+  expect tab.value("Asking price") != "£495,000"
 }
