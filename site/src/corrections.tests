@@ -1,0 +1,144 @@
+// Correcting an address never splits one house's viewings between two.
+import test_tabs { BrowserTab, css, open_tab }
+import ./views/steps { bar_end, change_address, close_file, open_file, summary, take_on, turn_down }
+
+with test_tabs
+
+const longer = "14 Orchard Lane, Aldermere"
+
+fn book_and_turn_down(tab: BrowserTab, name: Str, reason: Str) {
+  tab.click("Book {name}")
+  turn_down(tab, name, reason)
+}
+
+fn come_back(tab: BrowserTab) {
+  for address in ["The Old Forge", "14 Orchard Lane"] { take_on(tab, address) }
+}
+
+fn correct(tab: BrowserTab, address: Str) {
+  change_address(tab, address)
+  tab.click("A correction")
+}
+
+fn viewed_by(tab: BrowserTab, name: Str) -> List<Text> {
+  open_file(tab, name)
+  addresses = tab.texts(css(".viewing b"))
+  close_file(tab)
+  addresses
+}
+
+fn remove_the_first_viewing(tab: BrowserTab) {
+  tab.click(css(".visitor b button"))
+  tab.click("Remove this viewing")
+  tab.click("Close")
+}
+
+test "a correction carries a viewing from before the house was last taken on" {
+  set_time_limit(120s)
+  tab = open_tab("/")
+  book_and_turn_down(tab, "Marchetti", "Too expensive")
+  come_back(tab)
+  tab.type("Asking price", "£440,000")
+  book_and_turn_down(tab, "Marchetti", "Too expensive")
+
+  // She may clear the address before she finds the right one.
+  addresses: List<Str> = each([longer], ["", longer])
+  for address in addresses {
+    change_address(tab, address)
+    expect tab.has_text(css("dialog"), "A correction moves 2 viewings")
+    tab.click("A correction")
+    expect bar_end(tab, "Marchetti") == "£430,000"
+  }
+
+  expect viewed_by(tab, "Sofia Marchetti") == [longer, longer, "17 Abbey Street"]
+  take_on(tab, "The Old Forge")
+  tab.type("Asking price", "£460,000")
+  expect summary(tab) == "The Old Forge suits 14 of 30 households"
+  expect tab.texts(css(".call h3"))[1] == "Sofia Marchetti"
+  expect bar_end(tab, "Marchetti") == "£510,000"
+}
+
+test "she's asked about an address that has a viewing, though nobody is booked" {
+  set_time_limit(120s)
+  (answer, count, address) =
+    each(("A correction", 8, longer), ("Another house", 9, "14 Orchard Lane"))
+  tab = open_tab("/")
+  book_and_turn_down(tab, "Voss", "No parking")
+  come_back(tab)
+  change_address(tab, longer)
+  expect tab.has_text(css("dialog"), "A correction moves 1 viewing ")
+  tab.click(answer)
+  expect summary(tab) == "{longer} suits {count} of 30 households"
+  expect tab.texts(css(".call h3")).has("Eleanor Voss") == (count == 9)
+  expect viewed_by(tab, "Eleanor Voss")[0] == address
+}
+
+test "Undo follows a correction, even once another house has been taken on" {
+  set_time_limit(120s)
+  tab = open_tab("/")
+  change_address(tab, "14 Orchad Lane")
+  book_and_turn_down(tab, "Voss", "No parking")
+  remove_the_first_viewing(tab)
+  correct(each(tab, open_tab("/")), "14 Orchard Lane")
+  take_on(tab, "The Old Forge")
+  tab.click("Undo")
+  take_on(tab, "14 Orchard Lane")
+  expect summary(tab) == "14 Orchard Lane suits 8 of 30 households" and bar_end(tab, "Voss") is none
+}
+
+test "a viewing that Undo could still restore is one to ask about" {
+  set_time_limit(120s)
+  tab = open_tab("/")
+  book_and_turn_down(tab, "Voss", "No parking")
+  remove_the_first_viewing(tab)
+  tab.click("Cancel Voss")
+  change_address(tab, longer)
+  expect tab.has_text(css("dialog"), "It also moves 1 removed viewing, if you undo that.")
+  tab.click("A correction")
+  tab.click("Undo")
+  expect summary(tab) == "{longer} suits 8 of 30 households"
+}
+
+test "feedback that's open in one tab follows a correction, whatever the other then takes on" {
+  set_time_limit(120s)
+  (tab, other) = (open_tab("/"), open_tab("/"))
+  tab.click("Book Solberg")
+  tab.click("Feedback from Solberg")
+  correct(other, longer)
+  take_on(other, "The Old Forge")
+  tab.click("Save")
+  expect viewed_by(other, "Ingrid Solberg") == [longer]
+}
+
+test "the register's own viewings stay where they are" {
+  set_time_limit(120s)
+  tab = open_tab("/")
+  change_address(tab, "52 Albert Road")
+  tab.click("Book Voss")
+  correct(tab, "25 Albert Road")
+  expect summary(tab) == "25 Albert Road suits 9 of 30 households"
+  expect viewed_by(tab, "Hannah Brandt & Alex Moreau") == ["4 Mill Lane", "52 Albert Road"]
+}
+
+test "typing through an address that has a viewing asks nothing, and leaves it there" {
+  set_time_limit(120s)
+  tab = open_tab("/")
+  book_and_turn_down(tab, "Solberg", "No study")
+  take_on(tab, "Enter one yourself")
+  change_address(tab, longer)
+  expect tab.count(css("dialog")) == 0 and summary(tab).starts_with(longer)
+  expect viewed_by(tab, "Ingrid Solberg") == ["14 Orchard Lane"]
+}
+
+test "giving a house its first address leaves the viewings of other houses that had none" {
+  set_time_limit(120s)
+  tab = open_tab("/")
+  for reason in ["No study", "No parking"] {
+    take_on(tab, "14 Orchard Lane")
+    change_address(tab, "")
+    book_and_turn_down(tab, "Solberg", reason)
+  }
+
+  correct(tab, longer)
+  expect viewed_by(tab, "Ingrid Solberg") == [longer, "A 3-bed semi in Riverside"]
+}
