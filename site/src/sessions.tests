@@ -31,11 +31,19 @@ data Expected {
   said_no: List<SaidNo> = [],
   listing: Int = 0,
   logged: List<Feedback> = [],
+  brought: List<Text> = [],
   kept: Kept = Kept { entries: register.entries },
 }
 
 fn Expected.files(self) -> List<File> {
-  model.files(@kept.entries, @logged, @listing, set_aside: @kept.set_aside, stopped: @kept.stopped)
+  model.files(
+    @kept.entries,
+    @logged,
+    @listing,
+    set_aside: @kept.set_aside,
+    stopped: @kept.stopped,
+    brought: @brought,
+  )
 }
 
 fn Expected.is_at(self, viewing: Viewing) -> Bool {
@@ -43,7 +51,13 @@ fn Expected.is_at(self, viewing: Viewing) -> Bool {
 }
 
 fn Expected.has_seen(self, file: File) -> Bool {
-  @house.address != "" and file.viewings.any(viewing => @is_at(viewing))
+  (if @house.address == "" { file.recent } else { file.viewings }).any(viewing => @is_at(viewing))
+}
+
+fn Expected.to_carry(self) -> List<Text> {
+  @logged
+    .filter(entry => model.is_of(entry, @house, @listing, @brought))
+    .map(entry => entry.viewing.remark)
 }
 
 fn Expected.has_refused(self, id: Int) -> Bool {
@@ -53,6 +67,7 @@ fn Expected.has_refused(self, id: Int) -> Bool {
 fn Expected.take_on(edit self, house: House, price: Price) {
   (@house, @price, @listing) = (house, price, @listing + 1)
   @slots.fill(none)
+  @brought.clear()
   @said_no.retain(no => no.address != "")
 }
 
@@ -65,10 +80,12 @@ fn Expected.correct(edit self, address: Str) {
   }
 
   @said_no = @said_no.filter(no => no.listing != @listing) + carried
+  moved = @to_carry()
   for edit entry in @logged {
-    if entry.listing == @listing { entry.viewing.house.address = address }
+    if moved.has(entry.viewing.remark) { entry.viewing.house.address = address }
   }
 
+  @brought += moved
   @house.address = address
 }
 
@@ -290,10 +307,11 @@ fn change_the_house(tab: BrowserTab, edit expected: Expected, edit rng: Rng) {
 fn type_an_address(tab: BrowserTab, edit expected: Expected, edit rng: Rng) {
   address = pick(edit rng, ["14 orchard lane", "The Old Forge", "4 Mill Lane", "2 New Street", ""])
   is_respelled = address.equals_no_case_ascii(expected.house.address)
-  has_work = expected.kept.entries.any(buyer => {
-    id = buyer.household
-    expected.slots.has(some(id)) or expected.has_refused(id) or expected.has_viewed(id)
-  })
+  to_carry = expected.to_carry().size
+  has_work = to_carry > 0
+    or expected.kept.entries.any(
+      buyer => expected.slots.has(some(buyer.household)) or expected.has_refused(buyer.household)
+    )
 
   tab.type("Address", address)
   tab.press(pick(edit rng, ["enter", "tab"]))
@@ -302,6 +320,7 @@ fn type_an_address(tab: BrowserTab, edit expected: Expected, edit rng: Rng) {
 
   var answer = if is_respelled { "A correction" } else { "Another house" }
   if is_asked {
+    expect tab.has_text(css("dialog"), "A correction moves {to_carry} viewing") == (to_carry > 0)
     answer = pick(edit rng, ["A correction", "A correction", "Another house", "Cancel"])
     tab.click(css("dialog button", text: answer))
   }

@@ -22,7 +22,7 @@ pub data File {
   set_aside: List<Aside> = [],
   is_looking: Bool = true,
   visits: List<Viewing> = [],  // Every viewing, repeats and all, in the order of logging.
-  recent: List<Viewing> = [],  // Those since the house on the desk was taken on.
+  recent: List<Viewing> = [],  // Those since the house on the desk was taken on, or brought to it.
 }
 
 const readiest_first = ["cash", "first_time", "renting", "sale_agreed", "on_market", "unlisted"]
@@ -32,12 +32,14 @@ pub fn File.must_sell(self) -> Bool {
 }
 
 // `logged` is in the order in which she first logged it, and `listing` is the one on the desk.
+// `brought` has the remarks of the viewings that a correction has carried since that was taken on.
 pub fn files(
   register: [Buyer],
   logged: [Feedback],
   listing: Int,
   set_aside: [Aside] = [],
   stopped: [Int] = [],
+  brought: [Text] = [],
 ) -> List<File> {
   var found = Map<Int, File>()
   for buyer in register {
@@ -55,7 +57,9 @@ pub fn files(
     if edit found.get(entry.household) is some(file) {
       add_once(edit file.viewings, entry.viewing)
       file.visits.push(entry.viewing)
-      if entry.listing == listing { file.recent.push(entry.viewing) }
+      if entry.listing == listing or brought.has(entry.viewing.remark) {
+        file.recent.push(entry.viewing)
+      }
     }
   }
 
@@ -162,7 +166,13 @@ fn rejections(file: File, need: Need, explanations: [Need]) -> List<Viewing> {
 }
 
 // This is enough for the addresses that the tests use.
-fn place(house: House) -> Text { house.address.lower_ascii().replace(" ", "") }
+pub fn place(house: House) -> Text { house.address.lower_ascii().replace(" ", "") }
+
+// Whether a viewing that she logged is of the house on the desk.
+pub fn is_of(entry: Feedback, house: House, listing: Int, brought: [Text]) -> Bool {
+  is_recent = entry.listing == listing or brought.has(entry.viewing.remark)
+  place(entry.viewing.house) == place(house) and (place(house) != "" or is_recent)
+}
 
 fn house_count(viewings: [Viewing]) -> Int {
   Set.of(viewings.map(viewing => place(viewing.house))).size

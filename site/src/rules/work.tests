@@ -178,6 +178,8 @@ test "saved work reads back as it was" (seed: u32) {
   expect read_desk(json.encode(desk), everyone) == some(desk)
 }
 
+data Removed { before: Desk, viewing: Viewing, due: Feedback }
+
 // Makes changes both at a desk and by hand, so that the two can be compared.
 data Session {
   register: List<Buyer>,
@@ -185,7 +187,8 @@ data Session {
   kept: Kept,
   said: List<Feedback> = [],  // What the desk should have logged.
   ever_said: List<Feedback> = [],
-  removals: List<(Desk, Feedback)> = [],
+  removals: List<Removed> = [],
+  brought: List<Text> = [],
   serial: Int = 0,
 }
 
@@ -265,7 +268,8 @@ fn Session.give_feedback(edit self, edit rng: Rng, id: Int) {
   remark = earlier?.remark else @unique_text()
   @said.retain(entry => entry.viewing.remark != remark)
   if earlier is some(viewing) and rng.chance(0.4) {
-    @removals.push((copy @desk, Feedback { listing: @desk.listing, household: id, viewing }))
+    due = Feedback { listing: @desk.listing, household: id, viewing }
+    @removals.push(Removed { before: copy @desk, viewing, due })
     @desk.remove_feedback(id, viewing)
     return
   }
@@ -278,13 +282,40 @@ fn Session.give_feedback(edit self, edit rng: Rng, id: Int) {
 }
 
 fn Session.undo(edit self) {
-  (before, entry) = @removals.pop() else return
-  if @desk.restore_feedback(before, entry.household, entry.viewing) { @said.push(entry) }
+  Removed { before, viewing, due } = @removals.pop() else return
+  if @desk.restore_feedback(before, due.household, viewing) { @said.push(due) }
+}
+
+fn Session.take_on(edit self, house: House, price: Price) {
+  @brought.clear()
+  @desk.take_on(house, price)
+}
+
+// Every viewing of the house moves, whether it's in a file or waiting for an Undo.
+fn Session.correct(edit self, address: Str) {
+  moved = (@said + @removals.map(removed => removed.due))
+    .filter(entry => model.is_of(entry, @desk.house, @desk.listing, @brought))
+    .map(entry => entry.viewing.remark)
+  for edit entry in @said {
+    if moved.has(entry.viewing.remark) { entry.viewing.house.address = address }
+  }
+
+  for edit removed in @removals {
+    if moved.has(removed.due.viewing.remark) { removed.due.viewing.house.address = address }
+  }
+
+  @brought += moved
+  @desk.correct_address(address)
+}
+
+fn addresses_of(logged: [Feedback]) -> List<(Text, Text)> {
+  logged.map(entry => (entry.viewing.remark, model.place(entry.viewing.house))).sorted()
 }
 
 fn remarks(viewings: [Viewing]) -> List<Text> { viewings.map(viewing => viewing.remark).sorted() }
 
 fn Session.check(self) {
+  expect addresses_of(@desk.logged) == addresses_of(@said)
   in_order = @said.sorted_by(
     entry => @ever_said.find_where(first => first.viewing.remark == entry.viewing.remark)
       else panic("it was said")
@@ -295,6 +326,7 @@ fn Session.check(self) {
     @desk.listing,
     set_aside: @kept.set_aside,
     stopped: @kept.stopped,
+    brought: @brought,
   )
   prospects = @desk.prospects(@register)
   expect prospects.map(prospect => prospect.id) == files.map(file => file.id)
@@ -332,11 +364,12 @@ test "the register keeps to the model, whatever is changed, logged, corrected or
   var session = Session(edit rng)
   for _ in 0..40 {
     id = 1 + rng.below(min(3, session.desk.households(session.register).size))
-    match rng.below(12) {
+    match rng.below(14) {
       0..=4 => session.change_the_register(edit rng, id)
       5..=8 => session.give_feedback(edit rng, id)
       9 => session.undo()
-      else => session.desk.take_on(some_house(edit rng), pick(edit rng, prices))
+      10 | 11 => session.correct(pick(edit rng, addresses))
+      else => session.take_on(some_house(edit rng), pick(edit rng, prices))
     }
 
     session.check()
