@@ -86,11 +86,16 @@ The brief leaves these open, so they're this page's choices.
 - **A booking is kept, and flagged,** if the house stops suiting them, since they've been told to
   come. Taking on another house clears Saturday, and keeps the register, switches and feedback.
   It warns first if that would lose any bookings, refusals or details that she entered.
-- **Changing the address** of a house that has bookings, refusals, or feedback since it was taken on,
-  asks which she means, once she presses Enter or leaves the field. A correction carries all of those
-  to the new address, and changes no other viewing. Another house keeps the details and price, clears
-  Saturday, and leaves feedback and refusals with the old address. Dismissing the question restores
-  the old address. She isn't asked if only capitals, spacing, commas or full stops differ.
+- **Changing the address** asks which she means, once she presses Enter or leaves the field, if the
+  one that she began to change has bookings, refusals or viewings that she logged. A viewing that this
+  tab still offers to Undo counts. Another house keeps the details and price, clears Saturday, and
+  leaves feedback and refusals with the old address. Dismissing the question restores the old
+  address. She isn't asked if only capitals, spacing, commas or full stops differ.
+- **A correction** carries the bookings, the refusals and every viewing that she has logged at the old
+  address, however long ago, and the question says how many viewings. One that Undo restores later
+  follows it, as does one in an open form. The register's own viewings stay where they are. So if the
+  old address was really another house's, a correction moves the viewings that she logged of that
+  house too.
 - **A correction loses nothing.** A refusal from before the house was taken on is carried, and stays
   at the old address too, since that may be a real house. Someone who is booked, and once said no to
   the new address, keeps their slot, and their card says so.
@@ -101,7 +106,8 @@ The brief leaves these open, so they're this page's choices.
 - **Someone has seen the house** if their file has a viewing at its address, whenever that was.
   If they're on the call list, their card says so, and if it was before the house was taken on, they
   can be booked by hand. For a house with no address, only the viewings since it was taken on count,
-  both as having seen it and as turning it down.
+  and any that a correction has carried along with it. Only those have seen it, turned it down, or
+  move when it's given an address.
 - **Filling Saturday** keeps the bookings, and passes over anyone who has said no or seen the house.
   "The most that can fill Saturday" is the highest price at which that leaves six bookings, with
   none flagged. So it never prices out someone who is still to come.

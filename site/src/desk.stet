@@ -37,6 +37,7 @@ pub live price = @saved.value.price
 pub live switched_off = @saved.value.switched_off
 pub live saturday = @saved.value.saturday
 pub live listing = @saved.value.listing
+pub live correction_count = @saved.value.corrections.size
 live logged = @saved.value.logged
 live recent = @saved.value.recent()
 live changed = @saved.value.changed
@@ -99,7 +100,17 @@ pub fn amend(household: Int, change: Change) -> List<Problem> {
 
 pub fn start_on(next: Listing) { @saved.change(desk => desk.take_on(next.house, next.price)) }
 
-pub fn try_readdress(address: Str) -> Bool { @saved.change(desk => desk.try_readdress(address)) }
+pub fn try_readdress(address: Str, is_midway: Bool) -> Bool {
+  @saved.change(desk => desk.try_readdress(address, is_midway))
+}
+
+// How many viewings a correction of the address would move, and how many more if each Undo were
+// used.
+pub fn carried_count() -> Int { @saved.value.carried_count() }
+
+pub fn removed_count() -> Int {
+  @removals.count(each => @saved.value.would_carry(each.before, each.household, each.viewing))
+}
 
 // These two answer a question about one listing, and another tab may since have taken on the next.
 pub fn readdress(asked_of: Int, address: Str) {
@@ -151,9 +162,10 @@ pub fn draft_feedback(household: Int) -> Feedback {
   @saved.value.draft_feedback(household, today())
 }
 
-pub fn log_feedback(given: Feedback, is_correction: Bool) {
+// `heard` is how many corrections of an address there had been when its form was opened.
+pub fn log_feedback(given: Feedback, is_correction: Bool, heard: Int) {
   @saved.change(
-    desk => desk.log_feedback(desk.with_revision(desk.as_corrected(given), is_correction))
+    desk => desk.log_feedback(desk.with_revision(desk.as_corrected(given, heard), is_correction))
   )
 }
 
@@ -161,15 +173,25 @@ pub fn is_logged(household: Int, viewing: Viewing) -> Bool {
   @logged.any(entry => entry.household == household and entry.viewing == viewing)
 }
 
-// Returns the desk as it was, which is what `restore_feedback` needs.
-pub fn remove_feedback(household: Int, viewing: Viewing) -> Desk {
-  @saved.change(desk => {
+// A viewing that was removed, and the desk as it was until then.
+pub data Removal { before: Desk, household: Int, viewing: Viewing }
+
+// Those for which this tab still offers Undo.
+var removals = List<Removal>()
+
+pub fn remove_feedback(household: Int, viewing: Viewing) -> Removal {
+  removal = @saved.change(desk => {
     before = copy desk
     desk.remove_feedback(household, viewing)
-    before
+    Removal { before, household, viewing }
   })
+
+  @removals.push(removal)
+  removal
 }
 
-pub fn restore_feedback(before: Desk, household: Int, viewing: Viewing) -> Bool {
-  @saved.change(desk => desk.restore_feedback(before, household, viewing))
+pub fn stop_offering_undo(removal: Removal) { @removals.retain(other => other != removal) }
+
+pub fn restore_feedback(removal: Removal) -> Bool {
+  @saved.change(desk => desk.restore_feedback(removal.before, removal.household, removal.viewing))
 }

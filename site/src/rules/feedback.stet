@@ -6,12 +6,38 @@ import ./households { Household }
 import ./needs { Topic }
 
 // Listings are numbered as they're taken on, so a house that's taken on again has new viewings.
-pub data Feedback { listing: Int, household: Int, viewing: Viewing }
+pub data Feedback {
+  listing: Int,
+  household: Int,
+  viewing: Viewing,
+  carried_in: Int? = none,  // The listing in which its address was last corrected.
+}
+
 pub Feedback is Json
+
+// A change to the address of one listing's house, which she said was still the same house.
+pub data Correction { listing: Int, from: Text, to: Text }
+pub Correction is Json
 
 // The number alone doesn't say which house it was, since older saved work can have two under one.
 pub fn Feedback.is_about(self, listing: Int, household: Int, house: House) -> Bool {
   @listing == listing and @household == household and @viewing.house.is_same_as(house)
+}
+
+// Whether it was logged in this listing, or a correction has carried it along since that began.
+pub fn Feedback.is_recent(self, listing: Int) -> Bool {
+  @listing == listing or @carried_in == some(listing)
+}
+
+// Whether it's of the house that this listing has at this address, however long ago it was logged.
+// With no address to go by, an older viewing could be of any house.
+pub fn Feedback.is_of(self, listing: Int, address: Str) -> Bool {
+  @viewing.house.is_at(address) and (@is_recent(listing) or @viewing.house.has_address())
+}
+
+pub fn Feedback.after(self, correction: Correction) -> Feedback {
+  if not @is_of(correction.listing, correction.from) { return self }
+  Feedback { ..@at(correction.to), carried_in: correction.listing }
 }
 
 pub fn Feedback.at(self, address: Str) -> Feedback {

@@ -173,8 +173,8 @@ pub fn Household.counted_on(self, topic: Topic) -> List<Viewing> {
   @viewings().filter(viewing => not @is_set_aside(viewing, topic))
 }
 
-// `recent` has their viewings since the house was taken on. For a house with no address only those
-// count, or else it would pass for any other like it.
+// `recent` has their viewings that were logged or carried along since the house was taken on. For a
+// house with no address only those count, or else it would pass for any other like it.
 pub fn Household.last_viewing_of(self, house: House, recent: [Viewing]) -> Viewing? {
   claim if result is some(last) {
     @viewings().has(last)

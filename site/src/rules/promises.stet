@@ -360,8 +360,7 @@ pub proof fn one_house_costs_no_other_call(desk: Desk, register: [Buyer], file: 
   require desk.files(register).has(file) and rejects_one_house_at_most(file.viewings())
   require every viewing in file.viewings() {
     if viewing.reaction is :rejected(_) and viewing.house.is_same_as(house) {
-      not house.has_address()
-        and not desk.logged.has(Feedback { listing: desk.listing, household: file.id, viewing })
+      not house.has_address() and not is_logged_for(file.id, viewing, desk.recent())
     }
   }
 
@@ -411,9 +410,9 @@ proof fn their_feedback_is_kept(before: Desk, after: Desk, given: Feedback, id: 
     entry => not entry.is_about(given.listing, given.household, given.viewing.house),
   )
   prove identical(after.logged.filter(entry => entry.household == id), theirs)
-  filters_commute(before.logged, entry => before.is_current(entry), entry => entry.household == id)
-  filters_commute(after.logged, entry => after.is_current(entry), entry => entry.household == id)
-  filter_same(theirs, entry => before.is_current(entry), entry => after.is_current(entry))
+  filters_commute(before.logged, entry => before.is_recent(entry), entry => entry.household == id)
+  filters_commute(after.logged, entry => after.is_recent(entry), entry => entry.household == id)
+  filter_same(theirs, entry => before.is_recent(entry), entry => after.is_recent(entry))
 }
 
 // Whatever is logged, every booking stays, that of whoever came isn't flagged, and each other

@@ -14,7 +14,7 @@ pub data Prospect {
   stated_limit: Price?,  // What the limit would be if no viewing counted.
 }
 
-// `recent` is the feedback since the house was taken on.
+// `recent` is the feedback that has been logged or carried along since the house was taken on.
 pub fn assess(
   household: Household,
   switched_off: [Switch],

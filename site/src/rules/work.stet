@@ -2,7 +2,7 @@
 import json { Json }
 import time { Date }
 import ./buyers { Buyer, Viewing }
-import ./feedback { Feedback, with_feedback }
+import ./feedback { Correction, Feedback, with_feedback }
 import ./house { House, Price, max_price }
 import ./households { Household }
 import ./matching { Switch }
@@ -24,6 +24,7 @@ pub data Desk {
   logged: List<Feedback> = [],
   earlier_refusals: List<Refusal> = [],  // Saturday has those since this house was taken on.
   changed: List<Household> = [],         // Each is new, or takes the place of the register's own.
+  corrections: List<Correction> = [],    // Feedback that's off the desk catches up with these.
 }
 
 pub Desk is Json
@@ -37,8 +38,12 @@ pub fn Desk.files(self, register: [Buyer]) -> List<Household> {
   @households(register).map(household => with_feedback(household, @logged))
 }
 
-// The feedback on this house since it was taken on.
-pub fn Desk.recent(self) -> List<Feedback> { @logged.filter(entry => @is_current(entry)) }
+// The feedback on this house that has been logged or carried along since it was taken on.
+pub fn Desk.recent(self) -> List<Feedback> { @logged.filter(entry => @is_recent(entry)) }
+
+pub fn Desk.is_recent(self, entry: Feedback) -> Bool {
+  entry.is_recent(@listing) and entry.viewing.house.is_same_as(@house)
+}
 
 pub fn Desk.prospects(self, register: [Buyer]) -> List<Prospect> {
   claim result.all_distinct(prospect => prospect.id)
@@ -183,8 +188,9 @@ pub fn Desk.take_on(edit self, house: House, price: Price) {
 // Takes on another house that differs from this one only in its address.
 pub fn Desk.readdress(edit self, address: Str) { @take_on(House { ..@house, address }, @price) }
 
-// Does that only if it leaves nothing behind, and so needn't be asked about.
-pub fn Desk.try_readdress(edit self, address: Str) -> Bool {
+// Does that only if it leaves nothing behind, and so needn't be asked about. An address that she's
+// midway through typing may have older viewings, which are another house's.
+pub fn Desk.try_readdress(edit self, address: Str, is_midway: Bool) -> Bool {
   claim if result { @house.address == address } else { identical(self, old self) }
   claim if result {
     every id: Int {
@@ -192,15 +198,24 @@ pub fn Desk.try_readdress(edit self, address: Str) -> Bool {
     }
   }
 
+  claim if result and not is_midway and old @house.has_address() {
+    every entry in @logged { not entry.viewing.house.is_same_as(old @house) }
+  }
+
   is_untouched = @saturday.booked_count() == 0
     and @saturday.declined.is_empty()
-    and not @logged.any(entry => @is_current(entry))
+    and if is_midway { @recent().is_empty() } else { @carried_count() == 0 }
   if is_untouched { @readdress(address) }
   is_untouched
 }
 
-// The house's bookings, refusals and feedback go with it. A refusal from before it was taken on
-// also stays at the old address, which may be a real house that was typed by mistake.
+// How many viewings a correction of the address would move.
+pub fn Desk.carried_count(self) -> Int {
+  @logged.count(entry => entry.is_of(@listing, @house.address))
+}
+
+// The house's bookings, refusals and logged viewings go with it. A refusal from before it was
+// taken on also stays at the old address, which may be a real house that was typed by mistake.
 pub fn Desk.correct_address(edit self, address: Str) {
   claim @house == House { ..old @house, address } and @price == old @price
   claim @listing == old @listing and identical(@switched_off, old @switched_off)
@@ -213,8 +228,24 @@ pub fn Desk.correct_address(edit self, address: Str) {
 
   claim @logged.size == old @logged.size
   claim every at, entry in old @logged {
-    is_carried = entry.listing == @listing and entry.viewing.house.is_same_as(old @house)
-    @logged[at] == if is_carried { entry.at(address) } else { entry }
+    is_carried = entry.viewing.house.is_same_as(old @house)
+      and (old @house.has_address() or old @recent().has(entry))
+    moved = Feedback { ..entry.at(address), carried_in: @listing }
+    @logged[at] == if is_carried { moved } else { entry }
+  }
+
+  // Two viewings at one address are never parted, and none of this house's is left behind.
+  claim every one, first in old @logged {
+    every other, second in old @logged {
+      if first.viewing.house.has_address()
+          and first.viewing.house.is_same_as(second.viewing.house) {
+        @logged[one].viewing.house.is_same_as(@logged[other].viewing.house)
+      }
+    }
+  }
+
+  claim every at, entry in old @logged {
+    if entry.is_of(@listing, old @house.address) { @logged[at].is_of(@listing, address) }
   }
 
   var day = copy @saturday
@@ -227,22 +258,21 @@ pub fn Desk.correct_address(edit self, address: Str) {
   }
 
   @saturday = day
-  @logged = @logged.map(entry => if @is_current(entry) { entry.at(address) } else { entry })
+  correction = Correction { listing: @listing, from: @house.address, to: address }
+  @logged = @logged.map(entry => entry.after(correction))
+  @corrections.push(correction)
   @house.address = address
 }
 
-// Whether it's of the house on the desk, since that was taken on.
-pub fn Desk.is_current(self, entry: Feedback) -> Bool {
-  entry.is_about(@listing, entry.household, @house)
-}
-
-// Feedback that was off the desk, as in an open form, follows any correction that it missed.
-pub fn Desk.as_corrected(self, entry: Feedback) -> Feedback {
-  if entry.listing == @listing and not @is_current(entry) {
-    entry.at(@house.address)
-  } else {
-    entry
+// Feedback that was off the desk, in an open form or waiting for an Undo, follows each correction
+// that it missed. `heard` is how many there had been when it left.
+pub fn Desk.as_corrected(self, entry: Feedback, heard: Int) -> Feedback {
+  var latest = copy entry
+  for at, correction in @corrections {
+    if at >= heard { latest = latest.after(correction) }
   }
+
+  latest
 }
 
 // Gives feedback the revision at which its visit was first logged, which for a new one is now. A
@@ -373,7 +403,7 @@ pub fn Desk.restore_feedback(edit self, before: Desk, household: Int, viewing: V
   count = @logged.size
   for at, removed in before.logged {
     if removed.household != household or removed.viewing != viewing { continue }
-    entry = if before.is_current(removed) { @as_corrected(removed) } else { removed }
+    entry = @as_corrected(removed, before.corrections.size)
     is_logged_again = @logged.any(other => {
       other.is_about(entry.listing, household, entry.viewing.house)
         and (other == entry or not before.logged.has(other))
@@ -383,6 +413,15 @@ pub fn Desk.restore_feedback(edit self, before: Desk, household: Int, viewing: V
   }
 
   @logged.size > count
+}
+
+// Whether a correction of the address would move that viewing, if it were put back.
+pub fn Desk.would_carry(self, before: Desk, household: Int, viewing: Viewing) -> Bool {
+  before.logged.any(removed => {
+    removed.household == household
+      and removed.viewing == viewing
+      and @as_corrected(removed, before.corrections.size).is_of(@listing, @house.address)
+  })
 }
 
 // A booking outlives a change to the house or its price, since the buyers have been told to come.

@@ -15,10 +15,11 @@ pub view AddressField() {
   live draft = if @held?.listing == desk.listing { @held } else { none }
 
   // If there's nothing to ask about, an address takes effect as it's typed. That goes on even if it
-  // passes through one that has refusals of its own.
+  // passes through one that has refusals or viewings of its own.
   fn try_address(address: Str) {
-    is_free = @draft is none and (@is_taking_effect or desk.refusal_count == 0)
-    @is_taking_effect = is_free and desk.try_readdress(address)
+    is_free = @draft is none
+      and (@is_taking_effect or (desk.refusal_count == 0 and desk.removed_count() == 0))
+    @is_taking_effect = is_free and desk.try_readdress(address, @is_taking_effect)
     if not @is_taking_effect { @held = Draft { listing: desk.listing, address } }
   }
 
@@ -50,6 +51,8 @@ pub view AddressField() {
 }
 
 view Question(draft: Draft, on.done) {
+  (carried, removed) = (desk.carried_count(), desk.removed_count())
+
   <dialog.AlertDialog class="question" aria-label="Change of address" on.close={on.done()}>
     <h2>"A correction, or another house?"</h2>
     <p>
@@ -60,7 +63,13 @@ view Question(draft: Draft, on.done) {
     </p>
     <p>
       <b>"A correction"</b>
-      " carries this house's bookings, refusals and feedback to the new address."
+      if carried > 0 {
+        " moves {carried.with_noun("viewing", "viewings")} that you logged, and"
+      }
+      " carries this house's bookings and refusals to the new address."
+      if removed > 0 {
+        " It also moves {removed.with_noun("removed viewing", "removed viewings")}, if you undo that."
+      }
     </p>
     <p>
       <b>"Another house"</b>" keeps the details and price, and clears Saturday. "

@@ -16,7 +16,7 @@ table Answer | label: Str {
   rejected   | "Turned it down"
 }
 
-data Opened { first: Feedback, is_correction: Bool }
+data Opened { first: Feedback, is_correction: Bool, corrections_heard: Int }
 
 // The form is kept apart from the diary, since another tab may change that while it's filled in.
 var opened: Opened? = none
@@ -44,7 +44,7 @@ pub view FeedbackButton(household: Household) {
 pub view OpenFeedback() {
   if @opened is some(form) and desk.has_household(form.first.household) {
     <dialog.AlertDialog aria-label="Feedback" on.close={@opened = none}>
-      <FeedbackForm first={form.first} is_correction={form.is_correction} on.done={@opened = none}/>
+      <FeedbackForm start={form} on.done={@opened = none}/>
     </dialog.AlertDialog>
   }
 }
@@ -53,12 +53,13 @@ fn first_draft(household: Int) -> Opened {
   Opened {
     first: desk.draft_feedback(household),
     is_correction: desk.feedback_from(household) is not none,
+    corrections_heard: desk.correction_count,
   }
 }
 
-view FeedbackForm(first: Feedback, is_correction: Bool, on.done) {
-  live household = desk.prospect(first.household).profile.household
-  var draft = first.viewing
+view FeedbackForm(start: Opened, on.done) {
+  live household = desk.prospect(start.first.household).profile.household
+  var draft = start.first.viewing
   var answer: Answer = match @draft.reaction {
     :offered(_) => :offered
     :liked => :liked
@@ -78,12 +79,12 @@ view FeedbackForm(first: Feedback, is_correction: Bool, on.done) {
 
   fn submit() {
     viewing = Viewing { ..@draft, asking: @asking else return, reaction: @reaction else return }
-    save(@household, Feedback { ..first, viewing }, is_correction)
+    save(@household, Feedback { ..start.first, viewing }, start)
     on.done()
   }
 
   <form on.submit={submit()}>
-    <h2>"What did {desk.full_name(first.household)} make of it?"</h2>
+    <h2>"What did {desk.full_name(start.first.household)} make of it?"</h2>
     <div class="segmented" role="group" aria-label="Reaction">
       for choice in Answer.all {
         <button type="button" aria-pressed={choice == @answer} on.click={@answer = choice}>
@@ -139,9 +140,9 @@ view Reasons(house: House, edit chosen: List<Topic>) {
 }
 
 // Saves the viewing, and says what the register has learned from it.
-fn save(household: Household, given: Feedback, is_correction: Bool) {
+fn save(household: Household, given: Feedback, start: Opened) {
   before = statements(household)
-  desk.log_feedback(given, is_correction)
+  desk.log_feedback(given, start.is_correction, start.corrections_heard)
   learned = statements(household).filter(statement => not before.has(statement))
   if learned.is_empty() {
     toasts.show("Saved to their file.", kind: :success)

@@ -18,6 +18,7 @@ fn reject_over_study(tab: BrowserTab) {
 // She's off this house's call list by now, so she has to be booked under a mistyped address.
 fn reject_over_study_again(tab: BrowserTab, address: Str) {
   change_address(tab, "14 Orchard Lnae")
+  tab.click("Another house")
   tab.click("Book Solberg")
   change_address(tab, address)
   tab.click("A correction")

@@ -153,11 +153,12 @@ view PastViewing(viewing: Viewing, household: Household) {
 action remove(household: Household, viewing: Viewing) {
   overlap if running
 
-  before = desk.remove_feedback(household.id, viewing)
+  removal = desk.remove_feedback(household.id, viewing)
   notice =
     "Removed from the file of {desk.short_name(household.id)}: {words.address(viewing.house)}."
-  if not await toasts.show_with_button(notice, "Undo", duration: 0s) { return }
-  if not desk.restore_feedback(before, household.id, viewing) {
+  is_undone = await toasts.show_with_button(notice, "Undo", duration: 0s)
+  desk.stop_offering_undo(removal)
+  if is_undone and not desk.restore_feedback(removal) {
     toasts.show("It wasn't restored, since that viewing has been logged again.", kind: :warning)
   }
 }
