@@ -28,6 +28,7 @@ data Expected {
   off: List<Switch> = [],
   slots: List<Int?> = [none, none, none, none, none, none],
   told: Map<Int, Price> = Map(),  // The price that each household was given when it was booked.
+  to_come: Set<Int> = Set(),      // Those who have been booked since their last feedback.
   said_no: List<SaidNo> = [],
   listing: Int = 0,
   logged: List<Feedback> = [],
@@ -95,6 +96,14 @@ fn Expected.has_viewed(self, id: Int) -> Bool {
   )
 }
 
+fn Expected.has_come(self, id: Int) -> Bool { @has_viewed(id) and not @to_come.has(id) }
+
+fn Expected.book(edit self, id: Int, slot: Int) {
+  @slots[slot] = id
+  @told[id] = @price
+  _ = @to_come.add(id)
+}
+
 fn Expected.filled(self, files: [File], price: Price) -> List<Int?> {
   var slots = copy @slots
   for id in model.calls(files, @off, @house, price) {
@@ -108,7 +117,7 @@ fn Expected.filled(self, files: [File], price: Price) -> List<Int?> {
 
 fn Expected.lapsed(self, files: [File], price: Price) -> List<Int> {
   suited = model.calls(files, @off, @house, price)
-  @slots.filter_map(holder => holder).filter(id => not suited.has(id) and not @has_viewed(id))
+  @slots.filter_map(holder => holder).filter(id => not suited.has(id) and not @has_come(id))
 }
 
 fn Expected.full_name(self, id: Int) -> Text { words.full_name(@household(id)) }
@@ -147,13 +156,24 @@ fn check_cards(tab: BrowserTab, called: [File], expected: Expected) {
   expect tab.texts(css(".call .lesson label small")).sorted() == labels.sorted()
 }
 
+// Every call's answer can be recorded or taken back, whether or not they've seen the house.
+fn check_buttons(tab: BrowserTab, calls: [Int], expected: Expected) {
+  booked = calls.filter(id => expected.slots.has(some(id)))
+  refused = calls.filter(id => not booked.has(id) and expected.has_refused(id))
+  waiting = calls.filter(id => not booked.has(id) and not refused.has(id))
+  bookable = waiting.filter(_ => expected.slots.has(none))
+  for (label, ids) in [("Cancel", booked), ("Ask", refused), ("Not", waiting), ("Book", bookable)] {
+    expect tab.texts(css(".call:has(.outcome [aria-label^={label}]) h3"))
+      == ids.map(id => expected.full_name(id))
+  }
+}
+
 fn check_page(tab: BrowserTab, expected: Expected) {
   (files, off, house) = (expected.files(), expected.off, expected.house)
   calls = model.calls(files, off, house, expected.price)
   expect tab.texts(css(".call h3")) == calls.map(id => expected.full_name(id))
   check_cards(tab, calls.map(id => files[id - 1]), expected)
-  saw_it_before =
-    calls.filter(id => expected.has_seen(files[id - 1]) and not expected.has_viewed(id))
+  saw_it_before = calls.filter(id => expected.has_seen(files[id - 1]) and not expected.has_come(id))
   expect tab.texts(css(".call:has(.seen) h3")) == saw_it_before.map(id => expected.full_name(id))
 
   cuts = calls.filter_map(id => files[id - 1].cut_since_rejection(house, expected.price))
@@ -161,13 +181,7 @@ fn check_page(tab: BrowserTab, expected: Expected) {
       .filter_map(text => text.cut_text("It's now ").1.map(rest => Text(rest.cut(' ').0)))
     == cuts.map(cut => pounds(cut))
 
-  refused = calls.filter(
-    id => expected.has_refused(id)
-      and not expected.slots.has(some(id))
-      and not expected.has_viewed(id)
-  )
-  expect tab.texts(css(".call:has([aria-label^=Ask]) h3"))
-    == refused.map(id => expected.full_name(id))
+  check_buttons(tab, calls, expected)
 
   bars = files
     .filter_map(file => file.limit(off, house).map(limit => (file.id, limit)))
@@ -179,7 +193,7 @@ fn check_page(tab: BrowserTab, expected: Expected) {
   expect tab.texts(css(".visitor b"))
     == expected.slots.filter_map(holder => holder.map(id => expected.surname(id)))
   expect tab.texts(css(".feedback")).map(text => text != "Log feedback")
-    == expected.slots.filter_map(holder => holder.map(id => expected.has_viewed(id)))
+    == expected.slots.filter_map(holder => holder.map(id => expected.has_come(id)))
   expect tab.texts(css(".lapsed b"))
     == expected.lapsed(files, expected.price).map(id => expected.surname(id))
   expect tab.is_disabled("Fill from the call list")
@@ -362,7 +376,8 @@ fn flip_a_switch(tab: BrowserTab, edit expected: Expected, edit rng: Rng) {
 
 fn ring_someone(tab: BrowserTab, edit expected: Expected, edit rng: Rng, booking_rate: F64 = 0.7) {
   calls = model.calls(expected.files(), expected.off, expected.house, expected.price)
-  id = rng.choice(calls.filter(each => not expected.has_viewed(each))) else return
+  came = calls.filter(each => expected.has_viewed(each))
+  id = rng.choice(if not came.is_empty() and rng.chance(0.5) { came } else { calls }) else return
   if expected.slots.find(some(id)) is some(slot) {
     expected.slots[slot] = none
     tab.click("Cancel the booking for {expected.surname(id)}")
@@ -371,8 +386,7 @@ fn ring_someone(tab: BrowserTab, edit expected: Expected, edit rng: Rng, booking
     expected.said_no.retain(no => no.household != id or not no.address.equals_no_case_ascii(here))
     tab.click("Ask {expected.surname(id)} again")
   } else if expected.slots.find(none) is some(slot) and rng.chance(booking_rate) {
-    expected.slots[slot] = id
-    expected.told[id] = expected.price
+    expected.book(id, slot)
     tab.click("Book {expected.surname(id)}")
   } else {
     expected.said_no.push(SaidNo {
@@ -387,12 +401,10 @@ fn ring_someone(tab: BrowserTab, edit expected: Expected, edit rng: Rng, booking
 
 fn fill_saturday(tab: BrowserTab, edit expected: Expected) {
   if tab.is_disabled("Fill from the call list") { return }
-  slots = expected.filled(expected.files(), expected.price)
-  for id in slots.filter_map(holder => holder) {
-    if not expected.slots.has(some(id)) { expected.told[id] = expected.price }
+  for slot, holder in expected.filled(expected.files(), expected.price) {
+    if holder is some(id) and expected.slots[slot] is none { expected.book(id, slot) }
   }
 
-  expected.slots = slots
   tab.click("Fill from the call list")
 }
 
@@ -405,7 +417,7 @@ fn change_a_time(tab: BrowserTab, edit expected: Expected, edit rng: Rng) {
 
 fn log_a_viewing(tab: BrowserTab, edit expected: Expected, edit rng: Rng) {
   id = rng.choice(expected.slots.filter_map(holder => holder)) else return
-  if expected.has_viewed(id) { return }
+  if expected.has_come(id) { return }
 
   tab.click("Feedback from {expected.surname(id)}")
   reaction: Reaction = if rng.chance(0.4) {
@@ -427,6 +439,7 @@ fn log_a_viewing(tab: BrowserTab, edit expected: Expected, edit rng: Rng) {
   asking = expected.told.get(id) else panic("they were booked")
   viewing = Viewing { date, house: expected.house, asking, reaction, remark }
   expected.logged.push(Feedback { listing: expected.listing, household: id, viewing })
+  _ = expected.to_come.swap_remove(id)
 
   if rng.chance(0.5) {
     expected.slots = expected.slots.map(holder => if holder == some(id) { none } else { holder })
@@ -477,7 +490,7 @@ test "what's said of a house stays with its address, whatever is taken on or ret
 }
 
 // The house stays the same here, so that much can happen between a booking and its feedback.
-test "each viewing is filed at the price of its booking, whatever is done in between" {
+test "each booking has its own viewing, at its own price, whatever is done in between" {
   set_time_limit(240s)
   var rng = random.new(each(0..3))
   tabs = [open_tab("/"), open_tab("/")]
