@@ -104,10 +104,13 @@ The brief leaves these open, so they're this page's choices.
 - **Looking through a booking's times** moves nobody until one is confirmed, and the focus then stays
   with that booking. Each time that's taken says whose it is.
 - **Someone has seen the house** if their file has a viewing at its address, whenever that was.
-  If they're on the call list, their card says so, and if it was before the house was taken on, they
-  can be booked by hand. For a house with no address, only the viewings since it was taken on count,
+  If they're on the call list, their card says so. For a house with no address, only the viewings since it was taken on count,
   and any that a correction has carried along with it. Only those have seen it, turned it down, or
   move when it's given an address.
+- **Someone who has seen it can be rung again.** While they hold the slot that they came to, their
+  card offers to cancel it. With no slot, it has "Book" and "Not interested", like any other. A new
+  booking is one that they have yet to come to, and its feedback is a new viewing, beside the old one.
+  The old one can then be removed from their file, but no longer corrected.
 - **Filling Saturday** keeps the bookings, and passes over anyone who has said no or seen the house.
   "The most that can fill Saturday" is the highest price at which that leaves six bookings, with
   none flagged. So it never prices out someone who is still to come.

@@ -278,9 +278,18 @@ test "the page shows the model's lists for any saved house, price, switches and 
     }
   }
 
+  // Some of those who are booked have been booked again since their feedback.
+  to_come = Set.of(ids[..6].filter(id => saved.saturday.is_booked(id) and rng.chance(0.3)))
+  for edit entry in saved.logged {
+    if not to_come.has(entry.household) {
+      entry.booking = saved.saturday.booking_number(entry.household)
+    }
+  }
+
   tab = open_with(saved)
   check_page(tab, Expected {
     house,
+    to_come,
     price: saved.price,
     off: saved.switched_off,
     slots: saved.saturday.slots.map(holder => if 1 <= (holder else 0) <= 30 {

@@ -10,6 +10,7 @@ pub data Feedback {
   listing: Int,
   household: Int,
   viewing: Viewing,
+  booking: Int = 0,         // Which of their bookings in that listing they came to.
   carried_in: Int? = none,  // The listing in which its address was last corrected.
 }
 
@@ -22,6 +23,10 @@ pub Correction is Json
 // The number alone doesn't say which house it was, since older saved work can have two under one.
 pub fn Feedback.is_about(self, listing: Int, household: Int, house: House) -> Bool {
   @listing == listing and @household == household and @viewing.house.is_same_as(house)
+}
+
+pub fn Feedback.is_same_visit(self, other: Feedback) -> Bool {
+  @booking == other.booking and @is_about(other.listing, other.household, other.viewing.house)
 }
 
 // Whether it was logged in this listing, or a correction has carried it along since that began.
@@ -49,7 +54,7 @@ pub spec fn is_logged_for(household: Int, viewing: Viewing, logged: [Feedback]) 
 }
 
 // These are in the order in which she began to log them. A correction or an Undo can move an entry
-// in the log, but never changes its listing.
+// in the log, but never changes its listing or its booking.
 pub fn logged_for(household: Int, logged: [Feedback]) -> List<Viewing> {
   claim every viewing: Viewing {
     result.has(viewing) == is_logged_for(household, viewing, logged)
@@ -57,7 +62,7 @@ pub fn logged_for(household: Int, logged: [Feedback]) -> List<Viewing> {
 
   logged
     .filter(entry => entry.household == household)
-    .sorted_by(entry => entry.listing)
+    .sorted_by(entry => (entry.listing, entry.booking))
     .map(entry => entry.viewing)
 }
 

@@ -378,9 +378,7 @@ pub proof fn one_house_costs_no_other_call(desk: Desk, register: [Buyer], file: 
 
 // This is all that `log_feedback` does, by its claims.
 spec fn has_logged(before: Desk, after: Desk, given: Feedback) -> Bool {
-  kept = before.logged.filter(
-    entry => not entry.is_about(given.listing, given.household, given.viewing.house)
-  )
+  kept = before.logged.filter(entry => not entry.is_same_visit(given))
   identical(after, Desk { ..before, logged: after.logged }) and after.logged == kept + [given]
 }
 
@@ -402,13 +400,10 @@ proof fn their_feedback_is_kept(before: Desk, after: Desk, given: Feedback, id: 
   spec theirs = before.logged.filter(entry => entry.household == id)
   filters_commute(
     before.logged,
-    entry => not entry.is_about(given.listing, given.household, given.viewing.house),
+    entry => not entry.is_same_visit(given),
     entry => entry.household == id,
   )
-  filter_all(
-    theirs,
-    entry => not entry.is_about(given.listing, given.household, given.viewing.house),
-  )
+  filter_all(theirs, entry => not entry.is_same_visit(given))
   prove identical(after.logged.filter(entry => entry.household == id), theirs)
   filters_commute(before.logged, entry => before.is_recent(entry), entry => entry.household == id)
   filters_commute(after.logged, entry => after.is_recent(entry), entry => entry.household == id)
@@ -433,9 +428,7 @@ pub proof fn feedback_moves_nobody_else(
   claim before.prospects(register).has(prospect) and after.prospects(register).has(prospect)
   claim identical(after.saturday, before.saturday)
   claim every came in after.prospects(register) {
-    if given.is_about(before.listing, came.id, before.house) {
-      not after.has_lapsed(came, after.price)
-    }
+    if before.is_from_booking(given, came.id) { not after.has_lapsed(came, after.price) }
   }
 
   their_feedback_is_kept(before, after, given, household.id)
@@ -541,7 +534,7 @@ pub proof fn filling_books_only_the_willing(desk: Desk, register: [Buyer], id: I
   require desk.filled(desk.prospects(register), desk.price).is_booked(id)
   require not desk.saturday.is_booked(id)
   claim any call in desk.calls(register) { call.id == id }
-  claim not desk.has_refused(id, desk.house) and desk.feedback_from(id) is none
+  claim not desk.has_refused(id, desk.house) and not desk.has_viewed(id)
 }
 
 // Nor does it book anyone whose file has a viewing at this address, whenever that was.

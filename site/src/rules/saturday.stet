@@ -6,12 +6,14 @@ pub const slot_count = 6
 
 pub type Slot = Int where 0 <= it < slot_count
 
-pub data Booking { asking: Price }
+// A household's bookings are numbered from 1, so that each can have feedback of its own.
+pub data Booking { number: Int, asking: Price }
 
 pub type Saturday {
   pub readonly slots: List<Int?>,
   pub readonly declined: List<Int>,
-  // Each household's latest. Work that an earlier version saved has slots with none.
+  // Each household's latest, even if it's cancelled. Work that an earlier version saved has slots
+  // with none.
   pub readonly bookings: Map<Int, Booking> = Map(),
 }
   claim @slots.size == slot_count
@@ -40,6 +42,10 @@ pub fn Saturday.slot_of(self, household: Int) -> Slot? { try @slots.find(some(ho
 // The price at which they were last booked.
 pub fn Saturday.asking_for(self, household: Int) -> Price? { @bookings.get(household)?.asking }
 
+pub fn Saturday.booking_number(self, household: Int) -> Int {
+  @bookings.get(household)?.number else 0
+}
+
 pub fn Saturday.first_free(self) -> Slot? { try @slots.find(none) }
 
 pub fn Saturday.free_count(self) -> Int { @slots.count(slot => slot is none) }
@@ -61,7 +67,7 @@ pub fn Saturday.book(edit self, household: Int, asking: Price) {
 
   claim every id: Int {
     if @is_booked(id) and not old @is_booked(id) {
-      @asking_for(id) == some(asking)
+      @asking_for(id) == some(asking) and @booking_number(id) > old @booking_number(id)
     } else {
       @bookings.get(id) == old @bookings.get(id)
     }
@@ -70,7 +76,7 @@ pub fn Saturday.book(edit self, household: Int, asking: Price) {
   if @slots.has(some(household)) { return }
   slot = @first_free() else return
   @slots[slot] = household
-  @bookings[household] = Booking { asking }
+  @bookings[household] = Booking { number: @booking_number(household) + 1, asking }
   @declined.retain(other => other != household)
 }
 

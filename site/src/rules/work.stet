@@ -278,9 +278,7 @@ pub fn Desk.as_corrected(self, entry: Feedback, heard: Int) -> Feedback {
 // Gives feedback the revision at which its visit was first logged, which for a new one is now. A
 // correction keeps its own even if another tab has removed the viewing meanwhile.
 pub fn Desk.with_revision(self, given: Feedback, is_correction: Bool) -> Feedback {
-  replaced: read Feedback? = @logged.first_where(
-    entry => entry.is_about(given.listing, given.household, given.viewing.house)
-  )
+  replaced: read Feedback? = @logged.first_where(entry => entry.is_same_visit(given))
 
   revision = match replaced {
     some(entry) => entry.viewing.revision
@@ -331,17 +329,23 @@ pub fn Desk.set_switch(edit self, switch: Switch, is_on: Bool) {
   if not is_on { @switched_off.push(switch) }
 }
 
-// What a household made of the house that's on the desk, if that has been logged.
+// Whether it's from that household's latest booking of the house on the desk.
+pub fn Desk.is_from_booking(self, entry: Feedback, household: Int) -> Bool {
+  entry.is_about(@listing, household, @house)
+    and entry.booking == @saturday.booking_number(household)
+}
+
+// What a household made of the house at their latest booking, if that has been logged.
 pub fn Desk.feedback_from(self, household: Int) -> Viewing? {
   claim if result is some(viewing) { viewing.house.is_same_as(@house) }
 
-  @logged.first_where(entry => entry.is_about(@listing, household, @house))?.viewing
+  @logged.first_where(entry => @is_from_booking(entry, household))?.viewing
 }
 
 // What a booking's feedback form starts with. A correction starts from what was logged, with its
 // date, its house and its asking price.
 pub fn Desk.draft_feedback(self, household: Int, date: Date) -> Feedback {
-  claim result.is_about(@listing, household, @house)
+  claim @is_from_booking(result, household)
   claim match @feedback_from(household) {
     some(logged) => result.viewing == logged
     none => result.viewing.asking == (@saturday.asking_for(household) else @price)
@@ -349,37 +353,43 @@ pub fn Desk.draft_feedback(self, household: Int, date: Date) -> Feedback {
 
   asking = @saturday.asking_for(household) else @price
   fresh = Viewing { date, house: @house, asking, reaction: :liked }
-  Feedback { listing: @listing, household, viewing: @feedback_from(household) else fresh }
+  viewing = @feedback_from(household) else fresh
+  Feedback { listing: @listing, household, viewing, booking: @saturday.booking_number(household) }
 }
 
-// Whether they've come since the house was taken on. Their file may have earlier viewings of it.
-pub fn Desk.has_viewed(self, household: Int) -> Bool {
+// Whether they've come to their latest booking.
+pub fn Desk.has_come(self, household: Int) -> Bool {
   claim result == (@feedback_from(household) is not none)
+
+  @logged.any(entry => @is_from_booking(entry, household))
+}
+
+// Whether they've come to any since the house was taken on. Their file may have earlier viewings.
+pub fn Desk.has_viewed(self, household: Int) -> Bool {
+  claim if @has_come(household) { result }
 
   @logged.any(entry => entry.is_about(@listing, household, @house))
 }
 
-// This replaces what that household said about that house in that listing, and nothing else.
+// This replaces what that household said about that house at that booking, and nothing else.
 pub fn Desk.log_feedback(edit self, given: Feedback) {
-  spec house = given.viewing.house
   claim identical(self, Desk { ..old self, logged: @logged })
-  claim if given.is_about(@listing, given.household, @house) {
+  claim if @is_from_booking(given, given.household) {
     @feedback_from(given.household) == some(given.viewing)
   }
 
-  claim @logged
-    == old @logged.filter(entry => not entry.is_about(given.listing, given.household, house))
-      + [given]
+  claim @logged == old @logged.filter(entry => not entry.is_same_visit(given)) + [given]
 
-  // Nothing is lost that was said by another household, in another listing or of another house.
+  // Nothing is lost that was said by another household, at another booking or of another house.
   claim every entry in old @logged {
     is_corrected = entry.household == given.household
       and entry.listing == given.listing
-      and entry.viewing.house.is_same_as(house)
+      and entry.booking == given.booking
+      and entry.viewing.house.is_same_as(given.viewing.house)
     is_corrected or @logged.has(entry)
   }
 
-  @logged.retain(entry => not entry.is_about(given.listing, given.household, given.viewing.house))
+  @logged.retain(entry => not entry.is_same_visit(given))
   @logged.push(given)
 }
 
@@ -404,10 +414,9 @@ pub fn Desk.restore_feedback(edit self, before: Desk, household: Int, viewing: V
   for at, removed in before.logged {
     if removed.household != household or removed.viewing != viewing { continue }
     entry = @as_corrected(removed, before.corrections.size)
-    is_logged_again = @logged.any(other => {
-      other.is_about(entry.listing, household, entry.viewing.house)
-        and (other == entry or not before.logged.has(other))
-    })
+    is_logged_again = @logged.any(
+      other => other.is_same_visit(entry) and (other == entry or not before.logged.has(other))
+    )
 
     if not is_logged_again { @logged.insert(min(at, @logged.size), entry) }
   }
@@ -425,9 +434,9 @@ pub fn Desk.would_carry(self, before: Desk, household: Int, viewing: Viewing) ->
 }
 
 // A booking outlives a change to the house or its price, since the buyers have been told to come.
-// It's flagged if the house no longer suits them, unless they've already been.
+// It's flagged if the house no longer suits them, unless they've already come to it.
 pub fn Desk.has_lapsed(self, booked: Prospect, price: Price) -> Bool {
-  not booked.is_in(price) and not @has_viewed(booked.id)
+  not booked.is_in(price) and not @has_come(booked.id)
 }
 
 // Whether they have yet to be booked, say no or see the house.
@@ -442,6 +451,14 @@ pub fn Desk.book(edit self, household: Int) {
   claim identical(self, Desk { ..old self, saturday: @saturday })
   claim if @saturday.is_booked(household) and not old @saturday.is_booked(household) {
     @saturday.asking_for(household) == some(@price)
+  }
+
+  // No feedback that was logged for an earlier booking is taken for the new one's.
+  claim every entry in @logged {
+    is_new = @saturday.is_booked(household) and not old @saturday.is_booked(household)
+    if is_new and entry.booking <= old @saturday.booking_number(household) {
+      not @is_from_booking(entry, household)
+    }
   }
 
   @saturday.book(household, @price)
@@ -515,7 +532,7 @@ pub fn Desk.most_that_fills(self, prospects: [Prospect]) -> Price? {
   waiting = prospects.filter(prospect => @can_invite(prospect))
   var most: Price = if free == 0 { max_price } else { try highest_price_for(free, waiting) }
   for prospect in prospects {
-    if @saturday.is_booked(prospect.id) and not @has_viewed(prospect.id) {
+    if @saturday.is_booked(prospect.id) and not @has_come(prospect.id) {
       most = min(most, try prospect.limit)
     }
   }

@@ -262,20 +262,26 @@ fn Session.change_the_register(edit self, edit rng: Rng, id: Int) {
   }
 }
 
-// Logs a viewing of the house on the desk, or else corrects it or removes it.
+// Logs a viewing of the house on the desk, perhaps at a new booking, or corrects it or removes it.
 fn Session.give_feedback(edit self, edit rng: Rng, id: Int) {
-  earlier = @desk.feedback_from(id)
+  if rng.chance(0.3) {
+    @desk.saturday.cancel(id)
+    @desk.book(id)
+    expect not @desk.has_come(id)
+  }
+
+  (earlier, booking) = (@desk.feedback_from(id), @desk.saturday.booking_number(id))
   remark = earlier?.remark else @unique_text()
   @said.retain(entry => entry.viewing.remark != remark)
   if earlier is some(viewing) and rng.chance(0.4) {
-    due = Feedback { listing: @desk.listing, household: id, viewing }
+    due = Feedback { listing: @desk.listing, household: id, viewing, booking }
     @removals.push(Removed { before: copy @desk, viewing, due })
     @desk.remove_feedback(id, viewing)
     return
   }
 
   viewing = Viewing { ..some_viewing(edit rng), house: @desk.house, remark }
-  given = Feedback { listing: @desk.listing, household: id, viewing }
+  given = Feedback { listing: @desk.listing, household: id, viewing, booking }
   @said.push(given)
   @ever_said.push(given)
   @desk.log_feedback(@desk.with_revision(given, earlier is not none))

@@ -118,9 +118,10 @@ fn diary_text() -> Text {
 // What came of ringing a household on the call list.
 pub view CallOutcome(prospect: Prospect) {
   name = desk.short_name(prospect.id)
+  feedback = desk.feedback_from(prospect.id)
 
   <div class="outcome" tabindex="-1">
-    if prospect.profile.last_viewing is some(last) and desk.feedback_from(prospect.id) is none {
+    if prospect.profile.last_viewing is some(last) and feedback is none {
       <p class="seen">
         "Saw it on {words.date(last.date)}. {lesson_words.reaction(last.reaction)}."
       </p>
@@ -129,20 +130,23 @@ pub view CallOutcome(prospect: Prospect) {
     if desk.saturday.is_booked(prospect.id) and desk.has_refused(prospect.id) {
       <p class="seen">"Said no to this address before."</p>
     }
-    if desk.feedback_from(prospect.id) is some(viewing) {
+    if feedback is some(viewing) {
       <span class="state">
         <Icon name={icons.door_open}/>"Viewed. {lesson_words.reaction(viewing.reaction)}."
       </span>
-    } else if desk.saturday.slot_of(prospect.id) is some(slot) {
-      <span class="state confirmed">
-        <Icon name={icons.calendar_check}/>"Booked for {words.slot_time(slot)}"
-      </span>
+    }
+    if desk.saturday.slot_of(prospect.id) is some(slot) {
+      if feedback is none {
+        <span class="state confirmed">
+          <Icon name={icons.calendar_check}/>"Booked for {words.slot_time(slot)}"
+        </span>
+      }
       <button
         class="ghost small"
         aria-label="Cancel the booking for {name}"
         on.click={desk.cancel_booking(prospect.id)}
       >
-        "Cancel"
+        if feedback is none { "Cancel" } else { "Cancel the booking" }
       </button>
     } else if desk.has_refused(prospect.id) {
       <span class="state muted"><Icon name={icons.phone_off}/>"Not interested"</span>
