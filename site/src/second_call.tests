@@ -1,6 +1,6 @@
 // Someone who has seen the house can be rung again, and the call recorded like any other.
 import test_tabs { BrowserTab, css, open_tab }
-import ./views/steps { bar_end, summary, turn_down }
+import ./views/steps { bar_end, change_address, summary, turn_down }
 
 with test_tabs
 
@@ -107,4 +107,39 @@ test "a booking and its feedback from an earlier version stay together, and she 
   expect tab.texts(css(".feedback")) == ["Turned it down: too expensive"]
   for label in ["Cancel Voss", "Book Voss", "Feedback from Voss", "Save"] { tab.click(label) }
   expect filed(tab) == ["£440,000 Liked it.", "£450,000 Turned it down: too expensive."]
+}
+
+test "two visits that went just alike are two viewings, and removing one leaves the other" {
+  set_time_limit(120s)
+  tab = open_tab("/")
+  for label in ["Book Solberg", "Feedback from Solberg", "Save", "Cancel Solberg"] {
+    tab.click(label)
+  }
+
+  // The second may be alike from the start, or only once it has been corrected.
+  difference = each("none", "price", "address")
+  if difference == "price" { tab.type("Asking price", "440k") }
+  if difference == "address" {
+    change_address(tab, "14 Orchad Lane")
+    tab.click("Another house")
+  }
+
+  for label in ["Book Solberg", "Feedback from Solberg", "Save", "Feedback from Solberg"] {
+    tab.click(label)
+  }
+
+  tab.type("Asking price at the viewing", "450k")
+  tab.click("Save")
+  if difference == "address" {
+    change_address(tab, "14 Orchard Lane")
+    tab.click("A correction")
+  }
+
+  expect filed(tab) == ["£450,000 Liked it.", "£450,000 Liked it."]
+  tab.click(css(".visitor b button"))
+  tab.click(css(".viewing:last-of-type button"))
+  tab.click("Close")
+  expect filed(tab) == ["£450,000 Liked it."] and tab.texts(css(".feedback")) == ["Liked it"]
+  tab.click("Undo")
+  expect filed(tab).size == 2
 }
