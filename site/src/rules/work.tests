@@ -432,3 +432,29 @@ test "neither a correction nor an Undo makes a viewing the latest of its day" {
 
   expect latest_reaction(desk) == some(:liked)
 }
+
+// There's so little to choose from that most of these are just like an earlier one.
+test "a file has a viewing for every visit, whatever is booked again or corrected" (seed: u32) {
+  var rng = random.new(seed)
+  var desk = Desk { house: semi(), price: 400_000 }, visits = 0
+  for _ in 0..20 {
+    match rng.below(8) {
+      0 => desk.take_on(semi(address: pick(edit rng, addresses)), 400_000)
+      1 => desk.correct_address(pick(edit rng, addresses))
+      2 => if rng.choice(desk.files([buyer()])[0].viewings()) is some(viewing) {
+        desk.remove_feedback(1, viewing)
+        visits -= 1
+      }
+      else => {
+        if rng.chance(0.5) { desk.saturday.cancel(1) }
+        desk.book(1)
+        if not desk.has_come(1) { visits += 1 }
+        var given = desk.draft_feedback(1, seen(1, semi(), :liked).date)
+        given.viewing.asking = pick(edit rng, prices[1..3])
+        desk.log_feedback(given)
+      }
+    }
+
+    expect desk.files([buyer()])[0].viewings().size == visits
+  }
+}
