@@ -19,6 +19,9 @@ pub const cut_worth_a_call = 10_000
 
 pub type Reaction = offered(amount: Price) | liked | rejected(reasons: List<Topic>)
 
+// One of a household's bookings, in one listing.
+pub data Visit { listing: Int, booking: Int }
+
 pub data Viewing {
   date: Date,
   house: House,
@@ -26,6 +29,8 @@ pub data Viewing {
   reaction: Reaction,
   remark: Text = "",
   revision: Int = 0,  // Its household's revision when it was first logged.
+  // In a file, this tells a viewing that she logged from another that went just alike.
+  visit: Visit? = none,
 }
 
 pub Viewing is Json

@@ -1,6 +1,6 @@
 // The viewings that the agent has logged herself, which join the register's own.
 import json { Json }
-import ./buyers { Buyer, Viewing }
+import ./buyers { Buyer, Viewing, Visit }
 import ./house { Feature, House, max_bedrooms }
 import ./households { Household }
 import ./needs { Topic }
@@ -49,8 +49,17 @@ pub fn Feedback.at(self, address: Str) -> Feedback {
   Feedback { ..self, viewing: Viewing { ..@viewing, house: House { ..@viewing.house, address } } }
 }
 
+// The viewing as its household's file has it. Those of two visits are never equal.
+pub fn Feedback.filed(self) -> Viewing {
+  Viewing { ..@viewing, visit: Visit { listing: @listing, booking: @booking } }
+}
+
+pub fn Feedback.is_filed_as(self, household: Int, viewing: Viewing) -> Bool {
+  @household == household and @filed() == viewing
+}
+
 pub spec fn is_logged_for(household: Int, viewing: Viewing, logged: [Feedback]) -> Bool {
-  any entry in logged { entry.household == household and entry.viewing == viewing }
+  any entry in logged { entry.is_filed_as(household, viewing) }
 }
 
 // These are in the order in which she began to log them. A correction or an Undo can move an entry
@@ -63,7 +72,7 @@ pub fn logged_for(household: Int, logged: [Feedback]) -> List<Viewing> {
   logged
     .filter(entry => entry.household == household)
     .sorted_by(entry => (entry.listing, entry.booking))
-    .map(entry => entry.viewing)
+    .map(entry => entry.filed())
 }
 
 // Feedback adds to a household's history, and never changes what they declared.

@@ -11,7 +11,7 @@ test "feedback joins its own household's file, and counts once for a couple" {
     Feedback { listing: 1, household: 99, viewing: second },
   ]
   expect gather(register).map(household => with_feedback(household, logged).viewings())
-    == [[first, second, third], []]
+    == [[logged[1].filed(), second, logged[0].filed()], []]
 }
 
 test "a house can only be turned down for what it could lack" {

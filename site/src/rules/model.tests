@@ -1,6 +1,6 @@
 // A slow, plain version of README.md's "How it decides". It uses the rules' types and none of their
 // functions, so that a slip in one of those isn't in here too.
-import ./buyers { Buyer, Viewing }
+import ./buyers { Buyer, Viewing, Visit }
 import ./feedback { Feedback }
 import ./house { Area, Feature, House, Kind, Price }
 import ./lessons { Lesson }
@@ -55,11 +55,14 @@ pub fn files(
 
   for entry in logged {
     if edit found.get(entry.household) is some(file) {
-      add_once(edit file.viewings, entry.viewing)
-      file.visits.push(entry.viewing)
-      if entry.listing == listing or brought.has(entry.viewing.remark) {
-        file.recent.push(entry.viewing)
+      viewing = Viewing {
+        ..entry.viewing,
+        visit: Visit { listing: entry.listing, booking: entry.booking },
       }
+
+      add_once(edit file.viewings, viewing)
+      file.visits.push(viewing)
+      if entry.listing == listing or brought.has(entry.viewing.remark) { file.recent.push(viewing) }
     }
   }
 

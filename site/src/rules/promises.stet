@@ -174,6 +174,21 @@ pub proof fn a_file_has_its_own_viewings(
     == (is_registered or is_logged_for(household.id, viewing, logged))
 }
 
+// However alike two visits went, the file has both, and removing one isn't removing the other.
+pub proof fn every_visit_is_filed(
+  household: Household,
+  logged: [Feedback],
+  one: Feedback,
+  other: Feedback,
+) {
+  require logged.has(one) and logged.has(other)
+  require one.household == household.id and other.household == household.id
+  require one.listing != other.listing or one.booking != other.booking
+
+  spec viewings = with_feedback(household, logged).viewings()
+  claim viewings.has(one.filed()) and viewings.has(other.filed()) and one.filed() != other.filed()
+}
+
 // A household that has made no offer is never rung about a house that its own words rule out.
 pub proof fn only_an_offer_adds_a_call(
   household: Household,
@@ -278,7 +293,7 @@ pub proof fn no_means_no(desk: Desk, register: [Buyer], file: Household, no: Vie
   require no.reaction is :rejected(_)
     and no.house.is_same_as(desk.house)
     and desk.price >= no.asking
-  require desk.house.has_address() or desk.feedback_from(file.id) == some(no)
+  require desk.house.has_address() or is_logged_for(file.id, no, desk.recent())
   require every other in file.viewings() {
     other == no or other.date < no.date or not other.house.is_same_as(desk.house)
   }

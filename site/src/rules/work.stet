@@ -396,11 +396,11 @@ pub fn Desk.log_feedback(edit self, given: Feedback) {
 pub fn Desk.remove_feedback(edit self, household: Int, viewing: Viewing) {
   claim identical(self, Desk { ..old self, logged: @logged })
   claim every entry: Feedback {
-    is_removed = entry.household == household and entry.viewing == viewing
+    is_removed = entry.household == household and entry.filed() == viewing
     @logged.has(entry) == (old @logged.has(entry) and not is_removed)
   }
 
-  @logged.retain(entry => entry.household != household or entry.viewing != viewing)
+  @logged.retain(entry => not entry.is_filed_as(household, viewing))
 }
 
 // Puts back a viewing that was removed from the desk `before`, unless the same visit has been
@@ -412,7 +412,7 @@ pub fn Desk.restore_feedback(edit self, before: Desk, household: Int, viewing: V
 
   count = @logged.size
   for at, removed in before.logged {
-    if removed.household != household or removed.viewing != viewing { continue }
+    if not removed.is_filed_as(household, viewing) { continue }
     entry = @as_corrected(removed, before.corrections.size)
     is_logged_again = @logged.any(
       other => other.is_same_visit(entry) and (other == entry or not before.logged.has(other))
@@ -427,8 +427,7 @@ pub fn Desk.restore_feedback(edit self, before: Desk, household: Int, viewing: V
 // Whether a correction of the address would move that viewing, if it were put back.
 pub fn Desk.would_carry(self, before: Desk, household: Int, viewing: Viewing) -> Bool {
   before.logged.any(removed => {
-    removed.household == household
-      and removed.viewing == viewing
+    removed.is_filed_as(household, viewing)
       and @as_corrected(removed, before.corrections.size).is_of(@listing, @house.address)
   })
 }

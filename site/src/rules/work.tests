@@ -178,7 +178,7 @@ test "saved work reads back as it was" (seed: u32) {
   expect read_desk(json.encode(desk), everyone) == some(desk)
 }
 
-data Removed { before: Desk, viewing: Viewing, due: Feedback }
+data Removed { before: Desk, filed: Viewing, due: Feedback }
 
 // Makes changes both at a desk and by hand, so that the two can be compared.
 data Session {
@@ -275,8 +275,8 @@ fn Session.give_feedback(edit self, edit rng: Rng, id: Int) {
   @said.retain(entry => entry.viewing.remark != remark)
   if earlier is some(viewing) and rng.chance(0.4) {
     due = Feedback { listing: @desk.listing, household: id, viewing, booking }
-    @removals.push(Removed { before: copy @desk, viewing, due })
-    @desk.remove_feedback(id, viewing)
+    @removals.push(Removed { before: copy @desk, filed: due.filed(), due })
+    @desk.remove_feedback(id, due.filed())
     return
   }
 
@@ -288,8 +288,8 @@ fn Session.give_feedback(edit self, edit rng: Rng, id: Int) {
 }
 
 fn Session.undo(edit self) {
-  Removed { before, viewing, due } = @removals.pop() else return
-  if @desk.restore_feedback(before, due.household, viewing) { @said.push(due) }
+  Removed { before, filed, due } = @removals.pop() else return
+  if @desk.restore_feedback(before, due.household, filed) { @said.push(due) }
 }
 
 fn Session.take_on(edit self, house: House, price: Price) {
@@ -419,13 +419,13 @@ test "neither a correction nor an Undo makes a viewing the latest of its day" {
   before = copy desk
   is_undone = each(false, true)
   if is_undone {
-    for entry in [first, other] { desk.remove_feedback(entry.household, entry.viewing) }
+    for entry in [first, other] { desk.remove_feedback(entry.household, entry.filed()) }
   }
 
   desk.take_on(semi(), 400_000)
   _ = log_visit(edit desk, :liked)
   if is_undone {
-    expect desk.restore_feedback(before, 1, first.viewing)
+    expect desk.restore_feedback(before, 1, first.filed())
   } else {
     desk.log_feedback(first)
   }
