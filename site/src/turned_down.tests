@@ -209,3 +209,23 @@ test "three who turn it down keep their bookings, and every other bar ends where
   expect tab.texts(css(".rung .name")) == staying
   expect staying.map(name => bar_end(tab, name)) == ends
 }
+
+test "she stays off the list however the address is spaced, but not for another flat" {
+  set_time_limit(120s)
+  (first, second, count) = each(
+    ("14A Orchard Lane", "14 A Orchard Lane", 8),
+    ("1 J.F.K. Road", "1 JFK Road", 8),
+    ("3 St Anne's Road", "3 St Anne’s Road", 8),
+    ("Flat 1, 14 Orchard Lane", "Flat 1 14 Orchard Lane", 8),
+    ("14A Orchard Lane", "14A\u{a0}Orchard Lane", 8),
+    ("Flat 1, 14 Orchard Lane", "Flat 11, 4 Orchard Lane", 9),
+  )
+  tab = open_tab("/")
+  change_address(tab, first)
+  tab.click("Book Voss")
+  turn_down(tab, "Voss", "No parking")
+  take_on(tab, "14 Orchard Lane")
+  change_address(tab, second)
+  expect summary(tab).ends_with(" suits {count} of 30 households")
+  expect calls(tab).find("Eleanor Voss") == if count == 9 { some(0) } else { none }
+}
