@@ -44,8 +44,10 @@ The brief leaves these open, so they're this page's choices.
   They can also reveal a need that was never stated, though not a lower budget. A rejection doesn't
   count if a declared limit already explains it, and reveals nothing if a wish does. A need for more
   bedrooms is revealed by houses of one size.
-- **A house goes by its address,** whatever its other details, capitals, spacing, commas or full
-  stops. "Lane" and "Ln" are two addresses, and houses with no address count as one.
+- **A house goes by its address,** whatever its other details or capitals. Spaces of any kind, commas
+  and full stops count only where they part two digits, and there they're all alike. Straight and
+  curly apostrophes are the same. So "AL1 2BC" and "AL12BC" are two addresses, as "Lane" and "Ln" are.
+  Houses with no address count as one.
 - **When offers and rejections disagree,** only the rejections since the latest such offer count. An
   offer wins on the same day, and wipes out earlier rejections even if it's switched off or broke a
   deal breaker.
@@ -90,7 +92,7 @@ The brief leaves these open, so they're this page's choices.
   one that she began to change has bookings, refusals or viewings that she logged. A viewing that this
   tab still offers to Undo counts. Another house keeps the details and price, clears Saturday, and
   leaves feedback and refusals with the old address. Dismissing the question restores the old
-  address. She isn't asked if only capitals, spacing, commas or full stops differ.
+  address. She isn't asked if it's the same address, typed another way.
 - **A correction** carries the bookings, the refusals and every viewing that she has logged at the old
   address, however long ago, and the question says how many viewings. One that Undo restores later
   follows it, as does one in an open form. The register's own viewings stay where they are. So if the

@@ -64,9 +64,28 @@ pub fn House.is_at(self, address: Str) -> Bool { address_key(@address) == addres
 
 pub fn House.has_address(self) -> Bool { address_key(@address) != "" }
 
-// Capitals, spacing, commas and full stops don't make another address.
+// Capitals and the shape of an apostrophe don't make another address. Nor does a gap, unless it
+// parts two digits, as in "Flat 1, 14".
 fn address_key(address: Str) -> Text {
-  unicode.name_key(address).replace(",", " ").replace(".", " ").words().list().join(" ")
+  var key = "", follows_digit = false, follows_gap = false
+  for char in unicode.name_key(address).chars {
+    if is_gap(char) {
+      follows_gap = true
+      continue
+    }
+
+    is_digit = unicode.is_digit(char)
+    if is_digit and follows_digit and follows_gap { key.push(' ') }
+    key.push_char(if char is '‘' | '’' { '\'' } else { char })
+    (follows_digit, follows_gap) = (is_digit, false)
+  }
+
+  key
+}
+
+// The last two are spaces with no width, which Unicode doesn't count as white space.
+fn is_gap(char: Char) -> Bool {
+  char.is_space() or char is ',' | '.' | '\u{200b}' | '\u{feff}'
 }
 
 // The features stay in the table's order, so the order of ticking never makes two houses differ.
