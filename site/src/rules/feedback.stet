@@ -40,12 +40,12 @@ pub fn Feedback.is_of(self, listing: Int, address: Str) -> Bool {
   @viewing.house.is_at(address) and (@is_recent(listing) or @viewing.house.has_address())
 }
 
-pub fn Feedback.after(self, correction: Correction) -> Feedback {
+pub fn Feedback.after(take self, correction: Correction) -> Feedback {
   if not @is_of(correction.listing, correction.from) { return self }
   Feedback { ..@at(correction.to), carried_in: correction.listing }
 }
 
-pub fn Feedback.at(self, address: Str) -> Feedback {
+pub fn Feedback.at(take self, address: Str) -> Feedback {
   Feedback { ..self, viewing: Viewing { ..@viewing, house: House { ..@viewing.house, address } } }
 }
 

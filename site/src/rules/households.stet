@@ -193,13 +193,13 @@ pub fn Household.last_viewing_of(self, house: House, recent: [Viewing]) -> Viewi
   )
 }
 
-pub fn distinct<T: Equal + Copy>(items: [T]) -> List<T> {
+pub fn distinct<T: Equal + Copy>(take items: List<T>) -> List<T> {
   claim every item in result { items.has(item) }
   claim every item in items { result.has(item) }
   claim result.all_distinct(item => item)
 
   var kept = List<T>()
-  for item in items {
+  for item in take items {
     if not kept.has(item) { kept.push(item) }
   }
 
