@@ -112,8 +112,29 @@ pub fn learn(household: Household) -> List<Lesson> {
     }
   }
 
-  shifted + suspected_needs(household.viewings())
+  prove every lesson in shifted {
+    wishes.has(lesson.need) and is_founded(lesson, household.counted_on(lesson.need.topic()))
+  }
+
+  prove every lesson in shifted {
+    lesson.shift != :loosened
+      or every offer in lesson.evidence { is_concession(offer, lesson.need, limits) }
+  }
+
+  prove every limit in household.deal_breakers() { limits.has(limit) }
+  prove every lesson in shifted {
+    lesson.shift != :loosened or every offer in lesson.evidence {
+      is_concession(offer, lesson.need, household.deal_breakers())
+    }
+  }
+
+  unspoken = suspected_needs(household.viewings())
     .filter_map(need => about_unspoken(need, household.counted_on(need.topic()), stated))
+  prove every lesson in unspoken {
+    lesson.shift == :revealed and is_founded(lesson, household.counted_on(lesson.need.topic()))
+  }
+
+  shifted + unspoken
 }
 
 // A wish can be both loosened and tightened, and then they insist on it as far as it's loosened.

@@ -2,7 +2,7 @@
 // house, price and setting of the switches. The page never calls this file.
 import time { Date }
 import ./buyers { Buyer, Viewing }
-import ./feedback { Feedback, is_logged_for, logged_for, with_feedback }
+import ./feedback { Correction, Feedback, is_logged_for, logged_for, with_feedback }
 import ./house { House, Price }
 import ./households { Household, is_wished_by }
 import ./lessons {
@@ -187,6 +187,20 @@ pub proof fn every_visit_is_filed(
 
   spec viewings = with_feedback(household, logged).viewings()
   claim viewings.has(one.filed()) and viewings.has(other.filed()) and one.filed() != other.filed()
+}
+
+// Two viewings of one house are still that after a correction, which is all that's done to the log
+// (see `correct_address`) or to feedback that comes back to it.
+pub proof fn a_correction_splits_no_house(made: Correction, one: Feedback, other: Feedback) {
+  spec are_its_own = one.is_of(made.listing, made.from) and other.is_of(made.listing, made.from)
+
+  require one.viewing.house.is_same_as(other.viewing.house)
+  require one.viewing.house.has_address() or are_its_own
+
+  claim one.after(made).viewing.house.is_same_as(other.after(made).viewing.house)
+
+  // They stay the house's own even if its address is cleared, and so follow the next one too.
+  claim if are_its_own { one.after(made).is_of(made.listing, made.to) }
 }
 
 // A household that has made no offer is never rung about a house that its own words rule out.

@@ -72,6 +72,10 @@ pub fn Desk.keep_to(edit self, register: [Buyer]) {
     @saturday.declined.has(id) == (old @saturday.declined.has(id) and @is_registered(id, register))
   }
 
+  claim every id: Int {
+    if @is_registered(id, register) { @saturday.bookings.get(id) == old @saturday.bookings.get(id) }
+  }
+
   claim every switch: Switch {
     @switched_off.has(switch)
       == (old @switched_off.has(switch) and @is_registered(switch.household, register))
@@ -234,19 +238,9 @@ pub fn Desk.correct_address(edit self, address: Str) {
     @logged[at] == if is_carried { moved } else { entry }
   }
 
-  // Two viewings at one address are never parted, and none of this house's is left behind.
-  claim every one, first in old @logged {
-    every other, second in old @logged {
-      if first.viewing.house.has_address()
-          and first.viewing.house.is_same_as(second.viewing.house) {
-        @logged[one].viewing.house.is_same_as(@logged[other].viewing.house)
-      }
-    }
-  }
-
-  claim every at, entry in old @logged {
-    if entry.is_of(@listing, old @house.address) { @logged[at].is_of(@listing, address) }
-  }
+  spec made = Correction { listing: old @listing, from: old @house.address, to: address }
+  claim @corrections == old @corrections + [made]
+  claim every at, entry in old @logged { @logged[at] == entry.after(made) }
 
   var day = copy @saturday
   for done, refusal in @earlier_refusals {
@@ -305,6 +299,7 @@ pub fn Desk.ask_again(edit self, household: Int) {
   })
 
   claim identical(@saturday.slots, old @saturday.slots)
+  claim identical(@saturday.bookings, old @saturday.bookings)
   claim every other: Int {
     every place: House {
       is_asked = other == household and place.is_same_as(@house)
