@@ -121,13 +121,6 @@ pub fn learn(household: Household) -> List<Lesson> {
       or every offer in lesson.evidence { is_concession(offer, lesson.need, limits) }
   }
 
-  prove every limit in household.deal_breakers() { limits.has(limit) }
-  prove every lesson in shifted {
-    lesson.shift != :loosened or every offer in lesson.evidence {
-      is_concession(offer, lesson.need, household.deal_breakers())
-    }
-  }
-
   unspoken = suspected_needs(household.viewings())
     .filter_map(need => about_unspoken(need, household.counted_on(need.topic()), stated))
   prove every lesson in unspoken {
