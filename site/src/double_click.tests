@@ -33,8 +33,16 @@ type Dialog =
   | entry_over_file
   | question_over_file
 
-fn open_dialog(tab: BrowserTab, dialog: Dialog) {
+// Booking scrolls the page, so this goes back to its top.
+fn with_a_booking(browser: Str) -> BrowserTab {
+  tab = open_tab("/", browser: browser)
+  tab.resize(1400, 900)
   tab.click("Book Whitlock")
+  tab.hover(css("h1"))
+  tab
+}
+
+fn open_dialog(tab: BrowserTab, dialog: Dialog) {
   if dialog is :file | :entry_over_file | :question_over_file {
     tab.click(css(".visitor b button"))
   }
@@ -57,8 +65,7 @@ fn outcome(tab: BrowserTab) -> (Text, Text?, Text?, Int) {
 }
 
 fn with_dialog(dialog: Dialog, browser: Str) -> BrowserTab {
-  tab = open_tab("/", browser: browser)
-  tab.resize(1400, 900)
+  tab = with_a_booking(browser)
   open_dialog(tab, dialog)
   tab
 }
@@ -96,14 +103,17 @@ test "twice beside a dialog is the same as once, whichever control is behind" {
   (dialog, behind): (Dialog, Text) = each(
     (:file, "Price slider"),
     (:file, "Area"),
+    (:file, "Inferences (27)"),
+    (:listings, "Time for Whitlock"),
     (:listings, "Address"),
     (:listings, "Garden"),
     (:listings, "5 bedrooms"),
   )
 
   outcomes = [false, true].map(is_twice => {
-    tab = open_tab("/", browser: "{is_twice}")
-    tab.resize(1400, 900)
+    tab = with_a_booking("{is_twice}")
+    open_dialog(tab, dialog)
+    tab.press("escape")
     spot = tab.bounding_box(behind)
     open_dialog(tab, dialog)
     box = tab.bounding_box(css("dialog"))
