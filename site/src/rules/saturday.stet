@@ -107,7 +107,7 @@ pub fn Saturday.fill(edit self, calls: [Int], asking: Price) {
 
   claim every id: Int {
     if @is_booked(id) and not old @is_booked(id) {
-      @asking_for(id) == some(asking)
+      @asking_for(id) == some(asking) and @booking_number(id) > old @booking_number(id)
     } else {
       @bookings.get(id) == old @bookings.get(id)
     }
@@ -116,7 +116,7 @@ pub fn Saturday.fill(edit self, calls: [Int], asking: Price) {
   for done, household in calls {
     invariant every id: Int {
       if @is_booked(id) and not old @is_booked(id) {
-        @asking_for(id) == some(asking)
+        @asking_for(id) == some(asking) and @booking_number(id) > old @booking_number(id)
       } else {
         @bookings.get(id) == old @bookings.get(id)
       }
