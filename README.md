@@ -68,8 +68,8 @@ The brief leaves these open, so they're this page's choices.
   that's no longer looking. A new buyer's position starts blank. Partners may share a phone, and
   "+44 7700" isn't taken for "07700". Bedrooms, areas or types with nothing chosen are neither a wish
   nor a deal breaker.
-- **A form saves only what she changed in it,** so it undoes nothing that another tab saved
-  meanwhile. It's refused if that entry has been removed, or if it would add a second partner.
+- **An entry's form saves only what she changed in it,** so it undoes nothing else that another tab
+  saved meanwhile. It's refused if that entry has been removed, or if it would add a second partner.
 - **Restating a point sets aside the viewings so far,** on that point alone and for the whole
   household. The points are bedrooms, area, type, each feature, and price, which is both budget and
   ceiling. Making a wish a deal breaker restates it too. A name, phone or position doesn't, and nor
@@ -79,7 +79,8 @@ The brief leaves these open, so they're this page's choices.
   doesn't make it later, while removing it and logging it afresh does. The file gives the day on which
   each point was last restated, and "Count earlier viewings again" counts all of them on that point.
 - **A switch belongs to the wish as it was stated.** If the wish becomes another, through a new
-  budget or a partner's lower one, what's inferred about the new one starts switched on.
+  budget or a partner's lower one, what's inferred about the new one starts switched on. Removing
+  a partner can do that even when the wish is the same.
 - **A household that's no longer looking** is out of the bars, the call list, the summary, the
   Inferences list and filling, and stays in the Register. Its booking is kept, and flagged unless
   they've come, and while it's flagged no price can fill Saturday.
@@ -98,17 +99,17 @@ The brief leaves these open, so they're this page's choices.
   follows it, as does one in an open form. The register's own viewings stay where they are. So if the
   old address was really another house's, a correction moves the viewings that she logged of that
   house too.
-- **A correction loses nothing.** A refusal from before the house was taken on is carried, and stays
+- **A correction loses no refusal.** One from before the house was taken on is carried, and stays
   at the old address too, since that may be a real house. Someone who is booked, and once said no to
   the new address, keeps their slot, and their card says so.
 - **A refusal stays with its address** until "Ask again". A house with no address keeps its refusals
   only until another is taken on.
 - **Looking through a booking's times** moves nobody until one is confirmed, and the focus then stays
   with that booking. Each time that's taken says whose it is.
-- **Someone has seen the house** if their file has a viewing at its address, whenever that was.
-  If they're on the call list, their card says so. For a house with no address, only the viewings since it was taken on count,
-  and any that a correction has carried along with it. Only those have seen it, turned it down, or
-  move when it's given an address.
+- **Someone has seen the house** if their file has a viewing at its address, whenever that was. If
+  they're on the call list, their card says so. For a house with no address, only the viewings since
+  it was taken on count, and any that a correction has carried along with it. That goes for having
+  seen it, for turning it down, and for what moves when it's given an address.
 - **Someone who has seen it can be rung again.** While they hold the slot that they came to, their
   card offers to cancel it. With no slot, it has "Book" and "Not interested", like any other. A new
   booking is one that they have yet to come to, and its feedback is a new viewing, beside the old one.
@@ -121,8 +122,8 @@ The brief leaves these open, so they're this page's choices.
   that is when the form opens. She can change it, in a correction too, and one that can't be read is
   refused. It never changes the page's price.
 - **Removing a viewing** offers Undo, until that's dismissed or the page is left. The viewing comes
-  back as it was, but for any correction of the address since. If the same visit has been logged
-  again, the newer feedback stays, and she's told. Cancelling a booking has no Undo.
+  back as it was, but for any correction of the address since. If the file has other feedback from
+  that booking by then, that stays, and she's told. Cancelling a booking has no Undo.
 - **A price** takes effect as it's typed. While the field can't be read, the price is what it was
   before the typing began.
 - **A double click** or a double tap on anything that closes a dialog does just what one does.
@@ -130,7 +131,20 @@ The brief leaves these open, so they're this page's choices.
   slot, refusals, switches and feedback. If it can't be read at all, the page starts afresh, or from
   what an earlier version of it saved, and a notice says so. If two tabs save within a few
   milliseconds, one change may be lost. A version from before she could keep the register drops her
-  changes to it when it saves.
+  changes to it when it saves. One from before bookings had prices drops those, and then takes a
+  household's visits since the house was taken on for one.
+
+## Known limits
+
+These are bugs 4, 5, 7, 8 and 9 in [REVIEWS.md](REVIEWS.md), which the owner hasn't asked to have
+fixed.
+
+- Removing a partner can switch an inference back on, and nothing says so.
+- With a ceiling near £5,000,000, the slider's thumb can go past the highest price, and part from it.
+- A feedback form saves all that's in it, so it can undo what another tab has since saved of that
+  viewing.
+- With two Undos for one visit, whichever is pressed first wins, even if it's the older feedback.
+- A file judges old offers by today's limits, so it can say that one broke a limit that came later.
 
 ## What's proved
 
@@ -139,7 +153,7 @@ These hold for any register, house, price, switches and feedback. See
 
 In these rules, a *refusal* is "Not interested" on the phone, and a *rejection* is turning a house
 down at a viewing. A house means the address under which a viewing is filed. So one house that's
-filed under two addresses counts as two, which can happen even when its address is corrected.
+filed under two addresses, such as "Lane" and "Ln", counts as two.
 
 **The call list**
 
@@ -150,8 +164,7 @@ filed under two addresses counts as two, which can happen even when its address 
   and at none above. Its bar has that limit, and the next to drop or join have the nearest limits.
 - A household is off it if they turned the house down at their latest viewing of it, unless that was
   for its price alone and it has since been cut by £10,000 or more. Otherwise, having seen it takes
-  nobody off. The latest goes by date. Which of one day's is the latest, and which asking price is
-  filed with a viewing, are only tested.
+  nobody off. The latest goes by date. Which of one day's is the latest is only tested.
 - If all of a household's rejections are at one address, they cost it no call about any other.
 - The calls go by fewest compromises, then readiness, then the highest limit.
 - A household is marked as having to sell first exactly when one of its members must.
@@ -160,7 +173,8 @@ filed under two addresses counts as two, which can happen even when its address 
 
 - A household has all of its members' deal breakers, and no others. Their wishes on each point are
   one wish, made as it says above, unless that's also a deal breaker. Its file has the viewings in
-  their entries and those logged for it, once each, and no others.
+  their entries and those logged for it, once each, and no others. Those from two bookings are two
+  viewings, however alike they went.
 - No inference cites a viewing that's set aside on its point.
 - Every inference cites viewings from that file, of houses that missed that need: an offer if it
   loosens, or else rejections for that reason at two different addresses. Only a wish is loosened.
@@ -198,24 +212,32 @@ register. So is comparing a partner's or a changed entry's phone with every othe
 
 - Saturday has six slots, and no household holds two. Booking, cancelling or a "not interested"
   moves no other household, and changing a time moves only whoever had the new one.
+- A booking, by hand or by filling, has the price at which it was made, and no change to another
+  booking or to its own time alters that. Its feedback starts with that price, wherever the page's has
+  been moved, or for a correction with what was logged. That the form shows it, and files what she
+  leaves there, is only tested.
+- Booking changes no viewing, and a new booking takes no earlier booking's feedback for its own.
 - Filling keeps every booking, and books only households on the call list who haven't said no to
   this address or come already. If the house has an address, it books nobody whose file has a viewing
   there. It stops only when the slots, or those who can be invited, run out.
 - Taking on a house changes no address's refusals. "Ask again" clears that household's at this
   address, and no others.
-- Correcting an address keeps every booking and every refusal of the house. It moves the viewings of
-  that house since it was last taken on, and no others, so an earlier rejection stays at the old
-  address. An address changes as it's typed only if nobody is booked, or has said no or come since
-  the house was taken on.
+- Correcting an address keeps every booking and every refusal of the house. It moves every viewing
+  in her log at the old address, and loses or changes no other. For a house with no address, it moves
+  just that house's own. Two viewings that it finds at one address are still at one afterward. That
+  an Undo or an open form follows the corrections that it missed is only tested.
+- An address changes as it's typed only if nobody is booked, or has said no or come since the house
+  was taken on, and she has logged no viewing at the one that she began with. Knowing when she began
+  is only tested.
 - Filling leaves six bookings with none flagged at every price up to "The most that can fill
   Saturday", and at none above.
 - Flipping a switch, or logging or removing feedback, changes just that. Taking on a house keeps the
   register, the switches and the feedback, clears Saturday, and starts with nobody having come.
 - A booking's feedback is always about the house on the desk. Logging a viewing replaces only what
-  that household has said of that house since it was taken on. Undoing a removal replaces nothing.
+  that household said of that house at that booking. Undoing a removal replaces nothing.
 - Logging feedback, which includes turning a house down, keeps every booking, and the price at which
-  every other household drops away. If it's of this house since it was taken on, that household's
-  booking isn't flagged.
+  every other household drops away. If it's from a household's latest booking, that booking isn't
+  flagged.
 - Saved work that's read never has a slot held by a household that isn't in the register.
 
 ## Where the proofs stop, and what's only tested
@@ -240,10 +262,13 @@ three items here are those.
 - That no two households read the same, which is tried on generated names.
 - That the page shows those answers, and that each control makes the right change. In every page
   test, after each event, two `tested claim`s in `desk.stet` compare the page's lists with those of
-  the saved work. [sessions.tests](site/src/sessions.tests) reads back the cards, bars, diary,
-  refusals and fill price, and compares them with the model, for generated saved work and in sessions
-  with two tabs.
-- When she's asked about an address, and that a house with no address loses its refusals.
+  the saved work. [sessions.tests](site/src/sessions.tests) reads back the cards and their buttons,
+  the bars, diary, saved viewings and fill price, and compares them with the model, for generated
+  saved work and in sessions with two tabs.
+- When she's asked about an address, how many viewings she's told will move, and that a house with no
+  address loses its refusals. Which spellings are the same is tried on generated addresses.
+- That a double click on a dialog's closing buttons, or beside it, is the same as one click. A double
+  tap is tried on one listing.
 - That Undo restores a viewing as it was, and that the keys in a time menu move nobody.
 - That filling books in the call list's order, that saved work reads back as it was, and that she's
   told when it doesn't.
@@ -251,10 +276,10 @@ three items here are those.
   the slider, check a phone's width, and click at random.
 
 Saved work is checked at run time, each time that it's read: for its shape, for Saturday's two rules
-about slots, and against the register. It's kept in the storage area that outlasts a killed
-browser, which has only been tried by hand. A tab that missed another's save is tested not to undo
-it. But if two tabs save within a few milliseconds, the browser may lose one of the changes, and no
-test covers that.
+about slots, and against the register. It's kept in the storage area that outlasts a killed browser,
+which has only been tried by hand. A tab that missed another's save is tested not to undo it, apart
+from the feedback form above. But if two tabs save within a few milliseconds, the browser may lose
+one of the changes, and no test covers that.
 
 ## The code
 
@@ -262,7 +287,7 @@ test covers that.
 buyers. `desk.stet` holds the state, and `rules/work.stet` has its type and its changes.
 `rules/upkeep.stet` has the changes to the register, and `draft.stet` an entry that's being typed.
 `words.stet`, `explain.stet` and `lesson_words.stet` write the sentences, and `site/src/views` draws
-them.
+them. `double_click.stet` guards what lies behind every dialog.
 
 The page uses Stet's look, icons, data table, dialogs, menus, tabs, toasts and tooltips. It leaves out
 extra/sortable for the diary, because dragging one row would shift times that other buyers have
