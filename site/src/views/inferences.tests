@@ -90,13 +90,14 @@ fn bar_end(tab: BrowserTab, name: Str) -> Text? {
 fn after_marchetti_turns_down(first_price: Str, second_price: Str) -> BrowserTab {
   tab = open_tab("/")
   for (price, next) in [(first_price, "The Old Forge"), (second_price, "14 Orchard Lane")] {
-    tab.click("Book Marchetti")
     tab.type("Asking price", price)
+    tab.click("Book Marchetti")
     turn_down(tab, "Marchetti", "Too expensive")
     take_on(tab, next)
   }
 
   change_address(tab, "16 Orchard Lane")
+  tab.click("Another house")
   tab
 }
 
