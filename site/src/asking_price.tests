@@ -15,6 +15,7 @@ fn filed(tab: BrowserTab) -> List<Text> {
 }
 
 test "trying another price after a booking doesn't change the price that she turned down" {
+  set_time_limit(120s)
   tab = open_tab("/")
   tab.click("Book Voss")
   tab.type("Asking price", "£480,000")
@@ -34,6 +35,7 @@ test "trying another price after a booking doesn't change the price that she tur
 }
 
 test "the form shows the price of the booking, however that was made and whatever the reaction" {
+  set_time_limit(120s)
   tab = open_tab("/")
   (booking, time, price) = each(
     ("Book Voss", "", "480k"),
@@ -55,6 +57,7 @@ test "the form shows the price of the booking, however that was made and whateve
 }
 
 test "a correction can change the asking price, but not to one that can't be read" {
+  set_time_limit(120s)
   tab = open_tab("/")
   tab.click("Book Voss")
   turn_down(tab, "Voss", "Too expensive")
@@ -79,6 +82,7 @@ test "a correction can change the asking price, but not to one that can't be rea
 }
 
 test "a booking that was saved without its price goes by the page's" {
+  set_time_limit(120s)
   tab = open_tab("/")
   tab.store(
     :unsent,

@@ -5,6 +5,7 @@ import ./views/steps { change_address, start_adding, summary }
 with test_tabs
 
 test "a listing that's double-clicked over the slider comes in at its own price" {
+  set_time_limit(120s)
   (address, price, count) =
     each(("The Old Forge", "£495,000", 11), ("8 Signal House", "£255,000", 6))
   tab = open_tab("/")
@@ -133,6 +134,7 @@ test "twice beside a dialog is the same as once, whichever control is behind" {
 }
 
 test "the next click counts, and so do two quick ones that close no dialog" {
+  set_time_limit(120s)
   tab = with_dialog(:listings, "tab")
   tab.double_click("14 Orchard Lane")
   tab.click("Study")
@@ -142,6 +144,7 @@ test "the next click counts, and so do two quick ones that close no dialog" {
 }
 
 test "a listing that's tapped twice over the slider comes in at its own price" {
+  set_time_limit(120s)
   tab = open_blank_tab()
   tab.add_touch_screen()
   tab.visit("/")

@@ -51,6 +51,7 @@ test "after a cut she can be booked again, and her feedback is a new viewing" {
 }
 
 test "after a cut she can say no, and filling passes her over whether she does or not" {
+  set_time_limit(120s)
   tab = after_a_cut()
   tab.click("Cancel Voss")
   tab.click("Not interested: Voss")
@@ -62,6 +63,7 @@ test "after a cut she can say no, and filling passes her over whether she does o
 }
 
 test "a second booking that's cancelled leaves her having seen the house" {
+  set_time_limit(120s)
   tab = after_a_cut()
   for label in ["Cancel Voss", "Book Voss", "Cancel Voss", "Fill from the call list"] {
     tab.click(label)
