@@ -94,3 +94,16 @@ test "a booking that was saved without its price goes by the page's" {
   tab.click("Feedback from Voss")
   expect tab.value(field) == "£470,000"
 }
+
+test "booking again gives the form the new booking's price" {
+  set_time_limit(120s)
+  tab = open_tab("/")
+  tab.click("Book Voss")
+  tab.type("Asking price", "£440,000")
+  for label in ["Cancel Voss", "Book Voss"] { tab.click(label) }
+  tab.type("Asking price", "£480,000")
+  tab.click("Feedback from Voss")
+  expect tab.value(field) == "£440,000"
+  for label in ["Turned it down", "Too expensive", "Save"] { tab.click(label) }
+  expect bar_end(tab, "Voss") == "£430,000"
+}

@@ -142,3 +142,63 @@ test "giving a house its first address leaves the viewings of other houses that 
   correct(tab, longer)
   expect viewed_by(tab, "Ingrid Solberg") == [longer, "A 3-bed semi in Riverside"]
 }
+
+test "a correction makes one house of two spellings, and undoes what was inferred from two" {
+  set_time_limit(120s)
+  tab = open_tab("/")
+  book_and_turn_down(tab, "Solberg", "No study")
+  change_address(tab, "14 Orchard Ln")
+  tab.click("Another house")
+  book_and_turn_down(tab, "Solberg", "No study")
+  expect tab.is_visible("Inferences (28)")
+  expect tab.is_visible("Learned about Solberg: Needs a study.")
+
+  is_corrected = each(true, false)
+  if is_corrected {
+    change_address(tab, "14 Orchard Lane")
+    expect tab.has_text(css("dialog"), "A correction moves 1 viewing ")
+    tab.click("A correction")
+    expect tab.is_visible("Inferences (27)")
+    expect viewed_by(tab, "Ingrid Solberg") == ["14 Orchard Lane", "14 Orchard Lane"]
+  }
+
+  take_on(tab, "The Old Forge")
+  (count, place) = if is_corrected { (11, some(7)) } else { (10, none) }
+  expect summary(tab) == "The Old Forge suits {count} of 30 households"
+  expect tab.texts(css(".call h3")).find("Ingrid Solberg") == place
+}
+
+test "Undo follows two corrections, and each question counts the removed viewing apart" {
+  set_time_limit(120s)
+  tab = open_tab("/")
+  book_and_turn_down(tab, "Voss", "No parking")
+  remove_the_first_viewing(tab)
+  book_and_turn_down(tab, "Solberg", "No study")
+  for address in ["41 Orchard Lane", longer] {
+    change_address(tab, address)
+    expect tab.has_text(css("dialog"), "A correction moves 1 viewing ")
+    expect tab.has_text(css("dialog"), "It also moves 1 removed viewing, if you undo that.")
+    tab.click("A correction")
+  }
+
+  tab.click("Undo")
+  expect summary(tab) == "{longer} suits 7 of 30 households"
+  expect viewed_by(tab, "Eleanor Voss")[0] == longer
+}
+
+test "a house with no address remembers who turned it down, in filling and once it has one" {
+  set_time_limit(120s)
+  tab = open_tab("/")
+  change_address(tab, "")
+  book_and_turn_down(tab, "Voss", "Too expensive")
+  tab.type("Asking price", "£440,000")
+  for label in ["Cancel Voss", "Fill from the call list"] { tab.click(label) }
+  expect summary(tab) == "This house suits 10 of 30 households"
+  expect tab.texts(css(".visitor b"))
+    == ["Ellery", "Marchetti", "Whitlock", "Solberg", "Novak", "Nair"]
+
+  change_address(tab, "2 New Street")
+  expect tab.has_text(css("dialog"), "A correction moves 1 viewing ")
+  tab.click("A correction")
+  expect bar_end(tab, "Voss") == "£440,000"
+}

@@ -1,6 +1,6 @@
 // Someone who has seen the house can be rung again, and the call recorded like any other.
 import test_tabs { BrowserTab, css, open_tab }
-import ./views/steps { bar_end, change_address, summary, turn_down }
+import ./views/steps { bar_end, change_address, offer, summary, turn_down }
 
 with test_tabs
 
@@ -144,4 +144,24 @@ test "two visits that went just alike are two viewings, and removing one leaves 
   expect filed(tab) == ["£450,000 Liked it."] and tab.texts(css(".feedback")) == ["Liked it"]
   tab.click("Undo")
   expect filed(tab).size == 2
+}
+
+test "an offer at a second viewing outranks the first, until it's removed" {
+  set_time_limit(120s)
+  tab = after_a_cut()
+  for label in ["Cancel Voss", "Book Voss"] { tab.click(label) }
+  offer(tab, "Voss", "£435,000")
+  tab.type("Asking price", "£450,000")
+  expect summary(tab) == "14 Orchard Lane suits 9 of 30 households"
+  expect tab.texts(css(".call h3"))[0] == "Eleanor Voss" and bar_end(tab, "Voss") == "£600,000"
+  expect tab.texts(css(".call:first-child :is(.statement, .citation b)"))
+    == ["Will do without parking", "17 Abbey Street", "14 Orchard Lane"]
+
+  tab.click("Eleanor Voss")
+  expect tab.texts(css(".reaction"))[0] == "Offered £435,000."
+  tab.click(css(".viewing:first-of-type button"))
+  tab.click("Close")
+  expect summary(tab) == "14 Orchard Lane suits 8 of 30 households"
+  expect bar_end(tab, "Voss") == "£440,000"
+  expect tab.texts(css(".lapsed b")) == ["Voss"] and tab.texts(css(".feedback")) == ["Log feedback"]
 }

@@ -1,6 +1,7 @@
 import test_tabs { BrowserTab, css, open_tab, wait }
 import ./steps {
-  bar_end, change_address, change_entry, close_file, offer, open_file, summary, take_on, turn_down,
+  bar_end, change_address, change_entry, close_file, fill_in, offer, open_file, start_adding,
+  summary, take_on, turn_down,
 }
 
 with test_tabs
@@ -221,6 +222,20 @@ test "they stay out after a reload, in a second tab and for another house" {
   expect summary(open_tab("/")).ends_with("of 29 households") and bar_end(tab, "Voss") is none
 }
 
+test "their booking stops any price from filling Saturday, and their phone stays theirs" {
+  set_time_limit(120s)
+  tab = after_voss_stops_looking()
+  expect not tab.has_text(css(".thresholds"), "fill Saturday")
+  tab.click("Cancel Voss")
+  expect tab.is_visible("The most that can fill Saturday is £475,000")
+
+  start_adding(tab)
+  fill_in(tab, "Nadia Kerr", "07700 900436", "470k")
+  tab.type("Position", "Cash buyer")
+  tab.click("Save")
+  expect tab.texts(css("dialog [role=alert]")) == ["That's already the number of Eleanor Voss."]
+}
+
 const count_again = "Count earlier viewings again: Price"
 
 test "a new phone sets nothing aside, and a new budget does until she counts them again" {
@@ -267,6 +282,45 @@ test "each point has the day of its last restating, and is counted again by itse
   expect tab.count(css("dialog .statement")) == 0 and tab.is_visible("Set aside on area and price.")
   tab.click(count_again)
   expect tab.texts(css("dialog .statement")) == ["Will stretch to £382,000"]
+}
+
+test "a wish that becomes a deal breaker, and then a wish again, is still restated" {
+  set_time_limit(120s)
+  tab = open_tab("/")
+  open_file(tab, "Eleanor Voss")
+  for label in ["Change the entry for Eleanor Voss", "Parking: Deal breaker", "Save"] {
+    tab.click(label)
+  }
+
+  expect summary(tab) == "14 Orchard Lane suits 8 of 30 households"
+  expect tab.texts(css(".restated .point p")) == ["Parking, restated on 1 Mar 2027"]
+
+  for label in ["Change the entry for Eleanor Voss", "Parking: Wish", "Save"] { tab.click(label) }
+  close_file(tab)
+  expect summary(tab) == "14 Orchard Lane suits 9 of 30 households"
+  expect tab.is_visible("Inferences (26)") and bar_end(tab, "Voss") == "£550,000"
+  expect tab.texts(css(".call:nth-child(7) :is(h3, .verdict)"))
+    == ["Eleanor Voss", "One compromise: no parking."]
+
+  open_file(tab, "Eleanor Voss")
+  tab.click("Count earlier viewings again: Parking")
+  expect tab.is_visible("Inferences (27)") and bar_end(tab, "Voss") == "£600,000"
+}
+
+test "what's inferred about a new budget starts switched on, and another point's switch stays off" {
+  set_time_limit(120s)
+  tab = open_tab("/")
+  open_file(tab, "Sofia Marchetti")
+  for at in 1..=2 { tab.click(css("dialog .lesson:nth-child({at}) input")) }
+  expect tab.texts(css("dialog .lesson.off .statement"))
+    == ["Will do without a study", "Will stretch to £472,000"]
+
+  close_file(tab)
+  change_entry(tab, "Sofia Marchetti", "Budget", "£430,000")
+  tab.click(count_again)
+  expect tab.is_checked("Marchetti: Will stretch to £472,000")
+  expect not tab.is_checked("Marchetti: Will do without a study")
+  expect bar_end(tab, "Marchetti") == "£472,000"
 }
 
 fn restate_marchetti(tab: BrowserTab) {
