@@ -170,7 +170,7 @@ pub fn log_feedback(given: Feedback, is_correction: Bool, heard: Int) {
 }
 
 pub fn is_logged(household: Int, viewing: Viewing) -> Bool {
-  @logged.any(entry => entry.is_filed_as(household, viewing))
+  @logged.any(entry => entry.is_viewing(household, viewing))
 }
 
 // A viewing that was removed, and the desk as it was until then.

@@ -59,7 +59,7 @@ pub fn verdict(profile: Profile, house: House, price: Price) -> Text {
 // The verdict, which also says that they turned the house down when that isn't what decides it.
 pub fn full_verdict(profile: Profile, house: House, price: Price) -> Text {
   plain = verdict(profile, house, price)
-  last = profile.last_viewing else return plain
+  last = profile.last_viewing_on_file else return plain
   if last.reaction is not :rejected(_) { return plain }
   match profile.obstacle(house, price) {
     some(:turned_down(_)) => plain

@@ -4,8 +4,9 @@ import random { Rng }
 import test_tabs { BrowserTab, css, open_tab }
 import time { Date }
 import ./lesson_words
-import ./rules/buyers { Buyer, Position, Reaction, Viewing }
+import ./rules/buyers { Buyer, Position, Reaction, Viewing, Visit }
 import ./rules/feedback { Feedback }
+import ./rules/fixtures { logged_in }
 import ./rules/house { Area, Feature, House, Kind, Price }
 import ./rules/households { Household }
 import ./rules/matching { Switch }
@@ -92,7 +93,9 @@ fn Expected.correct(edit self, address: Str) {
 
 fn Expected.has_viewed(self, id: Int) -> Bool {
   @logged.any(
-    entry => entry.household == id and entry.listing == @listing and @is_at(entry.viewing)
+    entry => entry.household == id
+      and entry.viewing.visit?.listing == @listing
+      and @is_at(entry.viewing)
   )
 }
 
@@ -212,10 +215,11 @@ fn check_page(tab: BrowserTab, expected: Expected) {
   }
 }
 
+// The visits aren't compared, since the page numbers a listing for each key of an address.
 fn check_log(tab: BrowserTab, expected: Expected) {
   saved = json.try_decode<Desk>(tab.stored(:unsent, "desk") else "")
-  expect (saved?.logged else []).map(entry => entry.viewing)
-    == expected.logged.map(entry => entry.viewing)
+  expect (saved?.logged else []).map(entry => Viewing { ..entry.viewing, visit: none })
+    == expected.logged.map(entry => Viewing { ..entry.viewing, visit: none })
 }
 
 fn open_with(saved: Desk) -> BrowserTab {
@@ -247,7 +251,7 @@ fn some_feedback(edit rng: Rng, household: Int) -> Feedback {
   }
 
   viewing = Viewing { date, house, asking: listing.price, reaction }
-  Feedback { listing: rng.below(3), household, viewing }
+  logged_in(rng.below(3), household, viewing)
 }
 
 test "the page shows the model's lists for any saved house, price, switches and feedback" (
@@ -282,7 +286,8 @@ test "the page shows the model's lists for any saved house, price, switches and 
   to_come = Set.of(ids[..6].filter(id => saved.saturday.is_booked(id) and rng.chance(0.3)))
   for edit entry in saved.logged {
     if not to_come.has(entry.household) {
-      entry.booking = saved.saturday.booking_number(entry.household)
+      booking = saved.saturday.booking_number(entry.household)
+      entry.viewing.visit = entry.viewing.visit.map(visit => Visit { ..visit, booking })
     }
   }
 
@@ -302,7 +307,7 @@ test "the page shows the model's lists for any saved house, price, switches and 
       household: id,
       address: house.address,
     }),
-    logged: saved.logged.sorted_by(entry => entry.listing),
+    logged: saved.logged.sorted_by(entry => entry.visit().listing),
   })
 }
 
@@ -447,7 +452,7 @@ fn log_a_viewing(tab: BrowserTab, edit expected: Expected, edit rng: Rng) {
   date = Date.of(2027, 3, 1) else panic("this is the day on which a test starts")
   asking = expected.told.get(id) else panic("they were booked")
   viewing = Viewing { date, house: expected.house, asking, reaction, remark }
-  expected.logged.push(Feedback { listing: expected.listing, household: id, viewing })
+  expected.logged.push(logged_in(expected.listing, id, viewing))
   _ = expected.to_come.swap_remove(id)
 
   if rng.chance(0.5) {

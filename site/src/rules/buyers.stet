@@ -19,7 +19,8 @@ pub const cut_worth_a_call = 10_000
 
 pub type Reaction = offered(amount: Price) | liked | rejected(reasons: List<Topic>)
 
-// One of a household's bookings, in one listing.
+// One of a household's bookings, in one listing. Listings are numbered as they're taken on, so a
+// house that's taken on again has new visits.
 pub data Visit { listing: Int, booking: Int }
 
 pub data Viewing {
@@ -29,11 +30,18 @@ pub data Viewing {
   reaction: Reaction,
   remark: Text = "",
   revision: Int = 0,  // Its household's revision when it was first logged.
-  // In a file, this tells a viewing that she logged from another that went just alike.
+  // Each viewing that she logged has one, which tells it from another that went just alike. The
+  // register's own have none.
   visit: Visit? = none,
 }
 
 pub Viewing is Json
+
+// Whether it counts as a viewing of the house that a listing has at this address. With no address
+// to go by, an older viewing could be of any house, so only one from that listing counts.
+pub fn Viewing.counts_for(self, address: Str, is_in_that_listing: Bool) -> Bool {
+  @house.is_at(address) and (is_in_that_listing or @house.has_address())
+}
 
 pub fn Viewing.is_offer(self) -> Bool { @reaction is :offered(_) }
 

@@ -5,43 +5,85 @@ import ./house { Feature, House, max_bedrooms }
 import ./households { Household }
 import ./needs { Topic }
 
-// Listings are numbered as they're taken on, so a house that's taken on again has new viewings.
+// One viewing that she logged, just as its household's file has it.
 pub data Feedback {
+  household: Int,
+  viewing: Viewing,
+  carried_in: Int? = none,  // The listing in which its address was last corrected.
+} where viewing.visit is not none
+
+pub Feedback is Json
+
+// Saved work has the visit beside the viewing, where earlier versions of the page look for it.
+pub data SavedFeedback {
   listing: Int,
   household: Int,
   viewing: Viewing,
-  booking: Int = 0,         // Which of their bookings in that listing they came to.
-  carried_in: Int? = none,  // The listing in which its address was last corrected.
+  booking: Int = 0,
+  carried_in: Int? = none,
 }
 
-pub Feedback is Json
+pub Feedback is StandIn {
+  fn stand_in(self) -> SavedFeedback {
+    SavedFeedback {
+      listing: @visit().listing,
+      household: @household,
+      viewing: Viewing { ..@viewing, visit: none },
+      booking: @visit().booking,
+      carried_in: @carried_in,
+    }
+  }
+
+  fn from_stand_in(take saved: SavedFeedback) -> Feedback? {
+    SavedFeedback { listing, household, viewing, booking, carried_in } = take saved
+    Feedback {
+      household,
+      viewing: Viewing { ..viewing, visit: Visit { listing, booking } },
+      carried_in,
+    }
+  }
+}
 
 // A change to the address of one listing's house, which she said was still the same house.
 pub data Correction { listing: Int, from: Text, to: Text }
 pub Correction is Json
 
-// The number alone doesn't say which house it was, since older saved work can have two under one.
-pub fn Feedback.is_about(self, listing: Int, household: Int, house: House) -> Bool {
-  @listing == listing and @household == household and @viewing.house.is_same_as(house)
+pub fn Feedback.visit(self) -> Visit { @viewing.visit else panic("feedback is from a visit") }
+
+// The comparisons below go from the narrowest to the widest.
+
+// Whether it's this very viewing, with all that was said at it.
+pub fn Feedback.is_viewing(self, household: Int, viewing: Viewing) -> Bool {
+  @household == household and @viewing == viewing
+}
+
+// Whether it's from this one booking of theirs, whatever was said at it.
+pub fn Feedback.is_from_visit(self, household: Int, visit: Visit, house: House) -> Bool {
+  @visit().booking == visit.booking and @is_from_listing(household, visit.listing, house)
 }
 
 pub fn Feedback.is_same_visit(self, other: Feedback) -> Bool {
-  @booking == other.booking and @is_about(other.listing, other.household, other.viewing.house)
+  @is_from_visit(other.household, other.visit(), other.viewing.house)
+}
+
+// Whether it's from any booking of theirs in this listing. The number alone doesn't say which house
+// it was, since older saved work can have two under one.
+pub fn Feedback.is_from_listing(self, household: Int, listing: Int, house: House) -> Bool {
+  @household == household and @visit().listing == listing and @viewing.house.is_same_as(house)
 }
 
 // Whether it was logged in this listing, or a correction has carried it along since that began.
-pub fn Feedback.is_recent(self, listing: Int) -> Bool {
-  @listing == listing or @carried_in == some(listing)
+pub fn Feedback.is_logged_or_carried_in(self, listing: Int) -> Bool {
+  @visit().listing == listing or @carried_in == some(listing)
 }
 
 // Whether it's of the house that this listing has at this address, however long ago it was logged.
-// With no address to go by, an older viewing could be of any house.
-pub fn Feedback.is_of(self, listing: Int, address: Str) -> Bool {
-  @viewing.house.is_at(address) and (@is_recent(listing) or @viewing.house.has_address())
+pub fn Feedback.belongs_to_house(self, listing: Int, address: Str) -> Bool {
+  @viewing.counts_for(address, @is_logged_or_carried_in(listing))
 }
 
 pub fn Feedback.after(take self, correction: Correction) -> Feedback {
-  if not @is_of(correction.listing, correction.from) { return self }
+  if not @belongs_to_house(correction.listing, correction.from) { return self }
   Feedback { ..@at(correction.to), carried_in: correction.listing }
 }
 
@@ -49,21 +91,12 @@ pub fn Feedback.at(take self, address: Str) -> Feedback {
   Feedback { ..self, viewing: Viewing { ..@viewing, house: House { ..@viewing.house, address } } }
 }
 
-// The viewing as its household's file has it. Those of two visits are never equal.
-pub fn Feedback.filed(self) -> Viewing {
-  Viewing { ..@viewing, visit: Visit { listing: @listing, booking: @booking } }
-}
-
-pub fn Feedback.is_filed_as(self, household: Int, viewing: Viewing) -> Bool {
-  @household == household and @filed() == viewing
-}
-
 pub spec fn is_logged_for(household: Int, viewing: Viewing, logged: [Feedback]) -> Bool {
-  any entry in logged { entry.is_filed_as(household, viewing) }
+  any entry in logged { entry.is_viewing(household, viewing) }
 }
 
 // These are in the order in which she began to log them. A correction or an Undo can move an entry
-// in the log, but never changes its listing or its booking.
+// in the log, but never changes its visit.
 pub fn logged_for(household: Int, logged: [Feedback]) -> List<Viewing> {
   claim every viewing: Viewing {
     result.has(viewing) == is_logged_for(household, viewing, logged)
@@ -71,8 +104,8 @@ pub fn logged_for(household: Int, logged: [Feedback]) -> List<Viewing> {
 
   logged
     .filter(entry => entry.household == household)
-    .sorted_by(entry => (entry.listing, entry.booking))
-    .map(entry => entry.filed())
+    .sorted_by(entry => (entry.visit().listing, entry.visit().booking))
+    .map(entry => entry.viewing)
 }
 
 // Feedback adds to a household's history, and never changes what they declared.

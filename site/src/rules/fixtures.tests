@@ -1,6 +1,7 @@
 // Small houses, viewings and buyers, for the rules' tests to vary.
 import time { Date }
-import ./buyers { Buyer, Reaction, Viewing }
+import ./buyers { Buyer, Reaction, Viewing, Visit }
+import ./feedback { Feedback }
 import ./house { Feature, House, Price }
 import ./households { Household }
 import ./needs { Need }
@@ -15,6 +16,10 @@ pub fn semi(lacks: [Feature] = [], address: Str = "1 Test Row") -> House {
 pub fn seen(day: Int, house: House, reaction: Reaction, asking: Price = 400_000) -> Viewing {
   date = Date.of(2026, 10, day) else panic("October has no such day")
   Viewing { date, house: House { ..house, address: "{day} October Road" }, asking, reaction }
+}
+
+pub fn logged_in(listing: Int, household: Int, viewing: Viewing, booking: Int = 0) -> Feedback {
+  Feedback { household, viewing: Viewing { ..viewing, visit: Visit { listing, booking } } }
 }
 
 pub fn buyer(

@@ -173,8 +173,7 @@ pub fn Household.counted_on(self, topic: Topic) -> List<Viewing> {
   @viewings().filter(viewing => not @is_set_aside(viewing, topic))
 }
 
-// `recent` has their viewings that were logged or carried along since the house was taken on. For a
-// house with no address only those count, or else it would pass for any other like it.
+// `recent` has their viewings that were logged or carried along since the house was taken on.
 pub fn Household.last_viewing_of(self, house: House, recent: [Viewing]) -> Viewing? {
   claim if result is some(last) {
     @viewings().has(last)
@@ -188,9 +187,7 @@ pub fn Household.last_viewing_of(self, house: House, recent: [Viewing]) -> Viewi
     }
   }
 
-  @viewings().last_where(
-    viewing => viewing.house.is_same_as(house) and (house.has_address() or recent.has(viewing))
-  )
+  @viewings().last_where(viewing => viewing.counts_for(house.address, recent.has(viewing)))
 }
 
 pub fn distinct<T: Equal + Copy>(take items: List<T>) -> List<T> {

@@ -22,8 +22,8 @@ pub data Profile {
   household: Household,
   wishes: List<Need>,
   lessons: List<Lesson>,
-  // When they last saw the house that's being matched, if they have.
-  last_viewing: Viewing? = none,
+  // When they last saw the house that's being matched, in this listing or at any time before.
+  last_viewing_on_file: Viewing? = none,
 }
 
 // The household taken at its word.
@@ -34,15 +34,15 @@ pub fn Profile.as_stated(household: Household) -> Profile {
 pub fn Profile.new(
   household: Household,
   switched_off: [Switch],
-  last_viewing: Viewing? = none,
+  last_viewing_on_file: Viewing? = none,
 ) -> Profile {
   lessons =
     learn(household).filter(lesson => not switched_off.has(switch_for(household.id, lesson)))
-  Profile { household, wishes: household.wishes(), lessons, last_viewing }
+  Profile { household, wishes: household.wishes(), lessons, last_viewing_on_file }
 }
 
 pub fn Profile.has_turned_down(self, price: Price) -> Bool {
-  @last_viewing is some(last) and last.rules_out(price)
+  @last_viewing_on_file is some(last) and last.rules_out(price)
 }
 
 pub fn Profile.is_compromise(self, wish: Need, house: House, price: Price) -> Bool {
@@ -120,6 +120,6 @@ pub fn Profile.obstacle(self, house: House, price: Price) -> Obstacle? {
   if price > @household.ceiling() { return :ceiling(@household.ceiling()) }
   missed = @compromises(house, price)
   if missed.size > max_compromises { return :compromises(missed) }
-  if @last_viewing is some(last) and last.rules_out(price) { return :turned_down(last) }
+  if @last_viewing_on_file is some(last) and last.rules_out(price) { return :turned_down(last) }
   :lesson(try @lessons.first_where(lesson => @is_ruled_out_by(lesson, house, price)))
 }

@@ -65,7 +65,7 @@ test "viewings aren't blamed when the stated wishes would rule the house out any
 }
 
 fn after_seeing(reaction: Reaction, asking: Price) -> Profile {
-  Profile(alone(buyer()), [], last_viewing: seen(1, semi(), reaction, asking: asking))
+  Profile(alone(buyer()), [], last_viewing_on_file: seen(1, semi(), reaction, asking: asking))
 }
 
 test "turning a house down for anything but its price, or for nothing, rules it out at any price" {

@@ -1,6 +1,6 @@
 // A slow, plain version of README.md's "How it decides". It uses the rules' types and none of their
 // functions, so that a slip in one of those isn't in here too.
-import ./buyers { Buyer, Viewing, Visit }
+import ./buyers { Buyer, Viewing }
 import ./feedback { Feedback }
 import ./house { Area, Feature, House, Kind, Price }
 import ./lessons { Lesson }
@@ -55,14 +55,11 @@ pub fn files(
 
   for entry in logged {
     if edit found.get(entry.household) is some(file) {
-      viewing = Viewing {
-        ..entry.viewing,
-        visit: Visit { listing: entry.listing, booking: entry.booking },
+      add_once(edit file.viewings, entry.viewing)
+      file.visits.push(entry.viewing)
+      if entry.viewing.visit?.listing == listing or brought.has(entry.viewing.remark) {
+        file.recent.push(entry.viewing)
       }
-
-      add_once(edit file.viewings, viewing)
-      file.visits.push(viewing)
-      if entry.listing == listing or brought.has(entry.viewing.remark) { file.recent.push(viewing) }
     }
   }
 
@@ -173,7 +170,7 @@ pub fn place(house: House) -> Text { house.address.lower_ascii().replace(" ", ""
 
 // Whether a viewing that she logged is of the house on the desk.
 pub fn is_of(entry: Feedback, house: House, listing: Int, brought: [Text]) -> Bool {
-  is_recent = entry.listing == listing or brought.has(entry.viewing.remark)
+  is_recent = entry.viewing.visit?.listing == listing or brought.has(entry.viewing.remark)
   place(entry.viewing.house) == place(house) and (place(house) != "" or is_recent)
 }
 

@@ -183,16 +183,17 @@ pub proof fn every_visit_is_filed(
 ) {
   require logged.has(one) and logged.has(other)
   require one.household == household.id and other.household == household.id
-  require one.listing != other.listing or one.booking != other.booking
+  require one.visit() != other.visit()
 
   spec viewings = with_feedback(household, logged).viewings()
-  claim viewings.has(one.filed()) and viewings.has(other.filed()) and one.filed() != other.filed()
+  claim viewings.has(one.viewing) and viewings.has(other.viewing) and one.viewing != other.viewing
 }
 
 // Two viewings of one house are still that after a correction, which is all that's done to the log
 // (see `correct_address`) or to feedback that comes back to it.
 pub proof fn a_correction_splits_no_house(made: Correction, one: Feedback, other: Feedback) {
-  spec are_its_own = one.is_of(made.listing, made.from) and other.is_of(made.listing, made.from)
+  spec are_its_own = one.belongs_to_house(made.listing, made.from)
+    and other.belongs_to_house(made.listing, made.from)
 
   require one.viewing.house.is_same_as(other.viewing.house)
   require one.viewing.house.has_address() or are_its_own
@@ -200,7 +201,7 @@ pub proof fn a_correction_splits_no_house(made: Correction, one: Feedback, other
   claim one.after(made).viewing.house.is_same_as(other.after(made).viewing.house)
 
   // They stay the house's own even if its address is cleared, and so follow the next one too.
-  claim if are_its_own { one.after(made).is_of(made.listing, made.to) }
+  claim if are_its_own { one.after(made).belongs_to_house(made.listing, made.to) }
 }
 
 // A household that has made no offer is never rung about a house that its own words rule out.
@@ -295,9 +296,9 @@ pub proof fn the_latest_viewing_decides(desk: Desk, register: [Buyer], file: Hou
 }
 
 proof fn a_viewing_only_rules_out(unseen: Profile, latest: Viewing?, house: House, price: Price) {
-  require unseen.last_viewing is none
+  require unseen.last_viewing_on_file is none
 
-  spec seen = Profile { ..unseen, last_viewing: latest }
+  spec seen = Profile { ..unseen, last_viewing_on_file: latest }
   claim seen.suits(house, price) == (unseen.suits(house, price) and not seen.has_turned_down(price))
 }
 
@@ -457,7 +458,7 @@ pub proof fn feedback_moves_nobody_else(
   claim before.prospects(register).has(prospect) and after.prospects(register).has(prospect)
   claim identical(after.saturday, before.saturday)
   claim every came in after.prospects(register) {
-    if before.is_from_booking(given, came.id) { not after.has_lapsed(came, after.price) }
+    if before.is_from_latest_booking(given, came.id) { not after.has_lapsed(came, after.price) }
   }
 
   their_feedback_is_kept(before, after, given, household.id)
@@ -563,7 +564,7 @@ pub proof fn filling_books_only_the_willing(desk: Desk, register: [Buyer], id: I
   require desk.filled(desk.prospects(register), desk.price).is_booked(id)
   require not desk.saturday.is_booked(id)
   claim any call in desk.calls(register) { call.id == id }
-  claim not desk.has_refused(id, desk.house) and not desk.has_viewed(id)
+  claim not desk.has_refused(id, desk.house) and not desk.came_in_this_listing(id)
 }
 
 // Nor does it book anyone whose file has a viewing at this address, whenever that was.
@@ -575,7 +576,7 @@ pub proof fn filling_brings_nobody_back(desk: Desk, register: [Buyer], household
 
   spec prospects = desk.prospects(register)
   prove any prospect in prospects {
-    prospect.id == household.id and prospect.profile.last_viewing is none
+    prospect.id == household.id and prospect.profile.last_viewing_on_file is none
   }
 
   spec theirs = assess(household, desk.switched_off, desk.house, desk.recent())
@@ -583,7 +584,7 @@ pub proof fn filling_brings_nobody_back(desk: Desk, register: [Buyer], household
   prove every prospect in prospects { prospect.id != household.id or prospect == theirs }
 
   // So it's their own file that has no viewing there.
-  prove theirs.profile.last_viewing is none
+  prove theirs.profile.last_viewing_on_file is none
 }
 
 // Wherever she leaves the slider after a booking, its feedback starts out the same.

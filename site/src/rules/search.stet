@@ -21,8 +21,8 @@ pub fn assess(
   house: House,
   recent: [Feedback],
 ) -> Prospect {
-  last_viewing = household.last_viewing_of(house, logged_for(household.id, recent))
-  profile = Profile(household, switched_off, last_viewing: last_viewing)
+  last_viewing_on_file = household.last_viewing_of(house, logged_for(household.id, recent))
+  profile = Profile(household, switched_off, last_viewing_on_file: last_viewing_on_file)
   Prospect {
     id: household.id,
     profile,

@@ -1,7 +1,7 @@
 // The agent's work in progress, and the changes that she can make to it.
 import json { Json }
 import time { Date }
-import ./buyers { Buyer, Viewing }
+import ./buyers { Buyer, Viewing, Visit }
 import ./feedback { Correction, Feedback, with_feedback }
 import ./house { House, Price, max_price }
 import ./households { Household }
@@ -42,7 +42,7 @@ pub fn Desk.files(self, register: [Buyer]) -> List<Household> {
 pub fn Desk.recent(self) -> List<Feedback> { @logged.filter(entry => @is_recent(entry)) }
 
 pub fn Desk.is_recent(self, entry: Feedback) -> Bool {
-  entry.is_recent(@listing) and entry.viewing.house.is_same_as(@house)
+  entry.is_logged_or_carried_in(@listing) and entry.viewing.house.is_same_as(@house)
 }
 
 pub fn Desk.prospects(self, register: [Buyer]) -> List<Prospect> {
@@ -168,7 +168,7 @@ pub fn Desk.take_on(edit self, house: House, price: Price) {
   claim @house == house and @price == price and identical(@saturday, Saturday())
   claim identical(@switched_off, old @switched_off) and identical(@logged, old @logged)
   claim identical(@changed, old @changed)
-  claim @listing > old @listing and every household: Int { not @has_viewed(household) }
+  claim @listing > old @listing and every household: Int { not @came_in_this_listing(household) }
   claim every household: Int {
     every place: House {
       if place.has_address() {
@@ -185,7 +185,7 @@ pub fn Desk.take_on(edit self, house: House, price: Price) {
 
   // A number is never used twice, since a form or a question may still be open on the last house.
   var unused = @listing + 1
-  while @logged.any(entry => entry.listing == unused) { unused += 1 }
+  while @logged.any(entry => entry.visit().listing == unused) { unused += 1 }
   (@house, @price, @saturday, @listing) = (house, price, Saturday(), unused)
 }
 
@@ -198,7 +198,9 @@ pub fn Desk.try_readdress(edit self, address: Str, is_midway: Bool) -> Bool {
   claim if result { @house.address == address } else { identical(self, old self) }
   claim if result {
     every id: Int {
-      not (old @saturday.is_booked(id) or old @saturday.declined.has(id) or old @has_viewed(id))
+      not (old @saturday.is_booked(id)
+        or old @saturday.declined.has(id)
+        or old @came_in_this_listing(id))
     }
   }
 
@@ -215,7 +217,7 @@ pub fn Desk.try_readdress(edit self, address: Str, is_midway: Bool) -> Bool {
 
 // How many viewings a correction of the address would move.
 pub fn Desk.carried_count(self) -> Int {
-  @logged.count(entry => entry.is_of(@listing, @house.address))
+  @logged.count(entry => entry.belongs_to_house(@listing, @house.address))
 }
 
 // The house's bookings, refusals and logged viewings go with it. A refusal from before it was
@@ -324,52 +326,52 @@ pub fn Desk.set_switch(edit self, switch: Switch, is_on: Bool) {
   if not is_on { @switched_off.push(switch) }
 }
 
-// Whether it's from that household's latest booking of the house on the desk.
-pub fn Desk.is_from_booking(self, entry: Feedback, household: Int) -> Bool {
-  entry.is_about(@listing, household, @house)
-    and entry.booking == @saturday.booking_number(household)
+pub fn Desk.latest_visit(self, household: Int) -> Visit {
+  Visit { listing: @listing, booking: @saturday.booking_number(household) }
+}
+
+pub fn Desk.is_from_latest_booking(self, entry: Feedback, household: Int) -> Bool {
+  entry.household == household and entry.is_from_visit(household, @latest_visit(household), @house)
 }
 
 // What a household made of the house at their latest booking, if that has been logged.
 pub fn Desk.feedback_from(self, household: Int) -> Viewing? {
   claim if result is some(viewing) { viewing.house.is_same_as(@house) }
 
-  @logged.first_where(entry => @is_from_booking(entry, household))?.viewing
+  @logged.first_where(entry => @is_from_latest_booking(entry, household))?.viewing
 }
 
 // What a booking's feedback form starts with. A correction starts from what was logged, with its
 // date, its house and its asking price.
 pub fn Desk.draft_feedback(self, household: Int, date: Date) -> Feedback {
-  claim @is_from_booking(result, household)
+  claim @is_from_latest_booking(result, household)
   claim match @feedback_from(household) {
     some(logged) => result.viewing == logged
     none => result.viewing.asking == (@saturday.asking_for(household) else @price)
   }
 
   asking = @saturday.asking_for(household) else @price
-  fresh = Viewing { date, house: @house, asking, reaction: :liked }
-  viewing = @feedback_from(household) else fresh
-  Feedback { listing: @listing, household, viewing, booking: @saturday.booking_number(household) }
+  fresh = Viewing { date, house: @house, asking, reaction: :liked, visit: @latest_visit(household) }
+  Feedback { household, viewing: @feedback_from(household) else fresh }
 }
 
-// Whether they've come to their latest booking.
-pub fn Desk.has_come(self, household: Int) -> Bool {
+pub fn Desk.came_to_latest_booking(self, household: Int) -> Bool {
   claim result == (@feedback_from(household) is not none)
 
-  @logged.any(entry => @is_from_booking(entry, household))
+  @logged.any(entry => @is_from_latest_booking(entry, household))
 }
 
-// Whether they've come to any since the house was taken on. Their file may have earlier viewings.
-pub fn Desk.has_viewed(self, household: Int) -> Bool {
-  claim if @has_come(household) { result }
+// At any booking since the house was taken on. Their file may have earlier viewings too.
+pub fn Desk.came_in_this_listing(self, household: Int) -> Bool {
+  claim if @came_to_latest_booking(household) { result }
 
-  @logged.any(entry => entry.is_about(@listing, household, @house))
+  @logged.any(entry => entry.is_from_listing(household, @listing, @house))
 }
 
 // This replaces what that household said about that house at that booking, and nothing else.
 pub fn Desk.log_feedback(edit self, given: Feedback) {
   claim identical(self, Desk { ..old self, logged: @logged })
-  claim if @is_from_booking(given, given.household) {
+  claim if @is_from_latest_booking(given, given.household) {
     @feedback_from(given.household) == some(given.viewing)
   }
 
@@ -378,8 +380,7 @@ pub fn Desk.log_feedback(edit self, given: Feedback) {
   // Nothing is lost that was said by another household, at another booking or of another house.
   claim every entry in old @logged {
     is_corrected = entry.household == given.household
-      and entry.listing == given.listing
-      and entry.booking == given.booking
+      and entry.viewing.visit == given.viewing.visit
       and entry.viewing.house.is_same_as(given.viewing.house)
     is_corrected or @logged.has(entry)
   }
@@ -391,11 +392,11 @@ pub fn Desk.log_feedback(edit self, given: Feedback) {
 pub fn Desk.remove_feedback(edit self, household: Int, viewing: Viewing) {
   claim identical(self, Desk { ..old self, logged: @logged })
   claim every entry: Feedback {
-    is_removed = entry.household == household and entry.filed() == viewing
+    is_removed = entry.household == household and entry.viewing == viewing
     @logged.has(entry) == (old @logged.has(entry) and not is_removed)
   }
 
-  @logged.retain(entry => not entry.is_filed_as(household, viewing))
+  @logged.retain(entry => not entry.is_viewing(household, viewing))
 }
 
 // Puts back a viewing that was removed from the desk `before`, unless the same visit has been
@@ -407,7 +408,7 @@ pub fn Desk.restore_feedback(edit self, before: Desk, household: Int, viewing: V
 
   count = @logged.size
   for at, removed in before.logged {
-    if not removed.is_filed_as(household, viewing) { continue }
+    if not removed.is_viewing(household, viewing) { continue }
     entry = @as_corrected(removed, before.corrections.size)
     is_logged_again = @logged.any(
       other => other.is_same_visit(entry) and (other == entry or not before.logged.has(other))
@@ -422,23 +423,23 @@ pub fn Desk.restore_feedback(edit self, before: Desk, household: Int, viewing: V
 // Whether a correction of the address would move that viewing, if it were put back.
 pub fn Desk.would_carry(self, before: Desk, household: Int, viewing: Viewing) -> Bool {
   before.logged.any(removed => {
-    removed.is_filed_as(household, viewing)
-      and @as_corrected(removed, before.corrections.size).is_of(@listing, @house.address)
+    removed.is_viewing(household, viewing)
+      and @as_corrected(removed, before.corrections.size).belongs_to_house(@listing, @house.address)
   })
 }
 
 // A booking outlives a change to the house or its price, since the buyers have been told to come.
 // It's flagged if the house no longer suits them, unless they've already come to it.
 pub fn Desk.has_lapsed(self, booked: Prospect, price: Price) -> Bool {
-  not booked.is_in(price) and not @has_come(booked.id)
+  not booked.is_in(price) and not @came_to_latest_booking(booked.id)
 }
 
 // Whether they have yet to be booked, say no or see the house.
 pub fn Desk.can_invite(self, prospect: Prospect) -> Bool {
   @saturday.can_invite(prospect.id)
     and not @has_refused(prospect.id, @house)
-    and not @has_viewed(prospect.id)
-    and prospect.profile.last_viewing is none
+    and not @came_in_this_listing(prospect.id)
+    and prospect.profile.last_viewing_on_file is none
 }
 
 pub fn Desk.book(edit self, household: Int) {
@@ -450,8 +451,8 @@ pub fn Desk.book(edit self, household: Int) {
   // No feedback that was logged for an earlier booking is taken for the new one's.
   claim every entry in @logged {
     is_new = @saturday.is_booked(household) and not old @saturday.is_booked(household)
-    if is_new and entry.booking <= old @saturday.booking_number(household) {
-      not @is_from_booking(entry, household)
+    if is_new and entry.visit().booking <= old @saturday.booking_number(household) {
+      not @is_from_latest_booking(entry, household)
     }
   }
 
@@ -526,7 +527,7 @@ pub fn Desk.most_that_fills(self, prospects: [Prospect]) -> Price? {
   waiting = prospects.filter(prospect => @can_invite(prospect))
   var most: Price = if free == 0 { max_price } else { try highest_price_for(free, waiting) }
   for prospect in prospects {
-    if @saturday.is_booked(prospect.id) and not @has_come(prospect.id) {
+    if @saturday.is_booked(prospect.id) and not @came_to_latest_booking(prospect.id) {
       most = min(most, try prospect.limit)
     }
   }

@@ -1,6 +1,6 @@
 import random { Rng }
 import ./buyers { Position, Reaction }
-import ./fixtures { buyer, seen, semi }
+import ./fixtures { buyer, logged_in, seen, semi }
 import ./house { Area, Feature, Kind }
 import ./lessons { Lesson, Shift }
 import ./model { Kept }
@@ -77,7 +77,7 @@ fn some_waverer(edit rng: Rng) -> Buyer {
 
 // The log is drawn in any order, and its listings say what came first.
 fn model_files(register: [Buyer], desk: Desk) -> List<model.File> {
-  model.files(register, desk.logged.sorted_by(entry => entry.listing), desk.listing)
+  model.files(register, desk.logged.sorted_by(entry => entry.visit().listing), desk.listing)
 }
 
 // A register, and a desk with feedback and about a quarter of the lessons switched off.
@@ -87,7 +87,7 @@ fn some_work(seed: u32) -> (List<Buyer>, Desk) {
   var desk = Desk { house: some_house(edit rng), price: pick(edit rng, prices) }
   for _ in 0..rng.below(8) {
     (listing, household) = (rng.below(3), rng.below(9))
-    desk.logged.push(Feedback { listing, household, viewing: some_viewing(edit rng) })
+    desk.logged.push(logged_in(listing, household, some_viewing(edit rng)))
   }
 
   for file in model_files(register, desk) {
@@ -267,21 +267,21 @@ fn Session.give_feedback(edit self, edit rng: Rng, id: Int) {
   if rng.chance(0.3) {
     @desk.saturday.cancel(id)
     @desk.book(id)
-    expect not @desk.has_come(id)
+    expect not @desk.came_to_latest_booking(id)
   }
 
   (earlier, booking) = (@desk.feedback_from(id), @desk.saturday.booking_number(id))
   remark = earlier?.remark else @unique_text()
   @said.retain(entry => entry.viewing.remark != remark)
   if earlier is some(viewing) and rng.chance(0.4) {
-    due = Feedback { listing: @desk.listing, household: id, viewing, booking }
-    @removals.push(Removed { before: copy @desk, filed: due.filed(), due })
-    @desk.remove_feedback(id, due.filed())
+    due = logged_in(@desk.listing, id, viewing, booking: booking)
+    @removals.push(Removed { before: copy @desk, filed: due.viewing, due })
+    @desk.remove_feedback(id, due.viewing)
     return
   }
 
   viewing = Viewing { ..some_viewing(edit rng), house: @desk.house, remark }
-  given = Feedback { listing: @desk.listing, household: id, viewing, booking }
+  given = logged_in(@desk.listing, id, viewing, booking: booking)
   @said.push(given)
   @ever_said.push(given)
   @desk.log_feedback(@desk.with_revision(given, earlier is not none))
@@ -387,13 +387,13 @@ test "the register keeps to the model, whatever is changed, logged, corrected or
 // Logs a viewing of the house on the desk, always on the same day.
 fn log_visit(edit desk: Desk, reaction: Reaction, household: Int = 1) -> Feedback {
   viewing = Viewing { ..seen(1, semi(), reaction), house: desk.house }
-  given = Feedback { listing: desk.listing, household, viewing }
+  given = logged_in(desk.listing, household, viewing)
   desk.log_feedback(given)
   given
 }
 
 fn latest_reaction(desk: Desk, register: [Buyer] = [buyer()]) -> Reaction? {
-  desk.prospects(register)[0].profile.last_viewing?.reaction
+  desk.prospects(register)[0].profile.last_viewing_on_file?.reaction
 }
 
 test "of one day's viewings the last logged is the latest, even if it repeats the first" {
@@ -407,7 +407,7 @@ test "of one day's viewings the last logged is the latest, even if it repeats th
 
 test "what she logs is later than that day's viewing in either partner's entry" {
   var desk = Desk { house: semi(), price: 400_000 }
-  liked = Viewing { ..log_visit(edit desk, :rejected([])).viewing, reaction: :liked }
+  liked = Viewing { ..log_visit(edit desk, :rejected([])).viewing, reaction: :liked, visit: none }
   register = each([buyer(viewings: [liked]), buyer()], [buyer(), buyer(viewings: [liked])])
   expect latest_reaction(desk, register: register) == some(:rejected([]))
 }
@@ -419,13 +419,13 @@ test "neither a correction nor an Undo makes a viewing the latest of its day" {
   before = copy desk
   is_undone = each(false, true)
   if is_undone {
-    for entry in [first, other] { desk.remove_feedback(entry.household, entry.filed()) }
+    for entry in [first, other] { desk.remove_feedback(entry.household, entry.viewing) }
   }
 
   desk.take_on(semi(), 400_000)
   _ = log_visit(edit desk, :liked)
   if is_undone {
-    expect desk.restore_feedback(before, 1, first.filed())
+    expect desk.restore_feedback(before, 1, first.viewing)
   } else {
     desk.log_feedback(first)
   }
@@ -448,7 +448,7 @@ test "a file has a viewing for every visit, whatever is booked again or correcte
       else => {
         if rng.chance(0.5) { desk.saturday.cancel(1) }
         desk.book(1)
-        if not desk.has_come(1) { visits += 1 }
+        if not desk.came_to_latest_booking(1) { visits += 1 }
         var given = desk.draft_feedback(1, seen(1, semi(), :liked).date)
         given.viewing.asking = pick(edit rng, prices[1..3])
         desk.log_feedback(given)

@@ -121,7 +121,7 @@ pub view CallOutcome(prospect: Prospect) {
   feedback = desk.feedback_from(prospect.id)
 
   <div class="outcome" tabindex="-1">
-    if prospect.profile.last_viewing is some(last) and feedback is none {
+    if prospect.profile.last_viewing_on_file is some(last) and feedback is none {
       <p class="seen">
         "Saw it on {words.date(last.date)}. {lesson_words.reaction(last.reaction)}."
       </p>
