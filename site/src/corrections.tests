@@ -1,5 +1,5 @@
 // Correcting an address never splits one house's viewings between two.
-import test_tabs { BrowserTab, css, open_tab }
+import test_tabs { BrowserTab, css, open_tab, wait }
 import ./views/steps { bar_end, change_address, close_file, open_file, summary, take_on, turn_down }
 
 with test_tabs
@@ -97,6 +97,23 @@ test "a viewing that Undo could still restore is one to ask about" {
   tab.click("A correction")
   tab.click("Undo")
   expect summary(tab) == "{longer} suits 8 of 30 households"
+}
+
+test "of two removals that are just alike, the one that Undo could still restore is asked about" {
+  set_time_limit(120s)
+  tab = open_tab("/")
+  tab.click("Book Voss")
+  for _ in 0..2 {
+    turn_down(tab, "Voss", "No parking")
+    remove_the_first_viewing(tab)
+  }
+
+  tab.click("Cancel Voss")
+  wait(1m)
+  expect tab.count(css(".toast")) == 2
+  tab.click(css(".toast:first-child button", text: "×"))
+  change_address(tab, longer)
+  expect tab.has_text(css("dialog"), "It also moves 1 removed viewing, if you undo that.")
 }
 
 test "feedback that's open in one tab follows a correction, whatever the other then takes on" {

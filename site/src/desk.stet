@@ -3,13 +3,13 @@ import locale
 import storage
 import time { Date }
 import ./rules/buyers { Buyer, Viewing }
-import ./rules/feedback { Feedback, with_feedback }
+import ./rules/feedback { with_feedback }
 import ./rules/house { Area, Bedrooms, Feature, Kind, Price }
 import ./rules/matching { Switch }
 import ./rules/saturday { Slot }
 import ./rules/search { Prospect, call_list, search }
 import ./rules/upkeep { Change, Problem, with_changes }
-import ./rules/work { Desk, read_desk }
+import ./rules/work { Desk, OffDesk, Removal, read_desk }
 import ./town/homes { Listing }
 import ./town/register
 import ./words
@@ -37,7 +37,6 @@ pub live price = @saved.value.price
 pub live switched_off = @saved.value.switched_off
 pub live saturday = @saved.value.saturday
 pub live listing = @saved.value.listing
-pub live correction_count = @saved.value.corrections.size
 live logged = @saved.value.logged
 live recent = @saved.value.recent()
 live changed = @saved.value.changed
@@ -108,9 +107,7 @@ pub fn try_readdress(address: Str, is_midway: Bool) -> Bool {
 // used.
 pub fn carried_count() -> Int { @saved.value.carried_count() }
 
-pub fn removed_count() -> Int {
-  @removals.count(each => @saved.value.would_carry(each.before, each.household, each.viewing))
-}
+pub fn removed_count() -> Int { @removals.count(each => @saved.value.would_carry(each)) }
 
 // These two answer a question about one listing, and another tab may since have taken on the next.
 pub fn readdress(asked_of: Int, address: Str) {
@@ -158,40 +155,32 @@ pub fn fill_saturday() { @saved.change(desk => desk.fill(register.entries)) }
 
 pub fn feedback_from(household: Int) -> Viewing? { @saved.value.feedback_from(household) }
 
-pub fn draft_feedback(household: Int) -> Feedback {
-  @saved.value.draft_feedback(household, today())
+pub fn draft_feedback(household: Int) -> OffDesk {
+  @saved.value.off_desk(@saved.value.draft_feedback(household, today()))
 }
 
-// `heard` is how many corrections of an address there had been when its form was opened.
-pub fn log_feedback(given: Feedback, is_correction: Bool, heard: Int) {
-  @saved.change(
-    desk => desk.log_feedback(desk.with_revision(desk.as_corrected(given, heard), is_correction))
-  )
+pub fn save_form(form: OffDesk, is_edit: Bool) {
+  @saved.change(desk => desk.save_form(form, is_edit))
 }
 
 pub fn is_logged(household: Int, viewing: Viewing) -> Bool {
   @logged.any(entry => entry.is_viewing(household, viewing))
 }
 
-// A viewing that was removed, and the desk as it was until then.
-pub data Removal { before: Desk, household: Int, viewing: Viewing }
-
 // Those for which this tab still offers Undo.
 var removals = List<Removal>()
 
 pub fn remove_feedback(household: Int, viewing: Viewing) -> Removal {
-  removal = @saved.change(desk => {
-    before = copy desk
-    desk.remove_feedback(household, viewing)
-    Removal { before, household, viewing }
-  })
-
+  removal = @saved.change(desk => desk.remove_feedback(household, viewing))
   @removals.push(removal)
   removal
 }
 
-pub fn stop_offering_undo(removal: Removal) { @removals.retain(other => other != removal) }
+// Two removals can be just alike, and the other's Undo is still offered.
+pub fn stop_offering_undo(removal: Removal) {
+  @removals.remove(@removals.find(removal) else panic("its Undo was offered"))
+}
 
 pub fn restore_feedback(removal: Removal) -> Bool {
-  @saved.change(desk => desk.restore_feedback(removal.before, removal.household, removal.viewing))
+  @saved.change(desk => desk.restore_feedback(removal))
 }

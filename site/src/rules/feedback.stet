@@ -95,8 +95,8 @@ pub spec fn is_logged_for(household: Int, viewing: Viewing, logged: [Feedback]) 
   any entry in logged { entry.is_viewing(household, viewing) }
 }
 
-// These are in the order in which she began to log them. A correction or an Undo can move an entry
-// in the log, but never changes its visit.
+// These are in the order in which she began to log them. An edit or an Undo can move an entry in
+// the log, but never changes its visit.
 pub fn logged_for(household: Int, logged: [Feedback]) -> List<Viewing> {
   claim every viewing: Viewing {
     result.has(viewing) == is_logged_for(household, viewing, logged)

@@ -260,25 +260,37 @@ pub fn Desk.correct_address(edit self, address: Str) {
   @house.address = address
 }
 
-// Feedback that was off the desk, in an open form or waiting for an Undo, follows each correction
-// that it missed. `heard` is how many there had been when it left.
-pub fn Desk.as_corrected(self, entry: Feedback, heard: Int) -> Feedback {
-  var latest = copy entry
+// Feedback that's off the desk, in an open form or waiting for an Undo, and how many corrections
+// there had been when it left.
+pub data OffDesk { entry: Feedback, corrections_heard: Int }
+
+pub fn Desk.off_desk(self, take entry: Feedback) -> OffDesk {
+  OffDesk { entry, corrections_heard: @corrections.size }
+}
+
+// It follows each correction that it missed.
+fn Desk.caught_up(self, away: OffDesk) -> Feedback {
+  var latest = copy away.entry
   for at, correction in @corrections {
-    if at >= heard { latest = latest.after(correction) }
+    if at >= away.corrections_heard { latest = latest.after(correction) }
   }
 
   latest
 }
 
-// Gives feedback the revision at which its visit was first logged, which for a new one is now. A
-// correction keeps its own even if another tab has removed the viewing meanwhile.
-pub fn Desk.with_revision(self, given: Feedback, is_correction: Bool) -> Feedback {
+// Logs what's in a feedback form. It's an edit if the form opened on feedback that was logged.
+pub fn Desk.save_form(edit self, form: OffDesk, is_edit: Bool) {
+  @log_feedback(@with_revision(@caught_up(form), is_edit))
+}
+
+// Gives feedback the revision at which its visit was first logged, which for a new one is now. An
+// edit keeps its own even if another tab has removed the viewing meanwhile.
+fn Desk.with_revision(self, given: Feedback, is_edit: Bool) -> Feedback {
   replaced: read Feedback? = @logged.first_where(entry => entry.is_same_visit(given))
 
   revision = match replaced {
     some(entry) => entry.viewing.revision
-    none if is_correction => given.viewing.revision
+    none if is_edit => given.viewing.revision
     none => with_id(@changed, given.household)?.revision else 0
   }
 
@@ -341,8 +353,8 @@ pub fn Desk.feedback_from(self, household: Int) -> Viewing? {
   @logged.first_where(entry => @is_from_latest_booking(entry, household))?.viewing
 }
 
-// What a booking's feedback form starts with. A correction starts from what was logged, with its
-// date, its house and its asking price.
+// What a booking's feedback form starts with. An edit starts from what was logged, with its date,
+// its house and its asking price.
 pub fn Desk.draft_feedback(self, household: Int, date: Date) -> Feedback {
   claim @is_from_latest_booking(result, household)
   claim match @feedback_from(household) {
@@ -379,39 +391,54 @@ pub fn Desk.log_feedback(edit self, given: Feedback) {
 
   // Nothing is lost that was said by another household, at another booking or of another house.
   claim every entry in old @logged {
-    is_corrected = entry.household == given.household
+    is_edited = entry.household == given.household
       and entry.viewing.visit == given.viewing.visit
       and entry.viewing.house.is_same_as(given.viewing.house)
-    is_corrected or @logged.has(entry)
+    is_edited or @logged.has(entry)
   }
 
   @logged.retain(entry => not entry.is_same_visit(given))
   @logged.push(given)
 }
 
-pub fn Desk.remove_feedback(edit self, household: Int, viewing: Viewing) {
+// What Undo needs to put a viewing back.
+pub data Removal {
+  // Each has its place in the log. There's one, unless older saved work has the viewing twice.
+  removed: List<(Size, OffDesk)>,
+  // All that the log then had for that household's visit. Anything else has been logged since.
+  known: List<Feedback>,
+}
+
+pub fn Desk.remove_feedback(edit self, household: Int, viewing: Viewing) -> Removal {
   claim identical(self, Desk { ..old self, logged: @logged })
   claim every entry: Feedback {
     is_removed = entry.household == household and entry.viewing == viewing
     @logged.has(entry) == (old @logged.has(entry) and not is_removed)
   }
 
+  var removed = List<(Size, OffDesk)>()
+  for at, entry in @logged {
+    if entry.is_viewing(household, viewing) { removed.push((at, @off_desk(entry))) }
+  }
+
+  known =
+    @logged.filter(entry => entry.household == household and entry.viewing.visit == viewing.visit)
   @logged.retain(entry => not entry.is_viewing(household, viewing))
+  Removal { removed, known }
 }
 
-// Puts back a viewing that was removed from the desk `before`, unless the same visit has been
-// logged again since. It returns whether it did.
-pub fn Desk.restore_feedback(edit self, before: Desk, household: Int, viewing: Viewing) -> Bool {
+// Puts the viewing back, unless the same visit has been logged again since. It returns whether it
+// did.
+pub fn Desk.restore_feedback(edit self, removal: Removal) -> Bool {
   claim identical(self, Desk { ..old self, logged: @logged })
   claim every entry in old @logged { @logged.has(entry) }
   claim result == (@logged.size > old @logged.size)
 
   count = @logged.size
-  for at, removed in before.logged {
-    if not removed.is_viewing(household, viewing) { continue }
-    entry = @as_corrected(removed, before.corrections.size)
+  for (at, away) in removal.removed {
+    entry = @caught_up(away)
     is_logged_again = @logged.any(
-      other => other.is_same_visit(entry) and (other == entry or not before.logged.has(other))
+      other => other.is_same_visit(entry) and (other == entry or not removal.known.has(other))
     )
 
     if not is_logged_again { @logged.insert(min(at, @logged.size), entry) }
@@ -420,12 +447,9 @@ pub fn Desk.restore_feedback(edit self, before: Desk, household: Int, viewing: V
   @logged.size > count
 }
 
-// Whether a correction of the address would move that viewing, if it were put back.
-pub fn Desk.would_carry(self, before: Desk, household: Int, viewing: Viewing) -> Bool {
-  before.logged.any(removed => {
-    removed.is_viewing(household, viewing)
-      and @as_corrected(removed, before.corrections.size).belongs_to_house(@listing, @house.address)
-  })
+// Whether a correction would move that viewing, if it were put back.
+pub fn Desk.would_carry(self, removal: Removal) -> Bool {
+  removal.removed.any(((_, away)) => @caught_up(away).belongs_to_house(@listing, @house.address))
 }
 
 // A booking outlives a change to the house or its price, since the buyers have been told to come.

@@ -178,7 +178,7 @@ test "saved work reads back as it was" (seed: u32) {
   expect read_desk(json.encode(desk), everyone) == some(desk)
 }
 
-data Removed { before: Desk, filed: Viewing, due: Feedback }
+data Removed { removal: Removal, due: Feedback }
 
 // Makes changes both at a desk and by hand, so that the two can be compared.
 data Session {
@@ -262,7 +262,7 @@ fn Session.change_the_register(edit self, edit rng: Rng, id: Int) {
   }
 }
 
-// Logs a viewing of the house on the desk, perhaps at a new booking, or corrects it or removes it.
+// Logs a viewing of the house on the desk, perhaps at a new booking, or edits it or removes it.
 fn Session.give_feedback(edit self, edit rng: Rng, id: Int) {
   if rng.chance(0.3) {
     @desk.saturday.cancel(id)
@@ -275,8 +275,7 @@ fn Session.give_feedback(edit self, edit rng: Rng, id: Int) {
   @said.retain(entry => entry.viewing.remark != remark)
   if earlier is some(viewing) and rng.chance(0.4) {
     due = logged_in(@desk.listing, id, viewing, booking: booking)
-    @removals.push(Removed { before: copy @desk, filed: due.viewing, due })
-    @desk.remove_feedback(id, due.viewing)
+    @removals.push(Removed { removal: @desk.remove_feedback(id, due.viewing), due })
     return
   }
 
@@ -284,12 +283,12 @@ fn Session.give_feedback(edit self, edit rng: Rng, id: Int) {
   given = logged_in(@desk.listing, id, viewing, booking: booking)
   @said.push(given)
   @ever_said.push(given)
-  @desk.log_feedback(@desk.with_revision(given, earlier is not none))
+  @desk.save_form(@desk.off_desk(given), earlier is not none)
 }
 
 fn Session.undo(edit self) {
-  Removed { before, filed, due } = @removals.pop() else return
-  if @desk.restore_feedback(before, due.household, filed) { @said.push(due) }
+  Removed { removal, due } = @removals.pop() else return
+  if @desk.restore_feedback(removal) { @said.push(due) }
 }
 
 fn Session.take_on(edit self, house: House, price: Price) {
@@ -363,7 +362,7 @@ fn Session.new(edit rng: Rng) -> Session {
   session
 }
 
-test "the register keeps to the model, whatever is changed, logged, corrected or undone" (
+test "the register keeps to the model, whatever is changed, logged, edited, corrected or undone" (
   seed: u32,
 ) {
   var rng = random.new(seed)
@@ -412,23 +411,21 @@ test "what she logs is later than that day's viewing in either partner's entry" 
   expect latest_reaction(desk, register: register) == some(:rejected([]))
 }
 
-test "neither a correction nor an Undo makes a viewing the latest of its day" {
+test "neither an edit nor an Undo makes a viewing the latest of its day" {
   var desk = Desk { house: semi(), price: 400_000 }
   other = log_visit(edit desk, :liked, household: 2)
   first = log_visit(edit desk, :rejected([:area]))
-  before = copy desk
+  var removals = List<Removal>()
   is_undone = each(false, true)
   if is_undone {
-    for entry in [first, other] { desk.remove_feedback(entry.household, entry.viewing) }
+    for entry in [first, other] {
+      removals.push(desk.remove_feedback(entry.household, entry.viewing))
+    }
   }
 
   desk.take_on(semi(), 400_000)
   _ = log_visit(edit desk, :liked)
-  if is_undone {
-    expect desk.restore_feedback(before, 1, first.viewing)
-  } else {
-    desk.log_feedback(first)
-  }
+  if is_undone { expect desk.restore_feedback(removals[0]) } else { desk.log_feedback(first) }
 
   expect latest_reaction(desk) == some(:liked)
 }
@@ -442,7 +439,7 @@ test "a file has a viewing for every visit, whatever is booked again or correcte
       0 => desk.take_on(semi(address: pick(edit rng, addresses)), 400_000)
       1 => desk.correct_address(pick(edit rng, addresses))
       2 => if rng.choice(desk.files([buyer()])[0].viewings()) is some(viewing) {
-        desk.remove_feedback(1, viewing)
+        _ = desk.remove_feedback(1, viewing)
         visits -= 1
       }
       else => {

@@ -8,6 +8,7 @@ import ../rules/feedback { Feedback, possible_reasons }
 import ../rules/house { House, max_price, parse_price }
 import ../rules/households { Household }
 import ../rules/needs { Topic }
+import ../rules/work { OffDesk }
 import ../words { pounds }
 
 table Answer | label: Str {
@@ -16,13 +17,14 @@ table Answer | label: Str {
   rejected   | "Turned it down"
 }
 
-data Opened { first: Feedback, is_correction: Bool, corrections_heard: Int }
+// It's an edit if the form opened on feedback that was already logged.
+data Opened { first: OffDesk, is_edit: Bool }
 
 // The form is kept apart from the diary, since another tab may change that while it's filled in.
 var opened: Opened? = none
 
 task close_if_gone {
-  run while @opened is some(form) and not desk.has_household(form.first.household)
+  run while @opened is some(form) and not desk.has_household(form.first.entry.household)
 
   @opened = none
 }
@@ -42,7 +44,7 @@ pub view FeedbackButton(household: Household) {
 }
 
 pub view OpenFeedback() {
-  if @opened is some(form) and desk.has_household(form.first.household) {
+  if @opened is some(form) and desk.has_household(form.first.entry.household) {
     <dialog.AlertDialog aria-label="Feedback" on.close={@opened = none}>
       <FeedbackForm start={form} on.done={@opened = none}/>
     </dialog.AlertDialog>
@@ -52,14 +54,13 @@ pub view OpenFeedback() {
 fn first_draft(household: Int) -> Opened {
   Opened {
     first: desk.draft_feedback(household),
-    is_correction: desk.feedback_from(household) is not none,
-    corrections_heard: desk.correction_count,
+    is_edit: desk.feedback_from(household) is not none,
   }
 }
 
 view FeedbackForm(start: Opened, on.done) {
-  live household = desk.prospect(start.first.household).profile.household
-  var draft = start.first.viewing
+  live household = desk.prospect(start.first.entry.household).profile.household
+  var draft = start.first.entry.viewing
   var answer: Answer = match @draft.reaction {
     :offered(_) => :offered
     :liked => :liked
@@ -79,12 +80,12 @@ view FeedbackForm(start: Opened, on.done) {
 
   fn submit() {
     viewing = Viewing { ..@draft, asking: @asking else return, reaction: @reaction else return }
-    save(@household, Feedback { ..start.first, viewing }, start)
+    save(@household, viewing, start)
     on.done()
   }
 
   <form on.submit={submit()}>
-    <h2>"What did {desk.full_name(start.first.household)} make of it?"</h2>
+    <h2>"What did {desk.full_name(start.first.entry.household)} make of it?"</h2>
     <div class="segmented" role="group" aria-label="Reaction">
       for choice in Answer.all {
         <button type="button" aria-pressed={choice == @answer} on.click={@answer = choice}>
@@ -140,9 +141,12 @@ view Reasons(house: House, edit chosen: List<Topic>) {
 }
 
 // Saves the viewing, and says what the register has learned from it.
-fn save(household: Household, given: Feedback, start: Opened) {
+fn save(household: Household, viewing: Viewing, start: Opened) {
   before = statements(household)
-  desk.log_feedback(given, start.is_correction, start.corrections_heard)
+  desk.save_form(
+    OffDesk { ..start.first, entry: Feedback { ..start.first.entry, viewing } },
+    start.is_edit,
+  )
   learned = statements(household).filter(statement => not before.has(statement))
   if learned.is_empty() {
     toasts.show("Saved to their file.", kind: :success)
