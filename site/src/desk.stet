@@ -58,8 +58,6 @@ tested claim @calls == @saved.value.calls(register.entries)
 
 pub live can_fill = @saturday.free_count() > 0 and @calls.any(call => @saved.value.can_invite(call))
 
-pub live refusal_count = @prospects.count(each => has_refused(each.id))
-
 pub live most_that_fills = @saved.value.most_that_fills(@prospects)
 
 pub fn has_lapsed(booked: Prospect) -> Bool { @saved.value.has_lapsed(booked, @price) }
@@ -100,14 +98,13 @@ pub fn amend(household: Int, change: Change) -> List<Problem> {
 pub fn start_on(next: Listing) { @saved.change(desk => desk.take_on(next.house, next.price)) }
 
 pub fn try_readdress(address: Str, is_midway: Bool) -> Bool {
-  @saved.change(desk => desk.try_readdress(address, is_midway))
+  undoable = copy @removals
+  @saved.change(desk => desk.try_readdress(address, is_midway, undoable))
 }
 
-// How many viewings a correction of the address would move, and how many more if each Undo were
-// used.
 pub fn carried_count() -> Int { @saved.value.carried_count() }
 
-pub fn removed_count() -> Int { @removals.count(each => @saved.value.would_carry(each)) }
+pub fn removed_count() -> Int { @saved.value.removed_count(@removals) }
 
 // These two answer a question about one listing, and another tab may since have taken on the next.
 pub fn readdress(asked_of: Int, address: Str) {

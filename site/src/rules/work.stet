@@ -192,9 +192,20 @@ pub fn Desk.take_on(edit self, house: House, price: Price) {
 // Takes on another house that differs from this one only in its address.
 pub fn Desk.readdress(edit self, address: Str) { @take_on(House { ..@house, address }, @price) }
 
-// Does that only if it leaves nothing behind, and so needn't be asked about. An address that she's
-// midway through typing may have older viewings, which are another house's.
-pub fn Desk.try_readdress(edit self, address: Str, is_midway: Bool) -> Bool {
+// Whether a new address would leave work behind, so that she has to be asked what she means by it.
+// `removals` are those that she could still undo. Once she's midway through typing, the address is
+// only one that she's passing, and any older refusals and viewings there are another house's.
+fn Desk.must_ask_about_address(self, is_midway: Bool, removals: [Removal]) -> Bool {
+  if @saturday.booked_count() > 0 or not @saturday.declined.is_empty() { return true }
+  if is_midway { return not @recent().is_empty() }
+
+  @earlier_refusals.any(refusal => @house.is_at(refusal.address))
+    or @carried_count() > 0
+    or @removed_count(removals) > 0
+}
+
+// Takes on the address that she's typing, unless she has to be asked. It returns whether it did.
+pub fn Desk.try_readdress(edit self, address: Str, is_midway: Bool, removals: [Removal]) -> Bool {
   claim if result { @house.address == address } else { identical(self, old self) }
   claim if result {
     every id: Int {
@@ -208,16 +219,23 @@ pub fn Desk.try_readdress(edit self, address: Str, is_midway: Bool) -> Bool {
     every entry in @logged { not entry.viewing.house.is_same_as(old @house) }
   }
 
-  is_untouched = @saturday.booked_count() == 0
-    and @saturday.declined.is_empty()
-    and if is_midway { @recent().is_empty() } else { @carried_count() == 0 }
-  if is_untouched { @readdress(address) }
-  is_untouched
+  if @must_ask_about_address(is_midway, removals) { return false }
+  @readdress(address)
+  true
 }
 
-// How many viewings a correction of the address would move.
+// How many viewings a correction would move.
 pub fn Desk.carried_count(self) -> Int {
   @logged.count(entry => entry.belongs_to_house(@listing, @house.address))
+}
+
+// How many more it would move, if each of these removals were undone.
+pub fn Desk.removed_count(self, removals: [Removal]) -> Int {
+  removals.count(
+    removal => removal.removed.any(
+      ((_, away)) => @caught_up(away).belongs_to_house(@listing, @house.address)
+    )
+  )
 }
 
 // The house's bookings, refusals and logged viewings go with it. A refusal from before it was
@@ -445,11 +463,6 @@ pub fn Desk.restore_feedback(edit self, removal: Removal) -> Bool {
   }
 
   @logged.size > count
-}
-
-// Whether a correction would move that viewing, if it were put back.
-pub fn Desk.would_carry(self, removal: Removal) -> Bool {
-  removal.removed.any(((_, away)) => @caught_up(away).belongs_to_house(@listing, @house.address))
 }
 
 // A booking outlives a change to the house or its price, since the buyers have been told to come.

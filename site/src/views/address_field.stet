@@ -9,22 +9,19 @@ data Draft { listing: Int, address: Text, is_finished: Bool = false }
 
 pub view AddressField() {
   var held: Draft? = none
-  var is_taking_effect = false
+  var is_midway = false  // She's typing an address, and it has been taking effect as she does.
 
   // A draft lapses if another tab takes on another house.
   live draft = if @held?.listing == desk.listing { @held } else { none }
 
-  // If there's nothing to ask about, an address takes effect as it's typed. That goes on even if it
-  // passes through one that has refusals or viewings of its own.
+  // Once one key has been held back, so is the rest of what she types.
   fn try_address(address: Str) {
-    is_free = @draft is none
-      and (@is_taking_effect or (desk.refusal_count == 0 and desk.removed_count() == 0))
-    @is_taking_effect = is_free and desk.try_readdress(address, @is_taking_effect)
-    if not @is_taking_effect { @held = Draft { listing: desk.listing, address } }
+    @is_midway = @draft is none and desk.try_readdress(address, @is_midway)
+    if not @is_midway { @held = Draft { listing: desk.listing, address } }
   }
 
   fn finish() {
-    @is_taking_effect = false
+    @is_midway = false
     typed = copy (@draft else return)
     if desk.house.is_at(typed.address) {
       desk.correct_address(typed.listing, typed.address)
