@@ -78,18 +78,18 @@ pub fn full_name(household: Int) -> Text {
   @names.get(household)?.full else panic("no household has this id")
 }
 
-// These two return why they were refused, which is empty if they weren't.
+// These two return what's wrong with the change, which is nothing if it has been saved.
 pub fn add_buyer(entry: Buyer) -> List<Problem> {
-  @saved.change(desk => desk.add_buyer(register.entries, entry)) catch refused {
-    return refused.problems
+  @saved.change(desk => desk.add_buyer(register.entries, entry)) catch invalid {
+    return invalid.problems
   }
 
   []
 }
 
 pub fn amend(household: Int, change: Change) -> List<Problem> {
-  @saved.change(desk => desk.amend(register.entries, household, change)) catch refused {
-    return refused.problems
+  @saved.change(desk => desk.amend(register.entries, household, change)) catch invalid {
+    return invalid.problems
   }
 
   []
@@ -142,11 +142,13 @@ pub fn move_booking(household: Int, to: Slot) {
   @saved.change(desk => desk.saturday.move(household, to))
 }
 
-pub fn decline(household: Int) { @saved.change(desk => desk.saturday.decline(household)) }
+pub fn record_refusal(household: Int) {
+  @saved.change(desk => desk.saturday.record_refusal(household))
+}
 
-pub fn has_refused(household: Int) -> Bool { @saved.value.has_refused(household, @house) }
+pub fn has_refusal(household: Int) -> Bool { @saved.value.has_refusal(household, @house) }
 
-pub fn ask_again(household: Int) { @saved.change(desk => desk.ask_again(household)) }
+pub fn clear_refusal(household: Int) { @saved.change(desk => desk.clear_refusal(household)) }
 
 pub fn fill_saturday() { @saved.change(desk => desk.fill(register.entries)) }
 

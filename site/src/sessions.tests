@@ -62,7 +62,7 @@ fn Expected.to_carry(self) -> List<Text> {
     .map(entry => entry.viewing.remark)
 }
 
-fn Expected.has_refused(self, id: Int) -> Bool {
+fn Expected.has_refusal(self, id: Int) -> Bool {
   @said_no.any(no => no.household == id and no.address.equals_no_case_ascii(@house.address))
 }
 
@@ -110,7 +110,7 @@ fn Expected.book(edit self, id: Int, slot: Int) {
 fn Expected.filled(self, files: [File], price: Price) -> List<Int?> {
   var slots = copy @slots
   for id in model.calls(files, @off, @house, price) {
-    if slots.has(some(id)) or @has_refused(id) or @has_viewed(id) { continue }
+    if slots.has(some(id)) or @has_refusal(id) or @has_viewed(id) { continue }
     if @has_seen(files[id - 1]) { continue }
     if slots.find(none) is some(free) { slots[free] = id }
   }
@@ -162,7 +162,7 @@ fn check_cards(tab: BrowserTab, called: [File], expected: Expected) {
 // Every call's answer can be recorded or taken back, whether or not they've seen the house.
 fn check_buttons(tab: BrowserTab, calls: [Int], expected: Expected) {
   booked = calls.filter(id => expected.slots.has(some(id)))
-  refused = calls.filter(id => not booked.has(id) and expected.has_refused(id))
+  refused = calls.filter(id => not booked.has(id) and expected.has_refusal(id))
   waiting = calls.filter(id => not booked.has(id) and not refused.has(id))
   bookable = waiting.filter(_ => expected.slots.has(none))
   for (label, ids) in [("Cancel", booked), ("Ask", refused), ("Not", waiting), ("Book", bookable)] {
@@ -272,7 +272,7 @@ test "the page shows the model's lists for any saved house, price, switches and 
   rng.shuffle(edit ids)
   var saved = Desk { house, price: some_price(edit rng) }
   for id in ids[..rng.below(7)] { saved.book(id) }
-  for id in ids[6..9] { saved.saturday.decline(id) }
+  for id in ids[6..9] { saved.saturday.record_refusal(id) }
   saved.logged =
     List.filled_by(rng.below(24), _ => some_feedback(edit rng, pick(edit rng, ids[..12])))
   for file in model.files(register.entries, saved.logged, saved.listing) {
@@ -302,7 +302,7 @@ test "the page shows the model's lists for any saved house, price, switches and 
     } else {
       none
     }),
-    said_no: saved.saturday.declined.map(id => SaidNo {
+    said_no: saved.saturday.refusals.map(id => SaidNo {
       listing: 0,
       household: id,
       address: house.address,
@@ -338,7 +338,7 @@ fn type_an_address(tab: BrowserTab, edit expected: Expected, edit rng: Rng) {
   to_carry = expected.to_carry().size
   has_work = to_carry > 0
     or expected.kept.entries.any(
-      buyer => expected.slots.has(some(buyer.household)) or expected.has_refused(buyer.household)
+      buyer => expected.slots.has(some(buyer.household)) or expected.has_refusal(buyer.household)
     )
 
   tab.type("Address", address)
@@ -395,7 +395,7 @@ fn ring_someone(tab: BrowserTab, edit expected: Expected, edit rng: Rng, booking
   if expected.slots.find(some(id)) is some(slot) {
     expected.slots[slot] = none
     tab.click("Cancel the booking for {expected.surname(id)}")
-  } else if expected.has_refused(id) {
+  } else if expected.has_refusal(id) {
     here = expected.house.address
     expected.said_no.retain(no => no.household != id or not no.address.equals_no_case_ascii(here))
     tab.click("Ask {expected.surname(id)} again")
@@ -631,7 +631,7 @@ test "a second press of a row's button never acts on another row" {
   var saved = Desk { house: homes.new_listings[0].house, price: 450_000, listing: 3 }
   saved.logged = List.filled_by(3, _ => some_feedback(edit rng, 30))
   for id in [30, 25, 3] { saved.book(id) }
-  for id in [7, 11] { saved.saturday.decline(id) }
+  for id in [7, 11] { saved.saturday.record_refusal(id) }
 
   tab = open_with(saved)
   row = each(1..=2)

@@ -564,7 +564,7 @@ pub proof fn filling_books_only_the_willing(desk: Desk, register: [Buyer], id: I
   require desk.filled(desk.prospects(register), desk.price).is_booked(id)
   require not desk.saturday.is_booked(id)
   claim any call in desk.calls(register) { call.id == id }
-  claim not desk.has_refused(id, desk.house) and not desk.came_in_this_listing(id)
+  claim not desk.has_refusal(id, desk.house) and not desk.came_in_this_listing(id)
 }
 
 // Nor does it book anyone whose file has a viewing at this address, whenever that was.

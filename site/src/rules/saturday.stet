@@ -1,4 +1,5 @@
-// Saturday's six viewing slots, and who has been rung and said no. Households go by their ids.
+// Saturday's six viewing slots, and the refusals since the house was taken on. A refusal is "Not
+// interested" on the phone. Households go by their ids.
 import json { Json }
 import ./house { Price }
 
@@ -11,7 +12,7 @@ pub data Booking { number: Int, asking: Price }
 
 pub type Saturday {
   pub readonly slots: List<Int?>,
-  pub readonly declined: List<Int>,
+  pub readonly refusals: List<Int>,
   // Each household's latest, even if it's cancelled. Work that an earlier version saved has slots
   // with none.
   pub readonly bookings: Map<Int, Booking> = Map(),
@@ -25,16 +26,16 @@ pub type Saturday {
     }
   }
 
-pub Saturday is Json
+pub Saturday is Json { refusals as "declined" }
 
 pub fn Saturday.new() -> Saturday {
-  Saturday { slots: [none, none, none, none, none, none], declined: [] }
+  Saturday { slots: [none, none, none, none, none, none], refusals: [] }
 }
 
 pub fn Saturday.is_booked(self, household: Int) -> Bool { @slots.has(some(household)) }
 
 pub fn Saturday.can_invite(self, household: Int) -> Bool {
-  not @is_booked(household) and not @declined.has(household)
+  not @is_booked(household) and not @refusals.has(household)
 }
 
 pub fn Saturday.slot_of(self, household: Int) -> Slot? { try @slots.find(some(household)) }
@@ -62,7 +63,7 @@ pub fn Saturday.book(edit self, household: Int, asking: Price) {
   }
 
   claim every other: Int {
-    if other != household { @declined.has(other) == old @declined.has(other) }
+    if other != household { @refusals.has(other) == old @refusals.has(other) }
   }
 
   claim every id: Int {
@@ -77,18 +78,18 @@ pub fn Saturday.book(edit self, household: Int, asking: Price) {
   slot = @first_free() else return
   @slots[slot] = household
   @bookings[household] = Booking { number: @booking_number(household) + 1, asking }
-  @declined.retain(other => other != household)
+  @refusals.retain(other => other != household)
 }
 
 // Books down the call list until the day is full, passing over those who have said no.
 pub fn Saturday.fill(edit self, calls: [Int], asking: Price) {
   claim every at, holder in old @slots { holder is none or @slots[at] == holder }
-  claim every household: Int { @declined.has(household) == old @declined.has(household) }
+  claim every household: Int { @refusals.has(household) == old @refusals.has(household) }
 
   // It books nobody who isn't on the list, or who has said no.
   claim every household: Int {
     if @is_booked(household) and not old @is_booked(household) {
-      calls.has(household) and not @declined.has(household)
+      calls.has(household) and not @refusals.has(household)
     }
   }
 
@@ -122,7 +123,7 @@ pub fn Saturday.fill(edit self, calls: [Int], asking: Price) {
       }
     }
 
-    invariant every id: Int { @declined.has(id) == old @declined.has(id) }
+    invariant every id: Int { @refusals.has(id) == old @refusals.has(id) }
     invariant every id: Int {
       if old @is_booked(id) { @is_booked(id) }
     }
@@ -144,7 +145,7 @@ pub fn Saturday.fill(edit self, calls: [Int], asking: Price) {
         == max(old @free_count() - calls[..done].count(id => (old self).can_invite(id)), 0)
     }
 
-    if not @declined.has(household) { @book(household, asking) }
+    if not @refusals.has(household) { @book(household, asking) }
   }
 }
 
@@ -153,7 +154,7 @@ pub fn Saturday.cancel(edit self, household: Int) {
     @slots[at] == if holder == some(household) { none } else { holder }
   }
 
-  claim identical(@declined, old @declined) and identical(@bookings, old @bookings)
+  claim identical(@refusals, old @refusals) and identical(@bookings, old @bookings)
 
   if @slot_of(household) is some(slot) { @slots[slot] = none }
 }
@@ -170,43 +171,44 @@ pub fn Saturday.move(edit self, household: Int, to: Slot) {
     }
   }
 
-  claim identical(@declined, old @declined) and identical(@bookings, old @bookings)
+  claim identical(@refusals, old @refusals) and identical(@bookings, old @bookings)
 
   if @slot_of(household) is some(from) { @slots.swap(from, to) }
 }
 
-// Unlike `decline`, this leaves them any slot that they hold.
-pub fn Saturday.note_refusal(edit self, household: Int) {
+// Takes in a refusal that was given earlier, and so leaves them any slot that they hold.
+pub fn Saturday.carry_refusal(edit self, household: Int) {
   claim identical(@slots, old @slots) and identical(@bookings, old @bookings)
   claim every other: Int {
-    @declined.has(other) == (other == household or old @declined.has(other))
+    @refusals.has(other) == (other == household or old @refusals.has(other))
   }
 
-  if not @declined.has(household) { @declined.push(household) }
+  if not @refusals.has(household) { @refusals.push(household) }
 }
 
-pub fn Saturday.decline(edit self, household: Int) {
+// They've just said no, and so give up any slot.
+pub fn Saturday.record_refusal(edit self, household: Int) {
   claim every at, holder in old @slots {
     @slots[at] == if holder == some(household) { none } else { holder }
   }
 
   claim every other: Int {
-    @declined.has(other) == (other == household or old @declined.has(other))
+    @refusals.has(other) == (other == household or old @refusals.has(other))
   }
 
   claim identical(@bookings, old @bookings)
 
   @cancel(household)
-  @note_refusal(household)
+  @carry_refusal(household)
 }
 
-pub fn Saturday.reconsider(edit self, household: Int) {
+pub fn Saturday.clear_refusal(edit self, household: Int) {
   claim identical(@slots, old @slots) and identical(@bookings, old @bookings)
   claim every other: Int {
-    @declined.has(other) == (other != household and old @declined.has(other))
+    @refusals.has(other) == (other != household and old @refusals.has(other))
   }
 
-  @declined.retain(other => other != household)
+  @refusals.retain(other => other != household)
 }
 
 // Forgets every household but these, and moves nobody.
@@ -216,13 +218,13 @@ pub fn Saturday.keep_only(edit self, households: [Int]) {
   }
 
   claim every id: Int {
-    @declined.has(id) == (old @declined.has(id) and households.has(id))
+    @refusals.has(id) == (old @refusals.has(id) and households.has(id))
   }
 
   claim every id in households { @bookings.get(id) == old @bookings.get(id) }
 
   @slots =
     @slots.map(holder => if holder is some(id) and households.has(id) { holder } else { none })
-  @declined.retain(id => households.has(id))
+  @refusals.retain(id => households.has(id))
   @bookings.retain((id, _) => households.has(id))
 }

@@ -39,7 +39,7 @@ pub type Problem =
   | is_alone
   | gone  // Another tab has removed what she was changing.
 
-pub data Refused { problems: List<Problem> }
+pub data InvalidChange { problems: List<Problem> }
 
 // `others` are all the households but the entry's own, since partners may share a phone.
 pub fn contact_problems(name: Str, phone: Str, others: [Household]) -> List<Problem> {
@@ -72,7 +72,7 @@ pub fn check_entry(entry: Buyer, others: [Household]) {
 
   problems =
     contact_problems(entry.name, entry.phone, others) + budget_problems(entry.wishes, entry.ceiling)
-  if not problems.is_empty() { fail Refused { problems } }
+  if not problems.is_empty() { fail InvalidChange { problems } }
 }
 
 pub spec fn is_acceptable(entry: Buyer, others: [Household]) -> Bool {
@@ -219,7 +219,7 @@ fn restating(household: Household, points: [Topic], today: Date) -> Household {
 fn with_partner(household: Household, entry: Buyer, others: [Household]) -> Household {
   claim succeeds == (household.members.size == 1 and is_acceptable(entry, others))
 
-  if household.members.size > 1 { fail Refused { problems: [:has_partner] } }
+  if household.members.size > 1 { fail InvalidChange { problems: [:has_partner] } }
   check_entry(entry, others)
 
   partner = Buyer { ..entry, household: household.id, number: household.next_number }
@@ -229,7 +229,7 @@ fn with_partner(household: Household, entry: Buyer, others: [Household]) -> Hous
 // Whoever stays keeps the viewings that were in the other's entry.
 fn without_partner(household: Household, number: Int) -> Household {
   at = place_of(number, household)
-  if household.members.size == 1 { fail Refused { problems: [:is_alone] } }
+  if household.members.size == 1 { fail InvalidChange { problems: [:is_alone] } }
 
   var members = copy household.members
   members.remove(at)
@@ -239,7 +239,7 @@ fn without_partner(household: Household, number: Int) -> Household {
 
 fn place_of(number: Int, household: Household) -> Size {
   household.members.find_where(buyer => buyer.number == number)
-    else fail Refused { problems: [:gone] }
+    else fail InvalidChange { problems: [:gone] }
 }
 
 // Only what she changed in the form is taken from it, since another tab may have saved the rest.

@@ -9,7 +9,7 @@ import ./matching { Switch }
 import ./saturday { Saturday }
 import ./search { Prospect, call_list, highest_price_for, search }
 import ./upkeep {
-  Change, Refused, amended, check_entry, is_acceptable, keeps_viewings, with_changes, with_id,
+  Change, InvalidChange, amended, check_entry, is_acceptable, keeps_viewings, with_changes, with_id,
 }
 
 pub data Refusal { household: Int, address: Text }
@@ -69,7 +69,7 @@ pub fn Desk.keep_to(edit self, register: [Buyer]) {
   }
 
   claim every id: Int {
-    @saturday.declined.has(id) == (old @saturday.declined.has(id) and @is_registered(id, register))
+    @saturday.refusals.has(id) == (old @saturday.refusals.has(id) and @is_registered(id, register))
   }
 
   claim every id: Int {
@@ -147,7 +147,7 @@ pub fn Desk.amend(edit self, register: [Buyer], id: Int, change: Change) {
   }
 
   households = @households(register)
-  household = with_id(households, id) else fail Refused { problems: [:gone] }
+  household = with_id(households, id) else fail InvalidChange { problems: [:gone] }
   latest = amended(household, change, households.filter(other => other.id != id))
   spec saved = latest
   if @changed.find_where(each => each.id == id) is some(at) {
@@ -172,13 +172,13 @@ pub fn Desk.take_on(edit self, house: House, price: Price) {
   claim every household: Int {
     every place: House {
       if place.has_address() {
-        @has_refused(household, place) == old @has_refused(household, place)
+        @has_refusal(household, place) == old @has_refusal(household, place)
       }
     }
   }
 
   if @house.has_address() {
-    for household in @saturday.declined {
+    for household in @saturday.refusals {
       @earlier_refusals.push(Refusal { household, address: @house.address })
     }
   }
@@ -196,7 +196,7 @@ pub fn Desk.readdress(edit self, address: Str) { @take_on(House { ..@house, addr
 // `removals` are those that she could still undo. Once she's midway through typing, the address is
 // only one that she's passing, and any older refusals and viewings there are another house's.
 fn Desk.must_ask_about_address(self, is_midway: Bool, removals: [Removal]) -> Bool {
-  if @saturday.booked_count() > 0 or not @saturday.declined.is_empty() { return true }
+  if @saturday.booked_count() > 0 or not @saturday.refusals.is_empty() { return true }
   if is_midway { return not @recent().is_empty() }
 
   @earlier_refusals.any(refusal => @house.is_at(refusal.address))
@@ -210,7 +210,7 @@ pub fn Desk.try_readdress(edit self, address: Str, is_midway: Bool, removals: [R
   claim if result {
     every id: Int {
       not (old @saturday.is_booked(id)
-        or old @saturday.declined.has(id)
+        or old @saturday.refusals.has(id)
         or old @came_in_this_listing(id))
     }
   }
@@ -247,7 +247,7 @@ pub fn Desk.correct_address(edit self, address: Str) {
   claim identical(@saturday.bookings, old @saturday.bookings)
   claim identical(@earlier_refusals, old @earlier_refusals) and identical(@changed, old @changed)
   claim every id: Int {
-    if old @has_refused(id, @house) { @has_refused(id, @house) }
+    if old @has_refusal(id, @house) { @has_refusal(id, @house) }
   }
 
   claim @logged.size == old @logged.size
@@ -265,10 +265,10 @@ pub fn Desk.correct_address(edit self, address: Str) {
   var day = copy @saturday
   for done, refusal in @earlier_refusals {
     invariant every each in @earlier_refusals[..done] {
-      if @house.is_at(each.address) { day.declined.has(each.household) }
+      if @house.is_at(each.address) { day.refusals.has(each.household) }
     }
 
-    if @house.is_at(refusal.address) { day.note_refusal(refusal.household) }
+    if @house.is_at(refusal.address) { day.carry_refusal(refusal.household) }
   }
 
   @saturday = day
@@ -316,14 +316,15 @@ fn Desk.with_revision(self, given: Feedback, is_edit: Bool) -> Feedback {
 }
 
 // Whether they've said no to a house at this one's address, and haven't been asked again since.
-pub fn Desk.has_refused(self, household: Int, house: House) -> Bool {
-  (@saturday.declined.has(household) and house.is_same_as(@house))
+pub fn Desk.has_refusal(self, household: Int, house: House) -> Bool {
+  (@saturday.refusals.has(household) and house.is_same_as(@house))
     or @earlier_refusals.any(
       refusal => refusal.household == household and house.is_at(refusal.address)
     )
 }
 
-pub fn Desk.ask_again(edit self, household: Int) {
+// This is "Ask again".
+pub fn Desk.clear_refusal(edit self, household: Int) {
   claim identical(self, Desk {
     ..old self,
     saturday: @saturday,
@@ -335,11 +336,11 @@ pub fn Desk.ask_again(edit self, household: Int) {
   claim every other: Int {
     every place: House {
       is_asked = other == household and place.is_same_as(@house)
-      @has_refused(other, place) == (old @has_refused(other, place) and not is_asked)
+      @has_refusal(other, place) == (old @has_refusal(other, place) and not is_asked)
     }
   }
 
-  @saturday.reconsider(household)
+  @saturday.clear_refusal(household)
   @earlier_refusals.retain(
     refusal => refusal.household != household or not @house.is_at(refusal.address)
   )
@@ -474,7 +475,7 @@ pub fn Desk.has_lapsed(self, booked: Prospect, price: Price) -> Bool {
 // Whether they have yet to be booked, say no or see the house.
 pub fn Desk.can_invite(self, prospect: Prospect) -> Bool {
   @saturday.can_invite(prospect.id)
-    and not @has_refused(prospect.id, @house)
+    and not @has_refusal(prospect.id, @house)
     and not @came_in_this_listing(prospect.id)
     and prospect.profile.last_viewing_on_file is none
 }

@@ -170,9 +170,9 @@ test "the drawn registers have plenty who turned the house down, for its price a
 test "saved work reads back as it was" (seed: u32) {
   (register, drawn) = some_work(seed)
   var desk = copy drawn
-  desk.saturday.decline(2)
+  desk.saturday.record_refusal(2)
   desk.take_on(drawn.house, drawn.price)
-  desk.saturday.decline(1)
+  desk.saturday.record_refusal(1)
   desk.fill(register)
   everyone = List.filled_by(9, household => buyer(household: household))
   expect read_desk(json.encode(desk), everyone) == some(desk)

@@ -127,7 +127,7 @@ pub view CallOutcome(prospect: Prospect) {
       </p>
     }
     // Correcting an address can bring a booking to one that they had said no to.
-    if desk.saturday.is_booked(prospect.id) and desk.has_refused(prospect.id) {
+    if desk.saturday.is_booked(prospect.id) and desk.has_refusal(prospect.id) {
       <p class="seen">"Said no to this address before."</p>
     }
     if feedback is some(viewing) {
@@ -148,12 +148,12 @@ pub view CallOutcome(prospect: Prospect) {
       >
         if feedback is none { "Cancel" } else { "Cancel the booking" }
       </button>
-    } else if desk.has_refused(prospect.id) {
+    } else if desk.has_refusal(prospect.id) {
       <span class="state muted"><Icon name={icons.phone_off}/>"Not interested"</span>
       <button
         class="ghost small"
         aria-label="Ask {name} again"
-        on.click={desk.ask_again(prospect.id)}
+        on.click={desk.clear_refusal(prospect.id)}
       >
         "Ask again"
       </button>
@@ -168,7 +168,7 @@ pub view CallOutcome(prospect: Prospect) {
       <button
         class="ghost small"
         aria-label="Not interested: {name}"
-        on.click={desk.decline(prospect.id)}
+        on.click={desk.record_refusal(prospect.id)}
       >
         "Not interested"
       </button>

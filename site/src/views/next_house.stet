@@ -10,10 +10,10 @@ import ./picture { Picture }
 // changed can be chosen again.
 fn work_to_lose() -> List<Text> {
   var lost = List<Text>()
-  (booked, declined) = (desk.saturday.booked_count(), desk.saturday.declined.size)
+  (booked, refusals) = (desk.saturday.booked_count(), desk.saturday.refusals.size)
   if booked > 0 { lost.push("the {booked.with_noun("booking", "bookings")}") }
-  if declined > 0 and not desk.house.has_address() {
-    lost.push("the {declined.with_noun("refusal", "refusals")}")
+  if refusals > 0 and not desk.house.has_address() {
+    lost.push("the {refusals.with_noun("refusal", "refusals")}")
   }
 
   current = Listing { house: desk.house, price: desk.price }

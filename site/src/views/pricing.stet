@@ -52,37 +52,37 @@ fn Typed.price(self) -> Price { parse_price(@text) else @before }
 view PriceField() {
   // What's being typed, or was left there unreadable, stands in for the formatted price.
   var typed: Typed? = none
-  var is_refused = false
+  var is_invalid = false
 
   task follow_the_slider {
     restart on desk.price
 
-    if @typed?.price() != desk.price { (@typed, @is_refused) = (none, false) }
+    if @typed?.price() != desk.price { (@typed, @is_invalid) = (none, false) }
   }
 
   fn try_price(text: Str) {
     latest = Typed { text, before: @typed?.before else desk.price }
-    (@typed, @is_refused) = (latest, false)
+    (@typed, @is_invalid) = (latest, false)
     desk.set_price(latest.price())
   }
 
   fn finish() {
-    @is_refused = @typed is some(typed) and parse_price(typed.text) is none
-    if not @is_refused { @typed = none }
+    @is_invalid = @typed is some(typed) and parse_price(typed.text) is none
+    if not @is_invalid { @typed = none }
   }
 
   <label class="asking">
     "Asking price"
     <input
       autocomplete="off"
-      aria-invalid={@is_refused}
+      aria-invalid={@is_invalid}
       value={@typed?.text else pounds(desk.price)}
       on.input={try_price(value)}
       on.keydown.enter={finish()}
       on.blur={finish()}
     />
   </label>
-  if @is_refused {
+  if @is_invalid {
     <p class="danger problem" role="alert">
       "Enter a price from £1,000 to {pounds(max_price)}, such as 450k. It's still {pounds(desk.price)}."
     </p>
