@@ -1,5 +1,5 @@
 import test_tabs { css, open_blank_tab, open_tab, wait }
-import ./views/steps { add_buyer, change_entry, take_on }
+import ./views/steps { add_buyer, booked, change_entry, offer, take_on }
 
 with test_tabs
 
@@ -78,10 +78,10 @@ test "a saved household that isn't in the register is dropped, and the rest of t
   // It may be there when the page loads, or come from another tab.
   tab.store(:unsent, "desk", saved.replace(`"slots":[25,`, `"slots":[99,`))
   if each(false, true) { tab.reload() }
-  expect tab.texts(css(".visitor b")) == ["Nair"] and tab.is_visible("1 of 6 booked")
+  expect booked(tab) == ["Nair"] and tab.is_visible("1 of 6 booked")
   expect tab.value("Address") == "2 New Street"
   tab.click("Book Reid")
-  expect tab.texts(css(".visitor b")) == ["Reid", "Nair"]
+  expect booked(tab) == ["Reid", "Nair"]
 }
 
 test "clicking and typing at random never breaks the page" {
@@ -116,10 +116,10 @@ test "work that an earlier version of the page saved is carried over" {
     `{"house":{"address":"2 New Street","area":"riverside","kind":"semi","bedrooms":3,"features":["garden","period","quiet","ready","dry"]},"price":450000,"switched_off":[],"saturday":{"slots":[25,99,null,null,null,null],"declined":[3]},"listing":0,"logged":[]}`,
   )
   tab.visit("/")
-  expect tab.texts(css(".visitor b")) == ["Voss"]
+  expect booked(tab) == ["Voss"]
   tab.click("Book Nair")
   tab.reload()
-  expect tab.texts(css(".visitor b")) == ["Voss", "Nair"]
+  expect booked(tab) == ["Voss", "Nair"]
   expect tab.value("Address") == "2 New Street" and tab.is_visible("Ask Ellery again")
 }
 
@@ -131,7 +131,7 @@ test "refusals that were saved before they were kept by address open, and are th
     `{"house":{"address":"14 Orchard Lane","area":"riverside","kind":"semi","bedrooms":3,"features":["garden","period","quiet","ready","dry"]},"price":450000,"switched_off":[],"saturday":{"slots":[1,null,null,null,null,null],"declined":[25]},"listing":0,"logged":[]}`,
   )
   tab.reload()
-  expect tab.texts(css(".visitor b")) == ["Nair"] and tab.is_visible("Ask Voss again")
+  expect booked(tab) == ["Nair"] and tab.is_visible("Ask Voss again")
   take_on(tab, "The Old Forge")
   take_on(tab, "14 Orchard Lane")
   expect tab.is_visible("Ask Voss again")
@@ -146,10 +146,7 @@ test "a couple has the lower ceiling and the slower position, wherever either is
   expect tab.texts(css(".call:nth-child(6) .chip:last-child"))
     == ["Ceiling £480,000 (met, and never loosened)"]
 
-  tab.click("Feedback from Brandt & Moreau")
-  tab.click("Made an offer")
-  tab.type("Their offer", "483k")
-  tab.click("Save")
+  offer(tab, "Brandt & Moreau", "483k")
   expect tab.texts(css(".call:nth-child(6) .statement"))
     == ["Will stretch to their ceiling of £480,000, and no further"]
 

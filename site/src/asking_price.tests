@@ -1,18 +1,10 @@
 // A viewing is filed at the price that the buyer saw, wherever the slider has been left.
-import test_tabs { BrowserTab, css, open_tab, wait }
-import ./views/steps { bar_end, change_time, summary, turn_down }
+import test_tabs { css, open_tab, wait }
+import ./views/steps { Filed, bar_end, book_and_turn_down, change_time, filed, summary, turn_down }
 
 with test_tabs
 
 const field = "Asking price at the viewing"
-
-// The address, the date and the asking price of each viewing in the file of the first who's booked.
-fn filed(tab: BrowserTab) -> List<Text> {
-  tab.click(css(".visitor b button"))
-  lines = tab.texts(css(".viewing p:nth-child(-n+2)"))
-  tab.click("Close")
-  lines
-}
 
 test "trying another price after a booking doesn't change the price that she turned down" {
   set_time_limit(120s)
@@ -56,12 +48,11 @@ test "the form shows the price of the booking, however that was made and whateve
   expect tab.value("Their offer") == "£450,000"
 }
 
-test "a correction can change the asking price, but not to one that can't be read" {
+test "an edit can change the asking price, but not to one that can't be read" {
   set_time_limit(120s)
   tab = open_tab("/")
-  tab.click("Book Voss")
-  turn_down(tab, "Voss", "Too expensive")
-  before = filed(tab)
+  book_and_turn_down(tab, "Voss", "Too expensive")
+  before = filed(tab, "Voss")
   wait(48h)
 
   tab.click("Feedback from Voss")
@@ -74,8 +65,14 @@ test "a correction can change the asking price, but not to one that can't be rea
   tab.click("Save")
   expect tab.value("Asking price") == "£450,000" and bar_end(tab, "Voss") == "£460,000"
   expect summary(tab) == "14 Orchard Lane suits 9 of 30 households"
-  expect filed(tab)
-    == ["14 Orchard Lane, 1 Mar 2027", "3-bed semi in Riverside, asking £470,000"] + before[2..]
+  edited = Filed {
+    heading: "14 Orchard Lane, 1 Mar 2027",
+    house: "3-bed semi in Riverside",
+    asking: "£470,000",
+    said: "Turned it down: too expensive.",
+  }
+
+  expect filed(tab, "Voss") == [edited] + before[1..]
 
   tab.click("Feedback from Voss")
   expect tab.value(field) == "£470,000"

@@ -1,36 +1,16 @@
 // Correcting an address never splits one house's viewings between two.
 import test_tabs { BrowserTab, css, open_tab, wait }
-import ./views/steps { bar_end, change_address, close_file, open_file, summary, take_on, turn_down }
+import ./views/steps {
+  bar_end, book_and_turn_down, booked, calls, change_address, correct_address, is_called,
+  remove_viewing, summary, take_on, turn_down, viewed_by,
+}
 
 with test_tabs
 
 const longer = "14 Orchard Lane, Aldermere"
 
-fn book_and_turn_down(tab: BrowserTab, name: Str, reason: Str) {
-  tab.click("Book {name}")
-  turn_down(tab, name, reason)
-}
-
 fn come_back(tab: BrowserTab) {
   for address in ["The Old Forge", "14 Orchard Lane"] { take_on(tab, address) }
-}
-
-fn correct(tab: BrowserTab, address: Str) {
-  change_address(tab, address)
-  tab.click("A correction")
-}
-
-fn viewed_by(tab: BrowserTab, name: Str) -> List<Text> {
-  open_file(tab, name)
-  addresses = tab.texts(css(".viewing b"))
-  close_file(tab)
-  addresses
-}
-
-fn remove_the_first_viewing(tab: BrowserTab) {
-  tab.click(css(".visitor b button"))
-  tab.click("Remove this viewing")
-  tab.click("Close")
 }
 
 test "a correction carries a viewing from before the house was last taken on" {
@@ -54,7 +34,7 @@ test "a correction carries a viewing from before the house was last taken on" {
   take_on(tab, "The Old Forge")
   tab.type("Asking price", "£460,000")
   expect summary(tab) == "The Old Forge suits 14 of 30 households"
-  expect tab.texts(css(".call h3"))[1] == "Sofia Marchetti"
+  expect calls(tab)[1] == "Sofia Marchetti"
   expect bar_end(tab, "Marchetti") == "£510,000"
 }
 
@@ -69,7 +49,7 @@ test "she's asked about an address that has a viewing, though nobody is booked" 
   expect tab.has_text(css("dialog"), "A correction moves 1 viewing ")
   tab.click(answer)
   expect summary(tab) == "{longer} suits {count} of 30 households"
-  expect tab.texts(css(".call h3")).has("Eleanor Voss") == (count == 9)
+  expect is_called(tab, "Eleanor Voss") == (count == 9)
   expect viewed_by(tab, "Eleanor Voss")[0] == address
 }
 
@@ -78,8 +58,8 @@ test "Undo follows a correction, even once another house has been taken on" {
   tab = open_tab("/")
   change_address(tab, "14 Orchad Lane")
   book_and_turn_down(tab, "Voss", "No parking")
-  remove_the_first_viewing(tab)
-  correct(each(tab, open_tab("/")), "14 Orchard Lane")
+  remove_viewing(tab, "Voss")
+  correct_address(each(tab, open_tab("/")), "14 Orchard Lane")
   take_on(tab, "The Old Forge")
   tab.click("Undo")
   take_on(tab, "14 Orchard Lane")
@@ -90,7 +70,7 @@ test "a viewing that Undo could still restore is one to ask about" {
   set_time_limit(120s)
   tab = open_tab("/")
   book_and_turn_down(tab, "Voss", "No parking")
-  remove_the_first_viewing(tab)
+  remove_viewing(tab, "Voss")
   tab.click("Cancel Voss")
   change_address(tab, longer)
   expect tab.has_text(css("dialog"), "It also moves 1 removed viewing, if you undo that.")
@@ -105,7 +85,7 @@ test "of two removals that are just alike, the one that Undo could still restore
   tab.click("Book Voss")
   for _ in 0..2 {
     turn_down(tab, "Voss", "No parking")
-    remove_the_first_viewing(tab)
+    remove_viewing(tab, "Voss")
   }
 
   tab.click("Cancel Voss")
@@ -121,7 +101,7 @@ test "feedback that's open in one tab follows a correction, whatever the other t
   (tab, other) = (open_tab("/"), open_tab("/"))
   tab.click("Book Solberg")
   tab.click("Feedback from Solberg")
-  correct(other, longer)
+  correct_address(other, longer)
   take_on(other, "The Old Forge")
   tab.click("Save")
   expect viewed_by(other, "Ingrid Solberg") == [longer]
@@ -132,7 +112,7 @@ test "the register's own viewings stay where they are" {
   tab = open_tab("/")
   change_address(tab, "52 Albert Road")
   tab.click("Book Voss")
-  correct(tab, "25 Albert Road")
+  correct_address(tab, "25 Albert Road")
   expect summary(tab) == "25 Albert Road suits 9 of 30 households"
   expect viewed_by(tab, "Hannah Brandt & Alex Moreau") == ["4 Mill Lane", "52 Albert Road"]
 }
@@ -156,7 +136,7 @@ test "giving a house its first address leaves the viewings of other houses that 
     book_and_turn_down(tab, "Solberg", reason)
   }
 
-  correct(tab, longer)
+  correct_address(tab, longer)
   expect viewed_by(tab, "Ingrid Solberg") == [longer, "A 3-bed semi in Riverside"]
 }
 
@@ -182,14 +162,14 @@ test "a correction makes one house of two spellings, and undoes what was inferre
   take_on(tab, "The Old Forge")
   (count, place) = if is_corrected { (11, some(7)) } else { (10, none) }
   expect summary(tab) == "The Old Forge suits {count} of 30 households"
-  expect tab.texts(css(".call h3")).find("Ingrid Solberg") == place
+  expect calls(tab).find("Ingrid Solberg") == place
 }
 
 test "Undo follows two corrections, and each question counts the removed viewing apart" {
   set_time_limit(120s)
   tab = open_tab("/")
   book_and_turn_down(tab, "Voss", "No parking")
-  remove_the_first_viewing(tab)
+  remove_viewing(tab, "Voss")
   book_and_turn_down(tab, "Solberg", "No study")
   for address in ["41 Orchard Lane", longer] {
     change_address(tab, address)
@@ -211,8 +191,7 @@ test "a house with no address remembers who turned it down, in filling and once 
   tab.type("Asking price", "£440,000")
   for label in ["Cancel Voss", "Fill from the call list"] { tab.click(label) }
   expect summary(tab) == "This house suits 10 of 30 households"
-  expect tab.texts(css(".visitor b"))
-    == ["Ellery", "Marchetti", "Whitlock", "Solberg", "Novak", "Nair"]
+  expect booked(tab) == ["Ellery", "Marchetti", "Whitlock", "Solberg", "Novak", "Nair"]
 
   change_address(tab, "2 New Street")
   expect tab.has_text(css("dialog"), "A correction moves 1 viewing ")

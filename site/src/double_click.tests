@@ -1,6 +1,6 @@
 // A double click on anything that closes a dialog does just what one click does.
 import test_tabs { BrowserTab, css, open_blank_tab, open_tab, wait }
-import ./views/steps { change_address, start_adding, summary }
+import ./views/steps { change_address, open_file_from_diary, start_adding, summary }
 
 with test_tabs
 
@@ -45,7 +45,7 @@ fn with_a_booking(browser: Str) -> BrowserTab {
 
 fn open_dialog(tab: BrowserTab, dialog: Dialog) {
   if dialog is :file | :entry_over_file | :question_over_file {
-    tab.click(css(".visitor b button"))
+    open_file_from_diary(tab, "Whitlock")
   }
 
   match dialog {

@@ -1,13 +1,15 @@
 // Someone who has seen the house can be rung again, and the call recorded like any other.
 import test_tabs { BrowserTab, css, open_tab }
-import ./views/steps { bar_end, change_address, offer, summary, turn_down }
+import ./views/steps {
+  bar_end, book_and_turn_down, booked, calls, change_address, correct_address, filed, offer,
+  open_file_from_diary, remove_viewing, summary, turn_down,
+}
 
 with test_tabs
 
 fn after_a_cut() -> BrowserTab {
   tab = open_tab("/")
-  tab.click("Book Voss")
-  turn_down(tab, "Voss", "Too expensive")
+  book_and_turn_down(tab, "Voss", "Too expensive")
   tab.type("Asking price", "£440,000")
   tab
 }
@@ -16,13 +18,10 @@ fn card(tab: BrowserTab) -> List<Text> {
   tab.texts(css(".call:has([aria-label^=Voss]) .outcome > *"))
 }
 
-// What was asked and said at each viewing of this house, in the file of the first who's booked.
-fn filed(tab: BrowserTab) -> List<Text> {
-  tab.click(css(".visitor b button"))
-  viewings = tab.texts(css(".viewing", showing: "14 Orchard Lane"))
-    .map(text => Text(text.cut_text("asking ").1 else text).replace(" Remove this viewing", ""))
-  tab.click("Close")
-  viewings
+fn asked_and_said_here(tab: BrowserTab, name: Str) -> List<Text> {
+  filed(tab, name)
+    .filter(viewing => viewing.heading.starts_with("14 Orchard Lane"))
+    .map(viewing => "{viewing.asking} {viewing.said}")
 }
 
 const viewed = "Viewed. Turned it down: too expensive."
@@ -44,7 +43,7 @@ test "after a cut she can be booked again, and her feedback is a new viewing" {
 
   tab.type("Asking price", "£440,000")
   turn_down(tab, "Voss", "Too expensive")
-  expect filed(tab)
+  expect asked_and_said_here(tab, "Voss")
     == ["£440,000 Turned it down: too expensive.", "£450,000 Turned it down: too expensive."]
   expect summary(tab) == "14 Orchard Lane suits 9 of 30 households"
   expect bar_end(tab, "Voss") == "£430,000" and tab.count(css(".lapsed")) == 0
@@ -58,7 +57,7 @@ test "after a cut she can say no, and filling passes her over whether she does o
   expect card(tab) == [viewed, "Not interested", "Ask again"]
   tab.click("Ask Voss again")
   tab.click("Fill from the call list")
-  expect tab.is_visible("6 of 6 booked") and not tab.texts(css(".visitor b")).has("Voss")
+  expect tab.is_visible("6 of 6 booked") and not booked(tab).has("Voss")
   expect card(tab) == [viewed, "Saturday is full", "Not interested"]
 }
 
@@ -69,26 +68,27 @@ test "a second booking that's cancelled leaves her having seen the house" {
     tab.click(label)
   }
 
-  expect not tab.texts(css(".visitor b")).has("Voss")
+  expect not booked(tab).has("Voss")
   expect card(tab)[0] == "Saw it on 1 Mar 2027. Turned it down: too expensive."
 }
 
 test "Undo puts the first viewing back beside the second, and doesn't take it for that" {
   set_time_limit(120s)
   tab = after_a_cut()
-  tab.click(css(".visitor b button"))
-  for label in ["Remove this viewing", "Close", "Cancel Voss", "Book Voss"] { tab.click(label) }
+  remove_viewing(tab, "Voss")
+  for label in ["Cancel Voss", "Book Voss"] { tab.click(label) }
   is_logged_first = each(false, true)
   if not is_logged_first { tab.click("Undo") }
   expect tab.texts(css(".feedback")) == ["Log feedback"]
   tab.click("Feedback from Voss")
   tab.click("Save")
   if is_logged_first { tab.click("Undo") }
-  expect filed(tab) == ["£440,000 Liked it.", "£450,000 Turned it down: too expensive."]
+  expect asked_and_said_here(tab, "Voss")
+    == ["£440,000 Liked it.", "£450,000 Turned it down: too expensive."]
   expect bar_end(tab, "Voss") == "£600,000"
 }
 
-test "a form that's open on the first viewing still corrects that, once another tab books her again" {
+test "a form that's open on the first viewing still edits that, once another tab books her again" {
   set_time_limit(120s)
   (tab, other) = (after_a_cut(), open_tab("/"))
   tab.click("Feedback from Voss")
@@ -96,7 +96,7 @@ test "a form that's open on the first viewing still corrects that, once another 
   for label in ["Cancel Voss", "Book Voss"] { other.click(label) }
   tab.click("Save")
   expect other.texts(css(".feedback")) == ["Log feedback"]
-  expect filed(other) == ["£450,000 Turned it down: too expensive. Steep."]
+  expect asked_and_said_here(other, "Voss") == ["£450,000 Turned it down: too expensive. Steep."]
 }
 
 test "a booking and its feedback from an earlier version stay together, and she can book again" {
@@ -108,7 +108,8 @@ test "a booking and its feedback from an earlier version stay together, and she 
   tab.reload()
   expect tab.texts(css(".feedback")) == ["Turned it down: too expensive"]
   for label in ["Cancel Voss", "Book Voss", "Feedback from Voss", "Save"] { tab.click(label) }
-  expect filed(tab) == ["£440,000 Liked it.", "£450,000 Turned it down: too expensive."]
+  expect asked_and_said_here(tab, "Voss")
+    == ["£440,000 Liked it.", "£450,000 Turned it down: too expensive."]
 }
 
 test "two visits that went just alike are two viewings, and removing one leaves the other" {
@@ -118,7 +119,7 @@ test "two visits that went just alike are two viewings, and removing one leaves 
     tab.click(label)
   }
 
-  // The second may be alike from the start, or only once it has been corrected.
+  // The second may be alike from the start, or only once it has been edited or corrected.
   difference = each("none", "price", "address")
   if difference == "price" { tab.type("Asking price", "440k") }
   if difference == "address" {
@@ -132,18 +133,16 @@ test "two visits that went just alike are two viewings, and removing one leaves 
 
   tab.type("Asking price at the viewing", "450k")
   tab.click("Save")
-  if difference == "address" {
-    change_address(tab, "14 Orchard Lane")
-    tab.click("A correction")
-  }
+  if difference == "address" { correct_address(tab, "14 Orchard Lane") }
 
-  expect filed(tab) == ["£450,000 Liked it.", "£450,000 Liked it."]
-  tab.click(css(".visitor b button"))
+  expect asked_and_said_here(tab, "Solberg") == ["£450,000 Liked it.", "£450,000 Liked it."]
+  open_file_from_diary(tab, "Solberg")
   tab.click(css(".viewing:last-of-type button"))
   tab.click("Close")
-  expect filed(tab) == ["£450,000 Liked it."] and tab.texts(css(".feedback")) == ["Liked it"]
+  expect asked_and_said_here(tab, "Solberg") == ["£450,000 Liked it."]
+    and tab.texts(css(".feedback")) == ["Liked it"]
   tab.click("Undo")
-  expect filed(tab).size == 2
+  expect asked_and_said_here(tab, "Solberg").size == 2
 }
 
 test "an offer at a second viewing outranks the first, until it's removed" {
@@ -153,7 +152,7 @@ test "an offer at a second viewing outranks the first, until it's removed" {
   offer(tab, "Voss", "£435,000")
   tab.type("Asking price", "£450,000")
   expect summary(tab) == "14 Orchard Lane suits 9 of 30 households"
-  expect tab.texts(css(".call h3"))[0] == "Eleanor Voss" and bar_end(tab, "Voss") == "£600,000"
+  expect calls(tab)[0] == "Eleanor Voss" and bar_end(tab, "Voss") == "£600,000"
   expect tab.texts(css(".call:first-child :is(.statement, .citation b)"))
     == ["Will do without parking", "17 Abbey Street", "14 Orchard Lane"]
 

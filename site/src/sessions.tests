@@ -6,7 +6,7 @@ import time { Date }
 import ./lesson_words
 import ./rules/buyers { Buyer, Position, Reaction, Viewing, Visit }
 import ./rules/feedback { Feedback }
-import ./rules/fixtures { logged_in }
+import ./rules/fixtures { logged_in, pick }
 import ./rules/house { Area, Feature, House, Kind, Price }
 import ./rules/households { Household }
 import ./rules/matching { Switch }
@@ -15,7 +15,9 @@ import ./rules/needs { Need, Topic }
 import ./rules/work { Desk }
 import ./town/homes { Listing }
 import ./town/register
-import ./views/steps { change_time, close_file, fill_in, open_file, start_adding }
+import ./views/steps {
+  change_time, close_file, fill_in, open_file, open_file_from_diary, start_adding,
+}
 import ./words { pounds }
 
 with test_tabs
@@ -228,8 +230,6 @@ fn open_with(saved: Desk) -> BrowserTab {
   tab.reload()
   tab
 }
-
-fn pick<T: Copy>(edit rng: Rng, items: [T]) -> T { items[rng.below(items.size)] }
 
 // Most prices are low enough for a long call list, and some are a pound past a limit.
 fn some_price(edit rng: Rng) -> Price { 250_000 + 5000 * rng.below(55) + rng.below(2) }
@@ -643,7 +643,7 @@ test "a second press of a row's button never acts on another row" {
     ".call:nth-child(5) .outcome button:nth-of-type({row})",
   )
 
-  if button.starts_with(".viewing") { tab.click(css(".visitor b button", text: "Morgan")) }
+  if button.starts_with(".viewing") { open_file_from_diary(tab, "Morgan") }
   tab.press_in(css(button), "enter")
   once = tab.stored(:unsent, "desk")
   expect once != json.encode(saved)
@@ -658,7 +658,7 @@ test "Undo puts any removed viewing back just as it was saved" {
   saved.logged = List.filled_by(8, at => some_feedback(edit rng, [11, 30][at % 2]))
 
   tab = open_with(saved)
-  tab.click(css(".visitor b button"))
+  open_file_from_diary(tab, "Solberg")
   for row in 1..=tab.count(css(".viewing")) {
     tab.click(css(".viewing:nth-of-type({row}) button"))
     expect tab.stored(:unsent, "desk") != json.encode(saved)

@@ -1,25 +1,17 @@
 // Nobody is rung about a house that they have turned down.
 import test_tabs { BrowserTab, css, open_tab }
-import ./views/steps { bar_end, change_address, close_file, open_file, summary, take_on, turn_down }
+import ./views/steps {
+  bar_end, book_and_turn_down, booked, calls, change_address, close_file, correct_address,
+  is_called, log_feedback, open_file, open_file_from_diary, summary, take_on, turn_down,
+}
 
 with test_tabs
 
 fn after_voss_turns_it_down(reasons: [Str]) -> BrowserTab {
   tab = open_tab("/")
   tab.click("Book Voss")
-  tab.click("Feedback from Voss")
-  tab.click("Turned it down")
-  for reason in reasons { tab.click(reason) }
-  tab.click("Save")
+  log_feedback(tab, "Voss", "Turned it down", reasons: reasons)
   tab
-}
-
-fn calls(tab: BrowserTab) -> List<Text> { tab.texts(css(".call h3")) }
-
-fn correct_voss(tab: BrowserTab, answer: Str) {
-  tab.click("Feedback from Voss")
-  tab.click(answer)
-  tab.click("Save")
 }
 
 test "turning it down for no parking takes her off at any price, and she keeps her booking" {
@@ -32,7 +24,7 @@ test "turning it down for no parking takes her off at any price, and she keeps h
 
   tab.type("Asking price", "£300,000")
   expect summary(tab) == "14 Orchard Lane suits 13 of 30 households"
-  expect not calls(tab).has("Eleanor Voss")
+  expect not is_called(tab, "Eleanor Voss")
 }
 
 test "too expensive takes her off until the price is cut by £10,000" {
@@ -45,9 +37,9 @@ test "too expensive takes her off until the price is cut by £10,000" {
   expect summary(tab) == "14 Orchard Lane suits 8 of 30 households"
   tab.type("Asking price", "£440,000")
   expect summary(tab) == "14 Orchard Lane suits 10 of 30 households"
-  expect calls(tab).has("Daniel Novak") and calls(tab).has("Eleanor Voss")
+  expect is_called(tab, "Daniel Novak") and is_called(tab, "Eleanor Voss")
   tab.type("Asking price", "£460,000")
-  expect not calls(tab).has("Eleanor Voss")
+  expect not is_called(tab, "Eleanor Voss")
 }
 
 test "a cut doesn't bring her back if she gave another reason too, or none" {
@@ -55,18 +47,18 @@ test "a cut doesn't bring her back if she gave another reason too, or none" {
   tab = after_voss_turns_it_down(reasons)
   tab.type("Asking price", "£440,000")
   expect summary(tab) == "14 Orchard Lane suits 9 of 30 households"
-  expect not calls(tab).has("Eleanor Voss")
+  expect not is_called(tab, "Eleanor Voss")
 }
 
-test "correcting the feedback, removing it and Undo each take effect at once" {
+test "editing the feedback, removing it and Undo each take effect at once" {
   set_time_limit(120s)
   tab = after_voss_turns_it_down(["No parking"])
-  correct_voss(tab, "Liked it")
+  log_feedback(tab, "Voss", "Liked it")
   expect calls(tab).size == 9 and calls(tab)[0] == "Eleanor Voss"
   turn_down(tab, "Voss", "No parking")
   expect calls(tab).size == 8
 
-  tab.click(css(".visitor b button"))
+  open_file_from_diary(tab, "Voss")
   tab.click("Remove this viewing")
   expect calls(tab).size == 9 and calls(tab)[0] == "Eleanor Voss"
   tab.click("Undo")
@@ -78,25 +70,25 @@ test "it costs her no call about another house, and is remembered when this one 
   take_on(fresh, "The Old Forge")
   tab = after_voss_turns_it_down(["No parking"])
   take_on(tab, "The Old Forge")
-  expect calls(tab) == calls(fresh) and calls(tab).has("Eleanor Voss")
+  expect calls(tab) == calls(fresh) and is_called(tab, "Eleanor Voss")
 
   take_on(tab, "14 Orchard Lane")
   tab.reload()
   expect summary(tab) == "14 Orchard Lane suits 8 of 30 households"
-  expect not calls(tab).has("Eleanor Voss")
+  expect not is_called(tab, "Eleanor Voss")
 }
 
 test "after a cut she can be booked by hand, and liking it that same day is what counts" {
   tab = after_voss_turns_it_down(["Too expensive"])
   for address in ["The Old Forge", "14 Orchard Lane"] { take_on(tab, address) }
   tab.type("Asking price", "£440,000")
-  expect calls(tab).has("Eleanor Voss")
+  expect is_called(tab, "Eleanor Voss")
   tab.click("Fill from the call list")
-  expect tab.is_visible("6 of 6 booked") and not tab.texts(css(".visitor b")).has("Voss")
+  expect tab.is_visible("6 of 6 booked") and not booked(tab).has("Voss")
 
   tab.click("Cancel Ellery")
   tab.click("Book Voss")
-  correct_voss(tab, "Liked it")
+  log_feedback(tab, "Voss", "Liked it")
   expect bar_end(tab, "Voss") == "£600,000"
 }
 
@@ -104,7 +96,7 @@ test "a viewing in the register counts too, however the address is written" {
   tab = open_tab("/")
   change_address(tab, "52 albert road")
   expect summary(tab) == "52 albert road suits 8 of 30 households"
-  expect not calls(tab).has("Hannah Brandt & Alex Moreau")
+  expect not is_called(tab, "Hannah Brandt & Alex Moreau")
   change_address(tab, "14 Orchard Lane")
   expect summary(tab) == "14 Orchard Lane suits 9 of 30 households"
 }
@@ -112,8 +104,7 @@ test "a viewing in the register counts too, however the address is written" {
 test "a booking that's still to come is flagged if a correction shows that they turned it down" {
   tab = open_tab("/")
   tab.click("Book Brandt & Moreau")
-  change_address(tab, "52 Albert Road")
-  tab.click("A correction")
+  correct_address(tab, "52 Albert Road")
   expect tab.texts(css(".lapse"))
     == ["No longer suits. Turned this house down on 3 Oct 2026: on a main road."]
 }
@@ -121,8 +112,7 @@ test "a booking that's still to come is flagged if a correction shows that they 
 test "turning down a house with no address takes her off that one, and not the next" {
   tab = open_tab("/")
   change_address(tab, "")
-  tab.click("Book Voss")
-  turn_down(tab, "Voss", "No parking")
+  book_and_turn_down(tab, "Voss", "No parking")
   expect summary(tab) == "This house suits 8 of 30 households"
   take_on(tab, "14 Orchard Lane")
   change_address(tab, "")
@@ -199,13 +189,13 @@ test "three who turn it down keep their bookings, and every other bar ends where
   tab.click("Fill from the call list")
   gone: List<Text> = ["Voss", "Ellery", "Marchetti"]
   staying = tab.texts(css(".rung .name")).filter(name => not gone.has(name))
-  (booked, ends) = (tab.texts(css(".visitor b")), staying.map(name => bar_end(tab, name)))
+  (diary, ends) = (booked(tab), staying.map(name => bar_end(tab, name)))
   for at, name in gone {
     turn_down(if at == 1 { other } else { tab }, name, "No study")
   }
 
   expect summary(tab) == "14 Orchard Lane suits 6 of 30 households"
-  expect tab.texts(css(".visitor b")) == booked and tab.count(css(".lapsed")) == 0
+  expect booked(tab) == diary and tab.count(css(".lapsed")) == 0
   expect tab.texts(css(".rung .name")) == staying
   expect staying.map(name => bar_end(tab, name)) == ends
 }
@@ -222,8 +212,7 @@ test "she stays off the list however the address is spaced, but not for another 
   )
   tab = open_tab("/")
   change_address(tab, first)
-  tab.click("Book Voss")
-  turn_down(tab, "Voss", "No parking")
+  book_and_turn_down(tab, "Voss", "No parking")
   take_on(tab, "14 Orchard Lane")
   change_address(tab, second)
   expect summary(tab).ends_with(" suits {count} of 30 households")

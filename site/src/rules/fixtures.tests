@@ -1,10 +1,13 @@
 // Small houses, viewings and buyers, for the rules' tests to vary.
+import random { Rng }
 import time { Date }
 import ./buyers { Buyer, Reaction, Viewing, Visit }
 import ./feedback { Feedback }
 import ./house { Feature, House, Price }
 import ./households { Household }
 import ./needs { Need }
+
+pub fn pick<T: Copy>(edit rng: Rng, items: [T]) -> T { items[rng.below(items.size)] }
 
 // A three-bedroom semi in Riverside, which has every feature but those listed.
 pub fn semi(lacks: [Feature] = [], address: Str = "1 Test Row") -> House {

@@ -1,6 +1,6 @@
 import random { Rng }
 import ./buyers { Position, Reaction }
-import ./fixtures { buyer, logged_in, seen, semi }
+import ./fixtures { buyer, logged_in, pick, seen, semi }
 import ./house { Area, Feature, Kind }
 import ./lessons { Lesson, Shift }
 import ./model { Kept }
@@ -17,8 +17,6 @@ const areas: List<Area> = [:riverside, :station]
 const kinds: List<Kind> = [:semi, :flat]
 const features: List<Feature> = [:garden, :study]
 const topics: List<Topic> = [:bedrooms, :area, :kind, :feature(:garden), :feature(:study), :price]
-
-fn pick<T: Copy>(edit rng: Rng, items: [T]) -> T { items[rng.below(items.size)] }
 
 fn some_house(edit rng: Rng) -> House {
   House {

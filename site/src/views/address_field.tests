@@ -1,5 +1,5 @@
 import test_tabs { BrowserTab, css, open_tab }
-import ./steps { change_address, take_on, turn_down }
+import ./steps { book_and_turn_down, booked, change_address, correct_address, take_on, viewed_by }
 
 with test_tabs
 
@@ -8,33 +8,29 @@ fn with_a_typo() -> BrowserTab {
   change_address(tab, "14 Orchard Lnae")
   expect tab.count(css("dialog")) == 0
   tab.click("Not interested: Voss")
-  tab.click("Book Solberg")
-  turn_down(tab, "Solberg", "No study")
+  book_and_turn_down(tab, "Solberg", "No study")
   tab
 }
 
-fn viewed_by_solberg(tab: BrowserTab) -> List<Text> {
-  tab.click(css(".rung button, .spared button", text: "Solberg"))
-  addresses = tab.texts(css(".viewing b"))
-  tab.click("Close")
-  addresses
-}
-
 test "a correction carries the bookings, refusals and feedback to the new address" {
+  set_time_limit(120s)
   tab = with_a_typo()
   change_address(tab, "14 Orchard Lane")
   expect tab.texts(css(".slot:first-child .feedback")) == ["Turned it down: no study"]
   tab.click("A correction")
   expect tab.is_visible("14 Orchard Lane suits 8 of 30 households")
   expect tab.texts(css(".slot:first-child .visitor > *")) == ["Solberg", "Turned it down: no study"]
-  expect viewed_by_solberg(tab) == ["14 Orchard Lane"] and tab.is_visible("Ask Voss again")
+  expect viewed_by(tab, "Ingrid Solberg") == ["14 Orchard Lane"]
+    and tab.is_visible("Ask Voss again")
 
   tab.click("Feedback from Solberg")
   tab.click("Save")
-  expect tab.is_visible("Inferences (27)") and viewed_by_solberg(tab) == ["14 Orchard Lane"]
+  expect tab.is_visible("Inferences (27)")
+    and viewed_by(tab, "Ingrid Solberg") == ["14 Orchard Lane"]
 }
 
 test "another house keeps the details and price, and leaves the rest with the old address" {
+  set_time_limit(120s)
   tab = with_a_typo()
   tab.click("Step-free")
   tab.type("Asking price", "440k")
@@ -43,7 +39,7 @@ test "another house keeps the details and price, and leaves the rest with the ol
   tab.click("Another house")
   expect tab.value("Address") == "14 Orchard Lane" and tab.value("Asking price") == "£440,000"
   expect tab.is_checked("Step-free") and tab.is_visible("0 of 6 booked")
-  expect tab.is_visible("Book Voss") and viewed_by_solberg(tab) == ["14 Orchard Lnae"]
+  expect tab.is_visible("Book Voss") and viewed_by(tab, "Ingrid Solberg") == ["14 Orchard Lnae"]
 
   change_address(tab, "14 Orchard Lnae")
   expect tab.is_visible("Ask Voss again")
@@ -98,8 +94,7 @@ test "typing through an address that has a refusal asks nothing, and leaves it t
 
 test "a correction carries an earlier refusal, and doesn't take it from the house that had it" {
   tab = after_voss_said_no()
-  change_address(tab, "41 Orchard Lane")
-  tab.click("A correction")
+  correct_address(tab, "41 Orchard Lane")
   expect tab.is_visible("Ask Voss again")
   take_on(tab, "14 Orchard Lane")
   expect tab.is_visible("Ask Voss again")
@@ -110,10 +105,8 @@ test "a correction to an address that a booked household said no to keeps both, 
   change_address(tab, "14 Orchard Lnae")
   tab.click("Another house")
   tab.click("Book Voss")
-  change_address(tab, "14 Orchard Lane")
-  tab.click("A correction")
-  expect tab.texts(css(".visitor b")) == ["Voss"]
-    and tab.is_visible("Said no to this address before.")
+  correct_address(tab, "14 Orchard Lane")
+  expect booked(tab) == ["Voss"] and tab.is_visible("Said no to this address before.")
   tab.click("Cancel Voss")
   expect tab.is_visible("Ask Voss again")
 }

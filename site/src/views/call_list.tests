@@ -1,4 +1,5 @@
 import test_tabs { css, open_tab }
+import ./steps { calls }
 
 with test_tabs
 
@@ -15,7 +16,7 @@ test "the first house's call list is in order, with each household's limit and p
     ("Yusuf Demir", "£450,000", "Must sell first: sale agreed"),
   ]
   tab = open_tab("/")
-  expect tab.texts(css(".call h3")) == expected.map(row => Text(row.0))
+  expect calls(tab) == expected.map(row => Text(row.0))
   expect tab.texts(css(".call .limit b")) == expected.map(row => Text(row.1))
   expect tab.texts(css(".call .position")) == expected.map(row => Text(row.2))
   expect tab.count(css(".call .position.warning")) == 4

@@ -1,6 +1,6 @@
 import random
 import test_tabs { css, open_tab, role }
-import ./steps { add_buyer, bar_end, change_time }
+import ./steps { add_buyer, bar_end, booked, change_time }
 
 with test_tabs
 
@@ -10,8 +10,7 @@ test "ringing down the list fills Saturday, passing over whoever said no" {
   tab.click("Not interested: Ellery")
   expect tab.is_visible("The most that can fill Saturday is £475,000")
   tab.click("Fill from the call list")
-  expect tab.texts(css(".visitor b"))
-    == ["Reid", "Voss", "Marchetti", "Solberg", "Nair", "Brandt & Moreau"]
+  expect booked(tab) == ["Reid", "Voss", "Marchetti", "Solberg", "Nair", "Brandt & Moreau"]
   expect tab.texts(css(".visitor:has(.chain) b")) == ["Reid", "Nair", "Brandt & Moreau"]
   expect tab.is_visible("6 of 6 booked") and tab.is_disabled("Fill from the call list")
   expect tab.texts(css(".call .state")) == [
@@ -75,7 +74,7 @@ test "two tabs share one Saturday" {
   (first, second) = (open_tab("/"), open_tab("/"))
   first.click("Book Voss")
   second.click("Book Nair")
-  expect first.texts(css(".visitor b")) == ["Voss", "Nair"]
+  expect booked(first) == ["Voss", "Nair"]
 }
 
 test "the button names the time that it will book" {
@@ -97,11 +96,11 @@ test "going down a booking's times moves nobody until one is confirmed, and keep
   // The first press opens the times, at her own.
   for _ in 0..3 {
     tab.press("down")
-    expect tab.texts(css(".visitor b")) == ["Voss", "Nair", "Reid"]
+    expect booked(tab) == ["Voss", "Nair", "Reid"]
   }
 
   tab.press("enter")
-  expect tab.texts(css(".visitor b")) == ["Reid", "Nair", "Voss"]
+  expect booked(tab) == ["Reid", "Nair", "Voss"]
   expect tab.is_focused("Time for Voss") and tab.texts("Time for Voss") == ["11:30"]
 }
 
@@ -132,7 +131,7 @@ test "whatever keys look through the times, only confirming one moves a booking"
     for _ in 0..to { tab.press("down") }
     tab.press("enter")
     slots.swap(from, to)
-    expect tab.texts(css(".visitor b")) == slots.filter(holder => holder != "")
+    expect booked(tab) == slots.filter(holder => holder != "")
     expect tab.is_focused("Time for {name}") and tab.texts("Time for {name}") == [Text(times[to])]
   }
 }
@@ -142,7 +141,7 @@ test "two households called Reid read differently in the bars, the diary and the
   add_buyer(tab, "Morag Reid", "07700 900501")
   for name in ["Morag Reid", "Callum Reid"] { tab.click("Book {name}") }
   expect bar_end(tab, "Morag Reid") == "£470,000" and bar_end(tab, "Callum Reid") == "£475,000"
-  expect tab.texts(css(".visitor b")) == ["Morag Reid", "Callum Reid"]
+  expect booked(tab) == ["Morag Reid", "Callum Reid"]
   for label in ["Cancel", "Cancel the booking for", "Time for", "Feedback from"] {
     expect tab.count("{label} Morag Reid") == 1 and tab.count("{label} Callum Reid") == 1
   }

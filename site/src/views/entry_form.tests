@@ -1,6 +1,7 @@
 import test_tabs { css, open_tab, role }
 import ./steps {
-  add_buyer, bar_end, change_entry, close_file, fill_in, open_file, start_adding, summary, take_on,
+  add_buyer, bar_end, calls, change_entry, close_file, fill_in, open_file, start_adding, summary,
+  take_on,
 }
 
 with test_tabs
@@ -14,7 +15,7 @@ test "a new buyer is searched, booked and remembered like any other" {
   for choice in ["Garden: Deal breaker", "3+ bedrooms", "Parking: Wish"] { tab.click(choice) }
   tab.click("Save")
   expect summary(tab) == "14 Orchard Lane suits 10 of 31 households"
-  expect second.texts(css(".call h3"))[6..9] == ["Callum Reid", "Nadia Kerr", "Tom & Jess Whitlock"]
+  expect calls(second)[6..9] == ["Callum Reid", "Nadia Kerr", "Tom & Jess Whitlock"]
   expect bar_end(tab, "Kerr") == "£480,000"
 
   second.click("Book Kerr")

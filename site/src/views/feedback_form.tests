@@ -1,37 +1,23 @@
 import test_tabs { BrowserTab, css, open_blank_tab, open_tab }
-import ./steps { change_address, change_time, take_on, turn_down }
+import ./steps {
+  book_and_turn_down, booked, change_address, change_time, correct_address, is_called, log_feedback,
+  offer, open_file_from_diary, start_feedback, take_on, turn_down,
+}
 
 with test_tabs
-
-fn start_feedback(tab: BrowserTab, name: Str, answer: Str) {
-  tab.click("Book {name}")
-  tab.click("Feedback from {name}")
-  tab.click(answer)
-}
-
-fn reject_over_study(tab: BrowserTab) {
-  start_feedback(tab, "Solberg", "Turned it down")
-  tab.click("No study")
-  tab.click("Save")
-}
 
 // She's off this house's call list by now, so she has to be booked under a mistyped address.
 fn reject_over_study_again(tab: BrowserTab, address: Str) {
   change_address(tab, "14 Orchard Lnae")
   tab.click("Another house")
   tab.click("Book Solberg")
-  change_address(tab, address)
-  tab.click("A correction")
+  correct_address(tab, address)
   turn_down(tab, "Solberg", "No study")
-}
-
-fn like_it(tab: BrowserTab) {
-  start_feedback(tab, "Solberg", "Liked it")
-  tab.click("Save")
 }
 
 test "an offer on Saturday loosens a wish, and can be taken out of the file again" {
   tab = open_tab("/")
+  tab.click("Book Demir")
   start_feedback(tab, "Demir", "Made an offer")
   tab.type("Their offer", "445k")
   tab.type("In their words", "The river won.")
@@ -49,29 +35,28 @@ test "an offer on Saturday loosens a wish, and can be taken out of the file agai
 
 test "an offer above the ceiling doesn't raise it" {
   tab = open_tab("/")
-  start_feedback(tab, "Whitlock", "Made an offer")
-  tab.type("Their offer", "500k")
-  tab.click("Save")
+  tab.click("Book Whitlock")
+  offer(tab, "Whitlock", "500k")
   tab.type("Price slider", "461000")
-  expect not tab.texts(css(".call h3")).has("Tom & Jess Whitlock")
+  expect not is_called(tab, "Tom & Jess Whitlock")
 }
 
 test "two houses turned down for one reason reveal a need, but one house twice doesn't" {
   tab = open_tab("/")
-  reject_over_study(tab)
+  book_and_turn_down(tab, "Solberg", "No study")
   take_on(tab, "14 Orchard Lane")
   reject_over_study_again(tab, "14 Orchard Lane")
   expect tab.is_visible("Inferences (27)")
 
   take_on(tab, "21 Meadow Close")
-  reject_over_study(tab)
+  book_and_turn_down(tab, "Solberg", "No study")
   expect tab.is_visible("Learned about Solberg: Needs a study.")
-  expect not tab.texts(css(".call h3")).has("Ingrid Solberg")
+  expect not is_called(tab, "Ingrid Solberg")
 }
 
-test "correcting feedback starts from what was saved, and replaces it" {
+test "editing feedback starts from what was saved, and replaces it" {
   tab = open_tab("/")
-  reject_over_study(tab)
+  book_and_turn_down(tab, "Solberg", "No study")
   tab.type("Price slider", "400000")
   tab.click("Study")
   tab.click("Feedback from Solberg")
@@ -86,6 +71,7 @@ test "correcting feedback starts from what was saved, and replaces it" {
 
 test "an offer that can't be read isn't saved, and cancelling saves nothing" {
   tab = open_tab("/")
+  tab.click("Book Voss")
   start_feedback(tab, "Voss", "Made an offer")
   tab.type("Their offer", "lots")
   expect tab.is_disabled("Save") and tab.is_visible("Enter the offer in pounds, such as 445k.")
@@ -95,29 +81,29 @@ test "an offer that can't be read isn't saved, and cancelling saves nothing" {
 
 test "filling Saturday doesn't bring back someone who has already seen the house" {
   tab = open_tab("/")
-  like_it(tab)
+  tab.click("Book Solberg")
+  log_feedback(tab, "Solberg", "Liked it")
   tab.click("Cancel Solberg")
   tab.click("Fill from the call list")
-  expect tab.texts(css(".visitor b"))
-    == ["Voss", "Ellery", "Marchetti", "Nair", "Brandt & Moreau", "Reid"]
+  expect booked(tab) == ["Voss", "Ellery", "Marchetti", "Nair", "Brandt & Moreau", "Reid"]
   expect tab.is_visible("Viewed. Liked it.")
 }
 
 test "a house that's taken on again is the same house, though its details have changed" {
   set_time_limit(120s)
   tab = open_tab("/")
-  reject_over_study(tab)
+  book_and_turn_down(tab, "Solberg", "No study")
   take_on(tab, "14 Orchard Lane")
   tab.click("Step-free")
   reject_over_study_again(tab, each("14 Orchard Lane", " 14, orchard  lane"))
   expect tab.is_visible("Inferences (27)")
-  tab.click(css(".visitor b button"))
+  open_file_from_diary(tab, "Solberg")
   expect tab.is_visible("2 viewings") and tab.count(css("dialog .lesson")) == 0
 }
 
 test "switching the inferences back on keeps the feedback" {
   tab = open_tab("/")
-  reject_over_study(tab)
+  book_and_turn_down(tab, "Solberg", "No study")
   tab.click("Voss: Will do without parking")
   tab.click("Inferences (27)")
   tab.click("Switch all back on")
@@ -126,15 +112,13 @@ test "switching the inferences back on keeps the feedback" {
 
 test "a house that's typed over the last one has feedback of its own" {
   tab = open_tab("/")
-  reject_over_study(tab)
+  book_and_turn_down(tab, "Solberg", "No study")
   change_address(tab, "2 New Street")
   tab.click("Another house")
   tab.click("Book Solberg")
   expect tab.texts(css(".feedback")) == ["Log feedback"]
 
-  tab.click("Feedback from Solberg")
-  tab.click("Liked it")
-  tab.click("Save")
+  log_feedback(tab, "Solberg", "Liked it")
   tab.click("Ingrid Solberg")
   expect tab.texts(css(".viewing b")) == ["2 New Street", "14 Orchard Lane"]
   expect tab.texts(css(".reaction")) == ["Liked it.", "Turned it down: no study."]
@@ -148,11 +132,11 @@ test "a house that's typed over the last one has feedback of its own" {
 
 test "filling passes over someone who saw the house when it was last taken on" {
   tab = open_tab("/")
-  like_it(tab)
+  tab.click("Book Solberg")
+  log_feedback(tab, "Solberg", "Liked it")
   take_on(tab, "14 Orchard Lane")
   tab.click("Fill from the call list")
-  expect tab.texts(css(".visitor b"))
-    == ["Voss", "Ellery", "Marchetti", "Nair", "Brandt & Moreau", "Reid"]
+  expect booked(tab) == ["Voss", "Ellery", "Marchetti", "Nair", "Brandt & Moreau", "Reid"]
   expect tab.texts(css(".seen")) == ["Saw it on 1 Mar 2027. Liked it."]
 }
 
@@ -160,8 +144,7 @@ test "filling passes over those whom the register has at this house, but they ca
   tab = open_tab("/")
   tab.type("Address", "4 Mill Lane")
   tab.click("Fill from the call list")
-  expect tab.texts(css(".visitor b"))
-    == ["Voss", "Marchetti", "Solberg", "Nair", "Reid", "Whitlock"]
+  expect booked(tab) == ["Voss", "Marchetti", "Solberg", "Nair", "Reid", "Whitlock"]
   expect tab.texts(css(".seen"))
     == ["Saw it on 26 Sep 2026. Offered £430,000.", "Saw it on 28 Nov 2026. Liked it."]
 
@@ -173,26 +156,27 @@ test "filling passes over those whom the register has at this house, but they ca
 test "having seen one house with no address doesn't keep anyone from the next" {
   tab = open_tab("/")
   tab.type("Address", "")
-  reject_over_study(tab)
+  book_and_turn_down(tab, "Solberg", "No study")
   take_on(tab, "14 Orchard Lane")
   tab.type("Address", "")
   tab.click("Fill from the call list")
-  expect tab.texts(css(".visitor b")).has("Solberg")
+  expect booked(tab).has("Solberg")
 }
 
 test "a double click removes one viewing, and not the next as well" {
   tab = open_tab("/")
-  reject_over_study(tab)
+  book_and_turn_down(tab, "Solberg", "No study")
   take_on(tab, "21 Meadow Close")
-  start_feedback(tab, "Solberg", "Liked it")
-  tab.click("Save")
-  tab.click(css(".visitor b button"))
+  tab.click("Book Solberg")
+  log_feedback(tab, "Solberg", "Liked it")
+  open_file_from_diary(tab, "Solberg")
   tab.double_click(css(".viewing:first-of-type button"))
   expect tab.texts(css(".viewing b")) == ["14 Orchard Lane"]
 }
 
 test "feedback that's being typed outlasts a change of time in another tab" {
   (tab, other) = (open_tab("/"), open_tab("/"))
+  tab.click("Book Solberg")
   start_feedback(tab, "Solberg", "Liked it")
   tab.type("In their words", "Lovely light.")
   change_time(other, "Solberg", "14:45")
@@ -201,9 +185,13 @@ test "feedback that's being typed outlasts a change of time in another tab" {
 
 test "feedback is saved once, under its own house, whatever another tab does as it's typed" {
   (tab, other) = (open_tab("/"), open_tab("/"))
-  if each(false, true) { reject_over_study(tab) } else { tab.click("Book Solberg") }
-  tab.click("Feedback from Solberg")
-  tab.click("Liked it")
+  if each(false, true) {
+    book_and_turn_down(tab, "Solberg", "No study")
+  } else {
+    tab.click("Book Solberg")
+  }
+
+  start_feedback(tab, "Solberg", "Liked it")
   tab.type("In their words", "Lovely light.")
   var address = "14 Orchard Lane"
   match each(0..=6) {
@@ -218,8 +206,7 @@ test "feedback is saved once, under its own house, whatever another tab does as 
     5 => take_on(other, "14 Orchard Lane")
     else => {
       address = "41 Orchard Lane"
-      change_address(other, address)
-      other.click("A correction")
+      correct_address(other, address)
     }
   }
 
@@ -235,10 +222,10 @@ test "feedback is saved once, under its own house, whatever another tab does as 
 test "a viewing of a house with no address isn't cited as the house on the desk" {
   tab = open_tab("/")
   tab.type("Address", "")
-  reject_over_study(tab)
+  book_and_turn_down(tab, "Solberg", "No study")
   take_on(tab, "21 Meadow Close")
-  reject_over_study(tab)
-  tab.click(css(".visitor b button"))
+  book_and_turn_down(tab, "Solberg", "No study")
+  open_file_from_diary(tab, "Solberg")
   expect tab.texts(css("dialog .citation b")) == ["A 3-bed semi in Riverside", "21 Meadow Close"]
   expect tab.texts(css(".viewing b")) == ["21 Meadow Close", "A 3-bed semi in Riverside"]
 }
@@ -248,8 +235,8 @@ test "a viewing is dated by the agent's own calendar, and a card gives the lates
   tab.set_time_zone("Pacific/Pago_Pago")
   tab.visit("/")
   tab.type("Address", "4 Mill Lane")
-  start_feedback(tab, "Ellery", "Liked it")
-  tab.click("Save")
+  tab.click("Book Ellery")
+  log_feedback(tab, "Ellery", "Liked it")
   take_on(tab, "14 Orchard Lane")
   tab.type("Address", "4 Mill Lane")
   expect tab.texts(css(".seen"))[0] == "Saw it on 28 Feb 2027. Liked it."

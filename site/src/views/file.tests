@@ -1,7 +1,8 @@
 import test_tabs { BrowserTab, css, open_tab, wait }
 import ./steps {
-  bar_end, change_address, change_entry, close_file, fill_in, offer, open_file, start_adding,
-  summary, take_on, turn_down,
+  bar_end, booked, calls, change_address, change_entry, close_file, correct_address, fill_in,
+  is_called, offer, open_file, open_file_from_diary, start_adding, start_feedback, summary, take_on,
+  turn_down,
 }
 
 with test_tabs
@@ -15,7 +16,7 @@ test "a file says why a household is out, and its switch brings them back" {
   tab.click("Adeyemi: Needs parking")
   expect tab.is_visible("14 Orchard Lane at £450,000 suits them")
   tab.click("Close")
-  expect tab.texts(css(".call h3")).has("Femi Adeyemi")
+  expect is_called(tab, "Femi Adeyemi")
 }
 
 test "an offer above the ceiling is shown, and the ceiling stands" {
@@ -168,7 +169,7 @@ test "an offer is marked as above the ceiling exactly when it was, whatever was 
   tab.type("Asking price at the viewing", asking)
   tab.click("Save")
   offer(tab, "Whitlock", "{amount}")
-  tab.click(css(".visitor b button"))
+  open_file_from_diary(tab, "Whitlock")
   expect tab.is_visible("3-bed semi in Riverside, asking {asking}")
   expect tab.texts(css(".held"))
     == if amount == 461_000 { ["This was above their ceiling, which still stands."] } else { [] }
@@ -197,8 +198,7 @@ test "someone who's no longer looking is only in the Register and the diary, unt
   expect tab.texts(css(".register tbody td"))[1] == "No longer looking"
 
   tab.click("Fill from the call list")
-  expect tab.texts(css(".visitor b"))
-    == ["Voss", "Ellery", "Marchetti", "Solberg", "Nair", "Brandt & Moreau"]
+  expect booked(tab) == ["Voss", "Ellery", "Marchetti", "Solberg", "Nair", "Brandt & Moreau"]
 
   open_file(tab, "Eleanor Voss")
   expect tab.is_visible("2 viewings")
@@ -212,7 +212,7 @@ test "someone who's no longer looking is only in the Register and the diary, unt
 test "their booking isn't flagged once they've come" {
   tab = after_voss_stops_looking()
   turn_down(tab, "Voss", "Wrong area")
-  expect tab.count(css(".lapse")) == 0 and tab.texts(css(".visitor b")) == ["Voss"]
+  expect tab.count(css(".lapse")) == 0 and booked(tab) == ["Voss"]
 }
 
 test "they stay out after a reload, in a second tab and for another house" {
@@ -250,7 +250,7 @@ test "a new phone sets nothing aside, and a new budget does until she counts the
   expect tab.texts(css(".set-aside")) == ["Set aside on price.", "Set aside on price."]
   tab.reload()
   expect bar_end(tab, "Pickering") == "£490,000" and tab.is_visible("Inferences (26)")
-  expect tab.count(css(".call")) == 10 and tab.texts(css(".call h3"))[4] == "George Pickering"
+  expect tab.count(css(".call")) == 10 and calls(tab)[4] == "George Pickering"
 
   open_file(tab, "George Pickering")
   tab.click(count_again)
@@ -350,7 +350,7 @@ test "a viewing that's logged after the change counts, even on the same day" {
   ]
 }
 
-test "a viewing from before the change isn't made later by correcting it, or its address" {
+test "a viewing from before the change isn't made later by editing it, or correcting its address" {
   tab = open_tab("/")
   tab.click("Book Marchetti")
   offer(tab, "Marchetti", "£455,000")
@@ -361,14 +361,13 @@ test "a viewing from before the change isn't made later by correcting it, or its
   tab.type("In their words", "Still keen.")
   tab.click("Save")
   expect tab.is_visible("Inferences (26)")
-  change_address(tab, "41 Orchard Lane")
-  tab.click("A correction")
+  correct_address(tab, "41 Orchard Lane")
   expect tab.is_visible("Inferences (26)")
 
   // She has still seen the house.
   tab.click("Cancel Marchetti")
   tab.click("Fill from the call list")
-  expect not tab.texts(css(".visitor b")).has("Marchetti")
+  expect not booked(tab).has("Marchetti")
 }
 
 test "a viewing that was out of the file during the change isn't made later by Undo" {
@@ -386,10 +385,9 @@ test "a viewing that was out of the file during the change isn't made later by U
 test "feedback that's open during another tab's change counts only if it's the first of that visit" {
   (first, second) = (open_tab("/"), open_tab("/"))
   first.click("Book Marchetti")
-  story = each("new", "corrected", "removed meanwhile", "logged meanwhile")
-  if story is "corrected" | "removed meanwhile" { offer(first, "Marchetti", "£455,000") }
-  first.click("Feedback from Marchetti")
-  first.click("Made an offer")
+  story = each("new", "edited", "removed meanwhile", "logged meanwhile")
+  if story is "edited" | "removed meanwhile" { offer(first, "Marchetti", "£455,000") }
+  start_feedback(first, "Marchetti", "Made an offer")
 
   if story == "logged meanwhile" { offer(second, "Marchetti", "£455,000") }
   change_entry(second, "Sofia Marchetti", "Budget", "£430,000")

@@ -1,8 +1,7 @@
-import test_tabs { BrowserTab, css, open_tab }
+import test_tabs { open_tab }
+import ./steps { is_called }
 
 with test_tabs
-
-fn is_called(tab: BrowserTab, name: Str) -> Bool { tab.texts(css(".call h3")).has(name) }
 
 test "each detail of the house changes who is called" {
   tab = open_tab("/")

@@ -1,9 +1,7 @@
 import test_tabs { BrowserTab, css, open_tab }
-import ./steps { change_address, take_on, turn_down }
+import ./steps { bar_end, book_and_turn_down, calls, change_address, is_called, take_on, turn_down }
 
 with test_tabs
-
-fn is_called(tab: BrowserTab, name: Str) -> Bool { tab.texts(css(".call h3")).has(name) }
 
 fn open_inferences(tab: BrowserTab) { tab.click(css("[role=tab]:nth-child(2)")) }
 
@@ -32,7 +30,7 @@ test "every inference in the register has a citation and a switch that works" {
 
   // On stated wishes alone, four households are lost and four others come back.
   tab.click("Call list (9)")
-  expect tab.texts(css(".call h3")).sorted() == [
+  expect calls(tab).sorted() == [
     "Ben & Grace Okafor",
     "Eleanor Voss",
     "Femi Adeyemi",
@@ -81,18 +79,13 @@ test "a tightened wish cites both rejections, and the badges follow the call lis
     == ["Priya & Dev Nair", "Margaret Ellery", "Callum Reid", "Sofia Marchetti", "Eleanor Voss"]
 }
 
-fn bar_end(tab: BrowserTab, name: Str) -> Text? {
-  tab.texts(css(".rung .amount"))[try tab.texts(css(".rung .name")).find(Text(name))]
-}
-
 // Marchetti's budget is £420,000, and she has offered £472,000. This ends next door to the house
 // that she turned down, so that only what's inferred moves her bar.
 fn after_marchetti_turns_down(first_price: Str, second_price: Str) -> BrowserTab {
   tab = open_tab("/")
   for (price, next) in [(first_price, "The Old Forge"), (second_price, "14 Orchard Lane")] {
     tab.type("Asking price", price)
-    tab.click("Book Marchetti")
-    turn_down(tab, "Marchetti", "Too expensive")
+    book_and_turn_down(tab, "Marchetti", "Too expensive")
     take_on(tab, next)
   }
 
@@ -136,8 +129,7 @@ test "it takes two rejections that an offer would have excused to undo it" {
 test "turning down two bedrooms doesn't undo an offer on three" {
   tab = open_tab("/")
   take_on(tab, "21 Meadow Close")
-  tab.click("Book Nair")
-  turn_down(tab, "Nair", "Too few bedrooms")
+  book_and_turn_down(tab, "Nair", "Too few bedrooms")
   take_on(tab, "The Old Forge")
   tab.type("Asking price", "450k")
   tab.click("Book Nair")

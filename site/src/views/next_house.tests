@@ -1,5 +1,5 @@
 import test_tabs { css, open_tab }
-import ./steps { take_on }
+import ./steps { booked, calls, take_on }
 
 with test_tabs
 
@@ -9,7 +9,7 @@ test "taking on another house replaces the details and the calls, and keeps the 
   tab.click("Take on another house")
   tab.click("3 Larch Rise")
   expect tab.value("Address") == "3 Larch Rise" and tab.is_checked("Study")
-  expect tab.texts(css(".call h3")) == ["Owen Pryce", "Marcus Bell", "Lucy Ashworth"]
+  expect calls(tab) == ["Owen Pryce", "Marcus Bell", "Lucy Ashworth"]
 
   tab.click("Take on another house")
   tab.click("14 Orchard Lane")
@@ -89,12 +89,11 @@ test "a refusal stays with its address until she asks again" {
   tab.reload()
   take_on(tab, "14 Orchard Lane")
   tab.click("Fill from the call list")
-  expect tab.texts(css(".visitor b"))
-    == ["Ellery", "Marchetti", "Solberg", "Nair", "Brandt & Moreau", "Reid"]
+  expect booked(tab) == ["Ellery", "Marchetti", "Solberg", "Nair", "Brandt & Moreau", "Reid"]
   expect tab.texts(css(".call:first-child .outcome > *")) == ["Not interested", "Ask again"]
 
   tab.click("Ask Voss again")
   take_on(tab, "14 Orchard Lane")
   tab.click("Fill from the call list")
-  expect tab.texts(css(".visitor b"))[0] == "Voss"
+  expect booked(tab)[0] == "Voss"
 }

@@ -1,5 +1,6 @@
 import random
 import test_tabs { BrowserTab, css, open_tab }
+import ./steps { booked, log_feedback }
 
 with test_tabs
 
@@ -110,16 +111,10 @@ fn fill_price(tab: BrowserTab) -> List<Text> {
   )
 }
 
-fn log_viewing(tab: BrowserTab, name: Str, answer: Str = "Turned it down") {
-  tab.click("Feedback from {name}")
-  tab.click(answer)
-  tab.click("Save")
-}
-
 test "the most that can fill Saturday leaves out someone who has seen the house and gone" {
   tab = open_tab("/")
   tab.click("Book Solberg")
-  log_viewing(tab, "Solberg", answer: each("Liked it", "Turned it down"))
+  log_feedback(tab, "Solberg", each("Liked it", "Turned it down"))
   expect fill_price(tab) == ["£480,000"]  // She still holds her slot.
   tab.click("Cancel Solberg")
   expect fill_price(tab) == ["£475,000"]
@@ -136,7 +131,7 @@ test "the most that can fill Saturday prices out nobody who is still to come" {
   tab = open_tab("/")
   tab.click("Book Demir")
   expect fill_price(tab) == ["£450,000"]
-  log_viewing(tab, "Demir")
+  log_feedback(tab, "Demir", "Turned it down")
   expect fill_price(tab) == ["£500,000"]
 
   // No price would now suit Marchetti.
@@ -148,9 +143,9 @@ test "the most that can fill Saturday prices out nobody who is still to come" {
 test "no price is offered for filling Saturday once all six have come" {
   tab = open_tab("/")
   tab.click("Fill from the call list")
-  for name in tab.texts(css(".visitor b")) {
+  for name in booked(tab) {
     expect fill_price(tab).size == 1
-    log_viewing(tab, name)
+    log_feedback(tab, name, "Turned it down")
   }
 
   expect fill_price(tab) == []
