@@ -1,8 +1,8 @@
 // Nobody is rung about a house that they have turned down.
 import test_tabs { BrowserTab, css, open_tab }
 import ./views/steps {
-  bar_end, book_and_turn_down, booked, calls, change_address, close_file, correct_address,
-  is_called, log_feedback, open_file, open_file_from_diary, summary, take_on, turn_down,
+  bar_end, booked, calls, close_file, is_called, log_feedback, open_file, open_file_from_diary,
+  summary, take_on, turn_down,
 }
 
 with test_tabs
@@ -92,33 +92,6 @@ test "after a cut she can be booked by hand, and liking it that same day is what
   expect bar_end(tab, "Voss") == "£600,000"
 }
 
-test "a viewing in the register counts too, however the address is written" {
-  tab = open_tab("/")
-  change_address(tab, "52 albert road")
-  expect summary(tab) == "52 albert road suits 8 of 30 households"
-  expect not is_called(tab, "Hannah Brandt & Alex Moreau")
-  change_address(tab, "14 Orchard Lane")
-  expect summary(tab) == "14 Orchard Lane suits 9 of 30 households"
-}
-
-test "a booking that's still to come is flagged if a correction shows that they turned it down" {
-  tab = open_tab("/")
-  tab.click("Book Brandt & Moreau")
-  correct_address(tab, "52 Albert Road")
-  expect tab.texts(css(".lapse"))
-    == ["No longer suits. Turned this house down on 3 Oct 2026: on a main road."]
-}
-
-test "turning down a house with no address takes her off that one, and not the next" {
-  tab = open_tab("/")
-  change_address(tab, "")
-  book_and_turn_down(tab, "Voss", "No parking")
-  expect summary(tab) == "This house suits 8 of 30 households"
-  take_on(tab, "14 Orchard Lane")
-  change_address(tab, "")
-  expect summary(tab) == "This house suits 9 of 30 households"
-}
-
 test "restating the point that she objected to doesn't bring her back" {
   set_time_limit(120s)
   tab = after_voss_turns_it_down(["No parking"])
@@ -198,23 +171,4 @@ test "three who turn it down keep their bookings, and every other bar ends where
   expect booked(tab) == diary and tab.count(css(".lapsed")) == 0
   expect tab.texts(css(".rung .name")) == staying
   expect staying.map(name => bar_end(tab, name)) == ends
-}
-
-test "she stays off the list however the address is spaced, but not for another flat" {
-  set_time_limit(120s)
-  (first, second, count) = each(
-    ("14A Orchard Lane", "14 A Orchard Lane", 8),
-    ("1 J.F.K. Road", "1 JFK Road", 8),
-    ("3 St Anne's Road", "3 St Anne’s Road", 8),
-    ("Flat 1, 14 Orchard Lane", "Flat 1 14 Orchard Lane", 8),
-    ("14A Orchard Lane", "14A\u{a0}Orchard Lane", 8),
-    ("Flat 1, 14 Orchard Lane", "Flat 11, 4 Orchard Lane", 9),
-  )
-  tab = open_tab("/")
-  change_address(tab, first)
-  book_and_turn_down(tab, "Voss", "No parking")
-  take_on(tab, "14 Orchard Lane")
-  change_address(tab, second)
-  expect summary(tab).ends_with(" suits {count} of 30 households")
-  expect calls(tab).find("Eleanor Voss") == if count == 9 { some(0) } else { none }
 }

@@ -1,6 +1,6 @@
 import random
 import test_tabs { css, open_tab, role }
-import ./steps { add_buyer, bar_end, booked, change_time }
+import ./steps { add_buyer, bar_end, booked, change_time, log_feedback, take_on }
 
 with test_tabs
 
@@ -59,6 +59,39 @@ test "a short call list leaves slots free, and there's then nobody to fill them 
   tab.type("Price slider", "530000")
   tab.click("Fill from the call list")
   expect tab.count(css(".free")) == 4 and tab.is_disabled("Fill from the call list")
+}
+
+test "filling Saturday doesn't bring back someone who has already seen the house" {
+  tab = open_tab("/")
+  tab.click("Book Solberg")
+  log_feedback(tab, "Solberg", "Liked it")
+  tab.click("Cancel Solberg")
+  tab.click("Fill from the call list")
+  expect booked(tab) == ["Voss", "Ellery", "Marchetti", "Nair", "Brandt & Moreau", "Reid"]
+  expect tab.is_visible("Viewed. Liked it.")
+}
+
+test "filling passes over someone who saw the house when it was last taken on" {
+  tab = open_tab("/")
+  tab.click("Book Solberg")
+  log_feedback(tab, "Solberg", "Liked it")
+  take_on(tab, "14 Orchard Lane")
+  tab.click("Fill from the call list")
+  expect booked(tab) == ["Voss", "Ellery", "Marchetti", "Nair", "Brandt & Moreau", "Reid"]
+  expect tab.texts(css(".seen")) == ["Saw it on 1 Mar 2027. Liked it."]
+}
+
+test "filling passes over those whom the register has at this house, but they can be booked" {
+  tab = open_tab("/")
+  tab.type("Address", "4 Mill Lane")
+  tab.click("Fill from the call list")
+  expect booked(tab) == ["Voss", "Marchetti", "Solberg", "Nair", "Reid", "Whitlock"]
+  expect tab.texts(css(".seen"))
+    == ["Saw it on 26 Sep 2026. Offered £430,000.", "Saw it on 28 Nov 2026. Liked it."]
+
+  tab.click("Cancel Voss")
+  tab.click("Book Ellery")
+  expect tab.texts(css(".slot:first-child .visitor b")) == ["Ellery"]
 }
 
 test "taking on another house clears Saturday, after a warning" {

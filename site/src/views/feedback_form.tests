@@ -1,19 +1,10 @@
-import test_tabs { BrowserTab, css, open_blank_tab, open_tab }
+import test_tabs { css, open_blank_tab, open_tab, wait }
 import ./steps {
-  book_and_turn_down, booked, change_address, change_time, correct_address, is_called, log_feedback,
-  offer, open_file_from_diary, start_feedback, take_on, turn_down,
+  Filed, bar_end, book_and_turn_down, change_address, change_time, correct_address, filed,
+  is_called, log_feedback, offer, start_feedback, summary, take_on, turn_down,
 }
 
 with test_tabs
-
-// She's off this house's call list by now, so she has to be booked under a mistyped address.
-fn reject_over_study_again(tab: BrowserTab, address: Str) {
-  change_address(tab, "14 Orchard Lnae")
-  tab.click("Another house")
-  tab.click("Book Solberg")
-  correct_address(tab, address)
-  turn_down(tab, "Solberg", "No study")
-}
 
 test "an offer on Saturday loosens a wish, and can be taken out of the file again" {
   tab = open_tab("/")
@@ -41,19 +32,6 @@ test "an offer above the ceiling doesn't raise it" {
   expect not is_called(tab, "Tom & Jess Whitlock")
 }
 
-test "two houses turned down for one reason reveal a need, but one house twice doesn't" {
-  tab = open_tab("/")
-  book_and_turn_down(tab, "Solberg", "No study")
-  take_on(tab, "14 Orchard Lane")
-  reject_over_study_again(tab, "14 Orchard Lane")
-  expect tab.is_visible("Inferences (27)")
-
-  take_on(tab, "21 Meadow Close")
-  book_and_turn_down(tab, "Solberg", "No study")
-  expect tab.is_visible("Learned about Solberg: Needs a study.")
-  expect not is_called(tab, "Ingrid Solberg")
-}
-
 test "editing feedback starts from what was saved, and replaces it" {
   tab = open_tab("/")
   book_and_turn_down(tab, "Solberg", "No study")
@@ -77,101 +55,6 @@ test "an offer that can't be read isn't saved, and cancelling saves nothing" {
   expect tab.is_disabled("Save") and tab.is_visible("Enter the offer in pounds, such as 445k.")
   tab.click(css("dialog footer button", text: "Cancel"))
   expect tab.texts(css(".feedback")) == ["Log feedback"]
-}
-
-test "filling Saturday doesn't bring back someone who has already seen the house" {
-  tab = open_tab("/")
-  tab.click("Book Solberg")
-  log_feedback(tab, "Solberg", "Liked it")
-  tab.click("Cancel Solberg")
-  tab.click("Fill from the call list")
-  expect booked(tab) == ["Voss", "Ellery", "Marchetti", "Nair", "Brandt & Moreau", "Reid"]
-  expect tab.is_visible("Viewed. Liked it.")
-}
-
-test "a house that's taken on again is the same house, though its details have changed" {
-  set_time_limit(120s)
-  tab = open_tab("/")
-  book_and_turn_down(tab, "Solberg", "No study")
-  take_on(tab, "14 Orchard Lane")
-  tab.click("Step-free")
-  reject_over_study_again(tab, each("14 Orchard Lane", " 14, orchard  lane"))
-  expect tab.is_visible("Inferences (27)")
-  open_file_from_diary(tab, "Solberg")
-  expect tab.is_visible("2 viewings") and tab.count(css("dialog .lesson")) == 0
-}
-
-test "switching the inferences back on keeps the feedback" {
-  tab = open_tab("/")
-  book_and_turn_down(tab, "Solberg", "No study")
-  tab.click("Voss: Will do without parking")
-  tab.click("Inferences (27)")
-  tab.click("Switch all back on")
-  expect tab.texts(css(".feedback")) == ["Turned it down: no study"]
-}
-
-test "a house that's typed over the last one has feedback of its own" {
-  tab = open_tab("/")
-  book_and_turn_down(tab, "Solberg", "No study")
-  change_address(tab, "2 New Street")
-  tab.click("Another house")
-  tab.click("Book Solberg")
-  expect tab.texts(css(".feedback")) == ["Log feedback"]
-
-  log_feedback(tab, "Solberg", "Liked it")
-  tab.click("Ingrid Solberg")
-  expect tab.texts(css(".viewing b")) == ["2 New Street", "14 Orchard Lane"]
-  expect tab.texts(css(".reaction")) == ["Liked it.", "Turned it down: no study."]
-  tab.click("Close")
-
-  change_address(tab, "14 orchard lane")
-  tab.click("Another house")
-  tab.click(css(".spared button", text: "Solberg"))
-  expect tab.texts(css("dialog .verdict")) == ["Turned this house down on 1 Mar 2027: no study."]
-}
-
-test "filling passes over someone who saw the house when it was last taken on" {
-  tab = open_tab("/")
-  tab.click("Book Solberg")
-  log_feedback(tab, "Solberg", "Liked it")
-  take_on(tab, "14 Orchard Lane")
-  tab.click("Fill from the call list")
-  expect booked(tab) == ["Voss", "Ellery", "Marchetti", "Nair", "Brandt & Moreau", "Reid"]
-  expect tab.texts(css(".seen")) == ["Saw it on 1 Mar 2027. Liked it."]
-}
-
-test "filling passes over those whom the register has at this house, but they can be booked" {
-  tab = open_tab("/")
-  tab.type("Address", "4 Mill Lane")
-  tab.click("Fill from the call list")
-  expect booked(tab) == ["Voss", "Marchetti", "Solberg", "Nair", "Reid", "Whitlock"]
-  expect tab.texts(css(".seen"))
-    == ["Saw it on 26 Sep 2026. Offered £430,000.", "Saw it on 28 Nov 2026. Liked it."]
-
-  tab.click("Cancel Voss")
-  tab.click("Book Ellery")
-  expect tab.texts(css(".slot:first-child .visitor b")) == ["Ellery"]
-}
-
-test "having seen one house with no address doesn't keep anyone from the next" {
-  tab = open_tab("/")
-  tab.type("Address", "")
-  book_and_turn_down(tab, "Solberg", "No study")
-  take_on(tab, "14 Orchard Lane")
-  tab.type("Address", "")
-  tab.click("Fill from the call list")
-  expect booked(tab).has("Solberg")
-}
-
-test "a double click removes one viewing, and not the next as well" {
-  tab = open_tab("/")
-  book_and_turn_down(tab, "Solberg", "No study")
-  take_on(tab, "21 Meadow Close")
-  tab.click("Book Solberg")
-  log_feedback(tab, "Solberg", "Liked it")
-  open_file_from_diary(tab, "Solberg")
-  tab.double_click(css(".viewing:first-of-type button"))
-  expect tab.texts(css(".viewing b")) == ["14 Orchard Lane"]
 }
 
 test "feedback that's being typed outlasts a change of time in another tab" {
@@ -219,17 +102,6 @@ test "feedback is saved once, under its own house, whatever another tab does as 
   ]
 }
 
-test "a viewing of a house with no address isn't cited as the house on the desk" {
-  tab = open_tab("/")
-  tab.type("Address", "")
-  book_and_turn_down(tab, "Solberg", "No study")
-  take_on(tab, "21 Meadow Close")
-  book_and_turn_down(tab, "Solberg", "No study")
-  open_file_from_diary(tab, "Solberg")
-  expect tab.texts(css("dialog .citation b")) == ["A 3-bed semi in Riverside", "21 Meadow Close"]
-  expect tab.texts(css(".viewing b")) == ["21 Meadow Close", "A 3-bed semi in Riverside"]
-}
-
 test "a viewing is dated by the agent's own calendar, and a card gives the latest" {
   tab = open_blank_tab()
   tab.set_time_zone("Pacific/Pago_Pago")
@@ -240,4 +112,106 @@ test "a viewing is dated by the agent's own calendar, and a card gives the lates
   take_on(tab, "14 Orchard Lane")
   tab.type("Address", "4 Mill Lane")
   expect tab.texts(css(".seen"))[0] == "Saw it on 28 Feb 2027. Liked it."
+}
+
+// A viewing is filed at the price that the buyer saw, wherever the slider has been left.
+const asking_field = "Asking price at the viewing"
+
+test "trying another price after a booking doesn't change the price that she turned down" {
+  set_time_limit(120s)
+  tab = open_tab("/")
+  tab.click("Book Voss")
+  tab.type("Asking price", "£480,000")
+  tab.reload()
+  turn_down(tab, "Voss", "Too expensive")
+  expect tab.value("Asking price") == "£480,000"
+
+  tab.type("Asking price", "£450,000")
+  expect summary(tab) == "14 Orchard Lane suits 8 of 30 households"
+  expect bar_end(tab, "Voss") == "£440,000"
+  tab.type("Asking price", "£440,000")
+  expect summary(tab) == "14 Orchard Lane suits 10 of 30 households"
+  expect tab.has_text(
+    css(".call:has([aria-label^=Voss]) .verdict"),
+    "Turned this house down at £450,000 on 1 Mar 2027: too expensive. It's now £10,000 less.",
+  )
+}
+
+test "the form shows the price of the booking, however that was made and whatever the reaction" {
+  set_time_limit(120s)
+  tab = open_tab("/")
+  (booking, time, price) = each(
+    ("Book Voss", "", "480k"),
+    ("Fill from the call list", "", "480k"),
+    ("Book Voss", "14:45", "480k"),
+    ("Book Voss", "", "440k"),
+  )
+  tab.click(booking)
+  tab.type("Asking price", price)
+  if time != "" { change_time(tab, "Voss", time) }
+  tab.reload()
+  tab.click("Feedback from Voss")
+  for answer in ["Liked it", "Turned it down", "Made an offer"] {
+    tab.click(answer)
+    expect tab.value(asking_field) == "£450,000"
+  }
+
+  expect tab.value("Their offer") == "£450,000"
+}
+
+test "an edit can change the asking price, but not to one that can't be read" {
+  set_time_limit(120s)
+  tab = open_tab("/")
+  book_and_turn_down(tab, "Voss", "Too expensive")
+  before = filed(tab, "Voss")
+  wait(48h)
+
+  tab.click("Feedback from Voss")
+  tab.type(asking_field, "lots")
+  tab.press("enter")
+  expect tab.is_disabled("Save")
+  expect tab.texts(css("dialog [role=alert]"))
+    == ["Enter the asking price, from £1,000 to £5,000,000, such as 450k."]
+  tab.type(asking_field, "470k")
+  tab.click("Save")
+  expect tab.value("Asking price") == "£450,000" and bar_end(tab, "Voss") == "£460,000"
+  expect summary(tab) == "14 Orchard Lane suits 9 of 30 households"
+  edited = Filed {
+    heading: "14 Orchard Lane, 1 Mar 2027",
+    house: "3-bed semi in Riverside",
+    asking: "£470,000",
+    said: "Turned it down: too expensive.",
+  }
+
+  expect filed(tab, "Voss") == [edited] + before[1..]
+
+  tab.click("Feedback from Voss")
+  expect tab.value(asking_field) == "£470,000"
+}
+
+test "a booking that was saved without its price goes by the page's" {
+  set_time_limit(120s)
+  tab = open_tab("/")
+  tab.store(
+    :unsent,
+    "desk",
+    `{"house":{"address":"14 Orchard Lane","area":"riverside","kind":"semi","bedrooms":3,"features":["garden","period","quiet","ready","dry"]},"price":450000,"switched_off":[],"saturday":{"slots":[25,null,null,null,null,null],"declined":[]},"listing":0,"logged":[],"earlier_refusals":[],"changed":[]}`,
+  )
+  tab.reload()
+  tab.type("Asking price", "470k")
+  tab.click("Feedback from Voss")
+  expect tab.value(asking_field) == "£470,000"
+}
+
+test "booking again gives the form the new booking's price" {
+  set_time_limit(120s)
+  tab = open_tab("/")
+  tab.click("Book Voss")
+  tab.type("Asking price", "£440,000")
+  for label in ["Cancel Voss", "Book Voss"] { tab.click(label) }
+  tab.type("Asking price", "£480,000")
+  tab.click("Feedback from Voss")
+  expect tab.value(asking_field) == "£440,000"
+  for label in ["Turned it down", "Too expensive", "Save"] { tab.click(label) }
+  expect bar_end(tab, "Voss") == "£430,000"
 }

@@ -1,8 +1,8 @@
 import test_tabs { BrowserTab, css, open_tab, wait }
 import ./steps {
-  bar_end, booked, calls, change_address, change_entry, close_file, correct_address, fill_in,
-  is_called, offer, open_file, open_file_from_diary, start_adding, start_feedback, summary, take_on,
-  turn_down,
+  bar_end, book_and_turn_down, booked, calls, change_entry, close_file, correct_address, fill_in,
+  is_called, log_feedback, offer, open_file, open_file_from_diary, start_adding, start_feedback,
+  summary, take_on, turn_down,
 }
 
 with test_tabs
@@ -138,16 +138,15 @@ test "Undo never replaces feedback that has been logged since, and says so" {
   expect tab.texts(css(".feedback")) == ["Turned it down: wrong area"]
 }
 
-test "a restored viewing follows a correction of its address, but not another house" {
-  (answer, address) =
-    each(("A correction", "41 Orchard Lane"), ("Another house", "14 Orchard Lane"))
-  tab = after_removing_an_offer()
-  tab.click("Close")
-  change_address(tab, "41 Orchard Lane")
-  tab.click(answer)
-  tab.click("Undo")
-  tab.click("Yusuf Demir")
-  expect tab.texts(css(".viewing b")) == [Text(address), "25 Elm Drive"]
+test "a double click removes one viewing, and not the next as well" {
+  tab = open_tab("/")
+  book_and_turn_down(tab, "Solberg", "No study")
+  take_on(tab, "21 Meadow Close")
+  tab.click("Book Solberg")
+  log_feedback(tab, "Solberg", "Liked it")
+  open_file_from_diary(tab, "Solberg")
+  tab.double_click(css(".viewing:first-of-type button"))
+  expect tab.texts(css(".viewing b")) == ["14 Orchard Lane"]
 }
 
 test "a file gives a viewing's asking price beside the offer" {

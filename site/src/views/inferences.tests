@@ -68,6 +68,15 @@ test "a switch stays off after a reload" {
   expect is_called(tab, "Femi Adeyemi")
 }
 
+test "switching the inferences back on keeps the feedback" {
+  tab = open_tab("/")
+  book_and_turn_down(tab, "Solberg", "No study")
+  tab.click("Voss: Will do without parking")
+  tab.click("Inferences (27)")
+  tab.click("Switch all back on")
+  expect tab.texts(css(".feedback")) == ["Turned it down: no study"]
+}
+
 test "a tightened wish cites both rejections, and the badges follow the call list" {
   tab = open_tab("/")
   open_inferences(tab)
