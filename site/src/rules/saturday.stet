@@ -53,10 +53,21 @@ pub fn Saturday.free_count(self) -> Int { @slots.count(slot => slot is none) }
 
 pub fn Saturday.booked_count(self) -> Int { @slots.count(slot => slot is not none) }
 
+// Each household that has gained a slot has a booking with a new number and this price, and every
+// other's is as it was.
+spec fn Saturday.records_just_new_bookings(self, before: Saturday, asking: Price) -> Bool {
+  every id: Int {
+    if @is_booked(id) and not before.is_booked(id) {
+      @asking_for(id) == some(asking) and @booking_number(id) > before.booking_number(id)
+    } else {
+      @bookings.get(id) == before.bookings.get(id)
+    }
+  }
+}
+
 // Gives a household the earliest free slot. It does nothing if they have one, or the day is full.
 pub fn Saturday.book(edit self, household: Int, asking: Price) {
   claim @slots.has(some(household)) == (old @slots.has(some(household)) or old @slots.has(none))
-  claim every at, holder in old @slots { holder is none or @slots[at] == holder }
   claim every at, holder in old @slots {
     is_theirs = not old @is_booked(household) and old @first_free() == some(at)
     @slots[at] == if is_theirs { some(household) } else { holder }
@@ -66,13 +77,7 @@ pub fn Saturday.book(edit self, household: Int, asking: Price) {
     if other != household { @refusals.has(other) == old @refusals.has(other) }
   }
 
-  claim every id: Int {
-    if @is_booked(id) and not old @is_booked(id) {
-      @asking_for(id) == some(asking) and @booking_number(id) > old @booking_number(id)
-    } else {
-      @bookings.get(id) == old @bookings.get(id)
-    }
-  }
+  claim @records_just_new_bookings(old self, asking)
 
   if @slots.has(some(household)) { return }
   slot = @first_free() else return
@@ -106,22 +111,10 @@ pub fn Saturday.fill(edit self, calls: [Int], asking: Price) {
     @free_count() == max(old @free_count() - calls.count(id => (old self).can_invite(id)), 0)
   }
 
-  claim every id: Int {
-    if @is_booked(id) and not old @is_booked(id) {
-      @asking_for(id) == some(asking) and @booking_number(id) > old @booking_number(id)
-    } else {
-      @bookings.get(id) == old @bookings.get(id)
-    }
-  }
+  claim @records_just_new_bookings(old self, asking)
 
   for done, household in calls {
-    invariant every id: Int {
-      if @is_booked(id) and not old @is_booked(id) {
-        @asking_for(id) == some(asking) and @booking_number(id) > old @booking_number(id)
-      } else {
-        @bookings.get(id) == old @bookings.get(id)
-      }
-    }
+    invariant @records_just_new_bookings(old self, asking)
 
     invariant every id: Int { @refusals.has(id) == old @refusals.has(id) }
     invariant every id: Int {
