@@ -4,11 +4,11 @@ import ../desk
 import ../rules/households { Household }
 import ../rules/search { Prospect }
 import ../words
+import ./call_outcome { CallOutcome }
 import ./checks { Checks, MarksKey }
-import ./diary { CallOutcome }
+import ./difference { Difference }
 import ./file { FileLink }
 import ./inferences { Inferences }
-import ./summary { Difference }
 
 pub view CallList() {
   <Difference/>

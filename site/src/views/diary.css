@@ -42,8 +42,3 @@ footer .primary { flex: 1 }
 .chain { color: var(--compromise) }
 .lapsed { --tone: var(--asking) }
 .lapse { grid-column: 1 / -1; padding: 0 .6rem .2rem; color: var(--asking); font-size: .82rem }
-
-.outcome { display: flex; flex-wrap: wrap; align-items: center; gap: .5rem; min-height: 2rem; outline: 0 }
-.state { display: inline-flex; align-items: center; gap: .4rem; font-weight: 600 }
-.seen { flex-basis: 100%; color: var(--compromise); font-weight: 600 }
-.confirmed { color: var(--suits) }

@@ -28,16 +28,3 @@ h2 b { color: var(--suits); font-weight: 700 }
 .tally li { margin: 0; color: var(--muted-foreground); font-size: .8rem; line-height: 1.3 }
 .tally b { display: flex; align-items: center; gap: .35rem; color: var(--foreground); font-size: 1.05rem }
 .tally i { width: .75rem }
-
-.difference {
-  display: grid;
-  gap: .3rem;
-  margin-bottom: .75rem;
-  padding: .65rem .9rem;
-  border-radius: 12px;
-  background: color-mix(in srgb, var(--inferred) 10%, transparent);
-}
-
-.difference p > :global(svg) { margin-inline-end: .5rem; color: var(--inferred) }
-.difference :global(button) { text-decoration: underline dotted; text-underline-offset: .2em }
-.difference b { color: var(--inferred); font-weight: 600 }

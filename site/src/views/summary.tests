@@ -20,16 +20,3 @@ test "the summary accounts for every household" {
   expect tab.texts(css(".summary h2")) == ["This house suits 4 of 30 households"]
   expect tab.texts(css(".tally li"))[..2] == ["4 to call", "12 priced out"]
 }
-
-test "it names who was added and ruled out by their viewings, at this price" {
-  tab = open_tab("/")
-  expect tab.texts(css(".difference p")) == [
-    "At this price, past viewings add Ellery, Marchetti, Nair, Reid",
-    "At this price, past viewings rule out Adeyemi, Pickering, Okafor, Calloway",
-  ]
-  tab.type("Price slider", "555000")
-  expect tab.texts(css(".difference p"))
-    == ["At this price, past viewings add Voss", "At this price, past viewings rule out Okafor"]
-  tab.type("Price slider", "601000")
-  expect tab.count(css(".difference")) == 0
-}
