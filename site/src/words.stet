@@ -1,12 +1,15 @@
 // How the page puts houses, buyers and their needs into words.
 import time { Date }
 import unicode
-import ./rules/house { House }
+import ./rules/house { House, max_price, min_readable_price }
 import ./rules/households { Household, distinct }
 import ./rules/saturday { Slot }
 import ./rules/search { Standing }
 
 pub fn pounds(amount: Int) -> Text { "£{amount.with_commas()}" }
+
+// What a field for a price takes, as in "Enter a price …".
+pub const readable_prices = "from {pounds(min_readable_price)} to {pounds(max_price)}, such as 450k"
 
 const months = ["Jan", "Feb", "Mar", "Apr", "May", "Jun", "Jul", "Aug", "Sep", "Oct", "Nov", "Dec"]
 

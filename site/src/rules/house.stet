@@ -3,6 +3,7 @@
 import json { Json }
 import unicode
 
+pub const min_readable_price = 1000
 pub const max_price = 5_000_000
 pub const max_bedrooms = 6
 
@@ -99,5 +100,5 @@ pub fn parse_price(typed: Str) -> Price? {
   amount = text.strip_prefix("£") else text
   (digits, unit) = if amount.strip_suffix("k") is some(rest) { (rest, 1000) } else { (amount, 1) }
   pounds = try (try digits.to_int()).checked_mul(unit)
-  if pounds < 1000 { none } else { Price.of(pounds) }
+  if pounds < min_readable_price { none } else { Price.of(pounds) }
 }

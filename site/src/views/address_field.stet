@@ -5,29 +5,29 @@ import ../rules/house { House }
 import ../words
 
 // An address that's kept off the desk until she has said what she means by it.
-data Draft { listing: Int, address: Text, is_finished: Bool = false }
+data HeldAddress { listing: Int, address: Text, is_finished: Bool = false }
 
 pub view AddressField() {
-  var held: Draft? = none
+  var last_held: HeldAddress? = none
   var is_midway = false  // She's typing an address, and it has been taking effect as she does.
 
-  // A draft lapses if another tab takes on another house.
-  live draft = if @held?.listing == desk.listing { @held } else { none }
+  // It lapses if another tab takes on another house.
+  live held = if @last_held?.listing == desk.listing { @last_held } else { none }
 
   // Once one key has been held back, so is the rest of what she types.
   fn try_address(address: Str) {
-    @is_midway = @draft is none and desk.try_readdress(address, @is_midway)
-    if not @is_midway { @held = Draft { listing: desk.listing, address } }
+    @is_midway = @held is none and desk.try_readdress(address, @is_midway)
+    if not @is_midway { @last_held = HeldAddress { listing: desk.listing, address } }
   }
 
   fn finish() {
     @is_midway = false
-    typed = copy (@draft else return)
+    typed = copy (@held else return)
     if desk.house.is_at(typed.address) {
       desk.correct_address(typed.listing, typed.address)
-      @held = none
+      @last_held = none
     } else {
-      @held = Draft { ..typed, is_finished: true }
+      @last_held = HeldAddress { ..typed, is_finished: true }
     }
   }
 
@@ -36,18 +36,18 @@ pub view AddressField() {
     <input
       maxlength="60"
       autocomplete="off"
-      value={@draft?.address else desk.house.address}
+      value={@held?.address else desk.house.address}
       on.input={try_address(value)}
       on.keydown.enter.prevent={finish()}
       on.blur={finish()}
     />
   </label>
-  if @draft is some(draft) and draft.is_finished {
-    <Question draft={draft} on.done={@held = none}/>
+  if @held is some(held) and held.is_finished {
+    <Question held={held} on.done={@last_held = none}/>
   }
 }
 
-view Question(draft: Draft, on.done) {
+view Question(held: HeldAddress, on.done) {
   (carried, removed) = (desk.carried_count(), desk.removed_count())
 
   <dialog.AlertDialog class="question" aria-label="Change of address" on.close={on.done()}>
@@ -56,7 +56,7 @@ view Question(draft: Draft, on.done) {
       "You changed "
       <Address house={desk.house}/>
       " to "
-      <Address house={House { ..desk.house, address: draft.address }}/> "."
+      <Address house={House { ..desk.house, address: held.address }}/> "."
     </p>
     <p>
       <b>"A correction"</b>
@@ -80,7 +80,7 @@ view Question(draft: Draft, on.done) {
       <button on.click={on.done()}>"Cancel"</button>
       <button
         on.click={
-          desk.readdress(draft.listing, draft.address)
+          desk.readdress(held.listing, held.address)
           on.done()
         }
       >
@@ -89,7 +89,7 @@ view Question(draft: Draft, on.done) {
       <button
         class="primary"
         on.click={
-          desk.correct_address(draft.listing, draft.address)
+          desk.correct_address(held.listing, held.address)
           on.done()
         }
       >

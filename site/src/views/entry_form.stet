@@ -2,9 +2,8 @@
 import widgets/dialog
 import widgets/toasts
 import ../desk
-import ../draft { Draft }
+import ../entry_draft { EntryDraft }
 import ../rules/buyers { Buyer, Position }
-import ../rules/house { max_price }
 import ../rules/upkeep { Problem, contact_problems }
 import ../words { pounds }
 import ./need_fields { NeedFields }
@@ -43,14 +42,13 @@ fn field_at_fault(problem: Problem) -> Field {
 }
 
 pub fn complaint(problem: Problem) -> Text {
-  prices = "from £1,000 to {pounds(max_price)}, such as 450k"
   match problem {
     :blank_name => "Enter their name."
     :no_digits => "Enter a phone number, with its digits."
     :phone_taken(id) => "That's already the number of {desk.full_name(id)}."
     :no_position => "Choose their position."
-    :unreadable_ceiling => "Enter a ceiling {prices}."
-    :unreadable_budget => "Enter a budget {prices}, or leave it blank."
+    :unreadable_ceiling => "Enter a ceiling {words.readable_prices}."
+    :unreadable_budget => "Enter a budget {words.readable_prices}, or leave it blank."
     :budget_above_ceiling => "The budget can't be above the ceiling."
     :has_partner => "They've been given a partner in another tab, so this one can't be added."
     :is_alone => "Their partner has been removed in another tab, so this entry has to stay."
@@ -60,9 +58,9 @@ pub fn complaint(problem: Problem) -> Text {
 
 view EntryForm(subject: Subject, on.done) {
   var typed = match subject {
-    :new_buyer => Draft {}
-    :entry(buyer) => Draft.of(buyer)
-    :partner_of(buyer) => Draft { position: buyer.position, ceiling: pounds(buyer.ceiling) }
+    :new_buyer => EntryDraft {}
+    :entry(buyer) => EntryDraft.of(buyer)
+    :partner_of(buyer) => EntryDraft { position: buyer.position, ceiling: pounds(buyer.ceiling) }
   }
 
   var complaints = Map<Field, Text>()
@@ -136,7 +134,7 @@ view Complaint(field: Field, complaints: Map<Field, Text>) {
 }
 
 // Returns all that's wrong with it, which is nothing if it has been saved.
-fn save(subject: Subject, typed: Draft) -> List<Problem> {
+fn save(subject: Subject, typed: EntryDraft) -> List<Problem> {
   entry = typed.entry() else {
     others = desk.households.filter(other => not is_in(other.id, subject))
     return contact_problems(typed.name, typed.phone, others) + typed.problems()

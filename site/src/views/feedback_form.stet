@@ -5,7 +5,7 @@ import ../desk
 import ../lesson_words
 import ../rules/buyers { Reaction, Viewing }
 import ../rules/feedback { Feedback, possible_reasons }
-import ../rules/house { House, max_price, parse_price }
+import ../rules/house { House, parse_price }
 import ../rules/households { Household }
 import ../rules/needs { Topic }
 import ../rules/work { OffDesk }
@@ -106,9 +106,7 @@ view FeedbackForm(start: Opened, on.done) {
       <input autocomplete="off" aria-invalid={@asking is none} value={edit @asking_text}/>
     </label>
     if @asking is none {
-      <p class="danger" role="alert">
-        "Enter the asking price, from £1,000 to {pounds(max_price)}, such as 450k."
-      </p>
+      <p class="danger" role="alert">"Enter the asking price, {words.readable_prices}."</p>
     }
     <label>
       "In their words" <input maxlength="140" autocomplete="off" value={edit @draft.remark}/>

@@ -1,10 +1,10 @@
 // The part of an entry's form that says what's a wish, a deal breaker or neither.
-import ../draft { Draft, Strength }
+import ../entry_draft { EntryDraft, Strength }
 import ../rules/house { Area, Feature, Kind, max_bedrooms }
 import ../rules/needs { Topic }
 import ../words
 
-pub view NeedFields(edit typed: Draft) {
+pub view NeedFields(edit typed: EntryDraft) {
   <div class="points">
     <Point label="Bedrooms" topic={:bedrooms} typed={edit @typed}>
       for least in 1..=max_bedrooms {
@@ -44,7 +44,7 @@ pub view NeedFields(edit typed: Draft) {
   </div>
 }
 
-view Point(label: Str, topic: Topic, edit typed: Draft, children: view()) {
+view Point(label: Str, topic: Topic, edit typed: EntryDraft, children: view()) {
   <div class="point" role="group" aria-label={label}>
     <Strengths label={label} topic={topic} typed={edit @typed}/>
     <div class="choices">children()</div>
@@ -54,7 +54,7 @@ view Point(label: Str, topic: Topic, edit typed: Draft, children: view()) {
   </div>
 }
 
-view Strengths(label: Str, topic: Topic, edit typed: Draft) {
+view Strengths(label: Str, topic: Topic, edit typed: EntryDraft) {
   <div class="strengths" role="radiogroup" aria-label="{label}: how much it matters">
     <b>{label}</b>
     for strength in Strength.all {

@@ -84,7 +84,7 @@ view PriceField() {
   </label>
   if @is_invalid {
     <p class="danger problem" role="alert">
-      "Enter a price from £1,000 to {pounds(max_price)}, such as 450k. It's still {pounds(desk.price)}."
+      "Enter a price {words.readable_prices}. It's still {pounds(desk.price)}."
     </p>
   }
 }

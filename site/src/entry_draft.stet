@@ -12,7 +12,7 @@ pub table Strength | label: Str {
   deal_breaker     | "Deal breaker"
 }
 
-pub data Draft {
+pub data EntryDraft {
   name: Text = "",
   phone: Text = "",
   position: Position? = none,
@@ -24,13 +24,13 @@ pub data Draft {
   strengths: Map<Topic, Strength> = Map(),
 }
 
-pub fn Draft.of(buyer: Buyer) -> Draft {
+pub fn EntryDraft.of(buyer: Buyer) -> EntryDraft {
   said = buyer.deal_breakers + buyer.wishes
   var strengths = Map<Topic, Strength>()
   for need in buyer.wishes { strengths[need.topic()] = :wish }
   for need in buyer.deal_breakers { strengths[need.topic()] = :deal_breaker }
 
-  Draft {
+  EntryDraft {
     name: buyer.name,
     phone: buyer.phone,
     position: buyer.position,
@@ -43,10 +43,10 @@ pub fn Draft.of(buyer: Buyer) -> Draft {
   }
 }
 
-pub fn Draft.strength(self, topic: Topic) -> Strength { @strengths.get(topic) else :neither }
+pub fn EntryDraft.strength(self, topic: Topic) -> Strength { @strengths.get(topic) else :neither }
 
 // "Neither" clears what was chosen, so that nothing looks ticked and counts for nothing.
-pub fn Draft.set_strength(edit self, topic: Topic, strength: Strength) {
+pub fn EntryDraft.set_strength(edit self, topic: Topic, strength: Strength) {
   @strengths[topic] = strength
   if strength != :neither { return }
   match topic {
@@ -57,28 +57,28 @@ pub fn Draft.set_strength(edit self, topic: Topic, strength: Strength) {
   }
 }
 
-pub fn Draft.set_bedrooms(edit self, least: Bedrooms) {
+pub fn EntryDraft.set_bedrooms(edit self, least: Bedrooms) {
   @bedrooms = least
   @wish_for(:bedrooms)
 }
 
-pub fn Draft.set_area(edit self, area: Area, is_accepted: Bool) {
+pub fn EntryDraft.set_area(edit self, area: Area, is_accepted: Bool) {
   @areas = Area.all.filter(each => if each == area { is_accepted } else { @areas.has(each) })
   @wish_for(:area)
 }
 
-pub fn Draft.set_kind(edit self, kind: Kind, is_accepted: Bool) {
+pub fn EntryDraft.set_kind(edit self, kind: Kind, is_accepted: Bool) {
   @kinds = Kind.all.filter(each => if each == kind { is_accepted } else { @kinds.has(each) })
   @wish_for(:kind)
 }
 
 // Choosing something makes it a wish, which saves a press during a call.
-fn Draft.wish_for(edit self, topic: Topic) {
+fn EntryDraft.wish_for(edit self, topic: Topic) {
   if @strength(topic) == :neither { @strengths[topic] = :wish }
 }
 
 // There's none where nothing has been chosen.
-pub fn Draft.need_on(self, topic: Topic) -> Need? {
+pub fn EntryDraft.need_on(self, topic: Topic) -> Need? {
   match topic {
     :bedrooms => :bedrooms(try @bedrooms)
     :area => if @areas.is_empty() { none } else { :area(@areas) }
@@ -88,14 +88,14 @@ pub fn Draft.need_on(self, topic: Topic) -> Need? {
   }
 }
 
-fn Draft.needs_of(self, strength: Strength) -> List<Need> {
+fn EntryDraft.needs_of(self, strength: Strength) -> List<Need> {
   all_topics
     .filter(topic => strength == if topic == :price { Strength.wish } else { @strength(topic) })
     .filter_map(topic => @need_on(topic))
 }
 
 // What's wrong with its position and prices.
-pub fn Draft.problems(self) -> List<Problem> {
+pub fn EntryDraft.problems(self) -> List<Problem> {
   var problems = List<Problem>()
   if @position is none { problems.push(:no_position) }
   match parse_price(@ceiling) {
@@ -109,7 +109,7 @@ pub fn Draft.problems(self) -> List<Problem> {
 
 // It's none if it has no position, or a price can't be read. The register gives the entry its
 // household when it's saved.
-pub fn Draft.entry(self) -> Buyer? {
+pub fn EntryDraft.entry(self) -> Buyer? {
   claim if result is some(buyer) { @position == some(buyer.position) }
 
   if @problems().has(:unreadable_budget) { return none }
