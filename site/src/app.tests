@@ -1,7 +1,25 @@
 import test_tabs { css, open_blank_tab, open_tab, wait }
-import ./views/steps { add_buyer, booked, change_entry, offer, take_on }
+import ./views/steps {
+  add_buyer, bar_end, booked, change_entry, offer, summary, take_on, turn_down,
+}
 
 with test_tabs
+
+test "README.md's example runs as shown" {
+  tab = open_tab("/")
+  expect summary(tab) == "14 Orchard Lane suits 9 of 30 households"
+  tab.type("Asking price", "440k")
+  expect summary(tab) == "14 Orchard Lane suits 10 of 30 households"
+  expect bar_end(tab, "Novak") == "£440,000"
+
+  tab.click("Not interested: Ellery")
+  tab.click("Fill from the call list")
+  expect booked(tab) == ["Voss", "Marchetti", "Whitlock", "Solberg", "Novak", "Nair"]
+
+  turn_down(tab, "Voss", "Too expensive")
+  expect summary(tab) == "14 Orchard Lane suits 9 of 30 households"
+  expect bar_end(tab, "Voss") == "£430,000" and booked(tab)[0] == "Voss"
+}
 
 test "every list fits a phone" {
   tab = open_tab("/")

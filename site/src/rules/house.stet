@@ -53,7 +53,7 @@ pub House is Json
 
 pub fn House.has(self, feature: Feature) -> Bool { @features.has(feature) }
 
-// A house goes by its address alone, since the agent may correct any other detail between two
+// A house goes by its address alone, since the agent may change any other detail between two
 // viewings. Houses with no address can't be told apart, so they count as one.
 pub fn House.is_same_as(self, other: House) -> Bool {
   claim if @address == other.address { result }

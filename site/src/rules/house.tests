@@ -10,7 +10,7 @@ test "a price is read in the ways that agents write it" {
   expect parse_price("5,000,000") == 5_000_000
 }
 
-test "what can't be the price of a house is refused" {
+test "what can't be the price of a house isn't read" {
   for typed in ["", "£", "k", "lots", "450", "-450000", "5000001", "9223372036854775807k"] {
     expect parse_price(typed) is none
   }

@@ -1,5 +1,5 @@
-// A slow, plain version of README.md's "How it decides". It uses the rules' types and none of their
-// functions, so that a slip in one of those isn't in here too.
+// A slow, plain version of README.md's rules. It uses the rules' types and none of their functions,
+// so that a slip in one of those isn't in here too.
 import ./buyers { Buyer, Viewing }
 import ./feedback { Feedback }
 import ./house { Area, Feature, House, Kind, Price }

@@ -59,7 +59,7 @@ test "the form says all that's wrong, goes to the first of it, and keeps what sh
   expect tab.is_visible("Register (31)") and tab.count(css("dialog")) == 0
 }
 
-test "a new buyer's position starts blank, and the form is refused until she chooses one" {
+test "a new buyer's position starts blank, and the form isn't saved until she chooses one" {
   set_time_limit(120s)
   tab = open_tab("/")
   start_adding(tab)
@@ -78,7 +78,7 @@ test "a new buyer's position starts blank, and the form is refused until she cho
   expect tab.texts(css(".entry p")) == ["Nadia Kerr, 07700 900500. Renting."]
 }
 
-test "a phone that another household has is refused by name, however it's written" {
+test "a phone that another household has isn't accepted, and its owner is named, however it's written" {
   (phone, owner) = each(
     ("07700900436", "Eleanor Voss"),
     ("(07700) 900-806", "Priya & Dev Nair"),

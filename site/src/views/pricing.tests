@@ -151,7 +151,7 @@ test "no price is offered for filling Saturday once all six have come" {
   expect fill_price(tab) == []
 }
 
-test "a price that's refused changes nothing, though it was typed a key at a time" {
+test "a price that can't be read changes nothing, though it was typed a key at a time" {
   tab = open_tab("/")
   steps = each(
     "£450,00 £450,0 £450, £450 £45 £4 £44 £447 £447. £447.5 £447.5k",
