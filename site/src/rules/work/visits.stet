@@ -5,6 +5,7 @@ pub fn Desk.latest_visit(self, household: Int) -> Visit {
   Visit { listing: @listing, booking: @saturday.booking_number(household) }
 }
 
+// The household is compared first, which spares looking up its booking for the rest of the log.
 pub fn Desk.is_from_latest_booking(self, entry: Feedback, household: Int) -> Bool {
   entry.household == household and entry.is_from_visit(household, @latest_visit(household), @house)
 }
