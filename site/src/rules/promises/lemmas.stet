@@ -27,6 +27,14 @@ proof fn a_viewing_only_rules_out(unseen: Profile, latest: Viewing?, house: Hous
   claim seen.suits(house, price) == (unseen.suits(house, price) and not seen.has_turned_down(price))
 }
 
+proof fn only_a_cut_ends_a_rejection(viewing: Viewing, price: Price) {
+  claim viewing.rules_out(price)
+    == (viewing.reaction is :rejected(reasons)
+      and not (reasons.has(:price)
+        and reasons.all(reason => reason == :price)
+        and price <= viewing.asking - 10_000))
+}
+
 proof fn only_an_offer_excuses(
   wish: Need,
   file: Household,

@@ -18,6 +18,7 @@ pub proof fn the_latest_viewing_decides(desk: Desk, register: [Buyer], file: Hou
 
   the_desk_lists_everyone_suited(desk, register)
   a_viewing_only_rules_out(Profile(file, desk.switched_off), latest, desk.house, desk.price)
+  if latest is some(last) { only_a_cut_ends_a_rejection(last, desk.price) }
   prove is_put_off == (latest is some(last) and last.rules_out(desk.price))
 }
 
